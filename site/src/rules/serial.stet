@@ -1,0 +1,69 @@
+// Serial numbers, and what a fitter can read of one.
+
+const max_length = 24
+
+// A reading has this for one character that can't be made out.
+pub const smudge: u8 = '?'
+
+// It has this for a stretch of unknown length, which may turn out to be empty.
+pub const gap: u8 = '*'
+
+pub type Serial = Text
+  where 1 <= it.size <= max_length and it.bytes.all(is_readable),
+    "must be 1 to 24 letters and digits"
+
+pub type Pattern = Text where 1 <= it.size <= max_length and it.bytes.all(is_mark)
+
+pub fn is_readable(mark: u8) -> Bool { mark is 'A'..='Z' | '0'..='9' }
+
+fn is_mark(mark: u8) -> Bool { is_readable(mark) or mark == smudge or mark == gap }
+
+// Makers print the same serial with or without spaces and dashes, so those don't count.
+fn tidy(typed: Str) -> Text { typed.trim().upper_ascii().replace(" ", "").replace("-", "") }
+
+pub fn read_serial(typed: Str) -> Serial? { Serial.of(tidy(typed)) }
+
+// A blank means that nothing could be read.
+pub fn read_pattern(typed: Str) -> Pattern? {
+  var marks = tidy(typed)
+  while marks.contains("**") { marks = marks.replace("**", "*") }
+
+  Pattern.of(if marks.is_empty() { "*" } else { marks })
+}
+
+pub fn is_whole(pattern: Str) -> Bool { pattern.bytes.all(is_readable) }
+
+pub fn readable_count(pattern: Str) -> Size { pattern.bytes.count(is_readable) }
+
+pub fn agrees(pattern: Str, serial: Str) -> Bool {
+  line_up(pattern.bytes, serial.bytes) is not none
+}
+
+// Lays a reading over a serial, and returns it with each gap written out as smudges. So `*4?1` over
+// `MX481` is `??4?1`. It's none if the two disagree.
+pub fn line_up(marks: [u8], serial: [u8]) -> List<u8>? {
+  // No character that was read is dropped or out of order, and each lies over the same character.
+  claim if result is some(laid) {
+    laid.size == serial.size
+      and laid.filter(is_readable) == marks.filter(is_readable)
+      and every i in 0..laid.size { laid[i] == smudge or laid[i] == serial[i] }
+  }
+
+  // Without a gap, the two agree just when they match place by place.
+  claim if not marks.has(gap) {
+    (result is not none)
+      == (marks.size == serial.size
+        and every i in 0..marks.size { marks[i] == smudge or marks[i] == serial[i] })
+  }
+
+  if marks.is_empty() {
+    return if serial.is_empty() { some([]) } else { none }
+  }
+
+  mark = marks[0]
+  if mark == gap and line_up(marks[1..], serial) is some(laid) { return laid }
+  if serial.is_empty() { return none }
+  if mark == gap { return [smudge] + try line_up(marks, serial[1..]) }
+  if mark != smudge and mark != serial[0] { return none }
+  [mark] + try line_up(marks[1..], serial[1..])
+}

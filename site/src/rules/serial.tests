@@ -1,0 +1,55 @@
+expect read_serial(" mx 48-21 ") == "MX4821"
+expect read_serial("MX48?1") is none
+expect read_serial("") is none
+expect read_serial("A".repeat(25)) is none
+
+expect read_pattern("mx***4?") == "MX*4?"
+expect read_pattern("  ") == "*"
+expect read_pattern("MX…21") is none
+
+expect line_up("*4?1".bytes, "MX481".bytes) == "??4?1".bytes
+
+test "a reading agrees only if every readable character does" {
+  for pattern in ["MX4821", "MX4?21", "??????", "*", "*21", "MX*", "*48*", "M*8?1", "MX*4821"] {
+    expect agrees(pattern, "MX4821")
+  }
+
+  for pattern in ["MX4822", "MX482", "4821", "?????", "???????", "*48", "X*", "*84*", "MX48*821"] {
+    expect not agrees(pattern, "MX4821")
+  }
+}
+
+// Lists every text of up to four characters from an alphabet.
+fn texts_from(alphabet: [Str]) -> List<Text> {
+  var texts: List<Text> = [""], longest: List<Text> = [""]
+  for _ in 0..4 {
+    longest = longest.flat_map(text => alphabet.map(letter => "{text}{letter}"))
+    texts.extend(longest)
+  }
+
+  texts
+}
+
+// Lists the serials of As and Bs that a reading could stand for, with up to four in each gap.
+fn spelled_out(pattern: Str) -> List<Text> {
+  var serials: List<Text> = [""]
+  for mark in pattern.chars {
+    endings: List<Text> = match mark {
+      '*' => texts_from(["A", "B"])
+      '?' => ["A", "B"]
+      else => ["{mark}"]
+    }
+
+    serials = serials.flat_map(start => endings.map(ending => "{start}{ending}"))
+    serials.retain(serial => serial.size <= 4)
+  }
+
+  serials
+}
+
+test "every short reading agrees with just the serials that it could stand for" {
+  for pattern in texts_from(["A", "B", "?", "*"]) {
+    possible = Set.of(spelled_out(pattern))
+    for serial in texts_from(["A", "B"]) { expect agrees(pattern, serial) == possible.has(serial) }
+  }
+}
