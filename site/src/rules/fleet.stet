@@ -1,0 +1,93 @@
+// The haulier's records.
+import json { Json }
+import ./serial { Serial }
+import ./tire { Odometer, Tire }
+import ./vehicle { Name, Vehicle, Wheel }
+
+pub type Refusal = name_taken | serial_taken | no_such_wheel | wheel_taken(by: Serial)
+
+pub type Fleet {
+  pub readonly vehicles: Map<Name, Vehicle> = Map(),
+  pub readonly tires: Map<Serial, Tire> = Map(),
+}
+  // A tire has one record, with one place in it, so it's never in two positions at once.
+  claim every serial, tire in @tires { tire.serial == serial }
+  // No position holds two tires.
+  // allow(slow-guard): a fleet that one fitter walks round has hundreds of tires, not millions.
+  claim every _, one in @tires {
+    every _, other in @tires {
+      one.serial == other.serial or one.place is not :fitted(_) or one.place != other.place
+    }
+  }
+  claim every name, vehicle in @vehicles { vehicle.name == name }
+
+pub Fleet is Json
+
+pub fn Fleet.new() -> Fleet { Fleet {} }
+
+pub fn Fleet.has_wheel(self, wheel: Wheel) -> Bool {
+  @vehicles.get(wheel.vehicle) is some(vehicle) and vehicle.has(wheel)
+}
+
+// Lists every wheel in the order that a fitter walks round the yard.
+pub fn Fleet.wheels(self) -> List<Wheel> { @vehicles.values().flat_map(vehicle => vehicle.walk()) }
+
+pub fn Fleet.tire_at(self, wheel: Wheel) -> read Tire? {
+  claim every _, tire in @tires { (tire.place == :fitted(wheel)) == (result == tire) }
+
+  for _, tire in @tires {
+    if tire.place is :fitted(at) and at == wheel { return tire }
+  }
+
+  none
+}
+
+// The highest odometer reading that the records have for a vehicle.
+pub fn Fleet.last_odometer(self, name: Str) -> Odometer? {
+  var highest: Odometer? = none
+  for _, tire in @tires {
+    if tire.place is :fitted(wheel) and wheel.vehicle == name and tire.odometer is some(reading) {
+      highest = max(reading, highest else 0)
+    }
+  }
+
+  highest
+}
+
+pub fn Fleet.add_vehicle(edit self, vehicle: Vehicle) {
+  claim identical(@tires, old @tires)
+
+  if @vehicles.has(vehicle.name) { fail Refusal.name_taken }
+  @vehicles[vehicle.name] = vehicle
+}
+
+// A vehicle that leaves the fleet takes its tires with it.
+pub fn Fleet.remove_vehicle(edit self, name: Str) {
+  @vehicles.retain((other, _) => other != name)
+  @tires.retain((_, tire) => tire.wheel()?.vehicle != name)
+}
+
+// Adds a tire, or with `replacing`, corrects the record that has that serial.
+pub fn Fleet.save_tire(edit self, tire: Tire, replacing: Serial? = none) {
+  claim if fails { identical(self, old self) } else { @tires.get(tire.serial) == tire }
+  claim every serial, other in old @tires { serial == replacing or @tires.get(serial) == other }
+
+  if tire.serial != replacing and @tires.has(tire.serial) { fail Refusal.serial_taken }
+  if tire.place is :fitted(wheel) {
+    if not @has_wheel(wheel) { fail Refusal.no_such_wheel }
+    if @tire_at(wheel) is some(other) and other.serial != replacing {
+      fail Refusal.wheel_taken(other.serial)
+    }
+  }
+
+  if replacing is some(serial) and serial != tire.serial { @remove_tire(serial) }
+  @tires[tire.serial] = tire
+}
+
+pub fn Fleet.remove_tire(edit self, serial: Str) {
+  claim every other: Serial {
+    @tires.get(other) == if other == serial { none } else { old @tires.get(other) }
+  }
+
+  @tires.retain((other, _) => other != serial)
+}

@@ -1,0 +1,42 @@
+// Short ways to write the values that the rules' tests need.
+import ./fleet { Fleet }
+import ./serial { Pattern, Serial }
+import ./tire { Depth, Reading, Tire }
+import ./vehicle { Name, Vehicle, Wheel }
+
+pub const usual_size = "315/80R22.5"
+
+pub fn vehicle_with(name: Str, axles: Str) -> Vehicle {
+  Vehicle { name, axles: vehicle.read_axles(axles) else panic("those aren't axles") }
+}
+
+// Takes a label such as "T1 2LO".
+pub fn wheel(label: Str) -> Wheel {
+  (name, _) = label.cut(' ')
+  wheels = vehicle_with(name, "T2-T2-T2").wheels() + vehicle_with(name, "T4-T4-T4").wheels()
+  wheels.first_where(it => it.label() == label) else panic("that isn't a wheel")
+}
+
+// The tire was measured when its vehicle showed 100,000 km.
+pub fn fitted(label: Str, serial: Str, tread: Depth) -> Tire {
+  Tire { serial, size: usual_size, place: :fitted(wheel(label)), tread, odometer: 100_000 }
+}
+
+pub fn stored(serial: Str, tread: Depth) -> Tire {
+  Tire { serial, size: usual_size, place: :in_store, tread }
+}
+
+pub fn reading(pattern: Str, tread: Depth) -> Reading {
+  Reading { serial: pattern, size: usual_size, tread }
+}
+
+// The fleet has a truck, T1, and two trailers, R1 and R2.
+pub fn fleet_of(tires: [Tire]) -> Fleet {
+  var fleet = Fleet()
+  fleet.add_vehicle(vehicle_with("T1", "S2-D4"))
+  fleet.add_vehicle(vehicle_with("R1", "T2-T2"))
+  fleet.add_vehicle(vehicle_with("R2", "T2-T2"))
+  for tire in tires { fleet.save_tire(tire) }
+
+  fleet
+}

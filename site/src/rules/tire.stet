@@ -1,0 +1,69 @@
+// A tire's record, a fitter's reading, and the rule for whether they can be the same tire.
+import json { Json }
+import ./serial { Pattern, Serial }
+import ./vehicle { Wheel }
+
+pub type Millimeters = Decimal(1)
+pub type Depth = Millimeters where 0 <= it <= 40, "must be from 0 to 40 mm"
+pub type Odometer = Int where 0 <= it <= 9_999_999, "must be from 0 to 9,999,999 km"
+pub type TireSize = Text where 1 <= it.size <= 24, "must be 1 to 24 characters"
+
+// Two honest measurements of the same tread can be this far apart.
+pub const measuring_error: Millimeters = 0.5
+
+pub type Place = fitted(Wheel) | in_store | missing(last_seen: Wheel)
+
+pub table WorkKind | label: Str {
+  regrooved        | "Regrooved"
+  retreaded        | "Retreaded"
+}
+
+// Work that was done since the tire was last measured, and the tread that it left.
+pub data Work { kind: WorkKind, tread: Depth }
+
+pub data Tire {
+  key serial: Serial,
+  size: TireSize,
+  place: Place,
+  tread: Depth,
+  odometer: Odometer? = none,  // This is what its vehicle showed when the tread was measured.
+  work: Work? = none,
+  note: Text = "",
+}
+
+pub Tire is Json
+
+pub data Reading { serial: Pattern, size: TireSize, tread: Depth }
+pub Reading is Json
+
+pub type Objection = other_size | tread_grew | other_serial
+
+pub fn read_size(typed: Str) -> TireSize? {
+  TireSize.of(typed.trim().upper_ascii().replace(" ", "").replace(",", "."))
+}
+
+pub fn Tire.wheel(self) -> Wheel? {
+  if @place is :fitted(wheel) { wheel } else { none }
+}
+
+// The tread that the tire is wearing down from.
+pub fn Tire.latest_tread(self) -> Depth { @work?.tread else @tread }
+
+// Says why a reading can't be of this tire, or none if it can.
+pub fn Tire.objection(self, reading: Reading) -> Objection? {
+  deepest = max(@tread, @latest_tread())
+  if reading.size != @size { return :other_size }
+  if reading.tread > deepest + measuring_error { return :tread_grew }
+  if serial.agrees(reading.serial, @serial) { none } else { :other_serial }
+}
+
+pub fn Tire.fits(self, reading: Reading) -> Bool {
+  spec growth = reading.tread - @tread
+  spec is_explained = @work is some(work) and reading.tread - work.tread <= 0.5
+  claim result
+    == (serial.agrees(reading.serial, @serial)
+      and reading.size == @size
+      and (growth <= 0.5 or is_explained))
+
+  @objection(reading) is none
+}

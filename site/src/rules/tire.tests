@@ -1,0 +1,22 @@
+import ./helpers { reading, stored }
+
+expect read_size(" 315/80 r22,5") == "315/80R22.5"
+expect read_size(" ") is none
+
+test "tread may seem to grow by the measuring error, and no more" {
+  tire = stored("MX1", 8.0)
+  expect tire.fits(reading("*", 0.0)) and tire.fits(reading("*", 8.5))
+  expect tire.objection(reading("MX1", 8.6)) == :tread_grew
+}
+
+test "recorded work explains growth up to the tread that it left" {
+  tire = Tire { ..stored("MX1", 3.0), work: Work { kind: :regrooved, tread: 6.0 } }
+  expect tire.fits(reading("*", 6.5))
+  expect tire.objection(reading("*", 6.6)) == :tread_grew
+}
+
+test "the size and the serial have to agree too" {
+  tire = stored("MX1", 8.0)
+  expect tire.objection(reading("*2", 8.0)) == :other_serial
+  expect tire.objection(Reading { ..reading("MX1", 8.0), size: "11R22.5" }) == :other_size
+}
