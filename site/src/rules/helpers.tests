@@ -1,4 +1,5 @@
 // Short ways to write the values that the rules' tests need.
+import ./audit { Audit }
 import ./fleet { Fleet }
 import ./serial { Pattern, Serial }
 import ./tire { Depth, Reading, Tire }
@@ -39,4 +40,12 @@ pub fn fleet_of(tires: [Tire]) -> Fleet {
   for tire in tires { fleet.save_tire(tire) }
 
   fleet
+}
+
+// Each thing that's found is a wheel's label, what was read of the serial, and the tread.
+pub fn audit_of(tires: [Tire], found: [(Str, Str, Depth)]) -> Audit {
+  var audit = Audit(fleet_of(tires))
+  for (label, pattern, tread) in found { audit.enter(wheel(label), :tire(reading(pattern, tread))) }
+
+  audit
 }

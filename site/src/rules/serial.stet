@@ -35,13 +35,66 @@ pub fn is_whole(pattern: Str) -> Bool { pattern.bytes.all(is_readable) }
 
 pub fn readable_count(pattern: Str) -> Size { pattern.bytes.count(is_readable) }
 
+// This is what it means for a reading to agree with a serial.
+spec fn lines_up(marks: [u8], serial: [u8]) -> Bool {
+  if marks.is_empty() { return serial.is_empty() }
+  if marks[0] == gap {
+    return lines_up(marks[1..], serial) or (serial.size > 0 and lines_up(marks, serial[1..]))
+  }
+
+  serial.size > 0
+    and (marks[0] == smudge or marks[0] == serial[0])
+    and lines_up(marks[1..], serial[1..])
+}
+
+// This never backtracks, so it can be asked of a whole fleet.
 pub fn agrees(pattern: Str, serial: Str) -> Bool {
-  line_up(pattern.bytes, serial.bytes) is not none
+  claim result == lines_up(pattern.bytes, serial.bytes)
+
+  // For each place in the serial, this says whether the marks that are done agree from there on.
+  var tails = List.filled_by(serial.size + 1, at => at == serial.size)
+  for index in reverse 0..pattern.size {
+    invariant are_tails(tails, pattern.bytes[index..], serial.bytes)
+
+    tails = with_mark(tails, pattern.bytes[index..], serial.bytes)
+  }
+
+  tails[0]
+}
+
+// Works out the tails of `marks` from those of all but its first.
+fn with_mark(tails: [Bool], marks: [u8], serial: [u8]) -> List<Bool> {
+  require marks.size > 0
+  proved require are_tails(tails, marks[1..], serial)
+  claim are_tails(result, marks, serial)
+
+  mark = marks[0]
+  var longer = List.filled(tails.size, false)
+  longer[serial.size] = mark == gap and tails[serial.size]
+  for at in reverse 0..serial.size {
+    invariant longer.size == tails.size
+    invariant every done in at..=serial.size { longer[done] == lines_up(marks, serial[done..]) }
+
+    longer[at] = if mark == gap {
+      tails[at] or longer[at + 1]
+    } else {
+      (mark == smudge or mark == serial[at]) and tails[at + 1]
+    }
+  }
+
+  longer
+}
+
+spec fn are_tails(tails: [Bool], marks: [u8], serial: [u8]) -> Bool {
+  tails.size == serial.size + 1
+    and every at in 0..=serial.size { tails[at] == lines_up(marks, serial[at..]) }
 }
 
 // Lays a reading over a serial, and returns it with each gap written out as smudges. So `*4?1` over
 // `MX481` is `??4?1`. It's none if the two disagree.
 pub fn line_up(marks: [u8], serial: [u8]) -> List<u8>? {
+  claim (result is not none) == lines_up(marks, serial)
+
   // No character that was read is dropped or out of order, and each lies over the same character.
   claim if result is some(laid) {
     laid.size == serial.size

@@ -1,0 +1,126 @@
+// An audit in progress: the records, what the fitter has found, and what he has confirmed.
+import json { Json }
+import ./fleet { Fleet }
+import ./serial { Serial }
+import ./tire { Odometer, Reading }
+import ./vehicle { Name, Wheel }
+
+pub type Finding = tire(Reading) | bare
+
+// Which tire a reading is of. One that's `unrecorded` was fitted without anyone logging it.
+pub type Identity = recorded(Serial) | unrecorded
+
+pub type Refusal = nothing_read | does_not_fit | confirmed_elsewhere | already_on_record
+
+pub type Audit {
+  pub readonly fleet: Fleet,
+  pub readonly findings: Map<Wheel, Finding> = Map(),
+  pub readonly odometers: Map<Name, Odometer> = Map(),
+  pub readonly confirmed: Map<Wheel, Serial> = Map(),
+}
+  // No tire is confirmed at two wheels.
+  // allow(slow-guard): a fleet that one fitter walks round has hundreds of tires, not millions.
+  claim every wheel, serial in @confirmed {
+    every other_wheel, other in @confirmed { wheel == other_wheel or serial != other }
+  }
+  // Not even the fitter can confirm a recorded tire that his own reading rules out.
+  claim every wheel, serial in @confirmed {
+    @findings.get(wheel) is some(:tire(reading)) and allows(@fleet, serial, reading)
+  }
+
+pub Audit is Json
+
+fn allows(fleet: Fleet, serial: Str, reading: Reading) -> Bool {
+  if fleet.tires.get(serial) is some(tire) { tire.fits(reading) } else { true }
+}
+
+pub fn Audit.new(fleet: Fleet) -> Audit { Audit { fleet } }
+
+pub fn Audit.reading_at(self, wheel: Wheel) -> Reading? {
+  if @findings.get(wheel) is some(:tire(reading)) { reading } else { none }
+}
+
+pub fn Audit.confirmed_identity(self, wheel: Wheel) -> Identity? {
+  serial = try @confirmed.get(wheel)
+  if @fleet.tires.has(serial) { :recorded(serial) } else { :unrecorded }
+}
+
+pub fn Audit.wheel_confirmed_for(self, serial: Str) -> Wheel? {
+  claim (result is none) == every _, other in @confirmed { other != serial }
+  claim if result is some(wheel) { @confirmed.get(wheel) == serial }
+
+  for wheel, other in @confirmed {
+    if other == serial { return wheel }
+  }
+
+  none
+}
+
+// A confirmation was made on the old finding, so it doesn't outlast a change to that.
+pub fn Audit.enter(edit self, wheel: Wheel, finding: Finding?) {
+  if not @fleet.has_wheel(wheel) or @findings.get(wheel) == finding { return }
+  @unconfirm(wheel)
+  if finding is some(found) { @findings[wheel] = found } else { _ = @findings.swap_remove(wheel) }
+}
+
+pub fn Audit.set_odometer(edit self, vehicle: Name, odometer: Odometer?) {
+  if odometer is some(reading) {
+    @odometers[vehicle] = reading
+  } else {
+    _ = @odometers.swap_remove(vehicle)
+  }
+}
+
+// How far a vehicle has gone since it showed `earlier`. That's unknown if the odometer has gone
+// back, as it does when a hubometer is replaced.
+pub fn Audit.distance_since(self, vehicle: Str, earlier: Odometer?) -> Odometer? {
+  Odometer.of((try @odometers.get(vehicle)) - (try earlier))
+}
+
+pub fn Audit.confirm(edit self, wheel: Wheel, identity: Identity) {
+  claim identical(self, Audit { ..old self, confirmed: @confirmed })
+  claim if fails { identical(self, old self) } else { @confirmed_identity(wheel) == identity }
+
+  reading = @reading_at(wheel) else fail Refusal.nothing_read
+  serial = match identity {
+    :recorded(serial) => serial
+    :unrecorded => Serial.of(reading.serial) else @unused_tag()
+  }
+
+  if identity is :unrecorded and @fleet.tires.has(serial) { fail Refusal.already_on_record }
+  if identity is :recorded(_) and not (@fleet.tires.get(serial)?.fits(reading) else false) {
+    fail Refusal.does_not_fit
+  }
+
+  if @wheel_confirmed_for(serial) is some(other) and other != wheel {
+    fail Refusal.confirmed_elsewhere
+  }
+
+  @confirmed[wheel] = serial
+}
+
+pub fn Audit.unconfirm(edit self, wheel: Wheel) { _ = @confirmed.swap_remove(wheel) }
+
+// A new tire whose serial can't be read in full needs a number of the fleet's own.
+fn Audit.unused_tag(self) -> Serial {
+  var number = 1
+  loop {
+    tag = "TAG{number.zero_pad(4)}"
+    if not @fleet.tires.has(tag) and @wheel_confirmed_for(tag) is none { return tag }
+    number += 1
+  }
+}
+
+// Records can be corrected in the middle of an audit. What no longer holds is then dropped.
+pub fn Audit.change_records(edit self, fleet: Fleet) {
+  @confirmed.retain((wheel, serial) => {
+    fleet.has_wheel(wheel)
+      and fleet.tires.has(serial) == @fleet.tires.has(serial)
+      and @findings.get(wheel) is some(:tire(reading))
+      and allows(fleet, serial, reading)
+  })
+
+  @findings.retain((wheel, _) => fleet.has_wheel(wheel))
+  @odometers.retain((name, _) => fleet.vehicles.has(name))
+  @fleet = fleet
+}
