@@ -1,0 +1,102 @@
+// Scores how hard it is to believe that a reading is of a given tire. The unit is a point of doubt,
+// and ten more points stand for a story that's roughly a third as likely.
+import ./audit { Audit }
+import ./serial
+import ./tire { Millimeters, Odometer, Reading, Tire, measuring_error }
+import ./vehicle { Wheel }
+
+// Two accounts of the yard are equally plausible if they're within this many points.
+pub const margin = 15
+
+// A misaligned axle can eat a tire, so odd wear alone never rules one out.
+const most_wear_doubt = 60
+
+// Taking a tire from a wheel that nobody has looked at supposes a second change, there.
+const unchecked_doubt = 30
+
+const unrecorded_doubt = 50
+
+// Each character that was read makes it less likely that a stranger agrees with a record by chance.
+const doubt_per_character = 12
+
+// A whole serial settles the matter, whatever the wear says.
+const whole_serial_doubt = 1000
+
+pub table Journey | doubt: Size {
+  stayed          | 0
+  rotated         | 30
+  from_store      | 35
+  changed_vehicle | 50
+  turned_up       | 55
+}
+
+// A tire that the fitter has found. `wear` is what its wheel has taken off since the last record.
+pub data Sighting { wheel: Wheel, reading: Reading, wear: Millimeters? }
+
+pub data Span { low: Millimeters, high: Millimeters }
+
+pub fn sighting(audit: Audit, wheel: Wheel, reading: Reading) -> Sighting {
+  Sighting { wheel, reading, wear: wear_at(audit, wheel, audit.fleet.last_odometer(wheel.vehicle)) }
+}
+
+pub fn journey(tire: Tire, to: Wheel) -> Journey {
+  match tire.place {
+    :fitted(from) if from == to => :stayed
+    :fitted(from) if from.vehicle == to.vehicle => :rotated
+    :fitted(_) => :changed_vehicle
+    :in_store => :from_store
+    :missing(_) => :turned_up
+  }
+}
+
+fn wear_at(audit: Audit, wheel: Wheel, since: Odometer?) -> Millimeters? {
+  distance = try audit.distance_since(wheel.vehicle, since)
+  axle = try audit.fleet.vehicles.get(wheel.vehicle)?.axles.get(wheel.axle - 1)
+  Millimeters.units(distance * axle.wear / 100_000)
+}
+
+// Nobody knows when an unlogged move was made, so the wear lies between that of the old position
+// and that of the new one. It's none if either distance is unknown.
+fn expected_wear(audit: Audit, tire: Tire, sighting: Sighting) -> Span? {
+  (before, after) = match tire.place {
+    :fitted(from) if from.vehicle == sighting.wheel.vehicle => {
+      (try wear_at(audit, from, tire.odometer), try wear_at(audit, sighting.wheel, tire.odometer))
+    }
+    :fitted(from) => (try wear_at(audit, from, tire.odometer), try sighting.wear)
+    :in_store => (Millimeters.units(0), try sighting.wear)
+    :missing(_) => return none
+  }
+
+  // Recorded work may have been done yesterday.
+  Span { low: if tire.work is none { min(before, after) } else { 0 }, high: max(before, after) }
+}
+
+// The tread that the tire should have by now, if it's the one that was sighted.
+pub fn expected_tread(audit: Audit, tire: Tire, sighting: Sighting) -> Span? {
+  wear = try expected_wear(audit, tire, sighting)
+  start: Millimeters = tire.latest_tread()
+  Span { low: max(start - wear.high, 0), high: max(start - wear.low, 0) }
+}
+
+pub fn wear_doubt(audit: Audit, tire: Tire, sighting: Sighting) -> Size {
+  expected = expected_tread(audit, tire, sighting) else return 0
+  found = sighting.reading.tread
+  miss = max(max(expected.low - found, found - expected.high), 0).units
+
+  // Real wear strays from the usual rate by about a fifth, and the gauge adds its own error.
+  spread = measuring_error.units + (tire.latest_tread() - expected.low).units / 5
+  min(5 * miss * miss / (spread * spread), most_wear_doubt)
+}
+
+pub fn doubt(audit: Audit, tire: Tire, sighting: Sighting) -> Size {
+  is_unchecked = tire.place is :fitted(from) and not audit.findings.has(from)
+  journey(tire, sighting.wheel).doubt
+    + wear_doubt(audit, tire, sighting)
+    + if is_unchecked { unchecked_doubt } else { 0 }
+}
+
+// The doubt that a reading is of a tire that the records don't have.
+pub fn stranger_doubt(reading: Reading) -> Size {
+  if serial.is_whole(reading.serial) { return whole_serial_doubt }
+  unrecorded_doubt + doubt_per_character * serial.readable_count(reading.serial)
+}
