@@ -17,17 +17,18 @@ const unchecked_doubt = 30
 const unrecorded_doubt = 50
 
 // Each character that was read makes it less likely that a stranger agrees with a record by chance.
-const doubt_per_character = 12
+const doubt_per_character = 15
 
 // A whole serial settles the matter, whatever the wear says.
 const whole_serial_doubt = 1000
 
+// Tires mostly move in pairs, and both are charged, so each bears about half of a swap's doubt.
 pub table Journey | doubt: Size {
   stayed          | 0
-  rotated         | 30
-  from_store      | 35
-  changed_vehicle | 50
-  turned_up       | 55
+  rotated         | 20
+  from_store      | 40
+  changed_vehicle | 40
+  turned_up       | 50
 }
 
 // A tire that the fitter has found. `wear` is what its wheel has taken off since the last record.

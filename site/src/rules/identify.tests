@@ -1,0 +1,105 @@
+import ./helpers { audit_of, fitted, stored, wheel }
+import ./tire { Work }
+
+fn name_of(identity: Identity) -> Text {
+  if identity is :recorded(serial) { serial } else { "new" }
+}
+
+// Describes the verdicts in the order of the walk round the yard.
+fn outcome(audit: Audit) -> List<Text> {
+  verdicts = identify(audit)
+  audit.fleet.wheels().filter_map(it => verdicts.get(it).map(verdict => describe(verdict)))
+}
+
+fn describe(verdict: Verdict) -> Text {
+  match verdict {
+    :confirmed(identity) => "{name_of(identity)}!"
+    :suggested(identity) => name_of(identity)
+    :undecided(choices) => choices.map(it => name_of(it)).sorted().join(" or ")
+    :recheck(:read_twice(other)) => "also read at {other.label()}"
+    :recheck(:confirmed_at(other)) => "confirmed at {other.label()}"
+    :recheck(:ruled_out(objection)) => objection.name
+  }
+}
+
+fn steer_tires() -> List<Tire> {
+  [fitted("T1 1L", "MX11", 12.0), fitted("T1 1R", "MX12", 12.0)]
+}
+
+expect outcome(audit_of([], [])).is_empty()
+
+test "with nothing to show that tires moved, they're taken to have stayed" {
+  audit = audit_of(steer_tires(), [("T1 1L", "*", 9.0), ("T1 1R", "MX*", 9.0)])
+  expect outcome(audit) == ["MX11", "MX12"]
+}
+
+test "one readable character identifies both tires of a rotation" {
+  audit = audit_of(steer_tires(), [("T1 1L", "*2", 9.0), ("T1 1R", "MX*", 9.0)])
+  expect outcome(audit) == ["MX12", "MX11"]
+}
+
+// Two tires from the truck have turned up on a trailer, with their last digits scuffed off.
+fn twins_on_a_trailer(first: tire.Depth, second: tire.Depth) -> Audit {
+  tires = [fitted("T1 1L", "MX11", 12.0), fitted("T1 1R", "MX12", first), fitted("R1 2L", "R", 9.0)]
+  var audit = audit_of(tires, [("R1 1L", "MX1?", second), ("R1 1R", "MX1?", 8.0)])
+  audit.enter(wheel("T1 1L"), :bare)
+  audit.enter(wheel("T1 1R"), :bare)
+  audit
+}
+
+test "equally plausible identities are left for the fitter, and one choice settles both" {
+  var audit = twins_on_a_trailer(12.0, 8.0)
+  expect outcome(audit) == ["MX11 or MX12", "MX11 or MX12"]
+  audit.confirm(wheel("R1 1R"), :recorded("MX11"))
+  expect outcome(audit) == ["MX12", "MX11!"]
+}
+
+test "distance driven tells apart two tires that the serial can't" {
+  var audit = twins_on_a_trailer(10.0, 10.0)
+  expect outcome(audit) == ["MX11 or MX12", "MX11 or MX12"]
+  audit.set_odometer("T1", 125_000)
+  audit.set_odometer("R1", 140_000)
+  expect outcome(audit) == ["MX11", "MX12"]
+}
+
+test "tread that grew means another tire, unless work is on record" {
+  worn = fitted("T1 1L", "MX11", 3.0)
+  regrooved = Tire { ..worn, work: Work { kind: :regrooved, tread: 6.5 } }
+  expect outcome(audit_of([worn], [("T1 1L", "MX1?", 6.0)])) == ["new"]
+  expect outcome(audit_of([regrooved], [("T1 1L", "MX1?", 6.0)])) == ["MX11"]
+}
+
+test "with no serial to go on, a tire from the store is as likely as a stranger" {
+  expect outcome(audit_of([stored("S1", 15.0)], [("T1 1L", "*", 14.0)])) == ["S1 or new"]
+  expect outcome(audit_of([stored("S1", 15.0)], [("T1 1L", "*1", 14.0)])) == ["S1"]
+}
+
+test "a tire isn't taken from an unchecked wheel on no evidence" {
+  tires = [fitted("R1 1L", "A1", 15.0)]
+  expect outcome(audit_of(tires, [("T1 1L", "*", 14.0)])) == ["new"]
+  expect outcome(audit_of(tires, [("T1 1L", "A1", 14.0)])) == ["A1"]
+}
+
+test "a whole serial outweighs odd wear" {
+  var audit = audit_of(steer_tires(), [("T1 1L", "MX12", 1.0)])
+  audit.set_odometer("T1", 100_100)
+  expect outcome(audit) == ["MX12"]
+}
+
+test "a whole serial that contradicts the record is sent back, and its tire isn't used elsewhere" {
+  audit = audit_of(steer_tires(), [("T1 1L", "*11", 9.0), ("T1 1R", "MX11", 14.0)])
+  expect outcome(audit) == ["new", "tread_grew"]
+}
+
+test "a whole serial can't be at two wheels, whether or not it's on record" {
+  for serial in ["MX11", "N7"] {
+    audit = audit_of(steer_tires(), [("T1 1L", serial, 9.0), ("R1 1L", serial, 9.0)])
+    expect outcome(audit) == ["also read at R1 1L", "also read at T1 1L"]
+  }
+}
+
+test "a whole serial that turns up after its tire was confirmed elsewhere is sent back" {
+  var audit = audit_of(steer_tires(), [("T1 1L", "MX*", 9.0), ("T1 1R", "MX11", 9.0)])
+  audit.confirm(wheel("T1 1L"), :recorded("MX11"))
+  expect outcome(audit) == ["MX11!", "confirmed at T1 1L"]
+}
