@@ -1,0 +1,119 @@
+// Turns identities into the stories that explain them, such as a rotation or a trailer swap.
+import json { Json }
+import ./audit { Audit, Identity }
+import ./fleet { Fleet }
+import ./identify { Verdict }
+import ./serial { Serial }
+import ./tire { Place, Tire }
+import ./vehicle { Name, Wheel }
+
+// An unrecorded tire comes from no place, and has no serial until it's confirmed.
+pub data Move { key to: Wheel, from: Place?, serial: Serial?, is_confirmed: Bool }
+
+pub table Kind | label: Str {
+  rotation     | "Rotation"
+  trailer_swap | "Trailer swap"
+  truck_swap   | "Swap between trucks"
+  transfer     | "Transfer"
+  replacement  | "Replacement"
+  recovery     | "Missing tire found"
+}
+
+pub data Story { kind: Kind, vehicles: List<Name>, moves: List<Move> }
+pub Story is Json
+
+pub fn Move.identity(self) -> Identity {
+  if @from is not none and @serial is some(serial) { :recorded(serial) } else { :unrecorded }
+}
+
+pub fn Move.from_wheel(self) -> Wheel? {
+  if @from is some(:fitted(wheel)) { wheel } else { none }
+}
+
+pub fn Story.is_confirmed(self) -> Bool { @moves.all(move => move.is_confirmed) }
+
+pub fn Story.title(self) -> Text { "{@kind.label}: {@vehicles.join(" and ")}" }
+
+// The move that a verdict implies. There's none if it's still open, or if the tire has stayed put.
+pub fn move_to(audit: Audit, wheel: Wheel, verdict: Verdict) -> Move? {
+  is_confirmed = verdict is :confirmed(_)
+  :recorded(serial) = try verdict.identity()
+    else return Move { to: wheel, from: none, serial: audit.confirmed.get(wheel), is_confirmed }
+
+  from = (try audit.fleet.tires.get(serial)).place
+  if from == :fitted(wheel) { none } else { Move { to: wheel, from, serial, is_confirmed } }
+}
+
+pub fn stories(audit: Audit, verdicts: Map<Wheel, Verdict>) -> List<Story> {
+  var moves =
+    audit.fleet.wheels().filter_map(wheel => move_to(audit, wheel, try verdicts.get(wheel)))
+  var told = List<Story>()
+  while not moves.is_empty() {
+    story = story_of(audit.fleet, take_chain(edit moves))
+    if told.find_where(it => it.kind == story.kind and it.vehicles == story.vehicles) is some(at) {
+      told[at].moves.extend(story.moves)
+    } else {
+      told.push(story)
+    }
+  }
+
+  told
+}
+
+// Removes the first move, and all that are linked to it by one tire taking another's place.
+fn take_chain(edit moves: List<Move>) -> List<Move> {
+  var chain: List<Move> = [moves.remove(0)]
+  while moves.find_where(move => move.from_wheel() == chain[chain.size - 1].to) is some(at) {
+    chain.push(moves.remove(at))
+  }
+
+  while moves.find_where(move => move.to == chain[0].from_wheel()) is some(at) {
+    chain.insert(0, moves.remove(at))
+  }
+
+  chain
+}
+
+fn story_of(fleet: Fleet, chain: [Move]) -> Story {
+  vehicles = fleet.vehicles.values().filter(vehicle => {
+    chain.any(move => move.to.vehicle == vehicle.name or move.from_wheel()?.vehicle == vehicle.name)
+  })
+
+  kind: Kind = match chain[0].from {
+    none | some(:in_store) => :replacement
+    some(:missing(_)) => :recovery
+    some(:fitted(_)) if vehicles.size == 1 => :rotation
+    some(:fitted(start)) if start != chain[chain.size - 1].to => :transfer
+    some(:fitted(_)) if vehicles.any(vehicle => vehicle.is_trailer()) => :trailer_swap
+    some(:fitted(_)) => :truck_swap
+  }
+
+  Story { kind, vehicles: vehicles.map(vehicle => vehicle.name), moves: chain }
+}
+
+// Lists the tires that aren't where they should be, and that no reading is thought to be of.
+pub fn unaccounted(audit: Audit, verdicts: Map<Wheel, Verdict>) -> List<Tire> {
+  var in_view = Set<Text>()
+  for wheel, verdict in verdicts {
+    match verdict {
+      :confirmed(identity) | :suggested(identity) => note(edit in_view, identity)
+      :undecided(choices) => for identity in choices { note(edit in_view, identity) }
+      :recheck(_) => if audit.reading_at(wheel) is some(reading) { in_view.add(reading.serial) }
+    }
+  }
+
+  audit.fleet.tires.values().filter(tire => is_sought(audit, tire) and not in_view.has(tire.serial))
+}
+
+fn note(edit serials: Set<Text>, identity: Identity) {
+  if identity is :recorded(serial) { serials.add(serial) }
+}
+
+// An audit can't miss a tire that's in the store, or on a wheel that nobody has looked at.
+fn is_sought(audit: Audit, tire: Tire) -> Bool {
+  match tire.place {
+    :fitted(wheel) => audit.findings.has(wheel)
+    :in_store => false
+    :missing(_) => true
+  }
+}
