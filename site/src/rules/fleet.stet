@@ -91,3 +91,21 @@ pub fn Fleet.remove_tire(edit self, serial: Str) {
 
   @tires.retain((other, _) => other != serial)
 }
+
+// Marks every tire that's on one of these wheels as missing from it.
+pub fn Fleet.vacate(edit self, wheels: Set<Wheel>) {
+  claim identical(@vehicles, old @vehicles)
+  claim every serial, _ in @tires { (old @tires).has(serial) }
+  claim every serial, tire in old @tires {
+    @tires.get(serial)
+      == if tire.place is :fitted(wheel) and wheels.has(wheel) {
+        Tire { ..tire, place: :missing(wheel) }
+      } else {
+        tire
+      }
+  }
+
+  for _, edit tire in @tires {
+    if tire.wheel() is some(wheel) and wheels.has(wheel) { tire.place = :missing(wheel) }
+  }
+}

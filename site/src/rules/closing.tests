@@ -1,0 +1,94 @@
+import ./helpers { audit_of, fitted, reading, stored, wheel }
+import ./tire { Work }
+
+const today = time.Date { year: 2027, month: 1, day: 8 }
+
+fn closed(audit: Audit) -> Fleet {
+  close(audit, today)?.fleet else panic("the audit is still open")
+}
+
+test "an audit closes only once its moves are confirmed" {
+  tires = [fitted("T1 1L", "A1", 9.0), fitted("T1 1R", "A2", 9.0)]
+  var audit = audit_of(tires, [("T1 1L", "*2", 8.0), ("T1 1R", "*1", 7.0)])
+  audit.set_odometer("T1", 120_000)
+  audit.confirm(wheel("T1 1L"), :recorded("A2"))
+  expect close(audit, today) is none
+  audit.confirm(wheel("T1 1R"), :recorded("A1"))
+  expect closed(audit).tires.values() == [
+    Tire { ..fitted("T1 1R", "A1", 7.0), odometer: 120_000 },
+    Tire { ..fitted("T1 1L", "A2", 8.0), odometer: 120_000 },
+  ]
+}
+
+test "a tire that stayed needs no confirming, and its work is used up" {
+  tire = Tire {
+    ..fitted("T1 1L", "A1", 3.0),
+    work: Work { kind: :regrooved, tread: 6.0 },
+    note: "Cut",
+  }
+
+  expect closed(audit_of([tire], [("T1 1L", "A?", 5.0)])).tires.values()
+    == [Tire { ..fitted("T1 1L", "A1", 5.0), odometer: none, note: "Cut" }]
+}
+
+test "a replaced tire is unaccounted for, and those that weren't looked at are left alone" {
+  tires = [fitted("T1 1L", "A1", 9.0), fitted("T1 1R", "A2", 9.0), stored("S1", 9.0)]
+  var audit = audit_of(tires, [("T1 1L", "N*7", 15.0)])
+  audit.confirm(wheel("T1 1L"), :unrecorded)
+  expect closed(audit).tires.values() == [
+    Tire { ..tires[0], place: :missing(wheel("T1 1L")) },
+    tires[1],
+    tires[2],
+    Tire { ..fitted("T1 1L", "TAG0001", 15.0), odometer: none, note: "Serial read as N*7" },
+  ]
+}
+
+// A small world in which readings often collide.
+type Index = Int where 0 <= it <= 4
+type Step = find(Index, Index, Index) | find_bare(Index) | choose(Index, Index) | finish
+
+const labels: List<Text> = ["T1 1L", "T1 1R", "T1 2LO", "R1 1L", "R1 1R"]
+const serials: List<Text> = ["A1", "A2", "B1", "B2", "N1"]
+const patterns: List<Text> = ["*", "A?", "*1", "B2", "N1"]
+
+// Accepts a suggestion, takes the first choice in a tie, and gives up on a recheck, until all's
+// done.
+fn settle(edit audit: Audit) {
+  loop {
+    open =
+      identify.identify(audit).filter((at, verdict) => status(audit, at, verdict).holds_up_closing)
+    at = open.keys().first() else return
+    match open.get(at) {
+      some(:suggested(identity)) => audit.confirm(at, identity)
+      some(:undecided(choices)) => audit.confirm(at, choices[0])
+      else => audit.enter(at, :bare)
+    }
+  }
+}
+
+test "any audit can be settled, and then closes as its preview said" (steps: List<Step>) {
+  var audit = audit_of(List.filled_by(4, i => fitted(labels[i], serials[i], 9.0)), [])
+  for step in steps + [:finish] {
+    match step {
+      :find(at, pattern, depth) => {
+        audit.enter(
+          wheel(labels[at]),
+          :tire(reading(patterns[pattern], tire.Millimeters.units(70 + 10 * depth))),
+        )
+      }
+      :find_bare(at) => audit.enter(wheel(labels[at]), :bare)
+      :choose(at, serial) => audit.confirm(wheel(labels[at]), :recorded(serials[serial])) catch _ {}
+      :finish => {
+        settle(edit audit)
+        report = close(audit, today) else panic("nothing is open")
+        preview = moves.unaccounted(audit, identify.identify(audit))
+        expect report.unaccounted().map(it => it.serial) == preview.map(it => it.serial)
+        for at, finding in audit.findings {
+          expect (report.fleet.tire_at(at) is none) == (finding is :bare)
+        }
+
+        audit = Audit(report.fleet)
+      }
+    }
+  }
+}
