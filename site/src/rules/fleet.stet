@@ -6,6 +6,15 @@ import ./vehicle { Name, Vehicle, Wheel }
 
 pub type Refusal = name_taken | serial_taken | no_such_wheel | wheel_taken(by: Serial)
 
+pub fn Refusal.message(self) -> Text {
+  match self {
+    :name_taken => "There's already a vehicle with that name."
+    :serial_taken => "There's already a tire with that serial."
+    :no_such_wheel => "The vehicle has no such position."
+    :wheel_taken(serial) => "{serial} is already recorded in that position."
+  }
+}
+
 pub type Fleet {
   pub readonly vehicles: Map<Name, Vehicle> = Map(),
   pub readonly tires: Map<Serial, Tire> = Map(),

@@ -13,9 +13,8 @@ pub fn vehicle_with(name: Str, axles: Str) -> Vehicle {
 
 // Takes a label such as "T1 2LO".
 pub fn wheel(label: Str) -> Wheel {
-  (name, _) = label.cut(' ')
-  wheels = vehicle_with(name, "T2-T2-T2").wheels() + vehicle_with(name, "T4-T4-T4").wheels()
-  wheels.first_where(it => it.label() == label) else panic("that isn't a wheel")
+  (name, code) = label.cut(' ')
+  vehicle.read_wheel(name, code else "") else panic("that isn't a wheel")
 }
 
 // The tire was measured when its vehicle showed 100,000 km.

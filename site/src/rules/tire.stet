@@ -42,8 +42,26 @@ pub fn read_size(typed: Str) -> TireSize? {
   TireSize.of(typed.trim().upper_ascii().replace(" ", "").replace(",", "."))
 }
 
+// Much of the world writes 7.5 as 7,5.
+pub fn read_depth(typed: Str) -> Depth? {
+  Depth.of(try Millimeters.read(typed.trim().replace(",", ".")))
+}
+
+// Thousands may be set off by commas or spaces.
+pub fn read_odometer(typed: Str) -> Odometer? {
+  spaced = typed.trim().replace(" ", ",")
+  groups = spaced.split(',').list()
+  if groups[1..].any(group => group.size != 3) { return none }
+  Odometer.of(try groups.join("").to_int())
+}
+
 pub fn Tire.wheel(self) -> Wheel? {
   if @place is :fitted(wheel) { wheel } else { none }
+}
+
+// The wheel that the tire is on, or that it went missing from.
+pub fn Tire.last_wheel(self) -> Wheel? {
+  if @place is :fitted(wheel) | :missing(wheel) { wheel } else { none }
 }
 
 // The tread that the tire is wearing down from.

@@ -2,6 +2,10 @@ import ./helpers { reading, stored }
 
 expect read_size(" 315/80 r22,5") == "315/80R22.5"
 expect read_size(" ") is none
+expect read_depth(" 7,5") == 7.5 and read_depth("12") == 12.0
+expect ["", "-1", "40.1", "7.55", "deep"].all(typed => read_depth(typed) is none)
+expect read_odometer("1,204,500") == 1_204_500 and read_odometer("98 000") == 98_000
+expect ["", "-1", "1204,5", "12.5", "10000000"].all(typed => read_odometer(typed) is none)
 
 test "tread may seem to grow by the measuring error, and no more" {
   tire = stored("MX1", 8.0)

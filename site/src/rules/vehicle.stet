@@ -79,3 +79,16 @@ pub fn read_axles(codes: Str) -> List<Axle>? {
 
   axles
 }
+
+// Reads a position such as "2LO".
+pub fn read_wheel(vehicle: Name, code: Str) -> Wheel? {
+  tidy = code.trim().upper_ascii()
+  for axle in 1..=max_axles {
+    for spot in Spot.all {
+      wheel = Wheel { vehicle, axle, spot }
+      if wheel.code() == tidy { return wheel }
+    }
+  }
+
+  none
+}

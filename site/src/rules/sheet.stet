@@ -1,0 +1,173 @@
+// The records as a spreadsheet, with a row for each wheel and then one for each tire that's off.
+import csv
+import ./fleet { Fleet, Refusal }
+import ./serial
+import ./tire { Place, Tire, Work, WorkKind }
+import ./vehicle { Name, Vehicle, Wheel }
+
+const required_columns: List<Text> = ["vehicle", "axles", "position", "serial", "size", "tread_mm"]
+const optional_columns: List<Text> = ["odometer_km", "status", "work", "work_tread_mm", "note"]
+
+pub data Problem { message: Text }
+
+// Without the byte-order mark, Excel garbles accented letters.
+const byte_order_mark = "\u{feff}"
+
+pub fn write_records(fleet: Fleet) -> Text {
+  var rows = List<List<Text>>()
+  for _, vehicle in fleet.vehicles {
+    for wheel in vehicle.wheels() { rows.push(row_for(fleet, wheel, fleet.tire_at(wheel))) }
+  }
+
+  for _, tire in fleet.tires {
+    if tire.wheel() is none { rows.push(row_for(fleet, tire.last_wheel(), tire)) }
+  }
+
+  write_rows(rows)
+}
+
+pub fn write_tires(fleet: Fleet, tires: [Tire]) -> Text {
+  write_rows(tires.map(tire => row_for(fleet, tire.last_wheel(), tire)))
+}
+
+fn write_rows(rows: [List<Text>]) -> Text {
+  header = required_columns + optional_columns
+  var writer = csv.Writer.for_people(',', header.map(name => format_of(name)))
+  writer.write_row(header)
+  for row in rows {
+    writer.write_row(row + List.filled(header.size - row.size, ""))
+  }
+
+  byte_order_mark + writer.take_text()
+}
+
+// A spreadsheet would turn a serial such as 0712E4 into a number.
+fn format_of(column: Str) -> csv.ColumnFormat {
+  if column is "vehicle" | "serial" | "note" { :words } else { :general }
+}
+
+fn row_for(fleet: Fleet, wheel: Wheel?, tire: Tire?) -> List<Text> {
+  position: List<Text> = if wheel is some(at) {
+    [at.vehicle, fleet.vehicles.get(at.vehicle)?.axle_codes() else "", at.code()]
+  } else {
+    ["", "", ""]
+  }
+
+  known = tire else return position
+  position + [
+    known.serial,
+    known.size,
+    "{known.tread}",
+    known.odometer.map(reading => "{reading}") else "",
+    status_of(known.place),
+    known.work?.kind.name else "",
+    known.work.map(work => "{work.tread}") else "",
+    known.note,
+  ]
+}
+
+table status_of(place: Place) -> Str {
+  :fitted(_)  => "fitted"
+  :in_store   => "store"
+  :missing(_) => "missing"
+}
+
+pub fn read_records(file: Str) -> Fleet fails Problem {
+  separator = csv.guess_separator(file)
+  text = csv.repair(file, separator)
+  read_rows(text, separator) catch csv.ParseError(error) {
+    fail Problem { message: "This isn't a CSV file that can be read: {error}" }
+  }
+}
+
+fn read_rows(text: Str, separator: csv.Separator) -> Fleet {
+  var reader = csv.named_reader(text, separator), fleet = Fleet()
+  reader.rename_columns(name => name.trim().lower_ascii())
+  if required_columns.first_where(name => not reader.names.has(name)) is some(name) {
+    refuse("The first row has to name a column “{name}”.")
+  }
+
+  while reader.next() {
+    add_row(edit fleet, reader) catch error {
+      message = match error {
+        Problem(problem) => problem.message
+        Refusal(refusal) => refusal.message()
+      }
+
+      refuse("Row {reader.row_number}: {message}")
+    }
+  }
+
+  if fleet.vehicles.is_empty() and fleet.tires.is_empty() {
+    refuse("The file has no records in it.")
+  }
+
+  fleet
+}
+
+fn refuse(message: Str) -> never { fail Problem { message } }
+
+fn cell(row: csv.Reader, column: Str) -> Text {
+  csv.unescape_formula(row.get(column) else "").trim()
+}
+
+fn add_row(edit fleet: Fleet, row: csv.Reader) {
+  if not cell(row, "axles").is_empty() { add_vehicle(edit fleet, row) }
+  if cell(row, "serial").is_empty() and cell(row, "tread_mm").is_empty() { return }
+  odometer = cell(row, "odometer_km")
+  fleet.save_tire(Tire {
+    serial: serial.read_serial(cell(row, "serial"))
+      else refuse("A serial is 1 to 24 letters and digits."),
+    size: tire.read_size(cell(row, "size")) else refuse("The size is missing, or too long."),
+    place: place_in(row),
+    tread: tire.read_depth(cell(row, "tread_mm"))
+      else refuse("The tread has to be 0 to 40 mm, to one decimal place."),
+    odometer: if odometer.is_empty() {
+      none
+    } else {
+      tire.read_odometer(odometer) else refuse("The odometer has to be a whole number of km.")
+    },
+    work: work_in(row),
+    note: cell(row, "note"),
+  })
+}
+
+fn name_in(row: csv.Reader) -> Name {
+  Name.of(cell(row, "vehicle")) else refuse("The vehicle's name is missing, or too long.")
+}
+
+fn add_vehicle(edit fleet: Fleet, row: csv.Reader) {
+  axles =
+    vehicle.read_axles(cell(row, "axles")) else refuse("Write the axles like S2-D4 or T2-T2-T2.")
+  if axles.size > vehicle.max_axles { refuse("A vehicle has at most {vehicle.max_axles} axles.") }
+  described = Vehicle { name: name_in(row), axles }
+  known = fleet.vehicles.get(described.name) else return fleet.add_vehicle(described)
+  if known != described {
+    refuse("An earlier row gives {known.name} the axles {known.axle_codes()}.")
+  }
+}
+
+fn place_in(row: csv.Reader) -> Place {
+  match cell(row, "status").lower_ascii() {
+    "" if cell(row, "vehicle").is_empty() => :in_store
+    "store" => :in_store
+    "" | "fitted" => :fitted(wheel_in(row))
+    "missing" => :missing(wheel_in(row))
+    else => refuse("The status has to be fitted, store or missing.")
+  }
+}
+
+fn wheel_in(row: csv.Reader) -> Wheel {
+  vehicle.read_wheel(name_in(row), cell(row, "position"))
+    else refuse("Write the position like 1L or 2RO.")
+}
+
+fn work_in(row: csv.Reader) -> Work? {
+  kind = cell(row, "work").lower_ascii()
+  if kind.is_empty() { return none }
+  Work {
+    kind: WorkKind.from_name(kind) else refuse("The work has to be regrooved or retreaded."),
+    tread: tire.read_depth(cell(row, "work_tread_mm"))
+      else refuse("Give the tread after the work in work_tread_mm."),
+  }
+}
