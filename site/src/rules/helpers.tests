@@ -1,7 +1,6 @@
 // Short ways to write the values that the rules' tests need.
 import ./audit { Audit }
 import ./fleet { Fleet }
-import ./serial { Pattern, Serial }
 import ./tire { Depth, Reading, Tire }
 import ./vehicle { Name, Vehicle, Wheel }
 
