@@ -19,3 +19,12 @@ pub fn select_vehicle(name: Str) {
   @chosen = wheels.first_where(it => state.status_at(it) is :unchecked | :recheck | :undecided)
     else wheels[0]
 }
+
+// The next wheel on the fitter's walk that he hasn't checked. He finishes a vehicle before he moves
+// on.
+pub fn next_unchecked(after: Wheel) -> Wheel? {
+  at = try state.wheels.find(after)
+  ahead =
+    (state.wheels[at + 1..] + state.wheels[..at]).filter(it => state.status_at(it) is :unchecked)
+  ahead.min_by(it => it.vehicle != after.vehicle)
+}

@@ -1,19 +1,27 @@
 // What the page saves, and all that follows from it.
 import json { Json }
 import storage
-import ./rules/audit { Audit }
+import extra/undo { History }
+import ./rules/audit { Audit, Finding }
 import ./rules/closing { Report, Status }
 import ./rules/identify
-import ./rules/vehicle { Wheel }
+import ./rules/tire { Odometer }
+import ./rules/vehicle { Name, Wheel }
 import ./sample/sample
 
 data Saved { audit: Audit, report: Report? = none, is_sample: Bool = false }
 Saved is Json
 
+var history = History<Saved>.new(max_steps: 100)
+
 // A morning in the yard mustn't be lost if the phone kills the browser, which is what :unsent is
 // for.
-live store =
-  storage.slot("tire-audit", Saved { audit: sample.yard, is_sample: true }, area: :unsent)
+live store = storage.slot(
+  "tire-audit",
+  Saved { audit: sample.yard, is_sample: true },
+  area: :unsent,
+  on.outside_change: @history.clear(),
+)
 
 pub live audit = @store.value.audit
 pub live fleet = @audit.fleet
@@ -25,3 +33,33 @@ pub live statuses =
   Map.of(@wheels, wheel => (wheel, closing.status(@audit, wheel, @verdicts.get(wheel))))
 
 pub fn status_at(wheel: Wheel) -> Status { @statuses.get(wheel) else :unchecked }
+
+pub live can_undo = @history.can_undo()
+pub live can_redo = @history.can_redo()
+
+// Every change goes through here, and is one step for Undo. One that fails changes nothing.
+fn change<E>(make_change: pure fn(edit Saved) fails E) {
+  before = @store.change(saved => {
+    earlier = copy saved
+    make_change(edit saved)
+    earlier
+  })
+
+  if before != @store.value { @history.record(before) }
+}
+
+pub fn enter(wheel: Wheel, finding: Finding?) { change(saved => saved.audit.enter(wheel, finding)) }
+
+pub fn set_odometer(vehicle: Name, reading: Odometer?) {
+  change(saved => saved.audit.set_odometer(vehicle, reading))
+}
+
+pub fn undo() {
+  var saved = copy @store.value
+  if @history.undo(edit saved) { @store.set(saved) }
+}
+
+pub fn redo() {
+  var saved = copy @store.value
+  if @history.redo(edit saved) { @store.set(saved) }
+}

@@ -13,3 +13,9 @@ pub fn open_wheel(tab: BrowserTab, label: Str) {
 pub fn wheel_statuses(tab: BrowserTab) -> List<Text> {
   tab.texts(css("[data-wheel] .status-badge"))
 }
+
+pub fn save_reading(tab: BrowserTab, serial: Str, tread: Str) {
+  tab.type(css("#serial"), serial)
+  tab.type("Tread (mm)", tread)
+  tab.click("Save reading")
+}

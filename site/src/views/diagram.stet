@@ -1,4 +1,5 @@
 // The large axle diagram, on which each wheel shows its record beside what was found.
+import ../drafts
 import ../rules/vehicle { Vehicle, Wheel }
 import ../state
 import ./status_badge { StatusBadge }
@@ -44,6 +45,7 @@ view WheelButton(wheel: Wheel, is_selected: Bool, on.click) {
         <span class="serial">{reading.serial}</span>
         <span>"{reading.tread} mm"</span>
       }
+      if drafts.is_unsaved(wheel) { <em>"Not saved"</em> }
     </span>
     <StatusBadge status={@status}/>
   </button>

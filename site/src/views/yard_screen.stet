@@ -1,8 +1,10 @@
 // The screen that the fitter carries round the yard.
-import ../rules/vehicle { Vehicle }
+import ../rules/vehicle { Vehicle, Wheel }
 import ../selection
 import ../state
 import ./diagram { Diagram }
+import ./inspector { Inspector }
+import ./odometer_field { OdometerField }
 import ./plan { Thumbnail }
 
 pub view YardScreen() {
@@ -21,10 +23,22 @@ pub view YardScreen() {
           <h1>{vehicle.name}</h1>
           <p>"{vehicle.kind()}, {vehicle.axles.size.with_noun("axle", "axles")}"</p>
         </hgroup>
+        <OdometerField
+          key={(vehicle.name, state.audit.odometers.get(vehicle.name))}
+          vehicle={vehicle.name}
+        />
       </header>
-      <Diagram vehicle={vehicle} selected={wheel} on.select={selection.select(value)}/>
+      <Diagram vehicle={vehicle} selected={wheel} on.select={inspect(value)}/>
     </section>
+    <Inspector wheel={wheel}/>
   </div>
+}
+
+// On a phone the form is below the diagram, and so may be out of sight.
+fn inspect(wheel: Wheel) {
+  selection.select(wheel)
+  Window.scroll_into_view("inspector")
+  if state.status_at(wheel) is :unchecked { Window.focus("serial") }
 }
 
 view VehicleButton(vehicle: Vehicle, is_open: Bool) {

@@ -1,0 +1,122 @@
+// The panel for one wheel, where the fitter enters what he finds.
+import ../drafts { Draft, Mistake }
+import ../rules/audit { Finding }
+import ../rules/vehicle { Wheel }
+import ../selection
+import ../state
+import ./size_field { SizeField }
+import ./status_badge { StatusBadge }
+
+pub view Inspector(wheel: Wheel) {
+  var just_saved: Wheel? = none
+
+  fn save(finding: Finding?) {
+    is_first_look = finding is not none and state.status_at(wheel) is :unchecked
+    state.enter(wheel, finding)
+    drafts.discard(wheel)
+    @just_saved = wheel
+    selection.select(wheel)
+    if is_first_look and selection.next_unchecked(wheel) is some(next) {
+      selection.select(next)
+      Window.focus("serial")
+    }
+  }
+
+  <section id="inspector" class="card" aria-label="Wheel">
+    <div role="status">
+      if @just_saved is some(last) and last != wheel and state.audit.findings.has(last) {
+        <p class="last-saved">
+          <button class="link" on.click={selection.select(last)}>"Saved {last.label()}"</button>
+          <StatusBadge status={state.status_at(last)}/>
+        </p>
+      }
+    </div>
+    <header>
+      <hgroup>
+        <h2>{wheel.label()}</h2>
+        <p>"Axle {wheel.axle}, {wheel.spot.label}"</p>
+      </hgroup>
+      <StatusBadge status={state.status_at(wheel)}/>
+    </header>
+    <ReadingForm key={wheel} wheel={wheel} on.save={save(value)}/>
+  </section>
+}
+
+view ReadingForm(wheel: Wheel, on.save: Finding?) {
+  var mistake: Mistake? = none
+
+  live draft = drafts.draft_at(wheel)
+  live is_checked = state.audit.findings.has(wheel)
+
+  fn submit() {
+    reading = @draft.reading() catch found {
+      @mistake = found
+      return Window.focus(found.name)
+    }
+
+    on.save(:tire(reading))
+  }
+
+  fn change(draft: Draft) {
+    @mistake = none
+    drafts.keep(wheel, draft)
+  }
+
+  // A phone's keyboard hides both signs on another page.
+  fn add_mark(mark: Str) {
+    change(Draft { ..@draft, serial: "{@draft.serial}{mark}" })
+    Window.focus("serial")
+  }
+
+  <form on.submit={submit()}>
+    <div class="serial-row">
+      <label>
+        "Serial, as far as you can read it"
+        <input
+          id="serial"
+          class="serial"
+          autocomplete="off"
+          autocapitalize="characters"
+          spellcheck="false"
+          placeholder="MX7?04*"
+          aria-describedby="marks"
+          value={@draft.serial}
+          on.input={change(Draft { ..@draft, serial: value })}
+        />
+      </label>
+      <button
+        type="button"
+        class="icon"
+        aria-label="Add ? for one character"
+        on.click={add_mark("?")}
+      >
+        "?"
+      </button>
+      <button type="button" class="icon" aria-label="Add * for a stretch" on.click={add_mark("*")}>
+        "*"
+      </button>
+      <small id="marks">"Type ? for one unreadable character, and * for a stretch of them."</small>
+    </div>
+    <div class="pair">
+      <label>
+        "Tread (mm)"
+        <input
+          id="tread"
+          inputmode="decimal"
+          autocomplete="off"
+          value={@draft.tread}
+          on.input={change(Draft { ..@draft, tread: value })}
+        />
+      </label>
+      <SizeField id="size" text={@draft.size} on.input={change(Draft { ..@draft, size: value })}/>
+    </div>
+    if @mistake is some(found) { <p class="problem" role="alert">{found.message}</p> }
+    <div class="row">
+      <button class.primary={not @is_checked or drafts.is_unsaved(wheel)}>"Save reading"</button>
+      <button type="button" class="ghost" on.click={on.save(:bare)}>"No tire here"</button>
+      if @is_checked or drafts.is_unsaved(wheel) {
+        <button type="button" class="ghost" on.click={on.save(none)}>"Clear"</button>
+      }
+    </div>
+  </form>
+}

@@ -1,0 +1,86 @@
+import test_tabs { css, open_tab, role }
+import ../steps { open_vehicle, open_wheel, save_reading, wheel_statuses }
+
+with test_tabs
+
+test "saving a reading moves on round the vehicle, and outlasts a reload" {
+  tab = open_tab("/")
+  open_vehicle(tab, "TK-31")
+  expect tab.texts(css("#inspector h2")) == ["TK-31 3RO"] and tab.value("Size") == "315/80R22.5"
+  save_reading(tab, "br-63*68", "14,1")
+  expect tab.texts(css("#inspector h2")) == ["TK-31 3RI"] and tab.is_focused(css("#serial"))
+  expect tab.value(css("#serial")) == "" and tab.value("Tread (mm)") == ""
+  expect tab.texts(css(".last-saved > *")) == ["Saved TK-31 3RO", "In place"]
+  tab.reload()
+  open_vehicle(tab, "TK-31")
+  expect tab.texts(css("[data-wheel='3RO'] .found span")) == ["BR63*68", "14.1 mm"]
+}
+
+test "a mistake is pointed out, and nothing is saved" {
+  tab = open_tab("/")
+  open_wheel(tab, "TK-31 1R")
+  save_reading(tab, "MX8…", "12")
+  expect tab.has_text(role(:alert), "letters and digits") and tab.is_focused(css("#serial"))
+  save_reading(tab, "MX8*", "")
+  expect tab.has_text(role(:alert), "Give the tread") and tab.is_focused("Tread (mm)")
+  tab.type("Size", "")
+  save_reading(tab, "MX8*", "12")
+  expect tab.has_text(role(:alert), "Give the size") and tab.is_disabled("Undo")
+}
+
+test "a half-filled form waits at its own wheel" {
+  tab = open_tab("/")
+  open_wheel(tab, "TK-31 1R")
+  tab.type(css("#serial"), "MX")
+  tab.click("Add * for a stretch")
+  open_wheel(tab, "TK-31 2R")
+  expect tab.value(css("#serial")) == "" and tab.texts(css("[data-wheel='1R'] em")) == ["Not saved"]
+  open_wheel(tab, "TK-31 1R")
+  expect tab.value(css("#serial")) == "MX*"
+  tab.click("Clear")
+  expect tab.value(css("#serial")) == "" and tab.count(css("[data-wheel] em")) == 0
+}
+
+test "a wheel can be marked as bare or cleared, and each can be undone" {
+  tab = open_tab("/")
+  tab.click("No tire here")
+  expect wheel_statuses(tab)[0] == "No tire"
+  tab.click("Clear")
+  expect wheel_statuses(tab)[0] == "Not checked"
+  tab.click("Undo")
+  tab.click("Undo")
+  expect tab.value(css("#serial")) == "MX7*417" and tab.is_disabled("Undo")
+  tab.click("Redo")
+  expect wheel_statuses(tab)[0] == "No tire"
+}
+
+test "the odometer gives the distance, or says why it can't" {
+  tab = open_tab("/")
+  expect tab.texts(css("#distance")) == ["36,000 km since the last record"]
+  for (typed, note) in [
+    ("450000", "38,000 km since the last record"),
+    ("45,0", "Not saved. Give a whole number of km."),
+    ("9", "Below the recorded 412,000 km, so wear isn't judged."),
+    ("", "Last recorded at 412,000 km"),
+  ] {
+    tab.type("Odometer now (km)", typed)
+    tab.press("enter")
+    expect tab.texts(css("#distance")) == [note]
+  }
+
+  tab.click("Undo")
+  expect tab.value("Odometer now (km)") == "9"
+}
+
+test "two tabs keep each other's readings, and Undo in one can't erase the other's" {
+  (first, second) = (open_tab("/"), open_tab("/"))
+  open_wheel(first, "TK-31 1R")
+  open_wheel(second, "TK-31 2R")
+  second.type(css("#serial"), "*26")
+  save_reading(first, "*81", "12")
+  second.type("Tread (mm)", "8.8")
+  second.click("Save reading")
+  for tab in [first, second] { expect wheel_statuses(tab)[..4].all(it => it == "In place") }
+
+  expect first.is_disabled("Undo") and not second.is_disabled("Undo")
+}
