@@ -1,6 +1,7 @@
 // The page's frame. The rules are in rules/, and the screens in views/.
 import icons { Icon }
 import site
+import widgets/toasts
 import widgets/tooltips
 import ./state
 import ./views/yard_screen { YardScreen }
@@ -33,6 +34,7 @@ view Page() {
       </div>
     </header>
     <main class="screen"><YardScreen/></main>
+    <toasts.ToastList/>
     <tooltips.Tooltips/>
   </div>
 }

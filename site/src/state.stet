@@ -2,9 +2,11 @@
 import json { Json }
 import storage
 import extra/undo { History }
-import ./rules/audit { Audit, Finding }
+import widgets/toasts
+import ./rules/audit { Audit, Finding, Identity }
 import ./rules/closing { Report, Status }
 import ./rules/identify
+import ./rules/plausibility { Sighting }
 import ./rules/tire { Odometer }
 import ./rules/vehicle { Name, Wheel }
 import ./sample/sample
@@ -52,6 +54,28 @@ pub fn enter(wheel: Wheel, finding: Finding?) { change(saved => saved.audit.ente
 
 pub fn set_odometer(vehicle: Name, reading: Odometer?) {
   change(saved => saved.audit.set_odometer(vehicle, reading))
+}
+
+// Confirms all of these, or none of them.
+pub fn confirm(identities: [(Wheel, Identity)]) {
+  change(saved => {
+    for (wheel, identity) in identities { saved.audit.confirm(wheel, identity) }
+  }) catch _ {
+    toasts.show(
+      "That no longer fits the readings and confirmations, so it wasn't confirmed.",
+      kind: :error,
+    )
+  }
+}
+
+pub fn withdraw(wheels: [Wheel]) {
+  change(saved => {
+    for wheel in wheels { saved.audit.unconfirm(wheel) }
+  })
+}
+
+pub fn sighting_at(wheel: Wheel) -> Sighting? {
+  plausibility.sighting(@audit, wheel, try @audit.reading_at(wheel))
 }
 
 pub fn undo() {

@@ -22,13 +22,16 @@ pub fn Verdict.identity(self) -> Identity? {
   if self is :confirmed(identity) | :suggested(identity) { identity } else { none }
 }
 
-pub fn Verdict.offers(self, serial: Serial) -> Bool {
-  if self is :undecided(choices) {
-    choices.has(:recorded(serial))
-  } else {
-    @identity() == :recorded(serial)
+// The one identity that a verdict names, or those that it leaves the fitter to choose from.
+pub fn Verdict.identities(self) -> List<Identity> {
+  match self {
+    :confirmed(identity) | :suggested(identity) => [identity]
+    :undecided(choices) => choices
+    :recheck(_) => []
   }
 }
+
+spec fn Verdict.offers(self, serial: Serial) -> Bool { @identities().has(:recorded(serial)) }
 
 // Gives a verdict for each wheel on which a tire was found.
 pub fn identify(audit: Audit) -> Map<Wheel, Verdict> {

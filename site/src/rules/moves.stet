@@ -95,18 +95,16 @@ fn story_of(fleet: Fleet, chain: [Move]) -> Story {
 pub fn unaccounted(audit: Audit, verdicts: Map<Wheel, Verdict>) -> List<Tire> {
   var in_view = Set<Text>()
   for wheel, verdict in verdicts {
-    match verdict {
-      :confirmed(identity) | :suggested(identity) => note(edit in_view, identity)
-      :undecided(choices) => for identity in choices { note(edit in_view, identity) }
-      :recheck(_) => if audit.reading_at(wheel) is some(reading) { in_view.add(reading.serial) }
+    for identity in verdict.identities() {
+      if identity is :recorded(serial) { in_view.add(serial) }
+    }
+
+    if verdict is :recheck(_) and audit.reading_at(wheel) is some(reading) {
+      in_view.add(reading.serial)
     }
   }
 
   audit.fleet.tires.values().filter(tire => is_sought(audit, tire) and not in_view.has(tire.serial))
-}
-
-fn note(edit serials: Set<Text>, identity: Identity) {
-  if identity is :recorded(serial) { serials.add(serial) }
 }
 
 // An audit can't miss a tire that's in the store, or on a wheel that nobody has looked at.

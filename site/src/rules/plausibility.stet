@@ -89,6 +89,10 @@ pub fn wear_doubt(audit: Audit, tire: Tire, sighting: Sighting) -> Size {
   min(5 * miss * miss / (spread * spread), most_wear_doubt)
 }
 
+pub fn is_odd_wear(audit: Audit, tire: Tire, sighting: Sighting) -> Bool {
+  wear_doubt(audit, tire, sighting) > margin
+}
+
 pub fn doubt(audit: Audit, tire: Tire, sighting: Sighting) -> Size {
   is_unchecked = tire.place is :fitted(from) and not audit.findings.has(from)
   journey(tire, sighting.wheel).doubt

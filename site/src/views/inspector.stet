@@ -1,17 +1,20 @@
 // The panel for one wheel, where the fitter enters what he finds.
 import ../drafts { Draft, Mistake }
 import ../rules/audit { Finding }
+import ../rules/plausibility
 import ../rules/vehicle { Wheel }
 import ../selection
 import ../state
 import ./size_field { SizeField }
 import ./status_badge { StatusBadge }
+import ./verdict { Preview, VerdictPanel }
 
 pub view Inspector(wheel: Wheel) {
   var just_saved: Wheel? = none
 
   fn save(finding: Finding?) {
-    is_first_look = finding is not none and state.status_at(wheel) is :unchecked
+    // Only a reading moves on, or a double click on "No tire here" would mark the next wheel too.
+    is_first_look = finding is some(:tire(_)) and state.status_at(wheel) is :unchecked
     state.enter(wheel, finding)
     drafts.discard(wheel)
     @just_saved = wheel
@@ -39,7 +42,18 @@ pub view Inspector(wheel: Wheel) {
       <StatusBadge status={state.status_at(wheel)}/>
     </header>
     <ReadingForm key={wheel} wheel={wheel} on.save={save(value)}/>
+    <Identification key={wheel} wheel={wheel}/>
   </section>
+}
+
+view Identification(wheel: Wheel) {
+  if drafts.is_unsaved(wheel) {
+    reading = drafts.draft_at(wheel).reading() catch _ { return }
+    <Preview sighting={plausibility.sighting(state.audit, wheel, reading)}/>
+  } else if state.sighting_at(wheel) is some(sighting)
+      and state.verdicts.get(wheel) is some(verdict) {
+    <VerdictPanel sighting={sighting} verdict={verdict}/>
+  }
 }
 
 view ReadingForm(wheel: Wheel, on.save: Finding?) {

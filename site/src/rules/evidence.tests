@@ -1,0 +1,37 @@
+import ./helpers { audit_of, fitted, reading, stored, wheel }
+
+fn yard() -> Audit {
+  tires = [
+    stored("MX103", 9.0),
+    fitted("T1 1R", "MX102", 9.0),
+    fitted("T1 1L", "MX101", 9.0),
+    fitted("R1 1L", "MX104", 3.0),
+    fitted("R1 1R", "MX105", 3.0),
+  ]
+
+  audit_of(tires, [("R1 1R", "*5", 3.0)])
+}
+
+fn at_first_wheel(pattern: Str) -> Sighting {
+  plausibility.sighting(yard(), wheel("T1 1L"), reading(pattern, 8.0))
+}
+
+fn missed(pattern: Str) -> List<(Text, Objection)> {
+  near_misses(yard(), at_first_wheel(pattern)).map(miss => ("{miss.tire.serial}", miss.objection))
+}
+
+test "candidates come in order of plausibility" {
+  expect candidates(yard(), at_first_wheel("MX*")).map(it => it.serial)
+    == ["MX101", "MX103", "MX102"]
+}
+
+test "a near miss is the recorded tire, or a stray one with a telling serial" {
+  expect missed("MX*").is_empty()
+  expect missed("MX1*") == [("MX104", :tread_grew)]
+  expect missed("ZZ*") == [("MX101", :other_serial)]
+}
+
+test "a fragment with no * is noticed" {
+  expect looks_cut_short(yard(), "103")
+  expect ["*103", "MX103", "999"].all(pattern => not looks_cut_short(yard(), pattern))
+}
