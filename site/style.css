@@ -35,3 +35,11 @@ main.screen {
 .screen-head { display: flex; flex-wrap: wrap; gap: 0.75rem 1.5rem; align-items: end; justify-content: space-between }
 .serial { font-family: var(--mono); font-size: 0.95em; overflow-wrap: anywhere }
 .problem { color: var(--destructive) }
+
+/* A move has the same color in a story's drawing as in its list. */
+[data-series="1"] { --series: light-dark(#1558d6, #8ab8ff) }
+[data-series="2"] { --series: light-dark(#c2410c, #ffab70) }
+[data-series="3"] { --series: light-dark(#047857, #5fdcae) }
+[data-series="4"] { --series: light-dark(#a21caf, #ee9cf7) }
+[data-series="5"] { --series: light-dark(#8a6100, #f0cc5a) }
+[data-series="0"] { --series: light-dark(#be123c, #ff96ad) }

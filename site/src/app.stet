@@ -3,7 +3,9 @@ import icons { Icon }
 import site
 import widgets/toasts
 import widgets/tooltips
+import ./screens { Screen }
 import ./state
+import ./views/moves_screen { MovesScreen }
 import ./views/yard_screen { YardScreen }
 
 const config = site.Config { base: "./" }
@@ -12,6 +14,9 @@ view Page() {
   <div class="shell">
     <header>
       <span class="brand"><Icon name={icons.truck}/>"Tire Audit"</span>
+      <nav>
+        for screen in Screen.all { <ScreenLink screen={screen}/> }
+      </nav>
       <div class="row">
         <button
           class="ghost icon"
@@ -33,8 +38,30 @@ view Page() {
         </button>
       </div>
     </header>
-    <main class="screen"><YardScreen/></main>
+    <main class="screen">
+      match screens.current {
+        :yard => <YardScreen/>
+        :moves => <MovesScreen/>
+      }
+    </main>
     <toasts.ToastList/>
     <tooltips.Tooltips/>
   </div>
+}
+
+view ScreenLink(screen: Screen) {
+  <a
+    href="?screen={screen.name}"
+    aria-label={screen.label}
+    aria-current={if screen == screens.current { "page" }}
+  >
+    match screen {
+      :yard => <Icon name={icons.warehouse}/>
+      :moves => <Icon name={icons.arrow_left_right}/>
+    }
+    {screen.label}
+    if screen is :moves and state.open_count > 0 {
+      <span class="badge primary">{state.open_count}</span>
+    }
+  </a>
 }

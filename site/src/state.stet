@@ -6,6 +6,7 @@ import widgets/toasts
 import ./rules/audit { Audit, Finding, Identity }
 import ./rules/closing { Report, Status }
 import ./rules/identify
+import ./rules/moves
 import ./rules/plausibility { Sighting }
 import ./rules/tire { Odometer }
 import ./rules/vehicle { Name, Wheel }
@@ -31,8 +32,13 @@ pub live is_sample = @store.value.is_sample
 pub live verdicts = identify.identify(@audit)
 pub live wheels = @fleet.wheels()
 
+pub live stories = moves.stories(@audit, @verdicts)
+pub live unaccounted = moves.unaccounted(@audit, @verdicts)
+
 pub live statuses =
   Map.of(@wheels, wheel => (wheel, closing.status(@audit, wheel, @verdicts.get(wheel))))
+
+pub live open_count = @statuses.count((_, status) => status.holds_up_closing)
 
 pub fn status_at(wheel: Wheel) -> Status { @statuses.get(wheel) else :unchecked }
 

@@ -24,3 +24,42 @@ pub fn axle_y(axle: Int) -> F64 { first_axle + axle_spacing * F64(axle - 1) }
 pub fn center(wheel: Wheel) -> Point { Point { x: across(wheel.spot), y: axle_y(wheel.axle) } }
 
 pub fn length_of(vehicle: Vehicle) -> F64 { axle_y(vehicle.axles.size) + 48.0 }
+
+// A curve from `start` to `end`, which heads for `first` and arrives from `second`.
+pub data Curve { start: Point, first: Point, second: Point, end: Point }
+
+// Curves bow to the left of the way they go, so the two arrows of a swap never overlap.
+pub fn curve_between(from: Point, to: Point) -> Curve {
+  (dx, dy) = (to.x - from.x, to.y - from.y)
+  length = distance(from, to)
+  bow = min(44.0 + length * 0.14, 84.0) / length
+  first = Point { x: from.x + dx * 0.15 + dy * bow, y: from.y + dy * 0.15 - dx * bow }
+  second = Point { x: to.x - dx * 0.15 + dy * bow, y: to.y - dy * 0.15 - dx * bow }
+  Curve { start: toward(from, first, 20.0), first, second, end: toward(to, second, 30.0) }
+}
+
+pub fn straight_line(from: Point, to: Point) -> Curve {
+  Curve {
+    start: from,
+    first: toward(from, to, 20.0),
+    second: toward(from, to, 20.0),
+    end: toward(to, from, 26.0),
+  }
+}
+
+pub fn Curve.middle(self) -> Point {
+  Point {
+    x: (@start.x + 3.0 * (@first.x + @second.x) + @end.x) / 8.0,
+    y: (@start.y + 3.0 * (@first.y + @second.y) + @end.y) / 8.0,
+  }
+}
+
+// The direction in which the curve arrives, in degrees.
+pub fn Curve.heading(self) -> F64 { (@end.y - @second.y).atan2(@end.x - @second.x).to_degrees() }
+
+fn distance(a: Point, b: Point) -> F64 { (b.x - a.x).hypot(b.y - a.y) }
+
+fn toward(from: Point, to: Point, length: F64) -> Point {
+  share = length / distance(from, to)
+  Point { x: from.x + (to.x - from.x) * share, y: from.y + (to.y - from.y) * share }
+}

@@ -1,0 +1,134 @@
+// The screen on which the fitter settles what's open, and confirms the moves.
+import icons { Icon }
+import ../rules/identify { Verdict }
+import ../rules/moves { Move, Story }
+import ../rules/vehicle { Wheel }
+import ../screens
+import ../state
+import ./candidate { MarkedSerial, Wear }
+import ./status_badge { StatusBadge }
+import ./story_card { StoryCard }
+import ./verdict { Choices, NearMisses }
+import ./words
+
+pub view MovesScreen() {
+  questions = state.wheels.filter(wheel => state.status_at(wheel) is :undecided | :recheck)
+  waiting = state.stories.flat_map(story => story.moves.filter(move => not move.is_confirmed))
+
+  <header class="screen-head">
+    <hgroup>
+      <h1>"What happened on the road"</h1>
+      <p>
+        "{waiting.size.with_noun("move", "moves")} to confirm, and {questions.size.with_noun("wheel", "wheels")} for you to settle."
+      </p>
+    </hgroup>
+    if not waiting.is_empty() {
+      <button on.click={confirm(waiting)}>
+        <Icon name={icons.check_check}/>"Confirm all moves"
+      </button>
+    }
+  </header>
+  if state.stories.is_empty() and questions.is_empty() {
+    <p class="empty">
+      if state.audit.findings.is_empty() {
+        "Nothing has been checked yet. Enter what you find in the yard, and any moves will show here."
+      } else {
+        "Every tire found so far is where the records say."
+      }
+    </p>
+  }
+  for story in state.stories key story.title() { <OpenStory story={story}/> }
+  if not questions.is_empty() {
+    <h2>"For you to settle"</h2>
+    <div class="questions">
+      for wheel in questions key wheel {
+        if state.verdicts.get(wheel) is some(verdict) {
+          <Question wheel={wheel} verdict={verdict}/>
+        }
+      }
+    </div>
+  }
+}
+
+fn confirm(moves: [Move]) {
+  state.confirm(moves.filter(move => not move.is_confirmed).map(move => (move.to, move.identity())))
+}
+
+view OpenStory(story: Story) {
+  <StoryCard story={story} fleet={state.fleet}>
+    view detail(move) { <MoveEvidence move={move}/> }
+    if story.is_confirmed() {
+      <button
+        class="small ghost"
+        aria-label="Withdraw {story.title()}"
+        on.click={state.withdraw(story.moves.map(move => move.to))}
+      >
+        "Withdraw"
+      </button>
+      <StatusBadge status={:confirmed}/>
+    } else {
+      <button class="primary" aria-label="Confirm {story.title()}" on.click={confirm(story.moves)}>
+        "Confirm"
+      </button>
+    }
+  </StoryCard>
+}
+
+view MoveEvidence(move: Move) {
+  sighting = state.sighting_at(move.to) else return
+  reading = sighting.reading
+  tire = state.fleet.tires.get(move.serial else "")
+
+  <div class="evidence">
+    if tire is some(known) {
+      <Wear tire={known} sighting={sighting}/>
+    } else {
+      <small>"{reading.size}, with {reading.tread} mm"</small>
+    }
+  </div>
+  <div class="identity row">
+    if tire is some(known) {
+      <MarkedSerial serial={known.serial} pattern={reading.serial}/>
+    } else {
+      <span class="serial">{reading.serial}</span>
+      if move.serial is some(tag) and tag != reading.serial { <small>"to be tagged {tag}"</small> }
+    }
+    <button
+      class="link small"
+      aria-label="Review {move.to.label()}"
+      on.click={screens.open_wheel(move.to)}
+    >
+      "Review"
+    </button>
+  </div>
+  if state.unaccounted.first_where(it => it.wheel() == move.to) is some(gone) {
+    <small class="gone warning">"{gone.serial}, which was here, is unaccounted for."</small>
+  }
+}
+
+view Question(wheel: Wheel, verdict: Verdict) {
+  sighting = state.sighting_at(wheel) else return
+
+  <article class="question card" aria-label={wheel.label()}>
+    <header><h3>{wheel.label()}</h3><StatusBadge status={state.status_at(wheel)}/></header>
+    <p>
+      "Read as "
+      <b class="serial">{sighting.reading.serial}</b>
+      ", with {sighting.reading.tread} mm. "
+      if verdict is :recheck(conflict) {
+        {words.conflict(conflict)}
+      } else {
+        "These are equally plausible."
+      }
+    </p>
+    <Choices sighting={sighting} identities={verdict.identities()}/>
+    if verdict is :recheck(_) { <NearMisses sighting={sighting}/> }
+    <button
+      class="link"
+      aria-label="Read {wheel.label()} again"
+      on.click={screens.open_wheel(wheel)}
+    >
+      "Read it again"
+    </button>
+  </article>
+}

@@ -1,0 +1,75 @@
+import test_tabs { BrowserTab, css, open_tab }
+
+with test_tabs
+
+const swap = "[aria-label='Trailer swap: TR-05 and TR-08']"
+
+fn progress(tab: BrowserTab) -> List<Text> { tab.texts(css(".screen-head p, nav .badge")) }
+
+test "each story lists its moves" {
+  tab = open_tab("/?screen=moves")
+  expect progress(tab) == ["13", "10 moves to confirm, and 3 wheels for you to settle."]
+  expect tab.texts(css(".route")) == [
+    "TK-14 2RI → TK-14 2LO",
+    "TK-14 2LO → TK-14 2RI",
+    "TK-14 2RO → TK-14 2LI",
+    "TK-14 2LI → TK-14 2RO",
+    "Not on record → TK-22 3RO",
+    "TR-08 1R → TR-05 3L",
+    "TR-05 3L → TR-08 1R",
+    "In the store → TR-08 3R",
+    "TR-11 3L → TR-11 1L",
+    "TR-11 3R → TR-11 1R",
+  ]
+
+  expect tab.texts(css("{swap} .identity .serial")) == ["HK915084", "PR135120"]
+  expect tab.texts(css(".gone")) == [
+    "GY271082, which was here, is unaccounted for.",
+    "DN358436, which was here, is unaccounted for.",
+  ]
+}
+
+// Whether the arrow with this number starts at one point and ends at another, to within a wheel.
+fn joins(tab: BrowserTab, number: Int, from: (F64, F64), to: (F64, F64)) -> Bool {
+  path = tab.attribute(css("{swap} .arrow[data-series='{number}'] .shaft"), "d") else ""
+  numbers =
+    path.replace("M", "").replace("C", " ").words().list().filter_map(word => word.to_float())
+  (numbers[0] - from.0).hypot(numbers[1] - from.1) < 31.0
+    and (numbers[6] - to.0).hypot(numbers[7] - to.1) < 31.0
+}
+
+test "an arrow runs from the wheel on record to the one where the tire was found" {
+  tab = open_tab("/?screen=moves")
+  first_trailer_3l = (34.0, 230.0)
+  second_trailer_1r = (466.0, 62.0)
+  expect tab.texts(css("{swap} .name")) == ["TR-05", "TR-08"]
+  expect tab.texts(css("{swap} .wheel[data-status=moved]")) == ["3L", "1R"]
+  expect joins(tab, 1, second_trailer_1r, first_trailer_3l)
+  expect joins(tab, 2, first_trailer_3l, second_trailer_1r)
+}
+
+test "a story is confirmed and withdrawn as a whole" {
+  tab = open_tab("/?screen=moves")
+  tab.click("Confirm Rotation: TK-14")
+  expect progress(tab) == ["9", "6 moves to confirm, and 3 wheels for you to settle."]
+  tab.click("Withdraw Rotation: TK-14")
+  expect progress(tab)[0] == "13"
+}
+
+test "confirming everything leaves the ties and the rechecks to the fitter" {
+  tab = open_tab("/?screen=moves")
+  tab.click("Confirm all moves")
+  expect tab.texts(css(".question h3")) == ["TK-22 3LI", "TR-11 3L", "TR-11 3R"]
+  expect tab.is_visible("to be tagged TAG0001")
+  tab.click("Confirm FK772051 at TR-11 3R")
+  expect progress(tab) == ["2", "1 move to confirm, and 1 wheel for you to settle."]
+}
+
+test "a wheel opens in the yard, and Back returns to the moves" {
+  tab = open_tab("/")
+  tab.click("Moves")
+  tab.click("Read TK-22 3LI again")
+  expect tab.texts(css("#inspector h2")) == ["TK-22 3LI"]
+  tab.back()
+  expect tab.is_visible("What happened on the road")
+}
