@@ -43,3 +43,7 @@ main.screen {
 [data-series="4"] { --series: light-dark(#a21caf, #ee9cf7) }
 [data-series="5"] { --series: light-dark(#8a6100, #f0cc5a) }
 [data-series="0"] { --series: light-dark(#be123c, #ff96ad) }
+
+@media print {
+  .screen-only { display: none }
+}

@@ -1,11 +1,13 @@
 // The page's frame. The rules are in rules/, and the screens in views/.
 import icons { Icon }
 import site
+import widgets/dialog
 import widgets/toasts
 import widgets/tooltips
 import ./screens { Screen }
 import ./state
 import ./views/moves_screen { MovesScreen }
+import ./views/report_screen { ReportScreen }
 import ./views/yard_screen { YardScreen }
 
 const config = site.Config { base: "./" }
@@ -17,7 +19,7 @@ view Page() {
       <nav>
         for screen in Screen.all { <ScreenLink screen={screen}/> }
       </nav>
-      <div class="row">
+      <div class="row screen-only">
         <button
           class="ghost icon"
           aria-label="Undo"
@@ -42,8 +44,10 @@ view Page() {
       match screens.current {
         :yard => <YardScreen/>
         :moves => <MovesScreen/>
+        :report => <ReportScreen/>
       }
     </main>
+    <dialog.ConfirmDialog/>
     <toasts.ToastList/>
     <tooltips.Tooltips/>
   </div>
@@ -58,6 +62,7 @@ view ScreenLink(screen: Screen) {
     match screen {
       :yard => <Icon name={icons.warehouse}/>
       :moves => <Icon name={icons.arrow_left_right}/>
+      :report => <Icon name={icons.clipboard_check}/>
     }
     {screen.label}
     if screen is :moves and state.open_count > 0 {

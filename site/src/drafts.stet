@@ -39,3 +39,9 @@ pub fn keep(wheel: Wheel, draft: Draft) {
 }
 
 pub fn discard(wheel: Wheel) { _ = @drafts.swap_remove(wheel) }
+
+pub fn has_any() -> Bool {
+  @drafts.any((wheel, _) => state.fleet.has_wheel(wheel) and is_unsaved(wheel))
+}
+
+pub fn discard_all() { @drafts.clear() }

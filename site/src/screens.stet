@@ -6,6 +6,7 @@ import ./selection
 pub table Screen | label: Str {
   yard           | "Yard"
   moves          | "Moves"
+  report         | "Report"
 }
 
 pub live current = Screen.from_name(router.query("screen") else "") else :yard

@@ -1,6 +1,7 @@
 // What the page saves, and all that follows from it.
 import json { Json }
 import storage
+import time
 import extra/undo { History }
 import widgets/toasts
 import ./rules/audit { Audit, Finding, Identity }
@@ -15,6 +16,8 @@ import ./sample/sample
 data Saved { audit: Audit, report: Report? = none, is_sample: Bool = false }
 Saved is Json
 
+data StillOpen {}
+
 var history = History<Saved>.new(max_steps: 100)
 
 // A morning in the yard mustn't be lost if the phone kills the browser, which is what :unsent is
@@ -28,6 +31,7 @@ live store = storage.slot(
 
 pub live audit = @store.value.audit
 pub live fleet = @audit.fleet
+pub live report = @store.value.report
 pub live is_sample = @store.value.is_sample
 pub live verdicts = identify.identify(@audit)
 pub live wheels = @fleet.wheels()
@@ -78,6 +82,20 @@ pub fn withdraw(wheels: [Wheel]) {
   change(saved => {
     for wheel in wheels { saved.audit.unconfirm(wheel) }
   })
+}
+
+// Returns false if the audit can't close, which another tab may just have brought about.
+pub fn close(today: time.Date) -> Bool {
+  change(saved => {
+    if saved.audit.findings.is_empty() { fail StillOpen {} }
+    closed = closing.close(saved.audit, today) else fail StillOpen {}
+    saved.audit = Audit(closed.fleet)
+    saved.report = closed
+  }) catch _ {
+    return false
+  }
+
+  true
 }
 
 pub fn sighting_at(wheel: Wheel) -> Sighting? {

@@ -19,3 +19,13 @@ pub fn save_reading(tab: BrowserTab, serial: Str, tread: Str) {
   tab.type("Tread (mm)", tread)
   tab.click("Save reading")
 }
+
+// Settles all that's open in the sample, and ends on the report screen.
+pub fn settle_sample(tab: BrowserTab) {
+  open_wheel(tab, "TK-22 3LI")
+  save_reading(tab, "GY271049", "1.0")
+  tab.click("Moves")
+  tab.click("Confirm FK772056 at TR-11 3L")
+  tab.click("Confirm all moves")
+  tab.click("Report")
+}

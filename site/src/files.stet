@@ -1,0 +1,17 @@
+// The spreadsheets that the page gives out.
+import ./rules/closing { Report }
+import ./rules/fleet { Fleet }
+import ./rules/sheet
+
+fn download(name: Str, csv: Str) {
+  Files.download(Files.from_bytes(name, "text/csv", csv.bytes))
+}
+
+pub fn download_records(fleet: Fleet) { download("tire-records.csv", sheet.write_records(fleet)) }
+
+pub fn download_unaccounted(report: Report) {
+  download(
+    "tires-unaccounted-{report.date}.csv",
+    sheet.write_tires(report.fleet, report.unaccounted()),
+  )
+}

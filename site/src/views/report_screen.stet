@@ -1,0 +1,148 @@
+// Closing the audit, and the report of the last one that was closed.
+import icons { Icon }
+import locale
+import widgets/dialog
+import ../drafts
+import ../files
+import ../rules/closing { Report }
+import ../rules/moves { Move }
+import ../rules/tire { Tire }
+import ../state
+import ./story_card { StoryCard }
+import ./tire_table { TireList }
+
+pub view ReportScreen() {
+  if state.report is none or not state.audit.findings.is_empty() { <OpenAudit/> }
+  if state.report is some(report) { <ClosedAudit report={report}/> }
+}
+
+action close_audit() {
+  skip if running
+
+  unchecked = state.wheels.size - state.audit.findings.size
+  if unchecked > 0 or drafts.has_any() {
+    detail = "{unchecked.with_noun("unchecked wheel", "unchecked wheels")} will stay as recorded, and any reading that isn't saved will be dropped."
+    if not await dialog.confirm(
+      "Close before you've finished?",
+      detail: detail,
+      accept: "Close anyway",
+    ) {
+      return
+    }
+  }
+
+  today = locale.local_date(Clock.now()) else panic("today has a date")
+  if state.close(today) { drafts.discard_all() }
+}
+
+view OpenAudit() {
+  checked = state.audit.findings.size
+  confirmed = state.statuses.count((_, status) => status is :confirmed)
+
+  <section class="open-audit">
+    <header class="screen-head">
+      <hgroup>
+        <h1>"This audit so far"</h1>
+        <p>"Closing it writes the confirmed moves and the new tread depths into the records."</p>
+      </hgroup>
+      <button
+        class="primary"
+        disabled={checked == 0 or state.open_count > 0}
+        on.click={close_audit()}
+      >
+        "Close audit and correct records"
+      </button>
+    </header>
+    if checked == 0 {
+      <p class="alert">
+        <span>
+          "Nothing has been checked yet. " <a href="?screen=yard">"Start in the yard."</a>
+        </span>
+      </p>
+    } else if state.open_count > 0 {
+      <p class="alert warning">
+        <span>
+          "{state.open_count.with_noun("wheel needs", "wheels need")} your word before it can close. "
+          <a href="?screen=moves">"Review the moves."</a>
+        </span>
+      </p>
+    }
+    <Totals
+      checked={checked}
+      wheels={state.wheels.size}
+      moves={confirmed}
+      unaccounted={state.unaccounted.size}
+    />
+    <h2>"Not found so far"</h2>
+    <TireList
+      tires={state.unaccounted.map(as_missing)}
+      label="Not found so far"
+      empty="Every tire that was looked for has been found."
+    />
+  </section>
+}
+
+fn as_missing(tire: Tire) -> Tire {
+  Tire { ..tire, place: :missing(tire.wheel() else return tire) }
+}
+
+view ClosedAudit(report: Report) {
+  unaccounted = report.unaccounted()
+
+  <section class="closed-audit">
+    <header class="screen-head">
+      <hgroup>
+        <h1>"Audit of {locale.date(report.date)}"</h1>
+        <p>"It's closed, and its corrections are in the records."</p>
+      </hgroup>
+      <div class="row screen-only">
+        <button on.click={files.download_records(report.fleet)}>
+          <Icon name={icons.download}/>"Corrected records"
+        </button>
+        <button disabled={unaccounted.is_empty()} on.click={files.download_unaccounted(report)}>
+          <Icon name={icons.download}/>"Unaccounted list"
+        </button>
+        <button on.click={Window.print()}><Icon name={icons.printer}/>"Print"</button>
+      </div>
+    </header>
+    <Totals
+      checked={report.checked}
+      wheels={report.fleet.wheels().size}
+      moves={report.stories.sum(story => story.moves.size)}
+      unaccounted={unaccounted.size}
+    />
+    <h2>"Tires unaccounted for"</h2>
+    <TireList
+      tires={unaccounted}
+      label="Tires unaccounted for"
+      empty="Every tire that was looked for was found."
+    />
+    if not report.stories.is_empty() { <h2>"Confirmed moves"</h2> }
+    for story in report.stories key story.title() {
+      <StoryCard story={story} fleet={report.fleet}>
+        view detail(move) { <MovedTire move={move} report={report}/> }
+      </StoryCard>
+    }
+  </section>
+}
+
+view MovedTire(move: Move, report: Report) {
+  tire = report.fleet.tire_at(move.to) else return
+
+  <span class="moved-tire">
+    <span class="serial">{tire.serial}</span> ", {tire.tread} mm"
+    if move.from is none and not tire.note.is_empty() {
+      <small class="warning">
+        "{tire.note}. Mark the tire {tire.serial}, or give its record the full serial."
+      </small>
+    }
+  </span>
+}
+
+view Totals(checked: Int, wheels: Int, moves: Int, unaccounted: Int) {
+  <dl class="stats">
+    <div><dt>"Wheels checked"</dt><dd>"{checked} of {wheels}"</dd></div>
+    <div><dt>"Moves confirmed"</dt><dd>{moves}</dd></div>
+    <div><dt>"Unaccounted for"</dt><dd>{unaccounted}</dd></div>
+  </dl>
+}

@@ -1,0 +1,86 @@
+import test_tabs { BrowserTab, css, open_tab }
+import ../steps { open_vehicle, open_wheel, save_reading, settle_sample, wheel_statuses }
+
+with test_tabs
+
+const close = "Close audit and correct records"
+
+fn closed_sample() -> BrowserTab {
+  tab = open_tab("/")
+  settle_sample(tab)
+  tab.click(close)
+  tab.click("Close anyway")
+  tab
+}
+
+test "an audit with open wheels shows what's known, and can't close" {
+  set_time_limit(2m)
+  tab = open_tab("/?screen=report")
+  expect tab.texts(css(".stats dd")) == ["38 of 42", "0", "2"] and tab.is_disabled(close)
+  expect tab.texts(css("td .serial")) == ["GY271082", "DN358436"]
+}
+
+test "closing with wheels unchecked asks first" {
+  set_time_limit(2m)
+  tab = open_tab("/")
+  settle_sample(tab)
+  tab.click(close)
+  expect tab.has_text(css("dialog"), "4 unchecked wheels will stay as recorded")
+  tab.click("Cancel")
+  expect tab.texts(css("h1")) == ["This audit so far"]
+  expect tab.texts(css(".stats dd")) == ["38 of 42", "12", "2"]
+}
+
+test "the report lists the tires unaccounted for, and the tags to mark" {
+  set_time_limit(2m)
+  tab = closed_sample()
+  tab.reload()
+  expect tab.texts(css(".closed-audit dd")) == ["38 of 42", "12", "2"]
+  expect tab.texts(css("td > span")) == [
+    "GY271082", "Missing from TK-22 3RO", "315/80R22.5", "10.8", "",
+    "DN358436", "Missing from TR-08 3R", "385/65R22.5", "6.2", "",
+  ]
+
+  expect tab.texts(css(".moved-tire small"))
+    == ["Serial read as LL88*15. Mark the tire TAG0001, or give its record the full serial."]
+}
+
+test "closing corrects the records, and starts a new audit from them" {
+  set_time_limit(2m)
+  tab = closed_sample()
+  tab.click("Yard")
+  open_vehicle(tab, "TR-11")
+  expect tab.texts(css(".recorded .serial"))
+    == ["FK769318", "FK769342", "FK770483", "FK770497", "FK772056", "FK772051"]
+  expect tab.texts(css("[data-wheel='3L'] .recorded span")) == ["FK772056", "9.6 mm"]
+  expect wheel_statuses(tab).all(it => it == "Not checked")
+  expect tab.texts(css("#distance")) == ["Last recorded at 136,000 km"]
+  tab.click("Undo")
+  expect wheel_statuses(tab)[0] == "Confirmed"
+}
+
+test "a tire that was unaccounted for can turn up in the next audit" {
+  set_time_limit(2m)
+  tab = closed_sample()
+  tab.click("Yard")
+  open_wheel(tab, "TR-05 1L")
+  save_reading(tab, "*8436", "5")
+  tab.click("Moves")
+  expect tab.texts(css(".route")) == ["Missing from TR-08 3R → TR-05 1L"]
+  tab.click("Report")
+  expect tab.texts(css(".open-audit td .serial")) == ["GY271082", "PR120643"]
+}
+
+test "the corrected records and the unaccounted list can be downloaded" {
+  set_time_limit(2m)
+  tab = closed_sample()
+  tab.click("Corrected records")
+  tab.click("Unaccounted list")
+  [records, lost] = tab.downloads().map(file => file.text()) else panic("two files")
+  expect records.lines().size == 1 + 42 + 3
+  expect records.lines().has("TR-08,T2-T2-T2,3R,CT661209,385/65R22.5,14.2,331000,fitted,,,")
+  expect lost.lines()[1..] == [
+    "TK-22,S2-D4-D4,3RO,GY271082,315/80R22.5,10.8,268500,missing,,,",
+    "TR-08,T2-T2-T2,3R,DN358436,385/65R22.5,6.2,301000,missing,,,",
+  ]
+}

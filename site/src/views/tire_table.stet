@@ -1,0 +1,44 @@
+// A list of tire records, to sort, search and filter.
+import fields
+import extra/data_table { column }
+import ../rules/serial { Serial }
+import ../rules/tire { Depth, Tire }
+import ./words
+
+data Row { serial: Serial, place: Text, status: Text, size: Text, tread: Depth, remarks: Text }
+Row is fields.Fields
+
+fn row_for(tire: Tire) -> Row {
+  work = tire.work.map(it => "{it.kind.label} to {it.tread} mm") else ""
+  Row {
+    serial: tire.serial,
+    place: words.place(tire.place),
+    status: match tire.place {
+      :fitted(_) => "Fitted"
+      :in_store => "In the store"
+      :missing(_) => "Unaccounted for"
+    },
+    size: tire.size,
+    tread: tire.tread,
+    remarks: [work, tire.note].filter(part => not part.is_empty()).join(". "),
+  }
+}
+
+const columns = [
+  column("serial", "Serial"),
+  column("place", "Position"),
+  column("size", "Size"),
+  column("tread", "Tread (mm)", numeric: true),
+  column("remarks", "Remarks"),
+]
+
+// A short list needs no toolbar, and is all on one page so that it prints.
+pub view TireList(tires: List<Tire>, label: Str, empty: Str) {
+  live table = data_table.table(tires.map(row_for), row => row.serial, columns, is_paged: false)
+
+  <data_table.Table table={@table} label={label} empty={empty}>
+    view cell(row, field) {
+      <span class.serial={field == "serial"}>{@table.cell_text(row, field)}</span>
+    }
+  </data_table.Table>
+}
