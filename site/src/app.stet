@@ -7,7 +7,9 @@ import widgets/tooltips
 import ./screens { Screen }
 import ./state
 import ./views/moves_screen { MovesScreen }
+import ./views/records_screen { RecordsScreen }
 import ./views/report_screen { ReportScreen }
+import ./views/tire_dialog { TireDialog }
 import ./views/yard_screen { YardScreen }
 
 const config = site.Config { base: "./" }
@@ -45,8 +47,10 @@ view Page() {
         :yard => <YardScreen/>
         :moves => <MovesScreen/>
         :report => <ReportScreen/>
+        :records => <RecordsScreen/>
       }
     </main>
+    <TireDialog/>
     <dialog.ConfirmDialog/>
     <toasts.ToastList/>
     <tooltips.Tooltips/>
@@ -63,6 +67,7 @@ view ScreenLink(screen: Screen) {
       :yard => <Icon name={icons.warehouse}/>
       :moves => <Icon name={icons.arrow_left_right}/>
       :report => <Icon name={icons.clipboard_check}/>
+      :records => <Icon name={icons.table_2}/>
     }
     {screen.label}
     if screen is :moves and state.open_count > 0 {

@@ -7,6 +7,7 @@ pub table Screen | label: Str {
   yard           | "Yard"
   moves          | "Moves"
   report         | "Report"
+  records        | "Records"
 }
 
 pub live current = Screen.from_name(router.query("screen") else "") else :yard

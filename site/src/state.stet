@@ -6,10 +6,12 @@ import extra/undo { History }
 import widgets/toasts
 import ./rules/audit { Audit, Finding, Identity }
 import ./rules/closing { Report, Status }
+import ./rules/fleet { Fleet }
 import ./rules/identify
 import ./rules/moves
 import ./rules/plausibility { Sighting }
-import ./rules/tire { Odometer }
+import ./rules/serial { Serial }
+import ./rules/tire { Odometer, Tire }
 import ./rules/vehicle { Name, Wheel }
 import ./sample/sample
 
@@ -101,6 +103,20 @@ pub fn close(today: time.Date) -> Bool {
 pub fn sighting_at(wheel: Wheel) -> Sighting? {
   plausibility.sighting(@audit, wheel, try @audit.reading_at(wheel))
 }
+
+fn change_records<E>(make_change: pure fn(edit Fleet) fails E) {
+  change(saved => {
+    var records = copy saved.audit.fleet
+    make_change(edit records)
+    saved.audit.change_records(records)
+  })
+}
+
+pub fn save_tire(tire: Tire, replacing: Serial?) {
+  change_records(records => records.save_tire(tire, replacing: replacing))
+}
+
+pub fn remove_tire(serial: Serial) { change_records(records => records.remove_tire(serial)) }
 
 pub fn undo() {
   var saved = copy @store.value

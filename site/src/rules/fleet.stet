@@ -41,6 +41,11 @@ pub fn Fleet.has_wheel(self, wheel: Wheel) -> Bool {
 // Lists every wheel in the order that a fitter walks round the yard.
 pub fn Fleet.wheels(self) -> List<Wheel> { @vehicles.values().flat_map(vehicle => vehicle.walk()) }
 
+pub fn Fleet.free_wheels(self) -> List<Wheel> {
+  taken = Set.of(@tires.values().filter_map(tire => tire.wheel()))
+  @vehicles.values().flat_map(vehicle => vehicle.wheels()).filter(wheel => not taken.has(wheel))
+}
+
 pub fn Fleet.tire_at(self, wheel: Wheel) -> read Tire? {
   claim every _, tire in @tires { (tire.place == :fitted(wheel)) == (result == tire) }
 

@@ -1,8 +1,8 @@
 // The records as a spreadsheet, with a row for each wheel and then one for each tire that's off.
 import csv
 import ./fleet { Fleet, Refusal }
-import ./serial
-import ./tire { Place, Tire, Work, WorkKind }
+import ./tire { Place, Tire, WorkKind }
+import ./tire_form { Mistake, TireForm }
 import ./vehicle { Name, Vehicle, Wheel }
 
 const required_columns: List<Text> = ["vehicle", "axles", "position", "serial", "size", "tread_mm"]
@@ -20,14 +20,14 @@ pub fn write_records(fleet: Fleet) -> Text {
   }
 
   for _, tire in fleet.tires {
-    if tire.wheel() is none { rows.push(row_for(fleet, tire.last_wheel(), tire)) }
+    if tire.wheel() is none { rows.push(row_for(fleet, tire.place.last_wheel(), tire)) }
   }
 
   write_rows(rows)
 }
 
 pub fn write_tires(fleet: Fleet, tires: [Tire]) -> Text {
-  write_rows(tires.map(tire => row_for(fleet, tire.last_wheel(), tire)))
+  write_rows(tires.map(tire => row_for(fleet, tire.place.last_wheel(), tire)))
 }
 
 fn write_rows(rows: [List<Text>]) -> Text {
@@ -53,16 +53,16 @@ fn row_for(fleet: Fleet, wheel: Wheel?, tire: Tire?) -> List<Text> {
     ["", "", ""]
   }
 
-  known = tire else return position
+  form = TireForm.of(tire else return position)
   position + [
-    known.serial,
-    known.size,
-    "{known.tread}",
-    known.odometer.map(reading => "{reading}") else "",
-    status_of(known.place),
-    known.work?.kind.name else "",
-    known.work.map(work => "{work.tread}") else "",
-    known.note,
+    form.serial,
+    form.size,
+    form.tread,
+    form.odometer,
+    status_of(form.place),
+    form.work?.name else "",
+    form.work_tread,
+    form.note,
   ]
 }
 
@@ -91,6 +91,7 @@ fn read_rows(text: Str, separator: csv.Separator) -> Fleet {
     add_row(edit fleet, reader) catch error {
       message = match error {
         Problem(problem) => problem.message
+        Mistake(mistake) => mistake.message
         Refusal(refusal) => refusal.message()
       }
 
@@ -114,22 +115,18 @@ fn cell(row: csv.Reader, column: Str) -> Text {
 fn add_row(edit fleet: Fleet, row: csv.Reader) {
   if not cell(row, "axles").is_empty() { add_vehicle(edit fleet, row) }
   if cell(row, "serial").is_empty() and cell(row, "tread_mm").is_empty() { return }
-  odometer = cell(row, "odometer_km")
-  fleet.save_tire(Tire {
-    serial: serial.read_serial(cell(row, "serial"))
-      else refuse("A serial is 1 to 24 letters and digits."),
-    size: tire.read_size(cell(row, "size")) else refuse("The size is missing, or too long."),
+  form = TireForm {
+    serial: cell(row, "serial"),
+    size: cell(row, "size"),
     place: place_in(row),
-    tread: tire.read_depth(cell(row, "tread_mm"))
-      else refuse("The tread has to be 0 to 40 mm, to one decimal place."),
-    odometer: if odometer.is_empty() {
-      none
-    } else {
-      tire.read_odometer(odometer) else refuse("The odometer has to be a whole number of km.")
-    },
+    tread: cell(row, "tread_mm"),
+    odometer: cell(row, "odometer_km"),
     work: work_in(row),
+    work_tread: cell(row, "work_tread_mm"),
     note: cell(row, "note"),
-  })
+  }
+
+  fleet.save_tire(form.read())
 }
 
 fn name_in(row: csv.Reader) -> Name {
@@ -162,12 +159,8 @@ fn wheel_in(row: csv.Reader) -> Wheel {
     else refuse("Write the position like 1L or 2RO.")
 }
 
-fn work_in(row: csv.Reader) -> Work? {
+fn work_in(row: csv.Reader) -> WorkKind? {
   kind = cell(row, "work").lower_ascii()
   if kind.is_empty() { return none }
-  Work {
-    kind: WorkKind.from_name(kind) else refuse("The work has to be regrooved or retreaded."),
-    tread: tire.read_depth(cell(row, "work_tread_mm"))
-      else refuse("Give the tread after the work in work_tread_mm."),
-  }
+  WorkKind.from_name(kind) else refuse("The work has to be regrooved or retreaded.")
 }

@@ -1,4 +1,5 @@
 import ./helpers { fitted, fleet_of, stored, wheel }
+import ./tire { Work }
 
 const header = "vehicle,axles,position,serial,size,tread_mm"
 

@@ -59,9 +59,9 @@ pub fn Tire.wheel(self) -> Wheel? {
   if @place is :fitted(wheel) { wheel } else { none }
 }
 
-// The wheel that the tire is on, or that it went missing from.
-pub fn Tire.last_wheel(self) -> Wheel? {
-  if @place is :fitted(wheel) | :missing(wheel) { wheel } else { none }
+// The wheel that a tire is on, or that it went missing from.
+pub fn Place.last_wheel(self) -> Wheel? {
+  if self is :fitted(wheel) | :missing(wheel) { wheel } else { none }
 }
 
 // The tread that the tire is wearing down from.

@@ -1,5 +1,6 @@
 // A list of tire records, to sort, search and filter.
 import fields
+import icons { Icon }
 import extra/data_table { column }
 import ../rules/serial { Serial }
 import ../rules/tire { Depth, Tire }
@@ -24,17 +25,48 @@ fn row_for(tire: Tire) -> Row {
   }
 }
 
-const columns = [
-  column("serial", "Serial"),
-  column("place", "Position"),
-  column("size", "Size"),
-  column("tread", "Tread (mm)", numeric: true),
-  column("remarks", "Remarks"),
-]
+pub view TireTable(tires: List<Tire>, on.edit: Tire) {
+  live columns = [
+    column("serial", "Serial"),
+    column("place", "Position"),
+    column("status", "Status", filter: true, hidden: true),
+    column("size", "Size", filter: true),
+    column("tread", "Tread (mm)", numeric: true),
+    column("remarks", "Remarks"),
+    data_table.actions_column("Edit"),
+  ]
+
+  live table =
+    data_table.table(tires.map(row_for), row => row.serial, @columns, default_sort: "place")
+
+  <data_table.DataTable table={@table} label="Tires" empty="No tires are on record yet.">
+    view cell(row, field) {
+      if field == "actions" {
+        <button
+          class="ghost icon small"
+          aria-label="Edit {row.serial}"
+          on.click={on.edit(tires.first_where(it => it.serial == row.serial) else return)}
+        >
+          <Icon name={icons.pencil}/>
+        </button>
+      } else {
+        <span class.serial={field == "serial"}>{@table.cell_text(row, field)}</span>
+      }
+    }
+  </data_table.DataTable>
+}
 
 // A short list needs no toolbar, and is all on one page so that it prints.
 pub view TireList(tires: List<Tire>, label: Str, empty: Str) {
-  live table = data_table.table(tires.map(row_for), row => row.serial, columns, is_paged: false)
+  live columns = [
+    column("serial", "Serial"),
+    column("place", "Position"),
+    column("size", "Size"),
+    column("tread", "Last tread (mm)", numeric: true),
+    column("remarks", "Remarks"),
+  ]
+
+  live table = data_table.table(tires.map(row_for), row => row.serial, @columns, is_paged: false)
 
   <data_table.Table table={@table} label={label} empty={empty}>
     view cell(row, field) {

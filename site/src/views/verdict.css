@@ -4,3 +4,4 @@ ul { display: grid; gap: 0.5rem; margin: 0; padding: 0; list-style: none }
 ul:empty { display: none }
 details ul { margin-top: 0.5rem }
 .near-miss { color: var(--muted-foreground); font-size: 0.85rem }
+.mend { justify-self: start }

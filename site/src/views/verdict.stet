@@ -5,6 +5,7 @@ import ../rules/identify { Verdict }
 import ../rules/plausibility { Sighting }
 import ../state
 import ./candidate { Candidate, Stranger }
+import ./tire_dialog
 import ./words
 
 // A reading of nothing but * can fit half of the fleet.
@@ -122,5 +123,14 @@ pub view NearMisses(sighting: Sighting) {
       <b>"Not " <span class="serial">{miss.tire.serial}</span> ". "</b>
       {words.objection(miss.objection, miss.tire, sighting.reading)}
     </p>
+    match miss.objection {
+      :tread_grew => <button class="small mend" on.click={tire_dialog.record_work(miss.tire)}>
+        "Record work on {miss.tire.serial}"
+      </button>
+      :other_size => <button class="small mend" on.click={tire_dialog.edit_tire(miss.tire)}>
+        "Correct the record of {miss.tire.serial}"
+      </button>
+      :other_serial => {}
+    }
   }
 }

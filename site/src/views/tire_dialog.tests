@@ -1,0 +1,61 @@
+import test_tabs { BrowserTab, css, open_tab, role }
+import ../steps { open_wheel, wheel_statuses }
+
+with test_tabs
+
+fn row_of(tab: BrowserTab, serial: Str) -> List<Text> {
+  tab.type(css("input[type=search]"), serial)
+  test_tabs.wait(1s)
+  tab.texts(css("td > span"))
+}
+
+test "recording a regroove explains tread that grew, and too shallow a one doesn't" {
+  tab = open_tab("/")
+  open_wheel(tab, "TK-22 3LI")
+  for (depth, status) in [("5.4", "Recheck"), ("5.5", "In place")] {
+    tab.click("Record work on GY271049")
+    tab.type("Tread after the work (mm)", depth)
+    tab.click("Save tire")
+    expect tab.texts(css("[data-wheel='3LI'] .status-badge")) == [status]
+  }
+}
+
+test "a tire is added once its mistakes are mended" {
+  set_time_limit(2m)
+  tab = open_tab("/?screen=records")
+  tab.click("Add tire")
+  tab.click("Save tire")
+  expect tab.texts(css("dialog [role=alert]")) == ["A serial is 1 to 24 letters and digits."]
+  tab.type(css("dialog .serial"), "mx 730417")
+  tab.type(css("#record-size"), "11r22.5")
+  tab.type("Last measured tread (mm)", "15")
+  tab.click("Save tire")
+  expect tab.texts(css("dialog [role=alert]")) == ["There's already a tire with that serial."]
+  tab.type(css("dialog .serial"), "zz1")
+  tab.click("Save tire")
+  expect row_of(tab, "ZZ1") == ["ZZ1", "In the store", "11R22.5", "15.0", ""]
+  expect tab.is_visible("6 vehicles and 45 tires, kept in this browser only.")
+}
+
+test "a wheel is offered once its tire is removed, along with its vehicle's odometer" {
+  set_time_limit(2m)
+  tab = open_tab("/?screen=records")
+  tab.click("Edit MX730417")
+  tab.click("Remove")
+  tab.click("Edit MX811530")
+  expect tab.texts(css("dialog select option"))[..3] == ["In the store", "TK-14 1L", "None"]
+  tab.type(css("dialog label:nth-child(3) select"), "TK-14 1L")
+  expect tab.value("Odometer when measured (km)") == "412000"
+  tab.click("Save tire")
+  expect row_of(tab, "MX811530") == ["MX811530", "TK-14 1L", "315/80R22.5", "15.5", ""]
+}
+
+test "a dialog that's canceled changes nothing, and opens afresh" {
+  tab = open_tab("/")
+  open_wheel(tab, "TK-22 3LI")
+  tab.click("Record work on GY271049")
+  tab.type("Tread after the work (mm)", "7")
+  tab.press("escape")
+  tab.click("Record work on GY271049")
+  expect tab.value("Tread after the work (mm)") == "" and tab.is_disabled("Undo")
+}
