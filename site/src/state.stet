@@ -12,7 +12,7 @@ import ./rules/moves
 import ./rules/plausibility { Sighting }
 import ./rules/serial { Serial }
 import ./rules/tire { Odometer, Tire }
-import ./rules/vehicle { Name, Wheel }
+import ./rules/vehicle { Name, Vehicle, Wheel }
 import ./sample/sample
 
 data Saved { audit: Audit, report: Report? = none, is_sample: Bool = false }
@@ -111,6 +111,10 @@ fn change_records<E>(make_change: pure fn(edit Fleet) fails E) {
     saved.audit.change_records(records)
   })
 }
+
+pub fn add_vehicle(vehicle: Vehicle) { change_records(records => records.add_vehicle(vehicle)) }
+
+pub fn remove_vehicle(name: Name) { change_records(records => records.remove_vehicle(name)) }
 
 pub fn save_tire(tire: Tire, replacing: Serial?) {
   change_records(records => records.save_tire(tire, replacing: replacing))

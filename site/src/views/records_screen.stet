@@ -3,6 +3,7 @@ import icons { Icon }
 import ../state
 import ./tire_dialog
 import ./tire_table { TireTable }
+import ./vehicles { Vehicles }
 
 pub view RecordsScreen() {
   <header class="screen-head">
@@ -13,6 +14,7 @@ pub view RecordsScreen() {
       </p>
     </hgroup>
   </header>
+  <Vehicles/>
   <header class="screen-head">
     <h2>"Tires"</h2>
     <button on.click={tire_dialog.add_tire()}><Icon name={icons.plus}/>"Add tire"</button>
