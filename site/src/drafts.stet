@@ -26,10 +26,18 @@ pub fn draft_at(wheel: Wheel) -> Draft { @drafts.get(wheel) else as_saved(wheel)
 
 pub fn is_unsaved(wheel: Wheel) -> Bool { draft_at(wheel) != as_saved(wheel) }
 
-// The size seldom changes, so it starts as the recorded one.
+// The size seldom changes, so it starts as the recorded one, or else as another on the vehicle.
+fn likely_size(wheel: Wheel) -> Text {
+  if state.fleet.tire_at(wheel) is some(tire) { return tire.size }
+  for other, finding in state.audit.findings {
+    if other.vehicle == wheel.vehicle and finding is :tire(reading) { return reading.size }
+  }
+
+  ""
+}
+
 fn as_saved(wheel: Wheel) -> Draft {
-  reading = state.audit.reading_at(wheel)
-    else return Draft { size: state.fleet.tire_at(wheel)?.size else "" }
+  reading = state.audit.reading_at(wheel) else return Draft { size: likely_size(wheel) }
 
   Draft { serial: reading.serial, tread: "{reading.tread}", size: reading.size }
 }

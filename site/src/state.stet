@@ -18,18 +18,16 @@ import ./sample/sample
 data Saved { audit: Audit, report: Report? = none, is_sample: Bool = false }
 Saved is Json
 
+const first_visit = Saved { audit: sample.yard, is_sample: true }
+
 data StillOpen {}
 
 var history = History<Saved>.new(max_steps: 100)
 
 // A morning in the yard mustn't be lost if the phone kills the browser, which is what :unsent is
 // for.
-live store = storage.slot(
-  "tire-audit",
-  Saved { audit: sample.yard, is_sample: true },
-  area: :unsent,
-  on.outside_change: @history.clear(),
-)
+live store =
+  storage.slot("tire-audit", first_visit, area: :unsent, on.outside_change: @history.clear())
 
 pub live audit = @store.value.audit
 pub live fleet = @audit.fleet
@@ -121,6 +119,12 @@ pub fn save_tire(tire: Tire, replacing: Serial?) {
 }
 
 pub fn remove_tire(serial: Serial) { change_records(records => records.remove_tire(serial)) }
+
+pub live has_work_to_lose = @audit != sample.yard and @fleet != Fleet()
+
+pub fn start_from(records: Fleet) { change(saved => saved = Saved { audit: Audit(records) }) }
+
+pub fn start_from_sample() { change(saved => saved = first_visit) }
 
 pub fn undo() {
   var saved = copy @store.value

@@ -1,6 +1,10 @@
 // The haulier's records, to look through and correct.
 import icons { Icon }
+import widgets/menus
+import ../files
+import ../rules/fleet { Fleet }
 import ../state
+import ./starting { ImportButton, SheetHelp }
 import ./tire_dialog
 import ./tire_table { TireTable }
 import ./vehicles { Vehicles }
@@ -13,6 +17,17 @@ pub view RecordsScreen() {
         "{state.fleet.vehicles.size.with_noun("vehicle", "vehicles")} and {state.fleet.tires.size.with_noun("tire", "tires")}, kept in this browser only."
       </p>
     </hgroup>
+    <div class="row">
+      <ImportButton/>
+      <button disabled={state.fleet == Fleet()} on.click={files.download_records(state.fleet)}>
+        <Icon name={icons.download}/>"Export CSV"
+      </button>
+      <menus.Menu class="ghost icon" aria-label="More">
+        view label() { <Icon name={icons.ellipsis}/> }
+        <menus.MenuItem on.click={starting.load_sample()}>"Load the sample yard"</menus.MenuItem>
+        <menus.MenuItem on.click={starting.start_empty()}>"Erase everything"</menus.MenuItem>
+      </menus.Menu>
+    </div>
   </header>
   <Vehicles/>
   <header class="screen-head">
@@ -20,4 +35,5 @@ pub view RecordsScreen() {
     <button on.click={tire_dialog.add_tire()}><Icon name={icons.plus}/>"Add tire"</button>
   </header>
   <TireTable tires={state.fleet.tires.values()} on.edit={tire_dialog.edit_tire(value)}/>
+  <SheetHelp/>
 }

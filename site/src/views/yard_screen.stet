@@ -6,9 +6,14 @@ import ./diagram { Diagram }
 import ./inspector { Inspector }
 import ./odometer_field { OdometerField }
 import ./plan { Thumbnail }
+import ./starting { EmptyYard, SampleBanner }
 
 pub view YardScreen() {
-  wheel = selection.wheel else return
+  if state.is_sample { <SampleBanner/> }
+  if selection.wheel is some(wheel) { <Yard wheel={wheel}/> } else { <EmptyYard/> }
+}
+
+view Yard(wheel: Wheel) {
   vehicle = state.fleet.vehicles.get(wheel.vehicle) else return
 
   <div class="yard">

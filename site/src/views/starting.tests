@@ -1,0 +1,75 @@
+import test_tabs { BrowserTab, css, open_tab }
+import ../steps { save_reading, wheel_statuses }
+
+with test_tabs
+
+const one_trailer = "vehicle,axles,position,serial,size,tread_mm\nR9,T2,1L,AB12,11R22.5,9\n"
+
+fn import_csv(tab: BrowserTab, text: Str) {
+  tab.add_file("fleet.csv", "text/csv", text.bytes)
+  tab.type(css("input[type=file]"), "fleet.csv")
+}
+
+test "a spreadsheet replaces the untouched sample, and what was half typed in it" {
+  tab = open_tab("/")
+  tab.type(css("#serial"), "half")
+  import_csv(tab, one_trailer.replace("R9", "TK-14"))
+  expect tab.is_visible("Imported 1 vehicle and 1 tire.") and tab.count(css(".banner")) == 0
+  expect tab.texts(css(".recorded span")) == ["AB12", "9.0 mm", "No tire"]
+  expect tab.value(css("#serial")) == ""
+}
+
+test "work isn't replaced without asking, and Undo brings it back" {
+  tab = open_tab("/")
+  tab.click("No tire here")
+  import_csv(tab, one_trailer)
+  tab.click("Cancel")
+  expect tab.texts(css("h1")) == ["TK-14"]
+  import_csv(tab, one_trailer)
+  tab.click("Go ahead")
+  expect tab.texts(css("h1")) == ["R9"]
+  tab.click("Undo")
+  expect wheel_statuses(tab)[0] == "No tire"
+}
+
+test "a spreadsheet that has a tire in two positions is refused" {
+  tab = open_tab("/")
+  import_csv(tab, "{one_trailer}R9,T2,1R,AB12,11R22.5,9")
+  expect tab.is_visible(
+    "fleet.csv wasn't imported. Row 3: There's already a tire with that serial."
+  )
+  expect tab.is_disabled("Undo")
+}
+
+test "a fleet with no records gets them from its first audit" {
+  set_time_limit(2m)
+  tab = open_tab("/")
+  tab.click("Start my own fleet")
+  for (screen, words) in [
+    ("Yard", "The yard is empty"),
+    ("Moves", "Nothing has been checked yet"),
+    ("Report", "0 of 0"),
+    ("Records", "No vehicles"),
+  ] {
+    tab.click(screen)
+    expect tab.has_text(css("main"), words)
+  }
+
+  tab.click("Add vehicle")
+  tab.type("Fleet number or plate", "D1")
+  tab.click("Remove last axle")
+  tab.click("Save vehicle")
+  tab.click("Yard")
+  tab.type("Size", "11r22.5")
+  save_reading(tab, "AB12", "9")
+  expect tab.value("Size") == "11R22.5"
+  save_reading(tab, "AB13", "8")
+  tab.click("Moves")
+  tab.click("Confirm all moves")
+  tab.click("Report")
+  tab.click("Close audit and correct records")
+  tab.click("Records")
+  tab.click("Export CSV")
+  expect tab.downloads()[0].text().lines()[1..]
+    == ["D1,S2,1L,AB12,11R22.5,9.0,,fitted,,,", "D1,S2,1R,AB13,11R22.5,8.0,,fitted,,,"]
+}
