@@ -19,6 +19,8 @@
 [data-status=undecided] { --tone: #ffc53d }
 [data-status=recheck] { --tone: #ff8a80 }
 
+.shell > header { padding-inline: max(clamp(0.75rem, 2.5vw, 2rem), 50% - 40rem) }
+
 main.screen {
   box-sizing: border-box;
   display: grid;
@@ -31,7 +33,7 @@ main.screen {
   padding: 1.25rem clamp(0.75rem, 2.5vw, 2rem) 3rem;
 }
 
-.screen :is(h1, h2, h3, p) { margin: 0 }
+.screen :is(h1, h2, h3, p):not(dialog *) { margin: 0 }
 .screen-head { display: flex; flex-wrap: wrap; gap: 0.75rem 1.5rem; align-items: end; justify-content: space-between }
 .serial { font-family: var(--mono); font-size: 0.95em; overflow-wrap: anywhere }
 .problem { color: var(--destructive) }

@@ -19,3 +19,18 @@ test "each vehicle says how far its check has got" {
   expect tab.texts(css("[data-vehicle='TK-31'] small")) == ["4 of 8 checked"]
   expect tab.count(css("[data-vehicle='TK-31'] [data-status=unchecked]")) == 4
 }
+
+test "every screen fits a phone" {
+  set_time_limit(2m)
+  tab = open_tab("/")
+  tab.resize(360, 740)
+  for screen in ["Yard", "Moves", "Report", "Records"] {
+    tab.click(screen)
+    expect not tab.overflows_horizontally(css("html"))
+  }
+}
+
+test "random use never panics" {
+  set_time_limit(4m)
+  for screen in ["yard", "moves", "records"] { open_tab("/?screen={screen}").run_random_steps(40) }
+}

@@ -1,6 +1,7 @@
 #inspector { display: grid; grid-template-columns: minmax(0, 1fr); gap: 0.9rem; scroll-margin-block: 4.5rem }
 [role=status]:empty { position: absolute }
-header { display: flex; gap: 1rem; align-items: start; justify-content: space-between }
+header { display: grid; grid-template-columns: minmax(0, 1fr) auto; gap: 0.1rem 1rem; align-items: center; margin: 0 }
+header p { grid-column: 1 / -1; color: var(--muted-foreground) }
 
 .last-saved { display: flex; align-items: center; justify-content: space-between; padding-bottom: 0.7rem; border-bottom: 1px solid var(--border) }
 
@@ -10,3 +11,7 @@ form { display: grid; gap: 0.75rem }
 .serial-row button { font-family: var(--mono); font-size: 1.05rem }
 .serial-row small { grid-column: 1 / -1 }
 .pair { display: grid; grid-template-columns: minmax(0, 2fr) minmax(0, 3fr); gap: 0.75rem }
+
+@media (width >= 50rem) {
+  #inspector { position: sticky; top: 4.5rem }
+}

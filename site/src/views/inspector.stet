@@ -32,15 +32,30 @@ pub view Inspector(wheel: Wheel) {
           <button class="link" on.click={selection.select(last)}>"Saved {last.label()}"</button>
           <StatusBadge status={state.status_at(last)}/>
         </p>
+      } else if @just_saved is not none and state.audit.findings.size == state.wheels.size {
+        <p class="last-saved">
+          "Every wheel is checked. " <a href="?screen=moves">"Review the moves"</a>
+        </p>
       }
     </div>
     <header>
-      <hgroup>
-        <h2>{wheel.label()}</h2>
-        <p>"Axle {wheel.axle}, {wheel.spot.label}"</p>
-      </hgroup>
+      <h2>{wheel.label()}</h2>
       <StatusBadge status={state.status_at(wheel)}/>
+      <p>
+        "Axle {wheel.axle}, {wheel.spot.label}. "
+        if state.fleet.tire_at(wheel) is some(tire) {
+          "On record: " <span class="serial">{tire.serial}</span>
+        } else {
+          "No tire on record."
+        }
+      </p>
     </header>
+    if not state.audit.odometers.has(wheel.vehicle) {
+      <small class="reminder">
+        <button class="link" on.click={Window.focus("odometer")}>"Enter the odometer"</button>
+        " so that wear can help to identify the tires."
+      </small>
+    }
     <ReadingForm key={wheel} wheel={wheel} on.save={save(value)}/>
     <Identification key={wheel} wheel={wheel}/>
   </section>
@@ -76,10 +91,20 @@ view ReadingForm(wheel: Wheel, on.save: Finding?) {
     drafts.keep(wheel, draft)
   }
 
+  fn discard() {
+    @mistake = none
+    drafts.discard(wheel)
+  }
+
   // A phone's keyboard hides both signs on another page.
   fn add_mark(mark: Str) {
     change(Draft { ..@draft, serial: "{@draft.serial}{mark}" })
     Window.focus("serial")
+  }
+
+  fn save_instead(finding: Finding?) {
+    @mistake = none
+    on.save(finding)
   }
 
   <form on.submit={submit()}>
@@ -109,7 +134,7 @@ view ReadingForm(wheel: Wheel, on.save: Finding?) {
       <button type="button" class="icon" aria-label="Add * for a stretch" on.click={add_mark("*")}>
         "*"
       </button>
-      <small id="marks">"Type ? for one unreadable character, and * for a stretch of them."</small>
+      <small id="marks">"? is one unreadable character, and * is a stretch."</small>
     </div>
     <div class="pair">
       <label>
@@ -127,9 +152,11 @@ view ReadingForm(wheel: Wheel, on.save: Finding?) {
     if @mistake is some(found) { <p class="problem" role="alert">{found.message}</p> }
     <div class="row">
       <button class.primary={not @is_checked or drafts.is_unsaved(wheel)}>"Save reading"</button>
-      <button type="button" class="ghost" on.click={on.save(:bare)}>"No tire here"</button>
-      if @is_checked or drafts.is_unsaved(wheel) {
-        <button type="button" class="ghost" on.click={on.save(none)}>"Clear"</button>
+      <button type="button" class="ghost" on.click={save_instead(:bare)}>"No tire here"</button>
+      if drafts.is_unsaved(wheel) {
+        <button type="button" class="ghost" on.click={discard()}>"Discard"</button>
+      } else if @is_checked {
+        <button type="button" class="ghost" on.click={save_instead(none)}>"Clear"</button>
       }
     </div>
   </form>

@@ -37,7 +37,7 @@ test "a half-filled form waits at its own wheel" {
   expect tab.value(css("#serial")) == "" and tab.texts(css("[data-wheel='1R'] em")) == ["Not saved"]
   open_wheel(tab, "TK-31 1R")
   expect tab.value(css("#serial")) == "MX*"
-  tab.click("Clear")
+  tab.click("Discard")
   expect tab.value(css("#serial")) == "" and tab.count(css("[data-wheel] em")) == 0
 }
 
@@ -68,8 +68,20 @@ test "the odometer gives the distance, or says why it can't" {
     expect tab.texts(css("#distance")) == [note]
   }
 
+  tab.click("Enter the odometer")
+  expect tab.is_focused("Odometer now (km)")
   tab.click("Undo")
-  expect tab.value("Odometer now (km)") == "9"
+  expect tab.value("Odometer now (km)") == "9" and tab.count(css(".reminder")) == 0
+}
+
+test "the last reading leads on to the moves" {
+  tab = open_tab("/")
+  open_vehicle(tab, "TK-31")
+  for tread in ["14.1", "14.3", "8.8", "12"] { save_reading(tab, "", tread) }
+
+  expect wheel_statuses(tab).all(it => it == "In place")
+  tab.click("Review the moves")
+  expect tab.is_visible("What happened on the road")
 }
 
 test "two tabs keep each other's readings, and Undo in one can't erase the other's" {

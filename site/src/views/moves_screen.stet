@@ -26,6 +26,8 @@ pub view MovesScreen() {
       <button on.click={confirm(waiting)}>
         <Icon name={icons.check_check}/>"Confirm all moves"
       </button>
+    } else if questions.is_empty() and not state.audit.findings.is_empty() {
+      <a class="button primary" href="?screen=report">"Go on to the report"</a>
     }
   </header>
   if state.stories.is_empty() and questions.is_empty() {
@@ -37,7 +39,7 @@ pub view MovesScreen() {
       }
     </p>
   }
-  for story in state.stories key story.title() { <OpenStory story={story}/> }
+  for story in state.stories key (story.kind, story.vehicles) { <OpenStory story={story}/> }
   if not questions.is_empty() {
     <h2>"For you to settle"</h2>
     <div class="questions">

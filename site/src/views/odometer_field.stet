@@ -16,6 +16,7 @@ pub view OdometerField(vehicle: Name) {
     <label>
       "Odometer now (km)"
       <input
+        id="odometer"
         inputmode="numeric"
         autocomplete="off"
         aria-describedby="distance"

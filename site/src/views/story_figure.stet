@@ -32,13 +32,13 @@ pub view StoryFigure(story: Story, fleet: Fleet) {
       </g>
     }
     for index, move in story.moves { <Arrow story={story} move={move} number={index + 1}/> }
+    for index, move in story.moves { <Number story={story} move={move} number={index + 1}/> }
   </svg>
 }
 
 view Arrow(story: Story, move: Move, number: Int) {
   curve = curve_of(story, move)
   Curve { start, first, second, end } = curve
-  badge = if move.from_wheel() is none { start } else { curve.middle() }
 
   <g class="arrow" data-series={number % 6}>
     <path
@@ -51,8 +51,17 @@ view Arrow(story: Story, move: Move, number: Int) {
       d="M-2 -7 11 0 -2 7Z"
       transform="translate({end.x} {end.y}) rotate({curve.heading()})"
     />
-    <circle cx={badge.x} cy={badge.y} r="11"/>
-    <text x={badge.x} y={badge.y}>{number}</text>
+  </g>
+}
+
+// The numbers are drawn after all of the arrows, so that no arrow crosses one.
+view Number(story: Story, move: Move, number: Int) {
+  curve = curve_of(story, move)
+  at = if move.from_wheel() is none { curve.start } else { curve.middle() }
+
+  <g class="arrow" data-series={number % 6}>
+    <circle cx={at.x} cy={at.y} r="11"/>
+    <text x={at.x} y={at.y}>{number}</text>
   </g>
 }
 

@@ -9,7 +9,8 @@
 
 @media (width < 72rem) {
   .yard { grid-template-columns: minmax(0, 1fr) 22rem; gap: 1rem }
-  .vehicles { position: static; grid-column: 1 / -1; display: flex }
+  .vehicles { position: static; grid-column: 1 / -1; display: flex; gap: 0.4rem }
+  .vehicles button { gap: 0.3rem; padding: 0.3rem 0.6rem 0.3rem 0.2rem; box-shadow: inset 0 0 0 1px var(--border) }
 }
 
 @media (width < 50rem) {
