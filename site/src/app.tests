@@ -1,5 +1,7 @@
+import json
 import test_tabs { css, open_tab }
-import ./steps { open_vehicle, wheel_statuses }
+import ./rules/big_yard { big_yard }
+import ./steps { open_vehicle, save_reading, wheel_statuses }
 
 with test_tabs
 
@@ -33,4 +35,14 @@ test "every screen fits a phone" {
 test "random use never panics" {
   set_time_limit(4m)
   for screen in ["yard", "moves", "records"] { open_tab("/?screen={screen}").run_random_steps(40) }
+}
+
+test "a yard of 600 tires, some with no serial to go on, can be worked on" {
+  set_time_limit(2m)
+  tab = open_tab("/")
+  tab.store(:unsent, "tire-audit", "\{\"audit\":{json.encode(big_yard(60, 5, 1).audit)}}")
+  tab.reload()
+  expect tab.count(css("[data-vehicle]")) == 60
+  save_reading(tab, "NEW1", "15")
+  expect wheel_statuses(tab)[0] == "To confirm"
 }

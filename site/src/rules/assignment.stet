@@ -9,7 +9,7 @@ pub data Option { column: Size, cost: Size }
 pub data Solution { plan: List<Option>, prices: List<Size> }
 
 // One link in a chain of rows, each of which takes the column that the next one held.
-data Claimant { row: Size, option: Option, distance: Int }
+data Claimant { row: Size, option: Option, distance: Int, is_free: Bool }
 
 type Market { picks: List<Option>, holders: List<Size?>, prices: List<Size> }
 
@@ -30,6 +30,28 @@ pub fn solve(rows: [List<Option>], columns: Size) -> Solution? {
   }
 
   Solution { plan: market.picks, prices: market.prices }
+}
+
+// Finds the prices for when one row is held to one option. A row that has no choice is left out,
+// since nobody else wants its column. Each of the rest may go without, at the cost of `penalty`, so
+// that there are prices even when there's no plan.
+pub fn prices_holding(
+  rows: [List<Option>],
+  held: Size,
+  option: Option,
+  columns: Size,
+  penalty: Size,
+) -> List<Size> {
+  var contested: List<List<Option>> = [[option]]
+  for row, options in rows {
+    if row == held or options.size == 1 { continue }
+    contested.push(options + [Option { column: columns + contested.size, cost: penalty }])
+  }
+
+  var prices =
+    solve(contested, columns + contested.size)?.prices else panic("any row can go without")
+  prices.truncate(columns)
+  prices
 }
 
 // This is Dijkstra's search for the cheapest chain from a new row to a column that nobody holds.
@@ -53,13 +75,17 @@ fn Market.find_free_column(
 
 fn Market.bid(self, options: [Option], row: Size, so_far: Int, edit queue: Heap<Claimant>) {
   for option in options {
-    queue.push(Claimant { row, option, distance: so_far + @priced(option) }, is_nearer)
+    is_free = @holders[option.column] is none
+    queue.push(Claimant { row, option, distance: so_far + @priced(option), is_free }, is_nearer)
   }
 }
 
 fn Market.priced(self, option: Option) -> Int { option.cost + @prices[option.column] }
 
-fn is_nearer(a: Claimant, b: Claimant) -> Bool { a.distance < b.distance }
+// In a tie a free column comes first, since that ends the search.
+fn is_nearer(a: Claimant, b: Claimant) -> Bool {
+  a.distance < b.distance or (a.distance == b.distance and a.is_free and not b.is_free)
+}
 
 // Gives each row in the chain its new column, from the last back to the row that had none.
 fn Market.pass_along(edit self, last: Claimant, reached: Map<Size, Claimant>) {

@@ -1,3 +1,4 @@
+import ./big_yard { big_yard }
 import ./helpers { audit_of, fitted, stored, wheel }
 import ./tire { Work }
 
@@ -102,4 +103,17 @@ test "a whole serial that turns up after its tire was confirmed elsewhere is sen
   var audit = audit_of(steer_tires(), [("T1 1L", "MX*", 9.0), ("T1 1R", "MX11", 9.0)])
   audit.confirm(wheel("T1 1L"), :recorded("MX11"))
   expect outcome(audit) == ["MX11!", "confirmed at T1 1L"]
+}
+
+test "in a big yard with up to five digits read, the true tire is always named or offered" {
+  set_time_limit(2m)
+  yard = big_yard(30, 5, 1)
+  verdicts = identify(yard.audit)
+  for at, serial in yard.truth {
+    expect verdicts.get(at) is some(verdict) and verdict.identities().has(:recorded(serial))
+  }
+
+  moved = yard.truth.count((at, serial) => yard.audit.fleet.tire_at(at)?.serial != serial)
+  undecided = verdicts.count((_, verdict) => verdict is :undecided(_))
+  expect moved == 30 and undecided <= 5
 }

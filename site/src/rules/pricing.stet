@@ -34,6 +34,16 @@ pub fn surcharge(option: Option, options: [Option], prices: [Size]) -> Int {
   priced(option, prices) - cheapest(options, prices)
 }
 
+pub fn affordable(options: [Option], prices: [Size], most: Int) -> List<Option> {
+  claim result.all(option => options.has(option))
+  claim every option in options {
+    result.has(option) or surcharge(option, options, prices) > most
+  }
+
+  least = cheapest(options, prices)
+  options.filter(option => priced(option, prices) - least <= most)
+}
+
 fn price_of(option: Option, prices: [Size]) -> Int { prices.get(option.column) else 0 }
 
 fn priced(option: Option, prices: [Size]) -> Int { option.cost + price_of(option, prices) }

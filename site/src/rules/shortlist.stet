@@ -1,7 +1,9 @@
 // Decides which options are still in the running for each row. An option is dropped only on
 // evidence that every plan which uses it is clearly worse than the best one that was found.
 import ./assignment { Option }
-import ./pricing { bound, is_plan, lower_bound, no_plan_beats_the_bound, surcharge, total }
+import ./pricing {
+  affordable, bound, is_plan, lower_bound, no_plan_beats_the_bound, surcharge, total,
+}
 
 pub data Outcome { plan: List<Option>, shortlists: List<List<Option>> }
 
@@ -24,13 +26,14 @@ pub fn shortlists(rows: [List<Option>], columns: Size, margin: Size) -> Outcome 
   }
 
   limit = best.plan.sum(option => option.cost) + margin
-  floor = lower_bound(rows, best.prices)
-  var lists = List<List<Option>>()
-  for row in 0..rows.size {
-    lists.push(shortlist(rows, row, best.plan[row], best.prices, floor, limit))
-  }
 
-  Outcome { plan: best.plan, shortlists: lists }
+  // The first two steps are quick, and leave little for the last, which is exact.
+  near = narrow_by_prices(rows, best.prices, limit)
+  open = narrow_by_elimination(near, columns, limit)
+  Outcome {
+    plan: best.plan,
+    shortlists: narrow_by_solving(open, best.plan, columns, margin, limit),
+  }
 }
 
 fn checks_out(plan: [Option], rows: [List<Option>], columns: Size) -> Bool {
@@ -49,32 +52,80 @@ fn checks_out(plan: [Option], rows: [List<Option>], columns: Size) -> Bool {
   true
 }
 
-fn shortlist(
-  rows: [List<Option>],
-  row: Size,
-  pick: Option,
-  prices: [Size],
-  floor: Int,
-  limit: Int,
-) -> List<Option> {
-  require row < rows.size
-  proved require floor == bound(rows, prices)
-  claim result.all(option => rows[row].has(option))
-  claim every rival: List<Option> {
-    if is_plan(rival, rows, prices.size) and total(rival) <= limit { result.has(rival[row]) }
-  }
+// Options have only been dropped, and no plan that's within the limit has lost any of its own.
+spec fn narrows(fewer: [List<Option>], rows: [List<Option>], columns: Int, limit: Int) -> Bool {
+  fewer.size == rows.size
+    and (every row in 0..rows.size { fewer[row].all(option => rows[row].has(option)) })
+    and every rival: List<Option> {
+      if is_plan(rival, rows, columns) and total(rival) <= limit { is_plan(rival, fewer, columns) }
+    }
+}
 
+fn narrow_by_prices(rows: [List<Option>], prices: [Size], limit: Int) -> List<List<Option>> {
+  claim narrows(result, rows, prices.size, limit)
+
+  floor = lower_bound(rows, prices)
   prove every rival: List<Option> {
-    if is_plan(rival, rows, prices.size) {
-      total(rival) >= floor + surcharge(rival[row], rows[row], prices)
+    every row in 0..rows.size {
+      if is_plan(rival, rows, prices.size) {
+        total(rival) >= floor + surcharge(rival[row], rows[row], prices)
+      }
     }
   } by {
     no_plan_beats_the_bound(rival, rows, prices, row)
   }
 
-  // The best plan's prices rule out most options, without the need to solve again.
-  near = rows[row].filter(option => floor + surcharge(option, rows[row], prices) <= limit)
-  near.filter(option => option == pick or not is_ruled_out(rows, row, option, prices.size, limit))
+  rows.map(options => affordable(options, prices, limit - floor))
+}
+
+// A row that's down to one option has that column to itself.
+fn narrow_by_elimination(rows: [List<Option>], columns: Size, limit: Int) -> List<List<Option>> {
+  claim narrows(result, rows, columns, limit)
+
+  var fewer: List<List<Option>> = rows
+  loop {
+    invariant narrows(fewer, rows, columns, limit)
+
+    next = without_taken_columns(fewer, columns, limit)
+    if next == fewer { return fewer }
+    fewer = next
+  }
+}
+
+fn without_taken_columns(rows: [List<Option>], columns: Size, limit: Int) -> List<List<Option>> {
+  claim narrows(result, rows, columns, limit)
+
+  var taken = Map<Size, Size>()
+  for row, options in rows {
+    invariant every column, holder in taken {
+      holder < rows.size and rows[holder].size == 1 and rows[holder][0].column == column
+    }
+
+    if options.size == 1 { taken[options[0].column] = row }
+  }
+
+  List.filled_by(
+    rows.size,
+    row => rows[row].filter(option => (taken.get(option.column) else row) == row),
+  )
+}
+
+fn narrow_by_solving(
+  rows: [List<Option>],
+  best: [Option],
+  columns: Size,
+  margin: Size,
+  limit: Int,
+) -> List<List<Option>> {
+  claim narrows(result, rows, columns, limit)
+
+  used = Set.of(best.map(option => option.column))
+  List.filled_by(rows.size, row => {
+    rows[row].filter(option => {
+      is_plain_rival = not used.has(option.column) and option.cost <= best[row].cost + margin
+      option == best[row] or is_plain_rival or not is_ruled_out(rows, row, option, columns, limit)
+    })
+  })
 }
 
 // Solves again with the row held to one option, to get prices that show what that costs.
@@ -90,9 +141,7 @@ fn is_ruled_out(
     if result and is_plan(rival, rows, columns) and rival[row] == option { total(rival) > limit }
   }
 
-  var held: List<List<Option>> = rows
-  held[row] = [option]
-  prices = assignment.solve(held, columns)?.prices else return false
+  prices = assignment.prices_holding(rows, row, option, columns, limit + 1)
   prove every rival: List<Option> {
     if is_plan(rival, rows, prices.size) {
       total(rival) >= bound(rows, prices) + surcharge(rival[row], rows[row], prices)

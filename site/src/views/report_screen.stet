@@ -118,7 +118,7 @@ view ClosedAudit(report: Report) {
       empty="Every tire that was looked for was found."
     />
     if not report.stories.is_empty() { <h2>"Confirmed moves"</h2> }
-    for story in report.stories key (story.kind, story.vehicles) {
+    for story in report.stories key story.moves[0].to {
       <StoryCard story={story} fleet={report.fleet}>
         view detail(move) { <MovedTire move={move} report={report}/> }
       </StoryCard>

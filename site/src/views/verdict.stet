@@ -9,7 +9,7 @@ import ./tire_dialog
 import ./words
 
 // A reading of nothing but * can fit half of the fleet.
-const most_listed = 8
+const most_listed = 5
 
 pub view VerdictPanel(sighting: Sighting, verdict: Verdict) {
   leading = verdict.identities()
@@ -64,15 +64,18 @@ fn other_choices(sighting: Sighting, leading: [Identity]) -> List<Identity> {
   tires = evidence.candidates(state.audit, sighting)
   var others = tires.map(tire => Identity.recorded(tire.serial))
   others.retain(identity => not leading.has(identity))
-  others.truncate(most_listed)
   is_on_record = state.fleet.tires.has(sighting.reading.serial)
-  if not is_on_record and not leading.has(:unrecorded) { others.push(:unrecorded) }
+  if not is_on_record and not leading.has(:unrecorded) { others.insert(0, :unrecorded) }
   others
 }
 
 pub view Choices(sighting: Sighting, identities: List<Identity>) {
+  var shows_all = false
+
+  live shown = if @shows_all { identities.size } else { min(identities.size, most_listed) }
+
   <ul>
-    for identity in identities key identity {
+    for identity in identities[..@shown] key identity {
       match identity {
         :recorded(serial) => if state.fleet.tires.get(serial) is some(tire) {
           <Candidate tire={tire} sighting={sighting}>
@@ -83,6 +86,11 @@ pub view Choices(sighting: Sighting, identities: List<Identity>) {
       }
     }
   </ul>
+  if @shown < identities.size {
+    <button class="small ghost" on.click={@shows_all = true}>
+      "Show {identities.size - @shown} more"
+    </button>
+  }
 }
 
 view ChoiceButton(sighting: Sighting, identity: Identity) {

@@ -59,3 +59,12 @@ test "what fits is shown while a reading is typed, and a forgotten * is pointed 
   expect tab.is_visible("Not saved yet. It fits 1 tire on record.")
   expect tab.texts(css(".wear small")) == ["Was 14.2 mm, expected 12.0, found 5.0. Unusual wear"]
 }
+
+test "a long list of possibilities is cut short until it's asked for" {
+  tab = open_tab("/")
+  save_reading(tab, "", "9.2")
+  tab.click("Other possibilities")
+  expect tab.count(css("details .candidate")) == 5
+  tab.click("Show 18 more")
+  expect tab.count(css("details .candidate")) == 23
+}
