@@ -12,7 +12,8 @@ import ./views/report_screen { ReportScreen }
 import ./views/tire_dialog { TireDialog }
 import ./views/yard_screen { YardScreen }
 
-const config = site.Config { base: "./" }
+// A yard often has no signal.
+const config = site.Config { base: "./", offline: site.Offline {} }
 
 view Page() {
   <div class="shell">
@@ -43,6 +44,11 @@ view Page() {
       </div>
     </header>
     <main class="screen">
+      if state.is_unreadable {
+        <p class="alert danger" role="alert">
+          "What this browser had saved can't be read, so this is the sample. Import your last export to carry on."
+        </p>
+      }
       match screens.current {
         :yard => <YardScreen/>
         :moves => <MovesScreen/>

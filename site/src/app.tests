@@ -46,3 +46,13 @@ test "a yard of 600 tires, some with no serial to go on, can be worked on" {
   save_reading(tab, "NEW1", "15")
   expect wheel_statuses(tab)[0] == "To confirm"
 }
+
+test "saved records that break the rules aren't used, and the page says so" {
+  tab = open_tab("/")
+  tab.click("No tire here")
+  expect tab.count(css(".alert.danger")) == 0
+  saved = tab.stored(:unsent, "tire-audit") else panic("the change was saved")
+  tab.store(:unsent, "tire-audit", saved.replace(`"right"`, `"left"`))
+  tab.reload()
+  expect tab.has_text(css(".alert.danger"), "can't be read")
+}

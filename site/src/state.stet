@@ -32,6 +32,7 @@ live store =
 pub live audit = @store.value.audit
 pub live fleet = @audit.fleet
 pub live report = @store.value.report
+pub live is_unreadable = @store.is_unreadable
 pub live is_sample = @store.value.is_sample
 pub live verdicts = identify.identify(@audit)
 pub live wheels = @fleet.wheels()

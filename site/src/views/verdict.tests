@@ -68,3 +68,11 @@ test "a long list of possibilities is cut short until it's asked for" {
   tab.click("Show 18 more")
   expect tab.count(css("details .candidate")) == 23
 }
+
+test "a double click confirms once" {
+  set_time_limit(2m)
+  tab = open_tab("/")
+  open_wheel(tab, "TK-14 2LO")
+  tab.double_click("Confirm BR518293 at TK-14 2LO")
+  expect wheel_statuses(tab)[2] == "Confirmed"
+}
