@@ -2,11 +2,12 @@
 // needed to explain one wheel can't also explain another.
 import ./assignment { Option }
 import ./audit { Audit, Identity }
+import ./options { are_distinct, free_tires, identity_of, open_sightings, rows_for }
 import ./plausibility { Sighting, margin }
 import ./pricing { is_plan, total }
 import ./serial { Serial }
 import ./shortlist
-import ./tire { Objection, Reading, Tire }
+import ./tire { Objection, Tire }
 import ./vehicle { Wheel }
 
 // Why a serial that was read in full can't be taken at its word.
@@ -43,12 +44,14 @@ pub fn identify(audit: Audit) -> Map<Wheel, Verdict> {
   }
 
   claim names_no_tire_twice(result)
+  claim every wheel, finding in audit.findings { finding is :bare or result.has(wheel) }
 
   sightings = open_sightings(audit)
   tires = free_tires(audit)
   weighed = weigh(rows_for(audit, sightings, tires), tires)
   var verdicts = Map<Wheel, Verdict>()
   for wheel, _ in audit.confirmed {
+    invariant every at, _ in audit.confirmed { _rest.has(at) or verdicts.has(at) }
     invariant every at, verdict in verdicts {
       verdict.identity() == audit.confirmed_identity(at) and verdict is :confirmed(_)
     }
@@ -57,6 +60,8 @@ pub fn identify(audit: Audit) -> Map<Wheel, Verdict> {
   }
 
   for row, sighting in sightings {
+    invariant every at, _ in audit.confirmed { verdicts.has(at) }
+    invariant every done in 0..row { verdicts.has(sightings[done].wheel) }
     invariant names_no_tire_twice(verdicts)
     invariant every _, verdict in verdicts {
       every later in row..sightings.size { are_compatible(verdict, weighed[later]) }
@@ -86,69 +91,6 @@ spec fn can_be(audit: Audit, wheel: Wheel, serial: Serial) -> Bool {
   audit.reading_at(wheel) is some(reading)
     and audit.fleet.tires.get(serial) is some(tire)
     and tire.fits(reading)
-}
-
-fn open_sightings(audit: Audit) -> List<Sighting> {
-  claim result.all(sighting => audit.reading_at(sighting.wheel) == sighting.reading)
-
-  var sightings = List<Sighting>()
-  for wheel, finding in audit.findings {
-    if finding is :tire(reading) and not audit.confirmed.has(wheel) {
-      sightings.push(plausibility.sighting(audit, wheel, reading))
-    }
-  }
-
-  sightings
-}
-
-fn free_tires(audit: Audit) -> List<Tire> {
-  claim result.all(tire => audit.fleet.tires.get(tire.serial) == tire)
-  claim result.all(tire => every _, serial in audit.confirmed { serial != tire.serial })
-  claim are_distinct(result)
-
-  taken = Set.of(audit.confirmed.values())
-  var tires = List<Tire>()
-  for serial, tire in audit.fleet.tires {
-    if not taken.has(serial) { tires.push(tire) }
-  }
-
-  tires
-}
-
-spec fn are_distinct(tires: [Tire]) -> Bool {
-  every one in 0..tires.size {
-    every other in 0..one { tires[one].serial != tires[other].serial }
-  }
-}
-
-// The first columns are the tires. After them each row has its own, for a tire that's unrecorded.
-fn rows_for(audit: Audit, sightings: [Sighting], tires: [Tire]) -> List<List<Option>> {
-  claim result.size == sightings.size
-  claim every row, options in result {
-    options.all(
-      option => option.column >= tires.size or tires[option.column].fits(sightings[row].reading)
-    )
-  }
-
-  readings = Set.of(sightings.map(sighting => sighting.reading.serial))
-  List.filled_by(sightings.size, row => {
-    sighting = sightings[row]
-    var options: List<Option> = [
-      Option { column: tires.size + row, cost: plausibility.stranger_doubt(sighting.reading) },
-    ]
-    for column, tire in tires {
-      is_read_elsewhere = readings.has(tire.serial) and sighting.reading.serial != tire.serial
-      if tire.fits(sighting.reading) and not is_read_elsewhere {
-        options.push(Option { column, cost: plausibility.doubt(audit, tire, sighting) })
-      }
-    }
-
-    options
-  })
-}
-
-fn identity_of(option: Option, tires: [Tire]) -> Identity {
-  if tires.get(option.column) is some(tire) { :recorded(tire.serial) } else { :unrecorded }
 }
 
 // An account of the yard is plausible unless another beats it by more than the margin.

@@ -1,0 +1,99 @@
+// Sets an audit out for the solver, with a row for each reading that isn't confirmed yet, and as
+// its options the tires that it could be of.
+import ./assignment { Option }
+import ./audit { Audit, Identity }
+import ./plausibility { Sighting }
+import ./serial { Pattern }
+import ./tire { Tire }
+
+pub fn open_sightings(audit: Audit) -> List<Sighting> {
+  claim result.all(sighting => audit.reading_at(sighting.wheel) == sighting.reading)
+  claim every wheel, finding in audit.findings {
+    finding is :bare
+      or audit.confirmed.has(wheel)
+      or result.any(sighting => sighting.wheel == wheel)
+  }
+
+  var sightings = List<Sighting>()
+  for wheel, finding in audit.findings {
+    if finding is :tire(reading) and not audit.confirmed.has(wheel) {
+      sightings.push(plausibility.sighting(audit, wheel, reading))
+    }
+  }
+
+  sightings
+}
+
+pub fn free_tires(audit: Audit) -> List<Tire> {
+  claim result.all(tire => audit.fleet.tires.get(tire.serial) == tire)
+  claim result.all(tire => every _, serial in audit.confirmed { serial != tire.serial })
+  claim are_distinct(result)
+  claim every serial, tire in audit.fleet.tires {
+    result.has(tire) or any _, other in audit.confirmed { other == serial }
+  }
+
+  taken = Set.of(audit.confirmed.values())
+  var tires = List<Tire>()
+  for serial, tire in audit.fleet.tires {
+    if not taken.has(serial) { tires.push(tire) }
+  }
+
+  tires
+}
+
+pub spec fn are_distinct(tires: [Tire]) -> Bool {
+  every one in 0..tires.size {
+    every other in 0..one { tires[one].serial != tires[other].serial }
+  }
+}
+
+// The first columns are the tires. After them each row has its own, for a tire that's unrecorded.
+pub fn rows_for(audit: Audit, sightings: [Sighting], tires: [Tire]) -> List<List<Option>> {
+  claim result.size == sightings.size
+  claim every row, options in result {
+    options.all(
+      option => option.column >= tires.size or tires[option.column].fits(sightings[row].reading)
+    )
+  }
+
+  readings = Set.of(sightings.map(sighting => sighting.reading.serial))
+  List.filled_by(sightings.size, row => {
+    stranger = Option {
+      column: tires.size + row,
+      cost: plausibility.stranger_doubt(sightings[row].reading),
+    }
+
+    [stranger] + options_for(audit, sightings[row], tires, readings)
+  })
+}
+
+// A tire is an option wherever it fits, unless its whole serial was read at another wheel.
+fn options_for(
+  audit: Audit,
+  sighting: Sighting,
+  tires: [Tire],
+  readings: Set<Pattern>,
+) -> List<Option> {
+  claim result.all(
+    option => option.column < tires.size and tires[option.column].fits(sighting.reading)
+  )
+  claim every column, tire in tires {
+    if tire.fits(sighting.reading) and not readings.has(tire.serial) {
+      result.any(option => option.column == column)
+    }
+  }
+
+  var options = List<Option>()
+  for column, tire in tires {
+    is_read_elsewhere = readings.has(tire.serial) and sighting.reading.serial != tire.serial
+    if tire.fits(sighting.reading) and not is_read_elsewhere {
+      options.push(Option { column, cost: plausibility.doubt(audit, tire, sighting) })
+    }
+  }
+
+  options
+}
+
+pub fn identity_of(option: Option, tires: [Tire]) -> Identity {
+  if tires.get(option.column) is some(tire) { :recorded(tire.serial) } else { :unrecorded }
+}
