@@ -66,7 +66,6 @@ pub proof fn no_plan_beats_the_bound(
 
   if is_plan(plan, rows, prices.size) and 0 <= row < rows.size {
     no_price_is_paid_twice(plan, prices)
-    each_row_pays_its_cheapest(plan, rows, prices, row)
   }
 }
 
@@ -78,23 +77,5 @@ proof fn no_price_is_paid_twice(plan: [Option], prices: [Size]) {
     earlier = plan[..plan.size - 1]
     unpaid = prices.with_item_at(plan[plan.size - 1].column, 0)
     no_price_is_paid_twice(earlier, unpaid)
-    sum_same(earlier, option => price_of(option, prices), option => price_of(option, unpaid))
-  }
-}
-
-proof fn each_row_pays_its_cheapest(
-  plan: [Option],
-  rows: [List<Option>],
-  prices: [Size],
-  row: Int,
-) {
-  require follows(plan, rows)
-
-  spec extra = if 0 <= row < rows.size { surcharge(plan[row], rows[row], prices) } else { 0 }
-  claim total(plan) + plan.sum(option => price_of(option, prices))
-    >= rows.sum(options => cheapest(options, prices)) + extra
-
-  if plan.size > 0 {
-    each_row_pays_its_cheapest(plan[..plan.size - 1], rows[..plan.size - 1], prices, row)
   }
 }

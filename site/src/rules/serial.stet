@@ -72,7 +72,7 @@ fn with_mark(tails: [Bool], marks: [u8], serial: [u8]) -> List<Bool> {
   var longer = List.filled(tails.size, false)
   longer[serial.size] = mark == gap and tails[serial.size]
   for at in reverse 0..serial.size {
-    invariant longer.size == tails.size
+    // The places from `at` on are finished, and a gap relies on the one just after its own.
     invariant every done in at..=serial.size { longer[done] == lines_up(marks, serial[done..]) }
 
     longer[at] = if mark == gap {

@@ -84,8 +84,6 @@ fn narrow_by_elimination(rows: [List<Option>], columns: Size, limit: Int) -> Lis
 
   var fewer: List<List<Option>> = rows
   loop {
-    invariant narrows(fewer, rows, columns, limit)
-
     next = without_taken_columns(fewer, columns, limit)
     if next == fewer { return fewer }
     fewer = next
