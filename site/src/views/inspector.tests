@@ -96,3 +96,20 @@ test "two tabs keep each other's readings, and Undo in one can't erase the other
 
   expect first.is_disabled("Undo") and not second.is_disabled("Undo")
 }
+
+test "a vehicle is finished before the walk goes on to the next" {
+  tab = open_tab("/")
+  for label in ["TR-05 1L", "TK-14 1L"] {
+    open_wheel(tab, label)
+    tab.click("Clear")
+  }
+
+  open_wheel(tab, "TK-31 1R")
+  var visited = List<Text>()
+  for tread in ["12", "14.1", "14.3", "8.8", "9.1"] {
+    save_reading(tab, "", tread)
+    visited.extend(tab.texts(css("#inspector h2")))
+  }
+
+  expect visited == ["TK-31 3RO", "TK-31 3RI", "TK-31 2R", "TR-05 1L", "TK-14 1L"]
+}

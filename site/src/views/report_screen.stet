@@ -19,20 +19,31 @@ pub view ReportScreen() {
 action close_audit() {
   skip if running
 
-  unchecked = state.wheels.size - state.audit.findings.size
-  if unchecked > 0 or drafts.has_any() {
-    detail = "{unchecked.with_noun("unchecked wheel", "unchecked wheels")} will stay as recorded, and any reading that isn't saved will be dropped."
-    if not await dialog.confirm(
-      "Close before you've finished?",
-      detail: detail,
-      accept: "Close anyway",
-    ) {
-      return
-    }
+  detail = loose_ends().join(" ")
+  if not detail.is_empty() {
+    is_sure =
+      await dialog.confirm("Close before you've finished?", detail: detail, accept: "Close anyway")
+    if not is_sure { return }
   }
 
   today = locale.local_date(Clock.now()) else panic("today has a date")
   if state.close(today) { drafts.discard_all() }
+}
+
+fn loose_ends() -> List<Text> {
+  var warnings = List<Text>()
+  unchecked = state.wheels.size - state.audit.findings.size
+  if unchecked > 0 {
+    warnings.push(
+      "{unchecked.with_noun("unchecked wheel", "unchecked wheels")} will stay as recorded."
+    )
+  }
+
+  if drafts.has_any() {
+    warnings.push("What you've typed and not saved will be dropped.")
+  }
+
+  warnings
 }
 
 view OpenAudit() {

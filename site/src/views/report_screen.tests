@@ -84,3 +84,19 @@ test "the corrected records and the unaccounted list can be downloaded" {
     "TR-08,T2-T2-T2,3R,DN358436,385/65R22.5,6.2,301000,missing,,,",
   ]
 }
+
+test "closing with a reading half changed asks first, and then drops it" {
+  set_time_limit(2m)
+  tab = open_tab("/")
+  open_vehicle(tab, "TK-31")
+  for tread in ["14.1", "14.3", "8.8", "12"] { save_reading(tab, "", tread) }
+
+  tab.type("Tread (mm)", "11")
+  settle_sample(tab)
+  tab.click(close)
+  expect tab.is_visible("What you've typed and not saved will be dropped.")
+  tab.click("Close anyway")
+  tab.click("Yard")
+  open_wheel(tab, "TK-31 1R")
+  expect tab.value("Tread (mm)") == ""
+}

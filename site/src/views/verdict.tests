@@ -76,3 +76,10 @@ test "a double click confirms once" {
   tab.double_click("Confirm BR518293 at TK-14 2LO")
   expect wheel_statuses(tab)[2] == "Confirmed"
 }
+
+test "the gauge's band covers the tread that a swapped tire could have" {
+  tab = open_tab("/")
+  open_wheel(tab, "TR-05 3L")
+  expect tab.texts(css(".wear small")) == ["Was 13.2 mm, expected 11.2–11.7, found 11.4"]
+  expect tab.attribute(css(".gauge .expected"), "style") == "left: 56%; width: 2.5%;"
+}
