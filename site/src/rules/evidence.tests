@@ -35,3 +35,9 @@ test "a fragment with no * is noticed" {
   expect looks_cut_short(yard(), "103")
   expect ["*103", "MX103", "999"].all(pattern => not looks_cut_short(yard(), pattern))
 }
+
+test "the wheel that's being typed in doesn't count as unchecked" {
+  audit = audit_of([fitted("T1 1R", "A2", 9.0), fitted("T1 1L", "A1", 9.0)], [("T1 1R", "A*", 8.0)])
+  typed = plausibility.sighting(audit, wheel("T1 1L"), reading("A*", 8.0))
+  expect candidates(audit, typed).map(it => it.serial) == ["A1", "A2"]
+}

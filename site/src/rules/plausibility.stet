@@ -94,7 +94,8 @@ pub fn is_odd_wear(audit: Audit, tire: Tire, sighting: Sighting) -> Bool {
 }
 
 pub fn doubt(audit: Audit, tire: Tire, sighting: Sighting) -> Size {
-  is_unchecked = tire.place is :fitted(from) and not audit.findings.has(from)
+  is_unchecked =
+    tire.place is :fitted(from) and from != sighting.wheel and not audit.findings.has(from)
   journey(tire, sighting.wheel).doubt
     + wear_doubt(audit, tire, sighting)
     + if is_unchecked { unchecked_doubt } else { 0 }
