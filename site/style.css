@@ -34,7 +34,15 @@ main.screen {
 }
 
 .screen :is(h1, h2, h3, p):not(dialog *) { margin: 0 }
-.screen-head { display: flex; flex-wrap: wrap; gap: 0.75rem 1.5rem; align-items: end; justify-content: space-between }
+
+.screen-head {
+  display: flex;
+  flex-wrap: wrap;
+  gap: 0.75rem 1.5rem;
+  align-items: end;
+  justify-content: space-between;
+}
+
 .serial { font-family: var(--mono); font-size: 0.95em; overflow-wrap: anywhere }
 .problem { color: var(--destructive) }
 

@@ -61,9 +61,14 @@
 }
 
 .wheel:hover { translate: 0 -2px }
-.wheel[aria-pressed=true] { box-shadow: 0 0 0 3px var(--concrete), 0 0 0 6px var(--ring); z-index: 1 }
+
+.wheel[aria-pressed=true] {
+  box-shadow: 0 0 0 3px var(--concrete), 0 0 0 6px var(--ring);
+  z-index: 1;
+}
+
 .wheel:is([data-status=unchecked], [data-status=bare]) { --rubber: light-dark(#454c57, #2f353e) }
-.wheel:is([data-spot=right_inner]) { grid-column: 4 }
+.wheel[data-spot=right_inner] { grid-column: 4 }
 .wheel[data-spot=right] { grid-column: 5 }
 
 .code { font-size: 0.95rem }

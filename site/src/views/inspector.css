@@ -1,12 +1,39 @@
-#inspector { display: grid; grid-template-columns: minmax(0, 1fr); gap: 0.9rem; scroll-margin-block: 4.5rem }
+#inspector {
+  display: grid;
+  grid-template-columns: minmax(0, 1fr);
+  gap: 0.9rem;
+  scroll-margin-block: 4.5rem;
+}
+
 [role=status]:empty { position: absolute }
-header { display: grid; grid-template-columns: minmax(0, 1fr) auto; gap: 0.1rem 1rem; align-items: center; margin: 0 }
+
+header {
+  display: grid;
+  grid-template-columns: minmax(0, 1fr) auto;
+  gap: 0.1rem 1rem;
+  align-items: center;
+  margin: 0;
+}
+
 header p { grid-column: 1 / -1; color: var(--muted-foreground) }
 
-.last-saved { display: flex; align-items: center; justify-content: space-between; padding-bottom: 0.7rem; border-bottom: 1px solid var(--border) }
+.last-saved {
+  display: flex;
+  align-items: center;
+  justify-content: space-between;
+  padding-bottom: 0.7rem;
+  border-bottom: 1px solid var(--border);
+}
 
 form { display: grid; gap: 0.75rem }
-.serial-row { display: grid; grid-template-columns: minmax(0, 1fr) auto auto; gap: 0.35rem; align-items: end }
+
+.serial-row {
+  display: grid;
+  grid-template-columns: minmax(0, 1fr) auto auto;
+  gap: 0.35rem;
+  align-items: end;
+}
+
 .serial-row input { font-size: 1.05rem; letter-spacing: 0.06em; text-transform: uppercase }
 .serial-row button { font-family: var(--mono); font-size: 1.05rem }
 .serial-row small { grid-column: 1 / -1 }

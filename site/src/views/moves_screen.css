@@ -2,7 +2,13 @@
 .identity, .gone { grid-column: 2 }
 .gone { grid-column: 2 / -1 }
 
-.questions { display: grid; grid-template-columns: repeat(auto-fill, minmax(min(21rem, 100%), 1fr)); gap: 1rem; align-items: start }
+.questions {
+  display: grid;
+  grid-template-columns: repeat(auto-fill, minmax(min(21rem, 100%), 1fr));
+  gap: 1rem;
+  align-items: start;
+}
+
 .question { display: grid; grid-template-columns: minmax(0, 1fr); gap: 0.7rem }
 .question header { display: flex; align-items: center; justify-content: space-between }
 .question > button { justify-self: start }

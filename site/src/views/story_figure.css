@@ -5,7 +5,13 @@ text { text-anchor: middle }
 .arrow { fill: var(--series) }
 .shaft { fill: none; stroke: var(--series); stroke-width: 3.5 }
 .arrow circle { stroke: var(--concrete); stroke-width: 2 }
-.arrow text { fill: var(--background); font-size: 13px; font-weight: 700; dominant-baseline: central }
+
+.arrow text {
+  fill: var(--background);
+  font-size: 13px;
+  font-weight: 700;
+  dominant-baseline: central;
+}
 
 @media screen and (prefers-reduced-motion: no-preference) {
   .shaft { stroke-dasharray: 1; animation: draw 600ms ease-out }

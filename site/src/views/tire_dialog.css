@@ -1,3 +1,9 @@
-.fields { display: grid; grid-template-columns: repeat(auto-fill, minmax(11rem, 1fr)); gap: 0.9rem; align-items: end }
+.fields {
+  display: grid;
+  grid-template-columns: repeat(auto-fill, minmax(11rem, 1fr));
+  gap: 0.9rem;
+  align-items: start;
+}
+
 .starts-row { grid-column-start: 1 }
 .remove { margin-inline-end: auto }

@@ -77,7 +77,7 @@ view Editor(replacing: Serial?, first: TireForm, on.close) {
         </label>
         if @form.place is :fitted(_) {
           <label>
-            "Odometer when measured (km)" <input inputmode="numeric" value={edit @form.odometer}/>
+            "Odometer then (km)" <input inputmode="numeric" value={edit @form.odometer}/>
           </label>
         }
         <label>"Note" <input value={edit @form.note}/></label>

@@ -45,7 +45,7 @@ test "a wheel is offered once its tire is removed, along with its vehicle's odom
   tab.click("Edit MX811530")
   expect tab.texts(css("dialog select option"))[..3] == ["In the store", "TK-14 1L", "None"]
   tab.type(css("dialog label:nth-child(3) select"), "TK-14 1L")
-  expect tab.value("Odometer when measured (km)") == "412000"
+  expect tab.value("Odometer then (km)") == "412000"
   tab.click("Save tire")
   expect row_of(tab, "MX811530") == ["MX811530", "TK-14 1L", "315/80R22.5", "15.5", ""]
 }
