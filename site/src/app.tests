@@ -1,7 +1,6 @@
-import json
 import test_tabs { css, open_tab }
 import ./rules/big_yard { big_yard }
-import ./steps { open_vehicle, save_reading, wheel_statuses }
+import ./steps { open_audit, open_vehicle, save_reading, wheel_statuses }
 
 with test_tabs
 
@@ -40,8 +39,7 @@ test "random use never panics" {
 test "a yard of 600 tires, some with no serial to go on, can be worked on" {
   set_time_limit(2m)
   tab = open_tab("/")
-  tab.store(:unsent, "tire-audit", "\{\"audit\":{json.encode(big_yard(60, 5, 1).audit)}}")
-  tab.reload()
+  open_audit(tab, big_yard(60, 5, 1).audit)
   expect tab.count(css("[data-vehicle]")) == 60
   save_reading(tab, "NEW1", "15")
   expect wheel_statuses(tab)[0] == "To confirm"

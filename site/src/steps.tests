@@ -1,5 +1,13 @@
 // Things that a fitter does on the page, for the page tests to share.
+import json
 import test_tabs { BrowserTab, css }
+import ./rules/audit { Audit }
+
+// Puts an audit in the sample's place, as if an earlier visit had saved it.
+pub fn open_audit(tab: BrowserTab, audit: Audit) {
+  tab.store(:unsent, "tire-audit", "\{\"audit\":{json.encode(audit)}}")
+  tab.reload()
+}
 
 pub fn open_vehicle(tab: BrowserTab, name: Str) { tab.click(css("[data-vehicle='{name}']")) }
 

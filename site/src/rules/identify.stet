@@ -1,8 +1,11 @@
 // Works out which tire is on each wheel. The whole yard is weighed at once, since a tire that's
 // needed to explain one wheel can't also explain another.
+import ./accounts { Guess }
 import ./assignment { Option }
 import ./audit { Audit, Identity }
-import ./options { are_distinct, free_tires, identity_of, open_sightings, rows_for }
+import ./options {
+  are_distinct, are_the_guesses, guess_of, free_tires, identity_of, open_sightings, rows_for,
+}
 import ./plausibility { Sighting, margin }
 import ./pricing { is_plan, total }
 import ./serial { Serial }
@@ -34,6 +37,10 @@ pub fn Verdict.identities(self) -> List<Identity> {
 
 spec fn Verdict.offers(self, serial: Serial) -> Bool { @identities().has(:recorded(serial)) }
 
+spec fn Verdict.leaves_room_for(self, identity: Identity) -> Bool {
+  self == :suggested(identity) or (self is :undecided(choices) and choices.has(identity))
+}
+
 // Gives a verdict for each wheel on which a tire was found.
 pub fn identify(audit: Audit) -> Map<Wheel, Verdict> {
   // Every tire that's suggested, or offered as a choice, fits what was read.
@@ -44,11 +51,41 @@ pub fn identify(audit: Audit) -> Map<Wheel, Verdict> {
   }
 
   claim names_no_tire_twice(result)
-  claim every wheel, finding in audit.findings { finding is :bare or result.has(wheel) }
+
+  // An identity is suggested only if every plausible account of the yard has it. Otherwise the
+  // fitter gets all that those accounts have, unless he's to read the wheel again.
+  spec open = open_sightings(audit)
+  claim every account: List<Guess> {
+    if accounts.is_plausible(account, audit, open) {
+      every at, sighting in open {
+        result.get(sighting.wheel) is some(verdict)
+          and (verdict is :recheck(_) or verdict.leaves_room_for(account[at].identity))
+      }
+    }
+  }
+
+  // There's a verdict just where a tire was found, and only the fitter's word counts as confirmed.
+  claim every wheel: Wheel { result.has(wheel) == (audit.reading_at(wheel) is not none) }
+  claim every wheel, verdict in result {
+    if audit.confirmed_identity(wheel) is some(identity) {
+      verdict == :confirmed(identity)
+    } else {
+      verdict is not :confirmed(_) and (verdict is :recheck(_)) == is_contradicted(audit, wheel)
+    }
+  }
 
   sightings = open_sightings(audit)
   tires = free_tires(audit)
-  weighed = weigh(rows_for(audit, sightings, tires), tires)
+  rows = rows_for(audit, sightings, tires)
+  weighed = weigh(rows, tires)
+  prove every account: List<Guess> {
+    if accounts.is_plausible(account, audit, sightings) {
+      every row, verdict in weighed { verdict.leaves_room_for(account[row].identity) }
+    }
+  } by {
+    plausible_accounts_are_plausible_plans(account, audit, sightings, tires, rows)
+  }
+
   var verdicts = Map<Wheel, Verdict>()
   for wheel, _ in audit.confirmed {
     invariant every at, _ in audit.confirmed { _rest.has(at) or verdicts.has(at) }
@@ -61,7 +98,12 @@ pub fn identify(audit: Audit) -> Map<Wheel, Verdict> {
 
   for row, sighting in sightings {
     invariant every at, _ in audit.confirmed { verdicts.has(at) }
-    invariant every done in 0..row { verdicts.has(sightings[done].wheel) }
+    invariant every at, _ in verdicts { audit.reading_at(at) is not none }
+    invariant every done in 0..row {
+      verdicts.get(sightings[done].wheel) is some(verdict)
+        and (verdict is :recheck(_) or identical(verdict, weighed[done]))
+    }
+
     invariant names_no_tire_twice(verdicts)
     invariant every _, verdict in verdicts {
       every later in row..sightings.size { are_compatible(verdict, weighed[later]) }
@@ -93,7 +135,18 @@ spec fn can_be(audit: Audit, wheel: Wheel, serial: Serial) -> Bool {
     and tire.fits(reading)
 }
 
-// An account of the yard is plausible unless another beats it by more than the margin.
+// A whole serial was read here, and it can't be taken at its word.
+spec fn is_contradicted(audit: Audit, wheel: Wheel) -> Bool {
+  reading = audit.reading_at(wheel) else return false
+  reading.serial.bytes.all(serial.is_readable)
+    and ((any other, _ in audit.findings {
+      other != wheel and audit.reading_at(other)?.serial == reading.serial
+    })
+      or (any _, confirmed in audit.confirmed { confirmed == reading.serial })
+      or (audit.fleet.tires.get(reading.serial) is some(tire) and not tire.fits(reading)))
+}
+
+// A plan is plausible unless another beats it by more than the margin.
 spec fn is_plausible(plan: [Option], rows: [List<Option>], columns: Int) -> Bool {
   is_plan(plan, rows, columns) and every other: List<Option> {
     if is_plan(other, rows, columns) { total(plan) <= total(other) + margin }
@@ -103,16 +156,11 @@ spec fn is_plausible(plan: [Option], rows: [List<Option>], columns: Int) -> Bool
 fn weigh(rows: [List<Option>], tires: [Tire]) -> List<Verdict> {
   proved require are_distinct(tires)
   claim result.size == rows.size
+  claim result.all(verdict => verdict is :suggested(_) | :undecided(_))
 
-  // An identity is suggested only if every plausible account of the yard has it. Otherwise the
-  // fitter gets all that those accounts have.
   claim every plan: List<Option> {
     if is_plausible(plan, rows, tires.size + rows.size) {
-      every row, verdict in result {
-        identity = identity_of(plan[row], tires)
-        verdict == :suggested(identity)
-          or (verdict is :undecided(choices) and choices.has(identity))
-      }
+      every row, verdict in result { verdict.leaves_room_for(identity_of(plan[row], tires)) }
     }
   }
 
@@ -138,6 +186,9 @@ fn judge(pick: Option, shortlist: [Option], tires: [Tire]) -> Verdict {
 }
 
 fn conflict(audit: Audit, sighting: Sighting) -> Conflict? {
+  proved require audit.reading_at(sighting.wheel) == sighting.reading
+  claim (result is not none) == is_contradicted(audit, sighting.wheel)
+
   serial = try Serial.of(sighting.reading.serial)
   for wheel, finding in audit.findings {
     if finding is :tire(other) and other.serial == serial and wheel != sighting.wheel {
@@ -147,4 +198,45 @@ fn conflict(audit: Audit, sighting: Sighting) -> Conflict? {
 
   if audit.wheel_confirmed_for(serial) is some(wheel) { return :confirmed_at(wheel) }
   :ruled_out(try (try audit.fleet.tires.get(serial)).objection(sighting.reading))
+}
+
+// Picks from each row the option that stands for the account's guess there.
+spec fn plan_of(account: [Guess], rows: [List<Option>], tires: [Tire]) -> List<Option> {
+  require account.size == rows.size
+
+  range_list(0, rows.size)
+    .map(
+      row => rows[row].first_where(option => guess_of(option, tires) == account[row])
+        else Option { column: 0, cost: 0 }
+    )
+}
+
+// Accounts and plans pair off at the same cost, so what holds of the plans holds of the accounts.
+proof fn plausible_accounts_are_plausible_plans(
+  account: List<Guess>,
+  audit: Audit,
+  open: [Sighting],
+  tires: [Tire],
+  rows: [List<Option>],
+) {
+  require are_distinct(tires) and are_the_guesses(rows, audit, open, tires)
+  require accounts.is_plausible(account, audit, open)
+
+  spec plan = plan_of(account, rows, tires)
+  claim is_plausible(plan, rows, tires.size + rows.size)
+  claim every row in 0..rows.size { guess_of(plan[row], tires) == account[row] }
+
+  prove every row in 0..rows.size {
+    rows[row].has(plan[row]) and guess_of(plan[row], tires) == account[row]
+  }
+
+  prove is_plan(plan, rows, tires.size + rows.size)
+  prove total(plan) == accounts.total_doubt(account)
+  prove every other: List<Option> {
+    if is_plan(other, rows, tires.size + rows.size) { total(plan) <= total(other) + margin }
+  } by {
+    spec rival = other.map(option => guess_of(option, tires))
+    prove accounts.is_account(rival, audit, open)
+    prove total(other) == accounts.total_doubt(rival)
+  }
 }

@@ -1,5 +1,6 @@
 import ./big_yard { big_yard }
 import ./helpers { audit_of, fitted, stored, wheel }
+import ./small_yard { Index, Setup, small_yard, try_to_confirm }
 import ./tire { Work }
 
 fn name_of(identity: Identity) -> Text {
@@ -53,6 +54,12 @@ test "equally plausible identities are left for the fitter, and one choice settl
   expect outcome(audit) == ["MX11 or MX12", "MX11 or MX12"]
   audit.confirm(wheel("R1 1R"), :recorded("MX11"))
   expect outcome(audit) == ["MX12", "MX11!"]
+}
+
+test "a tie offers every tire in it, however many there are" {
+  spares = List.filled_by(8, number => stored("S{number}", 15.0))
+  expect outcome(audit_of(spares, [("T1 1L", "S?", 14.0)]))
+    == ["S0 or S1 or S2 or S3 or S4 or S5 or S6 or S7"]
 }
 
 test "distance driven tells apart two tires that the serial can't" {
@@ -116,4 +123,59 @@ test "in a big yard with up to five digits read, the true tire is always named o
   moved = yard.truth.count((at, serial) => yard.audit.fleet.tire_at(at)?.serial != serial)
   undecided = verdicts.count((_, verdict) => verdict is :undecided(_))
   expect moved == 30 and undecided <= 5
+}
+
+data Account { identities: List<Identity>, doubt: Int }
+
+// Tries every tire at every open wheel, with no solver.
+fn every_account(audit: Audit, open: [Sighting]) -> List<Account> {
+  var all: List<Account> = [Account { identities: [], doubt: 0 }]
+  for sighting in open {
+    var guesses: List<(Identity, Int)> = [
+      (:unrecorded, plausibility.stranger_doubt(sighting.reading)),
+    ]
+    for serial, tire in audit.fleet.tires {
+      is_taken = audit.confirmed.values().has(serial)
+        or (sighting.reading.serial != serial and open.any(it => it.reading.serial == serial))
+      if tire.fits(sighting.reading) and not is_taken {
+        guesses.push((:recorded(serial), plausibility.doubt(audit, tire, sighting)))
+      }
+    }
+
+    all = all.flat_map(account => {
+      guesses
+        .filter(((identity, _)) => identity is :unrecorded or not account.identities.has(identity))
+        .map(((identity, doubt)) => Account {
+          identities: account.identities + [identity],
+          doubt: account.doubt + doubt,
+        })
+    })
+  }
+
+  all
+}
+
+// The claims allow a tie that's wider than it need be, and this doesn't.
+test "the fitter is offered just what the plausible accounts have" (
+  setup: Setup,
+  choice: (Index, Index?)?,
+) {
+  var audit = small_yard(setup)
+  if choice is some((at, tire)) { try_to_confirm(edit audit, at, tire) }
+
+  open = audit.fleet.wheels()
+    .filter(it => not audit.confirmed.has(it))
+    .filter_map(it => plausibility.sighting(audit, it, try audit.reading_at(it)))
+  all = every_account(audit, open)
+  least = all.map(account => account.doubt).min() else panic("every tire could be a new one")
+  plausible = all.filter(account => account.doubt <= least + 15)
+  verdicts = identify(audit)
+  for at, sighting in open {
+    verdict = verdicts.get(sighting.wheel) else panic("a tire was found there")
+    if verdict is :recheck(_) { continue }
+    names = Set.of(plausible.map(account => name_of(account.identities[at]))).keys().sorted()
+    expect describe(verdict) == names.join(" or ")
+    expect (verdict is :suggested(_)) == (names.size == 1)
+    if audit.fleet.tires.has(sighting.reading.serial) { expect names == [sighting.reading.serial] }
+  }
 }

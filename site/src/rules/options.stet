@@ -1,5 +1,6 @@
 // Sets an audit out for the solver, with a row for each reading that isn't confirmed yet, and as
 // its options the tires that it could be of.
+import ./accounts { Guess, explains }
 import ./assignment { Option }
 import ./audit { Audit, Identity }
 import ./plausibility { Sighting }
@@ -8,6 +9,11 @@ import ./tire { Tire }
 
 pub fn open_sightings(audit: Audit) -> List<Sighting> {
   claim result.all(sighting => audit.reading_at(sighting.wheel) == sighting.reading)
+  claim result.all(sighting => not audit.confirmed.has(sighting.wheel))
+  claim result.all(
+    sighting => sighting == plausibility.sighting(audit, sighting.wheel, sighting.reading)
+  )
+  claim result.all_distinct(sighting => sighting.wheel)
   claim every wheel, finding in audit.findings {
     finding is :bare
       or audit.confirmed.has(wheel)
@@ -25,12 +31,8 @@ pub fn open_sightings(audit: Audit) -> List<Sighting> {
 }
 
 pub fn free_tires(audit: Audit) -> List<Tire> {
-  claim result.all(tire => audit.fleet.tires.get(tire.serial) == tire)
-  claim result.all(tire => every _, serial in audit.confirmed { serial != tire.serial })
+  claim are_free(result, audit)
   claim are_distinct(result)
-  claim every serial, tire in audit.fleet.tires {
-    result.has(tire) or any _, other in audit.confirmed { other == serial }
-  }
 
   taken = Set.of(audit.confirmed.values())
   var tires = List<Tire>()
@@ -41,15 +43,52 @@ pub fn free_tires(audit: Audit) -> List<Tire> {
   tires
 }
 
+// These are just the recorded tires that aren't confirmed anywhere.
+spec fn are_free(tires: [Tire], audit: Audit) -> Bool {
+  tires.all(tire => audit.fleet.tires.get(tire.serial) == tire)
+    and tires.all(tire => every _, serial in audit.confirmed { serial != tire.serial })
+    and every serial, tire in audit.fleet.tires {
+      tires.has(tire) or any _, other in audit.confirmed { other == serial }
+    }
+}
+
 pub spec fn are_distinct(tires: [Tire]) -> Bool {
   every one in 0..tires.size {
     every other in 0..one { tires[one].serial != tires[other].serial }
   }
 }
 
+pub spec fn guess_of(option: Option, tires: [Tire]) -> Guess {
+  Guess { identity: identity_of(option, tires), doubt: option.cost }
+}
+
+// Each row has every explanation of its reading, at that explanation's doubt, and nothing else.
+pub spec fn are_the_guesses(
+  rows: [List<Option>],
+  audit: Audit,
+  open: [Sighting],
+  tires: [Tire],
+) -> Bool {
+  rows.size == open.size
+    and (every row, options in rows {
+      options.all(
+        option => (option.column < tires.size or option.column == tires.size + row)
+          and explains(guess_of(option, tires), audit, open, open[row])
+      )
+    })
+    and every row, options in rows {
+      every guess: Guess {
+        if explains(guess, audit, open, open[row]) {
+          options.any(option => guess_of(option, tires) == guess)
+        }
+      }
+    }
+}
+
 // The first columns are the tires. After them each row has its own, for a tire that's unrecorded.
 pub fn rows_for(audit: Audit, sightings: [Sighting], tires: [Tire]) -> List<List<Option>> {
-  claim result.size == sightings.size
+  proved require are_free(tires, audit)
+  claim are_the_guesses(result, audit, sightings, tires)
   claim every row, options in result {
     options.all(
       option => option.column >= tires.size or tires[option.column].fits(sightings[row].reading)
@@ -74,11 +113,16 @@ fn options_for(
   tires: [Tire],
   readings: Set<Pattern>,
 ) -> List<Option> {
-  claim result.all(
-    option => option.column < tires.size and tires[option.column].fits(sighting.reading)
-  )
+  claim result.all(option => {
+    tires.get(option.column) is some(tire)
+      and tire.fits(sighting.reading)
+      and (sighting.reading.serial == tire.serial or not readings.has(tire.serial))
+      and option.cost == plausibility.doubt(audit, tire, sighting)
+  })
+
   claim every column, tire in tires {
-    if tire.fits(sighting.reading) and not readings.has(tire.serial) {
+    if tire.fits(sighting.reading)
+        and (sighting.reading.serial == tire.serial or not readings.has(tire.serial)) {
       result.any(option => option.column == column)
     }
   }

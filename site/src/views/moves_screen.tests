@@ -1,4 +1,6 @@
 import test_tabs { BrowserTab, css, open_tab }
+import ../rules/helpers { audit_of, stored }
+import ../steps { open_audit }
 
 with test_tabs
 
@@ -72,4 +74,15 @@ test "a wheel opens in the yard, and Back returns to the moves" {
   expect tab.texts(css("#inspector h2")) == ["TK-22 3LI"]
   tab.back()
   expect tab.is_visible("What happened on the road")
+}
+
+test "a tie of seven tires offers them all, and any can be chosen" {
+  tab = open_tab("/")
+  spares = List.filled_by(7, number => stored("S{number}", 15.0))
+  open_audit(tab, audit_of(spares, [("T1 1L", "S?", 14.0)]))
+  tab.click("Moves")
+  tab.click("Show 2 more")
+  expect tab.texts(css(".question .who > :first-child")) == spares.map(tire => tire.serial)
+  tab.click("Confirm S6 at T1 1L")
+  expect tab.texts(css(".identity .serial")) == ["S6"]
 }
