@@ -80,6 +80,9 @@ pub fn Audit.distance_since(self, vehicle: Str, earlier: Odometer?) -> Odometer?
 pub fn Audit.confirm(edit self, wheel: Wheel, identity: Identity) {
   claim identical(self, Audit { ..old self, confirmed: @confirmed })
   claim if fails { identical(self, old self) } else { @confirmed_identity(wheel) == identity }
+  claim every other: Wheel {
+    other == wheel or @confirmed.get(other) == old @confirmed.get(other)
+  }
 
   reading = @reading_at(wheel) else fail Refusal.nothing_read
   serial = match identity {

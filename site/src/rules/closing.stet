@@ -25,6 +25,9 @@ pub table Status | label: Str    | holds_up_closing: Bool {
 }
 
 pub fn status(audit: Audit, wheel: Wheel, verdict: Verdict?) -> Status {
+  // The page asks for the fitter's word at just the wheels that stop the closing.
+  claim result.holds_up_closing == (verdict is some(given) and not is_settled(audit, wheel, given))
+
   known = verdict else return if audit.findings.has(wheel) { :bare } else { :unchecked }
   match known {
     :undecided(_) => :undecided
@@ -35,8 +38,51 @@ pub fn status(audit: Audit, wheel: Wheel, verdict: Verdict?) -> Status {
   }
 }
 
-// It's none while any move is unconfirmed, or any identity is open.
+// Either the fitter confirmed the tire, or it's the one on record there and nothing rivals it.
+spec fn is_settled(audit: Audit, wheel: Wheel, verdict: Verdict) -> Bool {
+  verdict is :confirmed(_)
+    or (verdict is :suggested(:recorded(serial))
+      and audit.fleet.tires.get(serial)?.place == :fitted(wheel))
+}
+
 pub fn close(audit: Audit, date: time.Date) -> Report? {
+  // A tie, a recheck or an unconfirmed move stops the closing, and nothing else does.
+  claim (result is not none)
+    == every wheel, verdict in identify.identify(audit) { is_settled(audit, wheel, verdict) }
+
+  // Each tire that was found is recorded as it was found, whether it moved or stayed put.
+  claim if result is some(report) {
+    every wheel, _ in audit.findings {
+      every serial: Serial {
+        if is_found_at(audit, serial, wheel) {
+          is_recorded_as_found(report.fleet, audit, serial, wheel)
+        }
+      }
+    }
+  }
+
+  // Any other is unaccounted for if its wheel was checked, and is otherwise left as it was.
+  claim if result is some(report) {
+    every serial, tire in audit.fleet.tires {
+      is_found(audit, serial) or report.fleet.tires.get(serial) == left_over(audit, tire)
+    }
+  }
+
+  // No tire is made up, and a checked wheel has a tire on record just if it had one in the yard.
+  claim if result is some(report) {
+    every serial, _ in report.fleet.tires {
+      audit.fleet.tires.has(serial) or is_identified(audit, serial)
+    }
+  }
+
+  claim if result is some(report) {
+    every wheel, finding in audit.findings {
+      (finding is :bare) == every _, tire in report.fleet.tires { tire.place != :fitted(wheel) }
+    }
+  }
+
+  claim if result is some(report) { identical(report.fleet.vehicles, audit.fleet.vehicles) }
+
   // No tire's record is lost.
   claim if result is some(report) {
     every serial, _ in audit.fleet.tires { report.fleet.tires.has(serial) }
@@ -53,7 +99,13 @@ pub fn close(audit: Audit, date: time.Date) -> Report? {
   var settled = audit
   for wheel, verdict in verdicts {
     invariant identical(settled.fleet, audit.fleet)
-    invariant every at, serial in settled.confirmed { was_at(audit, serial, at) }
+    invariant identical(settled.findings, audit.findings)
+    invariant identical(settled.odometers, audit.odometers)
+    invariant every at, serial in settled.confirmed { is_found_at(audit, serial, at) }
+    invariant every at, _ in audit.confirmed { settled.confirmed.has(at) }
+    invariant every at, done in verdicts {
+      _rest.has(at) or (is_settled(audit, at, done) and settled.confirmed.has(at))
+    }
 
     if verdict is :confirmed(_) { continue }
     :suggested(:recorded(serial)) = verdict else return none
@@ -69,20 +121,39 @@ pub fn close(audit: Audit, date: time.Date) -> Report? {
   }
 }
 
+// In an audit that can close, a tire that wasn't confirmed is the one on record at its wheel.
+spec fn is_found_at(audit: Audit, serial: Serial, wheel: Wheel) -> Bool {
+  if audit.confirmed.get(wheel) is some(confirmed) { return confirmed == serial }
+  audit.reading_at(wheel) is not none and audit.fleet.tires.get(serial)?.place == :fitted(wheel)
+}
+
+spec fn is_found(audit: Audit, serial: Serial) -> Bool {
+  any wheel, _ in audit.findings { is_found_at(audit, serial, wheel) }
+}
+
+// The next audit starts from today's tread and odometer, with any recorded work used up.
+spec fn is_recorded_as_found(fleet: Fleet, audit: Audit, serial: Serial, wheel: Wheel) -> Bool {
+  fleet.tires.get(serial) is some(tire)
+    and audit.reading_at(wheel) is some(reading)
+    and tire.place == :fitted(wheel)
+    and tire.size == reading.size
+    and tire.tread == reading.tread
+    and tire.odometer == audit.odometers.get(wheel.vehicle)
+    and tire.work is none
+    and if audit.fleet.tires.get(serial) is some(before) { tire.note == before.note }
+}
+
 spec fn was_at(audit: Audit, serial: Serial, wheel: Wheel?) -> Bool {
   wheel is some(at)
     and (audit.confirmed.get(at) == serial or audit.fleet.tires.get(serial)?.place == :fitted(at))
 }
 
 fn corrected(audit: Audit) -> Fleet {
-  // A tire that was identified is recorded where it was found, with the tread that was measured.
+  claim identical(result.vehicles, audit.fleet.vehicles)
   claim every wheel, serial in audit.confirmed {
-    result.tires.get(serial) is some(tire)
-      and tire.place == :fitted(wheel)
-      and tire.tread == audit.reading_at(wheel)?.tread
+    is_recorded_as_found(result, audit, serial, wheel)
   }
 
-  // Any other is unaccounted for if its wheel was checked, and is otherwise left as it was.
   claim every serial, tire in audit.fleet.tires {
     is_identified(audit, serial) or result.tires.get(serial) == left_over(audit, tire)
   }

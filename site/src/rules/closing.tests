@@ -1,4 +1,6 @@
+import ./audit { Identity }
 import ./helpers { audit_of, fitted, reading, stored, wheel }
+import ./plausibility
 import ./tire { Work }
 
 const today = time.Date { year: 2027, month: 1, day: 8 }
@@ -18,6 +20,39 @@ test "an audit closes only once its moves are confirmed" {
     Tire { ..fitted("T1 1R", "A1", 7.0), odometer: 120_000 },
     Tire { ..fitted("T1 1L", "A2", 8.0), odometer: 120_000 },
   ]
+}
+
+test "a tie, a recheck or a new tire stops the closing until it's settled" {
+  for (pattern, chosen) in [("S?", Identity.recorded("S2")), ("N7", Identity.unrecorded)] {
+    var audit = audit_of([stored("S1", 9.0), stored("S2", 9.0)], [("T1 1L", pattern, 8.0)])
+    expect close(audit, today) is none
+    audit.confirm(wheel("T1 1L"), chosen)
+    expect close(audit, today) is not none
+  }
+
+  var grown = audit_of([fitted("T1 1L", "A1", 9.0)], [("T1 1L", "A1", 9.6)])
+  expect close(grown, today) is none
+  grown.enter(wheel("T1 1L"), :tire(reading("A1", 9.5)))
+  expect close(grown, today) is not none
+}
+
+test "a retread excuses growth at one audit, and not again at the next" {
+  tire = Tire { ..fitted("T1 1L", "A1", 3.0), work: Work { kind: :retreaded, tread: 14.0 } }
+  var next = Audit(closed(audit_of([tire], [("T1 1L", "A1", 10.0)])))
+  next.enter(wheel("T1 1L"), :tire(reading("A1", 13.0)))
+  expect identify.identify(next).values() == [:recheck(:ruled_out(:tread_grew))]
+}
+
+test "the next audit judges a moved tire's wear from its new vehicle's odometer" {
+  var audit = audit_of([fitted("T1 1L", "A1", 12.0)], [("R1 1L", "A1", 10.0)])
+  audit.set_odometer("T1", 120_000)
+  audit.set_odometer("R1", 500_000)
+  audit.confirm(wheel("R1 1L"), :recorded("A1"))
+  var next = Audit(closed(audit))
+  next.set_odometer("R1", 540_000)
+  sighting = plausibility.sighting(next, wheel("R1 1L"), reading("A1", 8.0))
+  expect plausibility.expected_tread(next, next.fleet.tires["A1"], sighting)
+    == plausibility.Span { low: 8.0, high: 8.0 }
 }
 
 test "a tire that stayed needs no confirming, and its work is used up" {

@@ -85,6 +85,7 @@ pub fn Fleet.remove_vehicle(edit self, name: Str) {
 pub fn Fleet.save_tire(edit self, tire: Tire, replacing: Serial? = none) {
   claim if fails { identical(self, old self) } else { @tires.get(tire.serial) == tire }
   claim every serial, other in old @tires { serial == replacing or @tires.get(serial) == other }
+  claim identical(@vehicles, old @vehicles)
 
   if tire.serial != replacing and @tires.has(tire.serial) { fail Refusal.serial_taken }
   if tire.place is :fitted(wheel) {

@@ -40,7 +40,7 @@ pub fn move_to(audit: Audit, wheel: Wheel, verdict: Verdict) -> Move? {
   :recorded(serial) = try verdict.identity()
     else return Move { to: wheel, from: none, serial: audit.confirmed.get(wheel), is_confirmed }
 
-  from = (try audit.fleet.tires.get(serial)).place
+  from = audit.fleet.tires.get(serial)?.place else panic("a verdict names tires that are on record")
   if from == :fitted(wheel) { none } else { Move { to: wheel, from, serial, is_confirmed } }
 }
 
