@@ -203,5 +203,45 @@ fn as_found(audit: Audit, wheel: Wheel, serial: Serial, reading: Reading) -> Tir
 }
 
 pub fn Report.unaccounted(self) -> List<Tire> {
+  claim result.all(tire => @fleet.tires.get(tire.serial) == tire)
+  claim result.all_distinct(tire => tire.serial)
+  claim every _, tire in @fleet.tires { result.has(tire) == (tire.place is :missing(_)) }
+
   @fleet.tires.values().filter(tire => tire.place is :missing(_))
+}
+
+// The report lists a tire just if it wasn't found, and had been missing or was on a checked wheel.
+// That's the list that the fitter was shown before he closed.
+pub proof fn the_report_lists_what_was_not_found(audit: Audit, date: time.Date) {
+  claim if close(audit, date) returns some(report) {
+    every serial, tire in audit.fleet.tires {
+      is_absent =
+        tire.place is :missing(_) or (tire.place is :fitted(wheel) and audit.findings.has(wheel))
+      report.unaccounted().any(lost => lost.serial == serial)
+        == (is_absent and not is_found(audit, serial))
+    }
+  }
+
+  claim if identify.identify(audit) returns verdicts and close(audit, date) returns some(report) {
+    every serial: Serial {
+      report.unaccounted().any(lost => lost.serial == serial)
+        == moves.unaccounted(audit, verdicts).any(lost => lost.serial == serial)
+    }
+  }
+
+  if identify.identify(audit) returns verdicts and close(audit, date) returns some(report) {
+    prove every wheel, verdict in verdicts {
+      every serial, _ in audit.fleet.tires {
+        is_found_at(audit, serial, wheel) == (verdict.identity() == :recorded(serial))
+      }
+    }
+
+    prove every serial, _ in audit.fleet.tires {
+      is_found(audit, serial) == moves.may_be_in_view(audit, verdicts, serial)
+    }
+
+    prove every serial, tire in report.fleet.tires {
+      tire.place is not :missing(_) or audit.fleet.tires.has(serial)
+    }
+  }
 }

@@ -93,18 +93,63 @@ fn story_of(fleet: Fleet, chain: [Move]) -> Story {
 
 // Lists the tires that aren't where they should be, and that no reading is thought to be of.
 pub fn unaccounted(audit: Audit, verdicts: Map<Wheel, Verdict>) -> List<Tire> {
+  claim result.all(tire => audit.fleet.tires.get(tire.serial) == tire)
+  claim result.all_distinct(tire => tire.serial)
+  claim every serial, tire in audit.fleet.tires {
+    is_absent =
+      tire.place is :missing(_) or (tire.place is :fitted(wheel) and audit.findings.has(wheel))
+    result.has(tire) == (is_absent and not may_be_in_view(audit, verdicts, serial))
+  }
+
+  in_view = serials_in_view(audit, verdicts)
+  audit.fleet.tires.values().filter(tire => is_sought(audit, tire) and not in_view.has(tire.serial))
+}
+
+// The tire is named or offered at some wheel, or was read in full at one that needs a recheck.
+pub spec fn may_be_in_view(audit: Audit, verdicts: Map<Wheel, Verdict>, serial: Serial) -> Bool {
+  any wheel, verdict in verdicts { may_be_at(audit, wheel, verdict, serial) }
+}
+
+spec fn may_be_at(audit: Audit, wheel: Wheel, verdict: Verdict, serial: Serial) -> Bool {
+  match verdict {
+    :confirmed(identity) | :suggested(identity) => identity == :recorded(serial)
+    :undecided(choices) => choices.has(:recorded(serial))
+    :recheck(_) => audit.reading_at(wheel)?.serial == serial
+  }
+}
+
+fn serials_in_view(audit: Audit, verdicts: Map<Wheel, Verdict>) -> Set<Text> {
+  claim every serial: Serial {
+    result.has(serial) == may_be_in_view(audit, verdicts, serial)
+  }
+
   var in_view = Set<Text>()
   for wheel, verdict in verdicts {
-    for identity in verdict.identities() {
+    invariant every serial: Serial {
+      in_view.has(serial)
+        == any at, done in verdicts { not _rest.has(at) and may_be_at(audit, at, done, serial) }
+    }
+
+    spec before = in_view
+    identities = verdict.identities()
+    for index, identity in identities {
+      invariant every serial: Serial {
+        in_view.has(serial) == (before.has(serial) or identities[..index].has(:recorded(serial)))
+      }
+
       if identity is :recorded(serial) { in_view.add(serial) }
     }
 
     if verdict is :recheck(_) and audit.reading_at(wheel) is some(reading) {
       in_view.add(reading.serial)
     }
+
+    prove every serial: Serial {
+      in_view.has(serial) == (before.has(serial) or may_be_at(audit, wheel, verdict, serial))
+    }
   }
 
-  audit.fleet.tires.values().filter(tire => is_sought(audit, tire) and not in_view.has(tire.serial))
+  in_view
 }
 
 // An audit can't miss a tire that's in the store, or on a wheel that nobody has looked at.
