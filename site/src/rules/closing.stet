@@ -202,6 +202,25 @@ fn as_found(audit: Audit, wheel: Wheel, serial: Serial, reading: Reading) -> Tir
   }
 }
 
+// Lists the tires that are recorded at a wheel which nobody checked, and were confirmed at another.
+// Closing takes each off its old wheel, since it can't be at both.
+pub fn taken_from_unchecked(audit: Audit) -> List<Tire> {
+  claim result.all(tire => audit.fleet.tires.get(tire.serial) == tire)
+  claim result.all_distinct(tire => tire.serial)
+  claim every serial, tire in audit.fleet.tires {
+    result.has(tire)
+      == (tire.place is :fitted(wheel)
+        and not audit.findings.has(wheel)
+        and is_identified(audit, serial))
+  }
+
+  audit.fleet.tires.values().filter(tire => {
+    tire.wheel() is some(wheel)
+      and not audit.findings.has(wheel)
+      and audit.wheel_confirmed_for(tire.serial) is not none
+  })
+}
+
 pub fn Report.unaccounted(self) -> List<Tire> {
   claim result.all(tire => @fleet.tires.get(tire.serial) == tire)
   claim result.all_distinct(tire => tire.serial)
@@ -242,6 +261,19 @@ pub proof fn the_report_lists_what_was_not_found(audit: Audit, date: time.Date) 
 
     prove every serial, tire in report.fleet.tires {
       tire.place is not :missing(_) or audit.fleet.tires.has(serial)
+    }
+  }
+}
+
+// This is what the page promises before it closes with wheels unchecked. Such a wheel keeps its
+// record, unless its tire is one that the fitter was warned of, and then it's left empty.
+pub proof fn unchecked_wheels_stay_as_promised(audit: Audit, date: time.Date, wheel: Wheel) {
+  require not audit.findings.has(wheel)
+  claim if close(audit, date) returns some(report) {
+    if audit.fleet.tire_at(wheel) is some(tire) and not taken_from_unchecked(audit).has(tire) {
+      report.fleet.tire_at(wheel) == tire
+    } else {
+      report.fleet.tire_at(wheel) is none
     }
   }
 }

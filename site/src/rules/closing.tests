@@ -78,6 +78,19 @@ test "a replaced tire is unaccounted for, and those that weren't looked at are l
   ]
 }
 
+test "an unchecked wheel is left empty if its tire is confirmed at another" {
+  tires = [fitted("T1 1L", "AA1", 9.0), fitted("T1 1R", "BB2", 9.0), fitted("R1 1L", "CC3", 9.0)]
+  var audit = audit_of(tires, [("T1 1L", "BB2", 8.0)])
+  expect taken_from_unchecked(audit).is_empty()
+  audit.confirm(wheel("T1 1L"), :recorded("BB2"))
+  expect taken_from_unchecked(audit) == [tires[1]]
+  expect closed(audit).tires.values() == [
+    Tire { ..tires[0], place: :missing(wheel("T1 1L")) },
+    Tire { ..fitted("T1 1L", "BB2", 8.0), odometer: none },
+    tires[2],
+  ]
+}
+
 // A small world in which readings often collide.
 type Index = Int where 0 <= it <= 4
 type Step = find(Index, Index, Index) | find_bare(Index) | choose(Index, Index) | finish

@@ -48,6 +48,7 @@ pub fn Fleet.free_wheels(self) -> List<Wheel> {
 
 pub fn Fleet.tire_at(self, wheel: Wheel) -> read Tire? {
   claim every _, tire in @tires { (tire.place == :fitted(wheel)) == (result == tire) }
+  claim if result is some(tire) { @tires.get(tire.serial) == tire }
 
   for _, tire in @tires {
     if tire.place is :fitted(at) and at == wheel { return tire }

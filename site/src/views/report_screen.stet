@@ -10,6 +10,7 @@ import ../rules/tire { Tire }
 import ../state
 import ./story_card { StoryCard }
 import ./tire_table { TireList }
+import ./words
 
 pub view ReportScreen() {
   if state.report is none or not state.audit.findings.is_empty() { <OpenAudit/> }
@@ -32,11 +33,17 @@ action close_audit() {
 
 fn loose_ends() -> List<Text> {
   var warnings = List<Text>()
-  unchecked = state.wheels.size - state.audit.findings.size
-  if unchecked > 0 {
+  taken = closing.taken_from_unchecked(state.audit)
+  for tire in taken {
     warnings.push(
-      "{unchecked.with_noun("unchecked wheel", "unchecked wheels")} will stay as recorded."
+      "{words.place(tire.place)} wasn't checked, and will have no tire on record, since you confirmed {tire.serial} at another wheel."
     )
+  }
+
+  staying = state.wheels.size - state.audit.findings.size - taken.size
+  if staying > 0 {
+    noun = if taken.is_empty() { "unchecked wheel" } else { "other unchecked wheel" }
+    warnings.push("{staying.with_noun(noun, "{noun}s")} will stay as recorded.")
   }
 
   if drafts.has_any() {

@@ -1,5 +1,8 @@
 import test_tabs { BrowserTab, css, open_tab }
-import ../steps { open_vehicle, open_wheel, save_reading, settle_sample, wheel_statuses }
+import ../rules/helpers { audit_of, fitted }
+import ../steps {
+  open_audit, open_vehicle, open_wheel, save_reading, settle_sample, wheel_statuses,
+}
 
 with test_tabs
 
@@ -29,6 +32,24 @@ test "closing with wheels unchecked asks first" {
   tab.click("Cancel")
   expect tab.texts(css("h1")) == ["This audit so far"]
   expect tab.texts(css(".stats dd")) == ["38 of 42", "12", "2"]
+}
+
+test "closing says which unchecked wheel will lose its tire, and then leaves it empty" {
+  set_time_limit(2m)
+  tab = open_tab("/")
+  tires = [fitted("T1 1L", "AA1", 9.0), fitted("T1 1R", "BB2", 9.0), fitted("T1 2LO", "CC3", 9.0)]
+  open_audit(tab, audit_of(tires, [("T1 1L", "BB2", 8.0)]))
+  tab.click("Moves")
+  tab.click("Confirm all moves")
+  tab.click("Report")
+  tab.click(close)
+  expect tab.is_visible(
+    "T1 1R wasn't checked, and will have no tire on record, since you confirmed BB2 at another wheel. 12 other unchecked wheels will stay as recorded."
+  )
+  tab.click("Close anyway")
+  tab.click("Yard")
+  expect tab.texts(css("[data-wheel] .recorded span"))[..5]
+    == ["BB2", "8.0 mm", "No tire", "CC3", "9.0 mm"]
 }
 
 test "the report lists the tires unaccounted for, and the tags to mark" {
