@@ -1,7 +1,7 @@
 // An audit in progress: the records, what the fitter has found, and what he has confirmed.
 import json { Json }
 import ./fleet { Fleet }
-import ./serial { Serial }
+import ./serial { Serial, is_readable }
 import ./tire { Odometer, Reading }
 import ./vehicle { Name, Wheel }
 
@@ -27,6 +27,8 @@ pub type Audit {
   claim every wheel, serial in @confirmed {
     @findings.get(wheel) is some(:tire(reading)) and allows(@fleet, serial, reading)
   }
+  // Nothing is found at a wheel that the fleet doesn't have, where it could never be settled.
+  claim every wheel, _ in @findings { @fleet.has_wheel(wheel) }
 
 pub Audit is Json
 
@@ -58,12 +60,28 @@ pub fn Audit.wheel_confirmed_for(self, serial: Str) -> Wheel? {
 
 // A confirmation was made on the old finding, so it doesn't outlast a change to that.
 pub fn Audit.enter(edit self, wheel: Wheel, finding: Finding?) {
+  claim identical(@fleet, old @fleet) and identical(@odometers, old @odometers)
+  claim if @fleet.has_wheel(wheel) { @findings.get(wheel) == finding }
+  claim every other: Wheel {
+    other == wheel or @findings.get(other) == old @findings.get(other)
+  }
+
+  claim every at: Wheel {
+    @confirmed.get(at)
+      == if @findings.get(at) == old @findings.get(at) { old @confirmed.get(at) } else { none }
+  }
+
   if not @fleet.has_wheel(wheel) or @findings.get(wheel) == finding { return }
   @unconfirm(wheel)
   if finding is some(found) { @findings[wheel] = found } else { _ = @findings.swap_remove(wheel) }
 }
 
 pub fn Audit.set_odometer(edit self, vehicle: Name, odometer: Odometer?) {
+  claim identical(self, Audit { ..old self, odometers: @odometers })
+  claim every name: Name {
+    @odometers.get(name) == if name == vehicle { odometer } else { old @odometers.get(name) }
+  }
+
   if odometer is some(reading) {
     @odometers[vehicle] = reading
   } else {
@@ -84,6 +102,20 @@ pub fn Audit.confirm(edit self, wheel: Wheel, identity: Identity) {
     other == wheel or @confirmed.get(other) == old @confirmed.get(other)
   }
 
+  // A recorded tire is accepted whenever it fits the reading and isn't confirmed at another wheel.
+  claim if identity is :recorded(serial) {
+    succeeds
+      == (@reading_at(wheel) is some(reading)
+        and @fleet.tires.get(serial) is some(tire)
+        and tire.fits(reading)
+        and every at, other in old @confirmed { at == wheel or other != serial })
+  }
+
+  // A new tire is recorded under its own serial, if that was read in full.
+  claim if succeeds and identity is :unrecorded and @reading_at(wheel) is some(reading) {
+    not reading.serial.bytes.all(is_readable) or @confirmed.get(wheel) == reading.serial
+  }
+
   reading = @reading_at(wheel) else fail Refusal.nothing_read
   serial = match identity {
     :recorded(serial) => serial
@@ -102,7 +134,14 @@ pub fn Audit.confirm(edit self, wheel: Wheel, identity: Identity) {
   @confirmed[wheel] = serial
 }
 
-pub fn Audit.unconfirm(edit self, wheel: Wheel) { _ = @confirmed.swap_remove(wheel) }
+pub fn Audit.unconfirm(edit self, wheel: Wheel) {
+  claim identical(self, Audit { ..old self, confirmed: @confirmed })
+  claim every at: Wheel {
+    @confirmed.get(at) == if at == wheel { none } else { old @confirmed.get(at) }
+  }
+
+  _ = @confirmed.swap_remove(wheel)
+}
 
 // A new tire whose serial can't be read in full needs a number of the fleet's own.
 fn Audit.unused_tag(self) -> Serial {
@@ -116,6 +155,30 @@ fn Audit.unused_tag(self) -> Serial {
 
 // Records can be corrected in the middle of an audit. What no longer holds is then dropped.
 pub fn Audit.change_records(edit self, fleet: Fleet) {
+  claim identical(@fleet, fleet)
+  claim every wheel: Wheel {
+    @findings.get(wheel) == if fleet.has_wheel(wheel) { old @findings.get(wheel) } else { none }
+  }
+
+  claim every name: Name {
+    @odometers.get(name) == if fleet.vehicles.has(name) { old @odometers.get(name) } else { none }
+  }
+
+  // What stays confirmed means what it did: a new tire doesn't become a recorded one, or the
+  // reverse.
+  claim every wheel, serial in @confirmed {
+    old @confirmed.get(wheel) == serial
+      and @confirmed_identity(wheel) == old @confirmed_identity(wheel)
+  }
+
+  // A confirmation that the new records allow is kept.
+  claim every wheel, serial in old @confirmed {
+    if @reading_at(wheel) is some(reading)
+        and fleet.tires.has(serial) == old @fleet.tires.has(serial) {
+      @confirmed.has(wheel) == allows(fleet, serial, reading)
+    }
+  }
+
   @confirmed.retain((wheel, serial) => {
     fleet.has_wheel(wheel)
       and fleet.tires.has(serial) == @fleet.tires.has(serial)

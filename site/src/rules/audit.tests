@@ -66,3 +66,24 @@ test "distance is unknown without two readings, or if the odometer went back" {
   expect audit.distance_since("T1", 100_000) == 30_000
   expect audit.distance_since("T1", 130_001) is none and audit.distance_since("T1", none) is none
 }
+
+test "a saved audit that breaks a rule isn't read" {
+  var audit = audit_of(
+    [stored("A1", 9.0), stored("A2", 9.0)],
+    [("T1 1L", "A*", 8.0), ("T1 1R", "A?", 7.0), ("R1 2L", "*", 6.0)],
+  )
+  audit.confirm(wheel("T1 1L"), :recorded("A1"))
+  audit.confirm(wheel("T1 1R"), :recorded("A2"))
+  saved = json.encode(audit)
+  expect json.try_decode<Audit>(saved) == audit
+
+  (rest, confirmations) = saved.cut_text(`"confirmed"`)
+  for broken in [
+    rest + `"confirmed"` + (confirmations else "").replace("A2", "A1"),  // It's at two wheels.
+    saved.replace("A*", "B*"),                                           // Its serial disagrees.
+    saved.replace("8.0", "9.6"),                                         // Its tread grew.
+    saved.replace(`"axle":2`, `"axle":3`),                               // There's no such wheel.
+  ] {
+    expect broken != saved and json.try_decode<Audit>(broken) is none
+  }
+}

@@ -110,7 +110,10 @@ pub fn close(audit: Audit, date: time.Date) -> Report? {
     if verdict is :confirmed(_) { continue }
     :suggested(:recorded(serial)) = verdict else return none
     if audit.fleet.tires.get(serial)?.place != :fitted(wheel) { return none }
-    settled.confirm(wheel, :recorded(serial)) catch _ { panic("a suggestion keeps the rules") }
+    settled.confirm(wheel, :recorded(serial)) catch _ {
+      prove false  // This line can't be reached, so a settled audit isn't refused by a panic.
+      panic("a suggestion keeps the rules")
+    }
   }
 
   Report {
@@ -165,8 +168,14 @@ fn corrected(audit: Audit) -> Fleet {
   var fleet = audit.fleet
   fleet.vacate(Set.of(audit.findings.keys()))
   for wheel, serial in audit.confirmed {
+    invariant identical(fleet.vehicles, audit.fleet.vehicles)
+    invariant every held, tire in fleet.tires {
+      if tire.place is :fitted(at) and audit.findings.has(at) { audit.confirmed.get(at) == held }
+    }
+
     reading = audit.reading_at(wheel) else panic("a confirmed wheel has a reading")
     fleet.save_tire(as_found(audit, wheel, serial, reading), replacing: serial) catch _ {
+      prove false  // This line can't be reached, so no correction is refused.
       panic("every checked wheel has been vacated")
     }
   }

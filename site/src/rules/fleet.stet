@@ -29,17 +29,27 @@ pub type Fleet {
     }
   }
   claim every name, vehicle in @vehicles { vehicle.name == name }
+  // No tire is fitted to a wheel that doesn't exist, where no audit or export would reach it.
+  claim every _, tire in @tires {
+    if tire.place is :fitted(wheel) { is_on(@vehicles, wheel) }
+  }
 
 pub Fleet is Json
 
 pub fn Fleet.new() -> Fleet { Fleet {} }
 
-pub fn Fleet.has_wheel(self, wheel: Wheel) -> Bool {
-  @vehicles.get(wheel.vehicle) is some(vehicle) and vehicle.has(wheel)
+pub fn Fleet.has_wheel(self, wheel: Wheel) -> Bool { is_on(@vehicles, wheel) }
+
+fn is_on(vehicles: Map<Name, Vehicle>, wheel: Wheel) -> Bool {
+  vehicles.get(wheel.vehicle) is some(vehicle) and vehicle.has(wheel)
 }
 
 // Lists every wheel in the order that a fitter walks round the yard.
-pub fn Fleet.wheels(self) -> List<Wheel> { @vehicles.values().flat_map(vehicle => vehicle.walk()) }
+pub fn Fleet.wheels(self) -> List<Wheel> {
+  claim every wheel: Wheel { result.has(wheel) == @has_wheel(wheel) }
+
+  @vehicles.values().flat_map(vehicle => vehicle.walk())
+}
 
 pub fn Fleet.free_wheels(self) -> List<Wheel> {
   taken = Set.of(@tires.values().filter_map(tire => tire.wheel()))
@@ -78,6 +88,15 @@ pub fn Fleet.add_vehicle(edit self, vehicle: Vehicle) {
 
 // A vehicle that leaves the fleet takes its tires with it.
 pub fn Fleet.remove_vehicle(edit self, name: Str) {
+  claim every other: Name {
+    @vehicles.get(other) == if other == name { none } else { old @vehicles.get(other) }
+  }
+
+  claim every serial, tire in old @tires {
+    @tires.get(serial)
+      == if tire.place is :fitted(wheel) and wheel.vehicle == name { none } else { tire }
+  }
+
   @vehicles.retain((other, _) => other != name)
   @tires.retain((_, tire) => tire.wheel()?.vehicle != name)
 }
@@ -87,6 +106,18 @@ pub fn Fleet.save_tire(edit self, tire: Tire, replacing: Serial? = none) {
   claim if fails { identical(self, old self) } else { @tires.get(tire.serial) == tire }
   claim every serial, other in old @tires { serial == replacing or @tires.get(serial) == other }
   claim identical(@vehicles, old @vehicles)
+  claim every serial, _ in @tires { serial == tire.serial or (old @tires).has(serial) }
+  claim if succeeds and replacing is some(serial) {
+    serial == tire.serial or not @tires.has(serial)
+  }
+
+  // It's refused only for a serial or a wheel that's taken, or a wheel that doesn't exist.
+  claim succeeds
+    == ((tire.serial == replacing or not old @tires.has(tire.serial))
+      and if tire.place is :fitted(wheel) {
+        @has_wheel(wheel)
+          and every serial, other in old @tires { serial == replacing or other.place != tire.place }
+      })
 
   if tire.serial != replacing and @tires.has(tire.serial) { fail Refusal.serial_taken }
   if tire.place is :fitted(wheel) {

@@ -27,8 +27,9 @@ test "a vehicle's last odometer is the highest of its tires'" {
   expect fleet.last_odometer("T1") == 120_000 and fleet.last_odometer("R1") is none
 }
 
-test "saved records with two tires on one wheel aren't read" {
+test "saved records with two tires on one wheel, or one on no wheel, aren't read" {
   saved = json.encode(fleet_of([fitted("T1 1L", "A1", 9.0), fitted("T1 1R", "B2", 9.0)]))
   expect json.try_decode<Fleet>(saved) is not none
   expect json.try_decode<Fleet>(saved.replace(`"right"`, `"left"`)) is none
+  expect json.try_decode<Fleet>(saved.replace(`"right"`, `"right_outer"`)) is none
 }

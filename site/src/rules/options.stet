@@ -22,6 +22,9 @@ pub fn open_sightings(audit: Audit) -> List<Sighting> {
 
   var sightings = List<Sighting>()
   for wheel, finding in audit.findings {
+    invariant sightings.all(sighting => not _rest.has(sighting.wheel))
+    invariant sightings.all_distinct(sighting => sighting.wheel)
+
     if finding is :tire(reading) and not audit.confirmed.has(wheel) {
       sightings.push(plausibility.sighting(audit, wheel, reading))
     }

@@ -35,7 +35,11 @@ pub fn Wheel.code(self) -> Text { "{@axle}{@spot.code}" }
 
 pub fn Wheel.label(self) -> Text { "{@vehicle} {@code()}" }
 
-pub fn Axle.spots(self) -> List<Spot> { Spot.all.filter(spot => spot.is_dual == @is_dual) }
+pub fn Axle.spots(self) -> List<Spot> {
+  claim every spot: Spot { result.has(spot) == (spot.is_dual == @is_dual) }
+
+  Spot.all.filter(spot => spot.is_dual == @is_dual)
+}
 
 pub fn Vehicle.is_trailer(self) -> Bool {
   not @axles.any(axle => axle is :drive_dual | :drive_single)
@@ -47,9 +51,22 @@ pub fn Vehicle.kind(self) -> Str {
 
 // Lists the wheels axle by axle, each from left to right.
 pub fn Vehicle.wheels(self) -> List<Wheel> {
+  claim every wheel: Wheel { result.has(wheel) == @has(wheel) }
+
   var wheels = List<Wheel>()
   for index, axle in @axles {
-    for spot in axle.spots() { wheels.push(Wheel { vehicle: @name, axle: index + 1, spot }) }
+    invariant every wheel: Wheel { wheels.has(wheel) == (@has(wheel) and wheel.axle <= index) }
+
+    spots = axle.spots()
+    for at, spot in spots {
+      invariant every wheel: Wheel {
+        wheels.has(wheel)
+          == (@has(wheel)
+            and (wheel.axle <= index or (wheel.axle == index + 1 and spots[..at].has(wheel.spot))))
+      }
+
+      wheels.push(Wheel { vehicle: @name, axle: index + 1, spot })
+    }
   }
 
   wheels
@@ -57,6 +74,8 @@ pub fn Vehicle.wheels(self) -> List<Wheel> {
 
 // Lists the wheels as a fitter meets them: down the left side, and back up the right.
 pub fn Vehicle.walk(self) -> List<Wheel> {
+  claim every wheel: Wheel { result.has(wheel) == @has(wheel) }
+
   wheels = @wheels()
   wheels.filter(wheel => wheel.spot.is_left)
     + wheels.filter(wheel => not wheel.spot.is_left).reversed()
