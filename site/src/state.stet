@@ -16,7 +16,7 @@ import ./rules/vehicle { Name, Vehicle, Wheel }
 import ./sample/sample
 
 data Saved { audit: Audit, report: Report? = none, is_sample: Bool = false }
-Saved is Json
+Saved is Json { is_saved = true }
 
 const first_visit = Saved { audit: sample.yard, is_sample: true }
 

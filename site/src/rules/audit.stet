@@ -30,7 +30,33 @@ pub type Audit {
   // Nothing is found at a wheel that the fleet doesn't have, where it could never be settled.
   claim every wheel, _ in @findings { @fleet.has_wheel(wheel) }
 
-pub Audit is Json
+pub Audit is Json {
+  version = 2
+
+  // Version 1 could confirm a tire whose tread had grown since its regroove. That confirmation is
+  // dropped, so that the rest of the audit can still be read.
+  fn upgrade(take old: AuditV1) -> Audit {
+    AuditV1 { fleet, findings, odometers, confirmed } = take old
+    var found = findings, kept = copy confirmed
+    found.retain((wheel, _) => fleet.has_wheel(wheel))
+    kept.retain((wheel, serial) => {
+      found.get(wheel) is some(:tire(reading))
+        and allows(fleet, serial, reading)
+        and confirmed.all((at, other) => at == wheel or other != serial)
+    })
+
+    Audit { fleet, findings: found, odometers, confirmed: kept }
+  }
+}
+
+type AuditV1 {
+  fleet: Fleet,
+  findings: Map<Wheel, Finding> = Map(),
+  odometers: Map<Name, Odometer> = Map(),
+  confirmed: Map<Wheel, Serial> = Map(),
+}
+
+pub AuditV1 is Json
 
 fn allows(fleet: Fleet, serial: Str, reading: Reading) -> Bool {
   if fleet.tires.get(serial) is some(tire) { tire.fits(reading) } else { true }

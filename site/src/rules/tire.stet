@@ -69,19 +69,21 @@ pub fn Tire.latest_tread(self) -> Depth { @work?.tread else @tread }
 
 // Says why a reading can't be of this tire, or none if it can.
 pub fn Tire.objection(self, reading: Reading) -> Objection? {
-  deepest = max(@tread, @latest_tread())
   if reading.size != @size { return :other_size }
-  if reading.tread > deepest + measuring_error { return :tread_grew }
+  if reading.tread > @latest_tread() + measuring_error { return :tread_grew }
   if serial.agrees(reading.serial, @serial) { none } else { :other_serial }
 }
 
 pub fn Tire.fits(self, reading: Reading) -> Bool {
-  spec growth = reading.tread - @tread
-  spec is_explained = @work is some(work) and reading.tread - work.tread <= 0.5
+  spec last_known = if @work is some(work) { work.tread } else { @tread }
   claim result
     == (serial.agrees(reading.serial, @serial)
       and reading.size == @size
-      and (growth <= 0.5 or is_explained))
+      and reading.tread - last_known <= 0.5)
+
+  // Only recorded work excuses growth, and nothing excuses growth since that work.
+  claim if result and reading.tread - @tread > 0.5 { @work is not none }
+  claim if result and @work is some(work) { reading.tread - work.tread <= 0.5 }
 
   @objection(reading) is none
 }

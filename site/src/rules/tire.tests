@@ -19,6 +19,13 @@ test "recorded work explains growth up to the tread that it left" {
   expect tire.objection(reading("*", 6.6)) == :tread_grew
 }
 
+test "tread can't grow after recorded work, even back to what was measured before it" {
+  tire = Tire { ..stored("MX1", 9.0), work: Work { kind: :regrooved, tread: 6.0 } }
+  expect tire.fits(reading("*", 6.5))
+  expect tire.objection(reading("*", 6.6)) == :tread_grew
+  expect tire.objection(reading("*", 9.0)) == :tread_grew
+}
+
 test "the size and the serial have to agree too" {
   tire = stored("MX1", 8.0)
   expect tire.objection(reading("*2", 8.0)) == :other_serial
