@@ -1,4 +1,5 @@
 // Serial numbers, and what a fitter can read of one.
+part proofs/serial
 
 const max_length = 24
 
@@ -18,16 +19,68 @@ pub fn is_readable(mark: u8) -> Bool { mark is 'A'..='Z' | '0'..='9' }
 
 fn is_mark(mark: u8) -> Bool { is_readable(mark) or mark == smudge or mark == gap }
 
-// Makers print the same serial with or without spaces and dashes, so those don't count.
-fn tidy(typed: Str) -> Text { typed.trim().upper_ascii().replace(" ", "").replace("-", "") }
+// The letters, digits and signs that were typed, in their order and in capitals.
+spec fn marks_in(typed: [u8]) -> [u8] { typed.map(byte => byte.upper_ascii()).filter(is_mark) }
 
-pub fn read_serial(typed: Str) -> Serial? { Serial.of(tidy(typed)) }
+// Makers print the same serial with or without spaces and dashes, so those don't count.
+fn tidy(typed: Str) -> Text {
+  claim result.bytes.filter(is_mark) == marks_in(typed.bytes)
+
+  capitals = typed.trim().upper_ascii()
+  proof trimming_keeps_the_marks(typed.bytes)
+  prove capitals.bytes == typed.trim().bytes.map(byte => byte.upper_ascii())
+  proof removing_keeps_the_marks(capitals.bytes, " ")
+  proof removing_keeps_the_marks(capitals.replace(" ", "").bytes, "-")
+  capitals.replace(" ", "").replace("-", "")
+}
+
+pub fn read_serial(typed: Str) -> Serial? {
+  claim if result is some(serial) { serial.bytes == marks_in(typed.bytes) }
+
+  Serial.of(tidy(typed))
+}
 
 // A blank means that nothing could be read.
 pub fn read_pattern(typed: Str) -> Pattern? {
-  var marks = tidy(typed)
-  while marks.contains("**") { marks = marks.replace("**", "*") }
+  spec typed_marks = marks_in(typed.bytes)
 
+  // No readable character is dropped, added or moved.
+  claim if result is some(pattern) {
+    pattern.bytes.filter(is_readable) == typed_marks.filter(is_readable)
+  }
+
+  // The reading agrees with just the serials that what was typed does.
+  claim if result is some(pattern) {
+    if typed_marks.is_empty() {
+      pattern == "*"
+    } else {
+      every serial: Serial {
+        lines_up(pattern.bytes, serial.bytes) == lines_up(typed_marks, serial.bytes)
+      }
+    }
+  }
+
+  var marks = tidy(typed)
+  spec tidied = marks.bytes
+  while marks.contains("**") {
+    invariant marks.bytes.filter(is_readable) == tidied.filter(is_readable)
+    invariant marks.bytes.all(is_mark) == tidied.all(is_mark)
+    invariant marks.is_empty() == tidied.is_empty()
+    invariant every serial: Serial {
+      lines_up(marks.bytes, serial.bytes) == lines_up(tidied, serial.bytes)
+    }
+
+    proof joining_gaps_keeps_the_rest(marks.bytes)
+    prove every serial: Serial {
+      lines_up(marks.bytes.replace("**", "*"), serial.bytes) == lines_up(marks.bytes, serial.bytes)
+    } by {
+      joining_gaps_keeps_the_meaning([], marks.bytes, serial.bytes)
+    }
+
+    marks = marks.replace("**", "*")
+  }
+
+  prove if tidied.all(is_mark) { tidied == typed_marks }
   Pattern.of(if marks.is_empty() { "*" } else { marks })
 }
 

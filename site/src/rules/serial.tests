@@ -7,6 +7,29 @@ expect read_pattern("mx***4?") == "MX*4?"
 expect read_pattern("  ") == "*"
 expect read_pattern("MX…21") is none
 
+test "every letter and digit is readable, in either case, and nothing else is" {
+  alphabet = "ABCDEFGHIJKLMNOPQRSTUVWXYZ0123456789"
+  for byte in u8(0)..=255 { expect is_readable(byte) == alphabet.bytes.has(byte) }
+
+  for letter in alphabet.chars { expect read_serial("{letter}".lower_ascii()) == "{letter}" }
+}
+
+// The claims say nothing of a reading that's refused, so this checks that a fair one isn't.
+test "whatever is typed with letters, signs, spaces and dashes is read" {
+  for typed in texts_from(["a", "7", "?", "*", " ", "-"]) {
+    var marks = ""
+    for mark in typed.chars {
+      if mark is ' ' | '-' or (mark == '*' and marks.ends_with("*")) { continue }
+      marks.push_char(if mark == 'a' { 'A' } else { mark })
+    }
+
+    expect read_pattern(typed) == if marks.is_empty() { "*" } else { marks }
+  }
+
+  expect read_pattern("a-".repeat(24)) == "A".repeat(24)
+  expect read_pattern("a".repeat(25)) is none
+}
+
 expect line_up("*4?1".bytes, "MX481".bytes) == "??4?1".bytes
 
 test "a reading agrees only if every readable character does" {
