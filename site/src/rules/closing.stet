@@ -83,6 +83,12 @@ pub fn close(audit: Audit, date: time.Date) -> Report? {
 
   claim if result is some(report) { identical(report.fleet.vehicles, audit.fleet.vehicles) }
 
+  claim if result is some(report) {
+    report.date == date
+      and report.checked == audit.findings.size
+      and identical(report.stories, moves.stories(audit, identify.identify(audit)))
+  }
+
   // No tire's record is lost.
   claim if result is some(report) {
     every serial, _ in audit.fleet.tires { report.fleet.tires.has(serial) }
@@ -283,6 +289,27 @@ pub proof fn unchecked_wheels_stay_as_promised(audit: Audit, date: time.Date, wh
       report.fleet.tire_at(wheel) == tire
     } else {
       report.fleet.tire_at(wheel) is none
+    }
+  }
+
+  if close(audit, date) returns some(report) {
+    // Nothing arrives at the wheel, and its tire is found just if it was confirmed somewhere.
+    prove every serial, tire in report.fleet.tires {
+      if tire.place == :fitted(wheel) { audit.fleet.tires.get(serial)?.place == :fitted(wheel) }
+    }
+
+    prove every serial, tire in audit.fleet.tires {
+      if tire.place == :fitted(wheel) { is_found(audit, serial) == is_identified(audit, serial) }
+    }
+
+    prove every serial, tire in audit.fleet.tires {
+      if tire.place == :fitted(wheel) {
+        if is_identified(audit, serial) {
+          report.fleet.tires.get(serial)?.place != :fitted(wheel)
+        } else {
+          report.fleet.tires.get(serial) == tire
+        }
+      }
     }
   }
 }

@@ -1,6 +1,8 @@
 import ./audit { Identity }
 import ./helpers { audit_of, fitted, reading, stored, wheel }
 import ./plausibility
+import ./sheet
+import ./small_yard { Setup, small_yard }
 import ./tire { Work }
 
 const today = time.Date { year: 2027, month: 1, day: 8 }
@@ -137,6 +139,19 @@ test "any audit can be settled, and then closes as its preview said" (steps: Lis
 
         audit = Audit(report.fleet)
       }
+    }
+  }
+}
+
+// This yard has regrooves, a store and missing tires too.
+test "the corrected records agree with what was found, and can be exported" (setup: Setup) {
+  var audit = small_yard(setup)
+  settle(edit audit)
+  fleet = closed(audit)
+  expect sheet.read_records(sheet.write_records(fleet)) == fleet
+  for at, finding in audit.findings {
+    if finding is :tire(found) and fleet.tire_at(at) is some(tire) {
+      expect tire.fits(found) or tire.note == "Serial read as {found.serial}"
     }
   }
 }

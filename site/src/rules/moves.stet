@@ -36,6 +36,22 @@ pub fn Story.title(self) -> Text { "{@kind.label}: {@vehicles.join(" and ")}" }
 
 // The move that a verdict implies. There's none if it's still open, or if the tire has stayed put.
 pub fn move_to(audit: Audit, wheel: Wheel, verdict: Verdict) -> Move? {
+  claim (result is none) == match verdict.identity() {
+    none => true
+    some(:unrecorded) => false
+    some(:recorded(serial)) => audit.fleet.tires.get(serial)?.place == :fitted(wheel)
+  }
+
+  // Confirming the move confirms the verdict's own tire, at its own wheel.
+  claim if result is some(move) {
+    move.to == wheel
+      and move.identity() == verdict.identity()
+      and move.is_confirmed == (verdict is :confirmed(_))
+      and if move.identity() is :recorded(serial) {
+        move.from == audit.fleet.tires.get(serial)?.place
+      }
+  }
+
   is_confirmed = verdict is :confirmed(_)
   :recorded(serial) = try verdict.identity()
     else return Move { to: wheel, from: none, serial: audit.confirmed.get(wheel), is_confirmed }
@@ -45,10 +61,21 @@ pub fn move_to(audit: Audit, wheel: Wheel, verdict: Verdict) -> Move? {
 }
 
 pub fn stories(audit: Audit, verdicts: Map<Wheel, Verdict>) -> List<Story> {
+  // Every move is told, and nothing is told that the verdicts don't imply.
+  claim every move: Move {
+    is_told(move, result)
+      == (audit.fleet.has_wheel(move.to)
+        and verdicts.get(move.to) is some(verdict)
+        and move_to(audit, move.to, verdict) == move)
+  }
+
   var moves =
     audit.fleet.wheels().filter_map(wheel => move_to(audit, wheel, try verdicts.get(wheel)))
   var told = List<Story>()
+  spec all = moves
   while not moves.is_empty() {
+    invariant every move: Move { all.has(move) == (moves.has(move) or is_told(move, told)) }
+
     story = story_of(audit.fleet, take_chain(edit moves))
     if told.find_where(it => it.kind == story.kind and it.vehicles == story.vehicles) is some(at) {
       told[at].moves.extend(story.moves)
@@ -60,8 +87,12 @@ pub fn stories(audit: Audit, verdicts: Map<Wheel, Verdict>) -> List<Story> {
   told
 }
 
+spec fn is_told(move: Move, told: [Story]) -> Bool { told.any(story => story.moves.has(move)) }
+
 // Removes the first move, and all that are linked to it by one tire taking another's place.
 fn take_chain(edit moves: List<Move>) -> List<Move> {
+  claim is_permutation(result + moves, old moves)
+
   var chain: List<Move> = [moves.remove(0)]
   while moves.find_where(move => move.from_wheel() == chain[chain.size - 1].to) is some(at) {
     chain.push(moves.remove(at))

@@ -1,4 +1,5 @@
 import ./helpers { audit_of, fitted, stored, vehicle_with, wheel }
+import ./small_yard { Setup, small_yard }
 
 fn told(audit: Audit) -> List<Text> {
   stories(audit, identify.identify(audit)).map(story => {
@@ -67,4 +68,18 @@ test "a tire isn't called unaccounted for while it may be one that was found" {
   expect lost(audit) == ["C1", "M1"]
   audit.confirm(wheel("R1 1L"), :recorded("A2"))
   expect lost(audit) == ["A1", "C1", "M1"]
+}
+
+test "each move is told once, and all can be confirmed together" (setup: Setup) {
+  var audit = small_yard(setup)
+  all = stories(audit, identify.identify(audit)).flat_map(story => story.moves)
+  expect Set.of(all.map(move => move.to)).size == all.size
+  for move in all { expect audit.confirm(move.to, move.identity()) succeeds }
+
+  after = stories(audit, identify.identify(audit)).flat_map(story => story.moves)
+  for move in all {
+    expect after.count(
+      it => it.to == move.to and it.identity() == move.identity() and it.is_confirmed
+    ) == 1
+  }
 }
