@@ -12,6 +12,7 @@ pub data NearMiss { tire: Tire, objection: Objection }
 // Lists the recorded tires that the rules allow at a wheel, from the most plausible.
 pub fn candidates(audit: Audit, sighting: Sighting) -> List<Tire> {
   claim result.all(tire => tire.fits(sighting.reading))
+  claim every _, tire in audit.fleet.tires { result.has(tire) == tire.fits(sighting.reading) }
 
   fitting = audit.fleet.tires.values().filter(tire => tire.fits(sighting.reading))
   fitting.sorted_by(tire => plausibility.doubt(audit, tire, sighting))

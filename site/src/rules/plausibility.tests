@@ -50,3 +50,27 @@ test "doubt grows with the miss, up to a limit" {
   treads: List<Depth> = [8.0, 9.3, 6.7, 10.6, 0.0]
   expect treads.map(it => wear_doubt(after_driving(), tire, seen("T1 1L", it))) == [0, 5, 5, 20, 60]
 }
+
+// The tie rule is proved for any scores, so only this holds them to the ones that were chosen.
+test "each story has its own doubt, to which odd wear and an unchecked wheel add" {
+  var audit = after_driving()
+  audit.enter(wheel("T1 1R"), :bare)
+  audit.enter(wheel("R1 1R"), :bare)
+  cases: List<(Tire, Depth, Int)> = [
+    (fitted("T1 1L", "A", 12.0), 8.0, 0),
+    (fitted("T1 1L", "A", 12.0), 10.6, 20),
+    (fitted("T1 1R", "A", 12.0), 8.0, 20),
+    (fitted("T1 2LO", "A", 12.0), 8.0, 20 + 30),
+    (fitted("R1 1R", "A", 12.0), 8.0, 40),
+    (fitted("R1 2R", "A", 12.0), 8.0, 40 + 30),
+    (stored("A", 12.0), 8.0, 40),
+    (Tire { ..stored("A", 12.0), place: :missing(wheel("T1 1L")) }, 1.0, 50),
+  ]
+
+  for (tire, tread, points) in cases { expect doubt(audit, tire, seen("T1 1L", tread)) == points }
+}
+
+test "a new tire is the harder to believe, the more of its serial agrees with a record" {
+  expect ["*", "??", "A*", "A?1*", "A1"].map(it => stranger_doubt(reading(it, 9.0)))
+    == [50, 50, 65, 80, 1000]
+}

@@ -1,5 +1,7 @@
 import ./helpers { fitted, fleet_of, stored, wheel }
-import ./tire { Work }
+import ./serial { Serial }
+import ./tire { Depth, Odometer, Work }
+import ./vehicle { Axle }
 
 const header = "vehicle,axles,position,serial,size,tread_mm"
 
@@ -19,6 +21,45 @@ test "the records read back as they were written" {
   expect csv.rows(text, ',')[3].join(",")
     == "T1,S2-D4,2LO,'0712E4,315/80R22.5,3.0,100000,fitted,regrooved,6.0,"
   expect read_records(text) == fleet
+}
+
+// These are what a spreadsheet, or a guess at its separator, could trip over.
+const awkward: List<Text> = [
+  "=", "+", "-", "@", "'", "\"", ",", ";", "|", "\t", "\n", " ", "0", "1E4", "é", "a",
+]
+
+type Part = Int where 0 <= it <= 15
+type Awkward = List<Part> where it.size <= 4
+
+fn typed(parts: Awkward) -> Text { parts.map(part => awkward[part]).join("").trim() }
+
+test "whatever the forms accept reads back from an export" (
+  name: Awkward,
+  size: Awkward,
+  note: Awkward,
+  axle: Axle,
+  serial: Serial,
+  tread: Depth,
+  odometer: Odometer?,
+  work: Work?,
+) {
+  vehicle = Vehicle { name: Name.of(typed(name)) else "T1", axles: [:steer, axle] }
+  last = vehicle.wheels().last() else panic("it has wheels")
+  for place in [Place.fitted(last), :in_store, :missing(last)] {
+    var fleet = Fleet()
+    fleet.add_vehicle(vehicle)
+    fleet.save_tire(Tire {
+      serial,
+      size: tire.read_size(typed(size)) else "11R22.5",
+      place,
+      tread,
+      odometer,
+      work,
+      note: typed(note),
+    })
+
+    expect read_records(write_records(fleet)) == fleet
+  }
 }
 
 test "a sheet from a European spreadsheet is read" {
@@ -41,6 +82,8 @@ test "a bad row is refused by its number" {
   expect problem_in("T1,S2-D4,1L,A?,11R22.5,9") == "Row 2: A serial is 1 to 24 letters and digits."
   expect problem_in("T1,S2-D4,1L,,11R22.5,9") == "Row 2: A serial is 1 to 24 letters and digits."
   expect problem_in("T1,T2-T2-T2-T2-T2-T2-T2,,,,") == "Row 2: A vehicle has at most 6 axles."
+  expect problem_in("T1,S2-D4,1L,A1,11R22.5,41")
+    == "Row 2: Give the tread in mm, from 0 to 40, to one decimal place."
   expect problem_in("") == "The file has no records in it."
   expect read_records("a,b\n1,2") fails Problem {
     message: "The first row has to name a column “vehicle”.",
