@@ -44,6 +44,7 @@ pub live statuses =
   Map.of(@wheels, wheel => (wheel, closing.status(@audit, wheel, @verdicts.get(wheel))))
 
 pub live open_count = @statuses.count((_, status) => status.holds_up_closing)
+pub live can_close = @open_count == 0 and not @audit.findings.is_empty()
 
 pub fn status_at(wheel: Wheel) -> Status { @statuses.get(wheel) else :unchecked }
 

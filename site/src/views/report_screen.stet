@@ -20,11 +20,16 @@ pub view ReportScreen() {
 action close_audit() {
   skip if running
 
-  detail = loose_ends().join(" ")
-  if not detail.is_empty() {
+  // It asks again if another tab has changed what closing would do while the question was open.
+  var accepted = ""
+  loop {
+    if not state.can_close { return }
+    detail = loose_ends().join(" ")
+    if detail.is_empty() or detail == accepted { break }
     is_sure =
       await dialog.confirm("Close before you've finished?", detail: detail, accept: "Close anyway")
     if not is_sure { return }
+    accepted = detail
   }
 
   today = locale.local_date(Clock.now()) else panic("today has a date")
@@ -63,11 +68,7 @@ view OpenAudit() {
         <h1>"This audit so far"</h1>
         <p>"Closing it writes the confirmed moves and the new tread depths into the records."</p>
       </hgroup>
-      <button
-        class="primary"
-        disabled={checked == 0 or state.open_count > 0}
-        on.click={close_audit()}
-      >
+      <button class="primary" disabled={not state.can_close} on.click={close_audit()}>
         "Close audit and correct records"
       </button>
     </header>

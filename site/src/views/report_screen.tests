@@ -1,4 +1,4 @@
-import test_tabs { BrowserTab, css, open_tab }
+import test_tabs { BrowserTab, css, open_tab, wait }
 import ../rules/helpers { audit_of, fitted }
 import ../steps {
   open_audit, open_vehicle, open_wheel, save_reading, settle_sample, wheel_statuses,
@@ -120,4 +120,35 @@ test "closing with a reading half changed asks first, and then drops it" {
   tab.click("Yard")
   open_wheel(tab, "TK-31 1R")
   expect tab.value("Tread (mm)") == ""
+}
+
+// Returns two tabs. The first is asking whether to close, and the second is at the yard.
+fn asking_to_close() -> (BrowserTab, BrowserTab) {
+  first = open_tab("/?screen=report")
+  tires = [fitted("T1 1L", "AA1", 9.0), fitted("T1 1R", "BB2", 9.0)]
+  open_audit(first, audit_of(tires, [("T1 1L", "AA1", 8.0)]))
+  first.click(close)
+  (first, open_tab("/"))
+}
+
+test "a move that another tab finds during the question stops the closing" {
+  set_time_limit(2m)
+  (first, second) = asking_to_close()
+  save_reading(second, "BB2", "8")
+  first.click("Close anyway")
+  expect first.texts(css("h1")) == ["This audit so far"] and first.is_disabled(close)
+  expect first.count(css("dialog[open]")) == 0
+}
+
+test "the question is asked again if another tab has made its words untrue" {
+  set_time_limit(2m)
+  (first, second) = asking_to_close()
+  expect first.is_visible("13 unchecked wheels will stay as recorded.")
+  save_reading(second, "BB2", "8")
+  second.click("Confirm BB2 at T1 1L")
+  first.click("Close anyway")
+  expect first.has_text(css("dialog"), "T1 1R wasn't checked, and will have no tire on record")
+  wait(1s)
+  first.click("Close anyway")
+  expect first.texts(css(".closed-audit dd")) == ["1 of 14", "1", "1"]
 }
