@@ -9,11 +9,18 @@ import ./state
 import ./views/moves_screen { MovesScreen }
 import ./views/records_screen { RecordsScreen }
 import ./views/report_screen { ReportScreen }
+import ./views/starting
 import ./views/tire_dialog { TireDialog }
 import ./views/yard_screen { YardScreen }
 
 // A yard often has no signal.
 const config = site.Config { base: "./", offline: site.Offline {} }
+
+// No handler replaces the records without first checking for work to lose, or removes a vehicle
+// without a yes.
+claim before state.start_from(_) { starting.may_replace returned true }
+claim before state.start_from_sample() { starting.may_replace returned true }
+claim before state.remove_vehicle(_) { dialog.confirm returned true }
 
 view Page() {
   <div class="shell">

@@ -46,7 +46,7 @@ pub action load_sample() {
   screens.open(:yard)
 }
 
-fn may_replace(question: Str) -> Bool {
+pub fn may_replace(question: Str) -> Bool {
   if not state.has_work_to_lose { return true }
   detail = "The audit in progress and the last report go too."
   await dialog.confirm(question, detail: detail, accept: "Go ahead", is_destructive: true)

@@ -32,6 +32,24 @@ test "work isn't replaced without asking, and Undo brings it back" {
   expect wheel_statuses(tab)[0] == "No tire"
 }
 
+test "erasing and loading the sample both ask before they replace work" {
+  set_time_limit(2m)
+  tab = open_tab("/")
+  import_csv(tab, one_trailer)
+  tab.click("Records")
+  for choice in ["Erase everything", "Load the sample yard"] {
+    tab.click("More")
+    tab.click(choice)
+    tab.click("Cancel")
+    expect tab.is_visible("1 vehicle and 1 tire, kept in this browser only.")
+  }
+
+  tab.click("More")
+  tab.click("Load the sample yard")
+  tab.click("Go ahead")
+  expect tab.texts(css("h1")) == ["TK-14"]
+}
+
 test "a spreadsheet that has a tire in two positions is refused" {
   tab = open_tab("/")
   import_csv(tab, "{one_trailer}R9,T2,1R,AB12,11R22.5,9")
