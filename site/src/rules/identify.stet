@@ -237,6 +237,6 @@ proof fn plausible_accounts_are_plausible_plans(
   } by {
     spec rival = other.map(option => guess_of(option, tires))
     prove accounts.is_account(rival, audit, open)
-    prove total(other) == accounts.total_doubt(rival)
+    prove total(other) == accounts.total_doubt(rival)  // So the plan can't beat the account either.
   }
 }

@@ -30,7 +30,7 @@ fn tidy(typed: Str) -> Text {
   proof trimming_keeps_the_marks(typed.bytes)
   prove capitals.bytes == typed.trim().bytes.map(byte => byte.upper_ascii())
   proof removing_keeps_the_marks(capitals.bytes, " ")
-  proof removing_keeps_the_marks(capitals.replace(" ", "").bytes, "-")
+  proof removing_keeps_the_marks(capitals.replace(" ", "").bytes, "-")  // Nor is a dash a mark.
   capitals.replace(" ", "").replace("-", "")
 }
 

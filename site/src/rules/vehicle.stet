@@ -55,8 +55,6 @@ pub fn Vehicle.wheels(self) -> List<Wheel> {
 
   var wheels = List<Wheel>()
   for index, axle in @axles {
-    invariant every wheel: Wheel { wheels.has(wheel) == (@has(wheel) and wheel.axle <= index) }
-
     spots = axle.spots()
     for at, spot in spots {
       invariant every wheel: Wheel {

@@ -8,10 +8,7 @@ proof fn removing_keeps_the_marks(text: [u8], removed: [u8]) {
   decreases text.size
   claim text.replace(removed, []).filter(is_mark) == text.filter(is_mark)
 
-  if text.find_bytes(removed) is some(at) {
-    removing_keeps_the_marks(text[at + 1..], removed)
-    prove text == text[..at] + removed + text[at + 1..]
-  }
+  if text.find_bytes(removed) is some(at) { removing_keeps_the_marks(text[at + 1..], removed) }
 }
 
 proof fn two_gaps_are_one(before: [u8], after: [u8], serial: [u8]) {
@@ -19,12 +16,8 @@ proof fn two_gaps_are_one(before: [u8], after: [u8], serial: [u8]) {
   claim lines_up(before + [gap, gap] + after, serial) == lines_up(before + [gap] + after, serial)
 
   if before.size > 0 {
-    prove (before + [gap, gap] + after)[1..] == before[1..] + [gap, gap] + after
-    prove (before + [gap] + after)[1..] == before[1..] + [gap] + after
     two_gaps_are_one(before[1..], after, serial)
     if serial.size > 0 { two_gaps_are_one(before[1..], after, serial[1..]) }
-  } else {
-    prove (before + [gap, gap] + after)[1..] == before + [gap] + after
   }
 
   if serial.size > 0 { two_gaps_are_one(before, after, serial[1..]) }
@@ -38,9 +31,6 @@ proof fn joining_gaps_keeps_the_meaning(before: [u8], marks: [u8], serial: [u8])
     rest = marks[at + 2..]
     joining_gaps_keeps_the_meaning(before + marks[..at] + [gap], rest, serial)
     two_gaps_are_one(before + marks[..at], rest, serial)
-    prove before + marks == before + marks[..at] + [gap, gap] + rest
-    prove before + marks.replace("**", "*")
-      == before + marks[..at] + [gap] + rest.replace("**", "*")
   }
 }
 
@@ -50,8 +40,5 @@ proof fn joining_gaps_keeps_the_rest(marks: [u8]) {
   claim marks.replace("**", "*").all(is_mark) == marks.all(is_mark)
   claim marks.replace("**", "*").is_empty() == marks.is_empty()
 
-  if marks.find_bytes("**") is some(at) {
-    joining_gaps_keeps_the_rest(marks[at + 2..])
-    prove marks == marks[..at] + [gap, gap] + marks[at + 2..]
-  }
+  if marks.find_bytes("**") is some(at) { joining_gaps_keeps_the_rest(marks[at + 2..]) }
 }
