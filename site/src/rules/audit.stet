@@ -65,6 +65,10 @@ fn allows(fleet: Fleet, serial: Str, reading: Reading) -> Bool {
 pub fn Audit.new(fleet: Fleet) -> Audit { Audit { fleet } }
 
 pub fn Audit.reading_at(self, wheel: Wheel) -> Reading? {
+  claim every reading: Reading {
+    (result == reading) == (@findings.get(wheel) == :tire(reading))
+  }
+
   if @findings.get(wheel) is some(:tire(reading)) { reading } else { none }
 }
 

@@ -69,6 +69,15 @@ pub fn Fleet.tire_at(self, wheel: Wheel) -> read Tire? {
 
 // The highest odometer reading that the records have for a vehicle.
 pub fn Fleet.last_odometer(self, name: Str) -> Odometer? {
+  claim every _, tire in @tires {
+    if tire.wheel()?.vehicle == name and tire.odometer is some(reading) {
+      result is some(last) and reading <= last
+    }
+  }
+
+  claim result is none
+    or any _, tire in @tires { tire.wheel()?.vehicle == name and tire.odometer == result }
+
   var highest: Odometer? = none
   for _, tire in @tires {
     if tire.place is :fitted(wheel) and wheel.vehicle == name and tire.odometer is some(reading) {
@@ -81,6 +90,9 @@ pub fn Fleet.last_odometer(self, name: Str) -> Odometer? {
 
 pub fn Fleet.add_vehicle(edit self, vehicle: Vehicle) {
   claim identical(@tires, old @tires)
+  claim fails == old @vehicles.has(vehicle.name)
+  claim if succeeds { @vehicles.get(vehicle.name) == vehicle }
+  claim every name, other in old @vehicles { @vehicles.get(name) == other }
 
   if @vehicles.has(vehicle.name) { fail Refusal.name_taken }
   @vehicles[vehicle.name] = vehicle

@@ -23,11 +23,20 @@ pub type Verdict =
   | recheck(Conflict)
 
 pub fn Verdict.identity(self) -> Identity? {
+  claim every identity: Identity {
+    (result == identity) == (self == :confirmed(identity) or self == :suggested(identity))
+  }
+
   if self is :confirmed(identity) | :suggested(identity) { identity } else { none }
 }
 
 // The one identity that a verdict names, or those that it leaves the fitter to choose from.
 pub fn Verdict.identities(self) -> List<Identity> {
+  // The views draw this list, so nothing may drop out of a tie here either.
+  claim every identity: Identity {
+    result.has(identity) == (self == :confirmed(identity) or @leaves_room_for(identity))
+  }
+
   match self {
     :confirmed(identity) | :suggested(identity) => [identity]
     :undecided(choices) => choices

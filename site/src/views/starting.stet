@@ -47,6 +47,10 @@ pub action load_sample() {
 }
 
 pub fn may_replace(question: Str) -> Bool {
+  claim if result {
+    not old state.has_work_to_lose or dialog.confirm returned true
+  }
+
   if not state.has_work_to_lose { return true }
   detail = "The audit in progress and the last report go too."
   await dialog.confirm(question, detail: detail, accept: "Go ahead", is_destructive: true)
