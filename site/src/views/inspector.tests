@@ -16,6 +16,13 @@ test "saving a reading moves on round the vehicle, and outlasts a reload" {
   expect tab.texts(css("[data-wheel='3RO'] .found span")) == ["BR63*68", "14.1 mm"]
 }
 
+test "a reading is saved with each character and sign that was typed" {
+  tab = open_tab("/")
+  open_wheel(tab, "TK-31 1R")
+  save_reading(tab, " o0-i1 ??**z9", "7,5")
+  expect tab.texts(css("[data-wheel='1R'] .found span")) == ["O0I1??*Z9", "7.5 mm"]
+}
+
 test "a mistake is pointed out, and nothing is saved" {
   tab = open_tab("/")
   open_wheel(tab, "TK-31 1R")

@@ -76,13 +76,17 @@ test "a wheel opens in the yard, and Back returns to the moves" {
   expect tab.is_visible("What happened on the road")
 }
 
-test "a tie of seven tires offers them all, and any can be chosen" {
+test "a tie offers all its tires and a new one, both here and at the wheel" {
   tab = open_tab("/")
-  spares = List.filled_by(7, number => stored("S{number}", 15.0))
-  open_audit(tab, audit_of(spares, [("T1 1L", "S?", 14.0)]))
-  tab.click("Moves")
-  tab.click("Show 2 more")
-  expect tab.texts(css(".question .who > :first-child")) == spares.map(tire => tire.serial)
-  tab.click("Confirm S6 at T1 1L")
-  expect tab.texts(css(".identity .serial")) == ["S6"]
+  spares = List.filled_by(6, number => stored("S{number}", 15.0))
+  open_audit(tab, audit_of(spares, [("T1 1L", "*", 14.0)]))
+  for (screen, list) in [("Yard", ".verdict > ul"), ("Moves", ".question")] {
+    tab.click(screen)
+    tab.click("Show 2 more")
+    expect tab.texts(css("{list} .who > :first-child"))
+      == ["S0", "S1", "S2", "S3", "S4", "S5", "A tire that isn't on record"]
+  }
+
+  tab.click("Confirm S5 at T1 1L")
+  expect tab.texts(css(".identity .serial")) == ["S5"]
 }

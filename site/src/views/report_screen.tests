@@ -21,6 +21,7 @@ test "an audit with open wheels shows what's known, and can't close" {
   tab = open_tab("/?screen=report")
   expect tab.texts(css(".stats dd")) == ["38 of 42", "0", "2"] and tab.is_disabled(close)
   expect tab.texts(css("td .serial")) == ["GY271082", "DN358436"]
+  expect tab.is_visible("Missing from TK-22 3RO") and tab.is_visible("Missing from TR-08 3R")
 }
 
 test "closing with wheels unchecked asks first" {
@@ -106,6 +107,19 @@ test "the corrected records and the unaccounted list can be downloaded" {
   ]
 }
 
+test "the report's records are those that the audit left, whatever has changed since" {
+  set_time_limit(2m)
+  tab = closed_sample()
+  tab.click("Corrected records")
+  tab.click("Records")
+  tab.click("Remove TR-08")
+  tab.click("Remove")
+  tab.click("Report")
+  tab.click("Corrected records")
+  [before, after] = tab.downloads().map(file => file.text()) else panic("two files")
+  expect after == before
+}
+
 test "closing with a reading half changed asks first, and then drops it" {
   set_time_limit(2m)
   tab = open_tab("/")
@@ -151,4 +165,17 @@ test "the question is asked again if another tab has made its words untrue" {
   wait(1s)
   first.click("Close anyway")
   expect first.texts(css(".closed-audit dd")) == ["1 of 14", "1", "1"]
+}
+
+test "when two tabs close at once, the second doesn't replace the report with an empty one" {
+  set_time_limit(2m)
+  (first, second) = asking_to_close()
+  second.click("Report")
+  second.click(close)
+  for tab in [second, first] { tab.click("Close anyway") }
+
+  for tab in [first, second] {
+    expect tab.texts(css(".closed-audit dd")) == ["1 of 14", "0", "0"]
+    expect tab.count(css("dialog[open]")) == 0
+  }
 }
