@@ -175,6 +175,12 @@ fn corrected(audit: Audit) -> Fleet {
   fleet.vacate(Set.of(audit.findings.keys()))
   for wheel, serial in audit.confirmed {
     invariant identical(fleet.vehicles, audit.fleet.vehicles)
+
+    // The prover can do without this, but only after a long search.
+    invariant every at, done in audit.confirmed {
+      _rest.has(at) or is_recorded_as_found(fleet, audit, done, at)
+    }
+
     invariant every held, tire in fleet.tires {
       if tire.place is :fitted(at) and audit.findings.has(at) { audit.confirmed.get(at) == held }
     }
