@@ -125,6 +125,15 @@ test "in a big yard with up to five digits read, the true tire is always named o
   expect moved == 30 and undecided <= 5
 }
 
+// This has no time limit of its own, so that it's held to the runner's limit on steps.
+test "200 tires that nothing tells apart are all left for the fitter" {
+  var audit = big_yard(20, 0, 1).audit, fleet = copy audit.fleet
+  for serial, _ in audit.fleet.tires { fleet.save_tire(stored(serial, 16.0), replacing: serial) }
+
+  audit.change_records(fleet)
+  expect identify(audit).count((_, verdict) => verdict is :undecided(_)) == 200
+}
+
 data Account { identities: List<Identity>, doubt: Int }
 
 // Tries every tire at every open wheel, with no solver.
