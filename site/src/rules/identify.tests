@@ -1,6 +1,7 @@
+import random
 import ./big_yard { big_yard }
 import ./helpers { audit_of, fitted, stored, wheel }
-import ./small_yard { Index, Setup, small_yard, try_to_confirm }
+import ./small_yard { Distance, Index, Setup, small_yard, try_to_confirm }
 import ./tire { Work }
 
 fn name_of(identity: Identity) -> Text {
@@ -132,6 +133,34 @@ test "200 tires that nothing tells apart are all left for the fitter" {
 
   audit.change_records(fleet)
   expect identify(audit).count((_, verdict) => verdict is :undecided(_)) == 200
+}
+
+// Each of these takes away some of what tells tires apart.
+data Muddle {
+  stored_fifths: Int where 0 <= it <= 5,
+  is_shuffled: Bool,
+  distance: Distance?,
+  most_read: Int where 0 <= it <= 1,
+}
+
+// This too is held to the limit on steps.
+test "however muddled a yard of 200 tires is, it's worked out" (muddle: Muddle, seed: u64) {
+  yard = big_yard(20, muddle.most_read, seed).audit
+  var fleet = copy yard.fleet
+  for index, tire in yard.fleet.tires.values() {
+    if index % 5 < muddle.stored_fifths {
+      fleet.save_tire(stored(tire.serial, 16.0), replacing: tire.serial)
+    }
+  }
+
+  var audit = Audit(fleet), findings = yard.findings.values(), rng = random.new(seed)
+  if muddle.is_shuffled { rng.shuffle(edit findings) }
+  for index, at in fleet.wheels() {
+    audit.enter(at, findings[index])
+    audit.set_odometer(at.vehicle, muddle.distance.map(km => 100_000 + km))
+  }
+
+  expect identify(audit).size == 200
 }
 
 data Account { identities: List<Identity>, doubt: Int }
