@@ -1,6 +1,7 @@
 // Finds the cheapest way to give every row one of its options, with no column given out twice.
 // Here a row is a wheel and a column is a tire. Nothing in this file is proved, since
 // shortlist.stet checks whatever it relies on.
+import graph
 
 pub data Option { column: Size, cost: Size }
 
@@ -32,26 +33,41 @@ pub fn solve(rows: [List<Option>], columns: Size) -> Solution? {
   Solution { plan: market.picks, prices: market.prices }
 }
 
-// Finds the prices for when one row is held to one option. A row that has no choice is left out,
-// since nobody else wants its column. Each of the rest may go without, at the cost of `penalty`, so
-// that there are prices even when there's no plan.
-pub fn prices_holding(
-  rows: [List<Option>],
-  held: Size,
-  option: Option,
-  columns: Size,
-  penalty: Size,
-) -> List<Size> {
-  var contested: List<List<Option>> = [[option]]
+// The ways in which a solution could be rearranged. There's a node for each column, and an edge
+// says what it costs for one column's holder to move to another. It runs backward, from the column
+// that's taken to the one that's left. The last node stands for all the columns that nobody holds.
+pub type Detours { network: graph.Network, costs: List<u32>, prices: List<Size> }
+
+pub fn Detours.new(rows: [List<Option>], best: Solution) -> Detours {
+  var edges = List<(Int, Int)>(), costs = List<u32>()
   for row, options in rows {
-    if row == held or options.size == 1 { continue }
-    contested.push(options + [Option { column: columns + contested.size, cost: penalty }])
+    pick = best.plan[row]
+    for option in options {
+      edges.push((option.column, pick.column))
+      costs.push(
+        u32(option.cost + best.prices[option.column] - pick.cost - best.prices[pick.column])
+      )
+    }
   }
 
-  var prices =
-    solve(contested, columns + contested.size)?.prices else panic("any row can go without")
-  prices.truncate(columns)
-  prices
+  // A chain of moves may end in a free column, and leave any other one empty at its price.
+  nobody = best.prices.size
+  held = Set.of(best.plan.map(option => option.column))
+  for column, price in best.prices {
+    edges.push(if held.has(column) { (column, nobody) } else { (nobody, column) })
+    costs.push(u32(price))
+  }
+
+  network = graph.Network.from_edges(nobody + 1, edges) else panic("the edges join columns")
+  Detours { network, costs, prices: best.prices }
+}
+
+// Finds prices that show, for all of one row's options at once, what the others would have to pay
+// to make room if it gave up the column that it has. Nothing counts for more than `most`.
+pub fn Detours.prices_leaving(self, given_up: Size, most: Size) -> List<Size> {
+  paths = @network.shortest_paths([given_up], @costs)
+  detours = List.filled_by(@prices.size + 1, node => min(paths.cost(node) else most, most))
+  List.filled_by(@prices.size, column => @prices[column] + detours[column] - detours[@prices.size])
 }
 
 // This is Dijkstra's search for the cheapest chain from a new row to a column that nobody holds.

@@ -1,6 +1,6 @@
 // Decides which options are still in the running for each row. An option is dropped only on
 // evidence that every plan which uses it is clearly worse than the best one that was found.
-import ./assignment { Option }
+import ./assignment { Detours, Option, Solution }
 import ./pricing {
   affordable, bound, is_plan, lower_bound, no_plan_beats_the_bound, surcharge, total,
 }
@@ -30,10 +30,7 @@ pub fn shortlists(rows: [List<Option>], columns: Size, margin: Size) -> Outcome 
   // The first two steps are quick, and leave little for the last, which is exact.
   near = narrow_by_prices(rows, best.prices, limit)
   open = narrow_by_elimination(near, columns, limit)
-  Outcome {
-    plan: best.plan,
-    shortlists: narrow_by_solving(open, best.plan, columns, margin, limit),
-  }
+  Outcome { plan: best.plan, shortlists: narrow_by_detours(open, best, margin, limit) }
 }
 
 fn checks_out(plan: [Option], rows: [List<Option>], columns: Size) -> Bool {
@@ -108,38 +105,30 @@ fn without_taken_columns(rows: [List<Option>], columns: Size, limit: Int) -> Lis
   )
 }
 
-fn narrow_by_solving(
+// Each row gets prices of its own, at which the bound is just what each of its options would cost.
+fn narrow_by_detours(
   rows: [List<Option>],
-  best: [Option],
-  columns: Size,
+  best: Solution,
   margin: Size,
   limit: Int,
 ) -> List<List<Option>> {
-  claim narrows(result, rows, columns, limit)
+  claim narrows(result, rows, best.prices.size, limit)
 
-  used = Set.of(best.map(option => option.column))
+  detours = Detours(rows, best)
   List.filled_by(rows.size, row => {
-    rows[row].filter(option => {
-      is_plain_rival = not used.has(option.column) and option.cost <= best[row].cost + margin
-      option == best[row] or is_plain_rival or not is_ruled_out(rows, row, option, columns, limit)
-    })
+    if rows[row].size == 1 { return rows[row] }
+    prices = detours.prices_leaving(best.plan[row].column, margin + 1)
+    within_limit(rows, row, prices, limit)
   })
 }
 
-// Solves again with the row held to one option, to get prices that show what that costs.
-fn is_ruled_out(
-  rows: [List<Option>],
-  row: Size,
-  option: Option,
-  columns: Size,
-  limit: Int,
-) -> Bool {
+fn within_limit(rows: [List<Option>], row: Size, prices: [Size], limit: Int) -> List<Option> {
   require row < rows.size
+  claim result.all(option => rows[row].has(option))
   claim every rival: List<Option> {
-    if result and is_plan(rival, rows, columns) and rival[row] == option { total(rival) > limit }
+    if is_plan(rival, rows, prices.size) and total(rival) <= limit { result.has(rival[row]) }
   }
 
-  prices = assignment.prices_holding(rows, row, option, columns, limit + 1)
   prove every rival: List<Option> {
     if is_plan(rival, rows, prices.size) {
       total(rival) >= bound(rows, prices) + surcharge(rival[row], rows[row], prices)
@@ -148,6 +137,5 @@ fn is_ruled_out(
     no_plan_beats_the_bound(rival, rows, prices, row)
   }
 
-  prices.size == columns
-    and lower_bound(rows, prices) + surcharge(option, rows[row], prices) > limit
+  affordable(rows[row], prices, limit - lower_bound(rows, prices))
 }
