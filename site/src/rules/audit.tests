@@ -32,6 +32,13 @@ test "a new tire keeps its serial if that was read in full, and otherwise gets a
   expect audit.confirmed.values() == ["N7", "TAG0002", "TAG0003"]
 }
 
+test "a tag that was read on one tire isn't given to another" {
+  var audit = audit_of([], [("T1 1L", "N*7", 14.0), ("T1 1R", "TAG0001", 9.0)])
+  audit.confirm(wheel("T1 1L"), :unrecorded)
+  audit.confirm(wheel("T1 1R"), :unrecorded)
+  expect audit.confirmed.values() == ["TAG0002", "TAG0001"]
+}
+
 test "a confirmation goes when its reading changes, and stays when that's saved again" {
   var audit = two_readings()
   audit.confirm(wheel("T1 1L"), :recorded("A1"))
