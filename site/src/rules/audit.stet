@@ -146,6 +146,13 @@ pub fn Audit.confirm(edit self, wheel: Wheel, identity: Identity) {
     not reading.serial.bytes.all(is_readable) or @confirmed.get(wheel) == reading.serial
   }
 
+  // Otherwise it's always accepted, under a number that wasn't read on any tire in the yard.
+  claim if identity is :unrecorded
+      and @reading_at(wheel) is some(reading)
+      and not reading.serial.bytes.all(is_readable) {
+    succeeds and every at, _ in @findings { @reading_at(at)?.serial != @confirmed.get(wheel) }
+  }
+
   reading = @reading_at(wheel) else fail Refusal.nothing_read
   serial = match identity {
     :recorded(serial) => serial
