@@ -180,12 +180,16 @@ pub fn Audit.unconfirm(edit self, wheel: Wheel) {
   _ = @confirmed.swap_remove(wheel)
 }
 
-// A new tire whose serial can't be read in full needs a number of the fleet's own.
+// A new tire whose serial can't be read in full needs a number of the fleet's own. A tire may
+// bear a tag that the records have since lost, so one that was read in the yard is in use too.
 fn Audit.unused_tag(self) -> Serial {
   var number = 1
   loop {
     tag = "TAG{number.zero_pad(4)}"
-    if not @fleet.tires.has(tag) and @wheel_confirmed_for(tag) is none { return tag }
+    is_in_use = @fleet.tires.has(tag)
+      or @wheel_confirmed_for(tag) is not none
+      or @findings.any((_, finding) => finding is :tire(reading) and reading.serial == tag)
+    if not is_in_use { return tag }
     number += 1
   }
 }
