@@ -45,6 +45,12 @@ test "a retread excuses growth at one audit, and not again at the next" {
   expect identify.identify(next).values() == [:recheck(:ruled_out(:tread_grew))]
 }
 
+test "measuring error doesn't add up from one audit to the next" {
+  var next = Audit(closed(audit_of([fitted("T1 1L", "A1", 9.0)], [("T1 1L", "A1", 9.5)])))
+  next.enter(wheel("T1 1L"), :tire(reading("A1", 10.0)))
+  expect identify.identify(next).values() == [:recheck(:ruled_out(:tread_grew))]
+}
+
 test "the next audit judges a moved tire's wear from its new vehicle's odometer" {
   var audit = audit_of([fitted("T1 1L", "A1", 12.0)], [("R1 1L", "A1", 10.0)])
   audit.set_odometer("T1", 120_000)
