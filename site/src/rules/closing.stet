@@ -94,6 +94,14 @@ pub fn close(audit: Audit, date: time.Date) -> Report? {
     every serial, _ in audit.fleet.tires { report.fleet.tires.has(serial) }
   }
 
+  // No audit adds tread to a record, so no run of them lets it grow beyond one measuring error.
+  claim if result is some(report) {
+    every serial, before in audit.fleet.tires {
+      report.fleet.tires.get(serial) is some(after)
+        and after.latest_tread() <= before.latest_tread()
+    }
+  }
+
   // A tire is recorded on a wheel only if it was before, or if the fitter confirmed it there.
   claim if result is some(report) {
     every serial, tire in report.fleet.tires {
