@@ -154,10 +154,13 @@ spec fn is_recorded_as_found(fleet: Fleet, audit: Audit, serial: Serial, wheel: 
     and audit.reading_at(wheel) is some(reading)
     and tire.place == :fitted(wheel)
     and tire.size == reading.size
-    and tire.tread == reading.tread
     and tire.odometer == audit.odometers.get(wheel.vehicle)
     and tire.work is none
-    and if audit.fleet.tires.get(serial) is some(before) { tire.note == before.note }
+    and if audit.fleet.tires.get(serial) is some(before) {
+      tire.tread == min(reading.tread, before.latest_tread()) and tire.note == before.note
+    } else {
+      tire.tread == reading.tread
+    }
 }
 
 spec fn was_at(audit: Audit, serial: Serial, wheel: Wheel?) -> Bool {
@@ -217,14 +220,16 @@ spec fn left_over(audit: Audit, tire: Tire) -> Tire {
 
 // The new measurement takes in any recorded work, which can't explain growth a second time.
 fn as_found(audit: Audit, wheel: Wheel, serial: Serial, reading: Reading) -> Tire {
-  note = audit.fleet.tires.get(serial)?.note
+  before = audit.fleet.tires.get(serial)
+  note = before?.note
     else if reading.serial == serial { "" } else { "Serial read as {reading.serial}" }
 
   Tire {
     serial,
     size: reading.size,
     place: :fitted(wheel),
-    tread: reading.tread,
+    // Tread that seems to have grown is measuring error, which mustn't add up over audits.
+    tread: min(reading.tread, before?.latest_tread() else reading.tread),
     odometer: audit.odometers.get(wheel.vehicle),
     work: none,
     note,
