@@ -1,5 +1,6 @@
 import test_tabs { BrowserTab, css, open_tab, role }
-import ../steps { open_wheel, wheel_statuses }
+import ../rules/helpers { audit_of, fitted }
+import ../steps { open_audit, open_wheel, wheel_statuses }
 
 with test_tabs
 
@@ -58,4 +59,21 @@ test "a dialog that's canceled changes nothing, and opens afresh" {
   tab.press("escape")
   tab.click("Record work on GY271049")
   expect tab.value("Tread after the work (mm)") == "" and tab.is_disabled("Undo")
+}
+
+test "a dialog that was left open can't undo what another tab has done to its record" {
+  set_time_limit(2m)
+  first = open_tab("/?screen=records")
+  open_audit(first, audit_of([fitted("T1 1L", "A1", 9.0)], [("T1 1L", "A1", 5.0)]))
+  first.click("Edit A1")
+  first.type("Note", "Cut")
+  second = open_tab("/?screen=report")
+  second.click("Close audit and correct records")
+  second.click("Close anyway")
+  for button in ["Save tire", "Remove"] {
+    first.click(button)
+    expect first.texts(css("td > span")) == ["A1", "T1 1L", "315/80R22.5", "5.0", ""]
+    expect first.has_text(css("dialog [role=alert]"), "has changed")
+      and first.value("Note") == "Cut"
+  }
 }
