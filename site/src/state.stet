@@ -10,7 +10,6 @@ import ./rules/fleet { Fleet }
 import ./rules/identify
 import ./rules/moves
 import ./rules/plausibility { Sighting }
-import ./rules/serial { Serial }
 import ./rules/tire { Odometer, Tire }
 import ./rules/vehicle { Name, Vehicle, Wheel }
 import ./sample/sample
@@ -116,11 +115,11 @@ pub fn add_vehicle(vehicle: Vehicle) { change_records(records => records.add_veh
 
 pub fn remove_vehicle(name: Name) { change_records(records => records.remove_vehicle(name)) }
 
-pub fn save_tire(tire: Tire, replacing: Serial?) {
+pub fn save_tire(tire: Tire, replacing: Tire?) {
   change_records(records => records.save_tire(tire, replacing: replacing))
 }
 
-pub fn remove_tire(serial: Serial) { change_records(records => records.remove_tire(serial)) }
+pub fn remove_tire(tire: Tire) { change_records(records => records.remove_tire(tire)) }
 
 pub live has_work_to_lose = @audit != sample.yard and @fleet != Fleet()
 

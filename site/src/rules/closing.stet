@@ -197,7 +197,8 @@ fn corrected(audit: Audit) -> Fleet {
     }
 
     reading = audit.reading_at(wheel) else panic("a confirmed wheel has a reading")
-    fleet.save_tire(as_found(audit, wheel, serial, reading), replacing: serial) catch _ {
+    before = copy fleet.tires.get(serial)
+    fleet.save_tire(as_found(audit, wheel, serial, reading), replacing: before) catch _ {
       prove false  // This line can't be reached, so no correction is refused.
       panic("every checked wheel has been vacated")
     }

@@ -113,42 +113,48 @@ pub fn Fleet.remove_vehicle(edit self, name: Str) {
   @tires.retain((_, tire) => tire.wheel()?.vehicle != name)
 }
 
-// Adds a tire, or with `replacing`, corrects the record that has that serial.
-pub fn Fleet.save_tire(edit self, tire: Tire, replacing: Serial? = none) {
+// Adds a tire, or with `replacing`, corrects a record. That's the record as the caller last saw it.
+pub fn Fleet.save_tire(edit self, tire: Tire, replacing: Tire? = none) {
   claim if fails { identical(self, old self) } else { @tires.get(tire.serial) == tire }
-  claim every serial, other in old @tires { serial == replacing or @tires.get(serial) == other }
+
+  // No record is overwritten by someone who hasn't seen it as it stands.
+  claim every serial, other in old @tires { other == replacing or @tires.get(serial) == other }
   claim identical(@vehicles, old @vehicles)
   claim every serial, _ in @tires { serial == tire.serial or (old @tires).has(serial) }
-  claim if succeeds and replacing is some(serial) {
-    serial == tire.serial or not @tires.has(serial)
+  claim if succeeds and replacing is some(seen) {
+    seen.serial == tire.serial or not @tires.has(seen.serial)
   }
 
-  // It's refused only for a serial or a wheel that's taken, or a wheel that doesn't exist.
+  // It's refused only for a record that has changed, a serial or a wheel that's taken, or a wheel
+  // that doesn't exist.
   claim succeeds
-    == ((tire.serial == replacing or not old @tires.has(tire.serial))
+    == ((if replacing is some(seen) { old @tires.get(seen.serial) == seen })
+      and (tire.serial == replacing?.serial or not old @tires.has(tire.serial))
       and if tire.place is :fitted(wheel) {
         @has_wheel(wheel)
-          and every serial, other in old @tires { serial == replacing or other.place != tire.place }
+          and every _, other in old @tires { other == replacing or other.place != tire.place }
       })
 
-  if tire.serial != replacing and @tires.has(tire.serial) { fail Refusal.serial_taken }
+  if tire.serial != replacing?.serial and @tires.has(tire.serial) { fail Refusal.serial_taken }
   if tire.place is :fitted(wheel) {
     if not @has_wheel(wheel) { fail Refusal.no_such_wheel }
-    if @tire_at(wheel) is some(other) and other.serial != replacing {
+    if @tire_at(wheel) is some(other) and other.serial != replacing?.serial {
       fail Refusal.wheel_taken(other.serial)
     }
   }
 
-  if replacing is some(serial) and serial != tire.serial { @remove_tire(serial) }
+  if replacing is some(seen) and seen.serial != tire.serial { @remove_tire(seen) }
   @tires[tire.serial] = tire
 }
 
-pub fn Fleet.remove_tire(edit self, serial: Str) {
-  claim every other: Serial {
-    @tires.get(other) == if other == serial { none } else { old @tires.get(other) }
+// Nor is a record removed by someone who hasn't seen it as it stands.
+pub fn Fleet.remove_tire(edit self, seen: Tire) {
+  claim succeeds == (old @tires.get(seen.serial) == seen)
+  claim every serial: Serial {
+    @tires.get(serial) == if old @tires.get(serial) == seen { none } else { old @tires.get(serial) }
   }
 
-  @tires.retain((other, _) => other != serial)
+  @tires.retain((serial, _) => serial != seen.serial)
 }
 
 // Marks every tire that's on one of these wheels as missing from it.

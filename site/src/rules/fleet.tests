@@ -10,7 +10,7 @@ test "the records refuse a second copy of a tire, a taken wheel and one that doe
 
 test "a record can be corrected, even in its serial" {
   var fleet = fleet_of([fitted("T1 1L", "A1", 9.0)])
-  fleet.save_tire(fitted("T1 1L", "A7", 8.0), replacing: "A1")
+  fleet.save_tire(fitted("T1 1L", "A7", 8.0), replacing: fitted("T1 1L", "A1", 9.0))
   expect fleet.tires.keys() == ["A7"]
   expect fleet.tire_at(wheel("T1 1L"))?.tread == 8.0
 }

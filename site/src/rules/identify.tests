@@ -129,7 +129,7 @@ test "in a big yard with up to five digits read, the true tire is always named o
 // This has no time limit of its own, so that it's held to the runner's limit on steps.
 test "200 tires that nothing tells apart are all left for the fitter" {
   var audit = big_yard(20, 0, 1).audit, fleet = copy audit.fleet
-  for serial, _ in audit.fleet.tires { fleet.save_tire(stored(serial, 16.0), replacing: serial) }
+  for serial, tire in audit.fleet.tires { fleet.save_tire(stored(serial, 16.0), replacing: tire) }
 
   audit.change_records(fleet)
   expect identify(audit).count((_, verdict) => verdict is :undecided(_)) == 200
@@ -149,7 +149,7 @@ test "however muddled a yard of 200 tires is, it's worked out" (muddle: Muddle, 
   var fleet = copy yard.fleet
   for index, tire in yard.fleet.tires.values() {
     if index % 5 < muddle.stored_fifths {
-      fleet.save_tire(stored(tire.serial, 16.0), replacing: tire.serial)
+      fleet.save_tire(stored(tire.serial, 16.0), replacing: tire)
     }
   }
 

@@ -2,26 +2,25 @@
 import widgets/dialog
 import widgets/toasts
 import ../rules/fleet { Refusal }
-import ../rules/serial { Serial }
 import ../rules/tire { Place, Tire, WorkKind }
 import ../rules/tire_form { Mistake, TireForm }
 import ../state
 import ./size_field { SizeField }
 import ./words
 
-data Opening { replacing: Serial?, form: TireForm }
+data Opening { replacing: Tire?, form: TireForm }
 
 var opening: Opening? = none
 
 pub fn add_tire() { @opening = Opening { replacing: none, form: TireForm {} } }
 
 pub fn edit_tire(tire: Tire) {
-  @opening = Opening { replacing: tire.serial, form: TireForm.of(tire) }
+  @opening = Opening { replacing: tire, form: TireForm.of(tire) }
 }
 
 pub fn record_work(tire: Tire) {
   form = TireForm { ..TireForm.of(tire), work: tire.work?.kind else :regrooved }
-  @opening = Opening { replacing: tire.serial, form }
+  @opening = Opening { replacing: tire, form }
 }
 
 pub view TireDialog() {
@@ -30,11 +29,11 @@ pub view TireDialog() {
   }
 }
 
-view Editor(replacing: Serial?, first: TireForm, on.close) {
+view Editor(replacing: Tire?, first: TireForm, on.close) {
   var form = first
   var problem: Text? = none
 
-  live title = if replacing is some(serial) { "Tire {serial}" } else { "Add a tire" }
+  live title = if replacing is some(tire) { "Tire {tire.serial}" } else { "Add a tire" }
 
   fn save() {
     state.save_tire(@form.read(), replacing) catch error {
@@ -49,9 +48,9 @@ view Editor(replacing: Serial?, first: TireForm, on.close) {
     on.close()
   }
 
-  fn remove(serial: Serial) {
-    state.remove_tire(serial)
-    toasts.show("{serial} was removed from the records.")
+  fn remove(tire: Tire) {
+    state.remove_tire(tire)
+    toasts.show("{tire.serial} was removed from the records.")
     on.close()
   }
 
@@ -101,8 +100,8 @@ view Editor(replacing: Serial?, first: TireForm, on.close) {
       </div>
       if @problem is some(message) { <p class="problem" role="alert">{message}</p> }
       <footer>
-        if replacing is some(serial) {
-          <button type="button" class="ghost danger remove" on.click={remove(serial)}>
+        if replacing is some(tire) {
+          <button type="button" class="ghost danger remove" on.click={remove(tire)}>
             "Remove"
           </button>
         }
