@@ -4,7 +4,12 @@ import ./serial { Serial }
 import ./tire { Odometer, Tire }
 import ./vehicle { Name, Vehicle, Wheel }
 
-pub type Refusal = name_taken | serial_taken | no_such_wheel | wheel_taken(by: Serial)
+pub type Refusal =
+  | name_taken
+  | serial_taken
+  | no_such_wheel
+  | wheel_taken(by: Serial)
+  | record_changed
 
 pub fn Refusal.message(self) -> Text {
   match self {
@@ -12,6 +17,7 @@ pub fn Refusal.message(self) -> Text {
     :serial_taken => "There's already a tire with that serial."
     :no_such_wheel => "The vehicle has no such position."
     :wheel_taken(serial) => "{serial} is already recorded in that position."
+    :record_changed => "This record has changed since you opened it. Cancel, and open it again."
   }
 }
 
@@ -135,6 +141,7 @@ pub fn Fleet.save_tire(edit self, tire: Tire, replacing: Tire? = none) {
           and every _, other in old @tires { other == replacing or other.place != tire.place }
       })
 
+  if replacing is some(seen) and @tires.get(seen.serial) != seen { fail Refusal.record_changed }
   if tire.serial != replacing?.serial and @tires.has(tire.serial) { fail Refusal.serial_taken }
   if tire.place is :fitted(wheel) {
     if not @has_wheel(wheel) { fail Refusal.no_such_wheel }
@@ -154,6 +161,7 @@ pub fn Fleet.remove_tire(edit self, seen: Tire) {
     @tires.get(serial) == if old @tires.get(serial) == seen { none } else { old @tires.get(serial) }
   }
 
+  if @tires.get(seen.serial) != seen { fail Refusal.record_changed }
   @tires.retain((serial, _) => serial != seen.serial)
 }
 

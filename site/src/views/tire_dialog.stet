@@ -49,7 +49,11 @@ view Editor(replacing: Tire?, first: TireForm, on.close) {
   }
 
   fn remove(tire: Tire) {
-    state.remove_tire(tire)
+    state.remove_tire(tire) catch refusal {
+      @problem = refusal.message()
+      return
+    }
+
     toasts.show("{tire.serial} was removed from the records.")
     on.close()
   }
