@@ -48,6 +48,29 @@ test "a half-filled form waits at its own wheel" {
   expect tab.value(css("#serial")) == "" and tab.count(css("[data-wheel] em")) == 0
 }
 
+test "a half-filled form outlasts a reload" {
+  tab = open_tab("/")
+  open_wheel(tab, "TK-31 1R")
+  tab.type(css("#serial"), "MX8*")
+  tab.reload()
+  open_wheel(tab, "TK-31 1R")
+  expect tab.value(css("#serial")) == "MX8*"
+  expect tab.texts(css("[data-wheel='1R'] em")) == ["Not saved"]
+}
+
+test "an odometer reading that's being typed outlasts Back, and can then be saved" {
+  tab = open_tab("/?screen=moves")
+  tab.click("Yard")
+  tab.type("Odometer now (km)", "450000")
+  tab.back()
+  tab.click("Yard")
+  expect tab.value("Odometer now (km)") == "450000"
+  expect tab.texts(css("#distance")) == ["Not saved yet."]
+  tab.press_in("Odometer now (km)", "enter")
+  expect tab.texts(css("#distance")) == ["38,000 km since the last record"]
+  expect tab.is_focused("Odometer now (km)")
+}
+
 test "a wheel can be marked as bare or cleared, and each can be undone" {
   tab = open_tab("/")
   tab.click("No tire here")
