@@ -1,4 +1,4 @@
-import test_tabs { css, open_tab, role }
+import test_tabs { BrowserTab, css, open_tab, role }
 import ../steps { open_vehicle, open_wheel, save_reading, wheel_statuses }
 
 with test_tabs
@@ -69,6 +69,53 @@ test "an odometer reading that's being typed outlasts Back, and can then be save
   tab.press_in("Odometer now (km)", "enter")
   expect tab.texts(css("#distance")) == ["38,000 km since the last record"]
   expect tab.is_focused("Odometer now (km)")
+}
+
+table Field | target: Str {
+  serial    | "#serial"
+  tread     | "#tread"
+  size      | "#size"
+  odometer  | "#odometer"
+}
+
+// Some of these can be saved in some of the fields, and some in none.
+table Entry | text: Str {
+  number    | "12"
+  pattern   | "MX*"
+  mistake   | "1.2.3!"
+  blank     | ""
+}
+
+type Interruption = reload | back | other_screen | other_vehicle
+
+test "no interruption loses what was typed in any of the yard's fields" {
+  set_time_limit(4m)
+  tab = open_tab("/?screen=moves")
+  tab.click("Yard")
+  var expected = Field.all.map(field => tab.value(css(field.target)))
+  for interruption in Interruption.all {
+    for entry in Entry.all {
+      for field in Field.all {
+        tab.type(css(field.target), entry.text)
+        expected[Int(field)] = entry.text
+        interrupt(tab, interruption)
+        expect Field.all.map(it => tab.value(css(it.target))) == expected
+      }
+    }
+  }
+}
+
+// This ends where it began, at the first wheel.
+fn interrupt(tab: BrowserTab, interruption: Interruption) {
+  match interruption {
+    :reload => tab.reload()
+    :back => tab.back()
+    :other_screen => tab.click("Moves")
+    :other_vehicle => open_vehicle(tab, "TK-22")
+  }
+
+  if interruption is :back | :other_screen { tab.click("Yard") }
+  if interruption is :other_vehicle { open_vehicle(tab, "TK-14") }
 }
 
 test "a wheel can be marked as bare or cleared, and each can be undone" {
