@@ -1,15 +1,28 @@
+import ../drafts
 import ../rules/tire
 import ../rules/vehicle { Name }
 import ../state
 
 pub view OdometerField(vehicle: Name) {
-  var typed = state.audit.odometers.get(vehicle).map(reading => reading.with_commas()) else ""
-  var is_unreadable = false
+  var is_refused = false
 
+  live typed = drafts.odometer_of(vehicle)
+  live is_unsaved = drafts.is_odometer_unsaved(vehicle)
+  live is_unreadable = @is_refused and @is_unsaved
+
+  fn change(text: Text) {
+    @is_refused = false
+    drafts.keep_odometer(vehicle, text)
+  }
+
+  // A draft that has been put back in the field causes no change event, so this isn't run by one.
   fn save() {
+    if not @is_unsaved { return }
     reading = tire.read_odometer(@typed)
-    @is_unreadable = reading is none and not @typed.is_blank()
-    if not @is_unreadable { state.set_odometer(vehicle, reading) }
+    @is_refused = reading is none and not @typed.is_blank()
+    if @is_refused { return }
+    state.set_odometer(vehicle, reading)
+    drafts.discard_odometer(vehicle)
   }
 
   <div class="odometer">
@@ -20,17 +33,24 @@ pub view OdometerField(vehicle: Name) {
         inputmode="numeric"
         autocomplete="off"
         aria-describedby="distance"
-        value={edit @typed}
-        on.change={save()}
+        value={@typed}
+        on.input={change(value)}
+        on.blur={save()}
+        on.keydown.enter={save()}
       />
     </label>
     <small id="distance" role="status" class.problem={@is_unreadable}>
       if @is_unreadable {
         "Not saved. Give a whole number of km."
+      } else if @is_unsaved {
+        "Not saved yet."
       } else {
         {distance_note(vehicle)}
       }
     </small>
+    if @is_unreadable {
+      <button class="link small" on.click={drafts.discard_odometer(vehicle)}>"Discard it"</button>
+    }
   </div>
 }
 

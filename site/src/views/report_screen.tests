@@ -136,6 +136,24 @@ test "closing with a reading half changed asks first, and then drops it" {
   expect tab.value("Tread (mm)") == ""
 }
 
+test "closing asks first if an odometer reading was refused, unless that's been discarded" {
+  set_time_limit(2m)
+  tab = open_tab("/")
+  open_audit(tab, audit_of([fitted("T1 1L", "AA1", 9.0)], [("T1 1L", "AA1", 8.0)]))
+  tab.type("Odometer now (km)", "120.000")
+  tab.click("Report")
+  tab.click(close)
+  expect tab.has_text(css("dialog"), "typed and not saved")
+  tab.click("Cancel")
+  tab.click("Yard")
+  tab.press_in("Odometer now (km)", "enter")
+  tab.click("Discard it")
+  expect tab.value("Odometer now (km)") == ""
+  tab.click("Report")
+  tab.click(close)
+  expect tab.is_visible("13 unchecked wheels will stay as recorded.")
+}
+
 // Returns two tabs. The first is asking whether to close, and the second is at the yard.
 fn asking_to_close() -> (BrowserTab, BrowserTab) {
   first = open_tab("/?screen=report")

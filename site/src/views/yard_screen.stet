@@ -28,10 +28,7 @@ view Yard(wheel: Wheel) {
           <h1>{vehicle.name}</h1>
           <p>"{vehicle.kind()}, {vehicle.axles.size.with_noun("axle", "axles")}"</p>
         </hgroup>
-        <OdometerField
-          key={(vehicle.name, state.audit.odometers.get(vehicle.name))}
-          vehicle={vehicle.name}
-        />
+        <OdometerField key={vehicle.name} vehicle={vehicle.name}/>
       </header>
       <Diagram vehicle={vehicle} selected={wheel} on.select={inspect(value)}/>
     </section>
