@@ -50,6 +50,25 @@ test "erasing and loading the sample both ask before they replace work" {
   expect tab.texts(css("h1")) == ["TK-14"]
 }
 
+test "a report isn't replaced without asking, even once the fleet is empty" {
+  set_time_limit(2m)
+  tab = open_tab("/")
+  import_csv(tab, one_trailer)
+  tab.click("No tire here")
+  for step in ["Report", "Close audit and correct records", "Close anyway", "Records"] {
+    tab.click(step)
+  }
+
+  for step in ["Edit AB12", "Remove", "Remove R9", "Remove"] { tab.click(step) }
+
+  expect tab.is_visible("0 vehicles and 0 tires, kept in this browser only.")
+  import_csv(tab, one_trailer)
+  expect tab.is_visible("Replace your records with fleet.csv?")
+  tab.click("Cancel")
+  tab.click("Report")
+  expect tab.texts(css(".closed-audit td .serial")) == ["AB12"]
+}
+
 test "a spreadsheet that has a tire in two positions is refused" {
   tab = open_tab("/")
   import_csv(tab, "{one_trailer}R9,T2,1R,AB12,11R22.5,9")
