@@ -6,6 +6,7 @@ import widgets/toasts
 import ../drafts
 import ../rules/fleet { Fleet }
 import ../rules/sheet
+import ../sample/sample
 import ../screens
 import ../state
 
@@ -47,8 +48,11 @@ pub action load_sample() {
 }
 
 pub fn may_replace(question: Str) -> Bool {
+  // Without a yes, all that can go is the untouched sample, or an empty fleet.
   claim if result {
-    not old state.has_work_to_lose or dialog.confirm returned true
+    dialog.confirm returned true
+      or (old state.report is none
+        and (old state.audit == sample.yard or old state.fleet == Fleet()))
   }
 
   if not state.has_work_to_lose { return true }
