@@ -90,4 +90,15 @@ test "a bad row is refused by its number" {
   }
 }
 
+test "a position with no vehicle isn't taken for the store" {
+  expect problem_in("T1,S2-D4,1L,A1,11R22.5,9\n,,1R,A2,11R22.5,9")
+    == "Row 3: It has a position but no vehicle. Name the vehicle, or give it the status store."
+}
+
+test "the tread that work left isn't dropped for want of the kind of work" {
+  expect read_records("{header},work,work_tread_mm\nT1,S2,1L,A1,11R22.5,3,,6") fails Problem {
+    message: "Row 2: The work has to be regrooved or retreaded.",
+  }
+}
+
 test "no row makes the reader panic" (cells: [Text; 6]) { _ = problem_in(cells.join(",")) }
