@@ -101,4 +101,28 @@ test "the tread that work left isn't dropped for want of the kind of work" {
   }
 }
 
+// The cells that are written for a fleet's only tire.
+fn cells_of(fleet: Fleet) -> List<Text> {
+  csv.rows(write_tires(fleet, fleet.tires.values()), ',')[1]
+}
+
+test "whichever of a tire's cells are blank, the rest are kept or the row is refused" {
+  columns = required_columns + optional_columns
+  for place in [Place.fitted(wheel("T1 1R")), :in_store, :missing(wheel("T1 1R"))] {
+    work = Work { kind: :regrooved, tread: 6.0 }
+    full = cells_of(fleet_of([Tire { ..fitted("T1 1R", "A1", 3.0), place, work, note: "Cut" }]))
+    for blanks in 0..1 << full.size {
+      given = List.filled_by(full.size, at => if (blanks >> at) % 2 == 1 { "" } else { full[at] })
+      if not given.has("A1") { continue }  // A row with no serial may be just an empty wheel.
+      fleet = read_records("{columns.join(",")}\nT1,S2-D4,1L,,,,,,,,\n{given.join(",")}") catch _ {
+        expect blanks != 0
+        continue
+      }
+
+      kept = cells_of(fleet)
+      for at, cell in given { expect cell.is_empty() or cell == kept[at] }
+    }
+  }
+}
+
 test "no row makes the reader panic" (cells: [Text; 6]) { _ = problem_in(cells.join(",")) }
