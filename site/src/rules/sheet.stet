@@ -146,7 +146,11 @@ fn add_vehicle(edit fleet: Fleet, row: csv.Reader) {
 
 fn place_in(row: csv.Reader) -> Place {
   match cell(row, "status").lower_ascii() {
-    "" if cell(row, "vehicle").is_empty() => :in_store
+    "" if cell(row, "vehicle").is_empty() => if cell(row, "position").is_empty() {
+      :in_store
+    } else {
+      refuse("It has a position but no vehicle. Name the vehicle, or give it the status store.")
+    }
     "store" => :in_store
     "" | "fitted" => :fitted(wheel_in(row))
     "missing" => :missing(wheel_in(row))
@@ -161,6 +165,6 @@ fn wheel_in(row: csv.Reader) -> Wheel {
 
 fn work_in(row: csv.Reader) -> WorkKind? {
   kind = cell(row, "work").lower_ascii()
-  if kind.is_empty() { return none }
+  if kind.is_empty() and cell(row, "work_tread_mm").is_empty() { return none }
   WorkKind.from_name(kind) else refuse("The work has to be regrooved or retreaded.")
 }

@@ -108,7 +108,7 @@ pub view SheetHelp() {
       <p>
         "Axles run from the front: S steers, D drives and T trails, and the digit is its number of tires. "
         "A position is the axle's number, L or R, and for twins O (outer) or I (inner). "
-        "Leave the vehicle blank for a tire in the store."
+        "Leave the vehicle and the position blank for a tire in the store."
       </p>
     </div>
   </details>
