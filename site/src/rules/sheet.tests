@@ -69,6 +69,15 @@ test "a sheet from a European spreadsheet is read" {
   expect fleet.tires.values() == [Tire { ..fitted("T1 1L", "MX1", 7.5), odometer: none }]
 }
 
+test "a space that doesn't break is read as any other" {
+  text = "{header},odometer_km\nT 1,S2,1L,MX 1,315/80 R22.5,9,412 000\nT 1 ,S2,1R,A2,11R22.5 ,9,"
+  for space in ["\u{a0}", "\u{202f}"] {
+    expect read_records(text.replace("R22.5 ", "R22.5{space}").replace("T 1 ", "T 1{space}"))
+      == read_records(text)
+    expect read_records(text.replace(" ", space)) == read_records(text)
+  }
+}
+
 test "a bad row is refused by its number" {
   first = "T1,S2-D4,1L,A1,11R22.5,9\n"
   expect problem_in(first) == "none"
