@@ -1,3 +1,4 @@
+import unicode
 import ./helpers { fitted, fleet_of, stored, wheel }
 import ./serial { Serial }
 import ./tire { Depth, Odometer, Work }
@@ -75,6 +76,18 @@ test "a space that doesn't break is read as any other" {
     expect read_records(text.replace("R22.5 ", "R22.5{space}").replace("T 1 ", "T 1{space}"))
       == read_records(text)
     expect read_records(text.replace(" ", space)) == read_records(text)
+  }
+}
+
+test "no kind of space changes what any cell means" {
+  plain =
+    " T 1 , S2 - D4 , 1L , MX 1 , 315/80 R22.5 , 3 , 412 000 , fitted , regrooved , 6 , A cut "
+  heading = (required_columns + optional_columns).join(",")
+  for code in 0..=0x3000 {
+    space = Char.of(code) else continue
+    if unicode.category(space) is not :space_separator { continue }
+    expect read_records("{heading}\n{plain.replace(" ", "{space}")}")
+      == read_records("{heading}\n{plain}")
   }
 }
 
