@@ -1,5 +1,6 @@
 // The records as a spreadsheet, with a row for each wheel and then one for each tire that's off.
 import csv
+import unicode
 import ./fleet { Fleet, Refusal }
 import ./tire { Place, Tire, WorkKind }
 import ./tire_form { Mistake, TireForm }
@@ -108,8 +109,14 @@ fn read_rows(text: Str, separator: csv.Separator) -> Fleet {
 
 fn refuse(message: Str) -> never { fail Problem { message } }
 
+// Text that was pasted into a sheet often has no-break spaces, which nobody can see are different.
 fn cell(row: csv.Reader, column: Str) -> Text {
-  csv.unescape_formula(row.get(column) else "").trim()
+  var plain = ""
+  for char in csv.unescape_formula(row.get(column) else "").chars {
+    plain.push_char(if unicode.category(char) is :space_separator { ' ' } else { char })
+  }
+
+  plain.trim()
 }
 
 fn add_row(edit fleet: Fleet, row: csv.Reader) {
