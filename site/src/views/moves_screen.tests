@@ -1,5 +1,5 @@
 import test_tabs { BrowserTab, css, open_tab }
-import ../rules/helpers { audit_of, stored }
+import ../rules/helpers { audit_of, fitted, stored }
 import ../steps { open_audit }
 
 with test_tabs
@@ -89,4 +89,11 @@ test "a tie offers all its tires and a new one, both here and at the wheel" {
 
   tab.click("Confirm S5 at T1 1L")
   expect tab.texts(css(".identity .serial")) == ["S5"]
+}
+
+test "a replacement that comes of a forgotten * is warned of where it's confirmed" {
+  tab = open_tab("/?screen=moves")
+  open_audit(tab, audit_of([fitted("T1 1L", "MX802781", 9.0)], [("T1 1L", "2781", 8.0)]))
+  expect tab.texts(css(".route")) == ["Not on record → T1 1L"]
+  expect tab.is_visible("2781 is taken as a whole serial. If it's only a part, type *2781*.")
 }
