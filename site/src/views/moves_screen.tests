@@ -1,5 +1,6 @@
 import test_tabs { BrowserTab, css, open_tab }
 import ../rules/helpers { audit_of, fitted, stored }
+import ../rules/tire { Depth, Tire }
 import ../steps { open_audit }
 
 with test_tabs
@@ -96,4 +97,28 @@ test "a replacement that comes of a forgotten * is warned of where it's confirme
   open_audit(tab, audit_of([fitted("T1 1L", "MX802781", 9.0)], [("T1 1L", "2781", 8.0)]))
   expect tab.texts(css(".route")) == ["Not on record → T1 1L"]
   expect tab.is_visible("2781 is taken as a whole serial. If it's only a part, type *2781*.")
+}
+
+// A serial that disagrees is no warning, since that's what most moves are known by.
+test "each warning at a wheel is repeated beside its move, wherever the tire seems to be from" {
+  set_time_limit(2m)
+  recorded = fitted("T1 1L", "MX81", 9.0)
+  slips: List<(Tire, Str, Depth)> = [
+    (recorded, "81", 8.0),
+    (recorded, "*81", 9.6),
+    (Tire { ..recorded, size: "11R22.5" }, "*81", 8.0),
+  ]
+
+  tab = open_tab("/")
+  for (tire, pattern, tread) in slips {
+    for other in [stored("ZZ", 15.0), stored("A81", 15.0), fitted("T1 1R", "A81", 15.0)] {
+      open_audit(tab, audit_of([tire, other], [("T1 1L", pattern, tread)]))
+      tab.click("Yard")
+      warnings = tab.texts(css(".verdict :is(.alert, .near-miss, .mend)"))
+        .filter(it => not it.contains("serial doesn't agree"))
+      tab.click("Moves")
+      expect not warnings.is_empty()
+      expect tab.texts(css(".move :is(.alert, .near-miss, .mend)")) == warnings
+    }
+  }
 }
