@@ -1,6 +1,8 @@
 .evidence { grid-area: 1 / 3 / 3 }
 .identity, .gone { grid-column: 2 }
-.gone { grid-column: 2 / -1 }
+.gone, .warnings { grid-column: 2 / -1 }
+.warnings { display: grid; gap: 0.4rem; margin-top: 0.3rem }
+.warnings:empty { display: none }
 
 .questions {
   display: grid;

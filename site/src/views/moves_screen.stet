@@ -106,6 +106,7 @@ view MoveEvidence(move: Move) {
   if state.unaccounted.first_where(it => it.wheel() == move.to) is some(gone) {
     <small class="gone warning">"{gone.serial}, which was here, is unaccounted for."</small>
   }
+  <div class="warnings"><NearMisses sighting={sighting} is_beside_move={true}/></div>
 }
 
 view Question(wheel: Wheel, verdict: Verdict) {
