@@ -5,8 +5,13 @@ import ./rules/audit { Audit }
 
 // Puts an audit in the sample's place, as if an earlier visit had saved it.
 pub fn open_audit(tab: BrowserTab, audit: Audit) {
-  tab.store(:unsent, "tire-audit", "\{\"audit\":{json.encode(audit)}}")
+  save_unheard(tab, audit)
   tab.reload()
+}
+
+// Saves an audit as another tab would, in the moment before this one hears of it.
+pub fn save_unheard(tab: BrowserTab, audit: Audit) {
+  tab.store(:unsent, "tire-audit", "\{\"audit\":{json.encode(audit)}}", is_heard: false)
 }
 
 pub fn open_vehicle(tab: BrowserTab, name: Str) { tab.click(css("[data-vehicle='{name}']")) }

@@ -1,7 +1,7 @@
 import test_tabs { BrowserTab, css, open_tab }
 import ../rules/helpers { audit_of, fitted, stored }
 import ../rules/tire { Depth, Tire }
-import ../steps { open_audit }
+import ../steps { open_audit, save_unheard }
 
 with test_tabs
 
@@ -121,4 +121,15 @@ test "each warning at a wheel is repeated beside its move, wherever the tire see
       expect tab.texts(css(".move :is(.alert, .near-miss, .mend)")) == warnings
     }
   }
+}
+
+test "no move is confirmed if another tab has just ruled one of them out" {
+  tab = open_tab("/?screen=moves")
+  spares = [stored("S1", 9.0), stored("S2", 9.0)]
+  open_audit(tab, audit_of(spares, [("T1 1L", "S1", 8.0), ("T1 1R", "S2", 8.0)]))
+  save_unheard(tab, audit_of(spares, [("T1 1L", "S1", 8.0), ("T1 1R", "N7", 8.0)]))
+  tab.click("Confirm all moves")
+  expect tab.has_text(css("body"), "so it wasn't confirmed")
+  tab.reload()
+  expect progress(tab) == ["2", "2 moves to confirm, and 0 wheels for you to settle."]
 }

@@ -1,7 +1,7 @@
 import test_tabs { BrowserTab, css, open_tab, wait }
 import ../rules/helpers { audit_of, fitted }
 import ../steps {
-  open_audit, open_vehicle, open_wheel, save_reading, settle_sample, wheel_statuses,
+  open_audit, open_vehicle, open_wheel, save_reading, save_unheard, settle_sample, wheel_statuses,
 }
 
 with test_tabs
@@ -196,4 +196,16 @@ test "when two tabs close at once, the second doesn't replace the report with an
     expect tab.texts(css(".closed-audit dd")) == ["1 of 14", "0", "0"]
     expect tab.count(css("dialog[open]")) == 0
   }
+}
+
+test "an audit that another tab has just emptied isn't closed" {
+  set_time_limit(2m)
+  tab = open_tab("/?screen=report")
+  tires = [fitted("T1 1L", "AA1", 9.0)]
+  open_audit(tab, audit_of(tires, [("T1 1L", "AA1", 8.0)]))
+  tab.click(close)
+  save_unheard(tab, audit_of(tires, []))
+  tab.click("Close anyway")
+  tab.reload()
+  expect tab.texts(css("h1")) == ["This audit so far"] and tab.is_disabled(close)
 }
