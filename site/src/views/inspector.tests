@@ -1,5 +1,6 @@
 import test_tabs { BrowserTab, css, open_tab, role }
-import ../steps { open_vehicle, open_wheel, save_reading, wheel_statuses }
+import ../rules/helpers { audit_of }
+import ../steps { open_audit, open_vehicle, open_wheel, save_reading, save_unheard, wheel_statuses }
 
 with test_tabs
 
@@ -172,6 +173,16 @@ test "two tabs keep each other's readings, and Undo in one can't erase the other
   for tab in [first, second] { expect wheel_statuses(tab)[..4].all(it => it == "In place") }
 
   expect first.is_disabled("Undo") and not second.is_disabled("Undo")
+}
+
+test "Undo can't erase another tab's reading that it hasn't heard of yet" {
+  tab = open_tab("/")
+  open_audit(tab, audit_of([], []))
+  tab.click("No tire here")
+  save_unheard(tab, audit_of([], [("T1 1R", "A1", 8.0)]))
+  tab.click("Undo")
+  tab.reload()
+  expect tab.texts(css("[data-wheel='1R'] .found span")) == ["A1", "8.0 mm"]
 }
 
 test "a vehicle is finished before the walk goes on to the next" {
