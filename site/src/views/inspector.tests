@@ -185,6 +185,28 @@ test "Undo can't erase another tab's reading that it hasn't heard of yet" {
   expect tab.texts(css("[data-wheel='1R'] .found span")) == ["A1", "8.0 mm"]
 }
 
+test "nothing that's done at a wheel erases another tab's work that it hasn't heard of" {
+  set_time_limit(2m)
+  tab = open_tab("/")
+  for button in [
+    "Redo",
+    "Undo",
+    "Save reading",
+    "No tire here",
+    "Clear",
+    "Confirm a new tire at T1 1L",
+  ] {
+    open_audit(tab, audit_of([], [("T1 1L", "N1", 8.0)]))
+    for tread in ["7", "6"] { save_reading(tab, "N1", tread) }
+
+    tab.click("Undo")
+    save_unheard(tab, audit_of([], [("T1 1L", "N1", 7.0), ("T1 1R", "A1", 8.0)]))
+    tab.click(button)
+    tab.reload()
+    expect tab.texts(css("[data-wheel='1R'] .found span")) == ["A1", "8.0 mm"]
+  }
+}
+
 test "a vehicle is finished before the walk goes on to the next" {
   tab = open_tab("/")
   for label in ["TR-05 1L", "TK-14 1L"] {
