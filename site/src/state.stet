@@ -129,10 +129,18 @@ pub fn start_from_sample() { change(saved => saved = first_visit) }
 
 pub fn undo() {
   var saved = copy @store.value
-  if @history.undo(edit saved) { @store.set(saved) }
+  if @history.undo(edit saved) { restore(saved) }
 }
 
 pub fn redo() {
   var saved = copy @store.value
-  if @history.redo(edit saved) { @store.set(saved) }
+  if @history.redo(edit saved) { restore(saved) }
+}
+
+// Another tab may have saved something that this one hasn't heard of, which mustn't be undone.
+fn restore(version: Saved) {
+  seen = copy @store.value
+  @store.change(saved => {
+    if saved == seen { saved = version }
+  })
 }

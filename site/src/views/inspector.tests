@@ -179,8 +179,10 @@ test "Undo can't erase another tab's reading that it hasn't heard of yet" {
   tab = open_tab("/")
   open_audit(tab, audit_of([], []))
   tab.click("No tire here")
+  tab.click("Clear")
   save_unheard(tab, audit_of([], [("T1 1R", "A1", 8.0)]))
   tab.click("Undo")
+  expect tab.is_disabled("Undo") and tab.is_disabled("Redo")
   tab.reload()
   expect tab.texts(css("[data-wheel='1R'] .found span")) == ["A1", "8.0 mm"]
 }
