@@ -42,3 +42,17 @@ pub fn settle_sample(tab: BrowserTab) {
   tab.click("Confirm all moves")
   tab.click("Report")
 }
+
+// Closes an audit that has wheels unchecked.
+pub fn close_audit(tab: BrowserTab) {
+  tab.click("Report")
+  tab.click("Close audit and correct records")
+  tab.click("Close anyway")
+}
+
+// What the diagram has on record for a wheel, such as "TK-14 2LO".
+pub fn record_at(tab: BrowserTab, label: Str) -> List<Text> {
+  tab.click("Yard")
+  open_wheel(tab, label)
+  tab.texts(css("[data-wheel][aria-pressed=true] .recorded span"))
+}

@@ -47,3 +47,12 @@ pub fn audit_of(tires: [Tire], found: [(Str, Str, Depth)]) -> Audit {
 
   audit
 }
+
+// The records that the owner's own examples start from.
+pub fn three_tires() -> List<Tire> {
+  [
+    fitted("T1 1L", "MX730417", 9.0),
+    fitted("T1 1R", "GY271049", 4.0),
+    fitted("R1 1L", "BR518206", 10.0),
+  ]
+}

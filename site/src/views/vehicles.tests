@@ -1,5 +1,6 @@
 import test_tabs { css, open_tab }
-import ../steps { open_vehicle }
+import ../rules/helpers { audit_of, three_tires }
+import ../steps { close_audit, open_audit, open_vehicle, record_at }
 
 with test_tabs
 
@@ -34,4 +35,32 @@ test "removing the vehicle that's open in the yard asks first, and opens another
   expect tab.is_visible("5 vehicles and 34 tires, kept in this browser only.")
   tab.click("Yard")
   expect tab.texts(css("h1")) == ["TK-14"]
+}
+
+const refusal = "R1 can't be removed yet, since this audit may have found BR518206 at T1 2LO. Close the audit first."
+
+test "a vehicle can't be removed until the audit that found its tire on another has closed" {
+  set_time_limit(2m)
+  tab = open_tab("/")
+  open_audit(tab, audit_of(three_tires(), [("T1 2LO", "BR5*206", 9.5)]))
+  for is_confirmed in [false, true] {
+    if is_confirmed {
+      tab.click("Moves")
+      tab.click("Confirm all moves")
+    }
+
+    tab.click("Records")
+    before = tab.stored(:unsent, "tire-audit")
+    tab.click("Remove R1")
+    expect tab.is_visible(refusal) and tab.count(css("dialog[open]")) == 0
+    expect tab.stored(:unsent, "tire-audit") == before
+    tab.reload()
+  }
+
+  close_audit(tab)
+  tab.click("Records")
+  tab.click("Remove R1")
+  tab.click("Remove")
+  expect tab.is_visible("2 vehicles and 3 tires, kept in this browser only.")
+  expect record_at(tab, "T1 2LO") == ["BR518206", "9.5 mm"]
 }
