@@ -10,6 +10,7 @@ import ./rules/fleet { Fleet }
 import ./rules/identify
 import ./rules/moves
 import ./rules/plausibility { Sighting }
+import ./rules/removal
 import ./rules/tire { Odometer, Tire }
 import ./rules/vehicle { Name, Vehicle, Wheel }
 import ./sample/sample
@@ -113,7 +114,9 @@ fn change_records<E>(make_change: pure fn(edit Fleet) fails E) {
 
 pub fn add_vehicle(vehicle: Vehicle) { change_records(records => records.add_vehicle(vehicle)) }
 
-pub fn remove_vehicle(name: Name) { change_records(records => records.remove_vehicle(name)) }
+pub fn remove_vehicle(name: Name) {
+  change(saved => removal.remove_vehicle(edit saved.audit, name))
+}
 
 pub fn save_tire(tire: Tire, replacing: Tire?) {
   change_records(records => records.save_tire(tire, replacing: replacing))
