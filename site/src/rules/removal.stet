@@ -2,7 +2,13 @@
 import ./audit { Audit }
 import ./identify { Verdict }
 import ./serial { Serial }
+import ./tire { Tire }
 import ./vehicle { Wheel }
+
+// A recorded tire, and a wheel at which the audit may have found it.
+pub data Find { serial: Serial, wheel: Wheel }
+
+pub data FoundElsewhere { finds: List<Find> }
 
 pub fn remove_vehicle(edit audit: Audit, name: Str) {
   // No tire that the audit has found on another vehicle loses its record, or its confirmation.
@@ -18,9 +24,77 @@ pub fn remove_vehicle(edit audit: Audit, name: Str) {
     wheel.vehicle == name or audit.confirmed.get(wheel) == serial
   }
 
+  // Nothing else stops a removal, and one that's refused changes nothing.
+  claim fails == any wheel, verdict in identify.identify(old audit) {
+    any serial: Serial { has_left_for(old audit, name, wheel, verdict, serial) }
+  }
+
+  claim if fails { identical(audit, old audit) } else { not audit.fleet.vehicles.has(name) }
+
+  finds = found_elsewhere(audit, identify.identify(audit), name)
+  if not finds.is_empty() { fail FoundElsewhere { finds } }
   var fleet = copy audit.fleet
   fleet.remove_vehicle(name)
   audit.change_records(fleet)
+}
+
+// Lists the tires that are recorded on a vehicle, and that may have been found on another.
+pub fn found_elsewhere(audit: Audit, verdicts: Map<Wheel, Verdict>, name: Str) -> List<Find> {
+  claim every find: Find {
+    result.has(find)
+      == (verdicts.get(find.wheel) is some(verdict)
+        and has_left_for(audit, name, find.wheel, verdict, find.serial))
+  }
+
+  own = audit.fleet.tires.values().filter(tire => tire.wheel()?.vehicle == name)
+  prove every serial: Serial {
+    own.any(tire => tire.serial == serial) == is_recorded_on(audit, name, serial)
+  }
+
+  var finds = List<Find>()
+  for wheel, verdict in verdicts {
+    invariant every find: Find {
+      finds.has(find)
+        == (not _rest.has(find.wheel)
+          and verdicts.get(find.wheel) is some(done)
+          and has_left_for(audit, name, find.wheel, done, find.serial))
+    }
+
+    if wheel.vehicle != name { finds.extend(finds_at(audit, wheel, verdict, own)) }
+  }
+
+  finds
+}
+
+fn finds_at(audit: Audit, wheel: Wheel, verdict: Verdict, tires: [Tire]) -> List<Find> {
+  claim every find: Find {
+    result.has(find)
+      == (find.wheel == wheel
+        and tires.any(tire => tire.serial == find.serial)
+        and is_found_at(audit, wheel, verdict, find.serial))
+  }
+
+  identities = verdict.identities()
+  read = audit.reading_at(wheel)?.serial
+  tires
+    .filter(tire => identities.has(:recorded(tire.serial)) or read == tire.serial)
+    .map(tire => Find { serial: tire.serial, wheel })
+}
+
+spec fn is_recorded_on(audit: Audit, name: Str, serial: Serial) -> Bool {
+  audit.fleet.tires.get(serial)?.place is some(:fitted(wheel)) and wheel.vehicle == name
+}
+
+spec fn has_left_for(
+  audit: Audit,
+  name: Str,
+  wheel: Wheel,
+  verdict: Verdict,
+  serial: Serial,
+) -> Bool {
+  is_recorded_on(audit, name, serial)
+    and wheel.vehicle != name
+    and is_found_at(audit, wheel, verdict, serial)
 }
 
 // The tire is confirmed, suggested, in a tie or read in full at this wheel.

@@ -2,6 +2,8 @@
 import icons { Icon }
 import unicode
 import widgets/dialog
+import widgets/toasts
+import ../rules/removal { Find }
 import ../rules/vehicle { Axle, Name, Vehicle, max_axles }
 import ../state
 import ./plan { Thumbnail }
@@ -49,6 +51,8 @@ pub view Vehicles() {
 action remove(name: Name) {
   skip if running
 
+  finds = removal.found_elsewhere(state.audit, state.verdicts, name)
+  if not finds.is_empty() { return refuse_removal(name, finds) }
   detail = "The tires that are recorded on it leave the records too, along with anything found on it in this audit."
   if await dialog.confirm(
     "Remove {name}?",
@@ -56,8 +60,23 @@ action remove(name: Name) {
     accept: "Remove",
     is_destructive: true,
   ) {
-    state.remove_vehicle(name)
+    // Another tab may have found one of its tires while the question was open.
+    state.remove_vehicle(name) catch refusal { refuse_removal(name, refusal.finds) }
   }
+}
+
+// A tie can put a tire at any of hundreds of wheels.
+const most_named = 5
+
+fn refuse_removal(name: Str, finds: [Find]) {
+  var named =
+    finds[..min(finds.size, most_named)].map(find => "{find.serial} at {find.wheel.label()}")
+  if finds.size > most_named { named.push("and {finds.size - most_named} more") }
+  toasts.show(
+    "{name} can't be removed yet, since this audit may have found {named.join(", ")}. Close the audit first.",
+    kind: :error,
+    duration: 15s,
+  )
 }
 
 view NewVehicle(on.close) {

@@ -1,6 +1,6 @@
 import test_tabs { css, open_tab }
 import ../rules/helpers { audit_of, three_tires }
-import ../steps { close_audit, open_audit, open_vehicle, record_at }
+import ../steps { close_audit, open_audit, open_vehicle, record_at, save_unheard }
 
 with test_tabs
 
@@ -63,4 +63,16 @@ test "a vehicle can't be removed until the audit that found its tire on another 
   tab.click("Remove")
   expect tab.is_visible("2 vehicles and 3 tires, kept in this browser only.")
   expect record_at(tab, "T1 2LO") == ["BR518206", "9.5 mm"]
+}
+
+test "a removal is refused if another tab finds the tire while the question is open" {
+  set_time_limit(2m)
+  tab = open_tab("/?screen=records")
+  open_audit(tab, audit_of(three_tires(), []))
+  tab.click("Remove R1")
+  save_unheard(tab, audit_of(three_tires(), [("T1 2LO", "BR5*206", 9.5)]))
+  tab.click("Remove")
+  expect tab.is_visible(refusal)
+  tab.reload()
+  expect tab.is_visible("3 vehicles and 3 tires, kept in this browser only.")
 }
