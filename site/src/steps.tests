@@ -2,6 +2,7 @@
 import json
 import test_tabs { BrowserTab, css }
 import ./rules/audit { Audit }
+import ./rules/helpers { usual_size }
 
 // Puts an audit in the sample's place, as if an earlier visit had saved it.
 pub fn open_audit(tab: BrowserTab, audit: Audit) {
@@ -55,4 +56,26 @@ pub fn record_at(tab: BrowserTab, label: Str) -> List<Text> {
   tab.click("Yard")
   open_wheel(tab, label)
   tab.texts(css("[data-wheel][aria-pressed=true] .recorded span"))
+}
+
+// Enters a vehicle's odometer, and a reading at one of its wheels.
+pub fn read_at(tab: BrowserTab, km: Int, label: Str, serial: Str, tread: Str) {
+  tab.click("Yard")
+  open_wheel(tab, label)
+  tab.type("Odometer now (km)", "{km}")
+  tab.press_in("Odometer now (km)", "enter")
+  tab.type(css("#size"), usual_size)
+  save_reading(tab, serial, tread)
+  open_wheel(tab, label)
+}
+
+pub fn status_at(tab: BrowserTab, label: Str) -> Text {
+  tab.click("Yard")
+  open_wheel(tab, label)
+  tab.texts(css("#inspector header .status-badge")).join("")
+}
+
+pub fn edit_record(tab: BrowserTab, serial: Str) {
+  tab.click("Records")
+  tab.click("Edit {serial}")
 }

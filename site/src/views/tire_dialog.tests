@@ -1,6 +1,8 @@
 import test_tabs { BrowserTab, css, open_tab, role }
-import ../rules/helpers { audit_of, fitted }
-import ../steps { open_audit, open_wheel, wheel_statuses }
+import ../rules/helpers { audit_of, fitted, three_tires }
+import ../steps {
+  close_audit, edit_record, open_audit, open_wheel, read_at, status_at, wheel_statuses,
+}
 
 with test_tabs
 
@@ -76,4 +78,32 @@ test "a dialog that was left open can't undo what another tab has done to its re
     expect first.has_text(css("dialog [role=alert]"), "has changed")
       and first.value("Note") == "Cut"
   }
+}
+
+const question = "Before or after this audit's measurement?"
+
+// The tread and the remarks that Records has for the tire that's worked on.
+fn tread_and_work(tab: BrowserTab) -> List<Text> {
+  tab.click("Records")
+  row_of(tab, "GY271049")[3..]
+}
+
+test "a regroove that came after the measurement is still on record after closing" {
+  set_time_limit(2m)
+  tab = open_tab("/")
+  open_audit(tab, audit_of(three_tires(), []))
+  read_at(tab, 110_000, "T1 1R", "GY271049", "3.0")
+  edit_record(tab, "GY271049")
+  tab.type("Work since it was measured", "Regrooved")
+  tab.type("Tread after the work (mm)", "6.0")
+  if tab.is_visible(question) { tab.type(question, "After") }
+  tab.click("Save tire")
+  tab.reload()
+  close_audit(tab)
+  expect tread_and_work(tab) == ["3.0", "Regrooved to 6.0 mm"]
+
+  read_at(tab, 120_000, "T1 1R", "GY2*049", "5.2")
+  expect status_at(tab, "T1 1R") == "In place"
+  close_audit(tab)
+  expect tread_and_work(tab) == ["5.2", ""]
 }
