@@ -94,6 +94,17 @@ pub fn close(audit: Audit, date: time.Date) -> Report? {
     every serial, _ in audit.fleet.tires { report.fleet.tires.has(serial) }
   }
 
+  // Work that came after the measurement is still on record, and is earlier work to the next audit.
+  claim if result is some(report) {
+    every serial, before in audit.fleet.tires {
+      report.fleet.tires.get(serial) is some(after)
+        and after.new_work.is_empty()
+        and if before.new_work.last_where(it => it.timing is :after) is some(last) {
+          after.work == last.work
+        }
+    }
+  }
+
   // No audit adds tread to a record, so no run of them lets it grow beyond one measuring error.
   claim if result is some(report) {
     every serial, before in audit.fleet.tires {

@@ -21,6 +21,14 @@ pub table WorkKind | label: Str {
 // Work that was done since the tire was last measured, and the tread that it left.
 pub data Work { kind: WorkKind, tread: Depth }
 
+// Whether work came before the open audit's measurement, or after it.
+pub table Timing | label: Str {
+  before         | "Before"
+  after          | "After"
+}
+
+pub data NewWork { work: Work, timing: Timing }
+
 pub data Tire {
   key serial: Serial,
   size: TireSize,
@@ -28,6 +36,9 @@ pub data Tire {
   tread: Depth,
   odometer: Odometer? = none,  // This is what its vehicle showed when the tread was measured.
   work: Work? = none,
+  // This was recorded during the open audit. It's kept apart from `work` until closing, so that the
+  // fitter can change his answer and get back the record as it stood.
+  new_work: List<NewWork> = [],
   note: Text = "",
 }
 
@@ -64,6 +75,13 @@ pub fn Place.last_wheel(self) -> Wheel? {
   if self is :fitted(wheel) | :missing(wheel) { wheel } else { none }
 }
 
+// The last work that came before the open audit's measurement.
+pub fn Tire.work_before(self) -> Work? {
+  if @new_work.last_where(it => it.timing is :before) is some(it) { it.work } else { @work }
+}
+
+pub fn Tire.work_after(self) -> Work? { @new_work.last_where(it => it.timing is :after)?.work }
+
 // The tread that the tire is wearing down from.
 pub fn Tire.latest_tread(self) -> Depth { @work?.tread else @tread }
 
@@ -75,15 +93,20 @@ pub fn Tire.objection(self, reading: Reading) -> Objection? {
 }
 
 pub fn Tire.fits(self, reading: Reading) -> Bool {
-  spec last_known = if @work is some(work) { work.tread } else { @tread }
+  spec last_known = if @work_before() is some(work) { work.tread } else { @tread }
   claim result
     == (serial.agrees(reading.serial, @serial)
       and reading.size == @size
       and reading.tread - last_known <= 0.5)
 
-  // Only recorded work excuses growth, and nothing excuses growth since that work.
-  claim if result and reading.tread - @tread > 0.5 { @work is not none }
-  claim if result and @work is some(work) { reading.tread - work.tread <= 0.5 }
+  // Only work that came before the measurement excuses growth, and nothing excuses growth since
+  // that work.
+  claim if result and reading.tread - @tread > 0.5 {
+    (@work is some(work) and reading.tread - work.tread <= 0.5)
+      or @new_work.any(it => it.timing is :before and reading.tread - it.work.tread <= 0.5)
+  }
+
+  claim if result and @work_before() is some(work) { reading.tread - work.tread <= 0.5 }
 
   @objection(reading) is none
 }
