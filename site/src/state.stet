@@ -119,7 +119,7 @@ pub fn remove_vehicle(name: Name) {
 }
 
 pub fn save_tire(tire: Tire, replacing: Tire?) {
-  change_records(records => records.save_tire(tire, replacing: replacing))
+  change(saved => saved.audit.save_tire(tire, replacing))
 }
 
 pub fn remove_tire(tire: Tire) { change_records(records => records.remove_tire(tire)) }

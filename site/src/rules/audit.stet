@@ -2,7 +2,7 @@
 import json { Json }
 import ./fleet { Fleet }
 import ./serial { Serial, is_readable }
-import ./tire { Odometer, Reading }
+import ./tire { Odometer, Reading, Tire }
 import ./vehicle { Name, Wheel }
 
 pub type Finding = tire(Reading) | bare
@@ -192,6 +192,36 @@ fn Audit.unused_tag(self) -> Serial {
     if not is_in_use { return tag }
     number += 1
   }
+}
+
+// Whether work on a tire has to be placed before this audit's measurement or after it. An answer
+// can still be changed while every reading is cleared.
+pub fn Audit.asks_when_work_came(self, tire: Tire?) -> Bool {
+  @findings.any((_, finding) => finding is :tire(_))
+    or (tire is some(seen) and not seen.new_work.is_empty())
+}
+
+// A dialog may have been opened before the audit's first reading, or before it closed.
+pub fn Audit.save_tire(edit self, tire: Tire, replacing: Tire?) {
+  claim if fails { identical(self, old self) }
+
+  // Once there's a reading, no work is recorded without saying when it came.
+  claim if succeeds and any wheel: Wheel { old @reading_at(wheel) is not none } {
+    @fleet.tires.get(tire.serial) is some(saved)
+      and (saved.work is none or saved.work == replacing?.work)
+      and saved.new_work == tire.new_work
+  }
+
+  var records = copy @fleet
+  records.save_tire(tire, replacing: replacing)
+  is_in_step = if @asks_when_work_came(replacing) {
+    tire.work is none or tire.work == replacing?.work
+  } else {
+    tire.new_work.is_empty()
+  }
+
+  if not is_in_step { fail fleet.Refusal.audit_changed }
+  @change_records(records)
 }
 
 // Records can be corrected in the middle of an audit. What no longer holds is then dropped.

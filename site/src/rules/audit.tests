@@ -1,5 +1,5 @@
 import ./helpers { audit_of, fitted, fleet_of, reading, stored, wheel }
-import ./tire { Depth, Tire }
+import ./tire { Depth, NewWork, Tire, Work }
 
 fn two_readings() -> Audit {
   audit_of([fitted("T1 1L", "A1", 9.0)], [("T1 1L", "A*", 8.0), ("T1 1R", "*1", 8.0)])
@@ -93,4 +93,16 @@ test "a saved audit that breaks a rule isn't read" {
   ] {
     expect broken != saved and json.try_decode<Audit>(broken) is none
   }
+}
+
+test "an answer about work is for the open audit, and can be changed while it has no reading" {
+  work = Work { kind: :regrooved, tread: 6.0 }
+  plain = stored("A1", 3.0)
+  answered = Tire { ..plain, new_work: [NewWork { work, timing: :after }] }
+  var closed = audit_of([plain], []), cleared = audit_of([answered], [])
+  expect closed.save_tire(answered, plain) fails fleet.Refusal.audit_changed
+  expect cleared.save_tire(
+    Tire { ..plain, new_work: [NewWork { work, timing: :before }] },
+    answered,
+  ) succeeds
 }

@@ -61,7 +61,8 @@ pub fn close(audit: Audit, date: time.Date) -> Report? {
     }
   }
 
-  // Any other is unaccounted for if its wheel was checked, and is otherwise left as it was.
+  // Any other is unaccounted for if its wheel was checked, and is otherwise left as it was, with
+  // its last work.
   claim if result is some(report) {
     every serial, tire in audit.fleet.tires {
       is_found(audit, serial) or report.fleet.tires.get(serial) == left_over(audit, tire)
@@ -105,11 +106,12 @@ pub fn close(audit: Audit, date: time.Date) -> Report? {
     }
   }
 
-  // No audit adds tread to a record, so no run of them lets it grow beyond one measuring error.
+  // No audit adds tread to a record, other than by the work that followed its measurement. So no
+  // run of them lets it grow beyond one measuring error.
   claim if result is some(report) {
     every serial, before in audit.fleet.tires {
       report.fleet.tires.get(serial) is some(after)
-        and after.latest_tread() <= before.latest_tread()
+        and after.latest_tread() <= (before.work_after()?.tread else before.latest_tread())
     }
   }
 
@@ -159,14 +161,15 @@ spec fn is_found(audit: Audit, serial: Serial) -> Bool {
   any wheel, _ in audit.findings { is_found_at(audit, serial, wheel) }
 }
 
-// The next audit starts from today's tread and odometer, with any recorded work used up.
+// The next audit starts from today's tread and odometer, with any earlier work used up.
 spec fn is_recorded_as_found(fleet: Fleet, audit: Audit, serial: Serial, wheel: Wheel) -> Bool {
   fleet.tires.get(serial) is some(tire)
     and audit.reading_at(wheel) is some(reading)
     and tire.place == :fitted(wheel)
     and tire.size == reading.size
     and tire.odometer == audit.odometers.get(wheel.vehicle)
-    and tire.work is none
+    and tire.work == audit.fleet.tires.get(serial)?.work_after()
+    and tire.new_work.is_empty()
     and if audit.fleet.tires.get(serial) is some(before) {
       tire.tread == min(reading.tread, before.latest_tread()) and tire.note == before.note
     } else {
@@ -194,6 +197,7 @@ fn corrected(audit: Audit) -> Fleet {
   }
 
   var fleet = audit.fleet
+  fleet.file_work()
   fleet.vacate(Set.of(audit.findings.keys()))
   for wheel, serial in audit.confirmed {
     invariant identical(fleet.vehicles, audit.fleet.vehicles)
@@ -224,13 +228,13 @@ spec fn is_identified(audit: Audit, serial: Serial) -> Bool {
 
 spec fn left_over(audit: Audit, tire: Tire) -> Tire {
   if tire.place is :fitted(wheel) and audit.findings.has(wheel) {
-    Tire { ..tire, place: :missing(wheel) }
+    Tire { ..tire.with_work_filed(), place: :missing(wheel) }
   } else {
-    tire
+    tire.with_work_filed()
   }
 }
 
-// The new measurement takes in any recorded work, which can't explain growth a second time.
+// The new measurement takes in any earlier work, which can't explain growth a second time.
 fn as_found(audit: Audit, wheel: Wheel, serial: Serial, reading: Reading) -> Tire {
   before = audit.fleet.tires.get(serial)
   note = before?.note
@@ -243,7 +247,7 @@ fn as_found(audit: Audit, wheel: Wheel, serial: Serial, reading: Reading) -> Tir
     // Tread that seems to have grown is measuring error, which mustn't add up over audits.
     tread: min(reading.tread, before?.latest_tread() else reading.tread),
     odometer: audit.odometers.get(wheel.vehicle),
-    work: none,
+    work: before?.work_after(),
     note,
   }
 }
@@ -317,7 +321,7 @@ pub proof fn unchecked_wheels_stay_as_promised(audit: Audit, date: time.Date, wh
   require not audit.findings.has(wheel)
   claim if close(audit, date) returns some(report) {
     if audit.fleet.tire_at(wheel) is some(tire) and not taken_from_unchecked(audit).has(tire) {
-      report.fleet.tire_at(wheel) == tire
+      report.fleet.tire_at(wheel) == tire.with_work_filed()
     } else {
       report.fleet.tire_at(wheel) is none
     }
@@ -338,7 +342,7 @@ pub proof fn unchecked_wheels_stay_as_promised(audit: Audit, date: time.Date, wh
         if is_identified(audit, serial) {
           report.fleet.tires.get(serial)?.place != :fitted(wheel)
         } else {
-          report.fleet.tires.get(serial) == tire
+          report.fleet.tires.get(serial) == tire.with_work_filed()
         }
       }
     }

@@ -3,7 +3,7 @@ import ./helpers { audit_of, fitted, reading, stored, wheel }
 import ./plausibility
 import ./sheet
 import ./small_yard { Setup, small_yard }
-import ./tire { Work }
+import ./tire { NewWork, Timing, Work }
 
 const today = time.Date { year: 2027, month: 1, day: 8 }
 
@@ -160,4 +160,36 @@ test "the corrected records agree with what was found, and can be exported" (set
       expect tire.fits(found) or tire.note == "Serial read as {found.serial}"
     }
   }
+}
+
+type Tread = Int where 0 <= it <= 12
+type Jobs = List<(Tread, Timing)> where it.size <= 3
+
+test "however much work an audit records, the next starts from the last thing done" (
+  earlier: Tread?,
+  jobs: Jobs,
+  found: Tread?,
+) {
+  var tire = Tire { ..fitted("T1 1L", "A1", 6.0), work: earlier.map(regroove) }
+  var before = earlier else 6, after: Tread? = none
+  for (tread, timing) in jobs {
+    tire.new_work.push(NewWork { work: regroove(tread), timing })
+    if timing is :before { before = tread } else { after = tread }
+  }
+
+  var audit = audit_of([tire], [])
+  exported = sheet.read_records(sheet.write_records(audit.fleet))
+  expect exported.tires["A1"].latest_tread().units == 10 * (after else before)
+
+  audit.enter(wheel("T1 1L"), found.map(tread => :tire(reading("A1", regroove(tread).tread))))
+  report = close(audit, today)
+  expect (report is none) == ((found else 0) > before)
+  if report?.fleet.tires.get("A1") is some(next) {
+    expect next.latest_tread().units == 10 * (after else (found else before))
+    expect next.tread.units == 10 * (found else 6)
+  }
+}
+
+fn regroove(tread: Tread) -> Work {
+  Work { kind: :regrooved, tread: tire.Millimeters.units(10 * tread) }
 }

@@ -10,6 +10,7 @@ pub type Refusal =
   | no_such_wheel
   | wheel_taken(by: Serial)
   | record_changed
+  | audit_changed
 
 pub fn Refusal.message(self) -> Text {
   match self {
@@ -18,6 +19,8 @@ pub fn Refusal.message(self) -> Text {
     :no_such_wheel => "The vehicle has no such position."
     :wheel_taken(serial) => "{serial} is already recorded in that position."
     :record_changed => "This record has changed since you opened it. Cancel, and open it again."
+    :audit_changed =>
+      "An audit has begun or ended since you opened this. Cancel, and open it again."
   }
 }
 
@@ -181,4 +184,12 @@ pub fn Fleet.vacate(edit self, wheels: Set<Wheel>) {
   for _, edit tire in @tires {
     if tire.wheel() is some(wheel) and wheels.has(wheel) { tire.place = :missing(wheel) }
   }
+}
+
+pub fn Fleet.file_work(edit self) {
+  claim identical(@vehicles, old @vehicles)
+  claim every serial, _ in @tires { (old @tires).has(serial) }
+  claim every serial, tire in old @tires { @tires.get(serial) == tire.with_work_filed() }
+
+  for _, edit tire in @tires { tire = tire.with_work_filed() }
 }

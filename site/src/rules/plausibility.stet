@@ -69,7 +69,10 @@ fn expected_wear(audit: Audit, tire: Tire, sighting: Sighting) -> Span? {
   }
 
   // Recorded work may have been done yesterday.
-  Span { low: if tire.work is none { min(before, after) } else { 0 }, high: max(before, after) }
+  Span {
+    low: if tire.work_before() is none { min(before, after) } else { 0 },
+    high: max(before, after),
+  }
 }
 
 // The tread that the tire should have by now, if it's the one that was sighted.

@@ -54,7 +54,7 @@ fn row_for(fleet: Fleet, wheel: Wheel?, tire: Tire?) -> List<Text> {
     ["", "", ""]
   }
 
-  form = TireForm.of(tire else return position)
+  form = TireForm.of(tire?.with_work_filed() else return position)
   position + [
     form.serial,
     form.size,

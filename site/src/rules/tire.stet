@@ -82,8 +82,13 @@ pub fn Tire.work_before(self) -> Work? {
 
 pub fn Tire.work_after(self) -> Work? { @new_work.last_where(it => it.timing is :after)?.work }
 
-// The tread that the tire is wearing down from.
-pub fn Tire.latest_tread(self) -> Depth { @work?.tread else @tread }
+// The record as it reads outside the open audit, with just the last work that was done.
+pub fn Tire.with_work_filed(self) -> Tire {
+  Tire { ..self, work: @work_after() else @work_before(), new_work: [] }
+}
+
+// The tread that the tire was wearing down from when the open audit measured it.
+pub fn Tire.latest_tread(self) -> Depth { @work_before()?.tread else @tread }
 
 // Says why a reading can't be of this tire, or none if it can.
 pub fn Tire.objection(self, reading: Reading) -> Objection? {

@@ -1,6 +1,6 @@
 // A tire's record as it's typed into a form.
 import ./serial
-import ./tire { Place, Tire, Work, WorkKind }
+import ./tire { NewWork, Place, Timing, Tire, Work, WorkKind }
 
 pub data TireForm {
   serial: Text = "",
@@ -10,8 +10,12 @@ pub data TireForm {
   odometer: Text = "",
   work: WorkKind? = none,
   work_tread: Text = "",
+  new_work: List<NewWorkForm> = [],
   note: Text = "",
 }
+
+// One that has no kind records nothing.
+pub data NewWorkForm { kind: WorkKind? = none, tread: Text = "", timing: Timing? = none }
 
 pub table Mistake | message: Str {
   serial          | "A serial is 1 to 24 letters and digits."
@@ -19,6 +23,7 @@ pub table Mistake | message: Str {
   tread           | "Give the tread in mm, from 0 to 40, to one decimal place."
   odometer        | "Give the odometer as a whole number of km, or leave it blank."
   work_tread      | "Give the tread that the work left, from 0 to 40 mm."
+  timing          | "Say whether the work came before or after this audit's measurement."
 }
 
 pub fn TireForm.of(tire: Tire) -> TireForm {
@@ -30,6 +35,11 @@ pub fn TireForm.of(tire: Tire) -> TireForm {
     odometer: tire.odometer.map(reading => "{reading}") else "",
     work: tire.work?.kind,
     work_tread: tire.work.map(work => "{work.tread}") else "",
+    new_work: tire.new_work.map(it => NewWorkForm {
+      kind: it.work.kind,
+      tread: "{it.work.tread}",
+      timing: it.timing,
+    }),
     note: tire.note,
   }
 }
@@ -45,11 +55,15 @@ pub fn TireForm.read(self) -> Tire fails Mistake {
     } else {
       tire.read_odometer(@odometer) else fail Mistake.odometer
     },
-    work: if @work is some(kind) {
-      Work { kind, tread: tire.read_depth(@work_tread) else fail Mistake.work_tread }
-    } else {
-      none
-    },
+    work: read_work(@work, @work_tread),
+    new_work: @new_work.filter_map(it => NewWork {
+      work: try read_work(it.kind, it.tread),
+      timing: it.timing else fail Mistake.timing,
+    }),
     note: @note.trim(),
   }
+}
+
+fn read_work(kind: WorkKind?, tread: Str) -> Work? fails Mistake {
+  Work { kind: try kind, tread: tire.read_depth(tread) else fail Mistake.work_tread }
 }

@@ -49,11 +49,7 @@ pub view Wear(tire: Tire, sighting: Sighting) {
   <div class="wear">
     <Gauge before={tire.latest_tread()} expected={expected} found={found}/>
     <small>
-      if tire.work is some(work) {
-        "{work.kind.label} to {work.tread} mm"
-      } else {
-        "Was {tire.tread} mm"
-      }
+      if tire.work_before() is some(work) { {words.work(work)} } else { "Was {tire.tread} mm" }
       if expected is some(span) {
         ", expected {words.tread_span(span)}"
       } else {

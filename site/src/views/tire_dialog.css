@@ -6,4 +6,5 @@
 }
 
 .starts-row { grid-column-start: 1 }
+.whole-row { grid-column: 1 / -1; margin: 0 }
 .remove { margin-inline-end: auto }

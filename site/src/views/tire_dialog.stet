@@ -2,8 +2,8 @@
 import widgets/dialog
 import widgets/toasts
 import ../rules/fleet { Refusal }
-import ../rules/tire { Place, Tire, WorkKind }
-import ../rules/tire_form { Mistake, TireForm }
+import ../rules/tire { Place, Timing, Tire, WorkKind }
+import ../rules/tire_form { Mistake, NewWorkForm, TireForm }
 import ../state
 import ./size_field { SizeField }
 import ./words
@@ -12,15 +12,27 @@ data Opening { replacing: Tire?, form: TireForm }
 
 var opening: Opening? = none
 
-pub fn add_tire() { @opening = Opening { replacing: none, form: TireForm {} } }
+pub fn add_tire() { @opening = Opening { replacing: none, form: form_for(none) } }
 
-pub fn edit_tire(tire: Tire) {
-  @opening = Opening { replacing: tire, form: TireForm.of(tire) }
-}
+pub fn edit_tire(tire: Tire) { @opening = Opening { replacing: tire, form: form_for(tire) } }
 
 pub fn record_work(tire: Tire) {
-  form = TireForm { ..TireForm.of(tire), work: tire.work?.kind else :regrooved }
+  var form = form_for(tire)
+  kind: WorkKind = tire.work?.kind else :regrooved
+  if edit form.new_work.get(0) is some(first) {
+    first.kind = first.kind else kind
+  } else {
+    form.work = kind
+  }
+
   @opening = Opening { replacing: tire, form }
+}
+
+// During an audit, work goes in a row of its own, so that it can't be typed over earlier work.
+fn form_for(tire: Tire?) -> TireForm {
+  var form = tire.map(TireForm.of) else TireForm {}
+  if state.audit.asks_when_work_came(tire) { form.new_work.push(NewWorkForm {}) }
+  form
 }
 
 pub view TireDialog() {
@@ -84,22 +96,21 @@ view Editor(replacing: Tire?, first: TireForm, on.close) {
           </label>
         }
         <label>"Note" <input value={edit @form.note}/></label>
-        <label class="starts-row">
-          "Work since it was measured"
-          <select value={edit @form.work}>
-            <option value="">"None"</option>
-            for kind in WorkKind.all { <option value={kind.name}>{kind.label}</option> }
-          </select>
-        </label>
-        if @form.work is not none {
-          <label>
-            "Tread after the work (mm)"
-            <input
-              inputmode="decimal"
-              autofocus={first.work is not none and first.work_tread.is_empty()}
-              value={edit @form.work_tread}
-            />
-          </label>
+        if @form.new_work.is_empty() {
+          <WorkFields is_first={true} kind={edit @form.work} tread={edit @form.work_tread}/>
+        } else if @form.work is not none and replacing?.work is some(work) {
+          <p class="whole-row row">
+            "Earlier work: {words.work(work)}"
+            <button type="button" class="link small" on.click={@form.work = none}>
+              "Remove earlier work"
+            </button>
+          </p>
+        }
+        for index in 0..@form.new_work.size {
+          <NewWorkFields
+            is_first={index == 0 and @form.work is none}
+            form={edit @form.new_work[index]}
+          />
         }
       </div>
       if @problem is some(message) { <p class="problem" role="alert">{message}</p> }
@@ -114,6 +125,37 @@ view Editor(replacing: Tire?, first: TireForm, on.close) {
       </footer>
     </form>
   </dialog.AlertDialog>
+}
+
+view WorkFields(is_first: Bool, edit kind: WorkKind?, edit tread: Text) {
+  var lacked_tread = @kind is not none and @tread.is_empty()
+
+  <label class="starts-row">
+    if is_first { "Work since it was measured" } else { "Further work" }
+    <select value={edit @kind}>
+      <option value="">"None"</option>
+      for choice in WorkKind.all { <option value={choice.name}>{choice.label}</option> }
+    </select>
+  </label>
+  if @kind is not none {
+    <label>
+      "Tread after the work (mm)"
+      <input inputmode="decimal" autofocus={@lacked_tread} value={edit @tread}/>
+    </label>
+  }
+}
+
+view NewWorkFields(is_first: Bool, edit form: NewWorkForm) {
+  <WorkFields is_first={is_first} kind={edit @form.kind} tread={edit @form.tread}/>
+  if @form.kind is not none {
+    <label class="whole-row">
+      "Before or after this audit's measurement?"
+      <select value={edit @form.timing}>
+        <option value="">"Choose"</option>
+        for timing in Timing.all { <option value={timing.name}>{timing.label}</option> }
+      </select>
+    </label>
+  }
 }
 
 // Offers the place that the tire started in, the store, and every wheel that has no tire.

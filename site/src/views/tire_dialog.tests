@@ -1,5 +1,6 @@
 import test_tabs { BrowserTab, css, open_tab, role }
 import ../rules/helpers { audit_of, fitted, three_tires }
+import ../rules/tire { Work }
 import ../steps {
   close_audit, edit_record, open_audit, open_wheel, read_at, status_at, wheel_statuses,
 }
@@ -18,6 +19,7 @@ test "recording a regroove explains tread that grew, and too shallow a one doesn
   for (depth, status) in [("5.4", "Recheck"), ("5.5", "In place")] {
     tab.click("Record work on GY271049")
     tab.type("Tread after the work (mm)", depth)
+    tab.type(question, "Before")
     tab.click("Save tire")
     expect tab.texts(css("[data-wheel='3LI'] .status-badge")) == [status]
   }
@@ -96,7 +98,9 @@ test "a regroove that came after the measurement is still on record after closin
   edit_record(tab, "GY271049")
   tab.type("Work since it was measured", "Regrooved")
   tab.type("Tread after the work (mm)", "6.0")
-  if tab.is_visible(question) { tab.type(question, "After") }
+  tab.click("Save tire")
+  expect tab.is_visible("Say whether the work came before or after this audit's measurement.")
+  tab.type(question, "After")
   tab.click("Save tire")
   tab.reload()
   close_audit(tab)
@@ -106,4 +110,82 @@ test "a regroove that came after the measurement is still on record after closin
   expect status_at(tab, "T1 1R") == "In place"
   close_audit(tab)
   expect tread_and_work(tab) == ["5.2", ""]
+}
+
+// Answers for the work that's in the dialog of the tire that's worked on, and saves it.
+fn answer(tab: BrowserTab, timing: Str) {
+  tab.type(question, timing)
+  tab.click("Save tire")
+}
+
+test "work excuses a reading only while it's said to have come before" {
+  set_time_limit(2m)
+  tab = open_tab("/")
+  open_audit(tab, audit_of(three_tires(), [("T1 1R", "GY271049", 5.8)]))
+  open_wheel(tab, "T1 1R")
+  tab.click("Record work on GY271049")
+  tab.type("Tread after the work (mm)", "6.0")
+  answer(tab, "After")
+  expect status_at(tab, "T1 1R") == "Recheck"
+  expect tab.has_text(css(".near-miss"), "it was only regrooved after this measurement")
+  for (timing, status) in [("Before", "In place"), ("After", "Recheck"), ("Before", "In place")] {
+    edit_record(tab, "GY271049")
+    answer(tab, timing)
+    expect status_at(tab, "T1 1R") == status
+  }
+
+  close_audit(tab)
+  expect tread_and_work(tab) == ["5.8", ""]
+}
+
+test "earlier work still counts beside work that came after, even if the answer was changed" {
+  set_time_limit(2m)
+  tab = open_tab("/")
+  open_audit(tab, audit_of(three_tires(), []))
+  edit_record(tab, "GY271049")
+  tab.type("Work since it was measured", "Regrooved")
+  tab.type("Tread after the work (mm)", "6.0")
+  expect not tab.is_visible(question)
+  tab.click("Save tire")
+  read_at(tab, 110_000, "T1 1R", "GY271049", "5.8")
+  edit_record(tab, "GY271049")
+  tab.type("Further work", "Retreaded")
+  tab.type("Tread after the work (mm)", "15.0")
+  expect tab.is_visible(question)
+  answer(tab, "Before")
+  edit_record(tab, "GY271049")
+  answer(tab, "After")
+  expect status_at(tab, "T1 1R") == "In place"
+  expect tread_and_work(tab)
+    == ["4.0", "Regrooved to 6.0 mm. Retreaded to 15.0 mm after this audit's measurement"]
+  close_audit(tab)
+  expect tread_and_work(tab) == ["5.8", "Retreaded to 15.0 mm"]
+}
+
+test "earlier work can be removed during an audit" {
+  set_time_limit(2m)
+  tab = open_tab("/")
+  regrooved = Tire {
+    ..fitted("T1 1R", "GY271049", 4.0),
+    work: Work { kind: :regrooved, tread: 6.0 },
+  }
+
+  open_audit(tab, audit_of([regrooved], [("T1 1R", "GY271049", 5.8)]))
+  edit_record(tab, "GY271049")
+  expect tab.has_text(css("dialog"), "Earlier work: Regrooved to 6.0 mm")
+  tab.click("Remove earlier work")
+  tab.click("Save tire")
+  expect status_at(tab, "T1 1R") == "Recheck"
+}
+
+test "work isn't saved without the question if another tab has taken the first reading" {
+  set_time_limit(2m)
+  first = open_tab("/")
+  open_audit(first, audit_of(three_tires(), []))
+  edit_record(first, "GY271049")
+  first.type("Work since it was measured", "Regrooved")
+  first.type("Tread after the work (mm)", "6.0")
+  read_at(open_tab("/"), 110_000, "T1 1R", "GY271049", "3.0")
+  first.click("Save tire")
+  expect first.has_text(css("dialog [role=alert]"), "An audit has begun or ended")
 }

@@ -10,7 +10,9 @@ data Row { serial: Serial, place: Text, status: Text, size: Text, tread: Depth, 
 Row is fields.Fields
 
 fn row_for(tire: Tire) -> Row {
-  work = tire.work.map(it => "{it.kind.label} to {it.tread} mm") else ""
+  work = tire.work_before().map(words.work) else ""
+  later_work =
+    tire.work_after().map(it => "{words.work(it)} after this audit's measurement") else ""
   Row {
     serial: tire.serial,
     place: words.place(tire.place),
@@ -21,7 +23,7 @@ fn row_for(tire: Tire) -> Row {
     },
     size: tire.size,
     tread: tire.tread,
-    remarks: [work, tire.note].filter(part => not part.is_empty()).join(". "),
+    remarks: [work, later_work, tire.note].filter(part => not part.is_empty()).join(". "),
   }
 }
 

@@ -1,7 +1,7 @@
 // How the page words the things that several screens mention.
 import ../rules/identify { Conflict }
 import ../rules/plausibility { Span }
-import ../rules/tire { Objection, Place, Reading, Tire }
+import ../rules/tire { Objection, Place, Reading, Tire, Work }
 
 pub fn place(at: Place) -> Text {
   match at {
@@ -15,13 +15,16 @@ pub fn tread_span(span: Span) -> Text {
   if span.low == span.high { "{span.low}" } else { "{span.low}–{span.high}" }
 }
 
+pub fn work(done: Work) -> Text { "{done.kind.label} to {done.tread} mm" }
+
 pub fn objection(reason: Objection, tire: Tire, reading: Reading) -> Text {
   match reason {
     :other_serial => "Its serial doesn't agree with the reading."
     :other_size => "It's a {tire.size}, not a {reading.size}."
-    :tread_grew => match tire.work {
-      some(work) =>
-        "It was {work.kind.name} to {work.tread} mm, so it can't have {reading.tread} mm."
+    :tread_grew => match tire.work_before() {
+      some(done) =>
+        "It was {done.kind.name} to {done.tread} mm, so it can't have {reading.tread} mm."
+      none if tire.work_after() is some(done) => "Its tread would have grown from {tire.tread} to {reading.tread} mm, and it was only {done.kind.name} after this measurement."
       none => "Its tread would have grown from {tire.tread} to {reading.tread} mm, with no work on record."
     }
   }
