@@ -1,0 +1,47 @@
+// Follows a tire whose serial can't be read in full from one audit to the next.
+import test_tabs { BrowserTab, css, open_tab }
+import ./rules/helpers { audit_of, three_tires }
+import ./steps { close_audit, open_audit, read_at, status_at }
+
+with test_tabs
+
+// Returns a tab in which an audit has found a new tire at this wheel, and closed.
+fn after_tagging(label: Str, serial: Str) -> BrowserTab {
+  tab = open_tab("/")
+  open_audit(tab, audit_of(three_tires(), []))
+  read_at(tab, 110_000, label, serial, "15.0")
+  tab.click("Confirm a new tire at {label}")
+  close_audit(tab)
+  tab
+}
+
+// The recorded tires that the open wheel leads with, and then its other possibilities.
+fn offered(tab: BrowserTab) -> List<Text> {
+  if tab.is_visible("Other possibilities")
+      and tab.attribute(css(".verdict details"), "open") is none {
+    tab.click("Other possibilities")
+  }
+
+  tab.texts(css(".verdict .who > .serial"))
+}
+
+test "a tagged tire is in place at the next audit, even after an export and an import" {
+  set_time_limit(2m)
+  tab = after_tagging("T1 1L", "LL88*15")
+  tab.click("Records")
+  tab.click("Export CSV")
+  tab.add_file("records.csv", "text/csv", tab.downloads()[0].text().bytes)
+  tab.type(css("input[type=file]"), "records.csv")
+  tab.click("Go ahead")
+  for serial in ["LL88*15", "*0315"] {
+    read_at(tab, 120_000, "T1 1L", serial, "14.2")
+    expect status_at(tab, "T1 1L") == "In place" and offered(tab) == ["TAG0001"]
+    tab.click("Report")
+    expect tab.texts(css(".open-audit td .serial")) == ["MX730417"]
+  }
+
+  for (serial, tread) in [("LL89*", "14.2"), ("LL88*15", "15.6")] {
+    read_at(tab, 120_000, "T1 1L", serial, tread)
+    expect status_at(tab, "T1 1L") == "To confirm" and offered(tab).is_empty()
+  }
+}
