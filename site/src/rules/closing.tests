@@ -1,6 +1,7 @@
 import ./audit { Identity }
 import ./helpers { audit_of, fitted, reading, stored, wheel }
 import ./plausibility
+import ./serial
 import ./sheet
 import ./small_yard { Setup, small_yard }
 import ./tire { NewWork, Timing, Work }
@@ -156,9 +157,7 @@ test "the corrected records agree with what was found, and can be exported" (set
   fleet = closed(audit)
   expect sheet.read_records(sheet.write_records(fleet)) == fleet
   for at, finding in audit.findings {
-    if finding is :tire(found) and fleet.tire_at(at) is some(tire) {
-      expect tire.fits(found) or tire.note == "Serial read as {found.serial}"
-    }
+    if finding is :tire(found) and fleet.tire_at(at) is some(tire) { expect tire.fits(found) }
   }
 }
 
@@ -192,4 +191,37 @@ test "however much work an audit records, the next starts from the last thing do
 
 fn regroove(tread: Tread) -> Work {
   Work { kind: :regrooved, tread: tire.Millimeters.units(10 * tread) }
+}
+
+// How each character of a serial looks to the fitter on one day.
+type Legibility = clear | smudged | hidden
+data Glimpse { characters: [Legibility; 8] }
+
+fn as_read(glimpse: Glimpse) -> Text {
+  var typed = ""
+  for at, legibility in glimpse.characters {
+    typed.push(match legibility {
+      :clear => "LL880315".bytes[at]
+      :smudged => '?'
+      :hidden => '*'
+    })
+  }
+
+  serial.read_pattern(typed) else panic("that's a reading")
+}
+
+test "a tire that stays put is in place at every audit, whatever is read of it each time" (
+  first: Glimpse,
+  later: [Glimpse; 3],
+) {
+  at = wheel("T1 1L")
+  var audit = audit_of([], [("T1 1L", as_read(first), 15.0)])
+  audit.confirm(at, :unrecorded)
+  for glimpse in later {
+    audit = Audit(sheet.read_records(sheet.write_records(closed(audit))))
+    audit.enter(at, :tire(reading(as_read(glimpse), 14.2)))
+    expect status(audit, at, identify.identify(audit).get(at)) == :in_place
+  }
+
+  expect closed(audit).tires.size == 1
 }
