@@ -236,7 +236,7 @@ spec fn left_over(audit: Audit, tire: Tire) -> Tire {
 
 // The new measurement takes in any earlier work, which can't explain growth a second time.
 fn as_found(audit: Audit, wheel: Wheel, serial: Serial, reading: Reading) -> Tire {
-  before = audit.fleet.tires.get(serial)
+  before: read Tire? = audit.fleet.tires.get(serial)
   note = before?.note
     else if reading.serial == serial { "" } else { "Serial read as {reading.serial}" }
 

@@ -1,4 +1,6 @@
 // Serial numbers, and what a fitter can read of one.
+part overlap
+part proofs/overlap
 part proofs/serial
 
 const max_length = 24

@@ -76,3 +76,37 @@ test "every short reading agrees with just the serials that it could stand for" 
     for serial in texts_from(["A", "B"]) { expect agrees(pattern, serial) == possible.has(serial) }
   }
 }
+
+test shared_count {
+  "LL88*15", "LL88*15"  => 6
+  "LL88*15", "LL880315" => 6
+  "LL88*15", "*0315"    => 2
+  "LL88*15", "?L?8*"    => 2
+  "LL88*", "*0315"      => 0
+  "*", "ZZ123456"       => 0
+  "*", "*"              => 0
+  "LL88*15", "LL89*"    => none
+  "LL88*15", "LL881"    => none
+  "??", "???"           => none
+}
+
+test "two readings clash if only a text that's too long for a serial agrees with both" {
+  start = "{"A".repeat(12)}*"
+  expect shared_count(start, "*{"B".repeat(12)}") == 0
+  expect shared_count(start, "*{"B".repeat(13)}") is none
+  expect shared_count(start, "*A{"B".repeat(12)}") == 1
+}
+
+test "short readings share the same count either way round, and no more than either has" {
+  patterns = texts_from(["A", "B", "?", "*"]).filter(it => 1 <= it.size <= 3)
+  for one in patterns {
+    expect shared_count(one, one) == readable_count(one)
+    for other in patterns {
+      shared = shared_count(one, other)
+      expect shared == shared_count(other, one) and (shared else 0) <= readable_count(one)
+      if is_whole(other) {
+        expect shared == if agrees(one, other) { readable_count(one) } else { none }
+      }
+    }
+  }
+}
