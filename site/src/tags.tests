@@ -45,3 +45,14 @@ test "a tagged tire is in place at the next audit, even after an export and an i
     expect status_at(tab, "T1 1L") == "To confirm" and offered(tab).is_empty()
   }
 }
+
+test "a tire of which nothing was read doesn't attract a new serial, or one that's on record" {
+  set_time_limit(2m)
+  tab = after_tagging("R1 1R", "")
+  read_at(tab, 120_000, "T1 1L", "ZZ123456", "12.0")
+  expect tab.is_visible("No tire on record is a likely match, so this looks like a replacement.")
+  tab.click("Clear")
+  read_at(tab, 120_000, "R1 1R", "MX730417", "8.5")
+  expect status_at(tab, "R1 1R") == "To confirm" and offered(tab) == ["MX730417"]
+  expect tab.texts(css(".near-miss")) == ["Not TAG0001. That serial is on record for another tire."]
+}

@@ -12,7 +12,7 @@ pub spec fn explains(guess: Guess, audit: Audit, open: [Sighting], sighting: Sig
   match guess.identity {
     :unrecorded => guess.doubt == plausibility.stranger_doubt(sighting.reading)
     :recorded(serial) => audit.fleet.tires.get(serial) is some(tire)
-      and tire.fits(sighting.reading)
+      and sighting.can_be(tire)
       and (every _, confirmed in audit.confirmed { confirmed != serial })
       and not is_read_elsewhere(tire, open, sighting)
       and guess.doubt == plausibility.doubt(audit, tire, sighting)
@@ -21,7 +21,7 @@ pub spec fn explains(guess: Guess, audit: Audit, open: [Sighting], sighting: Sig
 
 // A tire whose whole serial was read at another wheel isn't looked for at this one.
 spec fn is_read_elsewhere(tire: Tire, open: [Sighting], sighting: Sighting) -> Bool {
-  sighting.reading.serial != tire.serial and open.any(other => other.reading.serial == tire.serial)
+  sighting.owner != tire.serial and open.any(other => other.owner == tire.serial)
 }
 
 // An account of the yard explains each open reading, and has no tire at two wheels.

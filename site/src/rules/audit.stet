@@ -1,7 +1,7 @@
 // An audit in progress: the records, what the fitter has found, and what he has confirmed.
 import json { Json }
 import ./fleet { Fleet }
-import ./serial { Serial, is_readable }
+import ./serial { Serial, is_readable, is_tag }
 import ./tire { Odometer, Reading, Tire }
 import ./vehicle { Name, Wheel }
 
@@ -23,7 +23,8 @@ pub type Audit {
   claim every wheel, serial in @confirmed {
     every other_wheel, other in @confirmed { wheel == other_wheel or serial != other }
   }
-  // Not even the fitter can confirm a recorded tire that his own reading rules out.
+  // Not even the fitter can confirm a recorded tire that his own reading rules out, or a new one
+  // whose serial is on record.
   claim every wheel, serial in @confirmed {
     @findings.get(wheel) is some(:tire(reading)) and allows(@fleet, serial, reading)
   }
@@ -59,7 +60,11 @@ type AuditV1 {
 pub AuditV1 is Json
 
 fn allows(fleet: Fleet, serial: Str, reading: Reading) -> Bool {
-  if fleet.tires.get(serial) is some(tire) { tire.fits(reading) } else { true }
+  if fleet.tires.get(serial) is some(tire) {
+    fleet.allows(tire, reading)
+  } else {
+    fleet.owner_of(reading.serial) is none
+  }
 }
 
 pub fn Audit.new(fleet: Fleet) -> Audit { Audit { fleet } }
@@ -132,12 +137,13 @@ pub fn Audit.confirm(edit self, wheel: Wheel, identity: Identity) {
     other == wheel or @confirmed.get(other) == old @confirmed.get(other)
   }
 
-  // A recorded tire is accepted whenever it fits the reading and isn't confirmed at another wheel.
+  // A recorded tire is accepted whenever the reading allows it and it isn't confirmed at another
+  // wheel.
   claim if identity is :recorded(serial) {
     succeeds
       == (@reading_at(wheel) is some(reading)
         and @fleet.tires.get(serial) is some(tire)
-        and tire.fits(reading)
+        and @fleet.allows(tire, reading)
         and every at, other in old @confirmed { at == wheel or other != serial })
   }
 
@@ -146,11 +152,13 @@ pub fn Audit.confirm(edit self, wheel: Wheel, identity: Identity) {
     not reading.serial.bytes.all(is_readable) or @confirmed.get(wheel) == reading.serial
   }
 
-  // Otherwise it's always accepted, under a number that wasn't read on any tire in the yard.
+  // Otherwise it's always accepted, under a tag that wasn't read on any tire in the yard.
   claim if identity is :unrecorded
       and @reading_at(wheel) is some(reading)
       and not reading.serial.bytes.all(is_readable) {
-    succeeds and every at, _ in @findings { @reading_at(at)?.serial != @confirmed.get(wheel) }
+    succeeds
+      and is_tag(@confirmed.get(wheel) else "")
+      and every at, _ in @findings { @reading_at(at)?.serial != @confirmed.get(wheel) }
   }
 
   reading = @reading_at(wheel) else fail Refusal.nothing_read
@@ -159,8 +167,12 @@ pub fn Audit.confirm(edit self, wheel: Wheel, identity: Identity) {
     :unrecorded => Serial.of(reading.serial) else @unused_tag()
   }
 
-  if identity is :unrecorded and @fleet.tires.has(serial) { fail Refusal.already_on_record }
-  if identity is :recorded(_) and not (@fleet.tires.get(serial)?.fits(reading) else false) {
+  if identity is :unrecorded and @fleet.owner_of(reading.serial) is not none {
+    fail Refusal.already_on_record
+  }
+
+  if identity is :recorded(_)
+      and not (@fleet.tires.has(serial) and allows(@fleet, serial, reading)) {
     fail Refusal.does_not_fit
   }
 

@@ -1,4 +1,4 @@
-import ./helpers { audit_of, fitted, fleet_of, reading, stored, wheel }
+import ./helpers { audit_of, fitted, fleet_of, reading, stored, tagged, wheel }
 import ./tire { Depth, NewWork, Tire, Work }
 
 fn two_readings() -> Audit {
@@ -105,4 +105,21 @@ test "an answer about work is for the open audit, and can be changed while it ha
     Tire { ..plain, new_work: [NewWork { work, timing: :before }] },
     answered,
   ) succeeds
+}
+
+test "a whole serial that's on record can't be confirmed as any other tire" {
+  unread = tagged("R1 1R", "TAG0001", "*", 15.0)
+  for owner in [stored("MX1", 9.0), tagged("T1 1L", "TAG0002", "MX1", 9.0)] {
+    var audit = audit_of([unread, owner], [("R1 1R", "MX1", 8.5)])
+    expect audit.confirm(wheel("R1 1R"), :recorded("TAG0001")) fails Refusal.does_not_fit
+    expect audit.confirm(wheel("R1 1R"), :unrecorded) fails Refusal.already_on_record
+
+    // Nor does a confirmation outlast that serial's coming on record.
+    for identity in [Identity.recorded("TAG0001"), :unrecorded] {
+      audit.change_records(fleet_of([unread]))
+      audit.confirm(wheel("R1 1R"), identity)
+      audit.change_records(fleet_of([unread, owner]))
+      expect audit.confirmed.is_empty()
+    }
+  }
 }

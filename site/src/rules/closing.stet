@@ -5,7 +5,7 @@ import ./audit { Audit }
 import ./fleet { Fleet }
 import ./identify { Verdict }
 import ./moves { Story }
-import ./serial { Serial }
+import ./serial { Pattern, Serial, agrees, is_tag, readable_count }
 import ./tire { Reading, Tire }
 import ./vehicle { Wheel }
 
@@ -171,10 +171,21 @@ spec fn is_recorded_as_found(fleet: Fleet, audit: Audit, serial: Serial, wheel: 
     and tire.work == audit.fleet.tires.get(serial)?.work_after()
     and tire.new_work.is_empty()
     and if audit.fleet.tires.get(serial) is some(before) {
-      tire.tread == min(reading.tread, before.latest_tread()) and tire.note == before.note
+      tire.tread == min(reading.tread, before.latest_tread())
+        and tire.note == before.note
+        and keeps_the_better_reading(before, tire, reading.serial)
     } else {
       tire.tread == reading.tread
+        and if is_tag(serial) and reading.serial != serial { tire.read_as == reading.serial }
     }
+}
+
+// The earlier reading stays unless the new one has more characters, and isn't a reading of the tag.
+spec fn keeps_the_better_reading(before: Tire, after: Tire, pattern: Pattern) -> Bool {
+  if agrees(pattern, before.serial) { return after.read_as == before.read_as }
+  before.read_as is some(kept)
+    and after.read_as
+      == if readable_count(kept) >= readable_count(pattern) { kept } else { pattern }
 }
 
 spec fn was_at(audit: Audit, serial: Serial, wheel: Wheel?) -> Bool {
@@ -237,19 +248,25 @@ spec fn left_over(audit: Audit, tire: Tire) -> Tire {
 // The new measurement takes in any earlier work, which can't explain growth a second time.
 fn as_found(audit: Audit, wheel: Wheel, serial: Serial, reading: Reading) -> Tire {
   before: read Tire? = audit.fleet.tires.get(serial)
-  note = before?.note
-    else if reading.serial == serial { "" } else { "Serial read as {reading.serial}" }
-
   Tire {
     serial,
+    read_as: reading_to_keep(before, serial, reading.serial),
     size: reading.size,
     place: :fitted(wheel),
     // Tread that seems to have grown is measuring error, which mustn't add up over audits.
     tread: min(reading.tread, before?.latest_tread() else reading.tread),
     odometer: audit.odometers.get(wheel.vehicle),
     work: before?.work_after(),
-    note,
+    new_work: [],
+    note: before?.note else "",
   }
+}
+
+fn reading_to_keep(before: Tire?, serial: Serial, pattern: Pattern) -> Pattern? {
+  tire = before else return if is_tag(serial) and pattern != serial { pattern } else { none }
+  kept = try tire.read_as
+  is_better = not agrees(pattern, serial) and readable_count(pattern) > readable_count(kept)
+  if is_better { pattern } else { kept }
 }
 
 // Lists the tires that are recorded at a wheel which nobody checked, and were confirmed at another.

@@ -1,5 +1,5 @@
 import ./audit { Identity }
-import ./helpers { audit_of, fitted, reading, stored, wheel }
+import ./helpers { audit_of, fitted, reading, stored, tagged, wheel }
 import ./plausibility
 import ./serial
 import ./sheet
@@ -83,7 +83,7 @@ test "a replaced tire is unaccounted for, and those that weren't looked at are l
     Tire { ..tires[0], place: :missing(wheel("T1 1L")) },
     tires[1],
     tires[2],
-    Tire { ..fitted("T1 1L", "TAG0001", 15.0), odometer: none, note: "Serial read as N*7" },
+    Tire { ..fitted("T1 1L", "TAG0001", 15.0), odometer: none, read_as: "N*7" },
   ]
 }
 
@@ -98,6 +98,22 @@ test "an unchecked wheel is left empty if its tire is confirmed at another" {
     Tire { ..fitted("T1 1L", "BB2", 8.0), odometer: none },
     tires[2],
   ]
+}
+
+test "a tagged tire keeps the fuller reading, or the earlier, and none that agrees with its tag" {
+  cases: List<(Text, Text, Text)> = [
+    ("LL88*15", "LL880315", "LL880315"),
+    ("LL88*15", "*880315", "LL88*15"),
+    ("LL88*15", "*0315", "LL88*15"),
+    ("LL88*15", "TAG0001", "LL88*15"),
+    ("*", "*001", "*"),
+  ]
+
+  for (earlier, pattern, kept) in cases {
+    audit = audit_of([tagged("T1 1L", "TAG0001", earlier, 15.0)], [("T1 1L", pattern, 14.2)])
+    expect closed(audit).tires.values()
+      == [Tire { ..tagged("T1 1L", "TAG0001", kept, 14.2), odometer: none }]
+  }
 }
 
 // A small world in which readings often collide.

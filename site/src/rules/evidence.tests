@@ -1,4 +1,4 @@
-import ./helpers { audit_of, fitted, reading, stored, wheel }
+import ./helpers { audit_of, fitted, reading, stored, tagged, wheel }
 
 fn yard() -> Audit {
   tires = [
@@ -40,4 +40,15 @@ test "the wheel that's being typed in doesn't count as unchecked" {
   audit = audit_of([fitted("T1 1R", "A2", 9.0), fitted("T1 1L", "A1", 9.0)], [("T1 1R", "A*", 8.0)])
   typed = plausibility.sighting(audit, wheel("T1 1L"), reading("A*", 8.0))
   expect candidates(audit, typed).map(it => it.serial) == ["A1", "A2"]
+}
+
+test "a tagged tire is a near miss only by the characters that both readings share" {
+  tires = [tagged("R1 1L", "TAG0001", "*", 3.0), tagged("R1 1R", "TAG0002", "LL88*15", 3.0)]
+  audit = audit_of(tires, [])
+  for (pattern, count) in [("LL880315", 1), ("ZZ123456", 0), ("*0315", 0)] {
+    sighting = plausibility.sighting(audit, wheel("T1 1L"), reading(pattern, 8.0))
+    expect near_misses(audit, sighting).size == count
+  }
+
+  expect looks_cut_short(audit, "LL88")
 }

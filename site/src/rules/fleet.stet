@@ -1,7 +1,7 @@
 // The haulier's records.
 import json { Json }
-import ./serial { Serial }
-import ./tire { Odometer, Tire }
+import ./serial { Pattern, Serial, is_whole }
+import ./tire { Odometer, Reading, Tire }
 import ./vehicle { Name, Vehicle, Wheel }
 
 pub type Refusal =
@@ -74,6 +74,45 @@ pub fn Fleet.tire_at(self, wheel: Wheel) -> read Tire? {
   }
 
   none
+}
+
+// Whether a reading is this tire's whole serial. A tagged tire's is the one that it keeps, unless
+// that has a record of its own.
+pub fn Fleet.is_read_in_full(self, tire: Tire, pattern: Pattern) -> Bool {
+  pattern == tire.serial
+    or (tire.read_as == pattern and is_whole(pattern) and not @tires.has(pattern))
+}
+
+// The tire that a whole serial is on record for. Nothing decides between two tags that keep it.
+pub fn Fleet.owner_of(self, pattern: Pattern) -> Serial? {
+  claim if result is some(owner) { @tires.has(owner) }
+  claim every serial, tire in @tires {
+    (result == serial)
+      == (@is_read_in_full(tire, pattern) and every other, rival in @tires {
+        other == serial or not @is_read_in_full(rival, pattern)
+      })
+  }
+
+  whole = try Serial.of(pattern)
+  if @tires.has(whole) { return whole }
+  var owner: Serial? = none
+  for serial, tire in @tires {
+    if tire.read_as != pattern { continue }
+    if owner is not none { return none }
+    owner = serial
+  }
+
+  owner
+}
+
+// Whether a reading can be of this tire, given what else is on record.
+pub fn Fleet.allows(self, tire: Tire, reading: Reading) -> Bool {
+  claim if result { tire.fits(reading) }
+
+  // A whole serial that's on record is only ever that record's tire.
+  claim if result and @tires.has(reading.serial) { tire.serial == reading.serial }
+
+  tire.fits(reading) and (@owner_of(reading.serial) else tire.serial) == tire.serial
 }
 
 // The highest odometer reading that the records have for a vehicle.

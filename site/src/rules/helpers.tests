@@ -56,3 +56,7 @@ pub fn three_tires() -> List<Tire> {
     fitted("R1 1L", "BR518206", 10.0),
   ]
 }
+
+pub fn tagged(label: Str, tag: Str, read_as: Str, tread: Depth) -> Tire {
+  Tire { ..fitted(label, tag, tread), read_as }
+}

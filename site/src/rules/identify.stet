@@ -8,7 +8,7 @@ import ./options {
 }
 import ./plausibility { Sighting, margin }
 import ./pricing { is_plan, total }
-import ./serial { Serial }
+import ./serial { Pattern, Serial }
 import ./shortlist
 import ./tire { Objection, Tire }
 import ./vehicle { Wheel }
@@ -141,18 +141,24 @@ spec fn are_compatible(one: Verdict, other: Verdict) -> Bool {
 spec fn can_be(audit: Audit, wheel: Wheel, serial: Serial) -> Bool {
   audit.reading_at(wheel) is some(reading)
     and audit.fleet.tires.get(serial) is some(tire)
-    and tire.fits(reading)
+    and audit.fleet.allows(tire, reading)
 }
 
 // A whole serial was read here, and it can't be taken at its word.
 spec fn is_contradicted(audit: Audit, wheel: Wheel) -> Bool {
   reading = audit.reading_at(wheel) else return false
+  name = name_for(audit, reading.serial)
   reading.serial.bytes.all(serial.is_readable)
-    and ((any other, _ in audit.findings {
-      other != wheel and audit.reading_at(other)?.serial == reading.serial
+    and ((any other, finding in audit.findings {
+      other != wheel and finding is :tire(rival) and name_for(audit, rival.serial) == name
     })
-      or (any _, confirmed in audit.confirmed { confirmed == reading.serial })
-      or (audit.fleet.tires.get(reading.serial) is some(tire) and not tire.fits(reading)))
+      or (any _, confirmed in audit.confirmed { confirmed == name })
+      or (audit.fleet.tires.get(name) is some(tire) and not tire.fits(reading)))
+}
+
+// A whole serial that a tagged tire keeps stands for its tag.
+spec fn name_for(audit: Audit, pattern: Pattern) -> Pattern {
+  if audit.fleet.owner_of(pattern) is some(owner) { owner } else { pattern }
 }
 
 // A plan is plausible unless another beats it by more than the margin.
@@ -196,13 +202,16 @@ fn judge(pick: Option, shortlist: [Option], tires: [Tire]) -> Verdict {
 
 fn conflict(audit: Audit, sighting: Sighting) -> Conflict? {
   proved require audit.reading_at(sighting.wheel) == sighting.reading
+  proved require audit.fleet.owner_of(sighting.reading.serial) == sighting.owner
   claim (result is not none) == is_contradicted(audit, sighting.wheel)
 
-  serial = try Serial.of(sighting.reading.serial)
+  serial = sighting.owner else try Serial.of(sighting.reading.serial)
+  kept = audit.fleet.tires.get(serial)?.read_as
   for wheel, finding in audit.findings {
-    if finding is :tire(other) and other.serial == serial and wheel != sighting.wheel {
-      return :read_twice(wheel)
-    }
+    :tire(other) = finding else continue
+    is_same = other.serial == serial
+      or (other.serial == kept and audit.fleet.owner_of(other.serial) == serial)
+    if is_same and wheel != sighting.wheel { return :read_twice(wheel) }
   }
 
   if audit.wheel_confirmed_for(serial) is some(wheel) { return :confirmed_at(wheel) }

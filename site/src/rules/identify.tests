@@ -1,8 +1,8 @@
 import random
 import ./big_yard { big_yard }
-import ./helpers { audit_of, fitted, stored, wheel }
+import ./helpers { audit_of, fitted, stored, tagged, wheel }
 import ./small_yard { Distance, Index, Setup, small_yard, try_to_confirm }
-import ./tire { Work }
+import ./tire { Place, Work }
 
 fn name_of(identity: Identity) -> Text {
   if identity is :recorded(serial) { serial } else { "new" }
@@ -113,6 +113,48 @@ test "a whole serial that turns up after its tire was confirmed elsewhere is sen
   expect outcome(audit) == ["MX11!", "confirmed at T1 1L"]
 }
 
+test "a tagged tire is followed to another wheel by the characters that both readings share" {
+  for (pattern, verdict) in [
+    ("LL880315", "TAG0001"), ("*0315", "TAG0001"), ("*", "TAG0001 or new"),
+  ] {
+    var audit = audit_of([tagged("T1 1L", "TAG0001", "LL88*15", 15.0)], [("R1 1L", pattern, 14.0)])
+    audit.enter(wheel("T1 1L"), :bare)
+    expect outcome(audit) == [verdict]
+  }
+}
+
+test "a tire of which nothing was read isn't suggested for a new serial, except at its own wheel" {
+  unread = tagged("T1 1L", "TAG0001", "*", 15.0)
+  cases: List<(Place, Text)> = [
+    (:fitted(wheel("T1 1L")), "TAG0001"),
+    (:fitted(wheel("T1 1R")), "TAG0001 or new"),
+    (:fitted(wheel("R1 1L")), "new"),
+    (:in_store, "new"),
+    (:missing(wheel("T1 1L")), "new"),
+  ]
+
+  for (place, verdict) in cases {
+    for pattern in ["ZZ123456", "ZZ1*56"] {
+      var audit = audit_of([Tire { ..unread, place }], [("T1 1L", pattern, 14.0)])
+      for label in ["T1 1R", "R1 1L"] { audit.enter(wheel(label), :bare) }
+
+      expect outcome(audit) == [verdict]
+    }
+  }
+}
+
+test "a whole serial that a tagged tire keeps is that tire's alone, as its tag is" {
+  tires = [tagged("T1 1L", "TAG0001", "LL880315", 9.0), tagged("T1 1R", "TAG0002", "LL88*", 15.0)]
+  expect outcome(audit_of(tires, [("T1 1R", "LL880315", 8.0)])) == ["TAG0001"]
+  expect outcome(audit_of(tires, [("T1 1R", "LL880315", 14.0)])) == ["tread_grew"]
+  expect outcome(audit_of(tires, [("T1 1L", "TAG0001", 8.0), ("R1 1L", "LL880315", 8.0)]))
+    == ["also read at R1 1L", "also read at T1 1L"]
+
+  var audit = audit_of(tires, [("T1 1L", "LL*", 8.0), ("R1 1L", "LL880315", 8.0)])
+  audit.confirm(wheel("T1 1L"), :recorded("TAG0001"))
+  expect outcome(audit) == ["TAG0001!", "confirmed at T1 1L"]
+}
+
 test "in a big yard with up to five digits read, the true tire is always named or offered" {
   set_time_limit(2m)
   yard = big_yard(30, 5, 1)
@@ -165,6 +207,15 @@ test "however muddled a yard of 200 tires is, it's worked out" (muddle: Muddle, 
 
 data Account { identities: List<Identity>, doubt: Int }
 
+// The record that has a reading as its whole serial, or else the only one that keeps it.
+fn whose(audit: Audit, sighting: Sighting) -> Text? {
+  read = sighting.reading.serial
+  if audit.fleet.tires.has(read) { return read }
+  if read.has('*') or read.has('?') { return none }
+  [keeper] = audit.fleet.tires.values().filter(it => it.read_as == read) else return none
+  keeper.serial
+}
+
 // Tries every tire at every open wheel, with no solver.
 fn every_account(audit: Audit, open: [Sighting]) -> List<Account> {
   var all: List<Account> = [Account { identities: [], doubt: 0 }]
@@ -174,7 +225,12 @@ fn every_account(audit: Audit, open: [Sighting]) -> List<Account> {
     ]
     for serial, tire in audit.fleet.tires {
       is_taken = audit.confirmed.values().has(serial)
-        or (sighting.reading.serial != serial and open.any(it => it.reading.serial == serial))
+        or if whose(audit, sighting) is some(owner) {
+          owner != serial
+        } else {
+          open.any(it => whose(audit, it) == serial)
+        }
+
       if tire.fits(sighting.reading) and not is_taken {
         guesses.push((:recorded(serial), plausibility.doubt(audit, tire, sighting)))
       }
@@ -214,6 +270,6 @@ test "the fitter is offered just what the plausible accounts have" (
     names = Set.of(plausible.map(account => name_of(account.identities[at]))).keys().sorted()
     expect describe(verdict) == names.join(" or ")
     expect (verdict is :suggested(_)) == (names.size == 1)
-    if audit.fleet.tires.has(sighting.reading.serial) { expect names == [sighting.reading.serial] }
+    if whose(audit, sighting) is some(owner) { expect names == [owner] }
   }
 }

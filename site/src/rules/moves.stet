@@ -145,7 +145,8 @@ spec fn may_be_at(audit: Audit, wheel: Wheel, verdict: Verdict, serial: Serial) 
   match verdict {
     :confirmed(identity) | :suggested(identity) => identity == :recorded(serial)
     :undecided(choices) => choices.has(:recorded(serial))
-    :recheck(_) => audit.reading_at(wheel)?.serial == serial
+    :recheck(_) =>
+      audit.reading_at(wheel) is some(reading) and audit.fleet.owner_of(reading.serial) == serial
   }
 }
 
@@ -171,8 +172,10 @@ fn serials_in_view(audit: Audit, verdicts: Map<Wheel, Verdict>) -> Set<Text> {
       if identity is :recorded(serial) { in_view.add(serial) }
     }
 
-    if verdict is :recheck(_) and audit.reading_at(wheel) is some(reading) {
-      in_view.add(reading.serial)
+    if verdict is :recheck(_)
+        and audit.reading_at(wheel) is some(reading)
+        and audit.fleet.owner_of(reading.serial) is some(owner) {
+      in_view.add(owner)
     }
 
     prove every serial: Serial {

@@ -4,7 +4,7 @@ import ./accounts { Guess, explains }
 import ./assignment { Option }
 import ./audit { Audit, Identity }
 import ./plausibility { Sighting }
-import ./serial { Pattern }
+import ./serial { Serial }
 import ./tire { Tire }
 
 pub fn open_sightings(audit: Audit) -> List<Sighting> {
@@ -94,18 +94,18 @@ pub fn rows_for(audit: Audit, sightings: [Sighting], tires: [Tire]) -> List<List
   claim are_the_guesses(result, audit, sightings, tires)
   claim every row, options in result {
     options.all(
-      option => option.column >= tires.size or tires[option.column].fits(sightings[row].reading)
+      option => option.column >= tires.size or sightings[row].can_be(tires[option.column])
     )
   }
 
-  readings = Set.of(sightings.map(sighting => sighting.reading.serial))
+  read_in_full = Set.of(sightings.filter_map(sighting => sighting.owner))
   List.filled_by(sightings.size, row => {
     stranger = Option {
       column: tires.size + row,
       cost: plausibility.stranger_doubt(sightings[row].reading),
     }
 
-    [stranger] + options_for(audit, sightings[row], tires, readings)
+    [stranger] + options_for(audit, sightings[row], tires, read_in_full)
   })
 }
 
@@ -114,26 +114,26 @@ fn options_for(
   audit: Audit,
   sighting: Sighting,
   tires: [Tire],
-  readings: Set<Pattern>,
+  read_in_full: Set<Serial>,
 ) -> List<Option> {
   claim result.all(option => {
     tires.get(option.column) is some(tire)
-      and tire.fits(sighting.reading)
-      and (sighting.reading.serial == tire.serial or not readings.has(tire.serial))
+      and sighting.can_be(tire)
+      and (sighting.owner == tire.serial or not read_in_full.has(tire.serial))
       and option.cost == plausibility.doubt(audit, tire, sighting)
   })
 
   claim every column, tire in tires {
-    if tire.fits(sighting.reading)
-        and (sighting.reading.serial == tire.serial or not readings.has(tire.serial)) {
+    if sighting.can_be(tire)
+        and (sighting.owner == tire.serial or not read_in_full.has(tire.serial)) {
       result.any(option => option.column == column)
     }
   }
 
   var options = List<Option>()
   for column, tire in tires {
-    is_read_elsewhere = readings.has(tire.serial) and sighting.reading.serial != tire.serial
-    if tire.fits(sighting.reading) and not is_read_elsewhere {
+    is_read_elsewhere = read_in_full.has(tire.serial) and sighting.owner != tire.serial
+    if sighting.can_be(tire) and not is_read_elsewhere {
       options.push(Option { column, cost: plausibility.doubt(audit, tire, sighting) })
     }
   }

@@ -1,7 +1,7 @@
 // Scores how hard it is to believe that a reading is of a given tire. The unit is a point of doubt,
 // and ten more points stand for a story that's roughly a third as likely.
 import ./audit { Audit }
-import ./serial
+import ./serial { Serial }
 import ./tire { Millimeters, Odometer, Reading, Tire, measuring_error }
 import ./vehicle { Wheel }
 
@@ -22,6 +22,10 @@ const doubt_per_character = 15
 // A whole serial settles the matter, whatever the wear says.
 const whole_serial_doubt = 1000
 
+// A tagged tire of which nothing was read agrees with every serial, so it needs more than that to
+// be suggested away from its own wheel.
+const unread_tire_doubt = 30
+
 // Tires mostly move in pairs, and both are charged, so each bears about half of a swap's doubt.
 pub table Journey | doubt: Size {
   stayed          | 0
@@ -31,13 +35,30 @@ pub table Journey | doubt: Size {
   turned_up       | 50
 }
 
-// A tire that the fitter has found. `wear` is what its wheel has taken off since the last record.
-pub data Sighting { wheel: Wheel, reading: Reading, wear: Millimeters? }
+// A tire that the fitter has found. `wear` is what its wheel has taken off since the last record,
+// and `owner` is the tire whose whole serial was read, if that's on record.
+pub data Sighting { wheel: Wheel, reading: Reading, wear: Millimeters?, owner: Serial? }
 
 pub data Span { low: Millimeters, high: Millimeters }
 
 pub fn sighting(audit: Audit, wheel: Wheel, reading: Reading) -> Sighting {
-  Sighting { wheel, reading, wear: wear_at(audit, wheel, audit.fleet.last_odometer(wheel.vehicle)) }
+  // Asking a sighting is as good as asking the records, and doesn't search them for each tire.
+  claim every tire: Tire { result.can_be(tire) == audit.fleet.allows(tire, reading) }
+
+  Sighting {
+    wheel,
+    reading,
+    wear: wear_at(audit, wheel, audit.fleet.last_odometer(wheel.vehicle)),
+    owner: audit.fleet.owner_of(reading.serial),
+  }
+}
+
+pub fn Sighting.is_of_another(self, tire: Tire) -> Bool {
+  @owner is some(owner) and owner != tire.serial
+}
+
+pub fn Sighting.can_be(self, tire: Tire) -> Bool {
+  not @is_of_another(tire) and tire.fits(@reading)
 }
 
 pub fn journey(tire: Tire, to: Wheel) -> Journey {
@@ -101,7 +122,21 @@ pub fn doubt(audit: Audit, tire: Tire, sighting: Sighting) -> Size {
     tire.place is :fitted(from) and from != sighting.wheel and not audit.findings.has(from)
   journey(tire, sighting.wheel).doubt
     + wear_doubt(audit, tire, sighting)
+    + tag_doubt(tire, sighting)
     + if is_unchecked { unchecked_doubt } else { 0 }
+}
+
+// All that was read counts against a stranger. For a tire that's known only by an earlier reading,
+// just the characters that both share are evidence, so the rest count against it too.
+fn tag_doubt(tire: Tire, sighting: Sighting) -> Size {
+  kept = tire.read_as else return 0
+  pattern = sighting.reading.serial
+  if pattern == kept or serial.agrees(pattern, tire.serial) { return 0 }
+  shared = serial.shared_count(pattern, kept) else panic("only a tire that fits is scored")
+  is_far_fetched = serial.readable_count(kept) == 0 and tire.wheel() != sighting.wheel
+  stranger_doubt(sighting.reading)
+    - (unrecorded_doubt + doubt_per_character * shared)
+    + if is_far_fetched { unread_tire_doubt } else { 0 }
 }
 
 // The doubt that a reading is of a tire that the records don't have.

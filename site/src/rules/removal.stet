@@ -67,6 +67,7 @@ pub fn found_elsewhere(audit: Audit, verdicts: Map<Wheel, Verdict>, name: Str) -
 }
 
 fn finds_at(audit: Audit, wheel: Wheel, verdict: Verdict, tires: [Tire]) -> List<Find> {
+  proved require tires.all(tire => audit.fleet.tires.get(tire.serial) == tire)
   claim every find: Find {
     result.has(find)
       == (find.wheel == wheel
@@ -75,9 +76,12 @@ fn finds_at(audit: Audit, wheel: Wheel, verdict: Verdict, tires: [Tire]) -> List
   }
 
   identities = verdict.identities()
-  read = audit.reading_at(wheel)?.serial
+  reading = audit.reading_at(wheel)
   tires
-    .filter(tire => identities.has(:recorded(tire.serial)) or read == tire.serial)
+    .filter(
+      tire => identities.has(:recorded(tire.serial))
+        or (reading is some(it) and audit.fleet.is_read_in_full(tire, it.serial))
+    )
     .map(tire => Find { serial: tire.serial, wheel })
 }
 
@@ -99,5 +103,8 @@ spec fn has_left_for(
 
 // The tire is confirmed, suggested, in a tie or read in full at this wheel.
 spec fn is_found_at(audit: Audit, wheel: Wheel, verdict: Verdict, serial: Serial) -> Bool {
-  verdict.identities().has(:recorded(serial)) or audit.reading_at(wheel)?.serial == serial
+  verdict.identities().has(:recorded(serial))
+    or (audit.reading_at(wheel) is some(reading)
+      and audit.fleet.tires.get(serial) is some(tire)
+      and audit.fleet.is_read_in_full(tire, reading.serial))
 }

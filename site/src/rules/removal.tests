@@ -1,4 +1,4 @@
-import ./helpers { audit_of, fitted, wheel }
+import ./helpers { audit_of, fitted, tagged, wheel }
 import ./tire { Depth }
 
 fn yard(found: [(Str, Str, Depth)]) -> Audit {
@@ -21,4 +21,9 @@ test "a tire that has moved on its own vehicle doesn't, and nor does another veh
   var audit = yard([("R1 2R", "BR11", 9.0), ("R1 2L", "BR12", 9.0), ("T1 1L", "N*", 9.0)])
   remove_vehicle(edit audit, "R1")
   expect audit.fleet.tires.keys() == ["BR12"]
+}
+
+test "a tagged tire is read in full by the whole serial that it keeps" {
+  var audit = audit_of([tagged("R1 1L", "TAG0001", "LL1", 9.0)], [("T1 1L", "LL1", 15.0)])
+  expect remove_vehicle(edit audit, "R1") fails FoundElsewhere { .. }
 }

@@ -86,6 +86,11 @@ pub fn read_pattern(typed: Str) -> Pattern? {
   Pattern.of(if marks.is_empty() { "*" } else { marks })
 }
 
+// A tire whose serial can't be read in full goes by a number of the fleet's own, such as TAG0001.
+pub fn is_tag(serial: Str) -> Bool {
+  serial.size > 3 and serial.starts_with("TAG") and serial.bytes[3..].all(byte => byte.is_digit())
+}
+
 pub fn is_whole(pattern: Str) -> Bool { pattern.bytes.all(is_readable) }
 
 pub fn readable_count(pattern: Str) -> Size { pattern.bytes.count(is_readable) }

@@ -7,7 +7,10 @@ import ./tire_form { Mistake, TireForm }
 import ./vehicle { Name, Vehicle, Wheel }
 
 const required_columns: List<Text> = ["vehicle", "axles", "position", "serial", "size", "tread_mm"]
-const optional_columns: List<Text> = ["odometer_km", "status", "work", "work_tread_mm", "note"]
+
+const optional_columns: List<Text> = [
+  "odometer_km", "status", "work", "work_tread_mm", "note", "serial_read_as",
+]
 
 pub data Problem { message: Text }
 
@@ -44,7 +47,7 @@ fn write_rows(rows: [List<Text>]) -> Text {
 
 // A spreadsheet would turn a serial such as 0712E4 into a number.
 fn format_of(column: Str) -> csv.ColumnFormat {
-  if column is "vehicle" | "serial" | "note" { :words } else { :general }
+  if column is "vehicle" | "serial" | "note" | "serial_read_as" { :words } else { :general }
 }
 
 fn row_for(fleet: Fleet, wheel: Wheel?, tire: Tire?) -> List<Text> {
@@ -64,6 +67,7 @@ fn row_for(fleet: Fleet, wheel: Wheel?, tire: Tire?) -> List<Text> {
     form.work?.name else "",
     form.work_tread,
     form.note,
+    form.read_as,
   ]
 }
 
@@ -124,6 +128,7 @@ fn add_row(edit fleet: Fleet, row: csv.Reader) {
   if cell(row, "serial").is_empty() and cell(row, "tread_mm").is_empty() { return }
   form = TireForm {
     serial: cell(row, "serial"),
+    read_as: cell(row, "serial_read_as"),
     size: cell(row, "size"),
     place: place_in(row),
     tread: cell(row, "tread_mm"),

@@ -15,12 +15,14 @@ test "the records read back as they were written" {
   fleet = fleet_of([
     Tire { ..fitted("T1 2LO", "0712E4", 3.0), work: Work { kind: :regrooved, tread: 6.0 } },
     Tire { ..stored("S1", 15.0), note: "=1+1, \"spare\"" },
+    Tire { ..stored("TAG0001", 15.0), read_as: "0712E5" },
+    Tire { ..stored("TAG0002", 15.0), read_as: "*" },
     Tire { ..stored("M1", 9.0), place: :missing(wheel("Sold 1L")) },
   ])
 
   text = write_records(fleet)
   expect csv.rows(text, ',')[3].join(",")
-    == "T1,S2-D4,2LO,'0712E4,315/80R22.5,3.0,100000,fitted,regrooved,6.0,"
+    == "T1,S2-D4,2LO,'0712E4,315/80R22.5,3.0,100000,fitted,regrooved,6.0,,"
   expect read_records(text) == fleet
 }
 
@@ -81,7 +83,7 @@ test "a space that doesn't break is read as any other" {
 
 test "no kind of space changes what any cell means" {
   plain =
-    " T 1 , S2 - D4 , 1L , MX 1 , 315/80 R22.5 , 3 , 412 000 , fitted , regrooved , 6 , A cut "
+    " T 1 , S2 - D4 , 1L , MX 1 , 315/80 R22.5 , 3 , 412 000 , fitted , regrooved , 6 , A cut , "
   heading = (required_columns + optional_columns).join(",")
   for code in 0..=0x3000 {
     space = Char.of(code) else continue
@@ -136,7 +138,7 @@ test "whichever of a tire's cells are blank, the rest are kept or the row is ref
     for blanks in 0..1 << full.size {
       given = List.filled_by(full.size, at => if (blanks >> at) % 2 == 1 { "" } else { full[at] })
       if not given.has("A1") { continue }  // A row with no serial may be just an empty wheel.
-      fleet = read_records("{columns.join(",")}\nT1,S2-D4,1L,,,,,,,,\n{given.join(",")}") catch _ {
+      fleet = read_records("{columns.join(",")}\nT1,S2-D4,1L,,,,,,,,,\n{given.join(",")}") catch _ {
         expect blanks != 0
         continue
       }
@@ -148,3 +150,9 @@ test "whichever of a tire's cells are blank, the rest are kept or the row is ref
 }
 
 test "no row makes the reader panic" (cells: [Text; 6]) { _ = problem_in(cells.join(",")) }
+
+test "a tag that's changed to the real serial in a spreadsheet drops what was read" {
+  text = write_records(fleet_of([Tire { ..stored("TAG0001", 15.0), read_as: "LL88*15" }]))
+  expect read_records(text.replace("TAG0001", "LL880315")) == fleet_of([stored("LL880315", 15.0)])
+  expect read_records(text.replace("LL88*15", "LL88…15")) fails Problem { .. }
+}

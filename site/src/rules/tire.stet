@@ -1,6 +1,6 @@
 // A tire's record, a fitter's reading, and the rule for whether they can be the same tire.
 import json { Json }
-import ./serial { Pattern, Serial }
+import ./serial { Pattern, Serial, is_tag, shared_count }
 import ./vehicle { Wheel }
 
 pub type Millimeters = Decimal(1)
@@ -31,6 +31,7 @@ pub data NewWork { work: Work, timing: Timing }
 
 pub data Tire {
   key serial: Serial,
+  read_as: Pattern? = none,  // A tagged tire keeps what was read of its real serial.
   size: TireSize,
   place: Place,
   tread: Depth,
@@ -40,7 +41,7 @@ pub data Tire {
   // fitter can change his answer and get back the record as it stood.
   new_work: List<NewWork> = [],
   note: Text = "",
-}
+} where read_as is none or is_tag(serial)
 
 pub Tire is Json
 
@@ -90,17 +91,27 @@ pub fn Tire.with_work_filed(self) -> Tire {
 // The tread that the tire was wearing down from when the open audit measured it.
 pub fn Tire.latest_tread(self) -> Depth { @work_before()?.tread else @tread }
 
+// Counts the characters of a reading that the record bears out. It's none if the two disagree.
+pub fn Tire.characters_shared(self, pattern: Pattern) -> Size? {
+  if serial.agrees(pattern, @serial) { return serial.readable_count(pattern) }
+  shared_count(pattern, try @read_as)
+}
+
+pub fn Tire.agrees(self, pattern: Pattern) -> Bool { @characters_shared(pattern) is not none }
+
 // Says why a reading can't be of this tire, or none if it can.
 pub fn Tire.objection(self, reading: Reading) -> Objection? {
   if reading.size != @size { return :other_size }
   if reading.tread > @latest_tread() + measuring_error { return :tread_grew }
-  if serial.agrees(reading.serial, @serial) { none } else { :other_serial }
+  if @agrees(reading.serial) { none } else { :other_serial }
 }
 
 pub fn Tire.fits(self, reading: Reading) -> Bool {
   spec last_known = if @work_before() is some(work) { work.tread } else { @tread }
+  spec is_like_kept =
+    @read_as is some(kept) and serial.have_common_serial(reading.serial.bytes, kept.bytes)
   claim result
-    == (serial.agrees(reading.serial, @serial)
+    == ((serial.agrees(reading.serial, @serial) or is_like_kept)
       and reading.size == @size
       and reading.tread - last_known <= 0.5)
 

@@ -1,9 +1,10 @@
 // A tire's record as it's typed into a form.
-import ./serial
+import ./serial { Pattern }
 import ./tire { NewWork, Place, Timing, Tire, Work, WorkKind }
 
 pub data TireForm {
   serial: Text = "",
+  read_as: Text = "",
   size: Text = "",
   place: Place = :in_store,
   tread: Text = "",
@@ -19,6 +20,7 @@ pub data NewWorkForm { kind: WorkKind? = none, tread: Text = "", timing: Timing?
 
 pub table Mistake | message: Str {
   serial          | "A serial is 1 to 24 letters and digits."
+  read_as         | "What was read of a serial has up to 24 letters and digits, with ? or * for the rest."
   size            | "Give the size from the sidewall, such as 315/80R22.5."
   tread           | "Give the tread in mm, from 0 to 40, to one decimal place."
   odometer        | "Give the odometer as a whole number of km, or leave it blank."
@@ -29,6 +31,7 @@ pub table Mistake | message: Str {
 pub fn TireForm.of(tire: Tire) -> TireForm {
   TireForm {
     serial: tire.serial,
+    read_as: tire.read_as else "",
     size: tire.size,
     place: tire.place,
     tread: "{tire.tread}",
@@ -47,6 +50,7 @@ pub fn TireForm.of(tire: Tire) -> TireForm {
 pub fn TireForm.read(self) -> Tire fails Mistake {
   Tire {
     serial: serial.read_serial(@serial) else fail Mistake.serial,
+    read_as: @kept_reading(),
     size: tire.read_size(@size) else fail Mistake.size,
     place: @place,
     tread: tire.read_depth(@tread) else fail Mistake.tread,
@@ -62,6 +66,14 @@ pub fn TireForm.read(self) -> Tire fails Mistake {
     }),
     note: @note.trim(),
   }
+}
+
+pub fn TireForm.is_tagged(self) -> Bool { serial.is_tag(serial.read_serial(@serial) else "") }
+
+// A record that has been given its real serial has no more use for a reading of it.
+fn TireForm.kept_reading(self) -> Pattern? fails Mistake {
+  if not @is_tagged() or @read_as.is_blank() { return none }
+  serial.read_pattern(@read_as) else fail Mistake.read_as
 }
 
 fn read_work(kind: WorkKind?, tread: Str) -> Work? fails Mistake {

@@ -150,9 +150,9 @@ view MovedTire(move: Move, report: Report) {
 
   <span class="moved-tire">
     <span class="serial">{tire.serial}</span> ", {tire.tread} mm"
-    if move.from is none and not tire.note.is_empty() {
+    if move.from is none and tire.read_as is some(kept) {
       <small class="warning">
-        "{tire.note}. Mark the tire {tire.serial}, or give its record the full serial."
+        "Serial read as {kept}. Mark the tire {tire.serial}, or give its record the full serial."
       </small>
     }
   </span>

@@ -64,8 +64,7 @@ fn other_choices(sighting: Sighting, leading: [Identity]) -> List<Identity> {
   tires = evidence.candidates(state.audit, sighting)
   var others = tires.map(tire => Identity.recorded(tire.serial))
   others.retain(identity => not leading.has(identity))
-  is_on_record = state.fleet.tires.has(sighting.reading.serial)
-  if not is_on_record and not leading.has(:unrecorded) { others.insert(0, :unrecorded) }
+  if sighting.owner is none and not leading.has(:unrecorded) { others.insert(0, :unrecorded) }
   others
 }
 

@@ -19,6 +19,7 @@ pub fn work(done: Work) -> Text { "{done.kind.label} to {done.tread} mm" }
 
 pub fn objection(reason: Objection, tire: Tire, reading: Reading) -> Text {
   match reason {
+    :other_serial if tire.agrees(reading.serial) => "That serial is on record for another tire."
     :other_serial => "Its serial doesn't agree with the reading."
     :other_size => "It's a {tire.size}, not a {reading.size}."
     :tread_grew => match tire.work_before() {
