@@ -1,7 +1,7 @@
 // Follows a tire whose serial can't be read in full from one audit to the next.
 import test_tabs { BrowserTab, css, open_tab }
 import ./rules/helpers { audit_of, three_tires }
-import ./steps { close_audit, open_audit, read_at, status_at }
+import ./steps { close_audit, edit_record, open_audit, read_at, record_at, status_at }
 
 with test_tabs
 
@@ -54,5 +54,50 @@ test "a tire of which nothing was read doesn't attract a new serial, or one that
   tab.click("Clear")
   read_at(tab, 120_000, "R1 1R", "MX730417", "8.5")
   expect status_at(tab, "R1 1R") == "To confirm" and offered(tab) == ["MX730417"]
-  expect tab.texts(css(".near-miss")) == ["Not TAG0001. That serial is on record for another tire."]
+  expect tab.texts(css(".near-miss"))
+    == ["Not TAG0001 (read as *). That serial is on record for another tire."]
+}
+
+test "a tagged tire keeps its tag, beside the fullest reading of its serial" {
+  set_time_limit(2m)
+  tab = after_tagging("T1 1L", "LL88*15")
+  expect record_at(tab, "T1 1L") == ["TAG0001", "(read as LL88*15)", "15.0 mm"]
+  read_at(tab, 120_000, "T1 1L", "LL880315", "14.2")
+  expect status_at(tab, "T1 1L") == "In place"
+  expect tab.texts(css("#inspector .read-as")) == ["(read as LL88*15)", "(read as LL88*15)"]
+  close_audit(tab)
+  expect record_at(tab, "T1 1L") == ["TAG0001", "(read as LL880315)", "14.2 mm"]
+  read_at(tab, 130_000, "T1 1L", "LL881*", "13.4")
+  expect offered(tab).is_empty()
+  tab.click("Moves")
+  expect tab.texts(css(".gone"))
+    == ["TAG0001 (read as LL880315), which was here, is unaccounted for."]
+  read_at(tab, 130_000, "T1 1L", "TAG0001", "13.4")
+  expect status_at(tab, "T1 1L") == "In place"
+  close_audit(tab)
+  tab.click("Records")
+  tab.type(css("input[type=search]"), "880315")
+  test_tabs.wait(1s)
+  expect tab.texts(css("td .serial")) == ["TAG0001 (read as LL880315)"]
+}
+
+test "what was read can be corrected, and goes when the record is renamed" {
+  set_time_limit(2m)
+  tab = after_tagging("T1 1L", "LL88*15")
+  edit_record(tab, "TAG0001")
+  tab.type("Serial read as", "LL89…")
+  tab.click("Save tire")
+  expect tab.has_text(css("dialog [role=alert]"), "What was read of a serial has up to 24")
+  tab.type("Serial read as", "ll89*")
+  tab.click("Save tire")
+  read_at(tab, 120_000, "T1 1L", "LL891*", "14.2")
+  expect status_at(tab, "T1 1L") == "In place"
+  for name in ["TAG0007", "LL890315"] {
+    edit_record(tab, "TAG0001")
+    tab.type("Serial", name)
+    expect not tab.is_visible("Serial read as")
+    tab.click("Save tire")
+    expect record_at(tab, "T1 1L") == [name, "15.0 mm"]
+    tab.click("Undo")
+  }
 }

@@ -224,8 +224,20 @@ pub fn Audit.save_tire(edit self, tire: Tire, replacing: Tire?) {
       and saved.new_work == tire.new_work
   }
 
-  var records = copy @fleet
-  records.save_tire(tire, replacing: replacing)
+  // Renaming a record drops what was read of its serial, and nothing else changes on the way.
+  spec kept = if replacing is some(seen) and seen.serial != tire.serial {
+    none
+  } else {
+    tire.read_as
+  }
+
+  claim if succeeds {
+    @fleet.tires.get(tire.serial) == Tire { ..tire, read_as: kept }
+  }
+
+  var records = copy @fleet, saved = copy tire
+  if replacing is some(seen) and seen.serial != tire.serial { saved.read_as = none }
+  records.save_tire(saved, replacing: replacing)
   is_in_step = if @asks_when_work_came(replacing) {
     tire.work is none or tire.work == replacing?.work
   } else {

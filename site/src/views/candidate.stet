@@ -3,12 +3,14 @@ import ../rules/plausibility { Sighting, Span }
 import ../rules/serial { Pattern, Serial, line_up, smudge }
 import ../rules/tire { Millimeters, Tire }
 import ../state
+import ./read_as { ReadAs }
 import ./words
 
 pub view Candidate(tire: Tire, sighting: Sighting, children: view()) {
   <li class="candidate">
     <div class="who">
       <MarkedSerial serial={tire.serial} pattern={sighting.reading.serial}/>
+      <ReadAs tire={tire}/>
       <small>
         match tire.place {
           :fitted(wheel) if wheel == sighting.wheel => "Recorded here"

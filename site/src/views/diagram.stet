@@ -2,6 +2,7 @@
 import ../drafts
 import ../rules/vehicle { Vehicle, Wheel }
 import ../state
+import ./read_as { ReadAs }
 import ./status_badge { StatusBadge }
 
 pub view Diagram(vehicle: Vehicle, selected: Wheel?, on.select: Wheel) {
@@ -34,6 +35,7 @@ view WheelButton(wheel: Wheel, is_selected: Bool, on.click) {
       <small>"Record"</small>
       if state.fleet.tire_at(wheel) is some(tire) {
         <span class="serial">{tire.serial}</span>
+        <ReadAs tire={tire}/>
         <span>"{tire.tread} mm"</span>
       } else {
         <span>"No tire"</span>

@@ -5,6 +5,7 @@ import ../rules/plausibility
 import ../rules/vehicle { Wheel }
 import ../selection
 import ../state
+import ./read_as { ReadAs }
 import ./size_field { SizeField }
 import ./status_badge { StatusBadge }
 import ./verdict { Preview, VerdictPanel }
@@ -44,7 +45,7 @@ pub view Inspector(wheel: Wheel) {
       <p>
         "Axle {wheel.axle}, {wheel.spot.label}. "
         if state.fleet.tire_at(wheel) is some(tire) {
-          "On record: " <span class="serial">{tire.serial}</span>
+          "On record: " <span class="serial">{tire.serial}</span> <ReadAs tire={tire}/>
         } else {
           "No tire on record."
         }

@@ -6,6 +6,7 @@ import ../rules/vehicle { Wheel }
 import ../screens
 import ../state
 import ./candidate { MarkedSerial, Wear }
+import ./read_as { ReadAs }
 import ./status_badge { StatusBadge }
 import ./story_card { StoryCard }
 import ./verdict { Choices, NearMisses }
@@ -91,6 +92,7 @@ view MoveEvidence(move: Move) {
   <div class="identity row">
     if tire is some(known) {
       <MarkedSerial serial={known.serial} pattern={reading.serial}/>
+      <ReadAs tire={known}/>
     } else {
       <span class="serial">{reading.serial}</span>
       if move.serial is some(tag) and tag != reading.serial { <small>"to be tagged {tag}"</small> }
@@ -104,7 +106,9 @@ view MoveEvidence(move: Move) {
     </button>
   </div>
   if state.unaccounted.first_where(it => it.wheel() == move.to) is some(gone) {
-    <small class="gone warning">"{gone.serial}, which was here, is unaccounted for."</small>
+    <small class="gone warning">
+      {gone.serial} <ReadAs tire={gone}/> ", which was here, is unaccounted for."
+    </small>
   }
   <div class="warnings"><NearMisses sighting={sighting} is_beside_move={true}/></div>
 }

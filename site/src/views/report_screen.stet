@@ -8,6 +8,7 @@ import ../rules/closing { Report }
 import ../rules/moves { Move }
 import ../rules/tire { Tire }
 import ../state
+import ./read_as { ReadAs }
 import ./story_card { StoryCard }
 import ./tire_table { TireList }
 import ./words
@@ -149,7 +150,9 @@ view MovedTire(move: Move, report: Report) {
   tire = report.fleet.tire_at(move.to) else return
 
   <span class="moved-tire">
-    <span class="serial">{tire.serial}</span> ", {tire.tread} mm"
+    <span class="serial">{tire.serial}</span>
+    if move.from is not none { <ReadAs tire={tire}/> }
+    ", {tire.tread} mm"
     if move.from is none and tire.read_as is some(kept) {
       <small class="warning">
         "Serial read as {kept}. Mark the tire {tire.serial}, or give its record the full serial."

@@ -2,6 +2,7 @@
 import widgets/dialog
 import widgets/toasts
 import ../rules/fleet { Refusal }
+import ../rules/serial
 import ../rules/tire { Place, Timing, Tire, WorkKind }
 import ../rules/tire_form { Mistake, NewWorkForm, TireForm }
 import ../state
@@ -46,6 +47,7 @@ view Editor(replacing: Tire?, first: TireForm, on.close) {
   var problem: Text? = none
 
   live title = if replacing is some(tire) { "Tire {tire.serial}" } else { "Add a tire" }
+  live is_renamed = replacing is some(tire) and serial.read_serial(@form.serial) != tire.serial
 
   fn save() {
     state.save_tire(@form.read(), replacing) catch error {
@@ -85,6 +87,12 @@ view Editor(replacing: Tire?, first: TireForm, on.close) {
     <form on.submit={save()}>
       <div class="fields">
         <label>"Serial" <input class="serial" autocomplete="off" value={edit @form.serial}/></label>
+        if @form.is_tagged() and not @is_renamed {
+          <label>
+            "Serial read as"
+            <input class="serial" autocomplete="off" value={edit @form.read_as}/>
+          </label>
+        }
         <SizeField id="record-size" text={@form.size} on.input={@form.size = value}/>
         <PlaceField first={first.place} place={@form.place} on.change={move_to(value)}/>
         <label>

@@ -6,7 +6,17 @@ import ../rules/serial { Serial }
 import ../rules/tire { Depth, Tire }
 import ./words
 
-data Row { serial: Serial, place: Text, status: Text, size: Text, tread: Depth, remarks: Text }
+// `name` has what was read beside a tag, so that a search finds the tire by either.
+data Row {
+  serial: Serial,
+  name: Text,
+  place: Text,
+  status: Text,
+  size: Text,
+  tread: Depth,
+  remarks: Text,
+}
+
 Row is fields.Fields
 
 fn row_for(tire: Tire) -> Row {
@@ -15,6 +25,11 @@ fn row_for(tire: Tire) -> Row {
     tire.work_after().map(it => "{words.work(it)} after this audit's measurement") else ""
   Row {
     serial: tire.serial,
+    name: if tire.read_as is some(kept) {
+      "{tire.serial} {words.read_as(kept)}"
+    } else {
+      tire.serial
+    },
     place: words.place(tire.place),
     status: match tire.place {
       :fitted(_) => "Fitted"
@@ -29,7 +44,7 @@ fn row_for(tire: Tire) -> Row {
 
 pub view TireTable(tires: List<Tire>, on.edit: Tire) {
   live columns = [
-    column("serial", "Serial"),
+    column("name", "Serial"),
     column("place", "Position"),
     column("status", "Status", filter: true, hidden: true),
     column("size", "Size", filter: true),
@@ -52,7 +67,7 @@ pub view TireTable(tires: List<Tire>, on.edit: Tire) {
           <Icon name={icons.pencil}/>
         </button>
       } else {
-        <span class.serial={field == "serial"}>{@table.cell_text(row, field)}</span>
+        <span class.serial={field == "name"}>{@table.cell_text(row, field)}</span>
       }
     }
   </data_table.DataTable>
@@ -61,7 +76,7 @@ pub view TireTable(tires: List<Tire>, on.edit: Tire) {
 // A short list needs no toolbar, and is all on one page so that it prints.
 pub view TireList(tires: List<Tire>, label: Str, empty: Str) {
   live columns = [
-    column("serial", "Serial"),
+    column("name", "Serial"),
     column("place", "Position"),
     column("size", "Size"),
     column("tread", "Last tread (mm)", numeric: true),
@@ -72,7 +87,7 @@ pub view TireList(tires: List<Tire>, label: Str, empty: Str) {
 
   <data_table.Table table={@table} label={label} empty={empty}>
     view cell(row, field) {
-      <span class.serial={field == "serial"}>{@table.cell_text(row, field)}</span>
+      <span class.serial={field == "name"}>{@table.cell_text(row, field)}</span>
     }
   </data_table.Table>
 }

@@ -5,6 +5,7 @@ import ../rules/identify { Verdict }
 import ../rules/plausibility { Sighting }
 import ../state
 import ./candidate { Candidate, Stranger }
+import ./read_as { ReadAs }
 import ./tire_dialog
 import ./words
 
@@ -129,7 +130,7 @@ pub view NearMisses(sighting: Sighting, is_beside_move: Bool = false) {
   }
   for miss in misses[..min(misses.size, most_listed)] key miss.tire.serial {
     <p class="near-miss">
-      <b>"Not " <span class="serial">{miss.tire.serial}</span> ". "</b>
+      <b>"Not " <span class="serial">{miss.tire.serial}</span> <ReadAs tire={miss.tire}/> ". "</b>
       {words.objection(miss.objection, miss.tire, sighting.reading)}
     </p>
     match miss.objection {

@@ -15,6 +15,8 @@ pub fn tread_span(span: Span) -> Text {
   if span.low == span.high { "{span.low}" } else { "{span.low}–{span.high}" }
 }
 
+pub fn read_as(kept: Str) -> Text { "(read as {kept})" }
+
 pub fn work(done: Work) -> Text { "{done.kind.label} to {done.tread} mm" }
 
 pub fn objection(reason: Objection, tire: Tire, reading: Reading) -> Text {
