@@ -101,3 +101,16 @@ test "what was read can be corrected, and goes when the record is renamed" {
     tab.click("Undo")
   }
 }
+
+test "a tag isn't given out again after its record is renamed" {
+  set_time_limit(2m)
+  tab = after_tagging("T1 1L", "LL88*15")
+  edit_record(tab, "TAG0001")
+  tab.type("Serial", "LL880315")
+  tab.click("Save tire")
+  tab.reload()
+  read_at(tab, 120_000, "R1 1R", "KU55*", "15.0")
+  tab.click("Confirm a new tire at R1 1R")
+  tab.click("Moves")
+  expect tab.texts(css(".identity small")) == ["to be tagged TAG0002"]
+}
