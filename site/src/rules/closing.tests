@@ -1,5 +1,5 @@
 import ./audit { Identity }
-import ./helpers { audit_of, fitted, reading, stored, tagged, wheel }
+import ./helpers { audit_of, fitted, reading, stored, tagged, vehicle_with, wheel }
 import ./plausibility
 import ./serial
 import ./sheet
@@ -240,4 +240,31 @@ test "a tire that stays put is in place at every audit, whatever is read of it e
   }
 
   expect closed(audit).tires.size == 1
+}
+
+type Fate = stays | renamed | removed | leaves_with_vehicle
+type Fates = List<Fate> where it.size <= 8
+
+test "no tag is given out twice, whatever becomes of each record" (fates: Fates) {
+  var fleet = Fleet(), given = Set<Text>()
+  for index, fate in fates {
+    at = wheel("V{index} 1L")
+    fleet.add_vehicle(vehicle_with(at.vehicle, "T2"))
+    var audit = Audit(fleet)
+    audit.enter(at, :tire(reading("N{index}*", 15.0)))
+    audit.confirm(at, :unrecorded)
+    audit = Audit(closed(audit))
+    tire = copy audit.fleet.tire_at(at) else panic("it was confirmed there")
+    expect not given.has(tire.serial)
+    given.add(tire.serial)
+    fleet = audit.fleet
+    match fate {
+      :stays => {}
+      :renamed => fleet.save_tire(fitted(at.label(), "N{index}1", 15.0), replacing: tire)
+      :removed => fleet.remove_tire(tire)
+      :leaves_with_vehicle => fleet.remove_vehicle(at.vehicle)
+    }
+
+    fleet = json.decode<Fleet>(json.encode(fleet))
+  }
 }
