@@ -124,7 +124,7 @@ pub fn save_tire(tire: Tire, replacing: Tire?) {
 
 pub fn remove_tire(tire: Tire) { change_records(records => records.remove_tire(tire)) }
 
-pub live has_work_to_lose = @report is not none or (@audit != sample.yard and @fleet != Fleet())
+pub live has_work_to_lose = @report is not none or (@audit != sample.yard and not @fleet.is_empty())
 
 pub fn start_from(records: Fleet) { change(saved => saved = Saved { audit: Audit(records) }) }
 

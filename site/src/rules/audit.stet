@@ -152,12 +152,13 @@ pub fn Audit.confirm(edit self, wheel: Wheel, identity: Identity) {
     not reading.serial.bytes.all(is_readable) or @confirmed.get(wheel) == reading.serial
   }
 
-  // Otherwise it's always accepted, under a tag that wasn't read on any tire in the yard.
+  // Otherwise it's always accepted, under a tag that has never been on record, and wasn't read on
+  // any tire in the yard.
   claim if identity is :unrecorded
       and @reading_at(wheel) is some(reading)
       and not reading.serial.bytes.all(is_readable) {
     succeeds
-      and is_tag(@confirmed.get(wheel) else "")
+      and (@confirmed.get(wheel) is some(tag) and is_tag(tag) and not @fleet.has_used(tag))
       and every at, _ in @findings { @reading_at(at)?.serial != @confirmed.get(wheel) }
   }
 
@@ -197,8 +198,8 @@ pub fn Audit.unconfirm(edit self, wheel: Wheel) {
 fn Audit.unused_tag(self) -> Serial {
   var number = 1
   loop {
-    tag = "TAG{number.zero_pad(4)}"
-    is_in_use = @fleet.tires.has(tag)
+    tag: Serial = "TAG{number.zero_pad(4)}"
+    is_in_use = @fleet.has_used(tag)
       or @wheel_confirmed_for(tag) is not none
       or @findings.any((_, finding) => finding is :tire(reading) and reading.serial == tag)
     if not is_in_use { return tag }

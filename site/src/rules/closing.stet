@@ -83,6 +83,7 @@ pub fn close(audit: Audit, date: time.Date) -> Report? {
   }
 
   claim if result is some(report) { identical(report.fleet.vehicles, audit.fleet.vehicles) }
+  claim if result is some(report) { report.fleet.remembers_the_tags_of(audit.fleet) }
 
   claim if result is some(report) {
     report.date == date
@@ -195,6 +196,7 @@ spec fn was_at(audit: Audit, serial: Serial, wheel: Wheel?) -> Bool {
 
 fn corrected(audit: Audit) -> Fleet {
   claim identical(result.vehicles, audit.fleet.vehicles)
+  claim result.remembers_the_tags_of(audit.fleet)
   claim every wheel, serial in audit.confirmed {
     is_recorded_as_found(result, audit, serial, wheel)
   }
@@ -212,6 +214,7 @@ fn corrected(audit: Audit) -> Fleet {
   fleet.vacate(Set.of(audit.findings.keys()))
   for wheel, serial in audit.confirmed {
     invariant identical(fleet.vehicles, audit.fleet.vehicles)
+    invariant fleet.remembers_the_tags_of(audit.fleet)
 
     // The prover can do without this, but only after a long search.
     invariant every at, done in audit.confirmed {
@@ -262,7 +265,7 @@ fn as_found(audit: Audit, wheel: Wheel, serial: Serial, reading: Reading) -> Tir
   }
 }
 
-fn reading_to_keep(before: Tire?, serial: Serial, pattern: Pattern) -> Pattern? {
+fn reading_to_keep(before: read Tire?, serial: Serial, pattern: Pattern) -> Pattern? {
   tire = before else return if is_tag(serial) and pattern != serial { pattern } else { none }
   kept = try tire.read_as
   is_better = not agrees(pattern, serial) and readable_count(pattern) > readable_count(kept)

@@ -1,6 +1,6 @@
 // The haulier's records.
 import json { Json }
-import ./serial { Pattern, Serial, is_whole }
+import ./serial { Pattern, Serial, is_tag, is_whole }
 import ./tire { Odometer, Reading, Tire }
 import ./vehicle { Name, Vehicle, Wheel }
 
@@ -27,6 +27,8 @@ pub fn Refusal.message(self) -> Text {
 pub type Fleet {
   pub readonly vehicles: Map<Name, Vehicle> = Map(),
   pub readonly tires: Map<Serial, Tire> = Map(),
+  // A tire may still bear its tag after the record has been renamed or removed.
+  retired_tags: Set<Serial> = Set(),
 }
   // A tire has one record, with one place in it, so it's never in two positions at once.
   claim every serial, tire in @tires { tire.serial == serial }
@@ -46,6 +48,16 @@ pub type Fleet {
 pub Fleet is Json
 
 pub fn Fleet.new() -> Fleet { Fleet {} }
+
+pub fn Fleet.is_empty(self) -> Bool { @vehicles.is_empty() and @tires.is_empty() }
+
+pub fn Fleet.has_used(self, tag: Serial) -> Bool { @tires.has(tag) or @retired_tags.has(tag) }
+
+pub spec fn Fleet.remembers_the_tags_of(self, earlier: Fleet) -> Bool {
+  every tag: Serial {
+    if is_tag(tag) and earlier.has_used(tag) { @has_used(tag) }
+  }
+}
 
 pub fn Fleet.has_wheel(self, wheel: Wheel) -> Bool { is_on(@vehicles, wheel) }
 
@@ -138,6 +150,7 @@ pub fn Fleet.last_odometer(self, name: Str) -> Odometer? {
 
 pub fn Fleet.add_vehicle(edit self, vehicle: Vehicle) {
   claim identical(@tires, old @tires)
+  claim @remembers_the_tags_of(old self)
   claim fails == old @vehicles.has(vehicle.name)
   claim if succeeds { @vehicles.get(vehicle.name) == vehicle }
   claim every name, other in old @vehicles { @vehicles.get(name) == other }
@@ -157,6 +170,12 @@ pub fn Fleet.remove_vehicle(edit self, name: Str) {
       == if tire.place is :fitted(wheel) and wheel.vehicle == name { none } else { tire }
   }
 
+  claim @remembers_the_tags_of(old self)
+
+  for serial, tire in @tires {
+    if tire.wheel()?.vehicle == name and is_tag(serial) { @retired_tags.add(serial) }
+  }
+
   @vehicles.retain((other, _) => other != name)
   @tires.retain((_, tire) => tire.wheel()?.vehicle != name)
 }
@@ -168,6 +187,7 @@ pub fn Fleet.save_tire(edit self, tire: Tire, replacing: Tire? = none) {
   // No record is overwritten by someone who hasn't seen it as it stands.
   claim every serial, other in old @tires { other == replacing or @tires.get(serial) == other }
   claim identical(@vehicles, old @vehicles)
+  claim @remembers_the_tags_of(old self)
   claim every serial, _ in @tires { serial == tire.serial or (old @tires).has(serial) }
   claim if succeeds and replacing is some(seen) {
     seen.serial == tire.serial or not @tires.has(seen.serial)
@@ -199,16 +219,19 @@ pub fn Fleet.save_tire(edit self, tire: Tire, replacing: Tire? = none) {
 // Nor is a record removed by someone who hasn't seen it as it stands.
 pub fn Fleet.remove_tire(edit self, seen: Tire) {
   claim succeeds == (old @tires.get(seen.serial) == seen)
+  claim @remembers_the_tags_of(old self)
   claim every serial: Serial {
     @tires.get(serial) == if old @tires.get(serial) == seen { none } else { old @tires.get(serial) }
   }
 
   if @tires.get(seen.serial) != seen { fail Refusal.record_changed }
+  if is_tag(seen.serial) { @retired_tags.add(seen.serial) }
   @tires.retain((serial, _) => serial != seen.serial)
 }
 
 // Marks every tire that's on one of these wheels as missing from it.
 pub fn Fleet.vacate(edit self, wheels: Set<Wheel>) {
+  claim @remembers_the_tags_of(old self)
   claim identical(@vehicles, old @vehicles)
   claim every serial, _ in @tires { (old @tires).has(serial) }
   claim every serial, tire in old @tires {
@@ -226,6 +249,7 @@ pub fn Fleet.vacate(edit self, wheels: Set<Wheel>) {
 }
 
 pub fn Fleet.file_work(edit self) {
+  claim @remembers_the_tags_of(old self)
   claim identical(@vehicles, old @vehicles)
   claim every serial, _ in @tires { (old @tires).has(serial) }
   claim every serial, tire in old @tires { @tires.get(serial) == tire.with_work_filed() }

@@ -104,10 +104,7 @@ fn read_rows(text: Str, separator: csv.Separator) -> Fleet {
     }
   }
 
-  if fleet.vehicles.is_empty() and fleet.tires.is_empty() {
-    refuse("The file has no records in it.")
-  }
-
+  if fleet.is_empty() { refuse("The file has no records in it.") }
   fleet
 }
 

@@ -2,7 +2,6 @@
 import icons { Icon }
 import widgets/menus
 import ../files
-import ../rules/fleet { Fleet }
 import ../state
 import ./starting { ImportButton, SheetHelp }
 import ./tire_dialog
@@ -19,7 +18,7 @@ pub view RecordsScreen() {
     </hgroup>
     <div class="row">
       <ImportButton/>
-      <button disabled={state.fleet == Fleet()} on.click={files.download_records(state.fleet)}>
+      <button disabled={state.fleet.is_empty()} on.click={files.download_records(state.fleet)}>
         <Icon name={icons.download}/>"Export CSV"
       </button>
       <menus.Menu class="ghost icon" aria-label="More">

@@ -52,7 +52,8 @@ pub fn may_replace(question: Str) -> Bool {
   claim if result {
     dialog.confirm returned true
       or (old state.report is none
-        and (old state.audit == sample.yard or old state.fleet == Fleet()))
+        and (old state.audit == sample.yard
+          or (old state.fleet.vehicles.is_empty() and old state.fleet.tires.is_empty())))
   }
 
   if not state.has_work_to_lose { return true }
