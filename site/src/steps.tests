@@ -1,5 +1,5 @@
 // Things that a fitter does on the page, for the page tests to share.
-import json
+import json { Json }
 import test_tabs { BrowserTab, css }
 import ./rules/audit { Audit }
 import ./rules/helpers { usual_size }
@@ -10,9 +10,13 @@ pub fn open_audit(tab: BrowserTab, audit: Audit) {
   tab.reload()
 }
 
+// Only a saved type is written with its version, without which it would be read as an older one.
+data Slot { audit: Audit }
+Slot is Json { is_saved = true }
+
 // Saves an audit as another tab would, in the moment before this one hears of it.
 pub fn save_unheard(tab: BrowserTab, audit: Audit) {
-  tab.store(:unsent, "tire-audit", "\{\"audit\":{json.encode(audit)}}", is_heard: false)
+  tab.store(:unsent, "tire-audit", json.encode(Slot { audit }), is_heard: false)
 }
 
 pub fn open_vehicle(tab: BrowserTab, name: Str) { tab.click(css("[data-vehicle='{name}']")) }

@@ -1,6 +1,8 @@
 // Follows a tire whose serial can't be read in full from one audit to the next.
+import json
 import test_tabs { BrowserTab, css, open_tab }
-import ./rules/helpers { audit_of, three_tires }
+import ./rules/helpers { audit_of, fitted, three_tires }
+import ./rules/tire { Tire }
 import ./steps { close_audit, edit_record, open_audit, read_at, record_at, status_at }
 
 with test_tabs
@@ -113,4 +115,14 @@ test "a tag isn't given out again after its record is renamed" {
   tab.click("Confirm a new tire at R1 1R")
   tab.click("Moves")
   expect tab.texts(css(".identity small")) == ["to be tagged TAG0002"]
+}
+
+test "a tire that an older save tagged is known by the reading in its note" {
+  tire = Tire { ..fitted("T1 1L", "TAG0001", 15.0), note: "Serial read as LL88*15" }
+  audit = audit_of([tire], [("T1 1L", "*0315", 14.2)])
+  tab = open_tab("/")
+  tab.store(:unsent, "tire-audit", "\{\"audit\":{json.encode(audit)}}")
+  tab.reload()
+  expect status_at(tab, "T1 1L") == "In place"
+  expect record_at(tab, "T1 1L") == ["TAG0001", "(read as LL88*15)", "15.0 mm"]
 }

@@ -135,7 +135,10 @@ fn add_row(edit fleet: Fleet, row: csv.Reader) {
     note: cell(row, "note"),
   }
 
-  fleet.save_tire(form.read())
+  tire = form.read()
+  fleet.save_tire(
+    if row.names.has("serial_read_as") { tire } else { tire.with_reading_from_note() }
+  )
 }
 
 fn name_in(row: csv.Reader) -> Name {

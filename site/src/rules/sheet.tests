@@ -156,3 +156,11 @@ test "a tag that's changed to the real serial in a spreadsheet drops what was re
   expect read_records(text.replace("TAG0001", "LL880315")) == fleet_of([stored("LL880315", 15.0)])
   expect read_records(text.replace("LL88*15", "LL88…15")) fails Problem { .. }
 }
+
+test "an older export has a tagged tire's reading in its note" {
+  rows = "T1,S2,1L,TAG0001,11R22.5,9,Serial read as LL88*15\n,,,A1,11R22.5,9,Serial read as A*\n,,,TAG0002,11R22.5,9,CUT"
+  expect read_records("{header},note\n{rows}").tires
+      .values()
+      .map(it => (it.read_as else "", it.note))
+    == [("LL88*15", ""), ("", "Serial read as A*"), ("", "CUT")]
+}

@@ -43,7 +43,33 @@ pub data Tire {
   note: Text = "",
 } where read_as is none or is_tag(serial)
 
-pub Tire is Json
+pub Tire is Json {
+  version = 2
+
+  fn upgrade(take old: TireV1) -> Tire {
+    TireV1 { serial, size, place, tread, odometer, work, note } = take old
+    Tire { serial, size, place, tread, odometer, work, note }.with_reading_from_note()
+  }
+}
+
+data TireV1 {
+  key serial: Serial,
+  size: TireSize,
+  place: Place,
+  tread: Depth,
+  odometer: Odometer? = none,
+  work: Work? = none,
+  note: Text = "",
+}
+
+pub TireV1 is Json
+
+// Older saves and spreadsheets have what was read of a tagged tire only as its note.
+pub fn Tire.with_reading_from_note(self) -> Tire {
+  if not is_tag(@serial) { return self }
+  kept = Pattern.of(@note.strip_prefix("Serial read as ") else "") else return self
+  Tire { ..self, read_as: kept, note: "" }
+}
 
 pub data Reading { serial: Pattern, size: TireSize, tread: Depth }
 pub Reading is Json
