@@ -1,8 +1,10 @@
 // What the fitter is shown, so that he can judge an identity for himself.
 import ./audit { Audit }
+import ./moves { Move, Story }
 import ./plausibility { Sighting }
 import ./serial { Pattern }
 import ./tire { Objection, Tire }
+import ./vehicle { Wheel }
 
 // Fewer characters than this agree with too many serials to be worth a mention.
 const telling_characters = 3
@@ -58,4 +60,21 @@ pub fn looks_cut_short(audit: Audit, pattern: Pattern) -> Bool {
       (recorded, tire) => recorded.contains(pattern)
         or (tire.read_as is some(kept) and kept != pattern and kept.contains(pattern))
     )
+}
+
+// Beside a move, it goes without saying that the tire on record has another serial.
+pub fn NearMiss.is_warning(self) -> Bool { @objection is not :other_serial }
+
+// A slip in the reading may have hidden the tire that's really there.
+fn has_warning(audit: Audit, wheel: Wheel) -> Bool {
+  reading = audit.reading_at(wheel) else return false
+  looks_cut_short(audit, reading.serial)
+    or near_misses(audit, plausibility.sighting(audit, wheel, reading)).any(miss => miss.is_warning())
+}
+
+// Lists the moves that "Confirm all moves" leaves for the fitter to look at.
+pub fn left_for_a_look(audit: Audit, stories: [Story]) -> List<Move> {
+  stories
+    .filter(story => story.kind is :replacement)
+    .flat_map(story => story.moves.filter(move => not move.is_confirmed and has_warning(audit, move.to)))
 }

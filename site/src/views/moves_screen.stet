@@ -1,7 +1,10 @@
 // The screen on which the fitter settles what's open, and confirms the moves.
 import icons { Icon }
+import widgets/toasts
+import ../rules/evidence
 import ../rules/identify { Verdict }
 import ../rules/moves { Move, Story }
+import ../rules/tire { Tire }
 import ../rules/vehicle { Wheel }
 import ../screens
 import ../state
@@ -15,6 +18,7 @@ import ./words
 pub view MovesScreen() {
   questions = state.wheels.filter(wheel => state.status_at(wheel) is :undecided | :recheck)
   waiting = state.stories.flat_map(story => story.moves.filter(move => not move.is_confirmed))
+  left = evidence.left_for_a_look(state.audit, state.stories)
 
   <header class="screen-head">
     <hgroup>
@@ -24,13 +28,18 @@ pub view MovesScreen() {
       </p>
     </hgroup>
     if not waiting.is_empty() {
-      <button on.click={confirm(waiting)}>
+      <button on.click={confirm_all(waiting.filter(move => not left.has(move)))}>
         <Icon name={icons.check_check}/>"Confirm all moves"
       </button>
     } else if questions.is_empty() and not state.audit.findings.is_empty() {
       <a class="button primary" href="?screen=report">"Go on to the report"</a>
     }
   </header>
+  if not left.is_empty() {
+    <p class="alert warning left-for-a-look" role="status">
+      "{left.size.with_noun("replacement is", "replacements are")} left for a look. “Confirm all moves” skips any that has a warning about its reading."
+    </p>
+  }
   if state.stories.is_empty() and questions.is_empty() {
     <p class="empty">
       if state.audit.findings.is_empty() {
@@ -57,6 +66,14 @@ fn confirm(moves: [Move]) {
   state.confirm(moves.filter(move => not move.is_confirmed).map(move => (move.to, move.identity())))
 }
 
+fn confirm_all(moves: [Move]) {
+  if moves.is_empty() {
+    return toasts.show("Each move that's left has a warning, so confirm it on its own card.")
+  }
+
+  confirm(moves)
+}
+
 view OpenStory(story: Story) {
   <StoryCard story={story} fleet={state.fleet}>
     view detail(move) { <MoveEvidence move={move}/> }
@@ -80,7 +97,7 @@ view OpenStory(story: Story) {
 view MoveEvidence(move: Move) {
   sighting = state.sighting_at(move.to) else return
   reading = sighting.reading
-  tire = state.fleet.tires.get(move.serial else "")
+  tire: read Tire? = state.fleet.tires.get(move.serial else "")
 
   <div class="evidence">
     if tire is some(known) {

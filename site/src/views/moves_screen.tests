@@ -1,5 +1,5 @@
 import test_tabs { BrowserTab, css, open_tab }
-import ../rules/helpers { audit_of, fitted, stored }
+import ../rules/helpers { audit_of, fitted, stored, three_tires }
 import ../rules/tire { Depth, Tire }
 import ../steps { open_audit, save_unheard }
 
@@ -119,6 +119,11 @@ test "each warning at a wheel is repeated beside its move, wherever the tire see
       tab.click("Moves")
       expect not warnings.is_empty()
       expect tab.texts(css(".move :is(.alert, .near-miss, .mend)")) == warnings
+
+      // Only a replacement is held back by its warning.
+      is_replacement = tab.texts(css(".story h3")) == ["Replacement: T1"]
+      tab.click("Confirm all moves")
+      expect tab.is_visible("Go on to the report") != is_replacement
     }
   }
 }
@@ -132,4 +137,37 @@ test "no move is confirmed if another tab has just ruled one of them out" {
   expect tab.has_text(css("body"), "so it wasn't confirmed")
   tab.reload()
   expect progress(tab) == ["2", "2 moves to confirm, and 0 wheels for you to settle."]
+}
+
+test "confirming everything leaves each replacement that has a warning to its own card" {
+  set_time_limit(2m)
+  tab = open_tab("/?screen=moves")
+  found: List<(Str, Str, Depth)> = [
+    ("T1 1L", "0417", 8.5), ("T1 1R", "GY27104?", 6.0), ("R1 1L", "LL88*15", 15.0),
+  ]
+  open_audit(tab, audit_of(three_tires(), found))
+  tab.click("Confirm all moves")
+  expect progress(tab) == ["2", "2 moves to confirm, and 0 wheels for you to settle."]
+  expect tab.is_visible("Withdraw Replacement: R1")
+  expect tab.texts(css(".left-for-a-look")) == [
+    "2 replacements are left for a look. “Confirm all moves” skips any that has a warning about its reading.",
+  ]
+
+  tab.click("Confirm all moves")
+  expect tab.is_visible("Each move that's left has a warning, so confirm it on its own card.")
+  tab.click("Report")
+  expect tab.is_disabled("Close audit and correct records")
+  tab.click("Moves")
+  tab.click("Confirm Replacement: T1")
+  expect tab.count(css(".left-for-a-look")) == 0
+  tab.click("Report")
+  expect not tab.is_disabled("Close audit and correct records")
+}
+
+test "a warning holds back just its own replacement on a card" {
+  tab = open_tab("/?screen=moves")
+  open_audit(tab, audit_of(three_tires(), [("T1 1L", "0417", 8.5), ("T1 1R", "LL88*15", 15.0)]))
+  tab.click("Confirm all moves")
+  expect progress(tab)[0] == "1" and tab.is_visible("to be tagged TAG0001")
+  expect tab.has_text(css(".left-for-a-look"), "1 replacement is left for a look.")
 }

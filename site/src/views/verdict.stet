@@ -117,11 +117,10 @@ view ChoiceButton(sighting: Sighting, identity: Identity) {
   }
 }
 
-// Beside a move, it goes without saying that the tire on record has another serial.
 pub view NearMisses(sighting: Sighting, is_beside_move: Bool = false) {
   pattern = sighting.reading.serial
   misses = evidence.near_misses(state.audit, sighting)
-    .filter(miss => not (is_beside_move and miss.objection is :other_serial))
+    .filter(miss => not is_beside_move or miss.is_warning())
 
   if evidence.looks_cut_short(state.audit, pattern) {
     <p class="alert warning">
