@@ -209,7 +209,7 @@ fn Audit.unused_tag(self) -> Serial {
 
 // Whether work on a tire has to be placed before this audit's measurement or after it. An answer
 // can still be changed while every reading is cleared.
-pub fn Audit.asks_when_work_came(self, tire: Tire?) -> Bool {
+pub fn Audit.asks_when_work_came(self, tire: read Tire?) -> Bool {
   @findings.any((_, finding) => finding is :tire(_))
     or (tire is some(seen) and not seen.new_work.is_empty())
 }

@@ -69,12 +69,15 @@ pub fn NearMiss.is_warning(self) -> Bool { @objection is not :other_serial }
 fn has_warning(audit: Audit, wheel: Wheel) -> Bool {
   reading = audit.reading_at(wheel) else return false
   looks_cut_short(audit, reading.serial)
-    or near_misses(audit, plausibility.sighting(audit, wheel, reading)).any(miss => miss.is_warning())
+    or near_misses(audit, plausibility.sighting(audit, wheel, reading))
+      .any(miss => miss.is_warning())
 }
 
 // Lists the moves that "Confirm all moves" leaves for the fitter to look at.
 pub fn left_for_a_look(audit: Audit, stories: [Story]) -> List<Move> {
   stories
     .filter(story => story.kind is :replacement)
-    .flat_map(story => story.moves.filter(move => not move.is_confirmed and has_warning(audit, move.to)))
+    .flat_map(
+      story => story.moves.filter(move => not move.is_confirmed and has_warning(audit, move.to))
+    )
 }

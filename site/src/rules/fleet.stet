@@ -109,6 +109,11 @@ pub fn Fleet.owner_of(self, pattern: Pattern) -> Serial? {
   if @tires.has(whole) { return whole }
   var owner: Serial? = none
   for serial, tire in @tires {
+    invariant if owner is some(it) { @tires.has(it) and not _rest.has(it) }
+    invariant every done, keeper in @tires {
+      _rest.has(done) or (keeper.read_as == pattern) == (owner == done)
+    }
+
     if tire.read_as != pattern { continue }
     if owner is not none { return none }
     owner = serial
@@ -170,12 +175,20 @@ pub fn Fleet.remove_vehicle(edit self, name: Str) {
       == if tire.place is :fitted(wheel) and wheel.vehicle == name { none } else { tire }
   }
 
+  claim every serial, _ in @tires { (old @tires).has(serial) }
   claim @remembers_the_tags_of(old self)
 
+  var retired = copy @retired_tags
   for serial, tire in @tires {
-    if tire.wheel()?.vehicle == name and is_tag(serial) { @retired_tags.add(serial) }
+    invariant every tag in @retired_tags { retired.has(tag) }
+    invariant every done, leaver in @tires {
+      _rest.has(done) or if leaver.wheel()?.vehicle == name and is_tag(done) { retired.has(done) }
+    }
+
+    if tire.wheel()?.vehicle == name and is_tag(serial) { retired.add(serial) }
   }
 
+  @retired_tags = retired
   @vehicles.retain((other, _) => other != name)
   @tires.retain((_, tire) => tire.wheel()?.vehicle != name)
 }

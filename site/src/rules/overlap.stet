@@ -2,7 +2,7 @@
 part of serial
 
 // The shortest text that agrees with two readings, and how many of its characters both have read.
-data Overlap { length: Int, shared: Size }
+data Overlap { length: Size, shared: Size } where shared <= length <= too_long
 
 // No serial is this long, so it also stands for readings that clash.
 const too_long = max_length + 1
@@ -44,7 +44,9 @@ fn overlaps(tails: [Overlap], one: [u8], other: [u8]) -> List<Overlap> {
   clash = Overlap { length: too_long, shared: 0 }
   var longer = List.filled(other.size + 1, clash)
   for at in reverse 0..other.size + 1 {
-    invariant every done in at..=other.size { longer[done].length == shortest(one, other[done..]) }
+    invariant every done in at..=other.size {
+      longer[done].length == min(shortest(one, other[done..]), too_long)
+    }
 
     facing = other.get(at)
     longer[at] = if mark == gap or facing == gap {
@@ -68,7 +70,7 @@ fn overlaps(tails: [Overlap], one: [u8], other: [u8]) -> List<Overlap> {
 fn can_coincide(one: u8, other: u8) -> Bool { one == other or one == smudge or other == smudge }
 
 fn Overlap.after(self, mark: u8, is_shared: Bool = false) -> Overlap {
-  if mark == gap { return self }
+  if mark == gap or @length == too_long { return self }
   Overlap { length: @length + 1, shared: @shared + if is_shared { 1 } else { 0 } }
 }
 
@@ -81,6 +83,7 @@ fn closer(one: Overlap, other: Overlap) -> Overlap {
 }
 
 spec fn are_overlaps(tails: [Overlap], one: [u8], other: [u8]) -> Bool {
-  tails.size == other.size + 1
-    and every at in 0..=other.size { tails[at].length == shortest(one, other[at..]) }
+  tails.size == other.size + 1 and every at in 0..=other.size {
+    tails[at].length == min(shortest(one, other[at..]), too_long)
+  }
 }

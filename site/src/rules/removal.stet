@@ -1,7 +1,8 @@
 // Takes a vehicle out of the fleet, perhaps in the middle of an audit.
 import ./audit { Audit }
+import ./fleet { Fleet }
 import ./identify { Verdict }
-import ./serial { Serial }
+import ./serial { Pattern, Serial }
 import ./tire { Tire }
 import ./vehicle { Wheel }
 
@@ -31,11 +32,51 @@ pub fn remove_vehicle(edit audit: Audit, name: Str) {
 
   claim if fails { identical(audit, old audit) } else { not audit.fleet.vehicles.has(name) }
 
-  finds = found_elsewhere(audit, identify.identify(audit), name)
-  if not finds.is_empty() { fail FoundElsewhere { finds } }
+  verdicts = identify.identify(audit)
+  finds = found_elsewhere(audit, verdicts, name)
+  if finds.first() is some(first) {
+    prove verdicts.get(first.wheel) is some(verdict)
+      and has_left_for(audit, name, first.wheel, verdict, first.serial)
+    fail FoundElsewhere { finds }
+  }
+
+  prove every wheel, verdict in verdicts {
+    every serial: Serial { not has_left_for(audit, name, wheel, verdict, serial) }
+  } by {
+    prove not finds.has(Find { serial, wheel })
+  }
+
   var fleet = copy audit.fleet
   fleet.remove_vehicle(name)
+  prove every wheel, verdict in verdicts {
+    if wheel.vehicle != name and audit.reading_at(wheel) is some(reading) {
+      fleet.owner_of(reading.serial) == audit.fleet.owner_of(reading.serial)
+    }
+  } by {
+    if wheel.vehicle != name and audit.reading_at(wheel) is some(reading) {
+      prove every serial, tire in audit.fleet.tires {
+        if audit.fleet.is_read_in_full(tire, reading.serial) { fleet.tires.get(serial) == tire }
+      } by {
+        prove not has_left_for(audit, name, wheel, verdict, serial)
+      }
+
+      the_owner_stays(audit.fleet, fleet, reading.serial)
+    }
+  }
+
   audit.change_records(fleet)
+}
+
+// A whole serial is still the same tire's, so long as no tire that it could name has left.
+proof fn the_owner_stays(before: Fleet, after: Fleet, pattern: Pattern) {
+  require every serial, tire in after.tires { before.tires.get(serial) == tire }
+  require every serial, tire in before.tires {
+    if before.is_read_in_full(tire, pattern) { after.tires.get(serial) == tire }
+  }
+
+  claim after.owner_of(pattern) == before.owner_of(pattern)
+
+  prove after.tires.has(pattern) == before.tires.has(pattern)
 }
 
 // Lists the tires that are recorded on a vehicle, and that may have been found on another.

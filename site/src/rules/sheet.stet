@@ -50,7 +50,7 @@ fn format_of(column: Str) -> csv.ColumnFormat {
   if column is "vehicle" | "serial" | "note" | "serial_read_as" { :words } else { :general }
 }
 
-fn row_for(fleet: Fleet, wheel: Wheel?, tire: Tire?) -> List<Text> {
+fn row_for(fleet: Fleet, wheel: Wheel?, tire: read Tire?) -> List<Text> {
   position: List<Text> = if wheel is some(at) {
     [at.vehicle, fleet.vehicles.get(at.vehicle)?.axle_codes() else "", at.code()]
   } else {

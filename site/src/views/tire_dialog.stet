@@ -30,7 +30,7 @@ pub fn record_work(tire: Tire) {
 }
 
 // During an audit, work goes in a row of its own, so that it can't be typed over earlier work.
-fn form_for(tire: Tire?) -> TireForm {
+fn form_for(tire: read Tire?) -> TireForm {
   var form = tire.map(TireForm.of) else TireForm {}
   if state.audit.asks_when_work_came(tire) { form.new_work.push(NewWorkForm {}) }
   form
