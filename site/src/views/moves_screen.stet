@@ -110,6 +110,7 @@ view MoveEvidence(move: Move) {
     if tire is some(known) {
       <MarkedSerial serial={known.serial} pattern={reading.serial}/>
       <ReadAs tire={known}/>
+      if known.read_as is not none { <small>"now read as {reading.serial}"</small> }
     } else {
       <span class="serial">{reading.serial}</span>
       if move.serial is some(tag) and tag != reading.serial { <small>"to be tagged {tag}"</small> }

@@ -1,5 +1,5 @@
 import test_tabs { BrowserTab, css, open_tab }
-import ../rules/helpers { audit_of, fitted, stored, three_tires }
+import ../rules/helpers { audit_of, fitted, stored, tagged, three_tires }
 import ../rules/tire { Depth, Tire }
 import ../steps { open_audit, save_unheard }
 
@@ -170,4 +170,14 @@ test "a warning holds back just its own replacement on a card" {
   tab.click("Confirm all moves")
   expect progress(tab)[0] == "1" and tab.is_visible("to be tagged TAG0001")
   expect tab.has_text(css(".left-for-a-look"), "1 replacement is left for a look.")
+}
+
+test "a tagged tire's move shows both readings of its serial" {
+  tab = open_tab("/?screen=moves")
+  open_audit(
+    tab,
+    audit_of([tagged("T1 1L", "TAG0001", "LL88*15", 15.0)], [("T1 1R", "*80315", 14.0)]),
+  )
+  expect tab.texts(css(".identity > :is(span, small)"))
+    == ["TAG0001", "(read as LL88*15)", "now read as *80315"]
 }
