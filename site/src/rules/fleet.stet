@@ -128,6 +128,14 @@ pub fn Fleet.allows(self, tire: Tire, reading: Reading) -> Bool {
 
   // A whole serial that's on record is only ever that record's tire.
   claim if result and @tires.has(reading.serial) { tire.serial == reading.serial }
+  claim if result and @owner_of(reading.serial) is some(owner) { tire.serial == owner }
+
+  // Nothing else rules out a tire that fits.
+  claim if tire.fits(reading) and not result {
+    any serial, other in @tires {
+      serial != tire.serial and @is_read_in_full(other, reading.serial)
+    }
+  }
 
   tire.fits(reading) and (@owner_of(reading.serial) else tire.serial) == tire.serial
 }
