@@ -8,6 +8,7 @@ import ./rules/audit { Audit, Finding, Identity }
 import ./rules/closing { Report, Status }
 import ./rules/fleet { Fleet }
 import ./rules/identify
+import ./rules/limits { Limit, Limits }
 import ./rules/moves
 import ./rules/plausibility { Sighting }
 import ./rules/removal
@@ -15,7 +16,7 @@ import ./rules/tire { Odometer, Tire }
 import ./rules/vehicle { Name, Vehicle, Wheel }
 import ./sample/sample
 
-data Saved { audit: Audit, report: Report? = none, is_sample: Bool = false }
+data Saved { audit: Audit, report: Report? = none, is_sample: Bool = false, limits: Limits = Limits {} }
 Saved is Json { is_saved = true }
 
 const first_visit = Saved { audit: sample.yard, is_sample: true }
@@ -32,6 +33,7 @@ live store =
 pub live audit = @store.value.audit
 pub live fleet = @audit.fleet
 pub live report = @store.value.report
+pub live limits = @store.value.limits
 pub live is_unreadable = @store.is_unreadable
 pub live is_sample = @store.value.is_sample
 pub live verdicts = identify.identify(@audit)
@@ -124,11 +126,13 @@ pub fn save_tire(tire: Tire, replacing: Tire?) {
 
 pub fn remove_tire(tire: Tire) { change_records(records => records.remove_tire(tire)) }
 
+pub fn set_limit(limit: Limit, typed: Str) { change(saved => saved.limits.set(limit, typed)) }
+
 pub live has_work_to_lose = @report is not none or (@audit != sample.yard and not @fleet.is_empty())
 
-pub fn start_from(records: Fleet) { change(saved => saved = Saved { audit: Audit(records) }) }
+pub fn start_from(records: Fleet) { change(saved => saved = Saved { audit: Audit(records), limits: saved.limits }) }
 
-pub fn start_from_sample() { change(saved => saved = first_visit) }
+pub fn start_from_sample() { change(saved => saved = Saved { ..first_visit, limits: saved.limits }) }
 
 pub fn undo() {
   var saved = copy @store.value

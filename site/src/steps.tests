@@ -83,3 +83,16 @@ pub fn edit_record(tab: BrowserTab, serial: Str) {
   tab.click("Records")
   tab.click("Edit {serial}")
 }
+
+pub const steer_minimum = "Minimum tread on steer axles (mm)"
+
+pub fn set_limit(tab: BrowserTab, field: Str, typed: Str) {
+  tab.click("Records")
+  tab.type(field, typed)
+  tab.press_in(field, "enter")
+}
+
+pub fn import_csv(tab: BrowserTab, text: Str) {
+  tab.add_file("fleet.csv", "text/csv", text.bytes)
+  tab.type(css("input[type=file]"), "fleet.csv")
+}

@@ -3,6 +3,7 @@ import icons { Icon }
 import widgets/menus
 import ../files
 import ../state
+import ./limit_fields { LimitFields }
 import ./starting { ImportButton, SheetHelp }
 import ./tire_dialog
 import ./tire_table { TireTable }
@@ -29,6 +30,7 @@ pub view RecordsScreen() {
     </div>
   </header>
   <Vehicles/>
+  <LimitFields/>
   <header class="screen-head">
     <h2>"Tires"</h2>
     <button on.click={tire_dialog.add_tire()}><Icon name={icons.plus}/>"Add tire"</button>

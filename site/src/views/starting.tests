@@ -1,14 +1,9 @@
-import test_tabs { BrowserTab, css, open_tab }
-import ../steps { save_reading, wheel_statuses }
+import test_tabs { css, open_tab }
+import ../steps { import_csv, save_reading, wheel_statuses }
 
 with test_tabs
 
 const one_trailer = "vehicle,axles,position,serial,size,tread_mm\nR9,T2,1L,AB12,11R22.5,9\n"
-
-fn import_csv(tab: BrowserTab, text: Str) {
-  tab.add_file("fleet.csv", "text/csv", text.bytes)
-  tab.type(css("input[type=file]"), "fleet.csv")
-}
 
 test "a spreadsheet replaces the untouched sample, and what was half typed in it" {
   tab = open_tab("/")
