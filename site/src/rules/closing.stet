@@ -249,7 +249,7 @@ spec fn left_over(audit: Audit, tire: Tire) -> Tire {
 }
 
 // The new measurement takes in any earlier work, which can't explain growth a second time.
-fn as_found(audit: Audit, wheel: Wheel, serial: Serial, reading: Reading) -> Tire {
+pub fn as_found(audit: Audit, wheel: Wheel, serial: Serial, reading: Reading) -> Tire {
   before: read Tire? = audit.fleet.tires.get(serial)
   Tire {
     serial,

@@ -2,7 +2,7 @@
 import json { Json }
 import ./serial { Pattern, Serial, is_tag, is_whole }
 import ./tire { Odometer, Reading, Tire }
-import ./vehicle { Name, Vehicle, Wheel }
+import ./vehicle { Axle, Name, Vehicle, Wheel }
 
 pub type Refusal =
   | name_taken
@@ -63,6 +63,10 @@ pub fn Fleet.has_wheel(self, wheel: Wheel) -> Bool { is_on(@vehicles, wheel) }
 
 fn is_on(vehicles: Map<Name, Vehicle>, wheel: Wheel) -> Bool {
   vehicles.get(wheel.vehicle) is some(vehicle) and vehicle.has(wheel)
+}
+
+pub fn Fleet.axle_of(self, wheel: Wheel) -> Axle? {
+  @vehicles.get(wheel.vehicle)?.axles.get(wheel.axle - 1)
 }
 
 // Lists every wheel in the order that a fitter walks round the yard.

@@ -1,7 +1,7 @@
 // Short ways to write the values that the rules' tests need.
 import ./audit { Audit }
 import ./fleet { Fleet }
-import ./tire { Depth, Reading, Tire }
+import ./tire { Depth, NewWork, Reading, Timing, Tire, Work }
 import ./vehicle { Name, Vehicle, Wheel }
 
 pub const usual_size = "315/80R22.5"
@@ -59,4 +59,29 @@ pub fn three_tires() -> List<Tire> {
 
 pub fn tagged(label: Str, tag: Str, read_as: Str, tread: Depth) -> Tire {
   Tire { ..fitted(label, tag, tread), read_as }
+}
+
+// The records that the owner's examples of the workshop list start from.
+pub fn workshop_tires() -> List<Tire> {
+  three_tires() + [
+    fitted("T1 2LO", "DA100001", 12.0),
+    fitted("T1 2LI", "DB200002", 8.0),
+    stored("SA500001", 15.0),
+    stored("SB600002", 9.0),
+    Tire { ..stored("SC700003", 3.0), work: Work { kind: :retreaded, tread: 16.0 } },
+  ]
+}
+
+// T1 and R1 have both gone 10,000 km.
+pub fn driven(tires: [Tire], found: [(Str, Str, Depth)]) -> Audit {
+  var audit = audit_of(tires, found)
+  for name in ["T1", "R1"] { audit.set_odometer(name, 110_000) }
+
+  audit
+}
+
+pub fn regroove(edit audit: Audit, serial: Str, tread: Depth, timing: Timing) {
+  before = copy audit.fleet.tires[serial]
+  done = NewWork { work: Work { kind: :regrooved, tread }, timing }
+  audit.save_tire(Tire { ..before, new_work: before.new_work + [done] }, before)
 }

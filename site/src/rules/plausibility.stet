@@ -71,9 +71,9 @@ pub fn journey(tire: Tire, to: Wheel) -> Journey {
   }
 }
 
-fn wear_at(audit: Audit, wheel: Wheel, since: Odometer?) -> Millimeters? {
+pub fn wear_at(audit: Audit, wheel: Wheel, since: Odometer?) -> Millimeters? {
   distance = try audit.distance_since(wheel.vehicle, since)
-  axle = try audit.fleet.vehicles.get(wheel.vehicle)?.axles.get(wheel.axle - 1)
+  axle = try audit.fleet.axle_of(wheel)
   Millimeters.units(distance * axle.wear / 100_000)
 }
 

@@ -109,6 +109,8 @@ pub fn Tire.work_before(self) -> Work? {
 
 pub fn Tire.work_after(self) -> Work? { @new_work.last_where(it => it.timing is :after)?.work }
 
+pub fn Tire.has_work(self) -> Bool { @work is not none or not @new_work.is_empty() }
+
 // The record as it reads outside the open audit, with just the last work that was done.
 pub fn Tire.with_work_filed(self) -> Tire {
   Tire { ..self, work: @work_after() else @work_before(), new_work: [] }

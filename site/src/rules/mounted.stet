@@ -1,0 +1,116 @@
+// What the workshop needs to know of the tire on each wheel: its depth, and how fast that's going.
+import json { Json }
+import ./audit { Audit }
+import ./closing
+import ./identify { Verdict }
+import ./plausibility
+import ./serial { Pattern, Serial }
+import ./tire { Depth, Millimeters, Odometer, Reading, Tire, TireSize }
+import ./vehicle { Axle, Wheel }
+
+// Over a shorter run, the gauge's error would swamp a tire's own wear.
+const shortest_telling_run = 10_000
+
+// So many tenths of a millimeter are worn away over so many km.
+pub data Rate { tenths: Int, km: Odometer } where 1 <= tenths <= 400
+pub Rate is Json
+
+// Until a wheel is settled it has no `serial`, and `read_as` is the reading. After that, `read_as`
+// is what a tagged tire keeps.
+pub data Mounted {
+  key wheel: Wheel,
+  axle: Axle,
+  serial: Serial?,
+  read_as: Pattern?,
+  size: TireSize,
+  depth: Depth,
+  is_read: Bool,
+  is_estimated: Bool = false,
+  rate: Rate,
+}
+
+pub Mounted is Json
+
+pub fn usual_rate(axle: Axle) -> Rate { Rate { tenths: axle.wear, km: 100_000 } }
+
+// Has the wheels that have a tire, in the order of the exported records.
+pub fn in_yard(audit: Audit, verdicts: Map<Wheel, Verdict>) -> Map<Wheel, Mounted> {
+  var yard = Map<Wheel, Mounted>()
+  for wheel in audit.fleet.vehicles.values().flat_map(vehicle => vehicle.wheels()) {
+    if mounted_at(audit, verdicts, wheel) is some(found) { yard[wheel] = found }
+  }
+
+  yard
+}
+
+pub fn mounted_at(audit: Audit, verdicts: Map<Wheel, Verdict>, wheel: Wheel) -> Mounted? {
+  axle = try audit.fleet.axle_of(wheel)
+  match audit.findings.get(wheel) {
+    some(:bare) => none
+    some(:tire(reading)) => as_read(audit, wheel, axle, reading, verdicts.get(wheel))
+    none => as_recorded(audit, wheel, axle)
+  }
+}
+
+fn as_read(
+  audit: Audit,
+  wheel: Wheel,
+  axle: Axle,
+  reading: Reading,
+  verdict: read Verdict?,
+) -> Mounted {
+  unsettled = Mounted {
+    wheel,
+    axle,
+    serial: none,
+    read_as: reading.serial,
+    size: reading.size,
+    depth: reading.tread,
+    is_read: true,
+    rate: usual_rate(axle),
+  }
+
+  serial = settled_serial(audit, wheel, verdict) else return unsettled
+  found = closing.as_found(audit, wheel, serial, reading)
+  Mounted {
+    ..unsettled,
+    serial,
+    read_as: found.read_as,
+    depth: found.latest_tread(),
+    rate: faster_own_rate(audit, wheel, axle, found) else usual_rate(axle),
+  }
+}
+
+// The tire that's confirmed at a wheel, or is in place there.
+fn settled_serial(audit: Audit, wheel: Wheel, verdict: read Verdict?) -> Serial? {
+  if audit.confirmed.get(wheel) is some(confirmed) { return confirmed }
+  :suggested(:recorded(serial)) = try verdict else return none
+  if audit.fleet.tires.get(serial)?.place == :fitted(wheel) { serial } else { none }
+}
+
+fn faster_own_rate(audit: Audit, wheel: Wheel, axle: Axle, found: Tire) -> Rate? {
+  before = try audit.fleet.tires.get(found.serial)
+  if before.place != :fitted(wheel) or before.has_work() { return none }
+  km = try audit.distance_since(wheel.vehicle, before.odometer)
+  tenths = before.tread.units - found.tread.units
+  is_faster = tenths * 100_000 > axle.wear * km
+  if km >= shortest_telling_run and is_faster { Rate { tenths, km } } else { none }
+}
+
+fn as_recorded(audit: Audit, wheel: Wheel, axle: Axle) -> Mounted? {
+  tire = try audit.fleet.tire_at(wheel)
+  if audit.wheel_confirmed_for(tire.serial) is not none { return none }
+  wear = plausibility.wear_at(audit, wheel, tire.odometer) else 0
+  last_known: Millimeters = tire.latest_tread()
+  Mounted {
+    wheel,
+    axle,
+    serial: tire.serial,
+    read_as: tire.read_as,
+    size: tire.size,
+    depth: tire.work_after()?.tread else max(last_known - wear, 0),
+    is_read: false,
+    is_estimated: tire.work_after() is none,
+    rate: usual_rate(axle),
+  }
+}
