@@ -31,6 +31,10 @@ pub fn Limits.minimum(self, axle: Axle) -> Depth {
   }
 }
 
+pub fn Limits.are_matched(self, one: Depth, other: Depth) -> Bool {
+  (one.units - other.units).abs() <= @twins.units
+}
+
 pub fn Limits.shown(self, limit: Limit) -> Text {
   match limit {
     :steer => "{@steer}"

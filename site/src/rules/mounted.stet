@@ -3,6 +3,7 @@ import json { Json }
 import ./audit { Audit }
 import ./closing
 import ./identify { Verdict }
+import ./limits { Limits }
 import ./plausibility
 import ./serial { Pattern, Serial }
 import ./tire { Depth, Millimeters, Odometer, Reading, Tire, TireSize }
@@ -32,6 +33,24 @@ pub data Mounted {
 pub Mounted is Json
 
 pub fn usual_rate(axle: Axle) -> Rate { Rate { tenths: axle.wear, km: 100_000 } }
+
+pub fn Mounted.is_worn_out(self, limits: Limits) -> Bool { @depth <= limits.minimum(@axle) }
+
+// Whether it's at or below its minimum by the end of the look-ahead.
+pub fn Mounted.is_due(self, limits: Limits) -> Bool {
+  @tenths_left(limits) * @rate.km <= limits.look_ahead * @rate.tenths
+}
+
+// This is in millimeters of road. A rate has at most 400 tenths, so two distances that differ at
+// all are over 6 mm apart, and rounding never makes them tie.
+pub fn Mounted.road_left(self, limits: Limits) -> Int {
+  @tenths_left(limits) * @rate.km * 1_000_000 / @rate.tenths
+}
+
+// It's rounded down to 100, so it's only for showing.
+pub fn Mounted.km_left(self, limits: Limits) -> Int { @road_left(limits) / 100_000_000 * 100 }
+
+fn Mounted.tenths_left(self, limits: Limits) -> Int { @depth.units - limits.minimum(@axle).units }
 
 // Has the wheels that have a tire, in the order of the exported records.
 pub fn in_yard(audit: Audit, verdicts: Map<Wheel, Verdict>) -> Map<Wheel, Mounted> {

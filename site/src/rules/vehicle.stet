@@ -35,6 +35,19 @@ pub fn Wheel.code(self) -> Text { "{@axle}{@spot.code}" }
 
 pub fn Wheel.label(self) -> Text { "{@vehicle} {@code()}" }
 
+// The other wheel of an inner and outer pair.
+pub fn Wheel.twin(self) -> Wheel? {
+  spot: Spot = match @spot {
+    :left_outer => :left_inner
+    :left_inner => :left_outer
+    :right_inner => :right_outer
+    :right_outer => :right_inner
+    :left | :right => return none
+  }
+
+  Wheel { ..self, spot }
+}
+
 pub fn Axle.spots(self) -> List<Spot> {
   claim every spot: Spot { result.has(spot) == (spot.is_dual == @is_dual) }
 
