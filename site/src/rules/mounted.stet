@@ -34,23 +34,29 @@ pub Mounted is Json
 
 pub fn usual_rate(axle: Axle) -> Rate { Rate { tenths: axle.wear, km: 100_000 } }
 
+// Whether this much tread is at or below the axle's minimum by the end of the look-ahead.
+pub fn Rate.uses_up(self, depth: Depth, axle: Axle, limits: Limits) -> Bool {
+  tenths_left(depth, axle, limits) * @km <= limits.look_ahead * @tenths
+}
+
 pub fn Mounted.is_worn_out(self, limits: Limits) -> Bool { @depth <= limits.minimum(@axle) }
 
-// Whether it's at or below its minimum by the end of the look-ahead.
-pub fn Mounted.is_due(self, limits: Limits) -> Bool {
-  @tenths_left(limits) * @rate.km <= limits.look_ahead * @rate.tenths
+pub fn Mounted.is_due_soon(self, limits: Limits) -> Bool {
+  not @is_worn_out(limits) and @rate.uses_up(@depth, @axle, limits)
 }
 
 // This is in millimeters of road. A rate has at most 400 tenths, so two distances that differ at
 // all are over 6 mm apart, and rounding never makes them tie.
 pub fn Mounted.road_left(self, limits: Limits) -> Int {
-  @tenths_left(limits) * @rate.km * 1_000_000 / @rate.tenths
+  tenths_left(@depth, @axle, limits) * @rate.km * 1_000_000 / @rate.tenths
 }
 
 // It's rounded down to 100, so it's only for showing.
 pub fn Mounted.km_left(self, limits: Limits) -> Int { @road_left(limits) / 100_000_000 * 100 }
 
-fn Mounted.tenths_left(self, limits: Limits) -> Int { @depth.units - limits.minimum(@axle).units }
+fn tenths_left(depth: Depth, axle: Axle, limits: Limits) -> Int {
+  depth.units - limits.minimum(axle).units
+}
 
 // Has the wheels that have a tire, in the order of the exported records.
 pub fn in_yard(audit: Audit, verdicts: Map<Wheel, Verdict>) -> Map<Wheel, Mounted> {

@@ -150,7 +150,7 @@ spec fn may_be_at(audit: Audit, wheel: Wheel, verdict: Verdict, serial: Serial) 
   }
 }
 
-fn serials_in_view(audit: Audit, verdicts: Map<Wheel, Verdict>) -> Set<Text> {
+pub fn serials_in_view(audit: Audit, verdicts: Map<Wheel, Verdict>) -> Set<Text> {
   claim every serial: Serial {
     result.has(serial) == may_be_in_view(audit, verdicts, serial)
   }

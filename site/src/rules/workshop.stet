@@ -4,6 +4,8 @@ import ./audit { Audit }
 import ./identify { Verdict }
 import ./limits { Limits }
 import ./mounted { Mounted }
+import ./spares { Change }
+import ./tire { TireSize }
 import ./vehicle { Wheel }
 
 pub table Part | label: Str {
@@ -15,12 +17,7 @@ pub table Part | label: Str {
 pub data Twins { left: Mounted, right: Mounted }
 pub Twins is Json
 
-pub data WorkshopList {
-  limits: Limits,
-  now: List<Mounted>,
-  soon: List<Mounted>,
-  twins: List<Twins>,
-}
+pub data WorkshopList { limits: Limits, now: List<Change>, soon: List<Mounted>, twins: List<Twins> }
 
 pub WorkshopList is Json
 
@@ -28,12 +25,11 @@ pub WorkshopList is Json
 pub fn draw_up(audit: Audit, verdicts: Map<Wheel, Verdict>, limits: Limits) -> WorkshopList {
   yard = mounted.in_yard(audit, verdicts)
   tires = yard.values()
+  worn = tires.filter(tire => tire.is_worn_out(limits)).sorted_by(tire => tire.depth)
   WorkshopList {
     limits,
-    now: tires.filter(tire => tire.is_worn_out(limits)).sorted_by(tire => tire.depth),
-    soon: tires
-      .filter(tire => not tire.is_worn_out(limits) and tire.is_due(limits))
-      .sorted_by(tire => tire.road_left(limits)),
+    now: spares.propose(worn, spares.in_store(audit, verdicts), yard, limits),
+    soon: tires.filter(tire => tire.is_due_soon(limits)).sorted_by(tire => tire.road_left(limits)),
     twins: tires.filter_map(tire => uneven_twins(tire, yard, limits)),
   }
 }
@@ -43,4 +39,14 @@ fn uneven_twins(left: Mounted, yard: Map<Wheel, Mounted>, limits: Limits) -> Twi
   right = try yard.get(try left.wheel.twin())
   is_uneven = left.size != right.size or not limits.are_matched(left.depth, right.depth)
   if left.is_read and right.is_read and is_uneven { Twins { left, right } } else { none }
+}
+
+// How many tires of each size have to be ordered.
+pub fn WorkshopList.orders(self) -> Map<TireSize, Int> {
+  var totals = Map<TireSize, Int>()
+  for change in @now {
+    if change.spare is none { totals.get_or_insert(change.tire.size, 0) += 1 }
+  }
+
+  totals
 }

@@ -3,7 +3,7 @@ import ./tire { Depth, Reading }
 
 fn lines(audit: Audit, limits: Limits = Limits {}) -> List<Text> {
   list = draw_up(audit, identify.identify(audit), limits)
-  list.now.map(it => "now {it.wheel.label()} {it.depth}")
+  list.now.map(it => "now {it.tire.wheel.label()} {it.tire.depth}")
     + list.soon.map(it => "soon {it.wheel.label()} {it.depth} {it.km_left(limits)}")
     + list.twins.map(it => "twins {it.left.wheel.label()} {it.right.wheel.code()}")
 }
