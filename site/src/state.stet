@@ -14,6 +14,7 @@ import ./rules/plausibility { Sighting }
 import ./rules/removal
 import ./rules/tire { Odometer, Tire }
 import ./rules/vehicle { Name, Vehicle, Wheel }
+import ./rules/workshop
 import ./sample/sample
 
 data Saved { audit: Audit, report: Report? = none, is_sample: Bool = false, limits: Limits = Limits {} }
@@ -41,6 +42,7 @@ pub live wheels = @fleet.wheels()
 
 pub live stories = moves.stories(@audit, @verdicts)
 pub live unaccounted = moves.unaccounted(@audit, @verdicts)
+pub live workshop_list = workshop.draw_up(@audit, @verdicts, @limits)
 
 pub live statuses =
   Map.of(@wheels, wheel => (wheel, closing.status(@audit, wheel, @verdicts.get(wheel))))

@@ -3,6 +3,7 @@ import json { Json }
 import test_tabs { BrowserTab, css }
 import ./rules/audit { Audit }
 import ./rules/helpers { usual_size }
+import ./rules/workshop { Part }
 
 // Puts an audit in the sample's place, as if an earlier visit had saved it.
 pub fn open_audit(tab: BrowserTab, audit: Audit) {
@@ -95,4 +96,13 @@ pub fn set_limit(tab: BrowserTab, field: Str, typed: Str) {
 pub fn import_csv(tab: BrowserTab, text: Str) {
   tab.add_file("fleet.csv", "text/csv", text.bytes)
   tab.type(css("input[type=file]"), "fleet.csv")
+}
+
+// Each row of the workshop list in a section of the report, with its part's name first.
+pub fn listed(tab: BrowserTab, section: Str = ".current-list") -> List<Text> {
+  tab.click("Report")
+  Part.all.flat_map(part => {
+    cells = tab.texts(css("{section} [data-part={part.name}] td > span"))
+    cells.chunks(5).map(row => "{part.label}: {row.join(" | ").replace(" | {usual_size}", "")}")
+  })
 }

@@ -41,6 +41,10 @@ fn uneven_twins(left: Mounted, yard: Map<Wheel, Mounted>, limits: Limits) -> Twi
   if left.is_read and right.is_read and is_uneven { Twins { left, right } } else { none }
 }
 
+pub fn WorkshopList.is_empty(self) -> Bool {
+  @now.is_empty() and @soon.is_empty() and @twins.is_empty()
+}
+
 // How many tires of each size have to be ordered.
 pub fn WorkshopList.orders(self) -> Map<TireSize, Int> {
   var totals = Map<TireSize, Int>()

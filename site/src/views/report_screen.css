@@ -7,6 +7,6 @@ section + section { margin-top: 1.5rem; padding-top: 2rem; border-top: 1px solid
 }
 
 @media print {
-  .open-audit:not(:only-child) { display: none }
+  section:has(~ .closed-audit) { display: none }
   section + section { margin: 0; padding: 0; border: 0 }
 }

@@ -12,9 +12,23 @@ import ./read_as { ReadAs }
 import ./story_card { StoryCard }
 import ./tire_table { TireList }
 import ./words
+import ./workshop_tables { WorkshopTables }
 
 pub view ReportScreen() {
-  if state.report is none or not state.audit.findings.is_empty() { <OpenAudit/> }
+  var is_list_wanted = false
+
+  live is_open = state.report is none or not state.audit.findings.is_empty()
+
+  if @is_open { <OpenAudit/> }
+  if @is_open or @is_list_wanted {
+    <CurrentList/>
+  } else {
+    <p class="screen-only">
+      <button class="link" on.click={@is_list_wanted = true}>
+        "Show the workshop list as it stands now"
+      </button>
+    </p>
+  }
   if state.report is some(report) { <ClosedAudit report={report}/> }
 }
 
@@ -104,6 +118,13 @@ view OpenAudit() {
 
 fn as_missing(tire: Tire) -> Tire {
   Tire { ..tire, place: :missing(tire.wheel() else return tire) }
+}
+
+view CurrentList() {
+  <section class="current-list">
+    <h2>"Workshop list as it stands"</h2>
+    <WorkshopTables list={state.workshop_list}/>
+  </section>
 }
 
 view ClosedAudit(report: Report) {

@@ -20,7 +20,7 @@ test "an audit with open wheels shows what's known, and can't close" {
   set_time_limit(2m)
   tab = open_tab("/?screen=report")
   expect tab.texts(css(".stats dd")) == ["38 of 42", "0", "2"] and tab.is_disabled(close)
-  expect tab.texts(css("td .serial")) == ["GY271082", "DN358436"]
+  expect tab.texts(css(".open-audit td .serial")) == ["GY271082", "DN358436"]
   expect tab.is_visible("Missing from TK-22 3RO") and tab.is_visible("Missing from TR-08 3R")
 }
 

@@ -25,11 +25,7 @@ fn row_for(tire: Tire) -> Row {
     tire.work_after().map(it => "{words.work(it)} after this audit's measurement") else ""
   Row {
     serial: tire.serial,
-    name: if tire.read_as is some(kept) {
-      "{tire.serial} {words.read_as(kept)}"
-    } else {
-      tire.serial
-    },
+    name: words.tire_name(tire.serial, tire.read_as),
     place: words.place(tire.place),
     status: match tire.place {
       :fitted(_) => "Fitted"

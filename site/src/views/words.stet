@@ -1,6 +1,8 @@
 // How the page words the things that several screens mention.
 import ../rules/identify { Conflict }
+import ../rules/mounted { Mounted }
 import ../rules/plausibility { Span }
+import ../rules/serial { Pattern }
 import ../rules/tire { Objection, Place, Reading, Tire, Work }
 
 pub fn place(at: Place) -> Text {
@@ -16,6 +18,14 @@ pub fn tread_span(span: Span) -> Text {
 }
 
 pub fn read_as(kept: Str) -> Text { "(read as {kept})" }
+
+pub fn tire_name(serial: Str, kept: Pattern?) -> Text {
+  if kept is some(pattern) { "{serial} {read_as(pattern)}" } else { serial }
+}
+
+pub fn depth(tire: Mounted) -> Text {
+  if tire.is_estimated { "{tire.depth} mm estimated" } else { "{tire.depth} mm" }
+}
 
 pub fn work(done: Work) -> Text { "{done.kind.label} to {done.tread} mm" }
 

@@ -1,0 +1,96 @@
+// The workshop list, as it stands or as a closed report kept it.
+import fields
+import extra/data_table { column }
+import ../rules/limits { Limits }
+import ../rules/mounted { Mounted }
+import ../rules/spares { Spare }
+import ../rules/workshop { Part, WorkshopList }
+import ./words
+
+data Row { wheel: Text, tire: Text, size: Text, depth: Text, advice: Text }
+Row is fields.Fields
+
+pub view WorkshopTables(list: WorkshopList) {
+  orders = list.orders().map((size, count) => "{count} × {size}")
+
+  <p class="muted limits">{limits_in_words(list.limits)}</p>
+  if list.is_empty() {
+    <p class="empty">"The list is empty. No tire needs changing, and no twins are uneven."</p>
+  }
+  if not list.now.is_empty() {
+    <PartTable
+      part={:now}
+      advice="Spare"
+      rows={list.now.map(it => row_for(it.tire, it.spare.map(spare_in_words) else "Order"))}
+    />
+  }
+  if not orders.is_empty() { <p class="orders"><b>"To order: "</b>{orders.join(", ")}</p> }
+  if not list.soon.is_empty() {
+    <PartTable
+      part={:soon}
+      advice="Left"
+      rows={list.soon.map(it => row_for(it, "{it.km_left(list.limits).with_commas()} km"))}
+    />
+  }
+  if not list.twins.is_empty() {
+    <PartTable
+      part={:twins}
+      advice="Difference"
+      rows={list.twins.flat_map(it => [twin_row(it.left, it.right), twin_row(it.right, it.left)])}
+    />
+  }
+}
+
+// The order is part of the list, so the columns don't sort.
+view PartTable(part: Part, advice: Str, rows: List<Row>) {
+  live columns = [
+    column("wheel", "Wheel", sortable: false),
+    column("tire", "Tire", sortable: false),
+    column("size", "Size", sortable: false),
+    column("depth", "Depth", sortable: false),
+    column("advice", advice, sortable: false),
+  ]
+
+  live table = data_table.table(rows, row => row.wheel, @columns, is_paged: false)
+
+  <div class="part" data-part={part.name}>
+    <h3>{part.label}</h3>
+    <data_table.Table table={@table} label={part.label}>
+      view cell(row, field) {
+        <span class.serial={field == "tire"}>{@table.cell_text(row, field)}</span>
+      }
+    </data_table.Table>
+  </div>
+}
+
+fn row_for(tire: Mounted, advice: Text) -> Row {
+  Row {
+    wheel: tire.wheel.label(),
+    tire: if tire.serial is some(serial) {
+      words.tire_name(serial, tire.read_as)
+    } else {
+      "Read as {tire.read_as else ""}"
+    },
+    size: tire.size,
+    depth: words.depth(tire),
+    advice,
+  }
+}
+
+fn twin_row(tire: Mounted, twin: Mounted) -> Row {
+  other = twin.wheel.code()
+  var notes = List<Text>()
+  if tire.size != twin.size { notes.push("Not the size of {other}") }
+  if tire.depth > twin.depth { notes.push("{tire.depth - twin.depth} mm deeper than {other}") }
+  if tire.depth < twin.depth { notes.push("{twin.depth - tire.depth} mm shallower than {other}") }
+  row_for(tire, notes.join(". "))
+}
+
+fn spare_in_words(spare: Spare) -> Text {
+  "{words.tire_name(spare.serial, spare.read_as)}, {spare.depth} mm"
+}
+
+fn limits_in_words(limits: Limits) -> Text {
+  "Minimum tread is {limits.steer} mm on steer axles, {limits.drive} on drive and {limits.trailing} on trailing. "
+    + "Twins may differ by {limits.twins} mm. The look-ahead is {limits.look_ahead.with_commas()} km."
+}
