@@ -3,7 +3,9 @@ import test_tabs { BrowserTab, css, open_tab }
 import ./rules/audit { Audit }
 import ./rules/helpers { audit_of, driven, four_worn, tagged, wheel, workshop_tires }
 import ./rules/tire { Reading, Tire }
-import ./steps { close_audit, edit_record, listed, open_audit, read_at, set_limit, steer_minimum }
+import ./steps {
+  close_audit, edit_record, listed, open_audit, open_vehicle, read_at, set_limit, steer_minimum,
+}
 
 with test_tabs
 
@@ -152,6 +154,24 @@ test "a tag has what was read beside it, whether it's coming off or going on" {
   expect listed(tab) == [
     "Change now: T1 1L | TAG0001 (read as N*1) | 2.0 mm estimated | TAG0002 (read as N*2), 9.0 mm",
   ]
+}
+
+fn marks(tab: BrowserTab, code: Str) -> List<Text> {
+  tab.texts(css("[data-wheel='{code}'] :is(.mark, .status-badge)"))
+}
+
+test "the diagram marks each listed wheel in words, beside its status" {
+  tab = tab_with(driven(workshop_tires(), [
+    ("T1 2LO", "DA100001", 11.0), ("T1 2LI", "DB200002", 2.0),
+  ]))
+  expect marks(tab, "1L") == ["Not checked"]
+  expect marks(tab, "1R") == ["Change soon 3.2 mm estimated", "Not checked"]
+  expect marks(tab, "2LO") == ["Uneven twins", "In place"]
+  expect marks(tab, "2LI") == ["Change now", "Uneven twins", "In place"]
+  read(tab, "T1 1R", "GY271049", "3.0")
+  expect marks(tab, "1R") == ["Change now", "In place"]
+  open_vehicle(tab, "R1")
+  expect marks(tab, "1R") == ["Not checked"]
 }
 
 test "after closing, the list as it stands can be had before anything is read" {

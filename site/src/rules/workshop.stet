@@ -45,6 +45,14 @@ pub fn WorkshopList.is_empty(self) -> Bool {
   @now.is_empty() and @soon.is_empty() and @twins.is_empty()
 }
 
+pub fn WorkshopList.tires_in(self, part: Part) -> List<Mounted> {
+  match part {
+    :now => @now.map(change => change.tire)
+    :soon => @soon
+    :twins => @twins.flat_map(pair => [pair.left, pair.right])
+  }
+}
+
 // How many tires of each size have to be ordered.
 pub fn WorkshopList.orders(self) -> Map<TireSize, Int> {
   var totals = Map<TireSize, Int>()
