@@ -94,7 +94,7 @@ pub fn withdraw(wheels: [Wheel]) {
 pub fn close(today: time.Date) -> Bool {
   change(saved => {
     if saved.audit.findings.is_empty() { fail StillOpen {} }
-    closed = closing.close(saved.audit, today) else fail StillOpen {}
+    closed = closing.close(saved.audit, today, saved.limits) else fail StillOpen {}
     saved.audit = Audit(closed.fleet)
     saved.report = closed
   }) catch _ {

@@ -4,7 +4,8 @@ import ./rules/audit { Audit }
 import ./rules/helpers { audit_of, driven, four_worn, tagged, wheel, workshop_tires }
 import ./rules/tire { Reading, Tire }
 import ./steps {
-  close_audit, edit_record, listed, open_audit, open_vehicle, read_at, set_limit, steer_minimum,
+  close_audit, edit_record, listed, open_audit, open_vehicle, read_at, record_at, set_limit,
+  steer_minimum,
 }
 
 with test_tabs
@@ -12,6 +13,9 @@ with test_tabs
 const estimated = "Change soon: T1 1R | GY271049 | 3.2 mm estimated | 2,500 km"
 const worn_out = "Change now: T1 1R | GY271049 | 3.0 mm | SA500001, 15.0 mm"
 const empty = "The list is empty. No tire needs changing, and no twins are uneven."
+
+// The version before the workshop list saved this, on closing with T1 1R read at 3.0 mm.
+const older_save: Str = embed "before_workshop_list.json"
 
 fn tab_with(audit: Audit) -> BrowserTab {
   tab = open_tab("/")
@@ -172,6 +176,75 @@ test "the diagram marks each listed wheel in words, beside its status" {
   expect marks(tab, "1R") == ["Change now", "In place"]
   open_vehicle(tab, "R1")
   expect marks(tab, "1R") == ["Not checked"]
+}
+
+const close = "Close audit and correct records"
+const check_it = "Check for a slip, such as 1.2 for 12, before this goes into the records."
+
+test "closing names a worn tire first, and the report keeps the list and the limits" {
+  set_time_limit(2m)
+  tab = tab_with(driven(workshop_tires(), [("T1 1R", "GY271049", 3.0)]))
+  before = tab.stored(:unsent, "tire-audit")
+  for step in ["Report", close] { tab.click(step) }
+
+  expect tab.is_visible(
+    "Change now: T1 1R (3.0 mm). {check_it} 13 unchecked wheels will stay as recorded."
+  )
+  tab.click("Cancel")
+  expect tab.stored(:unsent, "tire-audit") == before and tab.is_disabled("Undo")
+  close_audit(tab)
+  expect record_at(tab, "T1 1R") == ["GY271049", "3.0 mm"]
+  set_limit(tab, steer_minimum, "1.6")
+  expect tab.texts(css("tr:has([aria-label='Edit SA500001']) td > span"))[1] == "In the store"
+  for step in ["Edit SA500001", "Remove"] { tab.click(step) }
+
+  tab.reload()
+  expect listed(tab, section: ".closed-audit") == [worn_out]
+  expect tab.has_text(css(".closed-audit .limits"), "Minimum tread is 3.0 mm on steer axles")
+}
+
+test "closing asks about a worn tire even if all else is done, by the limits that are set" {
+  set_time_limit(2m)
+  var audit = driven(workshop_tires(), [("T1 1L", "MX730417", 1.2), ("R1 1L", "BR518206", 2.0)])
+  for at in audit.fleet.wheels() {
+    if not audit.findings.has(at) { audit.enter(at, :bare) }
+  }
+
+  tab = tab_with(audit)
+  for step in ["Report", close] { tab.click(step) }
+
+  expect tab.is_visible("Close with tires to change now?")
+  expect tab.is_visible("Change now: T1 1L (1.2 mm), R1 1L (2.0 mm). {check_it}")
+  tab.click("Cancel")
+  set_limit(tab, steer_minimum, "1.1")
+  set_limit(tab, "Minimum tread on trailing axles (mm)", "1.9")
+  for step in ["Report", close] { tab.click(step) }
+
+  expect tab.has_text(css(".closed-audit .limits"), "Minimum tread is 1.1 mm on steer axles")
+}
+
+test "closing doesn't name a wheel that's only estimated, until another tab reads it" {
+  set_time_limit(2m)
+  var audit = driven(workshop_tires(), [("T1 1L", "MX730417", 8.0)])
+  audit.set_odometer("T1", 120_000)
+  tab = tab_with(audit)
+  expect listed(tab) == ["Change now: T1 1R | GY271049 | 2.4 mm estimated | SA500001, 15.0 mm"]
+  tab.click(close)
+  expect tab.is_visible("13 unchecked wheels will stay as recorded.")
+  read_at(open_tab("/"), 120_000, "T1 1R", "GY271049", "2.4")
+  tab.click("Close anyway")
+  expect tab.has_text(css("dialog"), "Change now: T1 1R (2.4 mm).")
+}
+
+test "a report from before there was a list says that it has none" {
+  set_time_limit(2m)
+  tab = open_tab("/?screen=report")
+  tab.store(:unsent, "tire-audit", older_save)
+  tab.reload()
+  expect tab.texts(css(".closed-audit dd")) == ["1 of 14", "0", "0"]
+  expect tab.has_text(css(".closed-audit"), "This report has no workshop list")
+  tab.click("Records")
+  expect tab.value(steer_minimum) == "3.0"
 }
 
 test "after closing, the list as it stands can be had before anything is read" {

@@ -4,13 +4,21 @@ import time
 import ./audit { Audit }
 import ./fleet { Fleet }
 import ./identify { Verdict }
+import ./limits { Limits }
 import ./moves { Story }
 import ./serial { Pattern, Serial, agrees, is_tag, readable_count }
 import ./tire { Reading, Tire }
 import ./vehicle { Wheel }
+import ./workshop { WorkshopList }
 
-// `fleet` has the records as the audit left them.
-pub data Report { date: time.Date, checked: Size, stories: List<Story>, fleet: Fleet }
+pub data Report {
+  date: time.Date,
+  checked: Size,
+  stories: List<Story>,
+  fleet: Fleet,                         // These are the records as the audit left them.
+  workshop_list: WorkshopList? = none,  // Older versions didn't make one.
+}
+
 pub Report is Json
 
 // Where a wheel stands in the audit.
@@ -45,7 +53,7 @@ spec fn is_settled(audit: Audit, wheel: Wheel, verdict: Verdict) -> Bool {
       and audit.fleet.tires.get(serial)?.place == :fitted(wheel))
 }
 
-pub fn close(audit: Audit, date: time.Date) -> Report? {
+pub fn close(audit: Audit, date: time.Date, limits: Limits) -> Report? {
   // A tie, a recheck or an unconfirmed move stops the closing, and nothing else does.
   claim (result is not none)
     == every wheel, verdict in identify.identify(audit) { is_settled(audit, wheel, verdict) }
@@ -149,6 +157,7 @@ pub fn close(audit: Audit, date: time.Date) -> Report? {
     checked: audit.findings.size,
     stories: moves.stories(audit, verdicts),
     fleet: corrected(settled),
+    workshop_list: workshop.draw_up(audit, verdicts, limits),
   }
 }
 
@@ -301,8 +310,8 @@ pub fn Report.unaccounted(self) -> List<Tire> {
 
 // The report lists a tire just if it wasn't found, and had been missing or was on a checked wheel.
 // That's the list that the fitter was shown before he closed.
-pub proof fn the_report_lists_what_was_not_found(audit: Audit, date: time.Date) {
-  claim if close(audit, date) returns some(report) {
+pub proof fn the_report_lists_what_was_not_found(audit: Audit, date: time.Date, limits: Limits) {
+  claim if close(audit, date, limits) returns some(report) {
     every serial, tire in audit.fleet.tires {
       is_absent =
         tire.place is :missing(_) or (tire.place is :fitted(wheel) and audit.findings.has(wheel))
@@ -311,14 +320,15 @@ pub proof fn the_report_lists_what_was_not_found(audit: Audit, date: time.Date) 
     }
   }
 
-  claim if identify.identify(audit) returns verdicts and close(audit, date) returns some(report) {
+  claim if identify.identify(audit) returns verdicts
+      and close(audit, date, limits) returns some(report) {
     every serial: Serial {
       report.unaccounted().any(lost => lost.serial == serial)
         == moves.unaccounted(audit, verdicts).any(lost => lost.serial == serial)
     }
   }
 
-  if identify.identify(audit) returns verdicts and close(audit, date) returns some(report) {
+  if identify.identify(audit) returns verdicts and close(audit, date, limits) returns some(report) {
     prove every wheel, verdict in verdicts {
       every serial, _ in audit.fleet.tires {
         is_found_at(audit, serial, wheel) == (verdict.identity() == :recorded(serial))
@@ -337,9 +347,14 @@ pub proof fn the_report_lists_what_was_not_found(audit: Audit, date: time.Date) 
 
 // This is what the page promises before it closes with wheels unchecked. Such a wheel keeps its
 // record, unless its tire is one that the fitter was warned of, and then it's left empty.
-pub proof fn unchecked_wheels_stay_as_promised(audit: Audit, date: time.Date, wheel: Wheel) {
+pub proof fn unchecked_wheels_stay_as_promised(
+  audit: Audit,
+  date: time.Date,
+  limits: Limits,
+  wheel: Wheel,
+) {
   require not audit.findings.has(wheel)
-  claim if close(audit, date) returns some(report) {
+  claim if close(audit, date, limits) returns some(report) {
     if audit.fleet.tire_at(wheel) is some(tire) and not taken_from_unchecked(audit).has(tire) {
       report.fleet.tire_at(wheel) == tire.with_work_filed()
     } else {
@@ -347,7 +362,7 @@ pub proof fn unchecked_wheels_stay_as_promised(audit: Audit, date: time.Date, wh
     }
   }
 
-  if close(audit, date) returns some(report) {
+  if close(audit, date, limits) returns some(report) {
     // Nothing arrives at the wheel, and its tire is found just if it was confirmed somewhere.
     prove every serial, tire in report.fleet.tires {
       if tire.place == :fitted(wheel) { audit.fleet.tires.get(serial)?.place == :fitted(wheel) }

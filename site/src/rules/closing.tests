@@ -9,7 +9,7 @@ import ./tire { NewWork, Timing, Work }
 const today = time.Date { year: 2027, month: 1, day: 8 }
 
 fn closed(audit: Audit) -> Fleet {
-  close(audit, today)?.fleet else panic("the audit is still open")
+  close(audit, today, Limits {})?.fleet else panic("the audit is still open")
 }
 
 test "an audit closes only once its moves are confirmed" {
@@ -17,7 +17,7 @@ test "an audit closes only once its moves are confirmed" {
   var audit = audit_of(tires, [("T1 1L", "*2", 8.0), ("T1 1R", "*1", 7.0)])
   audit.set_odometer("T1", 120_000)
   audit.confirm(wheel("T1 1L"), :recorded("A2"))
-  expect close(audit, today) is none
+  expect close(audit, today, Limits {}) is none
   audit.confirm(wheel("T1 1R"), :recorded("A1"))
   expect closed(audit).tires.values() == [
     Tire { ..fitted("T1 1R", "A1", 7.0), odometer: 120_000 },
@@ -28,15 +28,15 @@ test "an audit closes only once its moves are confirmed" {
 test "a tie, a recheck or a new tire stops the closing until it's settled" {
   for (pattern, chosen) in [("S?", Identity.recorded("S2")), ("N7", Identity.unrecorded)] {
     var audit = audit_of([stored("S1", 9.0), stored("S2", 9.0)], [("T1 1L", pattern, 8.0)])
-    expect close(audit, today) is none
+    expect close(audit, today, Limits {}) is none
     audit.confirm(wheel("T1 1L"), chosen)
-    expect close(audit, today) is not none
+    expect close(audit, today, Limits {}) is not none
   }
 
   var grown = audit_of([fitted("T1 1L", "A1", 9.0)], [("T1 1L", "A1", 9.6)])
-  expect close(grown, today) is none
+  expect close(grown, today, Limits {}) is none
   grown.enter(wheel("T1 1L"), :tire(reading("A1", 9.5)))
-  expect close(grown, today) is not none
+  expect close(grown, today, Limits {}) is not none
 }
 
 test "a retread excuses growth at one audit, and not again at the next" {
@@ -153,7 +153,7 @@ test "any audit can be settled, and then closes as its preview said" (steps: Lis
       :choose(at, serial) => audit.confirm(wheel(labels[at]), :recorded(serials[serial])) catch _ {}
       :finish => {
         settle(edit audit)
-        report = close(audit, today) else panic("nothing is open")
+        report = close(audit, today, Limits {}) else panic("nothing is open")
         preview = moves.unaccounted(audit, identify.identify(audit))
         expect report.unaccounted().map(it => it.serial) == preview.map(it => it.serial)
         for at, finding in audit.findings {
@@ -197,7 +197,7 @@ test "however much work an audit records, the next starts from the last thing do
   expect exported.tires["A1"].latest_tread().units == 10 * (after else before)
 
   audit.enter(wheel("T1 1L"), found.map(tread => :tire(reading("A1", regroove(tread).tread))))
-  report = close(audit, today)
+  report = close(audit, today, Limits {})
   expect (report is none) == ((found else 0) > before)
   if report?.fleet.tires.get("A1") is some(next) {
     expect next.latest_tread().units == 10 * (after else (found else before))

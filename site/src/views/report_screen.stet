@@ -39,16 +39,30 @@ action close_audit() {
   var accepted = ""
   loop {
     if not state.can_close { return }
-    detail = loose_ends().join(" ")
+    unfinished = loose_ends()
+    detail = (worn_out_warnings() + unfinished).join(" ")
     if detail.is_empty() or detail == accepted { break }
-    is_sure =
-      await dialog.confirm("Close before you've finished?", detail: detail, accept: "Close anyway")
+    question = if unfinished.is_empty() {
+      "Close with tires to change now?"
+    } else {
+      "Close before you've finished?"
+    }
+
+    is_sure = await dialog.confirm(question, detail: detail, accept: "Close anyway")
     if not is_sure { return }
     accepted = detail
   }
 
   today = locale.local_date(Clock.now()) else panic("today has a date")
   if state.close(today) { drafts.discard_all() }
+}
+
+// A slip such as 1.2 for 12 would go into the records, and the tread can't grow back from it.
+fn worn_out_warnings() -> List<Text> {
+  worn = state.workshop_list.tires_in(:now).filter(tire => tire.is_read)
+  if worn.is_empty() { return [] }
+  named = worn.map(tire => "{tire.wheel.label()} ({tire.depth} mm)").join(", ")
+  ["Change now: {named}. Check for a slip, such as 1.2 for 12, before this goes into the records."]
 }
 
 fn loose_ends() -> List<Text> {
@@ -158,6 +172,14 @@ view ClosedAudit(report: Report) {
       label="Tires unaccounted for"
       empty="Every tire that was looked for was found."
     />
+    <h2>"Workshop list"</h2>
+    if report.workshop_list is some(list) {
+      <WorkshopTables list={list}/>
+    } else {
+      <p class="muted">
+        "This report has no workshop list, since it was closed before the page made one."
+      </p>
+    }
     if not report.stories.is_empty() { <h2>"Confirmed moves"</h2> }
     for story in report.stories key story.moves[0].to {
       <StoryCard story={story} fleet={report.fleet}>

@@ -58,7 +58,7 @@ test "the report lists the tires unaccounted for, and the tags to mark" {
   tab = closed_sample()
   tab.reload()
   expect tab.texts(css(".closed-audit dd")) == ["38 of 42", "12", "2"]
-  expect tab.texts(css("td > span")) == [
+  expect tab.texts(css("[aria-label='Tires unaccounted for'] td > span")) == [
     "GY271082", "Missing from TK-22 3RO", "315/80R22.5", "10.8", "",
     "DN358436", "Missing from TR-08 3R", "385/65R22.5", "6.2", "",
   ]
@@ -129,7 +129,9 @@ test "closing with a reading half changed asks first, and then drops it" {
   tab.type("Tread (mm)", "11")
   settle_sample(tab)
   tab.click(close)
-  expect tab.is_visible("What you've typed and not saved will be dropped.")
+  expect tab.is_visible(
+    "Change now: TK-22 3LI (1.0 mm). Check for a slip, such as 1.2 for 12, before this goes into the records. What you've typed and not saved will be dropped."
+  )
   tab.click("Close anyway")
   tab.click("Yard")
   open_wheel(tab, "TK-31 1R")
