@@ -1,6 +1,7 @@
 // The owner's examples of the workshop list, from the fitter's side of the page.
-import test_tabs { BrowserTab, css, open_tab }
+import test_tabs { BrowserTab, css, open_tab, wait }
 import ./rules/audit { Audit }
+import ./rules/big_yard { big_yard }
 import ./rules/helpers { audit_of, driven, four_worn, tagged, wheel, workshop_tires }
 import ./rules/tire { Reading, Tire }
 import ./steps {
@@ -201,6 +202,10 @@ test "closing names a worn tire first, and the report keeps the list and the lim
   tab.reload()
   expect listed(tab, section: ".closed-audit") == [worn_out]
   expect tab.has_text(css(".closed-audit .limits"), "Minimum tread is 3.0 mm on steer axles")
+  tab.click("Workshop list")
+  expect tab.downloads().map(file => file.name) == ["workshop-list-2027-03-01.csv"]
+  expect tab.downloads()[0].text().lines()[1..]
+    == ["Change now,T1,1R,GY271049,,315/80R22.5,3.0,,3.0,,SA500001,,15.0,"]
 }
 
 test "closing asks about a worn tire even if all else is done, by the limits that are set" {
@@ -245,6 +250,49 @@ test "a report from before there was a list says that it has none" {
   expect tab.has_text(css(".closed-audit"), "This report has no workshop list")
   tab.click("Records")
   expect tab.value(steer_minimum) == "3.0"
+}
+
+test "the list as it stands can be downloaded" {
+  set_time_limit(2m)
+  tab = tab_with(four_worn())
+  for step in ["Report", "Download list"] { tab.click(step) }
+
+  expect tab.downloads().map(file => file.name) == ["workshop-list.csv"]
+  expect tab.downloads()[0].text().lines().map(line => line.cut(',').0)[1..]
+    == ["Change now", "Change now", "Change now", "Change now", "To order"]
+}
+
+fn printed_headings(tab: BrowserTab, button: Str) -> List<Text> {
+  tab.click(button)
+  wait(1s)
+  tab.set_printing(true)
+  headings = tab.texts(css("main :is(h2, h3, button:not(th *))"))
+  tab.set_printing(false)
+  headings
+}
+
+test "the list prints by itself, and a closed report prints with its own" {
+  set_time_limit(2m)
+  tab = tab_with(driven(workshop_tires(), [("T1 1R", "GY271049", 3.1)]))
+  tab.click("Report")
+  expect printed_headings(tab, "Print list") == ["Workshop list as it stands", "Change soon"]
+  close_audit(tab)
+  read(tab, "T1 1R", "GY271049", "3.0")
+  tab.click("Report")
+  expect printed_headings(tab, "Print list") == ["Workshop list as it stands", "Change now"]
+  expect printed_headings(tab, "Print") == ["Tires unaccounted for", "Workshop list", "Change soon"]
+}
+
+test "every row of a long list is printed" {
+  set_time_limit(2m)
+  tab = tab_with(big_yard(20, 6, 1).audit)
+  set_limit(tab, "Minimum tread on drive axles (mm)", "40")
+  set_limit(tab, steer_minimum, "40")
+  for step in ["Report", "Print list"] { tab.click(step) }
+
+  wait(1s)
+  tab.set_printing(true)
+  expect tab.count(css("[data-part=now] td:first-child > span")) == 200
 }
 
 test "after closing, the list as it stands can be had before anything is read" {

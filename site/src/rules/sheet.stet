@@ -34,8 +34,10 @@ pub fn write_tires(fleet: Fleet, tires: [Tire]) -> Text {
   write_rows(tires.map(tire => row_for(fleet, tire.place.last_wheel(), tire)))
 }
 
-fn write_rows(rows: [List<Text>]) -> Text {
-  header = required_columns + optional_columns
+fn write_rows(rows: [List<Text>]) -> Text { write_table(required_columns + optional_columns, rows) }
+
+// A short row is filled out with empty cells.
+pub fn write_table(header: [Text], rows: [List<Text>]) -> Text {
   var writer = csv.Writer.for_people(',', header.map(name => format_of(name)))
   writer.write_row(header)
   for row in rows {
@@ -47,7 +49,11 @@ fn write_rows(rows: [List<Text>]) -> Text {
 
 // A spreadsheet would turn a serial such as 0712E4 into a number.
 fn format_of(column: Str) -> csv.ColumnFormat {
-  if column is "vehicle" | "serial" | "note" | "serial_read_as" { :words } else { :general }
+  if column is "vehicle" | "serial" | "note" | "serial_read_as" | "spare" | "spare_read_as" {
+    :words
+  } else {
+    :general
+  }
 }
 
 fn row_for(fleet: Fleet, wheel: Wheel?, tire: read Tire?) -> List<Text> {

@@ -7,6 +7,9 @@ section + section { margin-top: 1.5rem; padding-top: 2rem; border-top: 1px solid
 }
 
 @media print {
-  section:has(~ .closed-audit) { display: none }
-  section + section { margin: 0; padding: 0; border: 0 }
+  section:has(~ .closed-audit):not(.prints-alone), section:has(~ .prints-alone), .prints-alone ~ section {
+    display: none;
+  }
+
+  section + .closed-audit, section + .prints-alone { margin: 0; padding: 0; border: 0 }
 }

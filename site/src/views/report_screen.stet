@@ -16,12 +16,22 @@ import ./workshop_tables { WorkshopTables }
 
 pub view ReportScreen() {
   var is_list_wanted = false
+  // This stays set, since a phone may lay the paper out long after it was asked to print.
+  var prints_list_alone = false
 
   live is_open = state.report is none or not state.audit.findings.is_empty()
 
+  action print(is_list: Bool) {
+    restart if running
+
+    @prints_list_alone = is_list
+    await next_draw()
+    Window.print()
+  }
+
   if @is_open { <OpenAudit/> }
   if @is_open or @is_list_wanted {
-    <CurrentList/>
+    <CurrentList prints_alone={@prints_list_alone} on.print={print(true)}/>
   } else {
     <p class="screen-only">
       <button class="link" on.click={@is_list_wanted = true}>
@@ -29,7 +39,7 @@ pub view ReportScreen() {
       </button>
     </p>
   }
-  if state.report is some(report) { <ClosedAudit report={report}/> }
+  if state.report is some(report) { <ClosedAudit report={report} on.print={print(false)}/> }
 }
 
 action close_audit() {
@@ -134,14 +144,25 @@ fn as_missing(tire: Tire) -> Tire {
   Tire { ..tire, place: :missing(tire.wheel() else return tire) }
 }
 
-view CurrentList() {
-  <section class="current-list">
-    <h2>"Workshop list as it stands"</h2>
+view CurrentList(prints_alone: Bool, on.print) {
+  <section class="current-list" class.prints-alone={prints_alone}>
+    <header class="screen-head">
+      <h2>"Workshop list as it stands"</h2>
+      <div class="row screen-only">
+        <button
+          disabled={state.workshop_list.is_empty()}
+          on.click={files.download_workshop_list(state.workshop_list)}
+        >
+          <Icon name={icons.download}/>"Download list"
+        </button>
+        <button on.click={on.print()}><Icon name={icons.printer}/>"Print list"</button>
+      </div>
+    </header>
     <WorkshopTables list={state.workshop_list}/>
   </section>
 }
 
-view ClosedAudit(report: Report) {
+view ClosedAudit(report: Report, on.print) {
   unaccounted = report.unaccounted()
 
   <section class="closed-audit">
@@ -157,7 +178,15 @@ view ClosedAudit(report: Report) {
         <button disabled={unaccounted.is_empty()} on.click={files.download_unaccounted(report)}>
           <Icon name={icons.download}/>"Unaccounted list"
         </button>
-        <button on.click={Window.print()}><Icon name={icons.printer}/>"Print"</button>
+        if report.workshop_list is some(list) {
+          <button
+            disabled={list.is_empty()}
+            on.click={files.download_workshop_list(list, closed_on: report.date)}
+          >
+            <Icon name={icons.download}/>"Workshop list"
+          </button>
+        }
+        <button on.click={on.print()}><Icon name={icons.printer}/>"Print"</button>
       </div>
     </header>
     <Totals
