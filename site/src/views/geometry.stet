@@ -4,6 +4,8 @@ import ../rules/vehicle { Spot, Vehicle, Wheel }
 pub const bay_width = 200.0
 pub const wheel_width = 28.0
 pub const wheel_length = 46.0
+pub const label_height = 14.0
+pub const number_radius = 11.0
 
 const first_axle = 62.0
 const axle_spacing = 84.0
@@ -47,11 +49,32 @@ pub fn straight_line(from: Point, to: Point) -> Curve {
   }
 }
 
-pub fn Curve.middle(self) -> Point {
+// The point that's this share of the way along, from 0 to 1.
+pub fn Curve.at(self, share: F64) -> Point {
+  rest = 1.0 - share
+  (a, b) = (rest * rest * rest, 3.0 * rest * rest * share)
+  (c, d) = (3.0 * rest * share * share, share * share * share)
   Point {
-    x: (@start.x + 3.0 * (@first.x + @second.x) + @end.x) / 8.0,
-    y: (@start.y + 3.0 * (@first.y + @second.y) + @end.y) / 8.0,
+    x: a * @start.x + b * @first.x + c * @second.x + d * @end.x,
+    y: a * @start.y + b * @first.y + c * @second.y + d * @end.y,
   }
+}
+
+// An arrow's number goes as near to its middle as it can without touching a wheel's label.
+pub fn Curve.place_for_number(self, labels: [Point]) -> Point {
+  for step in 0..=10 {
+    for side in [-1.0, 1.0] {
+      point = @at(0.5 + side * F64(step) / 20.0)
+      if not labels.any(label => would_touch(point, label)) { return point }
+    }
+  }
+
+  @at(0.5)
+}
+
+fn would_touch(number: Point, label: Point) -> Bool {
+  (number.x - label.x).abs() < number_radius + wheel_width / 2.0
+    and (number.y - label.y).abs() < number_radius + label_height / 2.0
 }
 
 // The direction in which the curve arrives, in degrees.

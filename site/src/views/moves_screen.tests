@@ -46,9 +46,18 @@ test "an arrow runs from the wheel on record to the one where the tire was found
   first_trailer_3l = (34.0, 230.0)
   second_trailer_1r = (466.0, 62.0)
   expect tab.texts(css("{swap} .name")) == ["TR-05", "TR-08"]
-  expect tab.texts(css("{swap} .wheel[data-status=moved]")) == ["3L", "1R"]
+  expect tab.texts(css("{swap} .wheel-label[data-status=moved]")) == ["3L", "1R"]
   expect joins(tab, 1, second_trailer_1r, first_trailer_3l)
   expect joins(tab, 2, first_trailer_3l, second_trailer_1r)
+}
+
+test "no arrow or number is drawn over a wheel's label" {
+  tab = open_tab("/?screen=moves")
+  tab.click("Confirm FK772056 at TR-11 3L")
+  figure = "[aria-label='Rotation: TR-11'] svg"
+  expect tab.count(css("{figure} .shaft")) == 4
+  expect tab.texts(css("{figure} .arrow ~ * .wheel-label")) == ["1L", "1R", "2L", "2R", "3L", "3R"]
+  expect tab.count(css("{figure} > :has(.wheel-label) ~ .arrow")) == 0
 }
 
 test "a story is confirmed and withdrawn as a whole" {

@@ -1,7 +1,7 @@
 // A small plan view of a vehicle.
 import ../rules/closing { Status }
 import ../rules/vehicle { Vehicle, Wheel }
-import ./geometry { axle_y, bay_width, length_of, wheel_length, wheel_width }
+import ./geometry { axle_y, bay_width, label_height, length_of, wheel_length, wheel_width }
 
 pub view Thumbnail(vehicle: Vehicle, statuses: Map<Wheel, Status>) {
   <svg class="thumbnail" viewBox="0 0 {bay_width} {length_of(vehicle)}" aria-hidden="true">
@@ -35,6 +35,21 @@ pub view Plan(vehicle: Vehicle, statuses: Map<Wheel, Status>) {
         width={wheel_width}
         height={wheel_length}
         rx="7"
+      />
+    </g>
+  }
+}
+
+// Each label has a patch of its wheel behind it, so that it can be drawn over an arrow.
+pub view WheelLabels(vehicle: Vehicle, statuses: Map<Wheel, Status>) {
+  for wheel in vehicle.wheels() key wheel.code() {
+    center = geometry.center(wheel)
+    <g class="wheel-label" data-status={statuses.get(wheel)?.name}>
+      <rect
+        x={center.x - wheel_width / 2.0 + 1.0}
+        y={center.y - label_height / 2.0}
+        width={wheel_width - 2.0}
+        height={label_height}
       />
       <text x={center.x} y={center.y}>{wheel.code()}</text>
     </g>

@@ -3,8 +3,8 @@ import ../rules/closing { Status }
 import ../rules/fleet { Fleet }
 import ../rules/moves { Move, Story }
 import ../rules/vehicle { Wheel }
-import ./geometry { Curve, Point, bay_width }
-import ./plan { Plan }
+import ./geometry { Curve, Point, bay_width, number_radius }
+import ./plan { Plan, WheelLabels }
 
 const bay_spacing = 300.0
 const side_room = 90.0
@@ -14,6 +14,7 @@ pub view StoryFigure(story: Story, fleet: Fleet) {
   vehicles = story.vehicles.filter_map(name => fleet.vehicles.get(name))
   width = bay_spacing * F64(vehicles.size - 1) + bay_width + 2.0 * side_room
   height = (vehicles.map(geometry.length_of).max() else 0.0) + top_room + 30.0
+  labels = vehicles.flat_map(vehicle => vehicle.wheels()).map(wheel => point_of(story, wheel))
   statuses = Map.of(
     story.moves,
     move => (move.to, if move.is_confirmed { Status.confirmed } else { :moved }),
@@ -32,7 +33,15 @@ pub view StoryFigure(story: Story, fleet: Fleet) {
       </g>
     }
     for index, move in story.moves { <Arrow story={story} move={move} number={index + 1}/> }
-    for index, move in story.moves { <Number story={story} move={move} number={index + 1}/> }
+    for index, move in story.moves {
+      <Number story={story} move={move} number={index + 1} labels={labels}/>
+    }
+    // The labels come last, so that nothing hides one.
+    for index, vehicle in vehicles {
+      <g transform="translate({bay_spacing * F64(index)} 0)">
+        <WheelLabels vehicle={vehicle} statuses={statuses}/>
+      </g>
+    }
   </svg>
 }
 
@@ -55,12 +64,12 @@ view Arrow(story: Story, move: Move, number: Int) {
 }
 
 // The numbers are drawn after all of the arrows, so that no arrow crosses one.
-view Number(story: Story, move: Move, number: Int) {
+view Number(story: Story, move: Move, number: Int, labels: List<Point>) {
   curve = curve_of(story, move)
-  at = if move.from_wheel() is none { curve.start } else { curve.middle() }
+  at = if move.from_wheel() is none { curve.start } else { curve.place_for_number(labels) }
 
   <g class="arrow" data-series={number % 6}>
-    <circle cx={at.x} cy={at.y} r="11"/>
+    <circle cx={at.x} cy={at.y} r={number_radius}/>
     <text x={at.x} y={at.y}>{number}</text>
   </g>
 }
