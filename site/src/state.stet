@@ -17,7 +17,13 @@ import ./rules/vehicle { Name, Vehicle, Wheel }
 import ./rules/workshop
 import ./sample/sample
 
-data Saved { audit: Audit, report: Report? = none, is_sample: Bool = false, limits: Limits = Limits {} }
+data Saved {
+  audit: Audit,
+  report: Report? = none,
+  is_sample: Bool = false,
+  limits: Limits = Limits {},
+}
+
 Saved is Json { is_saved = true }
 
 const first_visit = Saved { audit: sample.yard, is_sample: true }
@@ -132,9 +138,13 @@ pub fn set_limit(limit: Limit, typed: Str) { change(saved => saved.limits.set(li
 
 pub live has_work_to_lose = @report is not none or (@audit != sample.yard and not @fleet.is_empty())
 
-pub fn start_from(records: Fleet) { change(saved => saved = Saved { audit: Audit(records), limits: saved.limits }) }
+pub fn start_from(records: Fleet) {
+  change(saved => saved = Saved { audit: Audit(records), limits: saved.limits })
+}
 
-pub fn start_from_sample() { change(saved => saved = Saved { ..first_visit, limits: saved.limits }) }
+pub fn start_from_sample() {
+  change(saved => saved = Saved { ..first_visit, limits: saved.limits })
+}
 
 pub fn undo() {
   var saved = copy @store.value

@@ -88,10 +88,12 @@ pub fn regroove(edit audit: Audit, serial: Str, tread: Depth, timing: Timing) {
 
 // The owner's example in which there are more worn tires than spares.
 pub fn four_worn() -> Audit {
-  var audit = driven(
-    workshop_tires(),
-    [("T1 1L", "MX730417", 2.5), ("T1 1R", "GY271049", 2.0), ("R1 1L", "BR518206", 1.0)],
+  var audit = driven(workshop_tires(), [
+    ("T1 1L", "MX730417", 2.5), ("T1 1R", "GY271049", 2.0), ("R1 1L", "BR518206", 1.0),
+  ])
+  audit.enter(
+    wheel("R1 1R"),
+    :tire(Reading { serial: "ZZ900009", size: "385/65R22.5", tread: 1.5 }),
   )
-  audit.enter(wheel("R1 1R"), :tire(Reading { serial: "ZZ900009", size: "385/65R22.5", tread: 1.5 }))
   audit
 }

@@ -16,6 +16,7 @@ import ./workshop_tables { WorkshopTables }
 
 pub view ReportScreen() {
   var is_list_wanted = false
+
   // This stays set, since a phone may lay the paper out long after it was asked to print.
   var prints_list_alone = false
 

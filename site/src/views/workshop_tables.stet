@@ -24,7 +24,9 @@ pub view WorkshopTables(list: WorkshopList) {
       rows={list.now.map(it => row_for(it.tire, it.spare.map(spare_in_words) else "Order"))}
     />
   }
-  if not orders.is_empty() { <p class="orders"><b>"To order: "</b>{orders.join(", ")}</p> }
+  if not orders.is_empty() {
+    <p class="orders"><b>"To order: "</b>{orders.join(", ")}</p>
+  }
   if not list.soon.is_empty() {
     <PartTable
       part={:soon}
@@ -81,8 +83,14 @@ fn twin_row(tire: Mounted, twin: Mounted) -> Row {
   other = twin.wheel.code()
   var notes = List<Text>()
   if tire.size != twin.size { notes.push("Not the size of {other}") }
-  if tire.depth > twin.depth { notes.push("{tire.depth - twin.depth} mm deeper than {other}") }
-  if tire.depth < twin.depth { notes.push("{twin.depth - tire.depth} mm shallower than {other}") }
+  if tire.depth > twin.depth {
+    notes.push("{tire.depth - twin.depth} mm deeper than {other}")
+  }
+
+  if tire.depth < twin.depth {
+    notes.push("{twin.depth - tire.depth} mm shallower than {other}")
+  }
+
   row_for(tire, notes.join(". "))
 }
 
