@@ -60,8 +60,21 @@ fn tenths_left(depth: Depth, axle: Axle, limits: Limits) -> Int {
 
 // Has the wheels that have a tire, in the order of the exported records.
 pub fn in_yard(audit: Audit, verdicts: Map<Wheel, Verdict>) -> Map<Wheel, Mounted> {
+  claim every wheel, tire in result { tire.wheel == wheel }
+  claim every wheel: Wheel {
+    result.get(wheel)
+      == if audit.fleet.has_wheel(wheel) { mounted_at(audit, verdicts, wheel) } else { none }
+  }
+
   var yard = Map<Wheel, Mounted>()
-  for wheel in audit.fleet.vehicles.values().flat_map(vehicle => vehicle.wheels()) {
+  wheels = audit.fleet.vehicles.values().flat_map(vehicle => vehicle.wheels())
+  prove every wheel: Wheel { wheels.has(wheel) == audit.fleet.has_wheel(wheel) }
+  for at, wheel in wheels {
+    invariant every done: Wheel {
+      yard.get(done)
+        == if wheels[..at].has(done) { mounted_at(audit, verdicts, done) } else { none }
+    }
+
     if mounted_at(audit, verdicts, wheel) is some(found) { yard[wheel] = found }
   }
 
@@ -69,12 +82,49 @@ pub fn in_yard(audit: Audit, verdicts: Map<Wheel, Verdict>) -> Map<Wheel, Mounte
 }
 
 pub fn mounted_at(audit: Audit, verdicts: Map<Wheel, Verdict>, wheel: Wheel) -> Mounted? {
+  claim result?.depth.units == depth_at(audit, verdicts, wheel)
+  claim if result is some(tire) {
+    tire.wheel == wheel
+      and tire.axle == audit.fleet.axle_of(wheel)
+      and tire.is_read == audit.findings.has(wheel)
+      and tire.size == (audit.reading_at(wheel)?.size else audit.fleet.tire_at(wheel)?.size)
+  }
+
   axle = try audit.fleet.axle_of(wheel)
   match audit.findings.get(wheel) {
     some(:bare) => none
     some(:tire(reading)) => as_read(audit, wheel, axle, reading, verdicts.get(wheel))
     none => as_recorded(audit, wheel, axle)
   }
+}
+
+// A wheel's depth in tenths of a millimeter, or none if it has no tire.
+pub spec fn depth_at(audit: Audit, verdicts: Map<Wheel, Verdict>, wheel: Wheel) -> Int? {
+  axle = try audit.fleet.axle_of(wheel)
+  if audit.reading_at(wheel) is some(reading) {
+    settled = audit.confirmed.get(wheel) else in_place_at(audit, verdicts, wheel)
+    serial = settled else return reading.tread.units
+    tire = audit.fleet.tires.get(serial) else return reading.tread.units
+    return tire.work_after()?.tread.units else min(reading.tread.units, tire.latest_tread().units)
+  }
+
+  tire = try audit.fleet.tire_at(wheel)
+  if audit.findings.has(wheel) or any _, serial in audit.confirmed { serial == tire.serial } {
+    return none
+  }
+
+  km = if audit.odometers.get(wheel.vehicle) is some(now) and tire.odometer is some(then) {
+    max(now - then, 0)
+  } else {
+    0
+  }
+
+  tire.work_after()?.tread.units else max(tire.latest_tread().units - km * axle.wear / 100_000, 0)
+}
+
+spec fn in_place_at(audit: Audit, verdicts: Map<Wheel, Verdict>, wheel: Wheel) -> Serial? {
+  tire = try audit.fleet.tire_at(wheel)
+  if verdicts.get(wheel) == :suggested(:recorded(tire.serial)) { tire.serial } else { none }
 }
 
 fn as_read(

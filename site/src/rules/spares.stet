@@ -44,6 +44,8 @@ pub fn propose(
   yard: Map<Wheel, Mounted>,
   limits: Limits,
 ) -> List<Change> {
+  claim result.size == worn.size and every at, tire in worn { result[at].tire == tire }
+
   best_first = store.sorted_by(spare => (-spare.depth.units, spare.serial))
   var changes = List<Change>(), taken = Set<Serial>()
   for tire in worn {
