@@ -26,6 +26,14 @@ data Saved {
 
 Saved is Json { is_saved = true }
 
+fn Saved.set_limit(edit self, limit: Limit, typed: Str) {
+  // The audit, and so each identity, stays as it is. So does the last report, with its own limits.
+  claim identical(@audit, old @audit) and identical(@report, old @report)
+  claim if fails { identical(self, old self) }
+
+  @limits.set(limit, typed)
+}
+
 const first_visit = Saved { audit: sample.yard, is_sample: true }
 
 data StillOpen {}
@@ -134,7 +142,7 @@ pub fn save_tire(tire: Tire, replacing: Tire?) {
 
 pub fn remove_tire(tire: Tire) { change_records(records => records.remove_tire(tire)) }
 
-pub fn set_limit(limit: Limit, typed: Str) { change(saved => saved.limits.set(limit, typed)) }
+pub fn set_limit(limit: Limit, typed: Str) { change(saved => saved.set_limit(limit, typed)) }
 
 pub live has_work_to_lose = @report is not none or (@audit != sample.yard and not @fleet.is_empty())
 

@@ -10,6 +10,7 @@ import ./serial { Pattern, Serial, agrees, is_tag, readable_count }
 import ./tire { Reading, Tire }
 import ./vehicle { Wheel }
 import ./workshop { WorkshopList }
+import ./mounted
 
 pub data Report {
   date: time.Date,
@@ -54,9 +55,30 @@ spec fn is_settled(audit: Audit, wheel: Wheel, verdict: Verdict) -> Bool {
 }
 
 pub fn close(audit: Audit, date: time.Date, limits: Limits) -> Report? {
+  // The limits go into the workshop list, and change nothing else about closing.
+  spec judged = identify.identify(audit)
+  claim if report_on(audit, judged, date) is some(report) {
+    identical(result, some(Report {
+      ..report,
+      workshop_list: workshop.draw_up(audit, judged, limits),
+    }))
+  } else {
+    result is none
+  }
+
+  verdicts = identify.identify(audit)
+  report = try report_on(audit, verdicts, date)
+  Report { ..report, workshop_list: workshop.draw_up(audit, verdicts, limits) }
+}
+
+// This is all of closing but the workshop list, and it's never given the limits.
+fn report_on(audit: Audit, verdicts: Map<Wheel, Verdict>, date: time.Date) -> Report? {
+  proved require identify.identify(audit) returns _
+    and identical(verdicts, identify.identify(audit))
+
   // A tie, a recheck or an unconfirmed move stops the closing, and nothing else does.
   claim (result is not none)
-    == every wheel, verdict in identify.identify(audit) { is_settled(audit, wheel, verdict) }
+    == every wheel, verdict in verdicts { is_settled(audit, wheel, verdict) }
 
   // Each tire that was found is recorded as it was found, whether it moved or stayed put.
   claim if result is some(report) {
@@ -96,7 +118,7 @@ pub fn close(audit: Audit, date: time.Date, limits: Limits) -> Report? {
   claim if result is some(report) {
     report.date == date
       and report.checked == audit.findings.size
-      and identical(report.stories, moves.stories(audit, identify.identify(audit)))
+      and identical(report.stories, moves.stories(audit, verdicts))
   }
 
   // No tire's record is lost.
@@ -131,7 +153,6 @@ pub fn close(audit: Audit, date: time.Date, limits: Limits) -> Report? {
     }
   }
 
-  verdicts = identify.identify(audit)
   var settled = audit
   for wheel, verdict in verdicts {
     invariant identical(settled.fleet, audit.fleet)
@@ -157,7 +178,6 @@ pub fn close(audit: Audit, date: time.Date, limits: Limits) -> Report? {
     checked: audit.findings.size,
     stories: moves.stories(audit, verdicts),
     fleet: corrected(settled),
-    workshop_list: workshop.draw_up(audit, verdicts, limits),
   }
 }
 
@@ -335,6 +355,15 @@ pub proof fn the_report_lists_what_was_not_found(audit: Audit, date: time.Date, 
       }
     }
 
+    // The prover can do without this, but only after a long search.
+    prove every wheel, _ in audit.findings {
+      every serial, _ in audit.fleet.tires {
+        if is_found_at(audit, serial, wheel) {
+          verdicts.get(wheel) is some(verdict) and verdict.identity() == :recorded(serial)
+        }
+      }
+    }
+
     prove every serial, _ in audit.fleet.tires {
       is_found(audit, serial) == moves.may_be_in_view(audit, verdicts, serial)
     }
@@ -379,6 +408,32 @@ pub proof fn unchecked_wheels_stay_as_promised(
         } else {
           report.fleet.tires.get(serial) == tire.with_work_filed()
         }
+      }
+    }
+  }
+}
+
+// A wheel that was read is listed by the depth that its record has once the audit is closed.
+pub proof fn the_list_agrees_with_the_records(
+  audit: Audit,
+  date: time.Date,
+  limits: Limits,
+  wheel: Wheel,
+) {
+  require audit.reading_at(wheel) is not none
+  claim if identify.identify(audit) returns verdicts
+      and close(audit, date, limits) returns some(report) {
+    report.fleet.tire_at(wheel) is some(tire)
+      and mounted.depth_at(audit, verdicts, wheel) == tire.latest_tread().units
+  }
+
+  if identify.identify(audit) returns verdicts and close(audit, date, limits) returns some(report) {
+    if verdicts.get(wheel) is some(verdict) {
+      prove is_settled(audit, wheel, verdict)
+      if (audit.confirmed.get(wheel) else audit.fleet.tire_at(wheel)?.serial) is some(serial) {
+        prove is_found_at(audit, serial, wheel)
+        prove is_recorded_as_found(report.fleet, audit, serial, wheel)
+        prove report.fleet.tire_at(wheel) == report.fleet.tires.get(serial)
       }
     }
   }

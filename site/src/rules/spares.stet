@@ -1,6 +1,7 @@
 // Proposes a tire from the store for each wheel that needs changing now.
 import json { Json }
 import ./audit { Audit }
+import ./fleet { Fleet }
 import ./identify { Verdict }
 import ./limits { Limits }
 import ./mounted { Mounted }
@@ -18,17 +19,69 @@ pub Change is Json
 
 // Lists the store's tires that the audit can't have found on a wheel.
 pub fn in_store(audit: Audit, verdicts: Map<Wheel, Verdict>) -> List<Spare> {
+  claim every spare: Spare {
+    result.has(spare)
+      == (audit.fleet.tires.get(spare.serial) is some(tire)
+        and tire.place is :in_store
+        and spare == spare_of(tire)
+        and not may_be_on_a_wheel(audit, verdicts, tire))
+  }
+
   in_view = moves.serials_in_view(audit, verdicts)
-  read = Set.of(audit.findings.keys().filter_map(wheel => audit.reading_at(wheel)?.serial))
-  audit.fleet.tires.values().filter_map(tire => {
-    if tire.place is not :in_store or in_view.has(tire.serial) { return none }
-    is_read = read.has(tire.serial)
-      or (tire.read_as is some(kept) and read.has(kept) and audit.fleet.is_read_in_full(tire, kept))
-    if is_read { none } else { spare_of(tire) }
-  })
+  read = serials_read(audit)
+  prove every _, tire in audit.fleet.tires {
+    may_be_on_a_wheel(audit, verdicts, tire)
+      == (in_view.has(tire.serial) or is_among(read, audit.fleet, tire))
+  } by {
+    prove is_among(read, audit.fleet, tire) == is_read_at_a_wheel(audit, tire)
+  }
+
+  audit.fleet.tires.values()
+    .filter(
+      tire => tire.place is :in_store
+        and not in_view.has(tire.serial)
+        and not is_among(read, audit.fleet, tire)
+    )
+    .map(spare_of)
+}
+
+fn serials_read(audit: Audit) -> Set<Pattern> {
+  claim every pattern: Pattern {
+    result.has(pattern) == any _, finding in audit.findings {
+      finding is :tire(reading) and reading.serial == pattern
+    }
+  }
+
+  var read = Set<Pattern>()
+  for _, finding in audit.findings {
+    if finding is :tire(reading) { read.add(reading.serial) }
+  }
+
+  read
+}
+
+fn is_among(read: Set<Pattern>, fleet: Fleet, tire: Tire) -> Bool {
+  read.has(tire.serial)
+    or (tire.read_as is some(kept) and read.has(kept) and fleet.is_read_in_full(tire, kept))
+}
+
+// The tire is confirmed, suggested, in a tie or read in full at some wheel.
+pub spec fn may_be_on_a_wheel(audit: Audit, verdicts: Map<Wheel, Verdict>, tire: Tire) -> Bool {
+  (any _, verdict in verdicts { verdict.identities().has(:recorded(tire.serial)) })
+    or is_read_at_a_wheel(audit, tire)
+}
+
+spec fn is_read_at_a_wheel(audit: Audit, tire: Tire) -> Bool {
+  any _, finding in audit.findings {
+    finding is :tire(reading) and audit.fleet.is_read_in_full(tire, reading.serial)
+  }
 }
 
 fn spare_of(tire: Tire) -> Spare {
+  spec last_work = tire.with_work_filed().work
+  claim result.depth == (last_work?.tread else tire.tread)
+  claim result.has_work == (last_work is not none)
+
   Spare {
     serial: tire.serial,
     read_as: tire.read_as,
@@ -45,10 +98,18 @@ pub fn propose(
   limits: Limits,
 ) -> List<Change> {
   claim result.size == worn.size and every at, tire in worn { result[at].tire == tire }
+  claim has_the_best_spares(result, store, yard, limits)
 
   best_first = store.sorted_by(spare => (-spare.depth.units, spare.serial))
   var changes = List<Change>(), taken = Set<Serial>()
-  for tire in worn {
+  for at, tire in worn {
+    invariant changes.size == at and every done in 0..at { changes[done].tire == worn[done] }
+    invariant every serial: Serial {
+      taken.has(serial) == changes.any(change => change.spare?.serial == serial)
+    }
+
+    invariant has_the_best_spares(changes, store, yard, limits)
+
     beside = depth_beside(tire.wheel, yard, changes, limits)
     spare =
       best_first.first_where(it => it.suits(tire, beside, limits) and not taken.has(it.serial))
@@ -57,6 +118,58 @@ pub fn propose(
   }
 
   changes
+}
+
+// Each wheel in turn has the deepest spare that's suitable, and an order only if none is.
+pub spec fn has_the_best_spares(
+  changes: [Change],
+  store: [Spare],
+  yard: Map<Wheel, Mounted>,
+  limits: Limits,
+) -> Bool {
+  every at, change in changes {
+    has_the_best_spare(change, changes[..at], store, yard, limits)
+  }
+}
+
+spec fn has_the_best_spare(
+  change: Change,
+  earlier: [Change],
+  store: [Spare],
+  yard: Map<Wheel, Mounted>,
+  limits: Limits,
+) -> Bool {
+  (if change.spare is some(spare) {
+    store.has(spare) and is_suitable(spare, change.tire, earlier, yard, limits)
+  })
+    and every other in store {
+      if is_suitable(other, change.tire, earlier, yard, limits) {
+        change.spare is some(spare)
+          and (spare.depth > other.depth
+            or (spare.depth == other.depth and spare.serial <= other.serial))
+      }
+    }
+}
+
+spec fn is_suitable(
+  spare: Spare,
+  worn: Mounted,
+  earlier: [Change],
+  yard: Map<Wheel, Mounted>,
+  limits: Limits,
+) -> Bool {
+  left = spare.depth.units - limits.minimum(worn.axle).units
+  spare.size == worn.size
+    and left * 100_000 > limits.look_ahead * worn.axle.wear
+    and (worn.axle is not :steer or not spare.has_work)
+    and not earlier.any(change => change.spare?.serial == spare.serial)
+    and if worn.wheel.twin() is some(twin) and yard.get(twin) is some(neighbor) {
+      if neighbor.depth > limits.minimum(neighbor.axle) {
+        (spare.depth.units - neighbor.depth.units).abs() <= limits.twins.units
+      } else if earlier.first_where(it => it.tire.wheel == neighbor.wheel)?.spare is some(fitting) {
+        (spare.depth.units - fitting.depth.units).abs() <= limits.twins.units
+      }
+    }
 }
 
 // A neighbor that's coming off too counts only by the spare that has been proposed for it.

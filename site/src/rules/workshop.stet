@@ -52,6 +52,8 @@ pub fn draw_up(audit: Audit, verdicts: Map<Wheel, Verdict>, limits: Limits) -> W
     result.now[at - 1].tire.depth <= result.now[at].tire.depth
   }
 
+  claim spares.has_the_best_spares(result.now, spares.in_store(audit, verdicts), on_wheels, limits)
+
   // Any other is "Change soon" just if the look-ahead's wear takes it to its minimum.
   claim every tire: Mounted {
     left = tire.depth.units - limits.minimum(tire.axle).units
@@ -79,6 +81,33 @@ pub fn draw_up(audit: Audit, verdicts: Map<Wheel, Verdict>, limits: Limits) -> W
       .filter(tire => tire.is_due_soon(limits))
       .sorted_by(tire => tire.road_left(limits)),
     twins: uneven_twins(yard, limits),
+  }
+}
+
+// No spare is proposed twice, or while the audit may have found it on a wheel.
+pub proof fn every_spare_can_be_fetched(audit: Audit, limits: Limits) {
+  claim if identify.identify(audit) returns verdicts
+      and draw_up(audit, verdicts, limits) returns list {
+    every at, change in list.now {
+      if change.spare is some(spare) {
+        not list.now[..at].any(earlier => earlier.spare?.serial == spare.serial)
+          and audit.fleet.tires.get(spare.serial) is some(tire)
+          and tire.place is :in_store
+          and audit.wheel_confirmed_for(spare.serial) is none
+          and not spares.may_be_on_a_wheel(audit, verdicts, tire)
+      }
+    }
+  }
+
+  if identify.identify(audit) returns verdicts {
+    prove every wheel, serial in audit.confirmed {
+      if audit.fleet.tires.get(serial) is some(tire) {
+        spares.may_be_on_a_wheel(audit, verdicts, tire)
+      }
+    } by {
+      prove verdicts.get(wheel) is some(verdict)
+        and verdict == :confirmed(audit.confirmed_identity(wheel) else :unrecorded)
+    }
   }
 }
 
