@@ -368,6 +368,11 @@ pub proof fn the_report_lists_what_was_not_found(audit: Audit, date: time.Date, 
       is_found(audit, serial) == moves.may_be_in_view(audit, verdicts, serial)
     }
 
+    // A tire that's new to the records was confirmed at a wheel, so it isn't missing.
+    prove every wheel, serial in audit.confirmed {
+      is_found_at(audit, serial, wheel) and report.fleet.tires.get(serial)?.place == :fitted(wheel)
+    }
+
     prove every serial, tire in report.fleet.tires {
       tire.place is not :missing(_) or audit.fleet.tires.has(serial)
     }

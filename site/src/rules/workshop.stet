@@ -104,9 +104,6 @@ pub proof fn every_spare_can_be_fetched(audit: Audit, limits: Limits) {
       if audit.fleet.tires.get(serial) is some(tire) {
         spares.may_be_on_a_wheel(audit, verdicts, tire)
       }
-    } by {
-      prove verdicts.get(wheel) is some(verdict)
-        and verdict == :confirmed(audit.confirmed_identity(wheel) else :unrecorded)
     }
   }
 }
