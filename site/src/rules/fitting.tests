@@ -1,0 +1,128 @@
+import time
+import ./closing
+import ./helpers {
+  audit_of, driven, fitted, reading, regroove, stored, vehicle_with, wheel, workshop_tires,
+}
+import ./limits { Limits }
+import ./tire { Place }
+
+// Returns the next audit, and the closed report's "Change now" rows.
+fn closed(audit: Audit) -> (Audit, List<Change>) {
+  today = time.Date.parse("2027-03-01") else panic("that's a date")
+  report = closing.close(audit, today, Limits {}) else panic("the audit is settled")
+  (Audit(report.fleet), report.workshop_list?.now else panic("a new report has a list"))
+}
+
+// The row proposes SA500001 in place of GY271049, at T1 1R.
+fn one_worn() -> (Audit, Change) {
+  (audit, rows) = closed(driven(workshop_tires(), [("T1 1R", "GY271049", 3.0)]))
+  (audit, rows[0])
+}
+
+fn moved(audit: Audit, serial: Str, place: Place) -> Audit {
+  var after = copy audit
+  after.save_tire(Tire { ..audit.fleet.tires[serial], place }, audit.fleet.tires[serial])
+  after
+}
+
+fn without(audit: Audit, serial: Str) -> Audit {
+  var fleet = copy audit.fleet
+  fleet.remove_tire(audit.fleet.tires[serial])
+  Audit(fleet)
+}
+
+fn marked(audit: Audit, row: Change) -> Audit {
+  var after = copy audit
+  mark_fitted(edit after, row)
+  after
+}
+
+fn changed_records(before: Audit, after: Audit) -> List<Tire> {
+  after.fleet.tires.values().filter(tire => before.fleet.tires.get(tire.serial) != tire)
+}
+
+fn spare_on_wheel() -> Tire {
+  Tire { ..fitted("T1 1R", "SA500001", 15.0), odometer: 110_000 }
+}
+
+test "the spare takes the vehicle's highest odometer, even if only the worn tire had it" {
+  (audit, row) = one_worn()
+  after = marked(audit, row)
+  expect changed_records(audit, after) == [stored("GY271049", 3.0), spare_on_wheel()]
+  expect is_fitted(after.fleet, row) and not is_fitted(audit.fleet, row)
+  expect marked(after, row) == after
+}
+
+test "with no odometer entered, a spare takes an earlier reading of its own vehicle, or none" {
+  (audit, rows) =
+    closed(audit_of(workshop_tires(), [("T1 1R", "GY271049", 3.0), ("R1 1L", "BR518206", 1.0)]))
+  tires = marked(marked(audit, rows[0]), rows[1]).fleet.tires
+  expect tires["SA500001"] == fitted("T1 1R", "SA500001", 15.0)
+  expect tires["SC700003"].wheel() == wheel("R1 1L") and tires["SC700003"].odometer is none
+}
+
+test "a new tire that closing tagged goes to the store with what was read of it" {
+  var first = driven(workshop_tires(), [("R1 1R", "ZZ9*", 1.0)])
+  first.confirm(wheel("R1 1R"), :unrecorded)
+  (audit, rows) = closed(first)
+  expect marked(audit, rows[0]).fleet.tires["TAG0001"]
+    == Tire { ..stored("TAG0001", 1.0), read_as: "ZZ9*" }
+}
+
+test "a worn tire that has since been moved or removed is left so, and the spare still goes on" {
+  (audit, row) = one_worn()
+  for later in [
+    moved(audit, "GY271049", :in_store),
+    moved(audit, "GY271049", :fitted(wheel("R1 2L"))),
+    without(audit, "GY271049"),
+  ] {
+    expect changed_records(later, marked(later, row))
+      == [Tire { ..spare_on_wheel(), odometer: 100_000 }]
+  }
+}
+
+test "a spare that has left the store isn't taken off another wheel, or brought back" {
+  (audit, row) = one_worn()
+  for later in [moved(audit, "SA500001", :fitted(wheel("R1 2L"))), without(audit, "SA500001")] {
+    expect not is_fitted(later.fleet, row)
+    expect marked(later, row) fails Refusal.not_in_store("SA500001")
+  }
+}
+
+test "a tire that has since been put on the wheel isn't taken off" {
+  (audit, row) = one_worn()
+  later = moved(moved(audit, "GY271049", :in_store), "SB600002", :fitted(wheel("T1 1R")))
+  expect marked(later, row) fails Refusal.wheel_taken("SB600002")
+}
+
+test "a spare isn't fitted to a wheel that has gone" {
+  (audit, row) = one_worn()
+  var fleet = copy audit.fleet
+  fleet.remove_vehicle("T1")
+  expect marked(Audit(fleet), row) fails Refusal.no_such_wheel
+  fleet.add_vehicle(vehicle_with("T1", "D4"))
+  expect marked(Audit(fleet), row) fails Refusal.no_such_wheel
+}
+
+test "the next audit keeps its readings and confirmations, and both tires their work and notes" {
+  (first, row) = one_worn()
+  var audit = copy first
+  audit.set_odometer("T1", 130_000)
+  audit.enter(wheel("T1 1R"), :tire(reading("SA5*001", 13.4)))
+  audit.confirm(wheel("T1 1R"), :recorded("SA500001"))
+  for serial in ["GY271049", "SA500001"] {
+    regroove(edit audit, serial, 14.0, :after)
+    before = copy audit.fleet.tires[serial]
+    audit.save_tire(Tire { ..before, note: "Plugged" }, before)
+  }
+
+  after = marked(audit, row)
+  new_work = audit.fleet.tires["SA500001"].new_work
+  expect changed_records(audit, after) == [
+    Tire { ..stored("GY271049", 3.0), new_work, note: "Plugged" },
+    Tire { ..spare_on_wheel(), new_work, note: "Plugged" },
+  ]
+
+  expect (after.findings, after.odometers, after.confirmed)
+    == (audit.findings, audit.odometers, audit.confirmed)
+}
