@@ -6,12 +6,14 @@ import extra/undo { History }
 import widgets/toasts
 import ./rules/audit { Audit, Finding, Identity }
 import ./rules/closing { Report, Status }
+import ./rules/fitting
 import ./rules/fleet { Fleet }
 import ./rules/identify
 import ./rules/limits { Limit, Limits }
 import ./rules/moves
 import ./rules/plausibility { Sighting }
 import ./rules/removal
+import ./rules/spares { Change }
 import ./rules/tire { Odometer, Tire }
 import ./rules/vehicle { Name, Vehicle, Wheel }
 import ./rules/workshop
@@ -32,6 +34,12 @@ fn Saved.set_limit(edit self, limit: Limit, typed: Str) {
   claim if fails { identical(self, old self) }
 
   @limits.set(limit, typed)
+}
+
+fn Saved.mark_fitted(edit self, row: Change) {
+  is_listed = @report?.workshop_list is some(list) and list.now.has(row)
+  if not is_listed { fail fitting.Refusal.not_listed }
+  fitting.mark_fitted(edit @audit, row)
 }
 
 const first_visit = Saved { audit: sample.yard, is_sample: true }
@@ -141,6 +149,12 @@ pub fn save_tire(tire: Tire, replacing: Tire?) {
 }
 
 pub fn remove_tire(tire: Tire) { change_records(records => records.remove_tire(tire)) }
+
+pub fn mark_fitted(row: Change) {
+  change(saved => saved.mark_fitted(row)) catch refusal {
+    toasts.show("It wasn't marked as fitted. {refusal.message()}", kind: :error)
+  }
+}
 
 pub fn set_limit(limit: Limit, typed: Str) { change(saved => saved.set_limit(limit, typed)) }
 

@@ -204,7 +204,7 @@ view ClosedAudit(report: Report, on.print) {
     />
     <h2>"Workshop list"</h2>
     if report.workshop_list is some(list) {
-      <WorkshopTables list={list}/>
+      <WorkshopTables list={list} is_closed={true}/>
     } else {
       <p class="muted">
         "This report has no workshop list, since it was closed before the page made one."

@@ -1,16 +1,18 @@
 // The workshop list, as it stands or as a closed report kept it.
 import fields
 import extra/data_table { column }
+import ../rules/fitting
 import ../rules/limits { Limits }
 import ../rules/mounted { Mounted }
-import ../rules/spares { Spare }
+import ../rules/spares { Change, Spare }
 import ../rules/workshop { Part, WorkshopList }
+import ../state
 import ./words
 
 data Row { wheel: Text, tire: Text, size: Text, depth: Text, advice: Text }
 Row is fields.Fields
 
-pub view WorkshopTables(list: WorkshopList) {
+pub view WorkshopTables(list: WorkshopList, is_closed: Bool = false) {
   orders = list.orders().map((size, count) => "{count} × {size}")
 
   <p class="muted limits">{limits_in_words(list.limits)}</p>
@@ -22,6 +24,7 @@ pub view WorkshopTables(list: WorkshopList) {
       part={:now}
       advice="Spare"
       rows={list.now.map(it => row_for(it.tire, it.spare.map(spare_in_words) else "Order"))}
+      to_fit={if is_closed { list.now.filter(it => it.spare is not none) } else { [] }}
     />
   }
   if not orders.is_empty() {
@@ -44,7 +47,7 @@ pub view WorkshopTables(list: WorkshopList) {
 }
 
 // The order is part of the list, so the columns don't sort.
-view PartTable(part: Part, advice: Str, rows: List<Row>) {
+view PartTable(part: Part, advice: Str, rows: List<Row>, to_fit: List<Change> = []) {
   live columns = [
     column("wheel", "Wheel", sortable: false),
     column("tire", "Tire", sortable: false),
@@ -53,6 +56,7 @@ view PartTable(part: Part, advice: Str, rows: List<Row>) {
     column("advice", advice, sortable: false),
   ]
 
+  live changes = Map.of(to_fit, change => (change.tire.wheel.label(), change))
   live table = data_table.table(rows, row => row.wheel, @columns, is_paged: false)
 
   <div class="part" data-part={part.name}>
@@ -60,8 +64,20 @@ view PartTable(part: Part, advice: Str, rows: List<Row>) {
     <data_table.Table table={@table} label={part.label}>
       view cell(row, field) {
         <span class.serial={field == "tire"}>{@table.cell_text(row, field)}</span>
+        if field == "advice" and @changes.get(row.wheel) is some(change) { <Fitting change={change}/> }
       }
     </data_table.Table>
+  </div>
+}
+
+// The tabindex keeps the focus in the row when the button goes.
+view Fitting(change: Change) {
+  <div class="fitting" tabindex="-1">
+    if fitting.is_fitted(state.fleet, change) {
+      <b class="success">"Fitted"</b>
+    } else {
+      <button class="small screen-only" aria-description={change.tire.wheel.label()} on.click={state.mark_fitted(change)}>"Mark as fitted"</button>
+    }
   </div>
 }
 
