@@ -5,8 +5,8 @@ import ./rules/big_yard { big_yard }
 import ./rules/helpers { audit_of, driven, four_worn, tagged, wheel, workshop_tires }
 import ./rules/tire { Reading, Tire }
 import ./steps {
-  close_audit, edit_record, listed, open_audit, open_vehicle, read_at, record_at, set_limit,
-  steer_minimum,
+  close_audit, edit_record, listed, open_audit, open_vehicle, open_wheel, read_at, record_at,
+  set_limit, steer_minimum,
 }
 
 with test_tabs
@@ -177,6 +177,23 @@ test "the diagram marks each listed wheel in words, beside its status" {
   expect marks(tab, "1R") == ["Change now", "In place"]
   open_vehicle(tab, "R1")
   expect marks(tab, "1R") == ["Not checked"]
+}
+
+fn panel_marks(tab: BrowserTab, label: Str) -> List<Text> {
+  open_wheel(tab, label)
+  tab.texts(css("#inspector header :is(.mark, .status-badge)"))
+}
+
+test "a wheel's own panel has the diagram's marks, beside its status" {
+  set_time_limit(2m)
+  tab = tab_with(driven(workshop_tires(), [
+    ("T1 2LO", "DA100001", 11.0), ("T1 2LI", "DB200002", 2.0),
+  ]))
+  expect panel_marks(tab, "T1 2LI") == ["Change now", "Uneven twins", "In place"]
+  expect panel_marks(tab, "T1 1R") == ["Change soon 3.2 mm estimated", "Not checked"]
+  expect panel_marks(tab, "T1 1L") == ["Not checked"]
+  expect listed(tab)[0] == "Change now: T1 2LI | DB200002 | 2.0 mm | SA500001, 15.0 mm"
+  expect not tab.has_text(css("main"), "Mark as fitted")
 }
 
 const close = "Close audit and correct records"

@@ -77,18 +77,6 @@
 .found:not(:empty) { padding-top: 0.25rem; border-top: 1px solid #565d68 }
 .found .serial { color: var(--tone); font-weight: 700 }
 .marks { display: grid; grid-template-columns: 100%; gap: 0.25rem; justify-items: center; width: 100% }
-
-.mark {
-  padding: 0.1em 0.35em;
-  border: 1px solid;
-  border-radius: 0.3em;
-  color: #ffd76e;
-  font-size: var(--badge-size);
-  font-weight: 700;
-}
-
-.mark span { display: block; font-weight: 400 }
-.mark[data-part=now] { border-color: #ff8a80; background: #b3261e; color: #fff }
 small { color: #b0b7c3; font-size: 0.6rem; letter-spacing: 0.08em; text-transform: uppercase }
 
 @container (width < 27rem) {

@@ -1,11 +1,10 @@
 // The large axle diagram, on which each wheel shows its record beside what was found.
 import ../drafts
 import ../rules/vehicle { Vehicle, Wheel }
-import ../rules/workshop { Part }
 import ../state
 import ./read_as { ReadAs }
 import ./status_badge { StatusBadge }
-import ./words
+import ./workshop_marks { WorkshopMarks }
 
 pub view Diagram(vehicle: Vehicle, selected: Wheel?, on.select: Wheel) {
   <div class="bay">
@@ -56,14 +55,4 @@ view WheelButton(wheel: Wheel, is_selected: Bool, on.click) {
       <StatusBadge status={@status}/>
     </span>
   </button>
-}
-
-view WorkshopMarks(wheel: Wheel) {
-  for part in Part.all {
-    tire = state.workshop_list.tires_in(part).first_where(it => it.wheel == wheel) else continue
-    <span class="mark" data-part={part.name}>
-      {part.label}
-      if tire.is_estimated { <span>" {words.depth(tire)}"</span> }
-    </span>
-  }
 }

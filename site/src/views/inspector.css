@@ -8,14 +8,16 @@
 [role=status]:empty { position: absolute }
 
 header {
-  display: grid;
-  grid-template-columns: minmax(0, 1fr) auto;
+  display: flex;
+  flex-wrap: wrap;
   gap: 0.1rem 1rem;
   align-items: center;
+  justify-content: space-between;
   margin: 0;
 }
 
-header p { grid-column: 1 / -1; color: var(--muted-foreground) }
+header p { width: 100%; color: var(--muted-foreground) }
+.marks { display: flex; flex-wrap: wrap; gap: 0.25rem; align-items: center; --mark-depth: inline }
 
 .last-saved {
   display: flex;

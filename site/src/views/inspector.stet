@@ -9,6 +9,7 @@ import ./read_as { ReadAs }
 import ./size_field { SizeField }
 import ./status_badge { StatusBadge }
 import ./verdict { Preview, VerdictPanel }
+import ./workshop_marks { WorkshopMarks }
 
 pub view Inspector(wheel: Wheel) {
   var just_saved: Wheel? = none
@@ -41,7 +42,10 @@ pub view Inspector(wheel: Wheel) {
     </div>
     <header>
       <h2>{wheel.label()}</h2>
-      <StatusBadge status={state.status_at(wheel)}/>
+      <div class="marks">
+        <WorkshopMarks wheel={wheel}/>
+        <StatusBadge status={state.status_at(wheel)}/>
+      </div>
       <p>
         "Axle {wheel.axle}, {wheel.spot.label}. "
         if state.fleet.tire_at(wheel) is some(tire) {
