@@ -1,7 +1,9 @@
 // The owner's examples of marking a spare as fitted, from the fitter's side of the page.
 import test_tabs { BrowserTab, css, in_row, open_tab, wait }
 import ./rules/audit { Audit }
-import ./rules/helpers { audit_of, driven, four_worn, usual_size, wheel, workshop_tires }
+import ./rules/big_yard { big_yard }
+import ./rules/helpers { audit_of, driven, four_worn, stored, usual_size, wheel, workshop_tires }
+import ./rules/tire { Tire }
 import ./steps { close_audit, edit_record, listed, open_audit, read_at, save_unheard, status_at }
 
 with test_tabs
@@ -114,6 +116,27 @@ test "Fitted prints, and the button doesn't" {
   tab.click("Print")
   wait(1s)
   tab.set_printing(true)
+  expect tab.texts(css(".fitting > *")) == ["Fitted"]
+}
+
+test "a long list prints the row that was just pressed" {
+  set_time_limit(2m)
+  var fleet = big_yard(20, 6, 1).audit.fleet
+  for tire in fleet.tires.values() {
+    fleet.save_tire(Tire { ..tire, tread: 1.0 }, replacing: copy tire)
+    fleet.save_tire(stored("S{tire.serial}", 15.0))
+  }
+
+  var audit = Audit(fleet)
+  audit.enter(wheel("T0 1L"), :bare)
+  tab = after_closing(audit)
+  tab.scroll_by(css("html"), 0, 100_000)
+  wait(1s)
+  tab.click(in_row("T19 3RO", mark))
+  tab.click("Print")
+  wait(1s)
+  tab.set_printing(true)
+  expect tab.count(css(".closed-audit [data-part=now] td:first-child > span")) == 199
   expect tab.texts(css(".fitting > *")) == ["Fitted"]
 }
 

@@ -61,14 +61,34 @@ view PartTable(part: Part, advice: Str, rows: List<Row>, to_fit: List<Change> = 
 
   <div class="part" data-part={part.name}>
     <h3>{part.label}</h3>
-    <data_table.Table table={@table} label={part.label}>
-      view cell(row, field) {
-        <span class.serial={field == "tire"}>{@table.cell_text(row, field)}</span>
-        if field == "advice" and @changes.get(row.wheel) is some(change) { <Fitting change={change}/> }
-      }
-    </data_table.Table>
+    if to_fit.is_empty() {
+      <data_table.Table table={@table} label={part.label}>
+        view cell(row, field) {
+          <Cell text={@table.cell_text(row, field)} field={field}/>
+        }
+      </data_table.Table>
+    } else {
+      // A long table draws only the rows in view, and then leaves one that has just lost the focus
+      // out of a printout. So one that has buttons draws them all.
+      <data_table.Table table={@table} label={part.label}>
+        view body() {
+          for index, shown in @table.page key shown.id {
+            <data_table.TableRow table={@table} index={index} row={shown}>
+              view cell(row, field) {
+                <Cell text={@table.cell_text(row, field)} field={field}/>
+                if field == "advice" and @changes.get(row.wheel) is some(change) {
+                  <Fitting change={change}/>
+                }
+              }
+            </data_table.TableRow>
+          }
+        }
+      </data_table.Table>
+    }
   </div>
 }
+
+view Cell(text: Str, field: Str) { <span class.serial={field == "tire"}>{text}</span> }
 
 // The tabindex keeps the focus in the row when the button goes.
 view Fitting(change: Change) {
@@ -76,7 +96,13 @@ view Fitting(change: Change) {
     if fitting.is_fitted(state.fleet, change) {
       <b class="success">"Fitted"</b>
     } else {
-      <button class="small screen-only" aria-description={change.tire.wheel.label()} on.click={state.mark_fitted(change)}>"Mark as fitted"</button>
+      <button
+        class="small screen-only"
+        aria-description={change.tire.wheel.label()}
+        on.click={state.mark_fitted(change)}
+      >
+        "Mark as fitted"
+      </button>
     }
   </div>
 }
