@@ -37,6 +37,10 @@ fn Saved.set_limit(edit self, limit: Limit, typed: Str) {
 }
 
 fn Saved.mark_fitted(edit self, row: Change) {
+  // The closed report is drawn and downloaded from its own copy of the records, which stays.
+  claim identical(self, Saved { ..old self, audit: @audit })
+  claim if fails { identical(self, old self) }
+
   is_listed = @report?.workshop_list is some(list) and list.now.has(row)
   if not is_listed { fail fitting.Refusal.not_listed }
   fitting.mark_fitted(edit @audit, row)

@@ -1,9 +1,10 @@
 // Corrects the records once the workshop has fitted a spare from a closed report's list.
 import ./audit { Audit }
 import ./fleet { Fleet }
-import ./serial { Serial }
+import ./serial { Pattern, Serial }
 import ./spares { Change }
 import ./tire { Tire }
+import ./vehicle { Wheel }
 
 // The records or the report may have changed since closing, and what came later isn't overruled.
 pub type Refusal = not_listed | not_in_store(Serial) | no_such_wheel | wheel_taken(by: Serial)
@@ -18,13 +19,93 @@ pub fn Refusal.message(self) -> Text {
 }
 
 pub fn is_fitted(fleet: Fleet, change: Change) -> Bool {
+  claim result
+    == (change.spare is some(spare) and fleet.tire_at(change.tire.wheel)?.serial == spare.serial)
+
   change.spare is some(spare) and fleet.tires.get(spare.serial)?.place == :fitted(change.tire.wheel)
 }
 
 pub fn mark_fitted(edit audit: Audit, change: Change) {
+  spec before = old audit.fleet
+  spec wheel = change.tire.wheel
+
+  // No tire is added or lost, and nothing about one changes but its place and its odometer.
+  claim every serial, _ in audit.fleet.tires { before.tires.has(serial) }
+  claim every serial, tire in before.tires {
+    audit.fleet.tires.get(serial) is some(after)
+      and after == Tire { ..tire, place: after.place, odometer: after.odometer }
+  }
+
+  // No tire is taken off another wheel, and this one isn't left empty.
+  claim every serial, tire in before.tires {
+    if tire.wheel() is some(at) and at != wheel { audit.fleet.tires.get(serial) == tire }
+  }
+
+  claim if succeeds { is_fitted(audit.fleet, change) }
+
+  // The spare goes on and the worn tire to the store, and every other record stays as it was.
+  claim if fails or is_fitted(before, change) {
+    identical(audit, old audit)
+  } else {
+    every serial, tire in before.tires {
+      audit.fleet.tires.get(serial) == after_fitting(tire, before, change)
+    }
+  }
+
+  // It's refused only if the spare has left the store, or the wheel has gone or has another tire.
+  claim succeeds
+    == (is_fitted(before, change)
+      or (change.spare is some(spare)
+        and before.tires.get(spare.serial)?.place == :in_store
+        and before.has_wheel(wheel)
+        and every serial, tire in before.tires {
+          tire.place != :fitted(wheel) or serial == change.tire.serial
+        }))
+
+  claim identical(audit.fleet.vehicles, before.vehicles)
+  claim audit.fleet.remembers_the_tags_of(before)
+
+  // An open audit keeps what it has found and confirmed.
+  claim every at: Wheel {
+    audit.findings.get(at) == old audit.findings.get(at)
+      and audit.confirmed.get(at) == old audit.confirmed.get(at)
+  }
+
   // Another tab may just have done it.
   if is_fitted(audit.fleet, change) { return }
-  audit.change_records(with_spare_fitted(audit.fleet, change))
+  fleet = with_spare_fitted(audit.fleet, change)
+  prove every at, _ in audit.confirmed {
+    if audit.reading_at(at) is some(reading) {
+      fleet.owner_of(reading.serial) == before.owner_of(reading.serial)
+    }
+  } by {
+    if audit.reading_at(at) is some(reading) { the_owner_stays(before, fleet, reading.serial) }
+  }
+
+  audit.change_records(fleet)
+}
+
+// Whose a whole serial is doesn't depend on where the tires are.
+proof fn the_owner_stays(before: Fleet, after: Fleet, pattern: Pattern) {
+  require every serial, _ in after.tires { before.tires.has(serial) }
+  require every serial, tire in before.tires {
+    after.tires.get(serial) is some(moved) and moved.read_as == tire.read_as
+  }
+
+  claim after.owner_of(pattern) == before.owner_of(pattern)
+
+  prove after.tires.has(pattern) == before.tires.has(pattern)
+}
+
+spec fn after_fitting(tire: Tire, before: Fleet, change: Change) -> Tire {
+  wheel = change.tire.wheel
+  if tire.serial == change.spare?.serial {
+    Tire { ..tire, place: :fitted(wheel), odometer: before.last_odometer(wheel.vehicle) }
+  } else if tire.serial == change.tire.serial and tire.place == :fitted(wheel) {
+    Tire { ..tire, place: :in_store, odometer: none }
+  } else {
+    tire
+  }
 }
 
 fn with_spare_fitted(before: Fleet, change: Change) -> Fleet {
@@ -38,10 +119,17 @@ fn with_spare_fitted(before: Fleet, change: Change) -> Fleet {
   if before.tire_at(wheel) is some(worn) {
     if worn.serial != change.tire.serial { fail Refusal.wheel_taken(worn.serial) }
     stored = Tire { ..worn, place: :in_store, odometer: none }
-    after.save_tire(stored, replacing: copy worn) catch _ { panic("the store takes any tire") }
+    after.save_tire(stored, replacing: copy worn) catch _ {
+      prove false  // Neither this nor the panic below can be reached.
+      panic("the store takes any tire")
+    }
   }
 
   fitted = Tire { ..spare, place: :fitted(wheel), odometer: before.last_odometer(wheel.vehicle) }
-  after.save_tire(fitted, replacing: copy spare) catch _ { panic("the wheel is free") }
+  after.save_tire(fitted, replacing: copy spare) catch _ {
+    prove false
+    panic("the wheel is free")
+  }
+
   after
 }
