@@ -1,4 +1,5 @@
 import ./audit { Identity }
+import ./fitting
 import ./helpers { audit_of, fitted, reading, stored, tagged, vehicle_with, wheel }
 import ./plausibility
 import ./serial
@@ -175,6 +176,23 @@ test "the corrected records agree with what was found, and can be exported" (set
   for at, finding in audit.findings {
     if finding is :tire(found) and fleet.tire_at(at) is some(tire) { expect tire.fits(found) }
   }
+}
+
+// These limits make some of the yard's tires worn out, and the rest good enough for spares.
+test "every spare in a report can be marked as fitted, in place of its row's tire" (setup: Setup) {
+  var audit = small_yard(setup)
+  settle(edit audit)
+  limits = Limits { steer: 8.5, drive: 8.5, trailing: 8.5, look_ahead: 0 }
+  report = close(audit, today, limits) else panic("nothing is open")
+  audit = Audit(report.fleet)
+  for row in report.workshop_list?.now else [] {
+    spare = row.spare else continue
+    fitting.mark_fitted(edit audit, row)
+    expect audit.fleet.tire_at(row.tire.wheel)?.serial == spare.serial
+    expect audit.fleet.tires.get(row.tire.serial else "")?.place == :in_store
+  }
+
+  expect audit.fleet.tires.keys() == report.fleet.tires.keys()
 }
 
 type Tread = Int where 0 <= it <= 12
