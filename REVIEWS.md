@@ -51,3 +51,55 @@ No other bug was found in these.
 - About 20 odd CSV files: other separators and line ends, stray quotes, repeated rows, formulas, and a file cut short. Each was refused with a reason, or came back the same from an export. In a hand-written file, a lone `"` as a ditto mark in two notes joins those rows into one, as CSV says it should.
 - Double clicks on Confirm, Discard and "Mark as fitted", two tabs, Undo of an import, full storage, a save cut short, a phone's width, and printing lists of 200 rows.
 - A first audit of 1,500 tires that all needed tags, and a second one. The slowest step, "Confirm all moves", took 3.4 seconds.
+
+## 2027-01-09, a second look, of adb5973
+
+This one looked where the first didn't: audits that skip wheels, the yard's form, older saves, crashes and large ties. Everything was seen in the built page, in Chromium, from the same records as above. The program hasn't changed, so bugs 1 to 3 are still open, and these are numbered on from them.
+
+### Bugs, worst first
+
+**4. Auditing one wheel makes the page miss a store tire on a wheel that was skipped.**
+
+- Input: enter T1's odometer as 170,000, read T1 1L as `MX730417` with 3.4, and close. In the next audit, enter 180,000, and read T1 2LO as `SA*` with 8.0. Press "Confirm all moves", and close.
+- Right answer: SA500001, from the store. T1 2LO was last seen at 100,000 km, so that tire may have run there for 80,000. Without the first audit, which says nothing about 2LO, the page does suggest it, with "expected 7.0–15.0".
+- What it did: "No tire on record is a likely match", with no warning. Closing gave the tire a second record, TAG0001, and left SA500001 in the store with 15.0. The report proposes it as the spare for T1 1R, though it's on 2LO.
+- Read as `SA5*`, it's a tie with a new tire, and SA500001 is shown with "expected 14.0–15.0, found 8.0. Unusual wear".
+
+**5. "Confirm all moves" accepts a replacement that's marked "Unusual wear".**
+
+- Input: enter T1's odometer as 110,000, and read T1 2LO as `SA500001` with 4.5, a slip for 14.5. Its Replacement card warns "expected 14.0–15.0, found 4.5. Unusual wear". Press "Confirm all moves", and close.
+- Right answer: the move is left for a look. README.md says so of each move on a Replacement card that has "any warning about its reading". The ticket that asked for it (01e3e59) excepts only the line that the old tire is unaccounted for.
+- What it did: it confirmed the move, and closing recorded 4.5 without mentioning it. A true reading of 14.5 is then sent back, as tread that has grown.
+
+**6. The `?` and `*` buttons ignore the cursor, and so change what the reading means.**
+
+- Input: read T1 1L as `0417` with 8.2, and open that wheel again. The page says "If it's only a part, type `*0417*`". Put the cursor before the 0, press the `*` button, and save.
+- Right answer: `*0417`, which is MX730417, in place. The buttons stand in for keys that a phone hides, so they should type where the cursor is.
+- What it did: `0417*`. The warning goes, so "Confirm all moves" accepts it as a new tire, and MX730417 ends up unaccounted for. Likewise, `?` pressed after the 7 of `MX70417` gives `MX70417?`.
+
+**7. A click on "Save reading" is lost if the odometer has just been typed.**
+
+- Input: with no odometer entered, type `MX730417` and 8.2 at T1 1L. Click "Enter the odometer", type 110000, and click the middle of "Save reading" with a mouse.
+- Right answer: the reading is saved, as it is by a tap on a phone, or if T1 had an odometer already.
+- What it did: the wheel stayed "Not saved" and "Not checked". What was typed is kept, so little is lost.
+
+### For the owner to decide
+
+These follow a ticket or README.md, but could hurt a user.
+
+- **Should a retread stay off steer axles after it has been audited?** Closing uses up the work, and nothing then says that the tire is a retread. Record DA100001 as retreaded to 16.0, read it at T1 2LO with 15.5, close, and move it to the store. Read T1 1R as `GY271049` with 2.5, and the spare for that steer wheel is DA100001.
+- **Should a fitted spare get the odometer that the audit entered?** The highest on record can be wrong either way. Enter T1's as 250,000, read only R1 1L, close, and press T1 1L's button. The new SA500001 gets 100,000 km, and at 250,000 is already "Change now", with 3.0 estimated. Or enter 5,000, as for a replaced odometer, read T1 1R as `GY271049` with 2.5, close and press. It gets 100,000 again, and 90,000 km later is still estimated at 15.0.
+- **Should closing ask about unusual wear on a tire that's in place?** Enter T1's odometer as 110,000, and read T1 2LO as `DA100001` with 7.1, where 11.0 is expected. The form moves on with a green "In place", and neither Moves nor closing mentions it, though the tread can't grow back from a slip.
+- **Should the list as it stands keep off the spares that the closed report has promised?** Read T1 1R as `GY271049` with 2.5, and close. Then read R1 1L as `BR518206` with 1.0. Report shows SA500001 for R1 1L in one list, and for T1 1R in the other.
+- **Should a tagged tire remember all that has been read of it?** Confirm `QQ9*` with 12.0 as new at T1 1L, and close. Read it as `*4567` with 11.8, and close. `ZZ14567` with 11.6 is then "In place", with nothing to confirm, though that tire began with QQ9.
+- **Does a very large tie have to be quick?** With every tire imported into the store, and every wheel read as `MX*`, saving a reading took 3 seconds with 600 tires, and 87 with 1,500. Opening the page took as long. It's an unlikely yard.
+
+### What else was tried
+
+No other bug was found in these.
+
+- About 12,000 random steps over the page's controls, with some 400 closings. Nothing panicked, and about 700 changes were undone and redone exactly.
+- Saves made by three older builds, in the middle of an audit, all loaded with their readings, confirmations and report. A tab left open on a build from before tags kept their readings can't read the new save, and writes over it if it's used.
+- Killing the browser just after a reading, and then finishing the audit offline, from a subfolder and in another time zone.
+- The report as an A4 PDF, in light and dark mode, with long names and a card of 22 moves. Names and serials that look like numbers, through a reload, an export and an import.
+- 1,500 tires with swaps, read by three characters, by a batch's prefix or not at all. Saving a reading took under 2 seconds.
