@@ -1,49 +1,25 @@
 // The owner's examples of marking a spare as fitted, from the fitter's side of the page.
-import test_tabs { BrowserTab, css, in_row, open_tab, wait }
+import test_tabs { BrowserTab, css, in_row, wait }
 import ./rules/audit { Audit }
 import ./rules/big_yard { big_yard }
-import ./rules/helpers { audit_of, driven, four_worn, stored, usual_size, wheel, workshop_tires }
+import ./rules/helpers { audit_of, driven, four_worn, stored, wheel, workshop_tires }
 import ./rules/tire { Tire }
-import ./steps { close_audit, edit_record, listed, open_audit, read_at, save_unheard, status_at }
+import ./steps {
+  after_closing, download, edit_record, listed, mark, press, read_at, records, save_unheard,
+  status_at,
+}
 
 with test_tabs
 
-const mark = "Mark as fitted"
 const worn_out = "Change now: T1 1R | GY271049 | 3.0 mm | SA500001, 15.0 mm"
 
-fn after_closing(audit: Audit) -> BrowserTab {
-  tab = open_tab("/")
-  open_audit(tab, audit)
-  close_audit(tab)
-  tab
-}
-
 fn one_worn() -> Audit { driven(workshop_tires(), [("T1 1R", "GY271049", 3.0)]) }
-
-fn press(tab: BrowserTab, label: Str) {
-  tab.click("Report")
-  tab.click(in_row(label, mark))
-}
 
 // The wheel of each row that has the button or "Fitted", and which of those it has.
 fn fittings(tab: BrowserTab) -> List<Text> {
   tab.click("Report")
   tab.texts(css("tr:has(.fitting) td:first-child, .fitting"))
 }
-
-fn download(tab: BrowserTab, screen: Str, button: Str) -> Text {
-  for step in [screen, button] { tab.click(step) }
-
-  tab.downloads().last()?.text() else panic("the button downloads a file")
-}
-
-// These tires' lines in an export, without their size and the blank cells at the end.
-fn records(tab: BrowserTab, serials: [Str]) -> List<Text> {
-  lines = download(tab, "Records", "Export CSV").replace(",{usual_size}", "").lines()
-  serials.flat_map(serial => lines.filter(line => line.contains(serial)).map(without_blanks))
-}
-
-fn without_blanks(line: Str) -> Text { without_blanks(line.strip_suffix(",") else return line) }
 
 const pair: [Str] = ["SA500001", "GY271049"]
 const unfitted: List<Text> = [",,,SA500001,15.0,,store", "T1,S2-D4,1R,GY271049,3.0,110000,fitted"]

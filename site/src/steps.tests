@@ -1,6 +1,6 @@
 // Things that a fitter does on the page, for the page tests to share.
 import json { Json }
-import test_tabs { BrowserTab, css }
+import test_tabs { BrowserTab, css, in_row, open_tab }
 import ./rules/audit { Audit }
 import ./rules/helpers { usual_size }
 import ./rules/workshop { Part }
@@ -69,6 +69,13 @@ pub fn read_at(tab: BrowserTab, km: Int, label: Str, serial: Str, tread: Str) {
   open_wheel(tab, label)
   tab.type("Odometer now (km)", "{km}")
   tab.press_in("Odometer now (km)", "enter")
+  read_wheel(tab, label, serial, tread)
+}
+
+// Enters a reading, and leaves the odometer as it is.
+pub fn read_wheel(tab: BrowserTab, label: Str, serial: Str, tread: Str) {
+  tab.click("Yard")
+  open_wheel(tab, label)
   tab.type(css("#size"), usual_size)
   save_reading(tab, serial, tread)
   open_wheel(tab, label)
@@ -106,3 +113,31 @@ pub fn listed(tab: BrowserTab, section: Str = ".current-list") -> List<Text> {
     cells.chunks(5).map(row => "{part.label}: {row.join(" | ").replace(" | {usual_size}", "")}")
   })
 }
+
+pub fn after_closing(audit: Audit) -> BrowserTab {
+  tab = open_tab("/")
+  open_audit(tab, audit)
+  close_audit(tab)
+  tab
+}
+
+pub const mark = "Mark as fitted"
+
+pub fn press(tab: BrowserTab, label: Str) {
+  tab.click("Report")
+  tab.click(in_row(label, mark))
+}
+
+pub fn download(tab: BrowserTab, screen: Str, button: Str) -> Text {
+  for step in [screen, button] { tab.click(step) }
+
+  tab.downloads().last()?.text() else panic("the button downloads a file")
+}
+
+// These tires' lines in an export, without their size and the blank cells at the end.
+pub fn records(tab: BrowserTab, serials: [Str]) -> List<Text> {
+  lines = download(tab, "Records", "Export CSV").replace(",{usual_size}", "").lines()
+  serials.flat_map(serial => lines.filter(line => line.contains(serial)).map(without_blanks))
+}
+
+fn without_blanks(line: Str) -> Text { without_blanks(line.strip_suffix(",") else return line) }

@@ -1,7 +1,7 @@
 // Short ways to write the values that the rules' tests need.
 import ./audit { Audit }
 import ./fleet { Fleet }
-import ./tire { Depth, NewWork, Reading, Timing, Tire, Work }
+import ./tire { Depth, NewWork, Odometer, Reading, Timing, Tire, Work }
 import ./vehicle { Name, Vehicle, Wheel }
 
 pub const usual_size = "315/80R22.5"
@@ -70,6 +70,13 @@ pub fn workshop_tires() -> List<Tire> {
     stored("SB600002", 9.0),
     Tire { ..stored("SC700003", 3.0), work: Work { kind: :retreaded, tread: 16.0 } },
   ]
+}
+
+// The owner's later examples have no retread in the store, and give only T1's odometer.
+pub fn truck_at(km: Odometer, found: [(Str, Str, Depth)]) -> Audit {
+  var audit = audit_of(workshop_tires().filter(tire => not tire.has_work()), found)
+  audit.set_odometer("T1", km)
+  audit
 }
 
 // T1 and R1 have both gone 10,000 km.

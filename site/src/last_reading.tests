@@ -1,0 +1,61 @@
+// The owner's examples of a vehicle's last recorded reading, from the fitter's side of the page.
+import test_tabs { BrowserTab, css }
+import ./rules/helpers { truck_at }
+import ./steps { after_closing, close_audit, listed, open_wheel, press, read_wheel, records }
+
+with test_tabs
+
+fn list_as_it_stands(tab: BrowserTab) -> List<Text> {
+  tab.reload()
+  for step in ["Report", "Show the workshop list as it stands now"] { tab.click(step) }
+
+  listed(tab)
+}
+
+// What the yard says of T1's odometer, and the marks on T1 1R.
+fn in_the_yard(tab: BrowserTab) -> List<Text> {
+  tab.click("Yard")
+  open_wheel(tab, "T1 1R")
+  tab.texts(css("#distance, [data-wheel='1R'] .mark"))
+}
+
+fn expect_worn_out(tab: BrowserTab) {
+  worn = "Change now: T1 1R | GY271049 | 2.4 mm estimated | SA500001, 15.0 mm"
+  expect listed(tab, section: ".closed-audit") == [worn]
+  expect in_the_yard(tab) == ["Last recorded at 120,000 km", "Change now 2.4 mm estimated"]
+  expect list_as_it_stands(tab) == [worn]
+  expect records(tab, ["GY271049"]) == ["T1,S2-D4,1R,GY271049,4.0,100000,fitted"]
+}
+
+test "a tire that's worn out on an estimate stays on the list, whatever later audits read" {
+  set_time_limit(2m)
+  tab = after_closing(truck_at(120_000, [("T1 1L", "MX730417", 7.4)]))
+  expect_worn_out(tab)
+  for (label, serial, tread) in [("R1 1L", "BR518206", "9.9"), ("T1 1L", "MX730417", "7.4")] {
+    read_wheel(tab, label, serial, tread)
+    close_audit(tab)
+    expect_worn_out(tab)
+  }
+}
+
+test "closing keeps the odometer of a vehicle whose wheels weren't read, and a spare gets it" {
+  set_time_limit(2m)
+  tab = after_closing(truck_at(150_000, [("R1 1L", "BR518206", 9.9)]))
+  expect in_the_yard(tab) == ["Last recorded at 150,000 km", "Change now 0.0 mm estimated"]
+  expect list_as_it_stands(tab)[0]
+    == "Change now: T1 1R | GY271049 | 0.0 mm estimated | SA500001, 15.0 mm"
+  press(tab, "T1 1R")
+  expect records(tab, ["SA500001"]) == ["T1,S2-D4,1R,SA500001,15.0,150000,fitted"]
+  expect list_as_it_stands(tab) == [
+    "Change soon: T1 2LI | DB200002 | 3.0 mm estimated | 10,000 km",
+    "Change soon: T1 1L | MX730417 | 5.0 mm estimated | 25,000 km",
+  ]
+}
+
+test "closing keeps an odometer that has gone back, and a spare gets it" {
+  set_time_limit(2m)
+  tab = after_closing(truck_at(5_000, [("T1 1R", "GY271049", 2.5)]))
+  press(tab, "T1 1R")
+  expect records(tab, ["SA500001"]) == ["T1,S2-D4,1R,SA500001,15.0,5000,fitted"]
+  expect list_as_it_stands(tab).is_empty() and tab.has_text(css("main"), "The list is empty.")
+}
