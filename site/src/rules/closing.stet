@@ -443,3 +443,20 @@ pub proof fn the_list_agrees_with_the_records(
     }
   }
 }
+
+// The next audit starts with every wheel on "Change now" that was there before closing.
+pub proof fn closing_takes_no_wheel_off_change_now(
+  audit: Audit,
+  date: time.Date,
+  limits: Limits,
+  wheel: Wheel,
+) {
+  claim if close(audit, date, limits) returns some(report)
+      and report.workshop_list is some(before)
+      and identify.identify(Audit(report.fleet)) returns verdicts
+      and workshop.draw_up(Audit(report.fleet), verdicts, limits) returns after {
+    if before.now.any(change => change.tire.wheel == wheel) {
+      after.now.any(change => change.tire.wheel == wheel)
+    }
+  }
+}

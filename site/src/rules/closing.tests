@@ -195,6 +195,15 @@ test "every spare in a report can be marked as fitted, in place of its row's tir
   expect audit.fleet.tires.keys() == report.fleet.tires.keys()
 }
 
+test "no wheel has more tread after closing than the list gave it before" (setup: Setup) {
+  var audit = small_yard(setup)
+  settle(edit audit)
+  after = mounted.in_yard(Audit(closed(audit)), Map())
+  for at, before in mounted.in_yard(audit, identify.identify(audit)) {
+    expect after[at].depth <= before.depth
+  }
+}
+
 type Tread = Int where 0 <= it <= 12
 type Jobs = List<(Tread, Timing)> where it.size <= 3
 
