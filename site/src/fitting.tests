@@ -135,7 +135,8 @@ test "with no odometer entered, a spare gets what the records had for its vehicl
   for label in ["T1 1R", "R1 1L"] { press(tab, label) }
 
   expect records(tab, ["SA500001", "SC700003"]) == [
-    "T1,S2-D4,1R,SA500001,15.0,100000,fitted", "R1,T2-T2,1L,SC700003,3.0,,fitted,retreaded,16.0",
+    "T1,S2-D4,1R,SA500001,15.0,100000,fitted",
+    "R1,T2-T2,1L,SC700003,3.0,100000,fitted,retreaded,16.0",
   ]
 }
 

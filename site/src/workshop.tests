@@ -269,6 +269,14 @@ test "a report from before there was a list says that it has none" {
   expect tab.value(steer_minimum) == "3.0"
 }
 
+test "an older save kept no odometer readings, so a vehicle's is its tires' highest" {
+  set_time_limit(2m)
+  tab = open_tab("/")
+  tab.store(:unsent, "tire-audit", older_save)
+  tab.reload()
+  expect tab.texts(css("#distance")) == ["Last recorded at 100,000 km"]
+}
+
 test "the list as it stands can be downloaded" {
   set_time_limit(2m)
   tab = tab_with(four_worn())

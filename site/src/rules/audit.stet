@@ -130,6 +130,12 @@ pub fn Audit.distance_since(self, vehicle: Str, earlier: Odometer?) -> Odometer?
   Odometer.of((try @odometers.get(vehicle)) - (try earlier))
 }
 
+// How far a vehicle is known to have gone. With no odometer entered, that's up to its last reading.
+pub fn Audit.known_distance_since(self, vehicle: Str, earlier: Odometer?) -> Odometer? {
+  latest = @odometers.get(vehicle) else try @fleet.last_odometer(vehicle)
+  Odometer.of(latest - (try earlier))
+}
+
 pub fn Audit.confirm(edit self, wheel: Wheel, identity: Identity) {
   claim identical(self, Audit { ..old self, confirmed: @confirmed })
   claim if fails { identical(self, old self) } else { @confirmed_identity(wheel) == identity }

@@ -112,6 +112,7 @@ fn report_on(audit: Audit, verdicts: Map<Wheel, Verdict>, date: time.Date) -> Re
     }
   }
 
+  claim if result is some(report) { keeps_the_odometers(report.fleet, audit) }
   claim if result is some(report) { identical(report.fleet.vehicles, audit.fleet.vehicles) }
   claim if result is some(report) { report.fleet.remembers_the_tags_of(audit.fleet) }
 
@@ -218,6 +219,13 @@ spec fn keeps_the_better_reading(before: Tire, after: Tire, pattern: Pattern) ->
       == if readable_count(kept) >= readable_count(pattern) { kept } else { pattern }
 }
 
+// Each vehicle has the odometer that was entered, or else its reading as it was.
+spec fn keeps_the_odometers(fleet: Fleet, audit: Audit) -> Bool {
+  every name, _ in audit.fleet.vehicles {
+    fleet.odometers.get(name) == (audit.odometers.get(name) else audit.fleet.last_odometer(name))
+  }
+}
+
 spec fn was_at(audit: Audit, serial: Serial, wheel: Wheel?) -> Bool {
   wheel is some(at)
     and (audit.confirmed.get(at) == serial or audit.fleet.tires.get(serial)?.place == :fitted(at))
@@ -226,6 +234,7 @@ spec fn was_at(audit: Audit, serial: Serial, wheel: Wheel?) -> Bool {
 fn corrected(audit: Audit) -> Fleet {
   claim identical(result.vehicles, audit.fleet.vehicles)
   claim result.remembers_the_tags_of(audit.fleet)
+  claim keeps_the_odometers(result, audit)
   claim every wheel, serial in audit.confirmed {
     is_recorded_as_found(result, audit, serial, wheel)
   }
@@ -239,11 +248,13 @@ fn corrected(audit: Audit) -> Fleet {
   }
 
   var fleet = audit.fleet
+  fleet.keep_odometers(audit.odometers)
   fleet.file_work()
   fleet.vacate(Set.of(audit.findings.keys()))
   for wheel, serial in audit.confirmed {
     invariant identical(fleet.vehicles, audit.fleet.vehicles)
     invariant fleet.remembers_the_tags_of(audit.fleet)
+    invariant keeps_the_odometers(fleet, audit)
 
     // The prover can do without this, but only after a long search.
     invariant every at, done in audit.confirmed {
@@ -458,5 +469,23 @@ pub proof fn closing_takes_no_wheel_off_change_now(
     if before.now.any(change => change.tire.wheel == wheel) {
       after.now.any(change => change.tire.wheel == wheel)
     }
+  }
+
+  closing_adds_no_depth(audit, date, limits, wheel)
+}
+
+proof fn closing_adds_no_depth(audit: Audit, date: time.Date, limits: Limits, wheel: Wheel) {
+  claim if identify.identify(audit) returns verdicts
+      and close(audit, date, limits) returns some(report)
+      and mounted.depth_at(audit, verdicts, wheel) is some(before) {
+    every later: Map<Wheel, Verdict> {
+      mounted.depth_at(Audit(report.fleet), later, wheel) is some(after) and after <= before
+    }
+  }
+
+  if audit.reading_at(wheel) is not none {
+    the_list_agrees_with_the_records(audit, date, limits, wheel)
+  } else if not audit.findings.has(wheel) {
+    unchecked_wheels_stay_as_promised(audit, date, limits, wheel)
   }
 }

@@ -63,6 +63,7 @@ pub fn mark_fitted(edit audit: Audit, change: Change) {
         }))
 
   claim identical(audit.fleet.vehicles, before.vehicles)
+  claim identical(audit.fleet.odometers, before.odometers)
   claim audit.fleet.remembers_the_tags_of(before)
 
   // An open audit keeps what it has found and confirmed.

@@ -45,7 +45,7 @@ fn spare_on_wheel() -> Tire {
   Tire { ..fitted("T1 1R", "SA500001", 15.0), odometer: 110_000 }
 }
 
-test "the spare takes the vehicle's highest odometer, even if only the worn tire had it" {
+test "the spare takes the vehicle's last reading, even if only the worn tire had it" {
   (audit, row) = one_worn()
   after = marked(audit, row)
   expect changed_records(audit, after) == [stored("GY271049", 3.0), spare_on_wheel()]
@@ -54,11 +54,11 @@ test "the spare takes the vehicle's highest odometer, even if only the worn tire
 }
 
 test "with no odometer entered, a spare takes an earlier reading of its own vehicle, or none" {
-  (audit, rows) =
-    closed(audit_of(workshop_tires(), [("T1 1R", "GY271049", 3.0), ("R1 1L", "BR518206", 1.0)]))
+  records = workshop_tires() + [Tire { ..fitted("R2 1L", "A1", 9.0), odometer: none }]
+  (audit, rows) = closed(audit_of(records, [("T1 1R", "GY271049", 3.0), ("R2 1L", "A1", 1.0)]))
   tires = marked(marked(audit, rows[0]), rows[1]).fleet.tires
   expect tires["SA500001"] == fitted("T1 1R", "SA500001", 15.0)
-  expect tires["SC700003"].wheel() == wheel("R1 1L") and tires["SC700003"].odometer is none
+  expect tires["SC700003"].wheel() == wheel("R2 1L") and tires["SC700003"].odometer is none
 }
 
 test "a new tire that closing tagged goes to the store with what was read of it" {
@@ -76,8 +76,7 @@ test "a worn tire that has since been moved or removed is left so, and the spare
     moved(audit, "GY271049", :fitted(wheel("R1 2L"))),
     without(audit, "GY271049"),
   ] {
-    expect changed_records(later, marked(later, row))
-      == [Tire { ..spare_on_wheel(), odometer: 100_000 }]
+    expect changed_records(later, marked(later, row)) == [spare_on_wheel()]
   }
 }
 

@@ -27,6 +27,8 @@ pub fn Refusal.message(self) -> Text {
 pub type Fleet {
   pub readonly vehicles: Map<Name, Vehicle> = Map(),
   pub readonly tires: Map<Serial, Tire> = Map(),
+  // What each vehicle showed when the last audit closed. Its tires may all be from before that.
+  pub readonly odometers: Map<Name, Odometer> = Map(),
   // A tire may still bear its tag after the record has been renamed or removed.
   retired_tags: Set<Serial> = Set(),
 }
@@ -144,8 +146,27 @@ pub fn Fleet.allows(self, tire: Tire, reading: Reading) -> Bool {
   tire.fits(reading) and (@owner_of(reading.serial) else tire.serial) == tire.serial
 }
 
-// The highest odometer reading that the records have for a vehicle.
+// A vehicle's last recorded reading. Until an audit has kept one, it's its tires' highest.
 pub fn Fleet.last_odometer(self, name: Str) -> Odometer? {
+  @odometers.get(name) else @highest_odometer(name)
+}
+
+// Keeps each vehicle's reading: the one that was entered, even a lower one, or else its last.
+pub fn Fleet.keep_odometers(edit self, entered: Map<Name, Odometer>) {
+  claim identical(self, Fleet { ..old self, odometers: @odometers })
+  claim every name, _ in @vehicles {
+    @odometers.get(name) == (entered.get(name) else old @last_odometer(name))
+  }
+
+  var kept = Map<Name, Odometer>()
+  for name, _ in @vehicles {
+    if (entered.get(name) else @last_odometer(name)) is some(reading) { kept[name] = reading }
+  }
+
+  @odometers = kept
+}
+
+pub fn Fleet.highest_odometer(self, name: Str) -> Odometer? {
   claim every _, tire in @tires {
     if tire.wheel()?.vehicle == name and tire.odometer is some(reading) {
       result is some(last) and reading <= last
@@ -166,7 +187,7 @@ pub fn Fleet.last_odometer(self, name: Str) -> Odometer? {
 }
 
 pub fn Fleet.add_vehicle(edit self, vehicle: Vehicle) {
-  claim identical(@tires, old @tires)
+  claim identical(@tires, old @tires) and identical(@odometers, old @odometers)
   claim @remembers_the_tags_of(old self)
   claim fails == old @vehicles.has(vehicle.name)
   claim if succeeds { @vehicles.get(vehicle.name) == vehicle }
@@ -176,8 +197,12 @@ pub fn Fleet.add_vehicle(edit self, vehicle: Vehicle) {
   @vehicles[vehicle.name] = vehicle
 }
 
-// A vehicle that leaves the fleet takes its tires with it.
+// A vehicle that leaves the fleet takes its tires and its odometer reading with it.
 pub fn Fleet.remove_vehicle(edit self, name: Str) {
+  claim every other: Name {
+    @odometers.get(other) == if other == name { none } else { old @odometers.get(other) }
+  }
+
   claim every other: Name {
     @vehicles.get(other) == if other == name { none } else { old @vehicles.get(other) }
   }
@@ -202,6 +227,7 @@ pub fn Fleet.remove_vehicle(edit self, name: Str) {
 
   @retired_tags = retired
   @vehicles.retain((other, _) => other != name)
+  @odometers.retain((other, _) => other != name)
   @tires.retain((_, tire) => tire.wheel()?.vehicle != name)
 }
 
@@ -211,7 +237,7 @@ pub fn Fleet.save_tire(edit self, tire: Tire, replacing: Tire? = none) {
 
   // No record is overwritten by someone who hasn't seen it as it stands.
   claim every serial, other in old @tires { other == replacing or @tires.get(serial) == other }
-  claim identical(@vehicles, old @vehicles)
+  claim identical(@vehicles, old @vehicles) and identical(@odometers, old @odometers)
   claim @remembers_the_tags_of(old self)
   claim every serial, _ in @tires { serial == tire.serial or (old @tires).has(serial) }
   claim if succeeds and replacing is some(seen) {
@@ -244,6 +270,7 @@ pub fn Fleet.save_tire(edit self, tire: Tire, replacing: Tire? = none) {
 // Nor is a record removed by someone who hasn't seen it as it stands.
 pub fn Fleet.remove_tire(edit self, seen: Tire) {
   claim succeeds == (old @tires.get(seen.serial) == seen)
+  claim identical(@odometers, old @odometers)
   claim @remembers_the_tags_of(old self)
   claim every serial: Serial {
     @tires.get(serial) == if old @tires.get(serial) == seen { none } else { old @tires.get(serial) }
@@ -257,7 +284,7 @@ pub fn Fleet.remove_tire(edit self, seen: Tire) {
 // Marks every tire that's on one of these wheels as missing from it.
 pub fn Fleet.vacate(edit self, wheels: Set<Wheel>) {
   claim @remembers_the_tags_of(old self)
-  claim identical(@vehicles, old @vehicles)
+  claim identical(@vehicles, old @vehicles) and identical(@odometers, old @odometers)
   claim every serial, _ in @tires { (old @tires).has(serial) }
   claim every serial, tire in old @tires {
     @tires.get(serial)
@@ -275,7 +302,7 @@ pub fn Fleet.vacate(edit self, wheels: Set<Wheel>) {
 
 pub fn Fleet.file_work(edit self) {
   claim @remembers_the_tags_of(old self)
-  claim identical(@vehicles, old @vehicles)
+  claim identical(@vehicles, old @vehicles) and identical(@odometers, old @odometers)
   claim every serial, _ in @tires { (old @tires).has(serial) }
   claim every serial, tire in old @tires { @tires.get(serial) == tire.with_work_filed() }
 

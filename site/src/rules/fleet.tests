@@ -21,10 +21,21 @@ test "a vehicle leaves with its own tires alone" {
   expect fleet.vehicles.keys() == ["R1", "R2"] and fleet.tires.keys() == ["B2", "C3"]
 }
 
-test "a vehicle's last odometer is the highest of its tires'" {
+test "a vehicle's last odometer is the highest of its tires', until one is kept" {
   later = Tire { ..fitted("T1 1L", "A1", 9.0), odometer: 120_000 }
-  fleet = fleet_of([later, fitted("T1 1R", "B2", 9.0)])
+  var fleet = fleet_of([later, fitted("T1 1R", "B2", 9.0)])
   expect fleet.last_odometer("T1") == 120_000 and fleet.last_odometer("R1") is none
+  fleet.keep_odometers(Map())
+  fleet.remove_tire(later)
+  expect fleet.last_odometer("T1") == 120_000 and fleet.last_odometer("R1") is none
+}
+
+test "a new vehicle doesn't get the reading of one that had its name" {
+  var fleet = fleet_of([fitted("T1 1L", "A1", 9.0)])
+  fleet.keep_odometers(Map())
+  fleet.remove_vehicle("T1")
+  fleet.add_vehicle(vehicle_with("T1", "S2"))
+  expect fleet.last_odometer("T1") is none
 }
 
 test "saved records with two tires on one wheel, or one on no wheel, aren't read" {

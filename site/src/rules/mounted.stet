@@ -113,12 +113,8 @@ pub spec fn depth_at(audit: Audit, verdicts: Map<Wheel, Verdict>, wheel: Wheel) 
     return none
   }
 
-  km = if audit.odometers.get(wheel.vehicle) is some(now) and tire.odometer is some(then) {
-    max(now - then, 0)
-  } else {
-    0
-  }
-
+  latest = audit.odometers.get(wheel.vehicle) else audit.fleet.last_odometer(wheel.vehicle)
+  km = if latest is some(now) and tire.odometer is some(then) { max(now - then, 0) } else { 0 }
   tire.work_after()?.tread.units else max(tire.latest_tread().units - km * axle.wear / 100_000, 0)
 }
 
@@ -175,7 +171,7 @@ fn faster_own_rate(audit: Audit, wheel: Wheel, axle: Axle, found: Tire) -> Rate?
 fn as_recorded(audit: Audit, wheel: Wheel, axle: Axle) -> Mounted? {
   tire = try audit.fleet.tire_at(wheel)
   if audit.wheel_confirmed_for(tire.serial) is not none { return none }
-  wear = plausibility.wear_at(audit, wheel, tire.odometer) else 0
+  distance = audit.known_distance_since(wheel.vehicle, tire.odometer) else 0
   last_known: Millimeters = tire.latest_tread()
   Mounted {
     wheel,
@@ -183,7 +179,8 @@ fn as_recorded(audit: Audit, wheel: Wheel, axle: Axle) -> Mounted? {
     serial: tire.serial,
     read_as: tire.read_as,
     size: tire.size,
-    depth: tire.work_after()?.tread else max(last_known - wear, 0),
+    depth: tire.work_after()?.tread
+      else max(last_known - plausibility.usual_wear(axle, distance), 0),
     is_read: false,
     is_estimated: tire.work_after() is none,
     rate: usual_rate(axle),

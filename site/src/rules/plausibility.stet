@@ -3,7 +3,7 @@
 import ./audit { Audit }
 import ./serial { Serial }
 import ./tire { Millimeters, Odometer, Reading, Tire, measuring_error }
-import ./vehicle { Wheel }
+import ./vehicle { Axle, Wheel }
 
 // Two accounts of the yard are equally plausible if they're within this many points.
 pub const margin = 15
@@ -48,7 +48,7 @@ pub fn sighting(audit: Audit, wheel: Wheel, reading: Reading) -> Sighting {
   Sighting {
     wheel,
     reading,
-    wear: wear_at(audit, wheel, audit.fleet.last_odometer(wheel.vehicle)),
+    wear: wear_at(audit, wheel, audit.fleet.highest_odometer(wheel.vehicle)),
     owner: audit.fleet.owner_of(reading.serial),
   }
 }
@@ -71,10 +71,12 @@ pub fn journey(tire: Tire, to: Wheel) -> Journey {
   }
 }
 
-pub fn wear_at(audit: Audit, wheel: Wheel, since: Odometer?) -> Millimeters? {
-  distance = try audit.distance_since(wheel.vehicle, since)
-  axle = try audit.fleet.axle_of(wheel)
+pub fn usual_wear(axle: Axle, distance: Odometer) -> Millimeters {
   Millimeters.units(distance * axle.wear / 100_000)
+}
+
+fn wear_at(audit: Audit, wheel: Wheel, since: Odometer?) -> Millimeters? {
+  usual_wear(try audit.fleet.axle_of(wheel), try audit.distance_since(wheel.vehicle, since))
 }
 
 // Nobody knows when an unlogged move was made, so the wear lies between that of the old position

@@ -5,7 +5,7 @@ import ./closing
 import ./helpers { fleet_of, wheel }
 import ./identify { Verdict }
 import ./limits { Limits }
-import ./tire { Depth, NewWork, Place, Reading, Timing, Tire, Work }
+import ./tire { Depth, NewWork, Odometer, Place, Reading, Timing, Tire, Work }
 import ./workshop
 import ./vehicle
 import ./mounted
@@ -24,7 +24,14 @@ type Pick = Int where 0 <= it <= 9
 type Job = untouched | earlier(Pick) | during(Pick, Timing)
 data Record { tread: Pick, job: Job, kind: Pick }
 type Look = unchecked | bare | own(Pick) | other(Pick, Pick, Bool) | unread(Pick)
-data Setup { records: [Record; 10], looks: [Look; 6], km: [Pick; 2], is_strict: Bool }
+
+data Setup {
+  records: [Record; 10],
+  looks: [Look; 6],
+  km: [Pick; 2],
+  earlier_km: [Pick; 2],
+  is_strict: Bool,
+}
 
 const depths: List<Depth> = [2.0, 9.0, 13.0, 3.0, 1.0, 5.0, 3.1, 9.1, 4.0, 16.0]
 const odometers: List<Int> = [110_000, 109_999, 130_000, 99_000, 111_111]
@@ -51,7 +58,13 @@ fn yard_of(setup: Setup) -> Audit {
     tires.push(tire)
   }
 
-  var audit = Audit(fleet_of(tires))
+  var fleet = fleet_of(tires), earlier = Map<vehicle.Name, Odometer>()
+  for at, name in ["T1", "R1"] {
+    if odometers.get(setup.earlier_km[at]) is some(km) { earlier[name] = km }
+  }
+
+  fleet.keep_odometers(earlier)
+  var audit = Audit(fleet)
   for at, name in ["T1", "R1"] { audit.set_odometer(name, odometers.get(setup.km[at])) }
 
   for at, look in setup.looks {
@@ -92,7 +105,8 @@ fn entry_at(audit: Audit, verdicts: Map<vehicle.Wheel, Verdict>, at: Position) -
   if not audit.findings.has(here) {
     tire = try audit.fleet.tires.values().first_where(it => it.place == :fitted(here))
     if audit.confirmed.values().has(tire.serial) { return none }
-    estimate = max(last_known(tire) - run * at.wear / 100_000, 0)
+    latest = audit.odometers.get(here.vehicle) else audit.fleet.odometers[here.vehicle]
+    estimate = max(last_known(tire) - max(latest - 100_000, 0) * at.wear / 100_000, 0)
     depth = last_work(tire, :after) else estimate
     name = if last_work(tire, :after) is none { "{tire.serial} estimated" } else { tire.serial }
     return Entry { ..entry, name, size: tire.size, depth, is_read: false }
