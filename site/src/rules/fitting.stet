@@ -1,6 +1,7 @@
 // Corrects the records once the workshop has fitted a spare from a closed report's list.
 import ./audit { Audit }
 import ./fleet { Fleet }
+import ./identify { Verdict }
 import ./serial { Pattern, Serial }
 import ./spares { Change }
 import ./tire { Tire }
@@ -49,6 +50,13 @@ pub fn mark_fitted(edit audit: Audit, change: Change) {
   } else {
     every serial, tire in before.tires {
       audit.fleet.tires.get(serial) == after_fitting(tire, before, change)
+    }
+  }
+
+  // Nobody knows what's left on a tire that came off on an estimate, so it isn't among the spares.
+  claim if succeeds and change.tire.is_estimated and before.tire_at(wheel) is some(worn) {
+    every verdicts: Map<Wheel, Verdict> {
+      spares.in_store(audit, verdicts).all(spare => spare.serial != worn.serial)
     }
   }
 

@@ -1,10 +1,14 @@
+import json
 import time
 import ./closing
 import ./helpers {
-  audit_of, driven, fitted, reading, regroove, stored, vehicle_with, wheel, workshop_tires,
+  audit_of, driven, fitted, reading, regroove, stored, truck_at, vehicle_with, wheel,
+  workshop_tires,
 }
 import ./limits { Limits }
+import ./sheet
 import ./tire { Place }
+import ./tire_form { TireForm }
 
 // Returns the next audit, and the closed report's "Change now" rows.
 fn closed(audit: Audit) -> (Audit, List<Change>) {
@@ -124,4 +128,44 @@ test "the next audit keeps its readings and confirmations, and both tires their 
 
   expect (after.findings, after.odometers, after.confirmed)
     == (audit.findings, audit.odometers, audit.confirmed)
+}
+
+// What can befall a tire once it has come off.
+type Event = noted | put_on | put_back | reloaded | imported | audited_elsewhere | read | audited
+type Events = List<Event> where it.size <= 8
+
+// Saves the tire's dialog, as changed by `fill`.
+fn correct(edit audit: Audit, serial: Str, fill: fn(edit TireForm)) {
+  seen = copy audit.fleet.tires[serial]
+  var form = TireForm.of(seen)
+  fill(edit form)
+  audit.save_tire(form.read(), seen)
+}
+
+test "a tire that came off on an estimate is no spare until more is known of it" (events: Events) {
+  (first, rows) = closed(truck_at(200_000, [("T1 2LO", "DA100001", 4.0)]))
+  worn = "GY271049"
+  var audit = marked(first, rows[0]), is_known = false
+  for event in events + [:put_back] {
+    match event {
+      :noted => correct(edit audit, worn, form => form.note = "Bay 2")
+      :put_on => correct(edit audit, worn, form => form.place = :fitted(wheel("R1 2L")))
+      :put_back => correct(edit audit, worn, form => form.place = :in_store)
+      :reloaded => audit = Audit(json.decode<Fleet>(json.encode(audit.fleet)))
+      :imported => audit = Audit(sheet.read_records(sheet.write_records(audit.fleet)))
+      :audited_elsewhere => {
+        audit.enter(wheel("R1 1L"), :tire(reading("BR518206", 9.0)))
+        audit = closed(audit).0
+      }
+      :read | :audited => {
+        audit.enter(wheel("R1 2L"), :tire(reading(worn, 1.0)))
+        audit.confirm(wheel("R1 2L"), :recorded(worn))
+        if event is :audited { (audit, is_known) = (closed(audit).0, true) }
+        audit.enter(wheel("R1 2L"), none)
+      }
+    }
+
+    is_spare = spares.in_store(audit, identify.identify(audit)).any(spare => spare.serial == worn)
+    expect is_spare == (is_known and audit.fleet.tires[worn].place is :in_store)
+  }
 }
