@@ -124,7 +124,8 @@ test "a worn tire that was only estimated goes to the store with its recorded tr
   expect listed(tab, section: ".closed-audit")[0]
     == "Change now: T1 1R | GY271049 | 2.4 mm estimated | SA500001, 15.0 mm"
   press(tab, "T1 1R")
-  expect records(tab, pair) == ["T1,S2-D4,1R,SA500001,15.0,120000,fitted", ",,,GY271049,4.0,,store"]
+  expect records(tab, pair)
+    == ["T1,S2-D4,1R,SA500001,15.0,120000,fitted", ",,,GY271049,4.0,,store,,,,,yes"]
 }
 
 test "with no odometer entered, a spare gets what the records had for its vehicle" {

@@ -1,7 +1,9 @@
 // The owner's examples of a tire that came off on an estimate, from the fitter's side of the page.
 import test_tabs { BrowserTab, css }
 import ./rules/helpers { truck_at }
-import ./steps { after_closing, download, edit_record, import_csv, listed, press, read_wheel }
+import ./steps {
+  after_closing, download, edit_record, import_csv, listed, press, read_wheel, close_audit,
+}
 
 with test_tabs
 
@@ -51,4 +53,45 @@ test "saving only a note leaves the mark" {
   tab.click("Save tire")
   expect proposals(tab) == ["Order", "Order"]
   expect record_of_worn(tab) == marked[..3] + ["Measure first. Bay 2"]
+}
+
+test "a measured tread takes the mark off, even the same one" {
+  set_time_limit(2m)
+  tab = after_both_presses()
+  cases: List<(Text, List<Text>)> = [
+    ("9.0", ["Order", "MX730417, 9.0 mm"]),
+    ("6.0", ["MX730417, 6.0 mm", "Order"]),
+  ]
+
+  for (tread, spares) in cases {
+    edit_record(tab, "MX730417")
+    expect tab.has_text(css("dialog .alert"), "Until then it keeps its 9.0 mm.")
+    tab.type("Measured tread (mm)", tread)
+    tab.click("Save tire")
+    expect record_of_worn(tab) == marked[..2] + [tread, ""] and proposals(tab) == spares
+    for _ in 0..2 { tab.click("Undo") }
+  }
+}
+
+test "recorded work takes the mark off" {
+  set_time_limit(2m)
+  tab = after_both_presses()
+  expect proposals(tab) == ["Order", "Order"]
+  edit_record(tab, "MX730417")
+  tab.type("Work since it was measured", "Retreaded")
+  tab.type("Tread after the work (mm)", "14.0")
+  tab.type("Before or after this audit's measurement?", "Before")
+  tab.click("Save tire")
+  expect record_of_worn(tab) == marked[..3] + ["Retreaded to 14.0 mm"]
+  expect proposals(tab) == ["Order", "MX730417, 14.0 mm"]
+}
+
+test "a marked tire is identified at a wheel, and loses the mark when that audit closes" {
+  set_time_limit(2m)
+  tab = after_both_presses()
+  read_wheel(tab, "R1 1R", "MX7*", "5.0")
+  tab.click("Confirm MX730417 at R1 1R")
+  expect record_of_worn(tab) == marked
+  close_audit(tab)
+  expect record_of_worn(tab) == ["R1 1R", "315/80R22.5", "5.0", ""]
 }

@@ -201,6 +201,7 @@ spec fn is_recorded_as_found(fleet: Fleet, audit: Audit, serial: Serial, wheel: 
     and tire.odometer == audit.odometers.get(wheel.vehicle)
     and tire.work == audit.fleet.tires.get(serial)?.work_after()
     and tire.new_work.is_empty()
+    and not tire.needs_measuring
     and if audit.fleet.tires.get(serial) is some(before) {
       tire.tread == min(reading.tread, before.latest_tread())
         and tire.note == before.note
@@ -301,6 +302,7 @@ pub fn as_found(audit: Audit, wheel: Wheel, serial: Serial, reading: Reading) ->
     odometer: audit.odometers.get(wheel.vehicle),
     work: before?.work_after(),
     new_work: [],
+    needs_measuring: false,
     note: before?.note else "",
   }
 }

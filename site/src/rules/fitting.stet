@@ -30,11 +30,16 @@ pub fn mark_fitted(edit audit: Audit, change: Change) {
   spec before = old audit.fleet
   spec wheel = change.tire.wheel
 
-  // No tire is added or lost, and nothing about one changes but its place and its odometer.
+  // No tire is added or lost, and none's tread, work or note changes.
   claim every serial, _ in audit.fleet.tires { before.tires.has(serial) }
   claim every serial, tire in before.tires {
     audit.fleet.tires.get(serial) is some(after)
-      and after == Tire { ..tire, place: after.place, odometer: after.odometer }
+      and after == Tire {
+        ..tire,
+        place: after.place,
+        odometer: after.odometer,
+        needs_measuring: after.needs_measuring,
+      }
   }
 
   // No tire is taken off another wheel, and this one isn't left empty.
@@ -111,7 +116,12 @@ spec fn after_fitting(tire: Tire, before: Fleet, change: Change) -> Tire {
   if tire.serial == change.spare?.serial {
     Tire { ..tire, place: :fitted(wheel), odometer: before.last_odometer(wheel.vehicle) }
   } else if tire.serial == change.tire.serial and tire.place == :fitted(wheel) {
-    Tire { ..tire, place: :in_store, odometer: none }
+    Tire {
+      ..tire,
+      place: :in_store,
+      odometer: none,
+      needs_measuring: tire.needs_measuring or change.tire.is_estimated,
+    }
   } else {
     tire
   }
@@ -127,7 +137,8 @@ fn with_spare_fitted(before: Fleet, change: Change) -> Fleet {
   var after = copy before
   if before.tire_at(wheel) is some(worn) {
     if worn.serial != change.tire.serial { fail Refusal.wheel_taken(worn.serial) }
-    stored = Tire { ..worn, place: :in_store, odometer: none }
+    needs_measuring = worn.needs_measuring or change.tire.is_estimated
+    stored = Tire { ..worn, place: :in_store, odometer: none, needs_measuring }
     after.save_tire(stored, replacing: copy worn) catch _ {
       prove false  // Neither this nor the panic below can be reached.
       panic("the store takes any tire")

@@ -131,15 +131,26 @@ test "the next audit keeps its readings and confirmations, and both tires their 
 }
 
 // What can befall a tire once it has come off.
-type Event = noted | put_on | put_back | reloaded | imported | audited_elsewhere | read | audited
+type Event =
+  | noted
+  | put_on
+  | put_back
+  | reloaded
+  | imported
+  | audited_elsewhere
+  | read
+  | audited
+  | measured
+  | regrooved
+
 type Events = List<Event> where it.size <= 8
 
 // Saves the tire's dialog, as changed by `fill`.
 fn correct(edit audit: Audit, serial: Str, fill: fn(edit TireForm)) {
   seen = copy audit.fleet.tires[serial]
-  var form = TireForm.of(seen)
+  var form = TireForm.for_correcting(seen)
   fill(edit form)
-  audit.save_tire(form.read(), seen)
+  audit.save_tire(form.read_correction(seen), seen)
 }
 
 test "a tire that came off on an estimate is no spare until more is known of it" (events: Events) {
@@ -151,6 +162,9 @@ test "a tire that came off on an estimate is no spare until more is known of it"
       :noted => correct(edit audit, worn, form => form.note = "Bay 2")
       :put_on => correct(edit audit, worn, form => form.place = :fitted(wheel("R1 2L")))
       :put_back => correct(edit audit, worn, form => form.place = :in_store)
+      :measured => correct(edit audit, worn, form => form.tread = "4.0")
+      :regrooved =>
+        correct(edit audit, worn, form => (form.work, form.work_tread) = (:regrooved, "6.0"))
       :reloaded => audit = Audit(json.decode<Fleet>(json.encode(audit.fleet)))
       :imported => audit = Audit(sheet.read_records(sheet.write_records(audit.fleet)))
       :audited_elsewhere => {
@@ -160,11 +174,12 @@ test "a tire that came off on an estimate is no spare until more is known of it"
       :read | :audited => {
         audit.enter(wheel("R1 2L"), :tire(reading(worn, 1.0)))
         audit.confirm(wheel("R1 2L"), :recorded(worn))
-        if event is :audited { (audit, is_known) = (closed(audit).0, true) }
+        if event is :audited { audit = closed(audit).0 }
         audit.enter(wheel("R1 2L"), none)
       }
     }
 
+    is_known = is_known or event is :audited | :measured | :regrooved
     is_spare = spares.in_store(audit, identify.identify(audit)).any(spare => spare.serial == worn)
     expect is_spare == (is_known and audit.fleet.tires[worn].place is :in_store)
   }

@@ -9,7 +9,7 @@ import ./vehicle { Name, Vehicle, Wheel }
 const required_columns: List<Text> = ["vehicle", "axles", "position", "serial", "size", "tread_mm"]
 
 const optional_columns: List<Text> = [
-  "odometer_km", "status", "work", "work_tread_mm", "note", "serial_read_as",
+  "odometer_km", "status", "work", "work_tread_mm", "note", "serial_read_as", "measure_first",
 ]
 
 pub data Problem { message: Text }
@@ -74,6 +74,7 @@ fn row_for(fleet: Fleet, wheel: Wheel?, tire: read Tire?) -> List<Text> {
     form.work_tread,
     form.note,
     form.read_as,
+    if form.needs_measuring { "yes" } else { "" },
   ]
 }
 
@@ -138,6 +139,7 @@ fn add_row(edit fleet: Fleet, row: csv.Reader) {
     odometer: cell(row, "odometer_km"),
     work: work_in(row),
     work_tread: cell(row, "work_tread_mm"),
+    needs_measuring: needs_measuring_in(row),
     note: cell(row, "note"),
   }
 
@@ -185,4 +187,12 @@ fn work_in(row: csv.Reader) -> WorkKind? {
   kind = cell(row, "work").lower_ascii()
   if kind.is_empty() and cell(row, "work_tread_mm").is_empty() { return none }
   WorkKind.from_name(kind) else refuse("The work has to be regrooved or retreaded.")
+}
+
+fn needs_measuring_in(row: csv.Reader) -> Bool {
+  match cell(row, "measure_first").lower_ascii() {
+    "yes" => true
+    "" | "no" => false
+    else => refuse("Under measure_first, write yes or no, or leave it blank.")
+  }
 }

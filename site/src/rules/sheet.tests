@@ -22,7 +22,7 @@ test "the records read back as they were written" {
 
   text = write_records(fleet)
   expect csv.rows(text, ',')[3].join(",")
-    == "T1,S2-D4,2LO,'0712E4,315/80R22.5,3.0,100000,fitted,regrooved,6.0,,"
+    == "T1,S2-D4,2LO,'0712E4,315/80R22.5,3.0,100000,fitted,regrooved,6.0,,,"
   expect read_records(text) == fleet
 }
 
@@ -45,6 +45,7 @@ test "whatever the forms accept reads back from an export" (
   tread: Depth,
   odometer: Odometer?,
   work: Work?,
+  needs_measuring: Bool,
 ) {
   vehicle = Vehicle { name: Name.of(typed(name)) else "T1", axles: [:steer, axle] }
   last = vehicle.wheels().last() else panic("it has wheels")
@@ -58,6 +59,7 @@ test "whatever the forms accept reads back from an export" (
       tread,
       odometer,
       work,
+      needs_measuring,
       note: typed(note),
     })
 
@@ -82,8 +84,7 @@ test "a space that doesn't break is read as any other" {
 }
 
 test "no kind of space changes what any cell means" {
-  plain =
-    " T 1 , S2 - D4 , 1L , MX 1 , 315/80 R22.5 , 3 , 412 000 , fitted , regrooved , 6 , A cut , "
+  plain = " T 1 , S2 - D4 , 1L , MX 1 , 315/80 R22.5 , 3 , 412 000 , fitted , regrooved , 6 , A cut , , yes "
   heading = (required_columns + optional_columns).join(",")
   for code in 0..=0x3000 {
     space = Char.of(code) else continue
@@ -125,6 +126,15 @@ test "the tread that work left isn't dropped for want of the kind of work" {
   }
 }
 
+test "a mark that can't be read isn't taken for none" {
+  start = "{header},measure_first\n,,,A1,11R22.5,9,"
+  expect ["Yes", "no", ""].map(it => read_records(start + it).tires["A1"].needs_measuring)
+    == [true, false, false]
+  expect read_records(start + "x") fails Problem {
+    message: "Row 2: Under measure_first, write yes or no, or leave it blank.",
+  }
+}
+
 // The cells that are written for a fleet's only tire.
 fn cells_of(fleet: Fleet) -> List<Text> {
   csv.rows(write_tires(fleet, fleet.tires.values()), ',')[1]
@@ -134,11 +144,14 @@ test "whichever of a tire's cells are blank, the rest are kept or the row is ref
   columns = required_columns + optional_columns
   for place in [Place.fitted(wheel("T1 1R")), :in_store, :missing(wheel("T1 1R"))] {
     work = Work { kind: :regrooved, tread: 6.0 }
-    full = cells_of(fleet_of([Tire { ..fitted("T1 1R", "A1", 3.0), place, work, note: "Cut" }]))
+    tire = Tire { ..fitted("T1 1R", "A1", 3.0), place, work, needs_measuring: true, note: "Cut" }
+    full = cells_of(fleet_of([tire]))
     for blanks in 0..1 << full.size {
       given = List.filled_by(full.size, at => if (blanks >> at) % 2 == 1 { "" } else { full[at] })
       if not given.has("A1") { continue }  // A row with no serial may be just an empty wheel.
-      fleet = read_records("{columns.join(",")}\nT1,S2-D4,1L,,,,,,,,,\n{given.join(",")}") catch _ {
+      fleet = read_records(
+        "{columns.join(",")}\nT1,S2-D4,1L,,,,,,,,,,\n{given.join(",")}"
+      ) catch _ {
         expect blanks != 0
         continue
       }

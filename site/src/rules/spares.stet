@@ -17,12 +17,13 @@ pub Spare is Json
 pub data Change { tire: Mounted, spare: Spare? }
 pub Change is Json
 
-// Lists the store's tires that the audit can't have found on a wheel.
+// Lists the store's tires that need no measuring, and that the audit can't have found on a wheel.
 pub fn in_store(audit: Audit, verdicts: Map<Wheel, Verdict>) -> List<Spare> {
   claim every spare: Spare {
     result.has(spare)
       == (audit.fleet.tires.get(spare.serial) is some(tire)
         and tire.place is :in_store
+        and not tire.needs_measuring
         and spare == spare_of(tire)
         and not may_be_on_a_wheel(audit, verdicts, tire))
   }
@@ -39,6 +40,7 @@ pub fn in_store(audit: Audit, verdicts: Map<Wheel, Verdict>) -> List<Spare> {
   audit.fleet.tires.values()
     .filter(
       tire => tire.place is :in_store
+        and not tire.needs_measuring
         and not in_view.has(tire.serial)
         and not is_among(read, audit.fleet, tire)
     )

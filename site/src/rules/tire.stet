@@ -40,6 +40,8 @@ pub data Tire {
   // This was recorded during the open audit. It's kept apart from `work` until closing, so that the
   // fitter can change his answer and get back the record as it stood.
   new_work: List<NewWork> = [],
+  // It came off as worn out on an estimate, so its tread on record is too deep to pick a spare by.
+  needs_measuring: Bool = false,
   note: Text = "",
 } where read_as is none or is_tag(serial)
 

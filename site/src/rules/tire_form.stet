@@ -12,6 +12,7 @@ pub data TireForm {
   work: WorkKind? = none,
   work_tread: Text = "",
   new_work: List<NewWorkForm> = [],
+  needs_measuring: Bool = false,
   note: Text = "",
 }
 
@@ -43,8 +44,35 @@ pub fn TireForm.of(tire: Tire) -> TireForm {
       tread: "{it.work.tread}",
       timing: it.timing,
     }),
+    needs_measuring: tire.needs_measuring,
     note: tire.note,
   }
+}
+
+// A tire that needs measuring starts with these fields blank, so that whatever is typed in them is
+// news, even if it's the same as before.
+pub fn TireForm.for_correcting(tire: Tire) -> TireForm {
+  form = TireForm.of(tire)
+  if tire.needs_measuring {
+    TireForm { ..form, tread: "", work: none, work_tread: "" }
+  } else {
+    form
+  }
+}
+
+// Reads a form that `for_correcting` made of this record.
+pub fn TireForm.read_correction(self, seen: Tire) -> Tire fails Mistake {
+  if not seen.needs_measuring { return @read() }
+  added_work = @new_work[seen.new_work.size..]
+
+  // As at closing, a measurement takes in any earlier work, which would otherwise give the depth.
+  if not @tread.is_blank() {
+    return TireForm { ..self, new_work: added_work, needs_measuring: false }.read()
+  }
+
+  is_worked_on = @work is not none or added_work.any(it => it.kind is not none)
+  tire = TireForm { ..self, tread: "{seen.tread}", needs_measuring: not is_worked_on }.read()
+  Tire { ..tire, work: tire.work else seen.work }
 }
 
 pub fn TireForm.read(self) -> Tire fails Mistake {
@@ -64,6 +92,7 @@ pub fn TireForm.read(self) -> Tire fails Mistake {
       work: try read_work(it.kind, it.tread),
       timing: it.timing else fail Mistake.timing,
     }),
+    needs_measuring: @needs_measuring,
     note: @note.trim(),
   }
 }

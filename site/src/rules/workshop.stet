@@ -84,7 +84,7 @@ pub fn draw_up(audit: Audit, verdicts: Map<Wheel, Verdict>, limits: Limits) -> W
   }
 }
 
-// No spare is proposed twice, or while the audit may have found it on a wheel.
+// No spare is proposed twice, or while it needs measuring or may have been found on a wheel.
 pub proof fn every_spare_can_be_fetched(audit: Audit, limits: Limits) {
   claim if identify.identify(audit) returns verdicts
       and draw_up(audit, verdicts, limits) returns list {
@@ -93,6 +93,7 @@ pub proof fn every_spare_can_be_fetched(audit: Audit, limits: Limits) {
         not list.now[..at].any(earlier => earlier.spare?.serial == spare.serial)
           and audit.fleet.tires.get(spare.serial) is some(tire)
           and tire.place is :in_store
+          and not tire.needs_measuring
           and audit.wheel_confirmed_for(spare.serial) is none
           and not spares.may_be_on_a_wheel(audit, verdicts, tire)
       }

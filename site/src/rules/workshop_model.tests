@@ -46,6 +46,7 @@ fn yard_of(setup: Setup) -> Audit {
       place: if record.kind == 7 { :missing(wheel("R2 1L")) } else { place },
       tread: depths[if at < 6 { record.tread } else { (record.tread + 1) % 10 }],
       odometer: 100_000,
+      needs_measuring: record.kind == 6,
     }
 
     match record.job {
@@ -148,6 +149,7 @@ fn model(audit: Audit, limits: Limits) -> List<Text> {
   var lines = List<Text>(), fitting = Map<Text, Int>(), store = audit.fleet.tires.values()
   store.retain(tire => {
     tire.place is :in_store
+      and not tire.needs_measuring
       and not verdicts.any((_, verdict) => verdict.identities().has(:recorded(tire.serial)))
       and not audit.findings.any((_, it) => it is :tire(reading) and reading.serial == tire.serial)
   })

@@ -100,10 +100,10 @@ test "the corrected records and the unaccounted list can be downloaded" {
   tab.click("Unaccounted list")
   [records, lost] = tab.downloads().map(file => file.text()) else panic("two files")
   expect records.lines().size == 1 + 42 + 3
-  expect records.lines().has("TR-08,T2-T2-T2,3R,CT661209,385/65R22.5,14.2,331000,fitted,,,,")
+  expect records.lines().has("TR-08,T2-T2-T2,3R,CT661209,385/65R22.5,14.2,331000,fitted,,,,,")
   expect lost.lines()[1..] == [
-    "TK-22,S2-D4-D4,3RO,GY271082,315/80R22.5,10.8,268500,missing,,,,",
-    "TR-08,T2-T2-T2,3R,DN358436,385/65R22.5,6.2,301000,missing,,,,",
+    "TK-22,S2-D4-D4,3RO,GY271082,315/80R22.5,10.8,268500,missing,,,,,",
+    "TR-08,T2-T2-T2,3R,DN358436,385/65R22.5,6.2,301000,missing,,,,,",
   ]
 }
 

@@ -103,5 +103,5 @@ test "a fleet with no records gets them from its first audit" {
   tab.click("Records")
   tab.click("Export CSV")
   expect tab.downloads()[0].text().lines()[1..]
-    == ["D1,S2,1L,AB12,11R22.5,9.0,,fitted,,,,", "D1,S2,1R,AB13,11R22.5,8.0,,fitted,,,,"]
+    == ["D1,S2,1L,AB12,11R22.5,9.0,,fitted,,,,,", "D1,S2,1R,AB13,11R22.5,8.0,,fitted,,,,,"]
 }

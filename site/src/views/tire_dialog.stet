@@ -31,7 +31,7 @@ pub fn record_work(tire: Tire) {
 
 // During an audit, work goes in a row of its own, so that it can't be typed over earlier work.
 fn form_for(tire: read Tire?) -> TireForm {
-  var form = tire.map(TireForm.of) else TireForm {}
+  var form = tire.map(TireForm.for_correcting) else TireForm {}
   if state.audit.asks_when_work_came(tire) { form.new_work.push(NewWorkForm {}) }
   form
 }
@@ -50,7 +50,10 @@ view Editor(replacing: Tire?, first: TireForm, on.close) {
   live is_renamed = replacing is some(tire) and serial.read_serial(@form.serial) != tire.serial
 
   fn save() {
-    state.save_tire(@form.read(), replacing) catch error {
+    state.save_tire(
+      if replacing is some(seen) { @form.read_correction(seen) } else { @form.read() },
+      replacing,
+    ) catch error {
       @problem = match error {
         Mistake(mistake) => mistake.message
         Refusal(refusal) => refusal.message()
@@ -85,6 +88,7 @@ view Editor(replacing: Tire?, first: TireForm, on.close) {
   <dialog.AlertDialog aria-label={@title} on.close={on.close()}>
     <h2>{@title}</h2>
     <form on.submit={save()}>
+      if replacing is some(tire) and tire.needs_measuring { <MeasureFirst tire={tire}/> }
       <div class="fields">
         <label>"Serial" <input class="serial" autocomplete="off" value={edit @form.serial}/></label>
         if @form.is_tagged() and not @is_renamed {
@@ -96,7 +100,8 @@ view Editor(replacing: Tire?, first: TireForm, on.close) {
         <SizeField id="record-size" text={@form.size} on.input={@form.size = value}/>
         <PlaceField first={first.place} place={@form.place} on.change={move_to(value)}/>
         <label>
-          "Last measured tread (mm)" <input inputmode="decimal" value={edit @form.tread}/>
+          if first.needs_measuring { "Measured tread (mm)" } else { "Last measured tread (mm)" }
+          <input inputmode="decimal" value={edit @form.tread}/>
         </label>
         if @form.place is :fitted(_) {
           <label>
@@ -133,6 +138,19 @@ view Editor(replacing: Tire?, first: TireForm, on.close) {
       </footer>
     </form>
   </dialog.AlertDialog>
+}
+
+view MeasureFirst(tire: Tire) {
+  <p class="alert warning">
+    <span>
+      <b>"Measure first. "</b>
+      "It came off as worn out on an estimate, so it isn't proposed as a spare until you give its measured tread, or new work. "
+      "Until then it keeps its {tire.tread} mm."
+      if tire.with_work_filed().work is some(work) {
+        " A measurement replaces its earlier work: {words.work(work)}."
+      }
+    </span>
+  </p>
 }
 
 view WorkFields(is_first: Bool, edit kind: WorkKind?, edit tread: Text) {

@@ -20,6 +20,7 @@ data Row {
 Row is fields.Fields
 
 fn row_for(tire: Tire) -> Row {
+  mark = if tire.needs_measuring { "Measure first" } else { "" }
   work = tire.work_before().map(words.work) else ""
   later_work =
     tire.work_after().map(it => "{words.work(it)} after this audit's measurement") else ""
@@ -34,7 +35,7 @@ fn row_for(tire: Tire) -> Row {
     },
     size: tire.size,
     tread: tire.tread,
-    remarks: [work, later_work, tire.note].filter(part => not part.is_empty()).join(". "),
+    remarks: [mark, work, later_work, tire.note].filter(part => not part.is_empty()).join(". "),
   }
 }
 
