@@ -1,0 +1,105 @@
+// The owner's examples of marking a spare as fitted while the next audit is open.
+import test_tabs { BrowserTab, css }
+import ./rules/helpers { truck_at }
+import ./steps { after_closing, open_wheel, press, read_at, read_wheel, records, status_at }
+
+with test_tabs
+
+// The report proposes SA500001 in place of GY271049, at T1 1R.
+fn one_worn() -> BrowserTab {
+  after_closing(truck_at(110_000, [("T1 1R", "GY271049", 3.0)]))
+}
+
+const pair: [Str] = ["SA500001", "GY271049"]
+const unfitted: List<Text> = [",,,SA500001,15.0,,store", "T1,S2-D4,1R,GY271049,3.0,110000,fitted"]
+const fitted: List<Text> = ["T1,S2-D4,1R,SA500001,15.0,110000,fitted", ",,,GY271049,3.0,,store"]
+
+const wheel_checked = "This audit has checked T1 1R. If that was before SA500001 went on, clear the reading. If the reading is of SA500001, confirm it there."
+const found_elsewhere = "This audit may have found SA500001 at R1 1R."
+
+fn expect_refusal(tab: BrowserTab, reason: Str) {
+  before = tab.stored(:unsent, "tire-audit")
+  press(tab, "T1 1R")
+  expect tab.stored(:unsent, "tire-audit") == before
+  expect tab.is_visible("It wasn't marked as fitted. {reason}")
+  tab.reload()
+  expect records(tab, pair) == unfitted
+}
+
+fn expect_fitting(tab: BrowserTab) {
+  press(tab, "T1 1R")
+  expect records(tab, pair) == fitted
+}
+
+fn click_at(tab: BrowserTab, label: Str, button: Str) {
+  tab.click("Yard")
+  open_wheel(tab, label)
+  tab.click(button)
+}
+
+test "a press is refused while the audit has anything else at its wheel, until that's cleared" {
+  set_time_limit(2m)
+  tab = one_worn()
+  for (serial, tread) in [("", "3.0"), ("GY271049", "2.4")] {
+    read_wheel(tab, "T1 1R", serial, tread)
+    expect_refusal(tab, wheel_checked)
+  }
+
+  click_at(tab, "T1 1R", "No tire here")
+  expect_refusal(tab, wheel_checked)
+  read_wheel(tab, "T1 1R", "SB600002", "9.0")
+  tab.click("Confirm SB600002 at T1 1R")
+  expect_refusal(tab, wheel_checked)
+  click_at(tab, "T1 1R", "Clear")
+  expect_fitting(tab)
+}
+
+test "a press goes through if the spare is read in full at its wheel" {
+  set_time_limit(2m)
+  tab = one_worn()
+  read_wheel(tab, "T1 1R", "SA500001", "14.9")
+  expect_fitting(tab)
+  expect status_at(tab, "T1 1R") == "In place"
+  tab.click("Report")
+  expect tab.texts(css(".open-audit dd")) == ["1 of 14", "0", "0"]
+}
+
+test "a spare that's only suggested at its wheel has to be confirmed there first" {
+  set_time_limit(2m)
+  tab = one_worn()
+  read_wheel(tab, "T1 1R", "SA5*", "14.9")
+  expect_refusal(tab, wheel_checked)
+  click_at(tab, "T1 1R", "Confirm SA500001 at T1 1R")
+  expect_fitting(tab)
+}
+
+test "a reading of another tire at another wheel doesn't stop a press" {
+  set_time_limit(2m)
+  tab = one_worn()
+  read_wheel(tab, "T1 1L", "MX730417", "8.2")
+  expect_fitting(tab)
+}
+
+test "a press is refused if the audit has found the spare at another wheel, which it names" {
+  set_time_limit(2m)
+  tab = one_worn()
+  read_wheel(tab, "R1 1R", "SA500001", "15.0")
+  tab.click("Confirm SA500001 at R1 1R")
+  expect_refusal(tab, found_elsewhere)
+  read_wheel(tab, "R1 1R", "SA5*", "15.0")
+  expect status_at(tab, "R1 1R") == "To confirm"
+  expect_refusal(tab, found_elsewhere)
+}
+
+// As a store tire, SA500001 can't have worn that much. On T1 from 110,000 km, its wear is unknown.
+test "a press is refused if a new tire at another wheel would then be taken for the spare" {
+  set_time_limit(2m)
+  tab = one_worn()
+  read_at(tab, 105_000, "T1 2LO", "SA*", "8.0")
+  expect_refusal(
+    tab,
+    "The tire at T1 2LO would then be taken for SA500001. Confirm which tire that is first.",
+  )
+  click_at(tab, "T1 2LO", "Confirm a new tire at T1 2LO")
+  expect_fitting(tab)
+}
