@@ -2,6 +2,7 @@
 import ./audit { Audit }
 import ./fleet { Fleet }
 import ./identify { Verdict }
+import ./removal
 import ./serial { Pattern, Serial }
 import ./spares { Change }
 import ./tire { Tire }
@@ -65,6 +66,22 @@ pub fn mark_fitted(edit audit: Audit, change: Change) {
     }
   }
 
+  // It never fits a spare that the open audit has found elsewhere.
+  spec has_fitted = succeeds and not is_fitted(before, change)
+  claim if has_fitted and change.spare is some(spare) {
+    every at, verdict in identify.identify(old audit) {
+      at == wheel or not removal.is_found_at(old audit, at, verdict, spare.serial)
+    }
+  }
+
+  // Nor does it turn a reading of another tire into one of the spare. Any that's taken for the
+  // spare afterwards was already confirmed as the spare, or is its whole serial.
+  claim if has_fitted and change.spare is some(spare) {
+    every at, verdict in identify.identify(audit) {
+      if verdict.identity() == :recorded(spare.serial) { is_known_at(old audit, at, spare.serial) }
+    }
+  }
+
   // It's refused only if the spare has left the store, or the wheel has gone or has another tire.
   claim succeeds
     == (is_fitted(before, change)
@@ -109,6 +126,11 @@ proof fn the_owner_stays(before: Fleet, after: Fleet, pattern: Pattern) {
   claim after.owner_of(pattern) == before.owner_of(pattern)
 
   prove after.tires.has(pattern) == before.tires.has(pattern)
+}
+
+spec fn is_known_at(audit: Audit, wheel: Wheel, serial: Serial) -> Bool {
+  audit.confirmed.get(wheel) == serial
+    or (audit.reading_at(wheel) is some(reading) and audit.fleet.owner_of(reading.serial) == serial)
 }
 
 spec fn after_fitting(tire: Tire, before: Fleet, change: Change) -> Tire {

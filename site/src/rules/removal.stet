@@ -143,7 +143,7 @@ spec fn has_left_for(
 }
 
 // The tire is confirmed, suggested, in a tie or read in full at this wheel.
-spec fn is_found_at(audit: Audit, wheel: Wheel, verdict: Verdict, serial: Serial) -> Bool {
+pub spec fn is_found_at(audit: Audit, wheel: Wheel, verdict: Verdict, serial: Serial) -> Bool {
   verdict.identities().has(:recorded(serial))
     or (audit.reading_at(wheel) is some(reading)
       and audit.fleet.tires.get(serial) is some(tire)
