@@ -91,15 +91,30 @@ test "a press is refused if the audit has found the spare at another wheel, whic
   expect_refusal(tab, found_elsewhere)
 }
 
-// As a store tire, SA500001 can't have worn that much. On T1 from 110,000 km, its wear is unknown.
+// As a store tire, SA500001 can't have worn that much. On T1 from 120,000 km, its wear is unknown.
 test "a press is refused if a new tire at another wheel would then be taken for the spare" {
   set_time_limit(2m)
-  tab = one_worn()
-  read_at(tab, 105_000, "T1 2LO", "SA*", "8.0")
-  expect_refusal(
-    tab,
-    "The tire at T1 2LO would then be taken for SA500001. Confirm which tire that is first.",
+  tab = after_closing(truck_at(120_000, [("R1 1L", "BR518206", 9.9)]))
+  read_at(tab, 110_000, "T1 2LO", "SA*", "8.0")
+  press(tab, "T1 1R")
+  expect tab.is_visible(
+    "It wasn't marked as fitted. The tire at T1 2LO would then be taken for SA500001. Confirm which tire that is first."
   )
+  tab.reload()
+  expect records(tab, ["SA500001"]) == [",,,SA500001,15.0,,store"]
   click_at(tab, "T1 2LO", "Confirm a new tire at T1 2LO")
-  expect_fitting(tab)
+  press(tab, "T1 1R")
+  expect records(tab, ["SA500001"]) == ["T1,S2-D4,1R,SA500001,15.0,120000,fitted"]
+}
+
+test "a press heeds a reading that another tab has just saved" {
+  set_time_limit(2m)
+  tab = one_worn()
+  closed = tab.stored(:unsent, "tire-audit") else panic("closing was saved")
+  read_wheel(tab, "T1 1R", "", "3.0")
+  with_reading = tab.stored(:unsent, "tire-audit") else panic("the reading was saved")
+  tab.store(:unsent, "tire-audit", closed)
+  tab.reload()
+  tab.store(:unsent, "tire-audit", with_reading, is_heard: false)
+  expect_refusal(tab, wheel_checked)
 }

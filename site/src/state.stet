@@ -156,7 +156,7 @@ pub fn remove_tire(tire: Tire) { change_records(records => records.remove_tire(t
 
 pub fn mark_fitted(row: Change) {
   change(saved => saved.mark_fitted(row)) catch refusal {
-    toasts.show("It wasn't marked as fitted. {refusal.message()}", kind: :error)
+    toasts.show("It wasn't marked as fitted. {refusal.message()}", kind: :error, duration: 15s)
   }
 }
 

@@ -9,7 +9,15 @@ import ./tire { Tire }
 import ./vehicle { Wheel }
 
 // The records or the report may have changed since closing, and what came later isn't overruled.
-pub type Refusal = not_listed | not_in_store(Serial) | no_such_wheel | wheel_taken(by: Serial)
+// The last three are for what the open audit has found.
+pub type Refusal =
+  | not_listed
+  | not_in_store(Serial)
+  | no_such_wheel
+  | wheel_taken(by: Serial)
+  | found_elsewhere(Serial, Wheel)
+  | wheel_checked(Serial, Wheel)
+  | would_be_found(Serial, Wheel)
 
 pub fn Refusal.message(self) -> Text {
   match self {
@@ -17,6 +25,9 @@ pub fn Refusal.message(self) -> Text {
     :not_in_store(serial) => "The records no longer have {serial} in the store."
     :no_such_wheel => "The records no longer have that wheel."
     :wheel_taken(serial) => "The records now have {serial} at that wheel."
+    :found_elsewhere(serial, wheel) => "This audit may have found {serial} at {wheel.label()}."
+    :wheel_checked(serial, wheel) => "This audit has checked {wheel.label()}. If that was before {serial} went on, clear the reading. If the reading is of {serial}, confirm it there."
+    :would_be_found(serial, wheel) => "The tire at {wheel.label()} would then be taken for {serial}. Confirm which tire that is first."
   }
 }
 
@@ -82,7 +93,8 @@ pub fn mark_fitted(edit audit: Audit, change: Change) {
     }
   }
 
-  // It's refused only if the spare has left the store, or the wheel has gone or has another tire.
+  // It's refused only if the spare has left the store, the wheel has gone or has another tire, or
+  // the open audit stands in the way.
   claim succeeds
     == (is_fitted(before, change)
       or (change.spare is some(spare)
@@ -90,6 +102,11 @@ pub fn mark_fitted(edit audit: Audit, change: Change) {
         and before.has_wheel(wheel)
         and every serial, tire in before.tires {
           tire.place != :fitted(wheel) or serial == change.tire.serial
+        }
+        and is_free_to_fit(old audit, spare.serial, wheel)
+        and after_the_press(old audit, change) returns after
+        and every at, verdict in identify.identify(after) {
+          at == wheel or verdict.identity() != :recorded(spare.serial)
         }))
 
   claim identical(audit.fleet.vehicles, before.vehicles)
@@ -104,6 +121,51 @@ pub fn mark_fitted(edit audit: Audit, change: Change) {
 
   // Another tab may just have done it.
   if is_fitted(audit.fleet, change) { return }
+  serial = change.spare?.serial else fail Refusal.not_listed
+  after = after_the_press(audit, change)
+  check_readings(audit, serial, change.tire.wheel)
+
+  // On a wheel, the spare is judged by other wear than in the store, and may then win a reading.
+  for at, verdict in identify.identify(after) {
+    if at != change.tire.wheel and verdict.identity() == :recorded(serial) {
+      fail Refusal.would_be_found(serial, at)
+    }
+  }
+
+  audit = after
+}
+
+fn check_readings(audit: Audit, serial: Serial, wheel: Wheel) {
+  claim succeeds == is_free_to_fit(audit, serial, wheel)
+
+  verdicts = identify.identify(audit)
+  for at, verdict in verdicts {
+    invariant every done, judged in verdicts {
+      _rest.has(done) or done == wheel or not removal.is_found_at(audit, done, judged, serial)
+    }
+
+    is_read_in_full = audit.reading_at(at) is some(reading)
+      and audit.fleet.tires.get(serial) is some(spare)
+      and audit.fleet.is_read_in_full(spare, reading.serial)
+    if at != wheel and (is_read_in_full or verdict.identities().has(:recorded(serial))) {
+      fail Refusal.found_elsewhere(serial, at)
+    }
+  }
+
+  if not audit.findings.has(wheel) or audit.confirmed.get(wheel) == serial { return }
+  is_its_serial = audit.reading_at(wheel) is some(own) and audit.fleet.owner_of(own.serial) == serial
+  if not is_its_serial { fail Refusal.wheel_checked(serial, wheel) }
+}
+
+spec fn is_free_to_fit(audit: Audit, serial: Serial, wheel: Wheel) -> Bool {
+  (not audit.findings.has(wheel) or is_known_at(audit, wheel, serial))
+    and every at, verdict in identify.identify(audit) {
+      at == wheel or not removal.is_found_at(audit, at, verdict, serial)
+    }
+}
+
+fn after_the_press(audit: Audit, change: Change) -> Audit {
+  spec before = audit.fleet
   fleet = with_spare_fitted(audit.fleet, change)
   prove every at, _ in audit.confirmed {
     if audit.reading_at(at) is some(reading) {
@@ -113,7 +175,9 @@ pub fn mark_fitted(edit audit: Audit, change: Change) {
     if audit.reading_at(at) is some(reading) { the_owner_stays(before, fleet, reading.serial) }
   }
 
-  audit.change_records(fleet)
+  var after = copy audit
+  after.change_records(fleet)
+  after
 }
 
 // Whose a whole serial is doesn't depend on where the tires are.
@@ -128,6 +192,7 @@ proof fn the_owner_stays(before: Fleet, after: Fleet, pattern: Pattern) {
   prove after.tires.has(pattern) == before.tires.has(pattern)
 }
 
+// The tire is confirmed at this wheel, or a whole serial that's its alone was read there.
 spec fn is_known_at(audit: Audit, wheel: Wheel, serial: Serial) -> Bool {
   audit.confirmed.get(wheel) == serial
     or (audit.reading_at(wheel) is some(reading) and audit.fleet.owner_of(reading.serial) == serial)

@@ -130,6 +130,26 @@ test "the next audit keeps its readings and confirmations, and both tires their 
     == (audit.findings, audit.odometers, audit.confirmed)
 }
 
+test "a spare that's in a tie, or is read in full and sent back, isn't fitted" {
+  (first, row) = one_worn()
+  for found in [reading("S*", 8.0), reading("SA500001", 16.0)] {
+    var audit = copy first
+    audit.enter(wheel("R1 1R"), :tire(found))
+    expect identify.identify(audit).values() is [:undecided(_) | :recheck(_)]
+    expect marked(audit, row) fails Refusal.found_elsewhere("SA500001", _)
+  }
+}
+
+test "a tagged spare is read in full by the serial that it keeps, unless another keeps it too" {
+  spare = Tire { ..stored("TAG0001", 15.0), read_as: "LL880315" }
+  (first, rows) = closed(audit_of([fitted("T1 1R", "A1", 4.0), spare], [("T1 1R", "A1", 3.0)]))
+  var audit = copy first
+  audit.enter(wheel("T1 1R"), :tire(reading("LL880315", 14.9)))
+  expect marked(audit, rows[0]) succeeds
+  audit.save_tire(Tire { ..spare, serial: "TAG0002" }, none)
+  expect marked(audit, rows[0]) fails Refusal.wheel_checked("TAG0001", _)
+}
+
 // What can befall a tire once it has come off.
 type Event =
   | noted
