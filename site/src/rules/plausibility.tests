@@ -1,4 +1,7 @@
+import time
+import ./closing
 import ./helpers { audit_of, fitted, reading, stored, wheel }
+import ./limits { Limits }
 import ./tire { Depth, Work }
 
 // The truck has gone 50,000 km, and the first trailer 20,000. The second has no hubometer.
@@ -73,4 +76,48 @@ test "each story has its own doubt, to which odd wear and an unchecked wheel add
 test "a new tire is the harder to believe, the more of its serial agrees with a record" {
   expect ["*", "??", "A*", "A?1*", "A1"].map(it => stranger_doubt(reading(it, 9.0)))
     == [50, 50, 65, 80, 1000]
+}
+
+// A true history of T1. Before each audit it goes some km, and then some of its wheels are read.
+type Leg = Int where 0 <= it <= 30_000
+data Visit { km: Leg, reads: [Bool; 3] }
+type Visits = List<Visit> where it.size <= 3
+type Pick = Int where 0 <= it <= 2
+type Percent = Int where 0 <= it <= 100
+
+const labels: List<Text> = ["T1 1L", "T1 2LO", "T1 2LI"]
+const wear_rates: List<Int> = [80, 100, 100]
+
+// The newcomer went on at any time after its wheel was last seen. R1 has stood still all along.
+test "a tire from elsewhere has the tread that's expected, whichever wheels were skipped" (
+  visits: Visits,
+  last_leg: Leg,
+  at: Pick,
+  share: Percent,
+  is_from_store: Bool,
+) {
+  today = time.Date { year: 2027, month: 1, day: 9 }
+  newcomer = if is_from_store { stored("N", 15.0) } else { fitted("R1 1L", "N", 15.0) }
+  var audit = audit_of(List.filled_by(3, it => fitted(labels[it], "A{it}", 9.0)) + [newcomer], [])
+  var now = 100_000, last_seen = 100_000
+  for visit in visits {
+    now += visit.km
+    audit.set_odometer("T1", now)
+    for index, label in labels {
+      if visit.reads[index] { audit.enter(wheel(label), :tire(reading("A{index}", 9.0))) }
+    }
+
+    if visit.reads[at] { last_seen = now }
+    audit = Audit(closing.close(audit, today, Limits {})?.fleet else panic("all are in place"))
+  }
+
+  now += last_leg
+  audit.set_odometer("T1", now)
+  audit.set_odometer("R1", 100_000)
+  run = (now - last_seen) * share / 100
+  tread: Depth = Millimeters.units(150 - run * wear_rates[at] / 100_000)
+  found = sighting(audit, wheel(labels[at]), reading("N", tread))
+  span = expected_tread(audit, newcomer, found) else panic("every distance is known")
+  expect span.low <= tread <= span.high
+  if share == 100 { expect span.low == tread }
 }
