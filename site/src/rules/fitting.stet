@@ -153,7 +153,8 @@ fn check_readings(audit: Audit, serial: Serial, wheel: Wheel) {
   }
 
   if not audit.findings.has(wheel) or audit.confirmed.get(wheel) == serial { return }
-  is_its_serial = audit.reading_at(wheel) is some(own) and audit.fleet.owner_of(own.serial) == serial
+  is_its_serial =
+    audit.reading_at(wheel) is some(own) and audit.fleet.owner_of(own.serial) == serial
   if not is_its_serial { fail Refusal.wheel_checked(serial, wheel) }
 }
 

@@ -166,7 +166,7 @@ pub fn Fleet.keep_odometers(edit self, entered: Map<Name, Odometer>) {
   @odometers = kept
 }
 
-pub fn Fleet.highest_odometer(self, name: Str) -> Odometer? {
+fn Fleet.highest_odometer(self, name: Str) -> Odometer? {
   claim every _, tire in @tires {
     if tire.wheel()?.vehicle == name and tire.odometer is some(reading) {
       result is some(last) and reading <= last
@@ -184,6 +184,32 @@ pub fn Fleet.highest_odometer(self, name: Str) -> Odometer? {
   }
 
   highest
+}
+
+// The odometer reading since which another tire may have been on a wheel. The vehicle's last is too
+// late, since an audit may have skipped this wheel.
+pub fn Fleet.last_seen_at(self, wheel: Wheel) -> Odometer? {
+  @tire_at(wheel)?.odometer else @lowest_odometer(wheel.vehicle)
+}
+
+fn Fleet.lowest_odometer(self, name: Str) -> Odometer? {
+  claim every _, tire in @tires {
+    if tire.wheel()?.vehicle == name and tire.odometer is some(reading) {
+      result is some(first) and first <= reading
+    }
+  }
+
+  claim result is none
+    or any _, tire in @tires { tire.wheel()?.vehicle == name and tire.odometer == result }
+
+  var lowest: Odometer? = none
+  for _, tire in @tires {
+    if tire.place is :fitted(wheel) and wheel.vehicle == name and tire.odometer is some(reading) {
+      lowest = min(reading, lowest else reading)
+    }
+  }
+
+  lowest
 }
 
 pub fn Fleet.add_vehicle(edit self, vehicle: Vehicle) {

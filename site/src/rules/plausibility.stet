@@ -35,7 +35,7 @@ pub table Journey | doubt: Size {
   turned_up       | 50
 }
 
-// A tire that the fitter has found. `wear` is what its wheel has taken off since the last record,
+// A tire that the fitter has found. `wear` is what its wheel has taken off since it was last seen,
 // and `owner` is the tire whose whole serial was read, if that's on record.
 pub data Sighting { wheel: Wheel, reading: Reading, wear: Millimeters?, owner: Serial? }
 
@@ -48,7 +48,7 @@ pub fn sighting(audit: Audit, wheel: Wheel, reading: Reading) -> Sighting {
   Sighting {
     wheel,
     reading,
-    wear: wear_at(audit, wheel, audit.fleet.highest_odometer(wheel.vehicle)),
+    wear: wear_at(audit, wheel, audit.fleet.last_seen_at(wheel)),
     owner: audit.fleet.owner_of(reading.serial),
   }
 }

@@ -43,6 +43,26 @@ test "a tire that the last audit skipped has run from its own odometer reading" 
   expect expected(Tire { ..fitted("T1 1L", "A", 12.0), odometer: 50_000 }, "T1 1L") == "4.0 to 4.0"
 }
 
+test "a wheel with no tire on record, or no reading, goes by its vehicle's lowest" {
+  tires = [
+    Tire { ..fitted("T1 1L", "A", 9.0), odometer: 170_000 },
+    fitted("T1 1R", "B", 9.0),
+    Tire { ..fitted("T1 2LI", "C", 9.0), odometer: none },
+    Tire { ..fitted("R1 1L", "D", 9.0), odometer: 5_000 },
+    Tire { ..stored("E", 9.0), place: :missing(wheel("T1 2LO")), odometer: 50_000 },
+  ]
+
+  var audit = audit_of(tires, [])
+  for name in ["T1", "R2"] { audit.set_odometer(name, 180_000) }
+
+  cases: List<(Text, Millimeters?)> = [
+    ("T1 1L", 0.8), ("T1 2LI", 8.0), ("T1 2LO", 8.0), ("R2 1L", none),
+  ]
+  for (label, wear) in cases {
+    expect sighting(audit, wheel(label), reading("*", 9.0)).wear == wear
+  }
+}
+
 test "wear says nothing when a distance is unknown" {
   expect expected(fitted("R2 1L", "A", 12.0), "T1 1L") == "unknown"
   expect wear_doubt(after_driving(), fitted("T1 1L", "A", 12.0), seen("R2 1L", 1.0)) == 0
