@@ -20,6 +20,10 @@ pub fn save_unheard(tab: BrowserTab, audit: Audit) {
   tab.store(:unsent, "tire-audit", json.encode(Slot { audit }), is_heard: false)
 }
 
+pub fn saved_audit(tab: BrowserTab) -> Audit {
+  json.decode<Slot>(tab.stored(:unsent, "tire-audit") else panic("something was saved")).audit
+}
+
 pub fn open_vehicle(tab: BrowserTab, name: Str) { tab.click(css("[data-vehicle='{name}']")) }
 
 // Takes a label such as "TK-14 2LO".

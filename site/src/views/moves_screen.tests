@@ -1,7 +1,8 @@
 import test_tabs { BrowserTab, css, open_tab }
 import ../rules/helpers { audit_of, fitted, stored, tagged, three_tires, truck_at }
+import ../rules/small_yard { Setup, small_yard }
 import ../rules/tire { Depth, Tire }
-import ../steps { open_audit, save_unheard }
+import ../steps { open_audit, save_unheard, saved_audit }
 
 with test_tabs
 
@@ -193,6 +194,22 @@ test "a replacement with unusual wear is left for a look, and one with usual wea
   open_audit(tab, truck_at(110_000, [("T1 2LO", "SA500001", 14.5)]))
   tab.click("Confirm all moves")
   expect tab.is_visible("Withdraw Replacement: T1")
+}
+
+// This goes by what the cards show, so it covers any warning that's added to them.
+test "confirming everything leaves just the replacements that show a warning" (setup: Setup) {
+  set_time_limit(2m)
+  tab = open_tab("/?screen=moves")
+  open_audit(tab, small_yard(setup))
+  waiting = tab.texts(css(".route b"))
+  warned =
+    tab.texts(css("[aria-label^=Replacement] .move:has(.warning:not(.gone), .near-miss) .route b"))
+  notice = tab.texts(css(".left-for-a-look")).join("")
+  expect (notice.cut(' ').0.to_int() else 0) == warned.size
+  if waiting.is_empty() { return }
+  tab.click("Confirm all moves")
+  confirmed = saved_audit(tab).confirmed.keys().map(wheel => wheel.label())
+  expect confirmed == waiting.filter(label => not warned.has(label))
 }
 
 test "a tagged tire's move shows both readings of its serial" {
