@@ -4,7 +4,6 @@ import ./moves { Move, Story }
 import ./plausibility { Sighting }
 import ./serial { Pattern }
 import ./tire { Objection, Tire }
-import ./vehicle { Wheel }
 
 // Fewer characters than this agree with too many serials to be worth a mention.
 const telling_characters = 3
@@ -65,12 +64,15 @@ pub fn looks_cut_short(audit: Audit, pattern: Pattern) -> Bool {
 // Beside a move, it goes without saying that the tire on record has another serial.
 pub fn NearMiss.is_warning(self) -> Bool { @objection is not :other_serial }
 
-// A slip in the reading may have hidden the tire that's really there.
-fn has_warning(audit: Audit, wheel: Wheel) -> Bool {
-  reading = audit.reading_at(wheel) else return false
+// A slip in the reading may have hidden the tire that's really there, or may spoil its record.
+fn has_warning(audit: Audit, move: Move) -> Bool {
+  reading = audit.reading_at(move.to) else return false
+  sighting = plausibility.sighting(audit, move.to, reading)
   looks_cut_short(audit, reading.serial)
-    or near_misses(audit, plausibility.sighting(audit, wheel, reading))
-      .any(miss => miss.is_warning())
+    or near_misses(audit, sighting).any(miss => miss.is_warning())
+    or (move.serial is some(named)
+      and audit.fleet.tires.get(named) is some(tire)
+      and plausibility.is_odd_wear(audit, tire, sighting))
 }
 
 // Lists the moves that "Confirm all moves" leaves for the fitter to look at.
@@ -78,6 +80,6 @@ pub fn left_for_a_look(audit: Audit, stories: [Story]) -> List<Move> {
   stories
     .filter(story => story.kind is :replacement)
     .flat_map(
-      story => story.moves.filter(move => not move.is_confirmed and has_warning(audit, move.to))
+      story => story.moves.filter(move => not move.is_confirmed and has_warning(audit, move))
     )
 }
