@@ -148,7 +148,26 @@ pub fn Fleet.allows(self, tire: Tire, reading: Reading) -> Bool {
 
 // A vehicle's last recorded reading. Until an audit has kept one, it's its tires' highest.
 pub fn Fleet.last_odometer(self, name: Str) -> Odometer? {
-  @odometers.get(name) else @highest_odometer(name)
+  claim if @odometers.get(name) is some(kept) { result == kept }
+  claim @odometers.has(name) or every _, tire in @tires {
+    if tire.wheel()?.vehicle == name and tire.odometer is some(reading) {
+      result is some(last) and reading <= last
+    }
+  }
+
+  claim @odometers.has(name)
+    or result is none
+    or any _, tire in @tires { tire.wheel()?.vehicle == name and tire.odometer == result }
+
+  if @odometers.get(name) is some(kept) { return kept }
+  var highest: Odometer? = none
+  for _, tire in @tires {
+    if tire.place is :fitted(wheel) and wheel.vehicle == name and tire.odometer is some(reading) {
+      highest = max(reading, highest else 0)
+    }
+  }
+
+  highest
 }
 
 // Keeps each vehicle's reading: the one that was entered, even a lower one, or else its last.
@@ -164,26 +183,6 @@ pub fn Fleet.keep_odometers(edit self, entered: Map<Name, Odometer>) {
   }
 
   @odometers = kept
-}
-
-fn Fleet.highest_odometer(self, name: Str) -> Odometer? {
-  claim every _, tire in @tires {
-    if tire.wheel()?.vehicle == name and tire.odometer is some(reading) {
-      result is some(last) and reading <= last
-    }
-  }
-
-  claim result is none
-    or any _, tire in @tires { tire.wheel()?.vehicle == name and tire.odometer == result }
-
-  var highest: Odometer? = none
-  for _, tire in @tires {
-    if tire.place is :fitted(wheel) and wheel.vehicle == name and tire.odometer is some(reading) {
-      highest = max(reading, highest else 0)
-    }
-  }
-
-  highest
 }
 
 // The odometer reading since which another tire may have been on a wheel. The vehicle's last is too
