@@ -1,5 +1,7 @@
 # Reviews
 
+Bugs 1, 2, 4 and 5 have since been fixed, and the three questions about spares that came off, were found elsewhere or got a stale odometer are settled. README.md has the rest under "Known limits".
+
 ## 2027-01-09, of 621cc0d
 
 Everything below was seen in the built page, in Chromium. Each case starts from these records, imported as a CSV, with the limits that the page starts with.
