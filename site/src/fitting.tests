@@ -2,7 +2,7 @@
 import test_tabs { BrowserTab, css, in_row, wait }
 import ./rules/audit { Audit }
 import ./rules/big_yard { big_yard }
-import ./rules/helpers { audit_of, driven, four_worn, stored, wheel, workshop_tires }
+import ./rules/helpers { audit_of, driven, four_worn, one_worn, stored, wheel, tires_with_retread }
 import ./rules/tire { Tire }
 import ./steps {
   after_closing, download, edit_record, listed, mark, press, read_at, records, save_unheard,
@@ -12,8 +12,6 @@ import ./steps {
 with test_tabs
 
 const worn_out = "Change now: T1 1R | GY271049 | 3.0 mm | SA500001, 15.0 mm"
-
-fn one_worn() -> Audit { driven(workshop_tires(), [("T1 1R", "GY271049", 3.0)]) }
 
 // The wheel of each row that has the button or "Fitted", and which of those it has.
 fn fittings(tab: BrowserTab) -> List<Text> {
@@ -118,7 +116,7 @@ test "a long list prints the row that was just pressed" {
 
 test "a worn tire that was only estimated goes to the store with its recorded tread" {
   set_time_limit(2m)
-  var audit = driven(workshop_tires(), [("T1 1L", "MX730417", 7.4)])
+  var audit = driven(tires_with_retread(), [("T1 1L", "MX730417", 7.4)])
   audit.set_odometer("T1", 120_000)
   tab = after_closing(audit)
   expect listed(tab, section: ".closed-audit")[0]
@@ -130,7 +128,7 @@ test "a worn tire that was only estimated goes to the store with its recorded tr
 
 test "with no odometer entered, a spare gets what the records had for its vehicle" {
   set_time_limit(2m)
-  tab = after_closing(audit_of(workshop_tires(), [
+  tab = after_closing(audit_of(tires_with_retread(), [
     ("T1 1R", "GY271049", 3.0), ("R1 1L", "BR518206", 1.0),
   ]))
   for label in ["T1 1R", "R1 1L"] { press(tab, label) }
@@ -190,7 +188,7 @@ test "two tabs that press before hearing of each other lose neither press" {
 test "a press does nothing to records that another tab has just replaced" {
   set_time_limit(2m)
   tab = after_closing(one_worn())
-  save_unheard(tab, audit_of(workshop_tires(), []))
+  save_unheard(tab, audit_of(tires_with_retread(), []))
   press(tab, "T1 1R")
   expect tab.is_visible("It wasn't marked as fitted. The report has been replaced in another tab.")
   tab.reload()

@@ -1,14 +1,9 @@
 // The owner's examples of marking a spare as fitted while the next audit is open.
 import test_tabs { BrowserTab, css }
-import ./rules/helpers { truck_at }
+import ./rules/helpers { one_worn, tires_with_spares, truck_at }
 import ./steps { after_closing, open_wheel, press, read_at, read_wheel, records, status_at }
 
 with test_tabs
-
-// The report proposes SA500001 in place of GY271049, at T1 1R.
-fn one_worn() -> BrowserTab {
-  after_closing(truck_at(110_000, [("T1 1R", "GY271049", 3.0)]))
-}
 
 const pair: [Str] = ["SA500001", "GY271049"]
 const unfitted: List<Text> = [",,,SA500001,15.0,,store", "T1,S2-D4,1R,GY271049,3.0,110000,fitted"]
@@ -39,7 +34,7 @@ fn click_at(tab: BrowserTab, label: Str, button: Str) {
 
 test "a press is refused while the audit has anything else at its wheel, until that's cleared" {
   set_time_limit(2m)
-  tab = one_worn()
+  tab = after_closing(one_worn())
   for (serial, tread) in [("", "3.0"), ("GY271049", "2.4")] {
     read_wheel(tab, "T1 1R", serial, tread)
     expect_refusal(tab, wheel_checked)
@@ -56,7 +51,7 @@ test "a press is refused while the audit has anything else at its wheel, until t
 
 test "a press goes through if the spare is read in full at its wheel" {
   set_time_limit(2m)
-  tab = one_worn()
+  tab = after_closing(one_worn())
   read_wheel(tab, "T1 1R", "SA500001", "14.9")
   expect_fitting(tab)
   expect status_at(tab, "T1 1R") == "In place"
@@ -66,7 +61,7 @@ test "a press goes through if the spare is read in full at its wheel" {
 
 test "a spare that's only suggested at its wheel has to be confirmed there first" {
   set_time_limit(2m)
-  tab = one_worn()
+  tab = after_closing(one_worn())
   read_wheel(tab, "T1 1R", "SA5*", "14.9")
   expect_refusal(tab, wheel_checked)
   click_at(tab, "T1 1R", "Confirm SA500001 at T1 1R")
@@ -75,14 +70,14 @@ test "a spare that's only suggested at its wheel has to be confirmed there first
 
 test "a reading of another tire at another wheel doesn't stop a press" {
   set_time_limit(2m)
-  tab = one_worn()
+  tab = after_closing(one_worn())
   read_wheel(tab, "T1 1L", "MX730417", "8.2")
   expect_fitting(tab)
 }
 
 test "a press is refused if the audit has found the spare at another wheel, which it names" {
   set_time_limit(2m)
-  tab = one_worn()
+  tab = after_closing(one_worn())
   read_wheel(tab, "R1 1R", "SA500001", "15.0")
   tab.click("Confirm SA500001 at R1 1R")
   expect_refusal(tab, found_elsewhere)
@@ -94,7 +89,7 @@ test "a press is refused if the audit has found the spare at another wheel, whic
 // As a store tire, SA500001 can't have worn that much. On T1 from 120,000 km, its wear is unknown.
 test "a press is refused if a new tire at another wheel would then be taken for the spare" {
   set_time_limit(2m)
-  tab = after_closing(truck_at(120_000, [("R1 1L", "BR518206", 9.9)]))
+  tab = after_closing(truck_at(120_000, tires_with_spares(), [("R1 1L", "BR518206", 9.9)]))
   read_at(tab, 110_000, "T1 2LO", "SA*", "8.0")
   press(tab, "T1 1R")
   expect tab.is_visible(
@@ -109,7 +104,7 @@ test "a press is refused if a new tire at another wheel would then be taken for 
 
 test "a press heeds a reading that another tab has just saved" {
   set_time_limit(2m)
-  tab = one_worn()
+  tab = after_closing(one_worn())
   closed = tab.stored(:unsent, "tire-audit") else panic("closing was saved")
   read_wheel(tab, "T1 1R", "", "3.0")
   with_reading = tab.stored(:unsent, "tire-audit") else panic("the reading was saved")

@@ -1,6 +1,6 @@
 // The owner's examples of a vehicle's last recorded reading, from the fitter's side of the page.
 import test_tabs { BrowserTab, css }
-import ./rules/helpers { truck_at }
+import ./rules/helpers { tires_with_spares, truck_at }
 import ./steps { after_closing, close_audit, listed, open_wheel, press, read_wheel, records }
 
 with test_tabs
@@ -29,7 +29,7 @@ fn expect_worn_out(tab: BrowserTab) {
 
 test "a tire that's worn out on an estimate stays on the list, whatever later audits read" {
   set_time_limit(2m)
-  tab = after_closing(truck_at(120_000, [("T1 1L", "MX730417", 7.4)]))
+  tab = after_closing(truck_at(120_000, tires_with_spares(), [("T1 1L", "MX730417", 7.4)]))
   expect_worn_out(tab)
   for (label, serial, tread) in [("R1 1L", "BR518206", "9.9"), ("T1 1L", "MX730417", "7.4")] {
     read_wheel(tab, label, serial, tread)
@@ -40,7 +40,7 @@ test "a tire that's worn out on an estimate stays on the list, whatever later au
 
 test "closing keeps the odometer of a vehicle whose wheels weren't read, and a spare gets it" {
   set_time_limit(2m)
-  tab = after_closing(truck_at(150_000, [("R1 1L", "BR518206", 9.9)]))
+  tab = after_closing(truck_at(150_000, tires_with_spares(), [("R1 1L", "BR518206", 9.9)]))
   expect in_the_yard(tab) == ["Last recorded at 150,000 km", "Change now 0.0 mm estimated"]
   expect list_as_it_stands(tab)[0]
     == "Change now: T1 1R | GY271049 | 0.0 mm estimated | SA500001, 15.0 mm"
@@ -54,7 +54,7 @@ test "closing keeps the odometer of a vehicle whose wheels weren't read, and a s
 
 test "closing keeps an odometer that has gone back, and a spare gets it" {
   set_time_limit(2m)
-  tab = after_closing(truck_at(5_000, [("T1 1R", "GY271049", 2.5)]))
+  tab = after_closing(truck_at(5_000, tires_with_spares(), [("T1 1R", "GY271049", 2.5)]))
   press(tab, "T1 1R")
   expect records(tab, ["SA500001"]) == ["T1,S2-D4,1R,SA500001,15.0,5000,fitted"]
   expect list_as_it_stands(tab).is_empty() and tab.has_text(css("main"), "The list is empty.")

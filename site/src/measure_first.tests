@@ -1,6 +1,6 @@
 // The owner's examples of a tire that came off on an estimate, from the fitter's side of the page.
 import test_tabs { BrowserTab, css }
-import ./rules/helpers { truck_at }
+import ./rules/helpers { tires_with_spares, truck_at }
 import ./steps {
   after_closing, download, edit_record, import_csv, listed, press, read_wheel, close_audit,
 }
@@ -9,7 +9,7 @@ with test_tabs
 
 // MX730417 has come off with 9.0 mm on record, and 1.0 estimated.
 fn after_both_presses() -> BrowserTab {
-  tab = after_closing(truck_at(200_000, [("T1 2LO", "DA100001", 4.0)]))
+  tab = after_closing(truck_at(200_000, tires_with_spares(), [("T1 2LO", "DA100001", 4.0)]))
   for label in ["T1 1R", "T1 1L"] { press(tab, label) }
 
   tab

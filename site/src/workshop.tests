@@ -2,7 +2,7 @@
 import test_tabs { BrowserTab, css, open_tab, wait }
 import ./rules/audit { Audit }
 import ./rules/big_yard { big_yard }
-import ./rules/helpers { audit_of, driven, four_worn, tagged, wheel, workshop_tires }
+import ./rules/helpers { audit_of, driven, four_worn, one_worn, tagged, wheel, tires_with_retread }
 import ./rules/tire { Reading, Tire }
 import ./steps {
   close_audit, edit_record, listed, open_audit, open_vehicle, open_wheel, read_at, record_at,
@@ -40,7 +40,7 @@ fn orders(tab: BrowserTab) -> List<Text> { tab.texts(css(".orders")) }
 
 test "a steer tire goes from an estimate to being changed now, as it's read" {
   set_time_limit(2m)
-  tab = tab_with(driven(workshop_tires(), []))
+  tab = tab_with(driven(tires_with_retread(), []))
   expect listed(tab) == [estimated]
   read(tab, "T1 1R", "GY271049", "3.1")
   expect listed(tab) == ["Change soon: T1 1R | GY271049 | 3.1 mm | 1,100 km"]
@@ -52,17 +52,17 @@ test "a steer tire goes from an estimate to being changed now, as it's read" {
 
 test "the look-ahead takes in its last km, and a deeper reading doesn't add tread" {
   set_time_limit(2m)
-  tab = tab_with(driven(workshop_tires(), [("T1 1L", "MX730417", 7.5)]))
+  tab = tab_with(driven(tires_with_retread(), [("T1 1L", "MX730417", 7.5)]))
   expect listed(tab) == [estimated, "Change soon: T1 1L | MX730417 | 7.5 mm | 30,000 km"]
   read(tab, "T1 1L", "MX730417", "7.6")
   expect listed(tab) == [estimated]
-  open_audit(tab, audit_of(workshop_tires(), [("T1 1R", "GY271049", 4.4)]))
+  open_audit(tab, audit_of(tires_with_retread(), [("T1 1R", "GY271049", 4.4)]))
   expect listed(tab) == ["Change soon: T1 1R | GY271049 | 4.0 mm | 12,500 km"]
 }
 
 test "uneven twins are listed until a regroove brings them within the limit" {
   set_time_limit(2m)
-  tab = tab_with(driven(workshop_tires(), [
+  tab = tab_with(driven(tires_with_retread(), [
     ("T1 2LO", "DA100001", 11.0), ("T1 2LI", "DB200002", 2.0),
   ]))
   expect listed(tab) == [
@@ -123,7 +123,7 @@ test "each worn tire gets a spare or an order, and a spare that's found on a whe
 
 test "a moved tire is listed by its reading, and at its old wheel too, until it's confirmed" {
   set_time_limit(2m)
-  tab = tab_with(driven(workshop_tires(), [("R1 1R", "GY271049", 1.8)]))
+  tab = tab_with(driven(tires_with_retread(), [("R1 1R", "GY271049", 1.8)]))
   unsettled = "Change now: R1 1R | Read as GY271049 | 1.8 mm | SC700003, 16.0 mm"
   expect listed(tab) == [unsettled, estimated]
   for step in ["Moves", "Confirm all moves"] { tab.click(step) }
@@ -139,7 +139,7 @@ test "a moved tire is listed by its reading, and at its old wheel too, until it'
 
 test "the list follows the limits, through Undo and Redo" {
   set_time_limit(2m)
-  tab = tab_with(driven(workshop_tires(), [("T1 1R", "GY271049", 3.0)]))
+  tab = tab_with(one_worn())
   set_limit(tab, steer_minimum, "1.6")
   later = "Change soon: T1 1R | GY271049 | 3.0 mm | 14,000 km"
   expect listed(tab) == [later]
@@ -166,7 +166,7 @@ fn marks(tab: BrowserTab, code: Str) -> List<Text> {
 }
 
 test "the diagram marks each listed wheel in words, beside its status" {
-  tab = tab_with(driven(workshop_tires(), [
+  tab = tab_with(driven(tires_with_retread(), [
     ("T1 2LO", "DA100001", 11.0), ("T1 2LI", "DB200002", 2.0),
   ]))
   expect marks(tab, "1L") == ["Not checked"]
@@ -186,7 +186,7 @@ fn panel_marks(tab: BrowserTab, label: Str) -> List<Text> {
 
 test "a wheel's own panel has the diagram's marks, beside its status" {
   set_time_limit(2m)
-  tab = tab_with(driven(workshop_tires(), [
+  tab = tab_with(driven(tires_with_retread(), [
     ("T1 2LO", "DA100001", 11.0), ("T1 2LI", "DB200002", 2.0),
   ]))
   expect panel_marks(tab, "T1 2LI") == ["Change now", "Uneven twins", "In place"]
@@ -201,7 +201,7 @@ const check_it = "Check for a slip, such as 1.2 for 12, before this goes into th
 
 test "closing names a worn tire first, and the report keeps the list and the limits" {
   set_time_limit(2m)
-  tab = tab_with(driven(workshop_tires(), [("T1 1R", "GY271049", 3.0)]))
+  tab = tab_with(one_worn())
   before = tab.stored(:unsent, "tire-audit")
   for step in ["Report", close] { tab.click(step) }
 
@@ -227,7 +227,7 @@ test "closing names a worn tire first, and the report keeps the list and the lim
 
 test "closing asks about a worn tire even if all else is done, by the limits that are set" {
   set_time_limit(2m)
-  var audit = driven(workshop_tires(), [("T1 1L", "MX730417", 1.2), ("R1 1L", "BR518206", 2.0)])
+  var audit = driven(tires_with_retread(), [("T1 1L", "MX730417", 1.2), ("R1 1L", "BR518206", 2.0)])
   for at in audit.fleet.wheels() {
     if not audit.findings.has(at) { audit.enter(at, :bare) }
   }
@@ -247,7 +247,7 @@ test "closing asks about a worn tire even if all else is done, by the limits tha
 
 test "closing doesn't name a wheel that's only estimated, until another tab reads it" {
   set_time_limit(2m)
-  var audit = driven(workshop_tires(), [("T1 1L", "MX730417", 8.0)])
+  var audit = driven(tires_with_retread(), [("T1 1L", "MX730417", 8.0)])
   audit.set_odometer("T1", 120_000)
   tab = tab_with(audit)
   expect listed(tab) == ["Change now: T1 1R | GY271049 | 2.4 mm estimated | SA500001, 15.0 mm"]
@@ -298,7 +298,7 @@ fn printed_headings(tab: BrowserTab, button: Str) -> List<Text> {
 
 test "the list prints by itself, and a closed report prints with its own" {
   set_time_limit(2m)
-  tab = tab_with(driven(workshop_tires(), [("T1 1R", "GY271049", 3.1)]))
+  tab = tab_with(driven(tires_with_retread(), [("T1 1R", "GY271049", 3.1)]))
   tab.click("Report")
   expect printed_headings(tab, "Print list") == ["Workshop list as it stands", "Change soon"]
   close_audit(tab)
@@ -322,7 +322,7 @@ test "every row of a long list is printed" {
 
 test "after closing, the list as it stands can be had before anything is read" {
   set_time_limit(2m)
-  tab = tab_with(driven(workshop_tires(), [("T1 1R", "GY271049", 3.0)]))
+  tab = tab_with(one_worn())
   close_audit(tab)
   expect listed(tab).is_empty()
   tab.click("Show the workshop list as it stands now")

@@ -1,4 +1,4 @@
-import ./helpers { audit_of, fitted, reading, stored, tagged, truck_at, wheel }
+import ./helpers { audit_of, fitted, reading, stored, tagged, tires_with_spares, truck_at, wheel }
 import ./identify
 
 fn yard() -> Audit {
@@ -56,7 +56,8 @@ test "a tagged tire is a near miss only by the characters that both readings sha
 
 test "unusual wear holds back any move on a Replacement card, and none on another kind" {
   for (serial, left) in [("NEW1", 1), ("DA100001", 0)] {
-    audit = truck_at(110_000, [("T1 1L", serial, 11.0), ("T1 2LO", "MX730417", 3.0)])
+    audit =
+      truck_at(110_000, tires_with_spares(), [("T1 1L", serial, 11.0), ("T1 2LO", "MX730417", 3.0)])
     stories = moves.stories(audit, identify.identify(audit))
     expect stories.map(story => story.moves.size) == [2]
     expect left_for_a_look(audit, stories).map(move => move.to)

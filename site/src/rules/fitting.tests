@@ -2,8 +2,8 @@ import json
 import time
 import ./closing
 import ./helpers {
-  audit_of, driven, fitted, reading, regroove, stored, truck_at, vehicle_with, wheel,
-  workshop_tires,
+  audit_of, driven, fitted, one_worn, reading, regroove, stored, tires_with_spares, truck_at,
+  vehicle_with, wheel, tires_with_retread,
 }
 import ./limits { Limits }
 import ./sheet
@@ -18,8 +18,8 @@ fn closed(audit: Audit) -> (Audit, List<Change>) {
 }
 
 // The row proposes SA500001 in place of GY271049, at T1 1R.
-fn one_worn() -> (Audit, Change) {
-  (audit, rows) = closed(driven(workshop_tires(), [("T1 1R", "GY271049", 3.0)]))
+fn one_row() -> (Audit, Change) {
+  (audit, rows) = closed(one_worn())
   (audit, rows[0])
 }
 
@@ -50,7 +50,7 @@ fn spare_on_wheel() -> Tire {
 }
 
 test "the spare takes the vehicle's last reading, even if only the worn tire had it" {
-  (audit, row) = one_worn()
+  (audit, row) = one_row()
   after = marked(audit, row)
   expect changed_records(audit, after) == [stored("GY271049", 3.0), spare_on_wheel()]
   expect is_fitted(after.fleet, row) and not is_fitted(audit.fleet, row)
@@ -58,7 +58,7 @@ test "the spare takes the vehicle's last reading, even if only the worn tire had
 }
 
 test "with no odometer entered, a spare takes an earlier reading of its own vehicle, or none" {
-  records = workshop_tires() + [Tire { ..fitted("R2 1L", "A1", 9.0), odometer: none }]
+  records = tires_with_retread() + [Tire { ..fitted("R2 1L", "A1", 9.0), odometer: none }]
   (audit, rows) = closed(audit_of(records, [("T1 1R", "GY271049", 3.0), ("R2 1L", "A1", 1.0)]))
   tires = marked(marked(audit, rows[0]), rows[1]).fleet.tires
   expect tires["SA500001"] == fitted("T1 1R", "SA500001", 15.0)
@@ -66,7 +66,7 @@ test "with no odometer entered, a spare takes an earlier reading of its own vehi
 }
 
 test "a new tire that closing tagged goes to the store with what was read of it" {
-  var first = driven(workshop_tires(), [("R1 1R", "ZZ9*", 1.0)])
+  var first = driven(tires_with_retread(), [("R1 1R", "ZZ9*", 1.0)])
   first.confirm(wheel("R1 1R"), :unrecorded)
   (audit, rows) = closed(first)
   expect marked(audit, rows[0]).fleet.tires["TAG0001"]
@@ -74,7 +74,7 @@ test "a new tire that closing tagged goes to the store with what was read of it"
 }
 
 test "a worn tire that has since been moved or removed is left so, and the spare still goes on" {
-  (audit, row) = one_worn()
+  (audit, row) = one_row()
   for later in [
     moved(audit, "GY271049", :in_store),
     moved(audit, "GY271049", :fitted(wheel("R1 2L"))),
@@ -85,7 +85,7 @@ test "a worn tire that has since been moved or removed is left so, and the spare
 }
 
 test "a spare that has left the store isn't taken off another wheel, or brought back" {
-  (audit, row) = one_worn()
+  (audit, row) = one_row()
   for later in [moved(audit, "SA500001", :fitted(wheel("R1 2L"))), without(audit, "SA500001")] {
     expect not is_fitted(later.fleet, row)
     expect marked(later, row) fails Refusal.not_in_store("SA500001")
@@ -93,13 +93,13 @@ test "a spare that has left the store isn't taken off another wheel, or brought 
 }
 
 test "a tire that has since been put on the wheel isn't taken off" {
-  (audit, row) = one_worn()
+  (audit, row) = one_row()
   later = moved(moved(audit, "GY271049", :in_store), "SB600002", :fitted(wheel("T1 1R")))
   expect marked(later, row) fails Refusal.wheel_taken("SB600002")
 }
 
 test "a spare isn't fitted to a wheel that has gone" {
-  (audit, row) = one_worn()
+  (audit, row) = one_row()
   var fleet = copy audit.fleet
   fleet.remove_vehicle("T1")
   expect marked(Audit(fleet), row) fails Refusal.no_such_wheel
@@ -108,7 +108,7 @@ test "a spare isn't fitted to a wheel that has gone" {
 }
 
 test "the next audit keeps its readings and confirmations, and both tires their work and notes" {
-  (first, row) = one_worn()
+  (first, row) = one_row()
   var audit = copy first
   audit.set_odometer("T1", 130_000)
   audit.enter(wheel("T1 1R"), :tire(reading("SA5*001", 13.4)))
@@ -131,7 +131,7 @@ test "the next audit keeps its readings and confirmations, and both tires their 
 }
 
 test "a spare that's in a tie, or is read in full and sent back, isn't fitted" {
-  (first, row) = one_worn()
+  (first, row) = one_row()
   for found in [reading("S*", 8.0), reading("SA500001", 16.0)] {
     var audit = copy first
     audit.enter(wheel("R1 1R"), :tire(found))
@@ -174,7 +174,7 @@ fn correct(edit audit: Audit, serial: Str, fill: fn(edit TireForm)) {
 }
 
 test "a tire that came off on an estimate is no spare until more is known of it" (events: Events) {
-  (first, rows) = closed(truck_at(200_000, [("T1 2LO", "DA100001", 4.0)]))
+  (first, rows) = closed(truck_at(200_000, tires_with_spares(), [("T1 2LO", "DA100001", 4.0)]))
   worn = "GY271049"
   var audit = marked(first, rows[0]), is_known = false
   for event in events + [:put_back] {

@@ -1,4 +1,4 @@
-// Short ways to write the values that the rules' tests need.
+// Short ways to write the values that the tests need.
 import ./audit { Audit }
 import ./fleet { Fleet }
 import ./tire { Depth, NewWork, Odometer, Reading, Timing, Tire, Work }
@@ -19,6 +19,10 @@ pub fn wheel(label: Str) -> Wheel {
 // The tire was measured when its vehicle showed 100,000 km.
 pub fn fitted(label: Str, serial: Str, tread: Depth) -> Tire {
   Tire { serial, size: usual_size, place: :fitted(wheel(label)), tread, odometer: 100_000 }
+}
+
+pub fn tagged(label: Str, tag: Str, read_as: Str, tread: Depth) -> Tire {
+  Tire { ..fitted(label, tag, tread), read_as }
 }
 
 pub fn stored(serial: Str, tread: Depth) -> Tire {
@@ -48,42 +52,17 @@ pub fn audit_of(tires: [Tire], found: [(Str, Str, Depth)]) -> Audit {
   audit
 }
 
-// The records that the owner's own examples start from.
-pub fn three_tires() -> List<Tire> {
-  [
-    fitted("T1 1L", "MX730417", 9.0),
-    fitted("T1 1R", "GY271049", 4.0),
-    fitted("R1 1L", "BR518206", 10.0),
-  ]
-}
-
-pub fn tagged(label: Str, tag: Str, read_as: Str, tread: Depth) -> Tire {
-  Tire { ..fitted(label, tag, tread), read_as }
-}
-
-// The records that the owner's examples of the workshop list start from.
-pub fn workshop_tires() -> List<Tire> {
-  three_tires() + [
-    fitted("T1 2LO", "DA100001", 12.0),
-    fitted("T1 2LI", "DB200002", 8.0),
-    stored("SA500001", 15.0),
-    stored("SB600002", 9.0),
-    Tire { ..stored("SC700003", 3.0), work: Work { kind: :retreaded, tread: 16.0 } },
-  ]
-}
-
-// The owner's later examples have no retread in the store, and give only T1's odometer.
-pub fn truck_at(km: Odometer, found: [(Str, Str, Depth)]) -> Audit {
-  var audit = audit_of(workshop_tires().filter(tire => not tire.has_work()), found)
+// T1 has gone as far as its odometer says, and no other vehicle's is entered.
+pub fn truck_at(km: Odometer, tires: [Tire], found: [(Str, Str, Depth)]) -> Audit {
+  var audit = audit_of(tires, found)
   audit.set_odometer("T1", km)
   audit
 }
 
 // T1 and R1 have both gone 10,000 km.
 pub fn driven(tires: [Tire], found: [(Str, Str, Depth)]) -> Audit {
-  var audit = audit_of(tires, found)
-  for name in ["T1", "R1"] { audit.set_odometer(name, 110_000) }
-
+  var audit = truck_at(110_000, tires, found)
+  audit.set_odometer("R1", 110_000)
   audit
 }
 
@@ -93,9 +72,37 @@ pub fn regroove(edit audit: Audit, serial: Str, tread: Depth, timing: Timing) {
   audit.save_tire(Tire { ..before, new_work: before.new_work + [done] }, before)
 }
 
-// The owner's example in which there are more worn tires than spares.
+// T1's two steer tires, of which the right one is nearly worn out, and one tire on R1.
+pub fn three_tires() -> List<Tire> {
+  [
+    fitted("T1 1L", "MX730417", 9.0),
+    fitted("T1 1R", "GY271049", 4.0),
+    fitted("R1 1L", "BR518206", 10.0),
+  ]
+}
+
+// Those three, a pair of twins on T1, and two spares in the store.
+pub fn tires_with_spares() -> List<Tire> {
+  three_tires() + [
+    fitted("T1 2LO", "DA100001", 12.0),
+    fitted("T1 2LI", "DB200002", 8.0),
+    stored("SA500001", 15.0),
+    stored("SB600002", 9.0),
+  ]
+}
+
+// Those, and a retread in the store. It's the deepest spare, but can't go on a steer axle.
+pub fn tires_with_retread() -> List<Tire> {
+  tires_with_spares()
+    + [Tire { ..stored("SC700003", 3.0), work: Work { kind: :retreaded, tread: 16.0 } }]
+}
+
+// T1 1R is read at its minimum, so SA500001 is proposed in place of GY271049.
+pub fn one_worn() -> Audit { driven(tires_with_retread(), [("T1 1R", "GY271049", 3.0)]) }
+
+// Four wheels are read as worn out. Three get a spare, and the store has none of R1 1R's size.
 pub fn four_worn() -> Audit {
-  var audit = driven(workshop_tires(), [
+  var audit = driven(tires_with_retread(), [
     ("T1 1L", "MX730417", 2.5), ("T1 1R", "GY271049", 2.0), ("R1 1L", "BR518206", 1.0),
   ])
   audit.enter(

@@ -1,4 +1,4 @@
-import ./helpers { audit_of, driven, fitted, regroove, wheel, workshop_tires }
+import ./helpers { audit_of, driven, fitted, regroove, wheel, tires_with_retread }
 import ./sheet
 import ./tire { Work }
 
@@ -12,7 +12,7 @@ fn depth_at(audit: Audit, label: Str) -> Text {
 }
 
 test "an unchecked tire loses the usual wear over any known distance, down to 0" {
-  var audit = audit_of(workshop_tires(), [])
+  var audit = audit_of(tires_with_retread(), [])
   cases: List<(Odometer?, Text)> = [
     (none, "4.0"), (99_999, "4.0"), (109_999, "3.3"), (110_000, "3.2"), (9_999_999, "0.0"),
   ]
@@ -31,7 +31,7 @@ test "an unchecked tire wears down from earlier work, and not from work after th
 }
 
 test "a tire in place has the tread that closing would record, or what later work left" {
-  var audit = audit_of(workshop_tires(), [("T1 1R", "GY*", 4.4)])
+  var audit = audit_of(tires_with_retread(), [("T1 1R", "GY*", 4.4)])
   expect depth_at(audit, "T1 1R") == "4.0" and at(audit, "T1 1R")?.serial == "GY271049"
   regroove(edit audit, "GY271049", 6.0, :after)
   expect depth_at(audit, "T1 1R") == "6.0"
@@ -39,19 +39,19 @@ test "a tire in place has the tread that closing would record, or what later wor
 
 test "a move, a tie or a recheck goes by the reading alone" {
   for (label, pattern, tread) in [("R1 1R", "GY271049", "4.4"), ("T1 1R", "GY271049", "9.0")] {
-    var audit = driven(workshop_tires(), [(label, pattern, tire.read_depth(tread) else 0)])
+    var audit = driven(tires_with_retread(), [(label, pattern, tire.read_depth(tread) else 0)])
     regroove(edit audit, "GY271049", 6.0, :after)
     expect depth_at(audit, label) == tread
     expect at(audit, label)?.serial is none and at(audit, label)?.read_as == pattern
   }
 
-  tied = audit_of(workshop_tires(), [("R1 2L", "S?*", 1.0)])
+  tied = audit_of(tires_with_retread(), [("R1 2L", "S?*", 1.0)])
   expect identify.identify(tied).values() is [:undecided(_)]
   expect depth_at(tied, "R1 2L") == "1.0" and at(tied, "R1 2L")?.serial is none
 }
 
 test "a wheel has no tire if it's bare, has no record, or its tire is confirmed elsewhere" {
-  var audit = driven(workshop_tires(), [("R1 1R", "GY271049", 1.8)])
+  var audit = driven(tires_with_retread(), [("R1 1R", "GY271049", 1.8)])
   audit.enter(wheel("T1 1L"), :bare)
   expect depth_at(audit, "T1 1R") == "3.2 estimated"
   audit.confirm(wheel("R1 1R"), :recorded("GY271049"))
@@ -66,9 +66,9 @@ test "a new tire is known by the tag that it was confirmed under" {
 
 test "a tire's own wear counts if it's faster, in place, free of work and over 10,000 km" {
   usual = usual_rate(:steer)
-  fast = driven(workshop_tires(), [("T1 1L", "MX730417", 7.5)])
+  fast = driven(tires_with_retread(), [("T1 1L", "MX730417", 7.5)])
   expect at(fast, "T1 1L")?.rate == Rate { tenths: 15, km: 10_000 }
-  expect at(driven(workshop_tires(), [("T1 1L", "MX730417", 8.3)]), "T1 1L")?.rate == usual
+  expect at(driven(tires_with_retread(), [("T1 1L", "MX730417", 8.3)]), "T1 1L")?.rate == usual
 
   var short = copy fast
   short.set_odometer("T1", 109_999)
@@ -79,13 +79,13 @@ test "a tire's own wear counts if it's faster, in place, free of work and over 1
     expect at(worked, "T1 1L")?.rate == usual
   }
 
-  var moved = driven(workshop_tires(), [("T1 1R", "MX730417", 7.5)])
+  var moved = driven(tires_with_retread(), [("T1 1R", "MX730417", 7.5)])
   moved.confirm(wheel("T1 1R"), :recorded("MX730417"))
   expect at(moved, "T1 1R")?.rate == usual
 }
 
 test "the wheels are in the order of the exported records" {
-  audit = driven(workshop_tires().reversed(), [])
+  audit = driven(tires_with_retread().reversed(), [])
   exported = sheet.read_records(sheet.write_records(audit.fleet)).tires.values()
   expect in_yard(audit, Map()).keys() == exported.filter_map(tire => tire.wheel())
 }

@@ -1,5 +1,5 @@
 import ./helpers {
-  driven, fitted, four_worn, reading, regroove, stored, usual_size, wheel, workshop_tires,
+  driven, fitted, four_worn, reading, regroove, stored, usual_size, wheel, tires_with_retread,
 }
 import ./tire { Reading }
 import ./workshop { WorkshopList }
@@ -47,13 +47,14 @@ fn twins(outer: Depth) -> List<(Str, Str, Depth)> {
 }
 
 test "a spare matches its neighbor, or the spare that its neighbor is getting" {
-  expect proposals(driven(workshop_tires(), twins(11.0))) == ["T1 2LI SA500001"]
-  expect proposals(driven(workshop_tires(), twins(2.0))) == ["T1 2LO SC700003", "T1 2LI SA500001"]
-  fewer = workshop_tires().filter(tire => tire.serial != "SA500001")
+  expect proposals(driven(tires_with_retread(), twins(11.0))) == ["T1 2LI SA500001"]
+  expect proposals(driven(tires_with_retread(), twins(2.0)))
+    == ["T1 2LO SC700003", "T1 2LI SA500001"]
+  fewer = tires_with_retread().filter(tire => tire.serial != "SA500001")
   expect proposals(driven(fewer, twins(2.0))) == ["T1 2LO SC700003", "T1 2LI Order"]
 
   // This neighbor is unchecked, and is estimated at 11.0 mm.
-  expect proposals(driven(workshop_tires(), twins(2.0)[1..])) == ["T1 2LI SA500001"]
+  expect proposals(driven(tires_with_retread(), twins(2.0)[1..])) == ["T1 2LI SA500001"]
 }
 
 test "a spare has to outlast the look-ahead at that wheel" {

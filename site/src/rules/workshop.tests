@@ -1,4 +1,4 @@
-import ./helpers { audit_of, driven, fitted, reading, regroove, wheel, workshop_tires }
+import ./helpers { audit_of, driven, fitted, reading, regroove, wheel, tires_with_retread }
 import ./tire { Depth, Reading }
 
 fn lines(audit: Audit, limits: Limits = Limits {}) -> List<Text> {
@@ -8,7 +8,7 @@ fn lines(audit: Audit, limits: Limits = Limits {}) -> List<Text> {
     + list.twins.map(it => "twins {it.left.wheel.label()} {it.right.wheel.code()}")
 }
 
-fn found(readings: [(Str, Str, Depth)]) -> Audit { driven(workshop_tires(), readings) }
+fn found(readings: [(Str, Str, Depth)]) -> Audit { driven(tires_with_retread(), readings) }
 
 test "a tire is to be changed soon until it's at its minimum, and then now" {
   expect lines(found([])) == ["soon T1 1R 3.2 2500"]
@@ -25,7 +25,8 @@ test "a tire that reaches its minimum exactly at the look-ahead is listed" {
   expect lines(found([("T1 1L", "MX730417", 7.5)]))
     == ["soon T1 1R 3.2 2500", "soon T1 1L 7.5 30000"]
   expect lines(found([("T1 1L", "MX730417", 7.6)])) == ["soon T1 1R 3.2 2500"]
-  expect lines(audit_of(workshop_tires(), [("T1 1R", "GY271049", 4.4)])) == ["soon T1 1R 4.0 12500"]
+  expect lines(audit_of(tires_with_retread(), [("T1 1R", "GY271049", 4.4)]))
+    == ["soon T1 1R 4.0 12500"]
 }
 
 test "the distance is rounded only to be shown, and not for the order or the look-ahead" {

@@ -1,6 +1,6 @@
 import csv
 import ./audit { Audit }
-import ./helpers { driven, fitted, stored, tagged, workshop_tires }
+import ./helpers { driven, fitted, stored, tagged, tires_with_retread }
 import ./identify
 import ./tire { Depth, Tire }
 
@@ -13,7 +13,7 @@ test "the sheet has each part, and then the orders" {
   found: List<(Str, Str, Depth)> = [
     ("T1 2LO", "DA100001", 11.0), ("T1 2LI", "DB200002", 2.0), ("T1 1L", "N*", 0.8),
   ]
-  expect lines(driven(workshop_tires(), found)) == [
+  expect lines(driven(tires_with_retread(), found)) == [
     "list,vehicle,position,serial,serial_read_as,size,depth_mm,estimated,minimum_mm,km_left,spare,spare_read_as,spare_mm,quantity",
     "Change now,T1,1L,,N*,315/80R22.5,0.8,,3.0,,SA500001,,15.0,",
     "Change now,T1,2LI,DB200002,,315/80R22.5,2.0,,2.0,,SB600002,,9.0,",

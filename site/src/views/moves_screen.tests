@@ -1,5 +1,7 @@
 import test_tabs { BrowserTab, css, open_tab }
-import ../rules/helpers { audit_of, fitted, stored, tagged, three_tires, truck_at }
+import ../rules/helpers {
+  audit_of, fitted, stored, tagged, three_tires, tires_with_spares, truck_at,
+}
 import ../rules/small_yard { Setup, small_yard }
 import ../rules/tire { Depth, Tire }
 import ../steps { open_audit, save_unheard, saved_audit }
@@ -184,14 +186,14 @@ test "a warning holds back just its own replacement on a card" {
 
 test "a replacement with unusual wear is left for a look, and one with usual wear isn't" {
   tab = open_tab("/?screen=moves")
-  open_audit(tab, truck_at(110_000, [("T1 2LO", "SA500001", 4.5)]))
+  open_audit(tab, truck_at(110_000, tires_with_spares(), [("T1 2LO", "SA500001", 4.5)]))
   tab.click("Confirm all moves")
   expect progress(tab) == ["1", "1 move to confirm, and 0 wheels for you to settle."]
   expect tab.has_text(css(".left-for-a-look"), "1 replacement is left for a look.")
   tab.click("Confirm Replacement: T1")
   expect tab.is_visible("Withdraw Replacement: T1") and tab.count(css(".left-for-a-look")) == 0
 
-  open_audit(tab, truck_at(110_000, [("T1 2LO", "SA500001", 14.5)]))
+  open_audit(tab, truck_at(110_000, tires_with_spares(), [("T1 2LO", "SA500001", 14.5)]))
   tab.click("Confirm all moves")
   expect tab.is_visible("Withdraw Replacement: T1")
 }
