@@ -3,7 +3,7 @@ import test_tabs { css, open_tab }
 import ./rules/big_yard { big_yard }
 import ./rules/helpers { audit_of, fitted, wheel }
 import ./rules/tire { Tire, Work }
-import ./steps { open_audit, open_vehicle, save_reading, wheel_statuses }
+import ./steps { open_save, open_vehicle, save_reading, saved_text, tab_with, wheel_statuses }
 
 with test_tabs
 
@@ -41,8 +41,7 @@ test "random use never panics" {
 
 test "a yard of 600 tires, some with no serial to go on, can be worked on" {
   set_time_limit(2m)
-  tab = open_tab("/")
-  open_audit(tab, big_yard(60, 5, 1).audit)
+  tab = tab_with(big_yard(60, 5, 1).audit)
   expect tab.count(css("[data-vehicle]")) == 60
   save_reading(tab, "NEW1", "15")
   expect wheel_statuses(tab)[0] == "To confirm"
@@ -52,9 +51,8 @@ test "saved records that break the rules aren't used, and the page says so" {
   tab = open_tab("/")
   tab.click("No tire here")
   expect tab.count(css(".alert.danger")) == 0
-  saved = tab.stored(:unsent, "tire-audit") else panic("the change was saved")
-  tab.store(:unsent, "tire-audit", saved.replace(`"right"`, `"left"`))
-  tab.reload()
+  saved = saved_text(tab)
+  open_save(tab, saved.replace(`"right"`, `"left"`))
   expect tab.has_text(css(".alert.danger"), "can't be read")
 }
 
@@ -66,8 +64,7 @@ test "an older save loses only a confirmation of tread that grew since its regro
   audit.confirm(wheel("T1 1L"), :recorded("A2"))
   audit.confirm(wheel("T1 1R"), :recorded("A1"))
   tab = open_tab("/")
-  tab.store(:unsent, "tire-audit", "\{\"audit\":{json.encode(audit).replace("8.8", "6.0")}}")
-  tab.reload()
+  open_save(tab, "\{\"audit\":{json.encode(audit).replace("8.8", "6.0")}}")
   expect wheel_statuses(tab)[..2] == ["Confirmed", "Recheck"]
   expect tab.texts(css("#distance")) == ["1,000 km since the last record"]
 }

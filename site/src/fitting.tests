@@ -5,13 +5,11 @@ import ./rules/big_yard { big_yard }
 import ./rules/helpers { audit_of, driven, four_worn, one_worn, stored, wheel, tires_with_retread }
 import ./rules/tire { Tire }
 import ./steps {
-  after_closing, download, edit_record, listed, mark, press, read_at, records, save_unheard,
-  status_at,
+  after_closing, download, exported, fit_button, listed, mark_fitted, move_by_hand, one_worn_row,
+  open_save, read_at, save_unheard, saved_text, status_at,
 }
 
 with test_tabs
-
-const worn_out = "Change now: T1 1R | GY271049 | 3.0 mm | SA500001, 15.0 mm"
 
 // The wheel of each row that has the button or "Fitted", and which of those it has.
 fn fittings(tab: BrowserTab) -> List<Text> {
@@ -26,12 +24,12 @@ const fitted: List<Text> = ["T1,S2-D4,1R,SA500001,15.0,110000,fitted", ",,,GY271
 test "a press corrects the records, and the row says so, even after a reload" {
   set_time_limit(2m)
   tab = after_closing(one_worn())
-  expect fittings(tab) == ["T1 1R", mark]
-  press(tab, "T1 1R")
+  expect fittings(tab) == ["T1 1R", fit_button]
+  mark_fitted(tab, "T1 1R")
   expect tab.is_focused(css(".fitting")) and fittings(tab) == ["T1 1R", "Fitted"]
   tab.reload()
-  expect records(tab, pair) == fitted and fittings(tab) == ["T1 1R", "Fitted"]
-  expect listed(tab, section: ".closed-audit") == [worn_out]
+  expect exported(tab, pair) == fitted and fittings(tab) == ["T1 1R", "Fitted"]
+  expect listed(tab, section: ".closed-audit") == [one_worn_row]
   tab.click("Show the workshop list as it stands now")
   expect tab.has_text(css(".current-list"), "The list is empty.")
 }
@@ -39,18 +37,18 @@ test "a press corrects the records, and the row says so, even after a reload" {
 test "a press is one step for Undo and Redo" {
   set_time_limit(2m)
   tab = after_closing(one_worn())
-  press(tab, "T1 1R")
+  mark_fitted(tab, "T1 1R")
   tab.click("Undo")
-  expect records(tab, pair) == unfitted and fittings(tab) == ["T1 1R", mark]
+  expect exported(tab, pair) == unfitted and fittings(tab) == ["T1 1R", fit_button]
   expect tab.count(css(".open-audit")) == 0
   tab.click("Redo")
-  expect records(tab, pair) == fitted and fittings(tab) == ["T1 1R", "Fitted"]
+  expect exported(tab, pair) == fitted and fittings(tab) == ["T1 1R", "Fitted"]
 }
 
 test "the next audit finds the spare in place, with the wear that's expected" {
   set_time_limit(2m)
   tab = after_closing(one_worn())
-  press(tab, "T1 1R")
+  mark_fitted(tab, "T1 1R")
   read_at(tab, 130_000, "T1 1R", "SA5*001", "13.4")
   expect status_at(tab, "T1 1R") == "In place"
   expect tab.texts(css(".wear small")) == ["Was 15.0 mm, expected 13.4, found 13.4"]
@@ -73,20 +71,20 @@ fn report_as_given(tab: BrowserTab) -> List<Text> {
 test "each spare has its own button, and a press leaves the report as it was" {
   set_time_limit(2m)
   tab = three_spares_and_an_order()
-  expect fittings(tab) == ["R1 1L", mark, "T1 1R", mark, "T1 1L", mark]
+  expect fittings(tab) == ["R1 1L", fit_button, "T1 1R", fit_button, "T1 1L", fit_button]
   before = report_as_given(tab)
-  press(tab, "R1 1L")
-  expect records(tab, ["SC700003", "BR518206"])
+  mark_fitted(tab, "R1 1L")
+  expect exported(tab, ["SC700003", "BR518206"])
     == ["R1,T2-T2,1L,SC700003,3.0,110000,fitted,retreaded,16.0", ",,,BR518206,1.0,,store"]
-  expect fittings(tab) == ["R1 1L", "Fitted", "T1 1R", mark, "T1 1L", mark]
+  expect fittings(tab) == ["R1 1L", "Fitted", "T1 1R", fit_button, "T1 1L", fit_button]
   expect report_as_given(tab) == before
 }
 
 test "Fitted prints, and the button doesn't" {
   set_time_limit(2m)
   tab = three_spares_and_an_order()
-  press(tab, "T1 1R")
-  expect tab.texts(css(".fitting > *")) == [mark, "Fitted", mark]
+  mark_fitted(tab, "T1 1R")
+  expect tab.texts(css(".fitting > *")) == [fit_button, "Fitted", fit_button]
   tab.click("Print")
   wait(1s)
   tab.set_printing(true)
@@ -106,7 +104,7 @@ test "a long list prints the row that was just pressed" {
   tab = after_closing(audit)
   tab.scroll_by(css("html"), 0, 100_000)
   wait(1s)
-  tab.click(in_row("T19 3RO", mark))
+  tab.click(in_row("T19 3RO", fit_button))
   tab.click("Print")
   wait(1s)
   tab.set_printing(true)
@@ -121,8 +119,8 @@ test "a worn tire that was only estimated goes to the store with its recorded tr
   tab = after_closing(audit)
   expect listed(tab, section: ".closed-audit")[0]
     == "Change now: T1 1R | GY271049 | 2.4 mm estimated | SA500001, 15.0 mm"
-  press(tab, "T1 1R")
-  expect records(tab, pair)
+  mark_fitted(tab, "T1 1R")
+  expect exported(tab, pair)
     == ["T1,S2-D4,1R,SA500001,15.0,120000,fitted", ",,,GY271049,4.0,,store,,,,,yes"]
 }
 
@@ -131,9 +129,9 @@ test "with no odometer entered, a spare gets what the records had for its vehicl
   tab = after_closing(audit_of(tires_with_retread(), [
     ("T1 1R", "GY271049", 3.0), ("R1 1L", "BR518206", 1.0),
   ]))
-  for label in ["T1 1R", "R1 1L"] { press(tab, label) }
+  for label in ["T1 1R", "R1 1L"] { mark_fitted(tab, label) }
 
-  expect records(tab, ["SA500001", "SC700003"]) == [
+  expect exported(tab, ["SA500001", "SC700003"]) == [
     "T1,S2-D4,1R,SA500001,15.0,100000,fitted",
     "R1,T2-T2,1L,SC700003,3.0,100000,fitted,retreaded,16.0",
   ]
@@ -143,14 +141,8 @@ test "the list as it stands has no button, even beside a report that has" {
   set_time_limit(2m)
   tab = after_closing(one_worn())
   read_at(tab, 110_000, "T1 1R", "GY271049", "3.0")
-  expect listed(tab) == [worn_out] and tab.count(css(".current-list .fitting")) == 0
-  expect fittings(tab) == ["T1 1R", mark]
-}
-
-fn move_by_hand(tab: BrowserTab, serial: Str, place: Str) {
-  edit_record(tab, serial)
-  tab.type("Position", place)
-  tab.click("Save tire")
+  expect listed(tab) == [one_worn_row] and tab.count(css(".current-list .fitting")) == 0
+  expect fittings(tab) == ["T1 1R", fit_button]
 }
 
 test "the row follows corrections by hand, and a press doesn't overrule one" {
@@ -160,28 +152,27 @@ test "the row follows corrections by hand, and a press doesn't overrule one" {
   move_by_hand(tab, "SA500001", "T1 1R")
   expect fittings(tab) == ["T1 1R", "Fitted"]
   move_by_hand(tab, "SA500001", "R1 2L")
-  before = tab.stored(:unsent, "tire-audit")
-  press(tab, "T1 1R")
+  before = saved_text(tab)
+  mark_fitted(tab, "T1 1R")
   expect tab.is_visible(
     "It wasn't marked as fitted. The records no longer have SA500001 in the store."
   )
-  expect tab.stored(:unsent, "tire-audit") == before and fittings(tab) == ["T1 1R", mark]
+  expect saved_text(tab) == before and fittings(tab) == ["T1 1R", fit_button]
 }
 
 test "two tabs that press before hearing of each other lose neither press" {
   set_time_limit(2m)
   tab = three_spares_and_an_order()
-  closed = tab.stored(:unsent, "tire-audit") else panic("closing was saved")
-  press(tab, "T1 1R")
-  pressed = tab.stored(:unsent, "tire-audit") else panic("the press was saved")
-  for (label, last) in [("T1 1R", mark), ("T1 1L", "Fitted")] {
-    tab.store(:unsent, "tire-audit", closed)
-    tab.reload()
+  closed = saved_text(tab)
+  mark_fitted(tab, "T1 1R")
+  pressed = saved_text(tab)
+  for (label, last) in [("T1 1R", fit_button), ("T1 1L", "Fitted")] {
+    open_save(tab, closed)
     tab.store(:unsent, "tire-audit", pressed, is_heard: false)
-    press(tab, label)
+    mark_fitted(tab, label)
     expect not tab.has_text(css("body"), "It wasn't marked")
     tab.reload()
-    expect fittings(tab) == ["R1 1L", mark, "T1 1R", "Fitted", "T1 1L", last]
+    expect fittings(tab) == ["R1 1L", fit_button, "T1 1R", "Fitted", "T1 1L", last]
   }
 }
 
@@ -189,8 +180,8 @@ test "a press does nothing to records that another tab has just replaced" {
   set_time_limit(2m)
   tab = after_closing(one_worn())
   save_unheard(tab, audit_of(tires_with_retread(), []))
-  press(tab, "T1 1R")
+  mark_fitted(tab, "T1 1R")
   expect tab.is_visible("It wasn't marked as fitted. The report has been replaced in another tab.")
   tab.reload()
-  expect records(tab, ["SA500001"]) == [",,,SA500001,15.0,,store"]
+  expect exported(tab, ["SA500001"]) == [",,,SA500001,15.0,,store"]
 }

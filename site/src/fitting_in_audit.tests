@@ -1,7 +1,10 @@
 // The owner's examples of marking a spare as fitted while the next audit is open.
 import test_tabs { BrowserTab, css }
 import ./rules/helpers { one_worn, tires_with_spares, truck_at }
-import ./steps { after_closing, open_wheel, press, read_at, read_wheel, records, status_at }
+import ./steps {
+  after_closing, click_at, exported, mark_fitted, open_save, read_at, read_wheel, saved_text,
+  status_at,
+}
 
 with test_tabs
 
@@ -13,23 +16,17 @@ const wheel_checked = "This audit has checked T1 1R. If that was before SA500001
 const found_elsewhere = "This audit may have found SA500001 at R1 1R."
 
 fn expect_refusal(tab: BrowserTab, reason: Str) {
-  before = tab.stored(:unsent, "tire-audit")
-  press(tab, "T1 1R")
-  expect tab.stored(:unsent, "tire-audit") == before
+  before = saved_text(tab)
+  mark_fitted(tab, "T1 1R")
+  expect saved_text(tab) == before
   expect tab.is_visible("It wasn't marked as fitted. {reason}")
   tab.reload()
-  expect records(tab, pair) == unfitted
+  expect exported(tab, pair) == unfitted
 }
 
 fn expect_fitting(tab: BrowserTab) {
-  press(tab, "T1 1R")
-  expect records(tab, pair) == fitted
-}
-
-fn click_at(tab: BrowserTab, label: Str, button: Str) {
-  tab.click("Yard")
-  open_wheel(tab, label)
-  tab.click(button)
+  mark_fitted(tab, "T1 1R")
+  expect exported(tab, pair) == fitted
 }
 
 test "a press is refused while the audit has anything else at its wheel, until that's cleared" {
@@ -91,25 +88,24 @@ test "a press is refused if a new tire at another wheel would then be taken for 
   set_time_limit(2m)
   tab = after_closing(truck_at(120_000, tires_with_spares(), [("R1 1L", "BR518206", 9.9)]))
   read_at(tab, 110_000, "T1 2LO", "SA*", "8.0")
-  press(tab, "T1 1R")
+  mark_fitted(tab, "T1 1R")
   expect tab.is_visible(
     "It wasn't marked as fitted. The tire at T1 2LO would then be taken for SA500001. Confirm which tire that is first."
   )
   tab.reload()
-  expect records(tab, ["SA500001"]) == [",,,SA500001,15.0,,store"]
+  expect exported(tab, ["SA500001"]) == [",,,SA500001,15.0,,store"]
   click_at(tab, "T1 2LO", "Confirm a new tire at T1 2LO")
-  press(tab, "T1 1R")
-  expect records(tab, ["SA500001"]) == ["T1,S2-D4,1R,SA500001,15.0,120000,fitted"]
+  mark_fitted(tab, "T1 1R")
+  expect exported(tab, ["SA500001"]) == ["T1,S2-D4,1R,SA500001,15.0,120000,fitted"]
 }
 
 test "a press heeds a reading that another tab has just saved" {
   set_time_limit(2m)
   tab = after_closing(one_worn())
-  closed = tab.stored(:unsent, "tire-audit") else panic("closing was saved")
+  closed = saved_text(tab)
   read_wheel(tab, "T1 1R", "", "3.0")
-  with_reading = tab.stored(:unsent, "tire-audit") else panic("the reading was saved")
-  tab.store(:unsent, "tire-audit", closed)
-  tab.reload()
+  with_reading = saved_text(tab)
+  open_save(tab, closed)
   tab.store(:unsent, "tire-audit", with_reading, is_heard: false)
   expect_refusal(tab, wheel_checked)
 }

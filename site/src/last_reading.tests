@@ -1,7 +1,7 @@
 // The owner's examples of a vehicle's last recorded reading, from the fitter's side of the page.
 import test_tabs { BrowserTab, css }
 import ./rules/helpers { tires_with_spares, truck_at }
-import ./steps { after_closing, close_audit, listed, open_wheel, press, read_wheel, records }
+import ./steps { after_closing, close_audit, exported, listed, mark_fitted, open_wheel, read_wheel }
 
 with test_tabs
 
@@ -24,7 +24,7 @@ fn expect_worn_out(tab: BrowserTab) {
   expect listed(tab, section: ".closed-audit") == [worn]
   expect in_the_yard(tab) == ["Last recorded at 120,000 km", "Change now 2.4 mm estimated"]
   expect list_as_it_stands(tab) == [worn]
-  expect records(tab, ["GY271049"]) == ["T1,S2-D4,1R,GY271049,4.0,100000,fitted"]
+  expect exported(tab, ["GY271049"]) == ["T1,S2-D4,1R,GY271049,4.0,100000,fitted"]
 }
 
 test "a tire that's worn out on an estimate stays on the list, whatever later audits read" {
@@ -44,8 +44,8 @@ test "closing keeps the odometer of a vehicle whose wheels weren't read, and a s
   expect in_the_yard(tab) == ["Last recorded at 150,000 km", "Change now 0.0 mm estimated"]
   expect list_as_it_stands(tab)[0]
     == "Change now: T1 1R | GY271049 | 0.0 mm estimated | SA500001, 15.0 mm"
-  press(tab, "T1 1R")
-  expect records(tab, ["SA500001"]) == ["T1,S2-D4,1R,SA500001,15.0,150000,fitted"]
+  mark_fitted(tab, "T1 1R")
+  expect exported(tab, ["SA500001"]) == ["T1,S2-D4,1R,SA500001,15.0,150000,fitted"]
   expect list_as_it_stands(tab) == [
     "Change soon: T1 2LI | DB200002 | 3.0 mm estimated | 10,000 km",
     "Change soon: T1 1L | MX730417 | 5.0 mm estimated | 25,000 km",
@@ -55,7 +55,7 @@ test "closing keeps the odometer of a vehicle whose wheels weren't read, and a s
 test "closing keeps an odometer that has gone back, and a spare gets it" {
   set_time_limit(2m)
   tab = after_closing(truck_at(5_000, tires_with_spares(), [("T1 1R", "GY271049", 2.5)]))
-  press(tab, "T1 1R")
-  expect records(tab, ["SA500001"]) == ["T1,S2-D4,1R,SA500001,15.0,5000,fitted"]
+  mark_fitted(tab, "T1 1R")
+  expect exported(tab, ["SA500001"]) == ["T1,S2-D4,1R,SA500001,15.0,5000,fitted"]
   expect list_as_it_stands(tab).is_empty() and tab.has_text(css("main"), "The list is empty.")
 }

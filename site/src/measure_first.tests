@@ -2,7 +2,8 @@
 import test_tabs { BrowserTab, css }
 import ./rules/helpers { tires_with_spares, truck_at }
 import ./steps {
-  after_closing, download, edit_record, import_csv, listed, press, read_wheel, close_audit,
+  after_closing, close_audit, download, edit_record, import_csv, listed, mark_fitted, read_wheel,
+  record_row,
 }
 
 with test_tabs
@@ -10,14 +11,9 @@ with test_tabs
 // MX730417 has come off with 9.0 mm on record, and 1.0 estimated.
 fn after_both_presses() -> BrowserTab {
   tab = after_closing(truck_at(200_000, tires_with_spares(), [("T1 2LO", "DA100001", 4.0)]))
-  for label in ["T1 1R", "T1 1L"] { press(tab, label) }
+  for label in ["T1 1R", "T1 1L"] { mark_fitted(tab, label) }
 
   tab
-}
-
-fn record_of_worn(tab: BrowserTab) -> List<Text> {
-  tab.click("Records")
-  tab.texts(css("tr:has([aria-label='Edit MX730417']) td > span"))[1..]
 }
 
 // What's proposed for T1 2LI and for R1 1L, once that's read as worn out.
@@ -26,14 +22,14 @@ fn proposals(tab: BrowserTab) -> List<Text> {
   listed(tab).filter_map(row => (try row.strip_prefix("Change now: ")).cut_last('|').1?.trim())
 }
 
-const marked: List<Text> = ["In the store", "315/80R22.5", "9.0", "Measure first"]
+const marked: List<Text> = ["MX730417", "In the store", "315/80R22.5", "9.0", "Measure first"]
 
 test "a tire that came off on an estimate is marked, and isn't proposed" {
   set_time_limit(2m)
   tab = after_both_presses()
   tab.reload()
   expect proposals(tab) == ["Order", "Order"]
-  expect record_of_worn(tab) == marked
+  expect record_row(tab, "MX730417") == marked
 }
 
 test "the mark survives an export and an import" {
@@ -42,7 +38,7 @@ test "the mark survives an export and an import" {
   import_csv(tab, download(tab, "Records", "Export CSV"))
   tab.click("Go ahead")
   expect proposals(tab) == ["Order", "Order"]
-  expect record_of_worn(tab) == marked and tab.count(css(".closed-audit")) == 0
+  expect record_row(tab, "MX730417") == marked and tab.count(css(".closed-audit")) == 0
 }
 
 test "saving only a note leaves the mark" {
@@ -52,7 +48,7 @@ test "saving only a note leaves the mark" {
   tab.type("Note", "Bay 2")
   tab.click("Save tire")
   expect proposals(tab) == ["Order", "Order"]
-  expect record_of_worn(tab) == marked[..3] + ["Measure first. Bay 2"]
+  expect record_row(tab, "MX730417") == marked[..4] + ["Measure first. Bay 2"]
 }
 
 test "a measured tread takes the mark off, even the same one" {
@@ -68,7 +64,7 @@ test "a measured tread takes the mark off, even the same one" {
     expect tab.has_text(css("dialog .alert"), "Until then it keeps its 9.0 mm.")
     tab.type("Measured tread (mm)", tread)
     tab.click("Save tire")
-    expect record_of_worn(tab) == marked[..2] + [tread, ""] and proposals(tab) == spares
+    expect record_row(tab, "MX730417") == marked[..3] + [tread, ""] and proposals(tab) == spares
     for _ in 0..2 { tab.click("Undo") }
   }
 }
@@ -82,7 +78,7 @@ test "recorded work takes the mark off" {
   tab.type("Tread after the work (mm)", "14.0")
   tab.type("Before or after this audit's measurement?", "Before")
   tab.click("Save tire")
-  expect record_of_worn(tab) == marked[..3] + ["Retreaded to 14.0 mm"]
+  expect record_row(tab, "MX730417") == marked[..4] + ["Retreaded to 14.0 mm"]
   expect proposals(tab) == ["Order", "MX730417, 14.0 mm"]
 }
 
@@ -91,7 +87,7 @@ test "a marked tire is identified at a wheel, and loses the mark when that audit
   tab = after_both_presses()
   read_wheel(tab, "R1 1R", "MX7*", "5.0")
   tab.click("Confirm MX730417 at R1 1R")
-  expect record_of_worn(tab) == marked
+  expect record_row(tab, "MX730417") == marked
   close_audit(tab)
-  expect record_of_worn(tab) == ["R1 1R", "315/80R22.5", "5.0", ""]
+  expect record_row(tab, "MX730417") == ["MX730417", "R1 1R", "315/80R22.5", "5.0", ""]
 }

@@ -1,9 +1,21 @@
-// Things that a fitter does on the page, for the page tests to share.
+// Things that a fitter does and sees on the page, for the page tests to share.
 import json { Json }
-import test_tabs { BrowserTab, css, in_row, open_tab }
+import test_tabs { BrowserTab, css, in_row, open_tab, wait }
 import ./rules/audit { Audit }
 import ./rules/helpers { usual_size }
 import ./rules/workshop { Part }
+
+// What the browser has saved
+
+// Only a saved type is written with its version, without which it would be read as an older one.
+data Slot { audit: Audit }
+Slot is Json { is_saved = true }
+
+pub fn tab_with(audit: Audit, address: Str = "/") -> BrowserTab {
+  tab = open_tab(address)
+  open_audit(tab, audit)
+  tab
+}
 
 // Puts an audit in the sample's place, as if an earlier visit had saved it.
 pub fn open_audit(tab: BrowserTab, audit: Audit) {
@@ -11,18 +23,24 @@ pub fn open_audit(tab: BrowserTab, audit: Audit) {
   tab.reload()
 }
 
-// Only a saved type is written with its version, without which it would be read as an older one.
-data Slot { audit: Audit }
-Slot is Json { is_saved = true }
-
 // Saves an audit as another tab would, in the moment before this one hears of it.
 pub fn save_unheard(tab: BrowserTab, audit: Audit) {
   tab.store(:unsent, "tire-audit", json.encode(Slot { audit }), is_heard: false)
 }
 
-pub fn saved_audit(tab: BrowserTab) -> Audit {
-  json.decode<Slot>(tab.stored(:unsent, "tire-audit") else panic("something was saved")).audit
+// Reloads the page with this as all that's saved.
+pub fn open_save(tab: BrowserTab, text: Str) {
+  tab.store(:unsent, "tire-audit", text)
+  tab.reload()
 }
+
+pub fn saved_text(tab: BrowserTab) -> Text {
+  tab.stored(:unsent, "tire-audit") else panic("something was saved")
+}
+
+pub fn saved_audit(tab: BrowserTab) -> Audit { json.decode<Slot>(saved_text(tab)).audit }
+
+// The yard
 
 pub fn open_vehicle(tab: BrowserTab, name: Str) { tab.click(css("[data-vehicle='{name}']")) }
 
@@ -33,38 +51,10 @@ pub fn open_wheel(tab: BrowserTab, label: Str) {
   tab.click(css("[data-wheel='{code else ""}']"))
 }
 
-pub fn wheel_statuses(tab: BrowserTab) -> List<Text> {
-  tab.texts(css("[data-wheel] .status-badge"))
-}
-
 pub fn save_reading(tab: BrowserTab, serial: Str, tread: Str) {
   tab.type(css("#serial"), serial)
   tab.type("Tread (mm)", tread)
   tab.click("Save reading")
-}
-
-// Settles all that's open in the sample, and ends on the report screen.
-pub fn settle_sample(tab: BrowserTab) {
-  open_wheel(tab, "TK-22 3LI")
-  save_reading(tab, "GY271049", "1.0")
-  tab.click("Moves")
-  tab.click("Confirm FK772056 at TR-11 3L")
-  tab.click("Confirm all moves")
-  tab.click("Report")
-}
-
-// Closes an audit that has wheels unchecked.
-pub fn close_audit(tab: BrowserTab) {
-  tab.click("Report")
-  tab.click("Close audit and correct records")
-  tab.click("Close anyway")
-}
-
-// What the diagram has on record for a wheel, such as "TK-14 2LO".
-pub fn record_at(tab: BrowserTab, label: Str) -> List<Text> {
-  tab.click("Yard")
-  open_wheel(tab, label)
-  tab.texts(css("[data-wheel][aria-pressed=true] .recorded span"))
 }
 
 // Enters a vehicle's odometer, and a reading at one of its wheels.
@@ -85,28 +75,55 @@ pub fn read_wheel(tab: BrowserTab, label: Str, serial: Str, tread: Str) {
   open_wheel(tab, label)
 }
 
+pub fn click_at(tab: BrowserTab, label: Str, button: Str) {
+  tab.click("Yard")
+  open_wheel(tab, label)
+  tab.click(button)
+}
+
+pub fn wheel_statuses(tab: BrowserTab) -> List<Text> {
+  tab.texts(css("[data-wheel] .status-badge"))
+}
+
 pub fn status_at(tab: BrowserTab, label: Str) -> Text {
   tab.click("Yard")
   open_wheel(tab, label)
   tab.texts(css("#inspector header .status-badge")).join("")
 }
 
-pub fn edit_record(tab: BrowserTab, serial: Str) {
-  tab.click("Records")
-  tab.click("Edit {serial}")
+// What the diagram has on record for a wheel, such as "TK-14 2LO".
+pub fn record_at(tab: BrowserTab, label: Str) -> List<Text> {
+  tab.click("Yard")
+  open_wheel(tab, label)
+  tab.texts(css("[data-wheel][aria-pressed=true] .recorded span"))
 }
 
-pub const steer_minimum = "Minimum tread on steer axles (mm)"
-
-pub fn set_limit(tab: BrowserTab, field: Str, typed: Str) {
-  tab.click("Records")
-  tab.type(field, typed)
-  tab.press_in(field, "enter")
+// Settles all that's open in the sample, and ends on the report screen.
+pub fn settle_sample(tab: BrowserTab) {
+  open_wheel(tab, "TK-22 3LI")
+  save_reading(tab, "GY271049", "1.0")
+  tab.click("Moves")
+  tab.click("Confirm FK772056 at TR-11 3L")
+  tab.click("Confirm all moves")
+  tab.click("Report")
 }
 
-pub fn import_csv(tab: BrowserTab, text: Str) {
-  tab.add_file("fleet.csv", "text/csv", text.bytes)
-  tab.type(css("input[type=file]"), "fleet.csv")
+// The report
+
+pub const close_button = "Close audit and correct records"
+pub const fit_button = "Mark as fitted"
+
+// Closes an audit that has wheels unchecked.
+pub fn close_audit(tab: BrowserTab) {
+  tab.click("Report")
+  tab.click(close_button)
+  tab.click("Close anyway")
+}
+
+pub fn after_closing(audit: Audit) -> BrowserTab {
+  tab = tab_with(audit)
+  close_audit(tab)
+  tab
 }
 
 // Each row of the workshop list in a section of the report, with its part's name first.
@@ -118,18 +135,49 @@ pub fn listed(tab: BrowserTab, section: Str = ".current-list") -> List<Text> {
   })
 }
 
-pub fn after_closing(audit: Audit) -> BrowserTab {
-  tab = open_tab("/")
-  open_audit(tab, audit)
-  close_audit(tab)
-  tab
+// This is how `listed` gives the worn tire of `helpers.one_worn`.
+pub const one_worn_row = "Change now: T1 1R | GY271049 | 3.0 mm | SA500001, 15.0 mm"
+
+pub fn mark_fitted(tab: BrowserTab, label: Str) {
+  tab.click("Report")
+  tab.click(in_row(label, fit_button))
 }
 
-pub const mark = "Mark as fitted"
+// The records
 
-pub fn press(tab: BrowserTab, label: Str) {
-  tab.click("Report")
-  tab.click(in_row(label, mark))
+pub fn edit_record(tab: BrowserTab, serial: Str) {
+  tab.click("Records")
+  tab.click("Edit {serial}")
+}
+
+// Takes a place as the tire's dialog words it, such as "In the store".
+pub fn move_by_hand(tab: BrowserTab, serial: Str, place: Str) {
+  edit_record(tab, serial)
+  tab.type("Position", place)
+  tab.click("Save tire")
+}
+
+// Searches Records, and returns the cells of what it finds: serial, place, size, tread and remarks.
+pub fn record_row(tab: BrowserTab, search: Str) -> List<Text> {
+  tab.click("Records")
+  tab.type(css("input[type=search]"), search)
+  wait(1s)
+  tab.texts(css("td > span"))
+}
+
+pub const steer_minimum = "Minimum tread on steer axles (mm)"
+
+pub fn set_limit(tab: BrowserTab, field: Str, typed: Str) {
+  tab.click("Records")
+  tab.type(field, typed)
+  tab.press_in(field, "enter")
+}
+
+// Spreadsheets
+
+pub fn import_csv(tab: BrowserTab, text: Str) {
+  tab.add_file("fleet.csv", "text/csv", text.bytes)
+  tab.type(css("input[type=file]"), "fleet.csv")
 }
 
 pub fn download(tab: BrowserTab, screen: Str, button: Str) -> Text {
@@ -139,7 +187,7 @@ pub fn download(tab: BrowserTab, screen: Str, button: Str) -> Text {
 }
 
 // These tires' lines in an export, without their size and the blank cells at the end.
-pub fn records(tab: BrowserTab, serials: [Str]) -> List<Text> {
+pub fn exported(tab: BrowserTab, serials: [Str]) -> List<Text> {
   lines = download(tab, "Records", "Export CSV").replace(",{usual_size}", "").lines()
   serials.flat_map(serial => lines.filter(line => line.contains(serial)).map(without_blanks))
 }

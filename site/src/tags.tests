@@ -3,14 +3,16 @@ import json
 import test_tabs { BrowserTab, css, open_tab }
 import ./rules/helpers { audit_of, fitted, three_tires }
 import ./rules/tire { Tire }
-import ./steps { close_audit, edit_record, open_audit, read_at, record_at, status_at }
+import ./steps {
+  close_audit, download, edit_record, import_csv, open_save, read_at, record_at, record_row,
+  status_at, tab_with,
+}
 
 with test_tabs
 
 // Returns a tab in which an audit has found a new tire at this wheel, and closed.
 fn after_tagging(label: Str, serial: Str) -> BrowserTab {
-  tab = open_tab("/")
-  open_audit(tab, audit_of(three_tires(), []))
+  tab = tab_with(audit_of(three_tires(), []))
   read_at(tab, 110_000, label, serial, "15.0")
   tab.click("Confirm a new tire at {label}")
   close_audit(tab)
@@ -30,10 +32,7 @@ fn offered(tab: BrowserTab) -> List<Text> {
 test "a tagged tire is in place at the next audit, even after an export and an import" {
   set_time_limit(2m)
   tab = after_tagging("T1 1L", "LL88*15")
-  tab.click("Records")
-  tab.click("Export CSV")
-  tab.add_file("records.csv", "text/csv", tab.downloads()[0].text().bytes)
-  tab.type(css("input[type=file]"), "records.csv")
+  import_csv(tab, download(tab, "Records", "Export CSV"))
   tab.click("Go ahead")
   for serial in ["LL88*15", "*0315"] {
     read_at(tab, 120_000, "T1 1L", serial, "14.2")
@@ -77,10 +76,8 @@ test "a tagged tire keeps its tag, beside the fullest reading of its serial" {
   read_at(tab, 130_000, "T1 1L", "TAG0001", "13.4")
   expect status_at(tab, "T1 1L") == "In place"
   close_audit(tab)
-  tab.click("Records")
-  tab.type(css("input[type=search]"), "880315")
-  test_tabs.wait(1s)
-  expect tab.texts(css("td .serial")) == ["TAG0001 (read as LL880315)"]
+  expect record_row(tab, "880315")
+    == ["TAG0001 (read as LL880315)", "T1 1L", "315/80R22.5", "13.4", ""]
 }
 
 test "what was read can be corrected, and goes when the record is renamed" {
@@ -121,8 +118,7 @@ test "a tire that an older save tagged is known by the reading in its note" {
   tire = Tire { ..fitted("T1 1L", "TAG0001", 15.0), note: "Serial read as LL88*15" }
   audit = audit_of([tire], [("T1 1L", "*0315", 14.2)])
   tab = open_tab("/")
-  tab.store(:unsent, "tire-audit", "\{\"audit\":{json.encode(audit)}}")
-  tab.reload()
+  open_save(tab, "\{\"audit\":{json.encode(audit)}}")
   expect status_at(tab, "T1 1L") == "In place"
   expect record_at(tab, "T1 1L") == ["TAG0001", "(read as LL88*15)", "15.0 mm"]
 }

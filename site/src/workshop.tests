@@ -5,24 +5,17 @@ import ./rules/big_yard { big_yard }
 import ./rules/helpers { audit_of, driven, four_worn, one_worn, tagged, wheel, tires_with_retread }
 import ./rules/tire { Reading, Tire }
 import ./steps {
-  close_audit, edit_record, listed, open_audit, open_vehicle, open_wheel, read_at, record_at,
-  set_limit, steer_minimum,
+  close_audit, close_button, edit_record, listed, one_worn_row, open_audit, open_save, open_vehicle,
+  open_wheel, read_at, record_at, record_row, saved_text, set_limit, steer_minimum, tab_with,
 }
 
 with test_tabs
 
 const estimated = "Change soon: T1 1R | GY271049 | 3.2 mm estimated | 2,500 km"
-const worn_out = "Change now: T1 1R | GY271049 | 3.0 mm | SA500001, 15.0 mm"
 const empty = "The list is empty. No tire needs changing, and no twins are uneven."
 
 // The version before the workshop list saved this, on closing with T1 1R read at 3.0 mm.
 const older_save: Str = embed "before_workshop_list.json"
-
-fn tab_with(audit: Audit) -> BrowserTab {
-  tab = open_tab("/")
-  open_audit(tab, audit)
-  tab
-}
 
 fn read(tab: BrowserTab, label: Str, serial: Str, tread: Str) {
   read_at(tab, 110_000, label, serial, tread)
@@ -47,7 +40,7 @@ test "a steer tire goes from an estimate to being changed now, as it's read" {
   read_at(tab, 109_999, "T1 1R", "GY271049", "3.1")
   expect listed(tab) == ["Change soon: T1 1R | GY271049 | 3.1 mm | 1,200 km"]
   read(tab, "T1 1R", "GY271049", "3.0")
-  expect listed(tab) == [worn_out] and orders(tab).is_empty()
+  expect listed(tab) == [one_worn_row] and orders(tab).is_empty()
 }
 
 test "the look-ahead takes in its last km, and a deeper reading doesn't add tread" {
@@ -144,7 +137,7 @@ test "the list follows the limits, through Undo and Redo" {
   later = "Change soon: T1 1R | GY271049 | 3.0 mm | 14,000 km"
   expect listed(tab) == [later]
   tab.click("Undo")
-  expect listed(tab) == [worn_out]
+  expect listed(tab) == [one_worn_row]
   tab.click("Redo")
   expect listed(tab) == [later]
   expect tab.texts(css(".current-list .limits")) == [
@@ -196,28 +189,27 @@ test "a wheel's own panel has the diagram's marks, beside its status" {
   expect not tab.has_text(css("main"), "Mark as fitted")
 }
 
-const close = "Close audit and correct records"
 const check_it = "Check for a slip, such as 1.2 for 12, before this goes into the records."
 
 test "closing names a worn tire first, and the report keeps the list and the limits" {
   set_time_limit(2m)
   tab = tab_with(one_worn())
-  before = tab.stored(:unsent, "tire-audit")
-  for step in ["Report", close] { tab.click(step) }
+  before = saved_text(tab)
+  for step in ["Report", close_button] { tab.click(step) }
 
   expect tab.is_visible(
     "Change now: T1 1R (3.0 mm). {check_it} 13 unchecked wheels will stay as recorded."
   )
   tab.click("Cancel")
-  expect tab.stored(:unsent, "tire-audit") == before and tab.is_disabled("Undo")
+  expect saved_text(tab) == before and tab.is_disabled("Undo")
   close_audit(tab)
   expect record_at(tab, "T1 1R") == ["GY271049", "3.0 mm"]
   set_limit(tab, steer_minimum, "1.6")
-  expect tab.texts(css("tr:has([aria-label='Edit SA500001']) td > span"))[1] == "In the store"
+  expect record_row(tab, "SA500001")[1] == "In the store"
   for step in ["Edit SA500001", "Remove"] { tab.click(step) }
 
   tab.reload()
-  expect listed(tab, section: ".closed-audit") == [worn_out]
+  expect listed(tab, section: ".closed-audit") == [one_worn_row]
   expect tab.has_text(css(".closed-audit .limits"), "Minimum tread is 3.0 mm on steer axles")
   tab.click("Workshop list")
   expect tab.downloads().map(file => file.name) == ["workshop-list-2027-03-01.csv"]
@@ -233,14 +225,14 @@ test "closing asks about a worn tire even if all else is done, by the limits tha
   }
 
   tab = tab_with(audit)
-  for step in ["Report", close] { tab.click(step) }
+  for step in ["Report", close_button] { tab.click(step) }
 
   expect tab.is_visible("Close with tires to change now?")
   expect tab.is_visible("Change now: T1 1L (1.2 mm), R1 1L (2.0 mm). {check_it}")
   tab.click("Cancel")
   set_limit(tab, steer_minimum, "1.1")
   set_limit(tab, "Minimum tread on trailing axles (mm)", "1.9")
-  for step in ["Report", close] { tab.click(step) }
+  for step in ["Report", close_button] { tab.click(step) }
 
   expect tab.has_text(css(".closed-audit .limits"), "Minimum tread is 1.1 mm on steer axles")
 }
@@ -251,7 +243,7 @@ test "closing doesn't name a wheel that's only estimated, until another tab read
   audit.set_odometer("T1", 120_000)
   tab = tab_with(audit)
   expect listed(tab) == ["Change now: T1 1R | GY271049 | 2.4 mm estimated | SA500001, 15.0 mm"]
-  tab.click(close)
+  tab.click(close_button)
   expect tab.is_visible("13 unchecked wheels will stay as recorded.")
   read_at(open_tab("/"), 120_000, "T1 1R", "GY271049", "2.4")
   tab.click("Close anyway")
@@ -261,8 +253,7 @@ test "closing doesn't name a wheel that's only estimated, until another tab read
 test "a report from before there was a list says that it has none" {
   set_time_limit(2m)
   tab = open_tab("/?screen=report")
-  tab.store(:unsent, "tire-audit", older_save)
-  tab.reload()
+  open_save(tab, older_save)
   expect tab.texts(css(".closed-audit dd")) == ["1 of 14", "0", "0"]
   expect tab.has_text(css(".closed-audit"), "This report has no workshop list")
   tab.click("Records")
@@ -272,8 +263,7 @@ test "a report from before there was a list says that it has none" {
 test "an older save kept no odometer readings, so a vehicle's is its tires' highest" {
   set_time_limit(2m)
   tab = open_tab("/")
-  tab.store(:unsent, "tire-audit", older_save)
-  tab.reload()
+  open_save(tab, older_save)
   expect tab.texts(css("#distance")) == ["Last recorded at 100,000 km"]
 }
 

@@ -1,6 +1,8 @@
 import test_tabs { BrowserTab, css, open_tab, role }
 import ../rules/helpers { audit_of }
-import ../steps { open_audit, open_vehicle, open_wheel, save_reading, save_unheard, wheel_statuses }
+import ../steps {
+  open_audit, open_vehicle, open_wheel, save_reading, save_unheard, tab_with, wheel_statuses,
+}
 
 with test_tabs
 
@@ -176,8 +178,7 @@ test "two tabs keep each other's readings, and Undo in one can't erase the other
 }
 
 test "Undo can't erase another tab's reading that it hasn't heard of yet" {
-  tab = open_tab("/")
-  open_audit(tab, audit_of([], []))
+  tab = tab_with(audit_of([], []))
   tab.click("No tire here")
   tab.click("Clear")
   save_unheard(tab, audit_of([], [("T1 1R", "A1", 8.0)]))

@@ -1,6 +1,6 @@
 import test_tabs { BrowserTab, css, open_tab }
 import ../rules/helpers { audit_of, three_tires }
-import ../steps { close_audit, import_csv, open_audit, set_limit, steer_minimum }
+import ../steps { close_audit, import_csv, set_limit, steer_minimum, tab_with }
 
 with test_tabs
 
@@ -12,8 +12,7 @@ fn shown_limits(tab: BrowserTab) -> List<Text> {
 fn refusals(tab: BrowserTab) -> Text { tab.texts(css(".limit .problem")).join("") }
 
 test "a save from before there were limits opens with the usual ones" {
-  tab = open_tab("/")
-  open_audit(tab, audit_of(three_tires(), []))
+  tab = tab_with(audit_of(three_tires(), []))
   expect shown_limits(tab) == ["3.0", "2.0", "2.0", "4.0", "30,000"]
   expect tab.is_visible("3 vehicles and 3 tires, kept in this browser only.")
 }
@@ -39,8 +38,7 @@ test "a limit that can't be read is refused, and isn't a step for Undo" {
 
 test "the limits outlast a reload, closing, an import, erasing and the sample" {
   set_time_limit(2m)
-  tab = open_tab("/")
-  open_audit(tab, audit_of(three_tires(), [("T1 1R", "GY271049", 3.0)]))
+  tab = tab_with(audit_of(three_tires(), [("T1 1R", "GY271049", 3.0)]))
   set_limit(tab, steer_minimum, "1.6")
   tab.reload()
   expect shown_limits(tab)[0] == "1.6"

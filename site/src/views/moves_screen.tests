@@ -4,7 +4,7 @@ import ../rules/helpers {
 }
 import ../rules/small_yard { Setup, small_yard }
 import ../rules/tire { Depth, Tire }
-import ../steps { open_audit, save_unheard, saved_audit }
+import ../steps { close_button, open_audit, save_unheard, saved_audit, tab_with }
 
 with test_tabs
 
@@ -90,9 +90,8 @@ test "a wheel opens in the yard, and Back returns to the moves" {
 }
 
 test "a tie offers all its tires and a new one, both here and at the wheel" {
-  tab = open_tab("/")
   spares = List.filled_by(6, number => stored("S{number}", 15.0))
-  open_audit(tab, audit_of(spares, [("T1 1L", "*", 14.0)]))
+  tab = tab_with(audit_of(spares, [("T1 1L", "*", 14.0)]))
   for (screen, list) in [("Yard", ".verdict > ul"), ("Moves", ".question")] {
     tab.click(screen)
     tab.click("Show 2 more")
@@ -105,8 +104,10 @@ test "a tie offers all its tires and a new one, both here and at the wheel" {
 }
 
 test "a replacement that comes of a forgotten * is warned of where it's confirmed" {
-  tab = open_tab("/?screen=moves")
-  open_audit(tab, audit_of([fitted("T1 1L", "MX802781", 9.0)], [("T1 1L", "2781", 8.0)]))
+  tab = tab_with(
+    audit_of([fitted("T1 1L", "MX802781", 9.0)], [("T1 1L", "2781", 8.0)]),
+    address: "/?screen=moves",
+  )
   expect tab.texts(css(".route")) == ["Not on record → T1 1L"]
   expect tab.is_visible("2781 is taken as a whole serial. If it's only a part, type *2781*.")
 }
@@ -141,9 +142,11 @@ test "each warning at a wheel is repeated beside its move, wherever the tire see
 }
 
 test "no move is confirmed if another tab has just ruled one of them out" {
-  tab = open_tab("/?screen=moves")
   spares = [stored("S1", 9.0), stored("S2", 9.0)]
-  open_audit(tab, audit_of(spares, [("T1 1L", "S1", 8.0), ("T1 1R", "S2", 8.0)]))
+  tab = tab_with(
+    audit_of(spares, [("T1 1L", "S1", 8.0), ("T1 1R", "S2", 8.0)]),
+    address: "/?screen=moves",
+  )
   save_unheard(tab, audit_of(spares, [("T1 1L", "S1", 8.0), ("T1 1R", "N7", 8.0)]))
   tab.click("Confirm all moves")
   expect tab.has_text(css("body"), "so it wasn't confirmed")
@@ -153,11 +156,10 @@ test "no move is confirmed if another tab has just ruled one of them out" {
 
 test "confirming everything leaves each replacement that has a warning to its own card" {
   set_time_limit(2m)
-  tab = open_tab("/?screen=moves")
   found: List<(Str, Str, Depth)> = [
     ("T1 1L", "0417", 8.5), ("T1 1R", "GY27104?", 6.0), ("R1 1L", "LL88*15", 15.0),
   ]
-  open_audit(tab, audit_of(three_tires(), found))
+  tab = tab_with(audit_of(three_tires(), found), address: "/?screen=moves")
   tab.click("Confirm all moves")
   expect progress(tab) == ["2", "2 moves to confirm, and 0 wheels for you to settle."]
   expect tab.is_visible("Withdraw Replacement: R1")
@@ -168,25 +170,29 @@ test "confirming everything leaves each replacement that has a warning to its ow
   tab.click("Confirm all moves")
   expect tab.is_visible("Each move that's left has a warning, so confirm it on its own card.")
   tab.click("Report")
-  expect tab.is_disabled("Close audit and correct records")
+  expect tab.is_disabled(close_button)
   tab.click("Moves")
   tab.click("Confirm Replacement: T1")
   expect tab.count(css(".left-for-a-look")) == 0
   tab.click("Report")
-  expect not tab.is_disabled("Close audit and correct records")
+  expect not tab.is_disabled(close_button)
 }
 
 test "a warning holds back just its own replacement on a card" {
-  tab = open_tab("/?screen=moves")
-  open_audit(tab, audit_of(three_tires(), [("T1 1L", "0417", 8.5), ("T1 1R", "LL88*15", 15.0)]))
+  tab = tab_with(
+    audit_of(three_tires(), [("T1 1L", "0417", 8.5), ("T1 1R", "LL88*15", 15.0)]),
+    address: "/?screen=moves",
+  )
   tab.click("Confirm all moves")
   expect progress(tab)[0] == "1" and tab.is_visible("to be tagged TAG0001")
   expect tab.has_text(css(".left-for-a-look"), "1 replacement is left for a look.")
 }
 
 test "a replacement with unusual wear is left for a look, and one with usual wear isn't" {
-  tab = open_tab("/?screen=moves")
-  open_audit(tab, truck_at(110_000, tires_with_spares(), [("T1 2LO", "SA500001", 4.5)]))
+  tab = tab_with(
+    truck_at(110_000, tires_with_spares(), [("T1 2LO", "SA500001", 4.5)]),
+    address: "/?screen=moves",
+  )
   tab.click("Confirm all moves")
   expect progress(tab) == ["1", "1 move to confirm, and 0 wheels for you to settle."]
   expect tab.has_text(css(".left-for-a-look"), "1 replacement is left for a look.")
@@ -201,8 +207,7 @@ test "a replacement with unusual wear is left for a look, and one with usual wea
 // This goes by what the cards show, so it covers any warning that's added to them.
 test "confirming everything leaves just the replacements that show a warning" (setup: Setup) {
   set_time_limit(2m)
-  tab = open_tab("/?screen=moves")
-  open_audit(tab, small_yard(setup))
+  tab = tab_with(small_yard(setup), address: "/?screen=moves")
   waiting = tab.texts(css(".route b"))
   warned =
     tab.texts(css("[aria-label^=Replacement] .move:has(.warning:not(.gone), .near-miss) .route b"))
@@ -215,10 +220,9 @@ test "confirming everything leaves just the replacements that show a warning" (s
 }
 
 test "a tagged tire's move shows both readings of its serial" {
-  tab = open_tab("/?screen=moves")
-  open_audit(
-    tab,
+  tab = tab_with(
     audit_of([tagged("T1 1L", "TAG0001", "LL88*15", 15.0)], [("T1 1R", "*80315", 14.0)]),
+    address: "/?screen=moves",
   )
   expect tab.texts(css(".identity > :is(span, small)"))
     == ["TAG0001", "(read as LL88*15)", "now read as *80315"]

@@ -1,17 +1,16 @@
 import test_tabs { BrowserTab, css, open_tab, wait }
 import ../rules/helpers { audit_of, fitted }
 import ../steps {
-  open_audit, open_vehicle, open_wheel, save_reading, save_unheard, settle_sample, wheel_statuses,
+  close_button, open_vehicle, open_wheel, save_reading, save_unheard, settle_sample, tab_with,
+  wheel_statuses,
 }
 
 with test_tabs
 
-const close = "Close audit and correct records"
-
 fn closed_sample() -> BrowserTab {
   tab = open_tab("/")
   settle_sample(tab)
-  tab.click(close)
+  tab.click(close_button)
   tab.click("Close anyway")
   tab
 }
@@ -19,7 +18,7 @@ fn closed_sample() -> BrowserTab {
 test "an audit with open wheels shows what's known, and can't close" {
   set_time_limit(2m)
   tab = open_tab("/?screen=report")
-  expect tab.texts(css(".stats dd")) == ["38 of 42", "0", "2"] and tab.is_disabled(close)
+  expect tab.texts(css(".stats dd")) == ["38 of 42", "0", "2"] and tab.is_disabled(close_button)
   expect tab.texts(css(".open-audit td .serial")) == ["GY271082", "DN358436"]
   expect tab.is_visible("Missing from TK-22 3RO") and tab.is_visible("Missing from TR-08 3R")
 }
@@ -28,7 +27,7 @@ test "closing with wheels unchecked asks first" {
   set_time_limit(2m)
   tab = open_tab("/")
   settle_sample(tab)
-  tab.click(close)
+  tab.click(close_button)
   expect tab.has_text(css("dialog"), "4 unchecked wheels will stay as recorded")
   tab.click("Cancel")
   expect tab.texts(css("h1")) == ["This audit so far"]
@@ -37,13 +36,12 @@ test "closing with wheels unchecked asks first" {
 
 test "closing says which unchecked wheel will lose its tire, and then leaves it empty" {
   set_time_limit(2m)
-  tab = open_tab("/")
   tires = [fitted("T1 1L", "AA1", 9.0), fitted("T1 1R", "BB2", 9.0), fitted("T1 2LO", "CC3", 9.0)]
-  open_audit(tab, audit_of(tires, [("T1 1L", "BB2", 8.0)]))
+  tab = tab_with(audit_of(tires, [("T1 1L", "BB2", 8.0)]))
   tab.click("Moves")
   tab.click("Confirm all moves")
   tab.click("Report")
-  tab.click(close)
+  tab.click(close_button)
   expect tab.is_visible(
     "T1 1R wasn't checked, and will have no tire on record, since you confirmed BB2 at another wheel. 12 other unchecked wheels will stay as recorded."
   )
@@ -128,7 +126,7 @@ test "closing with a reading half changed asks first, and then drops it" {
 
   tab.type("Tread (mm)", "11")
   settle_sample(tab)
-  tab.click(close)
+  tab.click(close_button)
   expect tab.is_visible(
     "Change now: TK-22 3LI (1.0 mm). Check for a slip, such as 1.2 for 12, before this goes into the records. What you've typed and not saved will be dropped."
   )
@@ -140,11 +138,10 @@ test "closing with a reading half changed asks first, and then drops it" {
 
 test "closing asks first if an odometer reading was refused, unless that's been discarded" {
   set_time_limit(2m)
-  tab = open_tab("/")
-  open_audit(tab, audit_of([fitted("T1 1L", "AA1", 9.0)], [("T1 1L", "AA1", 8.0)]))
+  tab = tab_with(audit_of([fitted("T1 1L", "AA1", 9.0)], [("T1 1L", "AA1", 8.0)]))
   tab.type("Odometer now (km)", "120.000")
   tab.click("Report")
-  tab.click(close)
+  tab.click(close_button)
   expect tab.has_text(css("dialog"), "typed and not saved")
   tab.click("Cancel")
   tab.click("Yard")
@@ -152,16 +149,15 @@ test "closing asks first if an odometer reading was refused, unless that's been 
   tab.click("Discard it")
   expect tab.value("Odometer now (km)") == ""
   tab.click("Report")
-  tab.click(close)
+  tab.click(close_button)
   expect tab.is_visible("13 unchecked wheels will stay as recorded.")
 }
 
 // Returns two tabs. The first is asking whether to close, and the second is at the yard.
 fn asking_to_close() -> (BrowserTab, BrowserTab) {
-  first = open_tab("/?screen=report")
   tires = [fitted("T1 1L", "AA1", 9.0), fitted("T1 1R", "BB2", 9.0)]
-  open_audit(first, audit_of(tires, [("T1 1L", "AA1", 8.0)]))
-  first.click(close)
+  first = tab_with(audit_of(tires, [("T1 1L", "AA1", 8.0)]), address: "/?screen=report")
+  first.click(close_button)
   (first, open_tab("/"))
 }
 
@@ -170,7 +166,7 @@ test "a move that another tab finds during the question stops the closing" {
   (first, second) = asking_to_close()
   save_reading(second, "BB2", "8")
   first.click("Close anyway")
-  expect first.texts(css("h1")) == ["This audit so far"] and first.is_disabled(close)
+  expect first.texts(css("h1")) == ["This audit so far"] and first.is_disabled(close_button)
   expect first.count(css("dialog[open]")) == 0
 }
 
@@ -191,7 +187,7 @@ test "when two tabs close at once, the second doesn't replace the report with an
   set_time_limit(2m)
   (first, second) = asking_to_close()
   second.click("Report")
-  second.click(close)
+  second.click(close_button)
   for tab in [second, first] { tab.click("Close anyway") }
 
   for tab in [first, second] {
@@ -202,12 +198,11 @@ test "when two tabs close at once, the second doesn't replace the report with an
 
 test "an audit that another tab has just emptied isn't closed" {
   set_time_limit(2m)
-  tab = open_tab("/?screen=report")
   tires = [fitted("T1 1L", "AA1", 9.0)]
-  open_audit(tab, audit_of(tires, [("T1 1L", "AA1", 8.0)]))
-  tab.click(close)
+  tab = tab_with(audit_of(tires, [("T1 1L", "AA1", 8.0)]), address: "/?screen=report")
+  tab.click(close_button)
   save_unheard(tab, audit_of(tires, []))
   tab.click("Close anyway")
   tab.reload()
-  expect tab.texts(css("h1")) == ["This audit so far"] and tab.is_disabled(close)
+  expect tab.texts(css("h1")) == ["This audit so far"] and tab.is_disabled(close_button)
 }

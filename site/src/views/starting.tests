@@ -1,5 +1,5 @@
 import test_tabs { css, open_tab }
-import ../steps { import_csv, save_reading, wheel_statuses }
+import ../steps { close_button, download, import_csv, save_reading, wheel_statuses }
 
 with test_tabs
 
@@ -50,9 +50,7 @@ test "a report isn't replaced without asking, even once the fleet is empty" {
   tab = open_tab("/")
   import_csv(tab, one_trailer)
   tab.click("No tire here")
-  for step in ["Report", "Close audit and correct records", "Close anyway", "Records"] {
-    tab.click(step)
-  }
+  for step in ["Report", close_button, "Close anyway", "Records"] { tab.click(step) }
 
   for step in ["Edit AB12", "Remove", "Remove R9", "Remove"] { tab.click(step) }
 
@@ -99,9 +97,7 @@ test "a fleet with no records gets them from its first audit" {
   tab.click("Moves")
   tab.click("Confirm all moves")
   tab.click("Report")
-  tab.click("Close audit and correct records")
-  tab.click("Records")
-  tab.click("Export CSV")
-  expect tab.downloads()[0].text().lines()[1..]
+  tab.click(close_button)
+  expect download(tab, "Records", "Export CSV").lines()[1..]
     == ["D1,S2,1L,AB12,11R22.5,9.0,,fitted,,,,,", "D1,S2,1R,AB13,11R22.5,8.0,,fitted,,,,,"]
 }

@@ -1,17 +1,9 @@
-import test_tabs { BrowserTab, css, open_tab, role }
+import test_tabs { BrowserTab, css, open_tab }
 import ../rules/helpers { audit_of, fitted, three_tires }
 import ../rules/tire { Work }
-import ../steps {
-  close_audit, edit_record, open_audit, open_wheel, read_at, status_at, wheel_statuses,
-}
+import ../steps { close_audit, edit_record, open_wheel, read_at, record_row, status_at, tab_with }
 
 with test_tabs
-
-fn row_of(tab: BrowserTab, serial: Str) -> List<Text> {
-  tab.type(css("input[type=search]"), serial)
-  test_tabs.wait(1s)
-  tab.texts(css("td > span"))
-}
 
 test "recording a regroove explains tread that grew, and too shallow a one doesn't" {
   tab = open_tab("/")
@@ -38,7 +30,7 @@ test "a tire is added once its mistakes are mended" {
   expect tab.texts(css("dialog [role=alert]")) == ["There's already a tire with that serial."]
   tab.type(css("dialog .serial"), "zz1")
   tab.click("Save tire")
-  expect row_of(tab, "ZZ1") == ["ZZ1", "In the store", "11R22.5", "15.0", ""]
+  expect record_row(tab, "ZZ1") == ["ZZ1", "In the store", "11R22.5", "15.0", ""]
   expect tab.is_visible("6 vehicles and 45 tires, kept in this browser only.")
 }
 
@@ -52,7 +44,7 @@ test "a wheel is offered once its tire is removed, along with its vehicle's odom
   tab.type(css("dialog label:nth-child(3) select"), "TK-14 1L")
   expect tab.value("Odometer then (km)") == "412000"
   tab.click("Save tire")
-  expect row_of(tab, "MX811530") == ["MX811530", "TK-14 1L", "315/80R22.5", "15.5", ""]
+  expect record_row(tab, "MX811530") == ["MX811530", "TK-14 1L", "315/80R22.5", "15.5", ""]
 }
 
 test "a dialog that's canceled changes nothing, and opens afresh" {
@@ -67,13 +59,13 @@ test "a dialog that's canceled changes nothing, and opens afresh" {
 
 test "a dialog that was left open can't undo what another tab has done to its record" {
   set_time_limit(2m)
-  first = open_tab("/?screen=records")
-  open_audit(first, audit_of([fitted("T1 1L", "A1", 9.0)], [("T1 1L", "A1", 5.0)]))
+  first = tab_with(
+    audit_of([fitted("T1 1L", "A1", 9.0)], [("T1 1L", "A1", 5.0)]),
+    address: "/?screen=records",
+  )
   first.click("Edit A1")
   first.type("Note", "Cut")
-  second = open_tab("/?screen=report")
-  second.click("Close audit and correct records")
-  second.click("Close anyway")
+  close_audit(open_tab("/"))
   for button in ["Save tire", "Remove"] {
     first.click(button)
     expect first.texts(css("td > span")) == ["A1", "T1 1L", "315/80R22.5", "5.0", ""]
@@ -85,15 +77,11 @@ test "a dialog that was left open can't undo what another tab has done to its re
 const question = "Before or after this audit's measurement?"
 
 // The tread and the remarks that Records has for the tire that's worked on.
-fn tread_and_work(tab: BrowserTab) -> List<Text> {
-  tab.click("Records")
-  row_of(tab, "GY271049")[3..]
-}
+fn tread_and_work(tab: BrowserTab) -> List<Text> { record_row(tab, "GY271049")[3..] }
 
 test "a regroove that came after the measurement is still on record after closing" {
   set_time_limit(2m)
-  tab = open_tab("/")
-  open_audit(tab, audit_of(three_tires(), []))
+  tab = tab_with(audit_of(three_tires(), []))
   read_at(tab, 110_000, "T1 1R", "GY271049", "3.0")
   edit_record(tab, "GY271049")
   tab.type("Work since it was measured", "Regrooved")
@@ -120,8 +108,7 @@ fn answer(tab: BrowserTab, timing: Str) {
 
 test "work excuses a reading only while it's said to have come before" {
   set_time_limit(2m)
-  tab = open_tab("/")
-  open_audit(tab, audit_of(three_tires(), [("T1 1R", "GY271049", 5.8)]))
+  tab = tab_with(audit_of(three_tires(), [("T1 1R", "GY271049", 5.8)]))
   open_wheel(tab, "T1 1R")
   tab.click("Record work on GY271049")
   tab.type("Tread after the work (mm)", "6.0")
@@ -140,8 +127,7 @@ test "work excuses a reading only while it's said to have come before" {
 
 test "earlier work still counts beside work that came after, even if the answer was changed" {
   set_time_limit(2m)
-  tab = open_tab("/")
-  open_audit(tab, audit_of(three_tires(), []))
+  tab = tab_with(audit_of(three_tires(), []))
   edit_record(tab, "GY271049")
   tab.type("Work since it was measured", "Regrooved")
   tab.type("Tread after the work (mm)", "6.0")
@@ -164,13 +150,12 @@ test "earlier work still counts beside work that came after, even if the answer 
 
 test "earlier work can be removed during an audit" {
   set_time_limit(2m)
-  tab = open_tab("/")
   regrooved = Tire {
     ..fitted("T1 1R", "GY271049", 4.0),
     work: Work { kind: :regrooved, tread: 6.0 },
   }
 
-  open_audit(tab, audit_of([regrooved], [("T1 1R", "GY271049", 5.8)]))
+  tab = tab_with(audit_of([regrooved], [("T1 1R", "GY271049", 5.8)]))
   edit_record(tab, "GY271049")
   expect tab.has_text(css("dialog"), "Earlier work: Regrooved to 6.0 mm")
   tab.click("Remove earlier work")
@@ -180,8 +165,7 @@ test "earlier work can be removed during an audit" {
 
 test "work isn't saved without the question if another tab has taken the first reading" {
   set_time_limit(2m)
-  first = open_tab("/")
-  open_audit(first, audit_of(three_tires(), []))
+  first = tab_with(audit_of(three_tires(), []))
   edit_record(first, "GY271049")
   first.type("Work since it was measured", "Regrooved")
   first.type("Tread after the work (mm)", "6.0")

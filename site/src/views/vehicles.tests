@@ -1,6 +1,6 @@
 import test_tabs { css, open_tab }
 import ../rules/helpers { audit_of, three_tires }
-import ../steps { close_audit, open_audit, open_vehicle, record_at, save_unheard }
+import ../steps { close_audit, open_vehicle, record_at, save_unheard, saved_text, tab_with }
 
 with test_tabs
 
@@ -41,8 +41,7 @@ const refusal = "R1 can't be removed yet, since this audit may have found BR5182
 
 test "a vehicle can't be removed until the audit that found its tire on another has closed" {
   set_time_limit(2m)
-  tab = open_tab("/")
-  open_audit(tab, audit_of(three_tires(), [("T1 2LO", "BR5*206", 9.5)]))
+  tab = tab_with(audit_of(three_tires(), [("T1 2LO", "BR5*206", 9.5)]))
   for is_confirmed in [false, true] {
     if is_confirmed {
       tab.click("Moves")
@@ -50,10 +49,10 @@ test "a vehicle can't be removed until the audit that found its tire on another 
     }
 
     tab.click("Records")
-    before = tab.stored(:unsent, "tire-audit")
+    before = saved_text(tab)
     tab.click("Remove R1")
     expect tab.is_visible(refusal) and tab.count(css("dialog[open]")) == 0
-    expect tab.stored(:unsent, "tire-audit") == before
+    expect saved_text(tab) == before
     tab.reload()
   }
 
@@ -67,8 +66,7 @@ test "a vehicle can't be removed until the audit that found its tire on another 
 
 test "a removal is refused if another tab finds the tire while the question is open" {
   set_time_limit(2m)
-  tab = open_tab("/?screen=records")
-  open_audit(tab, audit_of(three_tires(), []))
+  tab = tab_with(audit_of(three_tires(), []), address: "/?screen=records")
   tab.click("Remove R1")
   save_unheard(tab, audit_of(three_tires(), [("T1 2LO", "BR5*206", 9.5)]))
   tab.click("Remove")
