@@ -1,9 +1,8 @@
-import json
 import test_tabs { css, open_tab }
 import ./rules/big_yard { big_yard }
-import ./rules/helpers { audit_of, fitted, wheel }
-import ./rules/tire { Tire, Work }
-import ./steps { open_save, open_vehicle, save_reading, saved_text, tab_with, wheel_statuses }
+import ./page_tests/steps {
+  open_save, open_vehicle, save_reading, saved_text, tab_with, wheel_statuses,
+}
 
 with test_tabs
 
@@ -54,17 +53,4 @@ test "saved records that break the rules aren't used, and the page says so" {
   saved = saved_text(tab)
   open_save(tab, saved.replace(`"right"`, `"left"`))
   expect tab.has_text(css(".alert.danger"), "can't be read")
-}
-
-test "an older save loses only a confirmation of tread that grew since its regroove" {
-  regrooved = Tire { ..fitted("T1 1L", "A1", 9.0), work: Work { kind: :regrooved, tread: 8.8 } }
-  var audit =
-    audit_of([regrooved, fitted("T1 1R", "A2", 9.0)], [("T1 1L", "A2", 9.0), ("T1 1R", "A1", 9.0)])
-  audit.set_odometer("T1", 101_000)
-  audit.confirm(wheel("T1 1L"), :recorded("A2"))
-  audit.confirm(wheel("T1 1R"), :recorded("A1"))
-  tab = open_tab("/")
-  open_save(tab, "\{\"audit\":{json.encode(audit).replace("8.8", "6.0")}}")
-  expect wheel_statuses(tab)[..2] == ["Confirmed", "Recheck"]
-  expect tab.texts(css("#distance")) == ["1,000 km since the last record"]
 }

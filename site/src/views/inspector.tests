@@ -1,6 +1,6 @@
 import test_tabs { BrowserTab, css, open_tab, role }
 import ../rules/helpers { audit_of }
-import ../steps {
+import ../page_tests/steps {
   open_audit, open_vehicle, open_wheel, save_reading, save_unheard, tab_with, wheel_statuses,
 }
 

@@ -1,6 +1,6 @@
 import test_tabs { BrowserTab, css, open_tab }
 import ../rules/helpers { audit_of, three_tires }
-import ../steps { close_audit, import_csv, set_limit, steer_minimum, tab_with }
+import ../page_tests/steps { close_audit, import_csv, set_limit, steer_minimum, tab_with }
 
 with test_tabs
 

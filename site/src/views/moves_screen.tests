@@ -4,7 +4,7 @@ import ../rules/helpers {
 }
 import ../rules/small_yard { Setup, small_yard }
 import ../rules/tire { Depth, Tire }
-import ../steps { close_button, open_audit, save_unheard, saved_audit, tab_with }
+import ../page_tests/steps { close_button, open_audit, save_unheard, saved_audit, tab_with }
 
 with test_tabs
 

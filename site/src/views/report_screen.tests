@@ -1,8 +1,9 @@
 import test_tabs { BrowserTab, css, open_tab, wait }
-import ../rules/helpers { audit_of, fitted }
-import ../steps {
-  close_button, open_vehicle, open_wheel, save_reading, save_unheard, settle_sample, tab_with,
-  wheel_statuses,
+import ../rules/helpers { audit_of, driven, fitted, one_worn, tires_with_retread }
+import ../page_tests/steps {
+  close_audit, close_button, listed, one_worn_row, open_vehicle, open_wheel, read_at, record_at,
+  record_row, save_reading, save_unheard, saved_text, set_limit, settle_sample, steer_minimum,
+  tab_with, wheel_statuses,
 }
 
 with test_tabs
@@ -10,8 +11,7 @@ with test_tabs
 fn closed_sample() -> BrowserTab {
   tab = open_tab("/")
   settle_sample(tab)
-  tab.click(close_button)
-  tab.click("Close anyway")
+  close_audit(tab)
   tab
 }
 
@@ -205,4 +205,65 @@ test "an audit that another tab has just emptied isn't closed" {
   tab.click("Close anyway")
   tab.reload()
   expect tab.texts(css("h1")) == ["This audit so far"] and tab.is_disabled(close_button)
+}
+
+const check_it = "Check for a slip, such as 1.2 for 12, before this goes into the records."
+
+test "closing names a worn tire first, and the report keeps the list and the limits" {
+  set_time_limit(2m)
+  tab = tab_with(one_worn())
+  before = saved_text(tab)
+  for step in ["Report", close_button] { tab.click(step) }
+
+  expect tab.is_visible(
+    "Change now: T1 1R (3.0 mm). {check_it} 13 unchecked wheels will stay as recorded."
+  )
+  tab.click("Cancel")
+  expect saved_text(tab) == before and tab.is_disabled("Undo")
+  close_audit(tab)
+  expect record_at(tab, "T1 1R") == ["GY271049", "3.0 mm"]
+  set_limit(tab, steer_minimum, "1.6")
+  expect record_row(tab, "SA500001")[1] == "In the store"
+  for step in ["Edit SA500001", "Remove"] { tab.click(step) }
+
+  tab.reload()
+  expect listed(tab, section: ".closed-audit") == [one_worn_row]
+  expect tab.has_text(css(".closed-audit .limits"), "Minimum tread is 3.0 mm on steer axles")
+  tab.click("Workshop list")
+  expect tab.downloads().map(file => file.name) == ["workshop-list-2027-03-01.csv"]
+  expect tab.downloads()[0].text().lines()[1..]
+    == ["Change now,T1,1R,GY271049,,315/80R22.5,3.0,,3.0,,SA500001,,15.0,"]
+}
+
+test "closing asks about a worn tire even if all else is done, by the limits that are set" {
+  set_time_limit(2m)
+  var audit = driven(tires_with_retread(), [("T1 1L", "MX730417", 1.2), ("R1 1L", "BR518206", 2.0)])
+  for at in audit.fleet.wheels() {
+    if not audit.findings.has(at) { audit.enter(at, :bare) }
+  }
+
+  tab = tab_with(audit)
+  for step in ["Report", close_button] { tab.click(step) }
+
+  expect tab.is_visible("Close with tires to change now?")
+  expect tab.is_visible("Change now: T1 1L (1.2 mm), R1 1L (2.0 mm). {check_it}")
+  tab.click("Cancel")
+  set_limit(tab, steer_minimum, "1.1")
+  set_limit(tab, "Minimum tread on trailing axles (mm)", "1.9")
+  for step in ["Report", close_button] { tab.click(step) }
+
+  expect tab.has_text(css(".closed-audit .limits"), "Minimum tread is 1.1 mm on steer axles")
+}
+
+test "closing doesn't name a wheel that's only estimated, until another tab reads it" {
+  set_time_limit(2m)
+  var audit = driven(tires_with_retread(), [("T1 1L", "MX730417", 8.0)])
+  audit.set_odometer("T1", 120_000)
+  tab = tab_with(audit)
+  expect listed(tab) == ["Change now: T1 1R | GY271049 | 2.4 mm estimated | SA500001, 15.0 mm"]
+  tab.click(close_button)
+  expect tab.is_visible("13 unchecked wheels will stay as recorded.")
+  read_at(open_tab("/"), 120_000, "T1 1R", "GY271049", "2.4")
+  tab.click("Close anyway")
+  expect tab.has_text(css("dialog"), "Change now: T1 1R (2.4 mm).")
 }

@@ -1,5 +1,5 @@
 import test_tabs { css, open_tab }
-import ../steps { close_button, download, import_csv, save_reading, wheel_statuses }
+import ../page_tests/steps { close_button, download, import_csv, save_reading, wheel_statuses }
 
 with test_tabs
 

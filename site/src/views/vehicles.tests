@@ -1,6 +1,6 @@
 import test_tabs { css, open_tab }
 import ../rules/helpers { audit_of, three_tires }
-import ../steps { close_audit, open_vehicle, record_at, save_unheard, saved_text, tab_with }
+import ../page_tests/steps { close_audit, open_vehicle, record_at, save_unheard, saved_text, tab_with }
 
 with test_tabs
 

@@ -1,5 +1,5 @@
 import test_tabs { BrowserTab, css, open_tab }
-import ../steps { open_wheel, save_reading, wheel_statuses }
+import ../page_tests/steps { open_wheel, save_reading, wheel_statuses }
 
 with test_tabs
 

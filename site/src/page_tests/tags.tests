@@ -1,11 +1,9 @@
 // Follows a tire whose serial can't be read in full from one audit to the next.
-import json
-import test_tabs { BrowserTab, css, open_tab }
-import ./rules/helpers { audit_of, fitted, three_tires }
-import ./rules/tire { Tire }
+import test_tabs { BrowserTab, css }
+import ../rules/helpers { audit_of, three_tires }
 import ./steps {
-  close_audit, download, edit_record, import_csv, open_save, read_at, record_at, record_row,
-  status_at, tab_with,
+  close_audit, download, edit_record, import_csv, read_at, record_at, record_row, status_at,
+  tab_with,
 }
 
 with test_tabs
@@ -20,7 +18,7 @@ fn after_tagging(label: Str, serial: Str) -> BrowserTab {
 }
 
 // The recorded tires that the open wheel leads with, and then its other possibilities.
-fn offered(tab: BrowserTab) -> List<Text> {
+fn possible_tires(tab: BrowserTab) -> List<Text> {
   if tab.is_visible("Other possibilities")
       and tab.attribute(css(".verdict details"), "open") is none {
     tab.click("Other possibilities")
@@ -36,14 +34,14 @@ test "a tagged tire is in place at the next audit, even after an export and an i
   tab.click("Go ahead")
   for serial in ["LL88*15", "*0315"] {
     read_at(tab, 120_000, "T1 1L", serial, "14.2")
-    expect status_at(tab, "T1 1L") == "In place" and offered(tab) == ["TAG0001"]
+    expect status_at(tab, "T1 1L") == "In place" and possible_tires(tab) == ["TAG0001"]
     tab.click("Report")
     expect tab.texts(css(".open-audit td .serial")) == ["MX730417"]
   }
 
   for (serial, tread) in [("LL89*", "14.2"), ("LL88*15", "15.6")] {
     read_at(tab, 120_000, "T1 1L", serial, tread)
-    expect status_at(tab, "T1 1L") == "To confirm" and offered(tab).is_empty()
+    expect status_at(tab, "T1 1L") == "To confirm" and possible_tires(tab).is_empty()
   }
 }
 
@@ -54,7 +52,7 @@ test "a tire of which nothing was read doesn't attract a new serial, or one that
   expect tab.is_visible("No tire on record is a likely match, so this looks like a replacement.")
   tab.click("Clear")
   read_at(tab, 120_000, "R1 1R", "MX730417", "8.5")
-  expect status_at(tab, "R1 1R") == "To confirm" and offered(tab) == ["MX730417"]
+  expect status_at(tab, "R1 1R") == "To confirm" and possible_tires(tab) == ["MX730417"]
   expect tab.texts(css(".near-miss"))
     == ["Not TAG0001 (read as *). That serial is on record for another tire."]
 }
@@ -69,7 +67,7 @@ test "a tagged tire keeps its tag, beside the fullest reading of its serial" {
   close_audit(tab)
   expect record_at(tab, "T1 1L") == ["TAG0001", "(read as LL880315)", "14.2 mm"]
   read_at(tab, 130_000, "T1 1L", "LL881*", "13.4")
-  expect offered(tab).is_empty()
+  expect possible_tires(tab).is_empty()
   tab.click("Moves")
   expect tab.texts(css(".gone"))
     == ["TAG0001 (read as LL880315), which was here, is unaccounted for."]
@@ -112,13 +110,4 @@ test "a tag isn't given out again after its record is renamed" {
   tab.click("Confirm a new tire at R1 1R")
   tab.click("Moves")
   expect tab.texts(css(".identity small")) == ["to be tagged TAG0002"]
-}
-
-test "a tire that an older save tagged is known by the reading in its note" {
-  tire = Tire { ..fitted("T1 1L", "TAG0001", 15.0), note: "Serial read as LL88*15" }
-  audit = audit_of([tire], [("T1 1L", "*0315", 14.2)])
-  tab = open_tab("/")
-  open_save(tab, "\{\"audit\":{json.encode(audit)}}")
-  expect status_at(tab, "T1 1L") == "In place"
-  expect record_at(tab, "T1 1L") == ["TAG0001", "(read as LL88*15)", "15.0 mm"]
 }

@@ -1,21 +1,17 @@
-// The owner's examples of the workshop list, from the fitter's side of the page.
-import test_tabs { BrowserTab, css, open_tab, wait }
-import ./rules/audit { Audit }
-import ./rules/big_yard { big_yard }
-import ./rules/helpers { audit_of, driven, four_worn, one_worn, tagged, wheel, tires_with_retread }
-import ./rules/tire { Reading, Tire }
+// The workshop list on the report screen: what it lists and proposes, and how it prints.
+import test_tabs { BrowserTab, css, wait }
+import ../rules/big_yard { big_yard }
+import ../rules/helpers { audit_of, driven, four_worn, one_worn, tagged, tires_with_retread, wheel }
+import ../rules/tire { Reading, Tire }
 import ./steps {
-  close_audit, close_button, edit_record, listed, one_worn_row, open_audit, open_save, open_vehicle,
-  open_wheel, read_at, record_at, record_row, saved_text, set_limit, steer_minimum, tab_with,
+  close_audit, edit_record, listed, one_worn_row, open_audit, read_at, set_limit, steer_minimum,
+  tab_with,
 }
 
 with test_tabs
 
 const estimated = "Change soon: T1 1R | GY271049 | 3.2 mm estimated | 2,500 km"
 const empty = "The list is empty. No tire needs changing, and no twins are uneven."
-
-// The version before the workshop list saved this, on closing with T1 1R read at 3.0 mm.
-const older_save: Str = embed "before_workshop_list.json"
 
 fn read(tab: BrowserTab, label: Str, serial: Str, tread: Str) {
   read_at(tab, 110_000, label, serial, tread)
@@ -152,119 +148,6 @@ test "a tag has what was read beside it, whether it's coming off or going on" {
   expect listed(tab) == [
     "Change now: T1 1L | TAG0001 (read as N*1) | 2.0 mm estimated | TAG0002 (read as N*2), 9.0 mm",
   ]
-}
-
-fn marks(tab: BrowserTab, code: Str) -> List<Text> {
-  tab.texts(css("[data-wheel='{code}'] :is(.mark, .status-badge)"))
-}
-
-test "the diagram marks each listed wheel in words, beside its status" {
-  tab = tab_with(driven(tires_with_retread(), [
-    ("T1 2LO", "DA100001", 11.0), ("T1 2LI", "DB200002", 2.0),
-  ]))
-  expect marks(tab, "1L") == ["Not checked"]
-  expect marks(tab, "1R") == ["Change soon 3.2 mm estimated", "Not checked"]
-  expect marks(tab, "2LO") == ["Uneven twins", "In place"]
-  expect marks(tab, "2LI") == ["Change now", "Uneven twins", "In place"]
-  read(tab, "T1 1R", "GY271049", "3.0")
-  expect marks(tab, "1R") == ["Change now", "In place"]
-  open_vehicle(tab, "R1")
-  expect marks(tab, "1R") == ["Not checked"]
-}
-
-fn panel_marks(tab: BrowserTab, label: Str) -> List<Text> {
-  open_wheel(tab, label)
-  tab.texts(css("#inspector header :is(.mark, .status-badge)"))
-}
-
-test "a wheel's own panel has the diagram's marks, beside its status" {
-  set_time_limit(2m)
-  tab = tab_with(driven(tires_with_retread(), [
-    ("T1 2LO", "DA100001", 11.0), ("T1 2LI", "DB200002", 2.0),
-  ]))
-  expect panel_marks(tab, "T1 2LI") == ["Change now", "Uneven twins", "In place"]
-  expect panel_marks(tab, "T1 1R") == ["Change soon 3.2 mm estimated", "Not checked"]
-  expect panel_marks(tab, "T1 1L") == ["Not checked"]
-  expect listed(tab)[0] == "Change now: T1 2LI | DB200002 | 2.0 mm | SA500001, 15.0 mm"
-  expect not tab.has_text(css("main"), "Mark as fitted")
-}
-
-const check_it = "Check for a slip, such as 1.2 for 12, before this goes into the records."
-
-test "closing names a worn tire first, and the report keeps the list and the limits" {
-  set_time_limit(2m)
-  tab = tab_with(one_worn())
-  before = saved_text(tab)
-  for step in ["Report", close_button] { tab.click(step) }
-
-  expect tab.is_visible(
-    "Change now: T1 1R (3.0 mm). {check_it} 13 unchecked wheels will stay as recorded."
-  )
-  tab.click("Cancel")
-  expect saved_text(tab) == before and tab.is_disabled("Undo")
-  close_audit(tab)
-  expect record_at(tab, "T1 1R") == ["GY271049", "3.0 mm"]
-  set_limit(tab, steer_minimum, "1.6")
-  expect record_row(tab, "SA500001")[1] == "In the store"
-  for step in ["Edit SA500001", "Remove"] { tab.click(step) }
-
-  tab.reload()
-  expect listed(tab, section: ".closed-audit") == [one_worn_row]
-  expect tab.has_text(css(".closed-audit .limits"), "Minimum tread is 3.0 mm on steer axles")
-  tab.click("Workshop list")
-  expect tab.downloads().map(file => file.name) == ["workshop-list-2027-03-01.csv"]
-  expect tab.downloads()[0].text().lines()[1..]
-    == ["Change now,T1,1R,GY271049,,315/80R22.5,3.0,,3.0,,SA500001,,15.0,"]
-}
-
-test "closing asks about a worn tire even if all else is done, by the limits that are set" {
-  set_time_limit(2m)
-  var audit = driven(tires_with_retread(), [("T1 1L", "MX730417", 1.2), ("R1 1L", "BR518206", 2.0)])
-  for at in audit.fleet.wheels() {
-    if not audit.findings.has(at) { audit.enter(at, :bare) }
-  }
-
-  tab = tab_with(audit)
-  for step in ["Report", close_button] { tab.click(step) }
-
-  expect tab.is_visible("Close with tires to change now?")
-  expect tab.is_visible("Change now: T1 1L (1.2 mm), R1 1L (2.0 mm). {check_it}")
-  tab.click("Cancel")
-  set_limit(tab, steer_minimum, "1.1")
-  set_limit(tab, "Minimum tread on trailing axles (mm)", "1.9")
-  for step in ["Report", close_button] { tab.click(step) }
-
-  expect tab.has_text(css(".closed-audit .limits"), "Minimum tread is 1.1 mm on steer axles")
-}
-
-test "closing doesn't name a wheel that's only estimated, until another tab reads it" {
-  set_time_limit(2m)
-  var audit = driven(tires_with_retread(), [("T1 1L", "MX730417", 8.0)])
-  audit.set_odometer("T1", 120_000)
-  tab = tab_with(audit)
-  expect listed(tab) == ["Change now: T1 1R | GY271049 | 2.4 mm estimated | SA500001, 15.0 mm"]
-  tab.click(close_button)
-  expect tab.is_visible("13 unchecked wheels will stay as recorded.")
-  read_at(open_tab("/"), 120_000, "T1 1R", "GY271049", "2.4")
-  tab.click("Close anyway")
-  expect tab.has_text(css("dialog"), "Change now: T1 1R (2.4 mm).")
-}
-
-test "a report from before there was a list says that it has none" {
-  set_time_limit(2m)
-  tab = open_tab("/?screen=report")
-  open_save(tab, older_save)
-  expect tab.texts(css(".closed-audit dd")) == ["1 of 14", "0", "0"]
-  expect tab.has_text(css(".closed-audit"), "This report has no workshop list")
-  tab.click("Records")
-  expect tab.value(steer_minimum) == "3.0"
-}
-
-test "an older save kept no odometer readings, so a vehicle's is its tires' highest" {
-  set_time_limit(2m)
-  tab = open_tab("/")
-  open_save(tab, older_save)
-  expect tab.texts(css("#distance")) == ["Last recorded at 100,000 km"]
 }
 
 test "the list as it stands can be downloaded" {

@@ -1,6 +1,6 @@
-// The owner's examples of a tire that came off on an estimate, from the fitter's side of the page.
+// The "Measure first" mark, on a tire that came off as worn out on an estimate.
 import test_tabs { BrowserTab, css }
-import ./rules/helpers { tires_with_spares, truck_at }
+import ../rules/helpers { tires_with_spares, truck_at }
 import ./steps {
   after_closing, close_audit, download, edit_record, import_csv, listed, mark_fitted, read_wheel,
   record_row,
@@ -9,7 +9,7 @@ import ./steps {
 with test_tabs
 
 // MX730417 has come off with 9.0 mm on record, and 1.0 estimated.
-fn after_both_presses() -> BrowserTab {
+fn after_fitting_both_spares() -> BrowserTab {
   tab = after_closing(truck_at(200_000, tires_with_spares(), [("T1 2LO", "DA100001", 4.0)]))
   for label in ["T1 1R", "T1 1L"] { mark_fitted(tab, label) }
 
@@ -26,7 +26,7 @@ const marked: List<Text> = ["MX730417", "In the store", "315/80R22.5", "9.0", "M
 
 test "a tire that came off on an estimate is marked, and isn't proposed" {
   set_time_limit(2m)
-  tab = after_both_presses()
+  tab = after_fitting_both_spares()
   tab.reload()
   expect proposals(tab) == ["Order", "Order"]
   expect record_row(tab, "MX730417") == marked
@@ -34,7 +34,7 @@ test "a tire that came off on an estimate is marked, and isn't proposed" {
 
 test "the mark survives an export and an import" {
   set_time_limit(2m)
-  tab = after_both_presses()
+  tab = after_fitting_both_spares()
   import_csv(tab, download(tab, "Records", "Export CSV"))
   tab.click("Go ahead")
   expect proposals(tab) == ["Order", "Order"]
@@ -43,7 +43,7 @@ test "the mark survives an export and an import" {
 
 test "saving only a note leaves the mark" {
   set_time_limit(2m)
-  tab = after_both_presses()
+  tab = after_fitting_both_spares()
   edit_record(tab, "MX730417")
   tab.type("Note", "Bay 2")
   tab.click("Save tire")
@@ -53,7 +53,7 @@ test "saving only a note leaves the mark" {
 
 test "a measured tread takes the mark off, even the same one" {
   set_time_limit(2m)
-  tab = after_both_presses()
+  tab = after_fitting_both_spares()
   cases: List<(Text, List<Text>)> = [
     ("9.0", ["Order", "MX730417, 9.0 mm"]),
     ("6.0", ["MX730417, 6.0 mm", "Order"]),
@@ -71,7 +71,7 @@ test "a measured tread takes the mark off, even the same one" {
 
 test "recorded work takes the mark off" {
   set_time_limit(2m)
-  tab = after_both_presses()
+  tab = after_fitting_both_spares()
   expect proposals(tab) == ["Order", "Order"]
   edit_record(tab, "MX730417")
   tab.type("Work since it was measured", "Retreaded")
@@ -84,7 +84,7 @@ test "recorded work takes the mark off" {
 
 test "a marked tire is identified at a wheel, and loses the mark when that audit closes" {
   set_time_limit(2m)
-  tab = after_both_presses()
+  tab = after_fitting_both_spares()
   read_wheel(tab, "R1 1R", "MX7*", "5.0")
   tab.click("Confirm MX730417 at R1 1R")
   expect record_row(tab, "MX730417") == marked

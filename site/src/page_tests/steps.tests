@@ -1,9 +1,9 @@
 // Things that a fitter does and sees on the page, for the page tests to share.
 import json { Json }
 import test_tabs { BrowserTab, css, in_row, open_tab, wait }
-import ./rules/audit { Audit }
-import ./rules/helpers { usual_size }
-import ./rules/workshop { Part }
+import ../rules/audit { Audit }
+import ../rules/helpers { usual_size }
+import ../rules/workshop { Part }
 
 // What the browser has saved
 
