@@ -8,8 +8,9 @@ import ../rules/helpers {
 }
 import ../rules/tire { Tire }
 import ./steps {
-  after_closing, click_at, download, exported, fit_button, listed, mark_fitted, move_by_hand,
-  one_worn_row, open_save, read_at, read_wheel, save_unheard, saved_text, status_at,
+  after_closing, after_importing, click_at, close_audit, download, example_records, exported,
+  fit_button, listed, mark_fitted, move_by_hand, one_worn_row, open_save, read_at, read_wheel,
+  save_unheard, saved_text, status_at,
 }
 
 with test_tabs
@@ -166,6 +167,23 @@ test "the row follows corrections by hand, and marking a spare doesn't overrule 
     "It wasn't marked as fitted. The records no longer have SA500001 in the store."
   )
   expect saved_text(tab) == before and fittings(tab) == ["T1 1R", fit_button]
+}
+
+test "a wheel that has another tire, or has gone, is given as the reason for a refusal" {
+  set_time_limit(2m)
+  tab = after_importing(example_records)
+  read_at(tab, 110_000, "T1 1R", "GY271049", "3.0")
+  close_audit(tab)
+  move_by_hand(tab, "GY271049", "In the store")
+  move_by_hand(tab, "SB600002", "T1 1R")
+  mark_fitted(tab, "T1 1R")
+  expect tab.is_visible("It wasn't marked as fitted. The records now have SB600002 at that wheel.")
+  tab.reload()  // The message would cover the button.
+  for step in ["Records", "Remove T1", "Remove"] { tab.click(step) }
+
+  mark_fitted(tab, "T1 1R")
+  expect tab.is_visible("It wasn't marked as fitted. The records no longer have that wheel.")
+  expect exported(tab, ["SA500001"]) == [",,,SA500001,15.0,,store"]
 }
 
 test "two tabs that mark a spare before hearing of each other lose neither change" {

@@ -2,8 +2,8 @@
 import test_tabs { BrowserTab, css }
 import ../rules/helpers { tires_with_spares, truck_at }
 import ./steps {
-  after_closing, close_audit, download, edit_record, import_csv, listed, mark_fitted, read_wheel,
-  record_row,
+  after_closing, after_importing, close_audit, download, edit_record, example_with, import_csv,
+  listed, mark_fitted, move_by_hand, read_wheel, record_row,
 }
 
 with test_tabs
@@ -16,7 +16,7 @@ fn after_fitting_both_spares() -> BrowserTab {
   tab
 }
 
-// What's proposed for T1 2LI and for R1 1L, once that's read as worn out.
+// Reads R1 1L as worn out, and returns what's then proposed for each "Change now" wheel.
 fn proposals(tab: BrowserTab) -> List<Text> {
   read_wheel(tab, "R1 1L", "BR518206", "1.0")
   listed(tab).filter_map(row => (try row.strip_prefix("Change now: ")).cut_last('|').1?.trim())
@@ -90,4 +90,34 @@ test "a marked tire is identified at a wheel, and loses the mark when that audit
   expect record_row(tab, "MX730417") == marked
   close_audit(tab)
   expect record_row(tab, "MX730417") == ["MX730417", "R1 1R", "315/80R22.5", "5.0", ""]
+}
+
+fn with_marked_retread() -> BrowserTab {
+  row = ",,,SC700003,315/80R22.5,3.0,,retreaded,16.0,Yes"
+  after_importing(example_with(["work", "work_tread_mm", "measure_first"], [row]))
+}
+
+test "measuring a marked retread uses up its work, and it's then proposed as measured" {
+  set_time_limit(2m)
+  tab = with_marked_retread()
+  expect record_row(tab, "SC700003")[4] == "Measure first. Retreaded to 16.0 mm"
+  expect proposals(tab) == ["SA500001, 15.0 mm"]
+  edit_record(tab, "SC700003")
+  expect tab.has_text(
+    css("dialog .alert"),
+    "A measurement replaces its earlier work: Retreaded to 16.0 mm.",
+  )
+  tab.type("Measured tread (mm)", "15.5")
+  tab.click("Save tire")
+  expect record_row(tab, "SC700003")[3..] == ["15.5", ""]
+  expect proposals(tab) == ["SC700003, 15.5 mm"]
+}
+
+test "a marked retread that's only moved keeps its tread, its work and its mark" {
+  set_time_limit(2m)
+  tab = with_marked_retread()
+  expect proposals(tab) == ["SA500001, 15.0 mm"]
+  move_by_hand(tab, "SC700003", "R1 1R")
+  expect record_row(tab, "SC700003")
+    == ["SC700003", "R1 1R", "315/80R22.5", "3.0", "Measure first. Retreaded to 16.0 mm"]
 }

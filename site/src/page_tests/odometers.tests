@@ -2,7 +2,8 @@
 import test_tabs { BrowserTab, css }
 import ../rules/helpers { tires_with_spares, truck_at }
 import ./steps {
-  after_closing, close_audit, exported, listed, mark_fitted, open_wheel, read_at, read_wheel,
+  after_closing, after_importing, close_audit, example_records, exported, listed, mark_fitted,
+  open_wheel, read_at, read_wheel,
 }
 
 with test_tabs
@@ -91,4 +92,16 @@ test "a store tire can't have run for longer than since its wheel was last seen"
     "No tire on record is a likely match, so this looks like a replacement.",
     "A tire that isn't on record",
   ]
+}
+
+test "the last recorded reading serves for estimating wear, but not for identifying a tire" {
+  set_time_limit(2m)
+  tab = after_importing(example_records)
+  read_at(tab, 120_000, "T1 1L", "MX730417", "7.4")
+  close_audit(tab)
+  read_wheel(tab, "T1 2LO", "DA100001", "10.0")
+  expect tab.texts(css(".wear small")) == ["Was 12.0 mm, distance unknown, found 10.0"]
+  expect in_the_yard(tab) == ["Last recorded at 120,000 km", "Change now 2.4 mm estimated"]
+  read_at(tab, 120_000, "T1 2LO", "DA100001", "10.0")
+  expect tab.texts(css(".wear small")) == ["Was 12.0 mm, expected 10.0, found 10.0"]
 }

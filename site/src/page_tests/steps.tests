@@ -180,6 +180,32 @@ pub fn import_csv(tab: BrowserTab, text: Str) {
   tab.type(css("input[type=file]"), "fleet.csv")
 }
 
+// README.md shows these for a first audit. They're `helpers.tires_with_spares`, with no R2.
+pub const example_records = """
+  vehicle,axles,position,serial,size,tread_mm,odometer_km
+  T1,S2-D4,1L,MX730417,315/80R22.5,9.0,100000
+  T1,S2-D4,1R,GY271049,315/80R22.5,4.0,100000
+  T1,S2-D4,2LO,DA100001,315/80R22.5,12.0,100000
+  T1,S2-D4,2LI,DB200002,315/80R22.5,8.0,100000
+  R1,T2-T2,1L,BR518206,315/80R22.5,10.0,100000
+  ,,,SA500001,315/80R22.5,15.0,
+  ,,,SB600002,315/80R22.5,9.0,
+  """
+
+// The example's records, with more columns that are blank for them, and then more rows.
+pub fn example_with(columns: [Str], rows: [Text]) -> Text {
+  lines = example_records.lines()
+  header = "{lines[0]},{columns.join(",")}"
+  padded = lines[1..].map(line => line + ",".repeat(columns.size))
+  "{header}\n{padded.join("\n")}\n{rows.join("\n")}"
+}
+
+pub fn after_importing(text: Str) -> BrowserTab {
+  tab = open_tab("/?screen=records")
+  import_csv(tab, text)
+  tab
+}
+
 pub fn download(tab: BrowserTab, screen: Str, button: Str) -> Text {
   for step in [screen, button] { tab.click(step) }
 

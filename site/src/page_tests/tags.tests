@@ -2,8 +2,8 @@
 import test_tabs { BrowserTab, css }
 import ../rules/helpers { audit_of, three_tires }
 import ./steps {
-  close_audit, download, edit_record, import_csv, read_at, record_at, record_row, status_at,
-  tab_with,
+  after_importing, click_at, close_audit, download, edit_record, example_with, import_csv, read_at,
+  read_wheel, record_at, record_row, status_at, tab_with,
 }
 
 with test_tabs
@@ -110,4 +110,42 @@ test "a tag isn't given out again after its record is renamed" {
   tab.click("Confirm a new tire at R1 1R")
   tab.click("Moves")
   expect tab.texts(css(".identity small")) == ["to be tagged TAG0002"]
+}
+
+// These tags all keep one serial. They've gone from R1, and it's read at T1 2RO with more tread.
+fn after_reading_kept_serial(tags: [(Str, Str)]) -> BrowserTab {
+  rows = tags.map(((code, tag)) => "R1,T2-T2,{code},{tag},315/80R22.5,9.0,100000,LL880315")
+  tab = after_importing(example_with(["serial_read_as"], rows))
+  for label in ["R1 2L", "R1 2R"] { click_at(tab, label, "No tire here") }
+
+  read_wheel(tab, "T1 2RO", "LL880315", "15.0")
+  tab
+}
+
+fn not_found_so_far(tab: BrowserTab) -> List<Text> {
+  tab.click("Report")
+  tab.texts(css(".open-audit td .serial"))
+}
+
+fn expect_r1_to_stay(tab: BrowserTab, finds: Str) {
+  for step in ["Records", "Remove R1"] { tab.click(step) }
+
+  expect tab.is_visible(
+    "R1 can't be removed yet, since this audit may have found {finds}. Close the audit first."
+  )
+}
+
+test "a serial that two tags keep accounts for neither, though either may have been found" {
+  set_time_limit(2m)
+  tab = after_reading_kept_serial([("2L", "TAG0001"), ("2R", "TAG0002")])
+  expect tab.is_visible("No tire on record is a likely match, so this looks like a replacement.")
+  expect not_found_so_far(tab) == ["TAG0001 (read as LL880315)", "TAG0002 (read as LL880315)"]
+  expect_r1_to_stay(tab, "TAG0001 at T1 2RO, TAG0002 at T1 2RO")
+}
+
+test "a serial that one tag keeps accounts for it, even at a wheel that needs a recheck" {
+  set_time_limit(2m)
+  tab = after_reading_kept_serial([("2L", "TAG0001")])
+  expect status_at(tab, "T1 2RO") == "Recheck" and not_found_so_far(tab).is_empty()
+  expect_r1_to_stay(tab, "TAG0001 at T1 2RO")
 }

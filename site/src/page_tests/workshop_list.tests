@@ -4,7 +4,8 @@ import ../rules/big_yard { big_yard }
 import ../rules/helpers { audit_of, driven, four_worn, one_worn, tagged, tires_with_retread, wheel }
 import ../rules/tire { Reading, Tire }
 import ./steps {
-  close_audit, edit_record, listed, one_worn_row, open_audit, read_at, set_limit, steer_minimum,
+  after_importing, click_at, close_audit, edit_record, example_records, listed, one_worn_row,
+  open_audit, open_wheel, read_at, read_wheel, save_reading, set_limit, status_at, steer_minimum,
   tab_with,
 }
 
@@ -80,6 +81,23 @@ test "twins of different sizes are uneven, and a tire that's unsettled goes by i
     "Uneven twins: T1 2RI | Read as N* | 9.0 mm | Not the size of 2RO",
     "Uneven twins: T1 2RO | Read as * | 11R22.5 | 9.0 mm | Not the size of 2RI",
   ]
+}
+
+test "twins stay uneven in size and depth when a record is corrected to the size that was read" {
+  set_time_limit(2m)
+  tab = after_importing(example_records)
+  read_wheel(tab, "T1 2LO", "DA100001", "12.0")
+  open_wheel(tab, "T1 2LI")
+  tab.type(css("#size"), "295/80R22.5")
+  save_reading(tab, "DB200002", "7.0")
+  difference = "295/80R22.5 | 7.0 mm | Not the size of 2LO. 5.0 mm shallower than 2LO"
+  expect status_at(tab, "T1 2LI") == "Recheck"
+  expect listed(tab).last() == "Uneven twins: T1 2LI | Read as DB200002 | {difference}"
+  click_at(tab, "T1 2LI", "Correct the record of DB200002")
+  tab.type(css("#record-size"), "295/80R22.5")
+  tab.click("Save tire")
+  expect status_at(tab, "T1 2LI") == "In place"
+  expect listed(tab).last() == "Uneven twins: T1 2LI | DB200002 | {difference}"
 }
 
 test "each worn tire gets a spare or an order, and a spare that's found on a wheel is withdrawn" {

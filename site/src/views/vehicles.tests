@@ -1,6 +1,9 @@
 import test_tabs { css, open_tab }
 import ../rules/helpers { audit_of, three_tires }
-import ../page_tests/steps { close_audit, open_vehicle, record_at, save_unheard, saved_text, tab_with }
+import ../page_tests/steps {
+  after_importing, close_audit, example_records, open_vehicle, read_wheel, record_at, save_unheard,
+  saved_text, tab_with,
+}
 
 with test_tabs
 
@@ -73,4 +76,18 @@ test "a removal is refused if another tab finds the tire while the question is o
   expect tab.is_visible(refusal)
   tab.reload()
   expect tab.is_visible("3 vehicles and 3 tires, kept in this browser only.")
+}
+
+test "a refusal names five finds, and counts the rest" {
+  set_time_limit(2m)
+  tab = after_importing(example_records)
+  for code in ["1L", "1R", "2LO", "2LI", "2RI", "2RO"] {
+    read_wheel(tab, "T1 {code}", "BR518206", "9.0")
+  }
+
+  for step in ["Records", "Remove R1"] { tab.click(step) }
+
+  expect tab.is_visible(
+    "R1 can't be removed yet, since this audit may have found BR518206 at T1 1L, BR518206 at T1 1R, BR518206 at T1 2LO, BR518206 at T1 2LI, BR518206 at T1 2RI, and 1 more. Close the audit first."
+  )
 }
