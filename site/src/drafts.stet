@@ -67,7 +67,7 @@ pub fn is_odometer_unsaved(vehicle: Name) -> Bool {
 }
 
 fn saved_odometer(vehicle: Name) -> Text {
-  state.audit.odometers.get(vehicle).map(reading => reading.with_commas()) else ""
+  state.audit.entered_odometers.get(vehicle).map(reading => reading.with_commas()) else ""
 }
 
 pub fn keep_odometer(vehicle: Name, typed: Text) {

@@ -3,17 +3,20 @@ import json
 import test_tabs { css, open_tab }
 import ../rules/helpers { audit_of, fitted, wheel }
 import ../rules/tire { Tire, Work }
-import ./steps { open_save, record_at, status_at, steer_minimum, wheel_statuses }
+import ./steps { open_save, record_at, saved_audit, status_at, steer_minimum, wheel_statuses }
 
 with test_tabs
 
 // The version before the workshop list saved this, on closing with T1 1R read at 3.0 mm.
-const older_save: Str = embed "before_workshop_list.json"
+const before_workshop_list: Str = embed "before_workshop_list.json"
+
+// A later one saved this. T1 showed 120,000 km at closing, and 135,000 in the audit that's open.
+const with_odometers: Str = embed "with_odometers.json"
 
 test "a report from before there was a list says that it has none" {
   set_time_limit(2m)
   tab = open_tab("/?screen=report")
-  open_save(tab, older_save)
+  open_save(tab, before_workshop_list)
   expect tab.texts(css(".closed-audit dd")) == ["1 of 14", "0", "0"]
   expect tab.has_text(css(".closed-audit"), "This report has no workshop list")
   tab.click("Records")
@@ -23,8 +26,17 @@ test "a report from before there was a list says that it has none" {
 test "an older save kept no odometer readings, so a vehicle's is its tires' highest" {
   set_time_limit(2m)
   tab = open_tab("/")
-  open_save(tab, older_save)
+  open_save(tab, before_workshop_list)
   expect tab.texts(css("#distance")) == ["Last recorded at 100,000 km"]
+}
+
+test "a save's kept and entered odometer readings are each read as what they were" {
+  set_time_limit(2m)
+  tab = open_tab("/")
+  open_save(tab, with_odometers)
+  expect saved_audit(tab).fleet.kept_odometers.get("R1") == 100_000
+  expect tab.value("Odometer now (km)") == "135,000"
+  expect tab.texts(css("#distance")) == ["15,000 km since the last record"]
 }
 
 test "an older save loses only a confirmation of tread that grew since its regroove" {

@@ -15,7 +15,8 @@ pub type Refusal = nothing_read | does_not_fit | confirmed_elsewhere | already_o
 pub type Audit {
   pub readonly fleet: Fleet,
   pub readonly findings: Map<Wheel, Finding> = Map(),
-  pub readonly odometers: Map<Name, Odometer> = Map(),
+  // What the fitter has read off each vehicle in this audit.
+  pub readonly entered_odometers: Map<Name, Odometer> = Map(),
   pub readonly confirmed: Map<Wheel, Serial> = Map(),
 }
   // No tire is confirmed at two wheels.
@@ -33,6 +34,7 @@ pub type Audit {
 
 pub Audit is Json {
   version = 2
+  entered_odometers as "odometers"
 
   // Version 1 could confirm a tire whose tread had grown since its regroove. That confirmation is
   // dropped, so that the rest of the audit can still be read.
@@ -46,7 +48,7 @@ pub Audit is Json {
         and confirmed.all((at, other) => at == wheel or other != serial)
     })
 
-    Audit { fleet, findings: found, odometers, confirmed: kept }
+    Audit { fleet, findings: found, entered_odometers: odometers, confirmed: kept }
   }
 }
 
@@ -95,7 +97,7 @@ pub fn Audit.wheel_confirmed_for(self, serial: Str) -> Wheel? {
 
 // A confirmation was made on the old finding, so it doesn't outlast a change to that.
 pub fn Audit.enter(edit self, wheel: Wheel, finding: Finding?) {
-  claim identical(@fleet, old @fleet) and identical(@odometers, old @odometers)
+  claim identical(@fleet, old @fleet) and identical(@entered_odometers, old @entered_odometers)
   claim if @fleet.has_wheel(wheel) { @findings.get(wheel) == finding }
   claim every other: Wheel {
     other == wheel or @findings.get(other) == old @findings.get(other)
@@ -112,27 +114,30 @@ pub fn Audit.enter(edit self, wheel: Wheel, finding: Finding?) {
 }
 
 pub fn Audit.set_odometer(edit self, vehicle: Name, odometer: Odometer?) {
-  claim identical(self, Audit { ..old self, odometers: @odometers })
+  claim identical(self, Audit { ..old self, entered_odometers: @entered_odometers })
   claim every name: Name {
-    @odometers.get(name) == if name == vehicle { odometer } else { old @odometers.get(name) }
+    @entered_odometers.get(name)
+      == if name == vehicle { odometer } else { old @entered_odometers.get(name) }
   }
 
   if odometer is some(reading) {
-    @odometers[vehicle] = reading
+    @entered_odometers[vehicle] = reading
   } else {
-    _ = @odometers.swap_remove(vehicle)
+    _ = @entered_odometers.swap_remove(vehicle)
   }
 }
 
-// How far a vehicle has gone since it showed `earlier`. That's unknown if the odometer has gone
-// back, as it does when a hubometer is replaced.
-pub fn Audit.distance_since(self, vehicle: Str, earlier: Odometer?) -> Odometer? {
-  Odometer.of((try @odometers.get(vehicle)) - (try earlier))
+// How far a vehicle has gone since it showed `earlier`, for judging a tread that was read today. So
+// it's unknown until today's odometer is entered, or if that has gone back, as it does when a
+// hubometer is replaced.
+pub fn Audit.distance_for_identifying(self, vehicle: Str, earlier: Odometer?) -> Odometer? {
+  Odometer.of((try @entered_odometers.get(vehicle)) - (try earlier))
 }
 
-// How far a vehicle is known to have gone. With no odometer entered, that's up to its last reading.
-pub fn Audit.known_distance_since(self, vehicle: Str, earlier: Odometer?) -> Odometer? {
-  latest = @odometers.get(vehicle) else try @fleet.last_odometer(vehicle)
+// How far a vehicle has gone at the least, for estimating a tread that wasn't read. With no
+// odometer entered, that's up to its last recorded reading.
+pub fn Audit.distance_for_estimating(self, vehicle: Str, earlier: Odometer?) -> Odometer? {
+  latest = @entered_odometers.get(vehicle) else try @fleet.last_odometer(vehicle)
   Odometer.of(latest - (try earlier))
 }
 
@@ -263,7 +268,8 @@ pub fn Audit.change_records(edit self, fleet: Fleet) {
   }
 
   claim every name: Name {
-    @odometers.get(name) == if fleet.vehicles.has(name) { old @odometers.get(name) } else { none }
+    @entered_odometers.get(name)
+      == if fleet.vehicles.has(name) { old @entered_odometers.get(name) } else { none }
   }
 
   // What stays confirmed means what it did: a new tire doesn't become a recorded one, or the
@@ -289,6 +295,6 @@ pub fn Audit.change_records(edit self, fleet: Fleet) {
   })
 
   @findings.retain((wheel, _) => fleet.has_wheel(wheel))
-  @odometers.retain((name, _) => fleet.vehicles.has(name))
+  @entered_odometers.retain((name, _) => fleet.vehicles.has(name))
   @fleet = fleet
 }

@@ -63,15 +63,16 @@ test "a vehicle that leaves takes its findings with it" {
   audit.set_odometer("T1", 5)
   fleet.remove_vehicle("T1")
   audit.change_records(fleet)
-  expect audit.findings.is_empty() and audit.odometers.is_empty()
+  expect audit.findings.is_empty() and audit.entered_odometers.is_empty()
 }
 
 test "distance is unknown without two readings, or if the odometer went back" {
   var audit = two_readings()
-  expect audit.distance_since("T1", 100_000) is none
+  expect audit.distance_for_identifying("T1", 100_000) is none
   audit.set_odometer("T1", 130_000)
-  expect audit.distance_since("T1", 100_000) == 30_000
-  expect audit.distance_since("T1", 130_001) is none and audit.distance_since("T1", none) is none
+  expect audit.distance_for_identifying("T1", 100_000) == 30_000
+  expect audit.distance_for_identifying("T1", 130_001) is none
+    and audit.distance_for_identifying("T1", none) is none
 }
 
 test "a saved audit that breaks a rule isn't read" {

@@ -143,7 +143,8 @@ fn report_on(audit: Audit, verdicts: Map<Wheel, Verdict>, date: time.Date) -> Re
   claim if result is some(report) {
     every serial, before in audit.fleet.tires {
       report.fleet.tires.get(serial) is some(after)
-        and after.latest_tread() <= (before.work_after()?.tread else before.latest_tread())
+        and after.tread_before_reading()
+          <= (before.work_after()?.tread else before.tread_before_reading())
     }
   }
 
@@ -158,7 +159,7 @@ fn report_on(audit: Audit, verdicts: Map<Wheel, Verdict>, date: time.Date) -> Re
   for wheel, verdict in verdicts {
     invariant identical(settled.fleet, audit.fleet)
     invariant identical(settled.findings, audit.findings)
-    invariant identical(settled.odometers, audit.odometers)
+    invariant identical(settled.entered_odometers, audit.entered_odometers)
     invariant every at, serial in settled.confirmed { is_found_at(audit, serial, at) }
     invariant every at, _ in audit.confirmed { settled.confirmed.has(at) }
     invariant every at, done in verdicts {
@@ -198,12 +199,12 @@ spec fn is_recorded_as_found(fleet: Fleet, audit: Audit, serial: Serial, wheel: 
     and audit.reading_at(wheel) is some(reading)
     and tire.place == :fitted(wheel)
     and tire.size == reading.size
-    and tire.odometer == audit.odometers.get(wheel.vehicle)
+    and tire.odometer == audit.entered_odometers.get(wheel.vehicle)
     and tire.work == audit.fleet.tires.get(serial)?.work_after()
     and tire.new_work.is_empty()
     and not tire.needs_measuring
     and if audit.fleet.tires.get(serial) is some(before) {
-      tire.tread == min(reading.tread, before.latest_tread())
+      tire.tread == min(reading.tread, before.tread_before_reading())
         and tire.note == before.note
         and keeps_the_better_reading(before, tire, reading.serial)
     } else {
@@ -223,7 +224,8 @@ spec fn keeps_the_better_reading(before: Tire, after: Tire, pattern: Pattern) ->
 // Each vehicle has the odometer that was entered, or else its reading as it was.
 spec fn keeps_the_odometers(fleet: Fleet, audit: Audit) -> Bool {
   every name, _ in audit.fleet.vehicles {
-    fleet.odometers.get(name) == (audit.odometers.get(name) else audit.fleet.last_odometer(name))
+    fleet.kept_odometers.get(name)
+      == (audit.entered_odometers.get(name) else audit.fleet.last_odometer(name))
   }
 }
 
@@ -249,7 +251,7 @@ fn corrected(audit: Audit) -> Fleet {
   }
 
   var fleet = audit.fleet
-  fleet.keep_odometers(audit.odometers)
+  fleet.keep_odometers(audit.entered_odometers)
   fleet.file_work()
   fleet.vacate(Set.of(audit.findings.keys()))
   for wheel, serial in audit.confirmed {
@@ -298,8 +300,8 @@ pub fn as_found(audit: Audit, wheel: Wheel, serial: Serial, reading: Reading) ->
     size: reading.size,
     place: :fitted(wheel),
     // Tread that seems to have grown is measuring error, which mustn't add up over audits.
-    tread: min(reading.tread, before?.latest_tread() else reading.tread),
-    odometer: audit.odometers.get(wheel.vehicle),
+    tread: min(reading.tread, before?.tread_before_reading() else reading.tread),
+    odometer: audit.entered_odometers.get(wheel.vehicle),
     work: before?.work_after(),
     new_work: [],
     needs_measuring: false,
@@ -442,7 +444,7 @@ pub proof fn the_list_agrees_with_the_records(
   claim if identify.identify(audit) returns verdicts
       and close(audit, date, limits) returns some(report) {
     report.fleet.tire_at(wheel) is some(tire)
-      and mounted.depth_at(audit, verdicts, wheel) == tire.latest_tread().units
+      and mounted.depth_at(audit, verdicts, wheel) == tire.tread_before_reading().units
   }
 
   if identify.identify(audit) returns verdicts and close(audit, date, limits) returns some(report) {

@@ -174,7 +174,7 @@ test "the corrected records agree with what was found, and can be exported" (set
   fleet = closed(audit)
   imported = sheet.read_records(sheet.write_records(fleet))
   expect imported.vehicles == fleet.vehicles and imported.tires == fleet.tires
-  expect imported.odometers.is_empty()
+  expect imported.kept_odometers.is_empty()
   for at, finding in audit.findings {
     if finding is :tire(found) and fleet.tire_at(at) is some(tire) { expect tire.fits(found) }
   }
@@ -223,13 +223,13 @@ test "however much work an audit records, the next starts from the last thing do
 
   var audit = audit_of([tire], [])
   exported = sheet.read_records(sheet.write_records(audit.fleet))
-  expect exported.tires["A1"].latest_tread().units == 10 * (after else before)
+  expect exported.tires["A1"].tread_before_reading().units == 10 * (after else before)
 
   audit.enter(wheel("T1 1L"), found.map(tread => :tire(reading("A1", regroove(tread).tread))))
   report = close(audit, today, Limits {})
   expect (report is none) == ((found else 0) > before)
   if report?.fleet.tires.get("A1") is some(next) {
-    expect next.latest_tread().units == 10 * (after else (found else before))
+    expect next.tread_before_reading().units == 10 * (after else (found else before))
     expect next.tread.units == 10 * (found else 6)
   }
 }

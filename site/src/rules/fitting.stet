@@ -110,7 +110,7 @@ pub fn mark_fitted(edit audit: Audit, change: Change) {
         }))
 
   claim identical(audit.fleet.vehicles, before.vehicles)
-  claim identical(audit.fleet.odometers, before.odometers)
+  claim identical(audit.fleet.kept_odometers, before.kept_odometers)
   claim audit.fleet.remembers_the_tags_of(before)
 
   // An open audit keeps what it has found and confirmed.

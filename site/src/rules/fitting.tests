@@ -126,8 +126,8 @@ test "the next audit keeps its readings and confirmations, and both tires their 
     Tire { ..spare_on_wheel(), new_work, note: "Plugged" },
   ]
 
-  expect (after.findings, after.odometers, after.confirmed)
-    == (audit.findings, audit.odometers, audit.confirmed)
+  expect (after.findings, after.entered_odometers, after.confirmed)
+    == (audit.findings, audit.entered_odometers, audit.confirmed)
 }
 
 test "a spare that's in a tie, or is read in full and sent back, isn't fitted" {

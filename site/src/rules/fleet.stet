@@ -28,7 +28,7 @@ pub type Fleet {
   pub readonly vehicles: Map<Name, Vehicle> = Map(),
   pub readonly tires: Map<Serial, Tire> = Map(),
   // What each vehicle showed when the last audit closed. Its tires may all be from before that.
-  pub readonly odometers: Map<Name, Odometer> = Map(),
+  pub readonly kept_odometers: Map<Name, Odometer> = Map(),
   // A tire may still bear its tag after the record has been renamed or removed.
   retired_tags: Set<Serial> = Set(),
 }
@@ -47,7 +47,7 @@ pub type Fleet {
     if tire.place is :fitted(wheel) { is_on(@vehicles, wheel) }
   }
 
-pub Fleet is Json
+pub Fleet is Json { kept_odometers as "odometers" }
 
 pub fn Fleet.new() -> Fleet { Fleet {} }
 
@@ -148,33 +148,26 @@ pub fn Fleet.allows(self, tire: Tire, reading: Reading) -> Bool {
 
 // A vehicle's last recorded reading. Until an audit has kept one, it's its tires' highest.
 pub fn Fleet.last_odometer(self, name: Str) -> Odometer? {
-  claim if @odometers.get(name) is some(kept) { result == kept }
-  claim @odometers.has(name) or every _, tire in @tires {
+  claim if @kept_odometers.get(name) is some(kept) { result == kept }
+  claim @kept_odometers.has(name) or every _, tire in @tires {
     if tire.wheel()?.vehicle == name and tire.odometer is some(reading) {
       result is some(last) and reading <= last
     }
   }
 
-  claim @odometers.has(name)
+  claim @kept_odometers.has(name)
     or result is none
     or any _, tire in @tires { tire.wheel()?.vehicle == name and tire.odometer == result }
 
-  if @odometers.get(name) is some(kept) { return kept }
-  var highest: Odometer? = none
-  for _, tire in @tires {
-    if tire.place is :fitted(wheel) and wheel.vehicle == name and tire.odometer is some(reading) {
-      highest = max(reading, highest else 0)
-    }
-  }
-
-  highest
+  if @kept_odometers.get(name) is some(kept) { return kept }
+  @tire_odometers(name).max()
 }
 
 // Keeps each vehicle's reading: the one that was entered, even a lower one, or else its last.
 pub fn Fleet.keep_odometers(edit self, entered: Map<Name, Odometer>) {
-  claim identical(self, Fleet { ..old self, odometers: @odometers })
+  claim identical(self, Fleet { ..old self, kept_odometers: @kept_odometers })
   claim every name, _ in @vehicles {
-    @odometers.get(name) == (entered.get(name) else old @last_odometer(name))
+    @kept_odometers.get(name) == (entered.get(name) else old @last_odometer(name))
   }
 
   var kept = Map<Name, Odometer>()
@@ -182,12 +175,12 @@ pub fn Fleet.keep_odometers(edit self, entered: Map<Name, Odometer>) {
     if (entered.get(name) else @last_odometer(name)) is some(reading) { kept[name] = reading }
   }
 
-  @odometers = kept
+  @kept_odometers = kept
 }
 
-// The odometer reading since which another tire may have been on a wheel. The vehicle's last is too
-// late, since an audit may have skipped this wheel.
-pub fn Fleet.last_seen_at(self, wheel: Wheel) -> Odometer? {
+// The odometer reading since which nobody has seen a wheel, so that another tire may have been on
+// it. The vehicle's last reading is too late, since an audit may have skipped this wheel.
+pub fn Fleet.unseen_since(self, wheel: Wheel) -> Odometer? {
   @tire_at(wheel)?.odometer else @lowest_odometer(wheel.vehicle)
 }
 
@@ -201,18 +194,28 @@ fn Fleet.lowest_odometer(self, name: Str) -> Odometer? {
   claim result is none
     or any _, tire in @tires { tire.wheel()?.vehicle == name and tire.odometer == result }
 
-  var lowest: Odometer? = none
+  @tire_odometers(name).min()
+}
+
+// The readings at which the tires on a vehicle were last measured.
+fn Fleet.tire_odometers(self, name: Str) -> List<Odometer> {
+  claim every reading: Odometer {
+    result.has(reading)
+      == any _, tire in @tires { tire.wheel()?.vehicle == name and tire.odometer == reading }
+  }
+
+  var readings = List<Odometer>()
   for _, tire in @tires {
     if tire.place is :fitted(wheel) and wheel.vehicle == name and tire.odometer is some(reading) {
-      lowest = min(reading, lowest else reading)
+      readings.push(reading)
     }
   }
 
-  lowest
+  readings
 }
 
 pub fn Fleet.add_vehicle(edit self, vehicle: Vehicle) {
-  claim identical(@tires, old @tires) and identical(@odometers, old @odometers)
+  claim identical(@tires, old @tires) and identical(@kept_odometers, old @kept_odometers)
   claim @remembers_the_tags_of(old self)
   claim fails == old @vehicles.has(vehicle.name)
   claim if succeeds { @vehicles.get(vehicle.name) == vehicle }
@@ -225,7 +228,7 @@ pub fn Fleet.add_vehicle(edit self, vehicle: Vehicle) {
 // A vehicle that leaves the fleet takes its tires and its odometer reading with it.
 pub fn Fleet.remove_vehicle(edit self, name: Str) {
   claim every other: Name {
-    @odometers.get(other) == if other == name { none } else { old @odometers.get(other) }
+    @kept_odometers.get(other) == if other == name { none } else { old @kept_odometers.get(other) }
   }
 
   claim every other: Name {
@@ -252,7 +255,7 @@ pub fn Fleet.remove_vehicle(edit self, name: Str) {
 
   @retired_tags = retired
   @vehicles.retain((other, _) => other != name)
-  @odometers.retain((other, _) => other != name)
+  @kept_odometers.retain((other, _) => other != name)
   @tires.retain((_, tire) => tire.wheel()?.vehicle != name)
 }
 
@@ -262,7 +265,7 @@ pub fn Fleet.save_tire(edit self, tire: Tire, replacing: Tire? = none) {
 
   // No record is overwritten by someone who hasn't seen it as it stands.
   claim every serial, other in old @tires { other == replacing or @tires.get(serial) == other }
-  claim identical(@vehicles, old @vehicles) and identical(@odometers, old @odometers)
+  claim identical(@vehicles, old @vehicles) and identical(@kept_odometers, old @kept_odometers)
   claim @remembers_the_tags_of(old self)
   claim every serial, _ in @tires { serial == tire.serial or (old @tires).has(serial) }
   claim if succeeds and replacing is some(seen) {
@@ -295,7 +298,7 @@ pub fn Fleet.save_tire(edit self, tire: Tire, replacing: Tire? = none) {
 // Nor is a record removed by someone who hasn't seen it as it stands.
 pub fn Fleet.remove_tire(edit self, seen: Tire) {
   claim succeeds == (old @tires.get(seen.serial) == seen)
-  claim identical(@odometers, old @odometers)
+  claim identical(@kept_odometers, old @kept_odometers)
   claim @remembers_the_tags_of(old self)
   claim every serial: Serial {
     @tires.get(serial) == if old @tires.get(serial) == seen { none } else { old @tires.get(serial) }
@@ -309,7 +312,7 @@ pub fn Fleet.remove_tire(edit self, seen: Tire) {
 // Marks every tire that's on one of these wheels as missing from it.
 pub fn Fleet.vacate(edit self, wheels: Set<Wheel>) {
   claim @remembers_the_tags_of(old self)
-  claim identical(@vehicles, old @vehicles) and identical(@odometers, old @odometers)
+  claim identical(@vehicles, old @vehicles) and identical(@kept_odometers, old @kept_odometers)
   claim every serial, _ in @tires { (old @tires).has(serial) }
   claim every serial, tire in old @tires {
     @tires.get(serial)
@@ -327,7 +330,7 @@ pub fn Fleet.vacate(edit self, wheels: Set<Wheel>) {
 
 pub fn Fleet.file_work(edit self) {
   claim @remembers_the_tags_of(old self)
-  claim identical(@vehicles, old @vehicles) and identical(@odometers, old @odometers)
+  claim identical(@vehicles, old @vehicles) and identical(@kept_odometers, old @kept_odometers)
   claim every serial, _ in @tires { (old @tires).has(serial) }
   claim every serial, tire in old @tires { @tires.get(serial) == tire.with_work_filed() }
 

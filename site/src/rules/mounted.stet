@@ -105,7 +105,8 @@ pub spec fn depth_at(audit: Audit, verdicts: Map<Wheel, Verdict>, wheel: Wheel) 
     settled = audit.confirmed.get(wheel) else in_place_at(audit, verdicts, wheel)
     serial = settled else return reading.tread.units
     tire = audit.fleet.tires.get(serial) else return reading.tread.units
-    return tire.work_after()?.tread.units else min(reading.tread.units, tire.latest_tread().units)
+    return tire.work_after()?.tread.units
+      else min(reading.tread.units, tire.tread_before_reading().units)
   }
 
   tire = try audit.fleet.tire_at(wheel)
@@ -113,9 +114,10 @@ pub spec fn depth_at(audit: Audit, verdicts: Map<Wheel, Verdict>, wheel: Wheel) 
     return none
   }
 
-  latest = audit.odometers.get(wheel.vehicle) else audit.fleet.last_odometer(wheel.vehicle)
+  latest = audit.entered_odometers.get(wheel.vehicle) else audit.fleet.last_odometer(wheel.vehicle)
   km = if latest is some(now) and tire.odometer is some(then) { max(now - then, 0) } else { 0 }
-  tire.work_after()?.tread.units else max(tire.latest_tread().units - km * axle.wear / 100_000, 0)
+  tire.work_after()?.tread.units
+    else max(tire.tread_before_reading().units - km * axle.wear / 100_000, 0)
 }
 
 spec fn in_place_at(audit: Audit, verdicts: Map<Wheel, Verdict>, wheel: Wheel) -> Serial? {
@@ -147,7 +149,7 @@ fn as_read(
     ..unsettled,
     serial,
     read_as: found.read_as,
-    depth: found.latest_tread(),
+    depth: found.tread_after_all_work(),
     rate: faster_own_rate(audit, wheel, axle, found) else usual_rate(axle),
   }
 }
@@ -159,10 +161,11 @@ fn settled_serial(audit: Audit, wheel: Wheel, verdict: read Verdict?) -> Serial?
   if audit.fleet.tires.get(serial)?.place == :fitted(wheel) { serial } else { none }
 }
 
+// A tire's own wear is judged as its identity is, so only by an odometer that was entered.
 fn faster_own_rate(audit: Audit, wheel: Wheel, axle: Axle, found: Tire) -> Rate? {
   before = try audit.fleet.tires.get(found.serial)
   if before.place != :fitted(wheel) or before.has_work() { return none }
-  km = try audit.distance_since(wheel.vehicle, before.odometer)
+  km = try audit.distance_for_identifying(wheel.vehicle, before.odometer)
   tenths = before.tread.units - found.tread.units
   is_faster = tenths * 100_000 > axle.wear * km
   if km >= shortest_telling_run and is_faster { Rate { tenths, km } } else { none }
@@ -171,18 +174,21 @@ fn faster_own_rate(audit: Audit, wheel: Wheel, axle: Axle, found: Tire) -> Rate?
 fn as_recorded(audit: Audit, wheel: Wheel, axle: Axle) -> Mounted? {
   tire = try audit.fleet.tire_at(wheel)
   if audit.wheel_confirmed_for(tire.serial) is not none { return none }
-  distance = audit.known_distance_since(wheel.vehicle, tire.odometer) else 0
-  last_known: Millimeters = tire.latest_tread()
+  distance = audit.distance_for_estimating(wheel.vehicle, tire.odometer) else 0
+
+  // Work that came after this audit's measurement is too recent to have worn.
+  is_estimated = tire.work_after() is none
+  wear: Millimeters = if is_estimated { plausibility.usual_wear(axle, distance) } else { 0 }
+  last_known: Millimeters = tire.tread_after_all_work()
   Mounted {
     wheel,
     axle,
     serial: tire.serial,
     read_as: tire.read_as,
     size: tire.size,
-    depth: tire.work_after()?.tread
-      else max(last_known - plausibility.usual_wear(axle, distance), 0),
+    depth: max(last_known - wear, 0),
     is_read: false,
-    is_estimated: tire.work_after() is none,
+    is_estimated,
     rate: usual_rate(axle),
   }
 }

@@ -48,7 +48,7 @@ pub fn sighting(audit: Audit, wheel: Wheel, reading: Reading) -> Sighting {
   Sighting {
     wheel,
     reading,
-    wear: wear_at(audit, wheel, audit.fleet.last_seen_at(wheel)),
+    wear: wear_at(audit, wheel, audit.fleet.unseen_since(wheel)),
     owner: audit.fleet.owner_of(reading.serial),
   }
 }
@@ -76,7 +76,10 @@ pub fn usual_wear(axle: Axle, distance: Odometer) -> Millimeters {
 }
 
 fn wear_at(audit: Audit, wheel: Wheel, since: Odometer?) -> Millimeters? {
-  usual_wear(try audit.fleet.axle_of(wheel), try audit.distance_since(wheel.vehicle, since))
+  usual_wear(
+    try audit.fleet.axle_of(wheel),
+    try audit.distance_for_identifying(wheel.vehicle, since),
+  )
 }
 
 // Nobody knows when an unlogged move was made, so the wear lies between that of the old position
@@ -101,7 +104,7 @@ fn expected_wear(audit: Audit, tire: Tire, sighting: Sighting) -> Span? {
 // The tread that the tire should have by now, if it's the one that was sighted.
 pub fn expected_tread(audit: Audit, tire: Tire, sighting: Sighting) -> Span? {
   wear = try expected_wear(audit, tire, sighting)
-  start: Millimeters = tire.latest_tread()
+  start: Millimeters = tire.tread_before_reading()
   Span { low: max(start - wear.high, 0), high: max(start - wear.low, 0) }
 }
 
@@ -111,7 +114,7 @@ pub fn wear_doubt(audit: Audit, tire: Tire, sighting: Sighting) -> Size {
   miss = max(max(expected.low - found, found - expected.high), 0).units
 
   // Real wear strays from the usual rate by about a fifth, and the gauge adds its own error.
-  spread = measuring_error.units + (tire.latest_tread() - expected.low).units / 5
+  spread = measuring_error.units + (tire.tread_before_reading() - expected.low).units / 5
   min(5 * miss * miss / (spread * spread), most_wear_doubt)
 }
 

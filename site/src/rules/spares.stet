@@ -88,7 +88,7 @@ fn spare_of(tire: Tire) -> Spare {
     serial: tire.serial,
     read_as: tire.read_as,
     size: tire.size,
-    depth: tire.work_after()?.tread else tire.latest_tread(),
+    depth: tire.tread_after_all_work(),
     has_work: tire.has_work(),
   }
 }

@@ -118,8 +118,14 @@ pub fn Tire.with_work_filed(self) -> Tire {
   Tire { ..self, work: @work_after() else @work_before(), new_work: [] }
 }
 
-// The tread that the tire was wearing down from when the open audit measured it.
-pub fn Tire.latest_tread(self) -> Depth { @work_before()?.tread else @tread }
+// The tread that the tire was wearing down from when the open audit read it. A reading is judged
+// against this, so work that came after the reading is left out.
+pub fn Tire.tread_before_reading(self) -> Depth { @work_before()?.tread else @tread }
+
+// The tread that the last measurement or work of all left, with no wear taken off.
+pub fn Tire.tread_after_all_work(self) -> Depth {
+  @work_after()?.tread else @tread_before_reading()
+}
 
 // Counts the characters of a reading that the record bears out. It's none if the two disagree.
 pub fn Tire.characters_shared(self, pattern: Pattern) -> Size? {
@@ -132,7 +138,7 @@ pub fn Tire.agrees(self, pattern: Pattern) -> Bool { @characters_shared(pattern)
 // Says why a reading can't be of this tire, or none if it can.
 pub fn Tire.objection(self, reading: Reading) -> Objection? {
   if reading.size != @size { return :other_size }
-  if reading.tread > @latest_tread() + measuring_error { return :tread_grew }
+  if reading.tread > @tread_before_reading() + measuring_error { return :tread_grew }
   if @agrees(reading.serial) { none } else { :other_serial }
 }
 

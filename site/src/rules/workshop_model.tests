@@ -101,12 +101,12 @@ fn is_untouched(tire: Tire) -> Bool { tire.work is none and tire.new_work.is_emp
 
 fn entry_at(audit: Audit, verdicts: Map<vehicle.Wheel, Verdict>, at: Position) -> Entry? {
   here = wheel(at.label)
-  run = max((audit.odometers.get(here.vehicle) else 0) - 100_000, 0)
+  run = max((audit.entered_odometers.get(here.vehicle) else 0) - 100_000, 0)
   var entry = Entry { at, name: "", size: "", depth: 0, is_read: true, worn: at.wear, km: 100_000 }
   if not audit.findings.has(here) {
     tire = try audit.fleet.tires.values().first_where(it => it.place == :fitted(here))
     if audit.confirmed.values().has(tire.serial) { return none }
-    latest = audit.odometers.get(here.vehicle) else audit.fleet.odometers[here.vehicle]
+    latest = audit.entered_odometers.get(here.vehicle) else audit.fleet.kept_odometers[here.vehicle]
     estimate = max(last_known(tire) - max(latest - 100_000, 0) * at.wear / 100_000, 0)
     depth = last_work(tire, :after) else estimate
     name = if last_work(tire, :after) is none { "{tire.serial} estimated" } else { tire.serial }

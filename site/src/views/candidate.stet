@@ -49,7 +49,7 @@ pub view Wear(tire: Tire, sighting: Sighting) {
   found = sighting.reading.tread
 
   <div class="wear">
-    <Gauge before={tire.latest_tread()} expected={expected} found={found}/>
+    <Gauge before={tire.tread_before_reading()} expected={expected} found={found}/>
     <small>
       if tire.work_before() is some(work) { {words.work(work)} } else { "Was {tire.tread} mm" }
       if expected is some(span) {

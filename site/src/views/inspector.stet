@@ -55,7 +55,7 @@ pub view Inspector(wheel: Wheel) {
         }
       </p>
     </header>
-    if not state.audit.odometers.has(wheel.vehicle) {
+    if not state.audit.entered_odometers.has(wheel.vehicle) {
       <small class="reminder">
         <button class="link" on.click={Window.focus("odometer")}>"Enter the odometer"</button>
         " so that wear can help to identify the tires."

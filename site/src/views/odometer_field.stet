@@ -57,9 +57,9 @@ pub view OdometerField(vehicle: Name) {
 fn distance_note(vehicle: Name) -> Text {
   last =
     state.fleet.last_odometer(vehicle) else return "No earlier reading, so wear can't be judged."
-  if state.audit.distance_since(vehicle, last) is some(distance) {
+  if state.audit.distance_for_identifying(vehicle, last) is some(distance) {
     "{distance.with_commas()} km since the last record"
-  } else if state.audit.odometers.has(vehicle) {
+  } else if state.audit.entered_odometers.has(vehicle) {
     "Below the recorded {last.with_commas()} km, so wear isn't judged."
   } else {
     "Last recorded at {last.with_commas()} km"

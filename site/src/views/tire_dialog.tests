@@ -1,7 +1,9 @@
 import test_tabs { BrowserTab, css, open_tab }
 import ../rules/helpers { audit_of, fitted, three_tires }
 import ../rules/tire { Work }
-import ../page_tests/steps { close_audit, edit_record, open_wheel, read_at, record_row, status_at, tab_with }
+import ../page_tests/steps {
+  close_audit, edit_record, open_wheel, read_at, record_row, status_at, tab_with,
+}
 
 with test_tabs
 
