@@ -84,7 +84,7 @@ fn report_on(audit: Audit, verdicts: Map<Wheel, Verdict>, date: time.Date) -> Re
   claim if result is some(report) {
     every wheel, _ in audit.findings {
       every serial: Serial {
-        if is_found_at(audit, serial, wheel) {
+        if ends_up_at(audit, serial, wheel) {
           is_recorded_as_found(report.fleet, audit, serial, wheel)
         }
       }
@@ -160,7 +160,7 @@ fn report_on(audit: Audit, verdicts: Map<Wheel, Verdict>, date: time.Date) -> Re
     invariant identical(settled.fleet, audit.fleet)
     invariant identical(settled.findings, audit.findings)
     invariant identical(settled.entered_odometers, audit.entered_odometers)
-    invariant every at, serial in settled.confirmed { is_found_at(audit, serial, at) }
+    invariant every at, serial in settled.confirmed { ends_up_at(audit, serial, at) }
     invariant every at, _ in audit.confirmed { settled.confirmed.has(at) }
     invariant every at, done in verdicts {
       _rest.has(at) or (is_settled(audit, at, done) and settled.confirmed.has(at))
@@ -184,13 +184,13 @@ fn report_on(audit: Audit, verdicts: Map<Wheel, Verdict>, date: time.Date) -> Re
 }
 
 // In an audit that can close, a tire that wasn't confirmed is the one on record at its wheel.
-spec fn is_found_at(audit: Audit, serial: Serial, wheel: Wheel) -> Bool {
+spec fn ends_up_at(audit: Audit, serial: Serial, wheel: Wheel) -> Bool {
   if audit.confirmed.get(wheel) is some(confirmed) { return confirmed == serial }
   audit.reading_at(wheel) is not none and audit.fleet.tires.get(serial)?.place == :fitted(wheel)
 }
 
 spec fn is_found(audit: Audit, serial: Serial) -> Bool {
-  any wheel, _ in audit.findings { is_found_at(audit, serial, wheel) }
+  any wheel, _ in audit.findings { ends_up_at(audit, serial, wheel) }
 }
 
 // The next audit starts from today's tread and odometer, with any earlier work used up.
@@ -366,26 +366,26 @@ pub proof fn the_report_lists_what_was_not_found(audit: Audit, date: time.Date, 
   if identify.identify(audit) returns verdicts and close(audit, date, limits) returns some(report) {
     prove every wheel, verdict in verdicts {
       every serial, _ in audit.fleet.tires {
-        is_found_at(audit, serial, wheel) == (verdict.identity() == :recorded(serial))
+        ends_up_at(audit, serial, wheel) == (verdict.identity() == :recorded(serial))
       }
     }
 
     // The prover can do without this, but only after a long search.
     prove every wheel, _ in audit.findings {
       every serial, _ in audit.fleet.tires {
-        if is_found_at(audit, serial, wheel) {
+        if ends_up_at(audit, serial, wheel) {
           verdicts.get(wheel) is some(verdict) and verdict.identity() == :recorded(serial)
         }
       }
     }
 
     prove every serial, _ in audit.fleet.tires {
-      is_found(audit, serial) == moves.may_be_in_view(audit, verdicts, serial)
+      is_found(audit, serial) == moves.is_accounted_for(audit, verdicts, serial)
     }
 
     // A tire that's new to the records was confirmed at a wheel, so it isn't missing.
     prove every wheel, serial in audit.confirmed {
-      is_found_at(audit, serial, wheel) and report.fleet.tires.get(serial)?.place == :fitted(wheel)
+      ends_up_at(audit, serial, wheel) and report.fleet.tires.get(serial)?.place == :fitted(wheel)
     }
 
     prove every serial, tire in report.fleet.tires {
@@ -451,7 +451,7 @@ pub proof fn the_list_agrees_with_the_records(
     if verdicts.get(wheel) is some(verdict) {
       prove is_settled(audit, wheel, verdict)
       if (audit.confirmed.get(wheel) else audit.fleet.tire_at(wheel)?.serial) is some(serial) {
-        prove is_found_at(audit, serial, wheel)
+        prove ends_up_at(audit, serial, wheel)
         prove is_recorded_as_found(report.fleet, audit, serial, wheel)
         prove report.fleet.tire_at(wheel) == report.fleet.tires.get(serial)
       }

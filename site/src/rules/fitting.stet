@@ -1,9 +1,9 @@
 // Corrects the records once the workshop has fitted a spare from a closed report's list.
 import ./audit { Audit }
+import ./finds
 import ./fleet { Fleet }
 import ./identify { Verdict }
-import ./removal
-import ./serial { Pattern, Serial }
+import ./serial { Serial }
 import ./spares { Change }
 import ./tire { Tire }
 import ./vehicle { Wheel }
@@ -81,7 +81,7 @@ pub fn mark_fitted(edit audit: Audit, change: Change) {
   spec has_fitted = succeeds and not is_fitted(before, change)
   claim if has_fitted and change.spare is some(spare) {
     every at, verdict in identify.identify(old audit) {
-      at == wheel or not removal.is_found_at(old audit, at, verdict, spare.serial)
+      at == wheel or not finds.may_be_at(old audit, at, verdict, spare.serial)
     }
   }
 
@@ -138,18 +138,10 @@ pub fn mark_fitted(edit audit: Audit, change: Change) {
 fn check_readings(audit: Audit, serial: Serial, wheel: Wheel) {
   claim succeeds == is_free_to_fit(audit, serial, wheel)
 
-  verdicts = identify.identify(audit)
-  for at, verdict in verdicts {
-    invariant every done, judged in verdicts {
-      _rest.has(done) or done == wheel or not removal.is_found_at(audit, done, judged, serial)
-    }
-
-    is_read_in_full = audit.reading_at(at) is some(reading)
-      and audit.fleet.tires.get(serial) is some(spare)
-      and audit.fleet.is_read_in_full(spare, reading.serial)
-    if at != wheel and (is_read_in_full or verdict.identities().has(:recorded(serial))) {
-      fail Refusal.found_elsewhere(serial, at)
-    }
+  spare = audit.fleet.tires.get(serial) else panic("the records were checked first")
+  found = finds.locate(audit, identify.identify(audit), [spare])
+  if found.first_where(find => find.wheel != wheel) is some(find) {
+    fail Refusal.found_elsewhere(serial, find.wheel)
   }
 
   if not audit.findings.has(wheel) or audit.confirmed.get(wheel) == serial { return }
@@ -161,7 +153,7 @@ fn check_readings(audit: Audit, serial: Serial, wheel: Wheel) {
 spec fn is_free_to_fit(audit: Audit, serial: Serial, wheel: Wheel) -> Bool {
   (not audit.findings.has(wheel) or is_known_at(audit, wheel, serial))
     and every at, verdict in identify.identify(audit) {
-      at == wheel or not removal.is_found_at(audit, at, verdict, serial)
+      at == wheel or not finds.may_be_at(audit, at, verdict, serial)
     }
 }
 
@@ -173,24 +165,12 @@ fn after_the_press(audit: Audit, change: Change) -> Audit {
       fleet.owner_of(reading.serial) == before.owner_of(reading.serial)
     }
   } by {
-    if audit.reading_at(at) is some(reading) { the_owner_stays(before, fleet, reading.serial) }
+    if audit.reading_at(at) is some(reading) { fleet.keeps_the_owner(before, reading.serial) }
   }
 
   var after = copy audit
   after.change_records(fleet)
   after
-}
-
-// Whose a whole serial is doesn't depend on where the tires are.
-proof fn the_owner_stays(before: Fleet, after: Fleet, pattern: Pattern) {
-  require every serial, _ in after.tires { before.tires.has(serial) }
-  require every serial, tire in before.tires {
-    after.tires.get(serial) is some(moved) and moved.read_as == tire.read_as
-  }
-
-  claim after.owner_of(pattern) == before.owner_of(pattern)
-
-  prove after.tires.has(pattern) == before.tires.has(pattern)
 }
 
 // The tire is confirmed at this wheel, or a whole serial that's its alone was read there.

@@ -128,6 +128,22 @@ pub fn Fleet.owner_of(self, pattern: Pattern) -> Serial? {
   owner
 }
 
+// A whole serial is still the same tire's after tires have moved or left, so long as none that it
+// could name has left.
+pub proof fn Fleet.keeps_the_owner(self, before: Fleet, pattern: Pattern) {
+  require every serial, tire in @tires {
+    before.tires.get(serial) is some(earlier) and earlier.read_as == tire.read_as
+  }
+
+  require every serial, tire in before.tires {
+    if before.is_read_in_full(tire, pattern) { @tires.has(serial) }
+  }
+
+  claim @owner_of(pattern) == before.owner_of(pattern)
+
+  prove @tires.has(pattern) == before.tires.has(pattern)
+}
+
 // Whether a reading can be of this tire, given what else is on record.
 pub fn Fleet.allows(self, tire: Tire, reading: Reading) -> Bool {
   claim if result { tire.fits(reading) }

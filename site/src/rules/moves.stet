@@ -129,19 +129,22 @@ pub fn unaccounted(audit: Audit, verdicts: Map<Wheel, Verdict>) -> List<Tire> {
   claim every serial, tire in audit.fleet.tires {
     is_absent =
       tire.place is :missing(_) or (tire.place is :fitted(wheel) and audit.findings.has(wheel))
-    result.has(tire) == (is_absent and not may_be_in_view(audit, verdicts, serial))
+    result.has(tire) == (is_absent and not is_accounted_for(audit, verdicts, serial))
   }
 
-  in_view = serials_in_view(audit, verdicts)
-  audit.fleet.tires.values().filter(tire => is_sought(audit, tire) and not in_view.has(tire.serial))
+  accounted = serials_accounted_for(audit, verdicts)
+  audit.fleet.tires.values()
+    .filter(tire => is_sought(audit, tire) and not accounted.has(tire.serial))
 }
 
-// The tire is named or offered at some wheel, or was read in full at one that needs a recheck.
-pub spec fn may_be_in_view(audit: Audit, verdicts: Map<Wheel, Verdict>, serial: Serial) -> Bool {
-  any wheel, verdict in verdicts { may_be_at(audit, wheel, verdict, serial) }
+pub spec fn is_accounted_for(audit: Audit, verdicts: Map<Wheel, Verdict>, serial: Serial) -> Bool {
+  any wheel, verdict in verdicts { accounts_for(audit, wheel, verdict, serial) }
 }
 
-spec fn may_be_at(audit: Audit, wheel: Wheel, verdict: Verdict, serial: Serial) -> Bool {
+// The tire is named or offered at this wheel, or was read in full there and needs a recheck. This
+// is narrower than `finds.may_be_at`: a whole serial that two tags keep accounts for neither, since
+// at least one of them is still missing.
+spec fn accounts_for(audit: Audit, wheel: Wheel, verdict: Verdict, serial: Serial) -> Bool {
   match verdict {
     :confirmed(identity) | :suggested(identity) => identity == :recorded(serial)
     :undecided(choices) => choices.has(:recorded(serial))
@@ -150,40 +153,40 @@ spec fn may_be_at(audit: Audit, wheel: Wheel, verdict: Verdict, serial: Serial) 
   }
 }
 
-pub fn serials_in_view(audit: Audit, verdicts: Map<Wheel, Verdict>) -> Set<Text> {
+fn serials_accounted_for(audit: Audit, verdicts: Map<Wheel, Verdict>) -> Set<Text> {
   claim every serial: Serial {
-    result.has(serial) == may_be_in_view(audit, verdicts, serial)
+    result.has(serial) == is_accounted_for(audit, verdicts, serial)
   }
 
-  var in_view = Set<Text>()
+  var accounted = Set<Text>()
   for wheel, verdict in verdicts {
     invariant every serial: Serial {
-      in_view.has(serial)
-        == any at, done in verdicts { not _rest.has(at) and may_be_at(audit, at, done, serial) }
+      accounted.has(serial)
+        == any at, done in verdicts { not _rest.has(at) and accounts_for(audit, at, done, serial) }
     }
 
-    spec before = in_view
+    spec before = accounted
     identities = verdict.identities()
     for index, identity in identities {
       invariant every serial: Serial {
-        in_view.has(serial) == (before.has(serial) or identities[..index].has(:recorded(serial)))
+        accounted.has(serial) == (before.has(serial) or identities[..index].has(:recorded(serial)))
       }
 
-      if identity is :recorded(serial) { in_view.add(serial) }
+      if identity is :recorded(serial) { accounted.add(serial) }
     }
 
     if verdict is :recheck(_)
         and audit.reading_at(wheel) is some(reading)
         and audit.fleet.owner_of(reading.serial) is some(owner) {
-      in_view.add(owner)
+      accounted.add(owner)
     }
 
     prove every serial: Serial {
-      in_view.has(serial) == (before.has(serial) or may_be_at(audit, wheel, verdict, serial))
+      accounted.has(serial) == (before.has(serial) or accounts_for(audit, wheel, verdict, serial))
     }
   }
 
-  in_view
+  accounted
 }
 
 // An audit can't miss a tire that's in the store, or on a wheel that nobody has looked at.

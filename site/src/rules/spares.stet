@@ -1,11 +1,10 @@
 // Proposes a tire from the store for each wheel that needs changing now.
 import json { Json }
 import ./audit { Audit }
-import ./fleet { Fleet }
+import ./finds
 import ./identify { Verdict }
 import ./limits { Limits }
 import ./mounted { Mounted }
-import ./moves
 import ./serial { Pattern, Serial }
 import ./tire { Depth, Tire, TireSize }
 import ./vehicle { Wheel }
@@ -25,58 +24,12 @@ pub fn in_store(audit: Audit, verdicts: Map<Wheel, Verdict>) -> List<Spare> {
         and tire.place is :in_store
         and not tire.needs_measuring
         and spare == spare_of(tire)
-        and not may_be_on_a_wheel(audit, verdicts, tire))
+        and not finds.may_be_on_a_wheel(audit, verdicts, tire.serial))
   }
 
-  in_view = moves.serials_in_view(audit, verdicts)
-  read = serials_read(audit)
-  prove every _, tire in audit.fleet.tires {
-    may_be_on_a_wheel(audit, verdicts, tire)
-      == (in_view.has(tire.serial) or is_among(read, audit.fleet, tire))
-  } by {
-    prove is_among(read, audit.fleet, tire) == is_read_at_a_wheel(audit, tire)
-  }
-
-  audit.fleet.tires.values()
-    .filter(
-      tire => tire.place is :in_store
-        and not tire.needs_measuring
-        and not in_view.has(tire.serial)
-        and not is_among(read, audit.fleet, tire)
-    )
-    .map(spare_of)
-}
-
-fn serials_read(audit: Audit) -> Set<Pattern> {
-  claim every pattern: Pattern {
-    result.has(pattern) == any _, finding in audit.findings {
-      finding is :tire(reading) and reading.serial == pattern
-    }
-  }
-
-  var read = Set<Pattern>()
-  for _, finding in audit.findings {
-    if finding is :tire(reading) { read.add(reading.serial) }
-  }
-
-  read
-}
-
-fn is_among(read: Set<Pattern>, fleet: Fleet, tire: Tire) -> Bool {
-  read.has(tire.serial)
-    or (tire.read_as is some(kept) and read.has(kept) and fleet.is_read_in_full(tire, kept))
-}
-
-// The tire is confirmed, suggested, in a tie or read in full at some wheel.
-pub spec fn may_be_on_a_wheel(audit: Audit, verdicts: Map<Wheel, Verdict>, tire: Tire) -> Bool {
-  (any _, verdict in verdicts { verdict.identities().has(:recorded(tire.serial)) })
-    or is_read_at_a_wheel(audit, tire)
-}
-
-spec fn is_read_at_a_wheel(audit: Audit, tire: Tire) -> Bool {
-  any _, finding in audit.findings {
-    finding is :tire(reading) and audit.fleet.is_read_in_full(tire, reading.serial)
-  }
+  ready =
+    audit.fleet.tires.values().filter(tire => tire.place is :in_store and not tire.needs_measuring)
+  finds.on_no_wheel(audit, verdicts, ready).map(spare_of)
 }
 
 fn spare_of(tire: Tire) -> Spare {

@@ -1,6 +1,7 @@
 // The list for the workshop, of the tires that need changing.
 import json { Json }
 import ./audit { Audit }
+import ./finds
 import ./identify { Verdict }
 import ./limits { Limits }
 import ./mounted { Mounted }
@@ -95,16 +96,14 @@ pub proof fn every_spare_can_be_fetched(audit: Audit, limits: Limits) {
           and tire.place is :in_store
           and not tire.needs_measuring
           and audit.wheel_confirmed_for(spare.serial) is none
-          and not spares.may_be_on_a_wheel(audit, verdicts, tire)
+          and not finds.may_be_on_a_wheel(audit, verdicts, spare.serial)
       }
     }
   }
 
   if identify.identify(audit) returns verdicts {
     prove every wheel, serial in audit.confirmed {
-      if audit.fleet.tires.get(serial) is some(tire) {
-        spares.may_be_on_a_wheel(audit, verdicts, tire)
-      }
+      if audit.fleet.tires.has(serial) { finds.may_be_on_a_wheel(audit, verdicts, serial) }
     }
   }
 }

@@ -3,7 +3,8 @@ import icons { Icon }
 import unicode
 import widgets/dialog
 import widgets/toasts
-import ../rules/removal { Find }
+import ../rules/finds { Find }
+import ../rules/removal
 import ../rules/vehicle { Axle, Name, Vehicle, max_axles }
 import ../state
 import ./plan { Thumbnail }
