@@ -5,7 +5,7 @@ import time
 import extra/undo { History }
 import widgets/toasts
 import ./rules/audit { Audit, Finding, Identity }
-import ./rules/closing { Report, Status }
+import ./rules/closing { Report }
 import ./rules/fitting
 import ./rules/fleet { Fleet }
 import ./rules/identify
@@ -14,6 +14,7 @@ import ./rules/moves
 import ./rules/plausibility { Sighting }
 import ./rules/removal
 import ./rules/spares { Change }
+import ./rules/status { Status }
 import ./rules/tire { Odometer, Tire }
 import ./rules/vehicle { Name, Vehicle, Wheel }
 import ./rules/workshop
@@ -71,9 +72,9 @@ pub live unaccounted = moves.unaccounted(@audit, @verdicts)
 pub live workshop_list = workshop.draw_up(@audit, @verdicts, @limits)
 
 pub live statuses =
-  Map.of(@wheels, wheel => (wheel, closing.status(@audit, wheel, @verdicts.get(wheel))))
+  Map.of(@wheels, wheel => (wheel, status.at(@audit, wheel, @verdicts.get(wheel))))
 
-pub live open_count = @statuses.count((_, status) => status.holds_up_closing)
+pub live open_count = @statuses.count((_, it) => it.holds_up_closing)
 pub live can_close = @open_count == 0 and not @audit.findings.is_empty()
 
 pub fn status_at(wheel: Wheel) -> Status { @statuses.get(wheel) else :unchecked }

@@ -7,6 +7,7 @@ import ./identify { Verdict }
 import ./limits { Limits }
 import ./moves { Story }
 import ./serial { Pattern, Serial, agrees, is_tag, readable_count }
+import ./status { is_settled }
 import ./tire { Reading, Tire }
 import ./vehicle { Wheel }
 import ./workshop { WorkshopList }
@@ -21,38 +22,6 @@ pub data Report {
 }
 
 pub Report is Json
-
-// Where a wheel stands in the audit.
-pub table Status | label: Str    | holds_up_closing: Bool {
-  unchecked      | "Not checked" | false
-  in_place       | "In place"    | false
-  bare           | "No tire"     | false
-  moved          | "To confirm"  | true
-  confirmed      | "Confirmed"   | false
-  undecided      | "Your call"   | true
-  recheck        | "Recheck"     | true
-}
-
-pub fn status(audit: Audit, wheel: Wheel, verdict: Verdict?) -> Status {
-  // The page asks for the fitter's word at just the wheels that stop the closing.
-  claim result.holds_up_closing == (verdict is some(given) and not is_settled(audit, wheel, given))
-
-  known = verdict else return if audit.findings.has(wheel) { :bare } else { :unchecked }
-  match known {
-    :undecided(_) => :undecided
-    :recheck(_) => :recheck
-    _ if moves.move_to(audit, wheel, known) is none => :in_place
-    :confirmed(_) => :confirmed
-    :suggested(_) => :moved
-  }
-}
-
-// Either the fitter confirmed the tire, or it's the one on record there and nothing rivals it.
-spec fn is_settled(audit: Audit, wheel: Wheel, verdict: Verdict) -> Bool {
-  verdict is :confirmed(_)
-    or (verdict is :suggested(:recorded(serial))
-      and audit.fleet.tires.get(serial)?.place == :fitted(wheel))
-}
 
 pub fn close(audit: Audit, date: time.Date, limits: Limits) -> Report? {
   // The limits go into the workshop list, and change nothing else about closing.
@@ -167,8 +136,7 @@ fn report_on(audit: Audit, verdicts: Map<Wheel, Verdict>, date: time.Date) -> Re
     }
 
     if verdict is :confirmed(_) { continue }
-    :suggested(:recorded(serial)) = verdict else return none
-    if audit.fleet.tires.get(serial)?.place != :fitted(wheel) { return none }
+    serial = try verdict.tire_in_place(audit.fleet, wheel)
     settled.confirm(wheel, :recorded(serial)) catch _ {
       prove false  // This line can't be reached, so a settled audit isn't refused by a panic.
       panic("a suggestion keeps the rules")

@@ -129,8 +129,8 @@ const patterns: List<Text> = ["*", "A?", "*1", "B2", "N1"]
 // done.
 fn settle(edit audit: Audit) {
   loop {
-    open =
-      identify.identify(audit).filter((at, verdict) => status(audit, at, verdict).holds_up_closing)
+    open = identify.identify(audit)
+      .filter((at, verdict) => status.at(audit, at, verdict).holds_up_closing)
     at = open.keys().first() else return
     match open.get(at) {
       some(:suggested(identity)) => audit.confirm(at, identity)
@@ -265,7 +265,7 @@ test "a tire that stays put is in place at every audit, whatever is read of it e
   for glimpse in later {
     audit = Audit(sheet.read_records(sheet.write_records(closed(audit))))
     audit.enter(at, :tire(reading(as_read(glimpse), 14.2)))
-    expect status(audit, at, identify.identify(audit).get(at)) == :in_place
+    expect status.at(audit, at, identify.identify(audit).get(at)) == :in_place
   }
 
   expect closed(audit).tires.size == 1

@@ -3,6 +3,7 @@
 import ./accounts { Guess }
 import ./assignment { Option }
 import ./audit { Audit, Identity }
+import ./fleet { Fleet }
 import ./options {
   are_distinct, are_the_guesses, guess_of, free_tires, identity_of, open_sightings, rows_for,
 }
@@ -42,6 +43,12 @@ pub fn Verdict.identities(self) -> List<Identity> {
     :undecided(choices) => choices
     :recheck(_) => []
   }
+}
+
+// The tire that a verdict names, if the records have it at that very wheel.
+pub fn Verdict.tire_in_place(self, fleet: Fleet, wheel: Wheel) -> Serial? {
+  :recorded(serial) = try @identity() else return none
+  if fleet.tires.get(serial)?.place == :fitted(wheel) { serial } else { none }
 }
 
 spec fn Verdict.offers(self, serial: Serial) -> Bool { @identities().has(:recorded(serial)) }

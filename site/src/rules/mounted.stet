@@ -122,7 +122,7 @@ pub spec fn depth_at(audit: Audit, verdicts: Map<Wheel, Verdict>, wheel: Wheel) 
 
 spec fn in_place_at(audit: Audit, verdicts: Map<Wheel, Verdict>, wheel: Wheel) -> Serial? {
   tire = try audit.fleet.tire_at(wheel)
-  if verdicts.get(wheel) == :suggested(:recorded(tire.serial)) { tire.serial } else { none }
+  if verdicts.get(wheel)?.identity() == :recorded(tire.serial) { tire.serial } else { none }
 }
 
 fn as_read(
@@ -143,7 +143,8 @@ fn as_read(
     rate: usual_rate(axle),
   }
 
-  serial = settled_serial(audit, wheel, verdict) else return unsettled
+  settled = audit.confirmed.get(wheel) else verdict?.tire_in_place(audit.fleet, wheel)
+  serial = settled else return unsettled
   found = closing.as_found(audit, wheel, serial, reading)
   Mounted {
     ..unsettled,
@@ -152,13 +153,6 @@ fn as_read(
     depth: found.tread_after_all_work(),
     rate: faster_own_rate(audit, wheel, axle, found) else usual_rate(axle),
   }
-}
-
-// The tire that's confirmed at a wheel, or is in place there.
-fn settled_serial(audit: Audit, wheel: Wheel, verdict: read Verdict?) -> Serial? {
-  if audit.confirmed.get(wheel) is some(confirmed) { return confirmed }
-  :suggested(:recorded(serial)) = try verdict else return none
-  if audit.fleet.tires.get(serial)?.place == :fitted(wheel) { serial } else { none }
 }
 
 // A tire's own wear is judged as its identity is, so only by an odometer that was entered.

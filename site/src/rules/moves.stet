@@ -52,12 +52,13 @@ pub fn move_to(audit: Audit, wheel: Wheel, verdict: Verdict) -> Move? {
       }
   }
 
+  if verdict.tire_in_place(audit.fleet, wheel) is not none { return none }
   is_confirmed = verdict is :confirmed(_)
   :recorded(serial) = try verdict.identity()
     else return Move { to: wheel, from: none, serial: audit.confirmed.get(wheel), is_confirmed }
 
   from = audit.fleet.tires.get(serial)?.place else panic("a verdict names tires that are on record")
-  if from == :fitted(wheel) { none } else { Move { to: wheel, from, serial, is_confirmed } }
+  Move { to: wheel, from, serial, is_confirmed }
 }
 
 pub fn stories(audit: Audit, verdicts: Map<Wheel, Verdict>) -> List<Story> {

@@ -1,10 +1,10 @@
 // A slow, plain workshop list, written from the rules' words, to compare with the real one.
 // Depths are in tenths of a millimeter.
 import ./audit { Audit }
-import ./closing
 import ./helpers { fleet_of, wheel }
 import ./identify { Verdict }
 import ./limits { Limits }
+import ./status
 import ./tire { Depth, NewWork, Odometer, Place, Reading, Timing, Tire, Work }
 import ./workshop
 import ./vehicle
@@ -116,14 +116,14 @@ fn entry_at(audit: Audit, verdicts: Map<vehicle.Wheel, Verdict>, at: Position) -
   reading = try audit.reading_at(here)
   entry = Entry { ..entry, name: "read {reading.serial}", size: reading.size }
   entry.depth = reading.tread.units
-  status = closing.status(audit, here, verdicts[here])
-  if status is not :in_place | :confirmed { return entry }
+  standing = status.at(audit, here, verdicts[here])
+  if standing is not :in_place | :confirmed { return entry }
   some(:recorded(serial)) = verdicts[here].identity() else panic("no new tire is confirmed")
   tire = audit.fleet.tires[serial]
   entry.name = serial
   entry.depth = last_work(tire, :after) else min(entry.depth, last_known(tire))
   worn = tire.tread.units - entry.depth
-  if status is :in_place and is_untouched(tire) and run >= 10_000 {
+  if standing is :in_place and is_untouched(tire) and run >= 10_000 {
     if worn * entry.km > entry.worn * run { entry = Entry { ..entry, worn, km: run } }
   }
 

@@ -1,5 +1,5 @@
 // A small plan view of a vehicle.
-import ../rules/closing { Status }
+import ../rules/status { Status }
 import ../rules/vehicle { Vehicle, Wheel }
 import ./geometry { axle_y, bay_width, label_height, length_of, wheel_length, wheel_width }
 

@@ -1,5 +1,5 @@
 import icons { Icon }
-import ../rules/closing { Status }
+import ../rules/status { Status }
 
 // Color alone doesn't tell statuses apart, so each has an icon and a word.
 pub view StatusBadge(status: Status) {

@@ -1,7 +1,7 @@
 // Draws a story's vehicles side by side, with a numbered arrow for each move.
-import ../rules/closing { Status }
 import ../rules/fleet { Fleet }
 import ../rules/moves { Move, Story }
+import ../rules/status { Status }
 import ../rules/vehicle { Wheel }
 import ./geometry { Curve, Point, bay_width, number_radius }
 import ./plan { Plan, WheelLabels }
