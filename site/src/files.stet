@@ -1,7 +1,7 @@
 // The spreadsheets that the page gives out.
 import time
-import ./rules/closing { Report }
 import ./rules/fleet { Fleet }
+import ./rules/report { Report }
 import ./rules/sheet
 import ./rules/workshop { WorkshopList }
 import ./rules/workshop_sheet

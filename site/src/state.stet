@@ -5,7 +5,7 @@ import time
 import extra/undo { History }
 import widgets/toasts
 import ./rules/audit { Audit, Finding, Identity }
-import ./rules/closing { Report }
+import ./rules/closing
 import ./rules/fitting
 import ./rules/fleet { Fleet }
 import ./rules/identify
@@ -13,6 +13,7 @@ import ./rules/limits { Limit, Limits }
 import ./rules/moves
 import ./rules/plausibility { Sighting }
 import ./rules/removal
+import ./rules/report { Report }
 import ./rules/spares { Change }
 import ./rules/status { Status }
 import ./rules/tire { Odometer, Tire }

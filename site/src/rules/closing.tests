@@ -1,11 +1,12 @@
+import json
 import ./audit { Identity }
 import ./fitting
+import ./fleet { Fleet }
 import ./helpers { audit_of, fitted, reading, stored, tagged, vehicle_with, wheel }
 import ./plausibility
-import ./serial
 import ./sheet
 import ./small_yard { Setup, small_yard }
-import ./tire { NewWork, Timing, Work }
+import ./tire { NewWork, Timing, Tire, Work }
 
 const today = time.Date { year: 2027, month: 1, day: 8 }
 
@@ -91,9 +92,9 @@ test "a replaced tire is unaccounted for, and those that weren't looked at are l
 test "an unchecked wheel is left empty if its tire is confirmed at another" {
   tires = [fitted("T1 1L", "AA1", 9.0), fitted("T1 1R", "BB2", 9.0), fitted("R1 1L", "CC3", 9.0)]
   var audit = audit_of(tires, [("T1 1L", "BB2", 8.0)])
-  expect taken_from_unchecked(audit).is_empty()
+  expect corrections.taken_from_unchecked(audit).is_empty()
   audit.confirm(wheel("T1 1L"), :recorded("BB2"))
-  expect taken_from_unchecked(audit) == [tires[1]]
+  expect corrections.taken_from_unchecked(audit) == [tires[1]]
   expect closed(audit).tires.values() == [
     Tire { ..tires[0], place: :missing(wheel("T1 1L")) },
     Tire { ..fitted("T1 1L", "BB2", 8.0), odometer: none },

@@ -1,7 +1,7 @@
 // What the workshop needs to know of the tire on each wheel: its depth, and how fast that's going.
 import json { Json }
 import ./audit { Audit }
-import ./closing
+import ./corrections
 import ./identify { Verdict }
 import ./limits { Limits }
 import ./plausibility
@@ -145,7 +145,7 @@ fn as_read(
 
   settled = audit.confirmed.get(wheel) else verdict?.tire_in_place(audit.fleet, wheel)
   serial = settled else return unsettled
-  found = closing.as_found(audit, wheel, serial, reading)
+  found = corrections.as_found(audit, wheel, serial, reading)
   Mounted {
     ..unsettled,
     serial,

@@ -4,8 +4,9 @@ import locale
 import widgets/dialog
 import ../drafts
 import ../files
-import ../rules/closing { Report }
+import ../rules/corrections
 import ../rules/moves { Move }
+import ../rules/report { Report }
 import ../rules/tire { Tire }
 import ../state
 import ./read_as { ReadAs }
@@ -78,7 +79,7 @@ fn worn_out_warnings() -> List<Text> {
 
 fn loose_ends() -> List<Text> {
   var warnings = List<Text>()
-  taken = closing.taken_from_unchecked(state.audit)
+  taken = corrections.taken_from_unchecked(state.audit)
   for tire in taken {
     warnings.push(
       "{words.place(tire.place)} wasn't checked, and will have no tire on record, since you confirmed {tire.serial} at another wheel."
