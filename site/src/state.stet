@@ -14,7 +14,7 @@ import ./rules/moves
 import ./rules/plausibility { Sighting }
 import ./rules/removal
 import ./rules/report { Report }
-import ./rules/spares { Change }
+import ./rules/spares { Proposal }
 import ./rules/status { Status }
 import ./rules/tire { Odometer, Tire }
 import ./rules/vehicle { Name, Vehicle, Wheel }
@@ -38,14 +38,14 @@ fn Saved.set_limit(edit self, limit: Limit, typed: Str) {
   @limits.set(limit, typed)
 }
 
-fn Saved.mark_fitted(edit self, row: Change) {
+fn Saved.mark_fitted(edit self, proposal: Proposal) {
   // The closed report is drawn and downloaded from its own copy of the records, which stays.
   claim identical(self, Saved { ..old self, audit: @audit })
   claim if fails { identical(self, old self) }
 
-  is_listed = @report?.workshop_list is some(list) and list.now.has(row)
-  if not is_listed { fail fitting.Refusal.not_listed }
-  fitting.mark_fitted(edit @audit, row)
+  is_listed = @report?.workshop_list is some(list) and list.proposals().has(proposal)
+  if not is_listed { fail fitting.Refusal.report_replaced }
+  fitting.mark_fitted(edit @audit, proposal)
 }
 
 const first_visit = Saved { audit: sample.yard, is_sample: true }
@@ -156,8 +156,8 @@ pub fn save_tire(tire: Tire, replacing: Tire?) {
 
 pub fn remove_tire(tire: Tire) { change_records(records => records.remove_tire(tire)) }
 
-pub fn mark_fitted(row: Change) {
-  change(saved => saved.mark_fitted(row)) catch refusal {
+pub fn mark_fitted(proposal: Proposal) {
+  change(saved => saved.mark_fitted(proposal)) catch refusal {
     toasts.show("It wasn't marked as fitted. {refusal.message()}", kind: :error, duration: 15s)
   }
 }

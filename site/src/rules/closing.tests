@@ -188,11 +188,10 @@ test "every spare in a report can be marked as fitted, in place of its row's tir
   limits = Limits { steer: 8.5, drive: 8.5, trailing: 8.5, look_ahead: 0 }
   report = close(audit, today, limits) else panic("nothing is open")
   audit = Audit(report.fleet)
-  for row in report.workshop_list?.now else [] {
-    spare = row.spare else continue
+  for row in report.workshop_list?.proposals() else [] {
     fitting.mark_fitted(edit audit, row)
-    expect audit.fleet.tire_at(row.tire.wheel)?.serial == spare.serial
-    expect audit.fleet.tires.get(row.tire.serial else "")?.place == :in_store
+    expect audit.fleet.tire_at(row.worn.wheel)?.serial == row.spare.serial
+    expect audit.fleet.tires.get(row.worn.serial else "")?.place == :in_store
   }
 
   expect audit.fleet.tires.keys() == report.fleet.tires.keys()

@@ -1,17 +1,18 @@
-// Corrects the records once the workshop has fitted a spare from a closed report's list.
+// "Mark as fitted", which corrects the records once the workshop has fitted a spare from a closed
+// report's list.
 import ./audit { Audit }
 import ./finds
 import ./fleet { Fleet }
 import ./identify { Verdict }
 import ./serial { Serial }
-import ./spares { Change }
+import ./spares { Proposal }
 import ./tire { Tire }
 import ./vehicle { Wheel }
 
-// The records or the report may have changed since closing, and what came later isn't overruled.
-// The last three are for what the open audit has found.
+// The report, the records and the open audit may all have changed since closing, and what came
+// later isn't overruled. If several of these apply, the fitter is shown the first.
 pub type Refusal =
-  | not_listed
+  | report_replaced
   | not_in_store(Serial)
   | no_such_wheel
   | wheel_taken(by: Serial)
@@ -21,7 +22,7 @@ pub type Refusal =
 
 pub fn Refusal.message(self) -> Text {
   match self {
-    :not_listed => "The report has been replaced in another tab."
+    :report_replaced => "The report has been replaced in another tab."
     :not_in_store(serial) => "The records no longer have {serial} in the store."
     :no_such_wheel => "The records no longer have that wheel."
     :wheel_taken(serial) => "The records now have {serial} at that wheel."
@@ -31,146 +32,173 @@ pub fn Refusal.message(self) -> Text {
   }
 }
 
-pub fn is_fitted(fleet: Fleet, change: Change) -> Bool {
-  claim result
-    == (change.spare is some(spare) and fleet.tire_at(change.tire.wheel)?.serial == spare.serial)
+pub fn is_fitted(fleet: Fleet, proposal: Proposal) -> Bool {
+  claim result == (fleet.tire_at(proposal.worn.wheel)?.serial == proposal.spare.serial)
 
-  change.spare is some(spare) and fleet.tires.get(spare.serial)?.place == :fitted(change.tire.wheel)
+  fleet.tires.get(proposal.spare.serial)?.place == :fitted(proposal.worn.wheel)
 }
 
-pub fn mark_fitted(edit audit: Audit, change: Change) {
-  spec before = old audit.fleet
-  spec wheel = change.tire.wheel
+// The caller has checked that the proposal is still in the report.
+pub fn mark_fitted(edit audit: Audit, proposal: Proposal) {
+  spec before = old audit
+  spec has_changed = succeeds and not is_fitted(before.fleet, proposal)
 
-  // No tire is added or lost, and none's tread, work or note changes.
-  claim every serial, _ in audit.fleet.tires { before.tires.has(serial) }
-  claim every serial, tire in before.tires {
-    audit.fleet.tires.get(serial) is some(after)
-      and after == Tire {
-        ..tire,
-        place: after.place,
-        odometer: after.odometer,
-        needs_measuring: after.needs_measuring,
-      }
-  }
+  // When it's refused: only if the records or the open audit stand in the way.
+  claim succeeds
+    == (is_fitted(before.fleet, proposal)
+      or (records_allow(before.fleet, proposal)
+        and readings_allow(before, proposal)
+        and is_named_nowhere_else(audit_with_spare_on(before, proposal), proposal)))
 
-  // No tire is taken off another wheel, and this one isn't left empty.
-  claim every serial, tire in before.tires {
-    if tire.wheel() is some(at) and at != wheel { audit.fleet.tires.get(serial) == tire }
-  }
-
-  claim if succeeds { is_fitted(audit.fleet, change) }
-
-  // The spare goes on and the worn tire to the store, and every other record stays as it was.
-  claim if fails or is_fitted(before, change) {
-    identical(audit, old audit)
+  // What it does: the spare goes on and the worn tire to the store, or else nothing changes.
+  claim if succeeds { is_fitted(audit.fleet, proposal) }
+  claim if has_changed {
+    every serial, tire in before.fleet.tires {
+      audit.fleet.tires.get(serial) == expected_record(tire, before.fleet, proposal)
+    }
   } else {
-    every serial, tire in before.tires {
-      audit.fleet.tires.get(serial) == after_fitting(tire, before, change)
+    identical(audit, before)
+  }
+
+  // What it leaves alone.
+  claim has_only_moved_tires(audit.fleet, before.fleet)
+  claim every serial, tire in before.fleet.tires {
+    if tire.wheel() is some(at) and at != proposal.worn.wheel {
+      audit.fleet.tires.get(serial) == tire
     }
   }
 
-  // Nobody knows what's left on a tire that came off on an estimate, so it isn't among the spares.
-  claim if succeeds and change.tire.is_estimated and before.tire_at(wheel) is some(worn) {
+  claim identical(audit.fleet.vehicles, before.fleet.vehicles)
+  claim identical(audit.fleet.kept_odometers, before.fleet.kept_odometers)
+  claim audit.fleet.remembers_the_tags_of(before.fleet)
+  claim every at: Wheel {
+    audit.findings.get(at) == before.findings.get(at)
+      and audit.confirmed.get(at) == before.confirmed.get(at)
+  }
+
+  // What must never happen: it fits a spare that the open audit has found elsewhere, turns a
+  // reading of another tire into one of the spare, or makes a spare of a tire whose tread nobody
+  // knows.
+  claim if has_changed { is_found_nowhere_else(before, proposal) }
+  claim if has_changed {
+    every at, verdict in identify.identify(audit) {
+      if verdict.identity() == :recorded(proposal.spare.serial) {
+        is_known_at(before, at, proposal.spare.serial)
+      }
+    }
+  }
+
+  claim if succeeds
+      and proposal.worn.is_estimated
+      and before.fleet.tire_at(proposal.worn.wheel) is some(worn) {
     every verdicts: Map<Wheel, Verdict> {
       spares.in_store(audit, verdicts).all(spare => spare.serial != worn.serial)
     }
   }
 
-  // It never fits a spare that the open audit has found elsewhere.
-  spec has_fitted = succeeds and not is_fitted(before, change)
-  claim if has_fitted and change.spare is some(spare) {
-    every at, verdict in identify.identify(old audit) {
-      at == wheel or not finds.may_be_at(old audit, at, verdict, spare.serial)
-    }
-  }
-
-  // Nor does it turn a reading of another tire into one of the spare. Any that's taken for the
-  // spare afterwards was already confirmed as the spare, or is its whole serial.
-  claim if has_fitted and change.spare is some(spare) {
-    every at, verdict in identify.identify(audit) {
-      if verdict.identity() == :recorded(spare.serial) { is_known_at(old audit, at, spare.serial) }
-    }
-  }
-
-  // It's refused only if the spare has left the store, the wheel has gone or has another tire, or
-  // the open audit stands in the way.
-  claim succeeds
-    == (is_fitted(before, change)
-      or (change.spare is some(spare)
-        and before.tires.get(spare.serial)?.place == :in_store
-        and before.has_wheel(wheel)
-        and every serial, tire in before.tires {
-          tire.place != :fitted(wheel) or serial == change.tire.serial
-        }
-        and is_free_to_fit(old audit, spare.serial, wheel)
-        and after_the_press(old audit, change) returns after
-        and every at, verdict in identify.identify(after) {
-          at == wheel or verdict.identity() != :recorded(spare.serial)
-        }))
-
-  claim identical(audit.fleet.vehicles, before.vehicles)
-  claim identical(audit.fleet.kept_odometers, before.kept_odometers)
-  claim audit.fleet.remembers_the_tags_of(before)
-
-  // An open audit keeps what it has found and confirmed.
-  claim every at: Wheel {
-    audit.findings.get(at) == old audit.findings.get(at)
-      and audit.confirmed.get(at) == old audit.confirmed.get(at)
-  }
-
   // Another tab may just have done it.
-  if is_fitted(audit.fleet, change) { return }
-  serial = change.spare?.serial else fail Refusal.not_listed
-  after = after_the_press(audit, change)
-  check_readings(audit, serial, change.tire.wheel)
+  if is_fitted(audit.fleet, proposal) { return }
+
+  // The order of these checks picks the reason that's shown, so it follows that of `Refusal`.
+  (serial, wheel) = (proposal.spare.serial, proposal.worn.wheel)
+  if audit.fleet.tires.get(serial)?.place != :in_store { fail Refusal.not_in_store(serial) }
+  if not audit.fleet.has_wheel(wheel) { fail Refusal.no_such_wheel }
+  if audit.fleet.tire_at(wheel) is some(other) and other.serial != proposal.worn.serial {
+    fail Refusal.wheel_taken(other.serial)
+  }
+
+  if found_elsewhere(audit, proposal) is some(at) { fail Refusal.found_elsewhere(serial, at) }
+  if has_another_finding(audit, proposal) { fail Refusal.wheel_checked(serial, wheel) }
 
   // On a wheel, the spare is judged by other wear than in the store, and may then win a reading.
-  for at, verdict in identify.identify(after) {
-    if at != change.tire.wheel and verdict.identity() == :recorded(serial) {
-      fail Refusal.would_be_found(serial, at)
-    }
-  }
+  after = audit_with_spare_on(audit, proposal)
+  if named_elsewhere(after, proposal) is some(at) { fail Refusal.would_be_found(serial, at) }
 
   audit = after
 }
 
-fn check_readings(audit: Audit, serial: Serial, wheel: Wheel) {
-  claim succeeds == is_free_to_fit(audit, serial, wheel)
+// The first other wheel at which the audit may have found the spare.
+fn found_elsewhere(audit: Audit, proposal: Proposal) -> Wheel? {
+  proved require audit.fleet.tires.has(proposal.spare.serial)
+  claim (result is none) == is_found_nowhere_else(audit, proposal)
 
-  spare = audit.fleet.tires.get(serial) else panic("the records were checked first")
-  found = finds.locate(audit, identify.identify(audit), [spare])
-  if found.first_where(find => find.wheel != wheel) is some(find) {
-    fail Refusal.found_elsewhere(serial, find.wheel)
+  found = finds.locate(audit, identify.identify(audit), [audit.fleet.tires[proposal.spare.serial]])
+  found.first_where(find => find.wheel != proposal.worn.wheel)?.wheel
+}
+
+// The audit has checked the spare's own wheel, and what's there isn't known to be the spare.
+fn has_another_finding(audit: Audit, proposal: Proposal) -> Bool {
+  (serial, wheel) = (proposal.spare.serial, proposal.worn.wheel)
+  if not audit.findings.has(wheel) or audit.confirmed.get(wheel) == serial { return false }
+  reading = audit.reading_at(wheel) else return true
+  audit.fleet.owner_of(reading.serial) != serial
+}
+
+// The first other wheel at which the spare is confirmed or suggested.
+fn named_elsewhere(audit: Audit, proposal: Proposal) -> Wheel? {
+  for at, verdict in identify.identify(audit) {
+    if at != proposal.worn.wheel and verdict.identity() == :recorded(proposal.spare.serial) {
+      return at
+    }
   }
 
-  if not audit.findings.has(wheel) or audit.confirmed.get(wheel) == serial { return }
-  is_its_serial =
-    audit.reading_at(wheel) is some(own) and audit.fleet.owner_of(own.serial) == serial
-  if not is_its_serial { fail Refusal.wheel_checked(serial, wheel) }
+  none
 }
 
-spec fn is_free_to_fit(audit: Audit, serial: Serial, wheel: Wheel) -> Bool {
-  (not audit.findings.has(wheel) or is_known_at(audit, wheel, serial))
-    and every at, verdict in identify.identify(audit) {
-      at == wheel or not finds.may_be_at(audit, at, verdict, serial)
-    }
-}
+fn audit_with_spare_on(audit: Audit, proposal: Proposal) -> Audit {
+  proved require records_allow(audit.fleet, proposal)
 
-fn after_the_press(audit: Audit, change: Change) -> Audit {
-  spec before = audit.fleet
-  fleet = with_spare_fitted(audit.fleet, change)
+  fleet = records_with_spare_on(audit.fleet, proposal)
   prove every at, _ in audit.confirmed {
     if audit.reading_at(at) is some(reading) {
-      fleet.owner_of(reading.serial) == before.owner_of(reading.serial)
+      fleet.owner_of(reading.serial) == audit.fleet.owner_of(reading.serial)
     }
   } by {
-    if audit.reading_at(at) is some(reading) { fleet.keeps_the_owner(before, reading.serial) }
+    if audit.reading_at(at) is some(reading) { fleet.keeps_the_owner(audit.fleet, reading.serial) }
   }
 
   var after = copy audit
   after.change_records(fleet)
   after
+}
+
+fn records_with_spare_on(before: Fleet, proposal: Proposal) -> Fleet {
+  proved require records_allow(before, proposal)
+
+  wheel = proposal.worn.wheel
+  var after = copy before
+  if before.tire_at(wheel) is some(worn) {
+    needs_measuring = worn.needs_measuring or proposal.worn.is_estimated
+    stored = Tire { ..worn, place: :in_store, odometer: none, needs_measuring }
+    after.save_tire(stored, replacing: copy worn) catch _ {
+      prove false  // Neither this nor the panic below can be reached.
+      panic("the store takes any tire")
+    }
+  }
+
+  spare = before.tires[proposal.spare.serial]
+  fitted = Tire { ..spare, place: :fitted(wheel), odometer: before.last_odometer(wheel.vehicle) }
+  after.save_tire(fitted, replacing: copy spare) catch _ {
+    prove false
+    panic("the wheel is free")
+  }
+
+  after
+}
+
+// The spare is still in the store, and its wheel is still there, with no tire but the worn one.
+spec fn records_allow(fleet: Fleet, proposal: Proposal) -> Bool {
+  fleet.tires.get(proposal.spare.serial)?.place == :in_store
+    and fleet.has_wheel(proposal.worn.wheel)
+    and every serial, tire in fleet.tires {
+      tire.place != :fitted(proposal.worn.wheel) or serial == proposal.worn.serial
+    }
+}
+
+spec fn readings_allow(audit: Audit, proposal: Proposal) -> Bool {
+  wheel = proposal.worn.wheel
+  (not audit.findings.has(wheel) or is_known_at(audit, wheel, proposal.spare.serial))
+    and is_found_nowhere_else(audit, proposal)
 }
 
 // The tire is confirmed at this wheel, or a whole serial that's its alone was read there.
@@ -179,45 +207,45 @@ spec fn is_known_at(audit: Audit, wheel: Wheel, serial: Serial) -> Bool {
     or (audit.reading_at(wheel) is some(reading) and audit.fleet.owner_of(reading.serial) == serial)
 }
 
-spec fn after_fitting(tire: Tire, before: Fleet, change: Change) -> Tire {
-  wheel = change.tire.wheel
-  if tire.serial == change.spare?.serial {
+spec fn is_found_nowhere_else(audit: Audit, proposal: Proposal) -> Bool {
+  every at, verdict in identify.identify(audit) {
+    at == proposal.worn.wheel or not finds.may_be_at(audit, at, verdict, proposal.spare.serial)
+  }
+}
+
+spec fn is_named_nowhere_else(audit: Audit, proposal: Proposal) -> Bool {
+  every at, verdict in identify.identify(audit) {
+    at == proposal.worn.wheel or verdict.identity() != :recorded(proposal.spare.serial)
+  }
+}
+
+// What a tire's record has to be once the spare is on.
+spec fn expected_record(tire: Tire, before: Fleet, proposal: Proposal) -> Tire {
+  wheel = proposal.worn.wheel
+  if tire.serial == proposal.spare.serial {
     Tire { ..tire, place: :fitted(wheel), odometer: before.last_odometer(wheel.vehicle) }
-  } else if tire.serial == change.tire.serial and tire.place == :fitted(wheel) {
+  } else if tire.serial == proposal.worn.serial and tire.place == :fitted(wheel) {
     Tire {
       ..tire,
       place: :in_store,
       odometer: none,
-      needs_measuring: tire.needs_measuring or change.tire.is_estimated,
+      needs_measuring: tire.needs_measuring or proposal.worn.is_estimated,
     }
   } else {
     tire
   }
 }
 
-fn with_spare_fitted(before: Fleet, change: Change) -> Fleet {
-  wheel = change.tire.wheel
-  serial = change.spare?.serial else fail Refusal.not_listed
-  spare = before.tires.get(serial) else fail Refusal.not_in_store(serial)
-  if spare.place is not :in_store { fail Refusal.not_in_store(serial) }
-  if not before.has_wheel(wheel) { fail Refusal.no_such_wheel }
-
-  var after = copy before
-  if before.tire_at(wheel) is some(worn) {
-    if worn.serial != change.tire.serial { fail Refusal.wheel_taken(worn.serial) }
-    needs_measuring = worn.needs_measuring or change.tire.is_estimated
-    stored = Tire { ..worn, place: :in_store, odometer: none, needs_measuring }
-    after.save_tire(stored, replacing: copy worn) catch _ {
-      prove false  // Neither this nor the panic below can be reached.
-      panic("the store takes any tire")
+// No tire is added or lost, and none's tread, work or note changes.
+spec fn has_only_moved_tires(after: Fleet, before: Fleet) -> Bool {
+  (every serial, _ in after.tires { before.tires.has(serial) })
+    and every serial, tire in before.tires {
+      after.tires.get(serial) is some(moved)
+        and moved == Tire {
+          ..tire,
+          place: moved.place,
+          odometer: moved.odometer,
+          needs_measuring: moved.needs_measuring,
+        }
     }
-  }
-
-  fitted = Tire { ..spare, place: :fitted(wheel), odometer: before.last_odometer(wheel.vehicle) }
-  after.save_tire(fitted, replacing: copy spare) catch _ {
-    prove false
-    panic("the wheel is free")
-  }
-
-  after
 }

@@ -10,15 +10,15 @@ import ./sheet
 import ./tire { Place }
 import ./tire_form { TireForm }
 
-// Returns the next audit, and the closed report's "Change now" rows.
-fn closed(audit: Audit) -> (Audit, List<Change>) {
+// Returns the next audit, and the closed report's rows that have a spare.
+fn closed(audit: Audit) -> (Audit, List<Proposal>) {
   today = time.Date.parse("2027-03-01") else panic("that's a date")
   report = closing.close(audit, today, Limits {}) else panic("the audit is settled")
-  (Audit(report.fleet), report.workshop_list?.now else panic("a new report has a list"))
+  (Audit(report.fleet), report.workshop_list?.proposals() else panic("a new report has a list"))
 }
 
 // The row proposes SA500001 in place of GY271049, at T1 1R.
-fn one_row() -> (Audit, Change) {
+fn one_row() -> (Audit, Proposal) {
   (audit, rows) = closed(one_worn())
   (audit, rows[0])
 }
@@ -35,7 +35,7 @@ fn without(audit: Audit, serial: Str) -> Audit {
   Audit(fleet)
 }
 
-fn marked(audit: Audit, row: Change) -> Audit {
+fn marked(audit: Audit, row: Proposal) -> Audit {
   var after = copy audit
   mark_fitted(edit after, row)
   after
@@ -138,6 +138,24 @@ test "a spare that's in a tie, or is read in full and sent back, isn't fitted" {
     expect identify.identify(audit).values() is [:undecided(_) | :recheck(_)]
     expect marked(audit, row) fails Refusal.found_elsewhere("SA500001", _)
   }
+}
+
+test "of several reasons to refuse, the one that's given is the first that `Refusal` lists" {
+  (first, row) = one_row()
+  var audit = copy first
+  audit.enter(wheel("T1 1R"), :bare)
+  expect marked(audit, row) fails Refusal.wheel_checked(_, _)
+  audit.enter(wheel("R1 1R"), :tire(reading("SA500001", 15.0)))
+  expect marked(audit, row) fails Refusal.found_elsewhere(_, _)
+  audit = moved(moved(audit, "GY271049", :in_store), "SB600002", :fitted(wheel("T1 1R")))
+  expect marked(audit, row) fails Refusal.wheel_taken(_)
+  var fleet = copy audit.fleet
+  fleet.remove_vehicle("T1")
+  audit.change_records(fleet)
+  expect marked(audit, row) fails Refusal.no_such_wheel
+  expect marked(moved(audit, "SA500001", :fitted(wheel("R1 2L"))), row) fails Refusal.not_in_store(
+    _
+  )
 }
 
 test "a tagged spare is read in full by the serial that it keeps, unless another keeps it too" {

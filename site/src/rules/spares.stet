@@ -16,6 +16,11 @@ pub Spare is Json
 pub data Change { tire: Mounted, spare: Spare? }
 pub Change is Json
 
+// A change that has a spare, which the workshop can fit.
+pub data Proposal { worn: Mounted, spare: Spare }
+
+pub fn Change.proposal(self) -> Proposal? { Proposal { worn: @tire, spare: try @spare } }
+
 // Lists the store's tires that need no measuring, and that the audit can't have found on a wheel.
 pub fn in_store(audit: Audit, verdicts: Map<Wheel, Verdict>) -> List<Spare> {
   claim every spare: Spare {

@@ -5,7 +5,7 @@ import ./finds
 import ./identify { Verdict }
 import ./limits { Limits }
 import ./mounted { Mounted }
-import ./spares { Change }
+import ./spares { Change, Proposal }
 import ./tire { TireSize }
 import ./vehicle { Wheel }
 
@@ -157,6 +157,10 @@ pub fn WorkshopList.tires_in(self, part: Part) -> List<Mounted> {
     :soon => @soon
     :twins => @twins.flat_map(pair => [pair.left, pair.right])
   }
+}
+
+pub fn WorkshopList.proposals(self) -> List<Proposal> {
+  @now.filter_map(change => change.proposal())
 }
 
 // How many tires of each size have to be ordered.

@@ -4,7 +4,7 @@ import extra/data_table { column }
 import ../rules/fitting
 import ../rules/limits { Limits }
 import ../rules/mounted { Mounted }
-import ../rules/spares { Change, Spare }
+import ../rules/spares { Proposal, Spare }
 import ../rules/workshop { Part, WorkshopList }
 import ../state
 import ./words
@@ -24,7 +24,7 @@ pub view WorkshopTables(list: WorkshopList, is_closed: Bool = false) {
       part={:now}
       advice="Spare"
       rows={list.now.map(it => row_for(it.tire, it.spare.map(spare_in_words) else "Order"))}
-      to_fit={if is_closed { list.now.filter(it => it.spare is not none) } else { [] }}
+      to_fit={if is_closed { list.proposals() } else { [] }}
     />
   }
   if not orders.is_empty() {
@@ -47,7 +47,7 @@ pub view WorkshopTables(list: WorkshopList, is_closed: Bool = false) {
 }
 
 // The order is part of the list, so the columns don't sort.
-view PartTable(part: Part, advice: Str, rows: List<Row>, to_fit: List<Change> = []) {
+view PartTable(part: Part, advice: Str, rows: List<Row>, to_fit: List<Proposal> = []) {
   live columns = [
     column("wheel", "Wheel", sortable: false),
     column("tire", "Tire", sortable: false),
@@ -56,7 +56,7 @@ view PartTable(part: Part, advice: Str, rows: List<Row>, to_fit: List<Change> = 
     column("advice", advice, sortable: false),
   ]
 
-  live changes = Map.of(to_fit, change => (change.tire.wheel.label(), change))
+  live proposals = Map.of(to_fit, it => (it.worn.wheel.label(), it))
   live table = data_table.table(rows, row => row.wheel, @columns, is_paged: false)
 
   <div class="part" data-part={part.name}>
@@ -76,8 +76,8 @@ view PartTable(part: Part, advice: Str, rows: List<Row>, to_fit: List<Change> = 
             <data_table.TableRow table={@table} index={index} row={shown}>
               view cell(row, field) {
                 <Cell text={@table.cell_text(row, field)} field={field}/>
-                if field == "advice" and @changes.get(row.wheel) is some(change) {
-                  <Fitting change={change}/>
+                if field == "advice" and @proposals.get(row.wheel) is some(proposal) {
+                  <Fitting proposal={proposal}/>
                 }
               }
             </data_table.TableRow>
@@ -91,15 +91,15 @@ view PartTable(part: Part, advice: Str, rows: List<Row>, to_fit: List<Change> = 
 view Cell(text: Str, field: Str) { <span class.serial={field == "tire"}>{text}</span> }
 
 // The tabindex keeps the focus in the row when the button goes.
-view Fitting(change: Change) {
+view Fitting(proposal: Proposal) {
   <div class="fitting" tabindex="-1">
-    if fitting.is_fitted(state.fleet, change) {
+    if fitting.is_fitted(state.fleet, proposal) {
       <b class="success">"Fitted"</b>
     } else {
       <button
         class="small screen-only"
-        aria-description={change.tire.wheel.label()}
-        on.click={state.mark_fitted(change)}
+        aria-description={proposal.worn.wheel.label()}
+        on.click={state.mark_fitted(proposal)}
       >
         "Mark as fitted"
       </button>
