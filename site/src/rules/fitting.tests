@@ -186,9 +186,9 @@ type Events = List<Event> where it.size <= 8
 // Saves the tire's dialog, as changed by `fill`.
 fn correct(edit audit: Audit, serial: Str, fill: fn(edit TireForm)) {
   seen = copy audit.fleet.tires[serial]
-  var form = TireForm.for_correcting(seen)
+  var form = TireForm.of(seen)
   fill(edit form)
-  audit.save_tire(form.read_correction(seen), seen)
+  audit.save_tire(form.read(), seen)
 }
 
 test "a tire that came off on an estimate is no spare until more is known of it" (events: Events) {

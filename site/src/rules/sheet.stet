@@ -63,18 +63,18 @@ fn row_for(fleet: Fleet, wheel: Wheel?, tire: read Tire?) -> List<Text> {
     ["", "", ""]
   }
 
-  form = TireForm.of(tire?.with_work_filed() else return position)
+  filed = tire?.with_work_filed() else return position
   position + [
-    form.serial,
-    form.size,
-    form.tread,
-    form.odometer,
-    status_of(form.place),
-    form.work?.name else "",
-    form.work_tread,
-    form.note,
-    form.read_as,
-    if form.needs_measuring { "yes" } else { "" },
+    filed.serial,
+    filed.size,
+    "{filed.tread}",
+    filed.odometer.map(reading => "{reading}") else "",
+    status_of(filed.place),
+    filed.work?.kind.name else "",
+    filed.work.map(work => "{work.tread}") else "",
+    filed.note,
+    filed.read_as else "",
+    if filed.needs_measuring { "yes" } else { "" },
   ]
 }
 
@@ -139,11 +139,11 @@ fn add_row(edit fleet: Fleet, row: csv.Reader) {
     odometer: cell(row, "odometer_km"),
     work: work_in(row),
     work_tread: cell(row, "work_tread_mm"),
-    needs_measuring: needs_measuring_in(row),
     note: cell(row, "note"),
   }
 
-  tire = form.read()
+  needs_measuring = needs_measuring_in(row)
+  tire = Tire { ..form.read(), needs_measuring }
   fleet.save_tire(
     if row.names.has("serial_read_as") { tire } else { tire.with_reading_from_note() }
   )

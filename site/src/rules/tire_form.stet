@@ -1,6 +1,6 @@
 // A tire's record as it's typed into a form.
 import ./serial { Pattern }
-import ./tire { NewWork, Place, Timing, Tire, Work, WorkKind }
+import ./tire { Depth, NewWork, Place, Timing, Tire, Work, WorkKind }
 
 pub data TireForm {
   serial: Text = "",
@@ -12,12 +12,20 @@ pub data TireForm {
   work: WorkKind? = none,
   work_tread: Text = "",
   new_work: List<NewWorkForm> = [],
-  needs_measuring: Bool = false,
+  unmeasured: Unmeasured? = none,
   note: Text = "",
 }
 
 // One that has no kind records nothing.
-pub data NewWorkForm { kind: WorkKind? = none, tread: Text = "", timing: Timing? = none }
+pub data NewWorkForm {
+  kind: WorkKind? = none,
+  tread: Text = "",
+  timing: Timing? = none,
+  is_on_record: Bool = false,  // The tire had this work when the form was opened.
+}
+
+// What the record of a "Measure first" tire has for the fields that its form leaves blank.
+pub data Unmeasured { tread: Depth, work: Work? }
 
 pub table Mistake | message: Str {
   serial          | "A serial is 1 to 24 letters and digits."
@@ -30,7 +38,7 @@ pub table Mistake | message: Str {
 }
 
 pub fn TireForm.of(tire: Tire) -> TireForm {
-  TireForm {
+  form = TireForm {
     serial: tire.serial,
     read_as: tire.read_as else "",
     size: tire.size,
@@ -43,58 +51,49 @@ pub fn TireForm.of(tire: Tire) -> TireForm {
       kind: it.work.kind,
       tread: "{it.work.tread}",
       timing: it.timing,
+      is_on_record: true,
     }),
-    needs_measuring: tire.needs_measuring,
     note: tire.note,
   }
-}
 
-// A tire that needs measuring starts with these fields blank, so that whatever is typed in them is
-// news, even if it's the same as before.
-pub fn TireForm.for_correcting(tire: Tire) -> TireForm {
-  form = TireForm.of(tire)
-  if tire.needs_measuring {
-    TireForm { ..form, tread: "", work: none, work_tread: "" }
-  } else {
-    form
-  }
-}
+  if not tire.needs_measuring { return form }
 
-// Reads a form that `for_correcting` made of this record.
-pub fn TireForm.read_correction(self, seen: Tire) -> Tire fails Mistake {
-  if not seen.needs_measuring { return @read() }
-  added_work = @new_work[seen.new_work.size..]
-
-  // As at closing, a measurement takes in any earlier work, which would otherwise give the depth.
-  if not @tread.is_blank() {
-    return TireForm { ..self, new_work: added_work, needs_measuring: false }.read()
-  }
-
-  is_worked_on = @work is not none or added_work.any(it => it.kind is not none)
-  tire = TireForm { ..self, tread: "{seen.tread}", needs_measuring: not is_worked_on }.read()
-  Tire { ..tire, work: tire.work else seen.work }
+  // These start blank, so that whatever is typed in them is news, even if it's the same as before.
+  unmeasured = Unmeasured { tread: tire.tread, work: tire.work }
+  TireForm { ..form, tread: "", work: none, work_tread: "", unmeasured }
 }
 
 pub fn TireForm.read(self) -> Tire fails Mistake {
+  // A "Measure first" tire keeps its tread and its work until it's measured. As at closing, the
+  // measurement then uses up all the work on record, which would otherwise give the depth.
+  is_measured = @unmeasured is not none and not @tread.is_blank()
+  kept = if is_measured { none } else { @unmeasured }
+  new_work = @new_work.filter(it => not (is_measured and it.is_on_record))
+
   Tire {
     serial: serial.read_serial(@serial) else fail Mistake.serial,
     read_as: @kept_reading(),
     size: tire.read_size(@size) else fail Mistake.size,
     place: @place,
-    tread: tire.read_depth(@tread) else fail Mistake.tread,
+    tread: kept?.tread else tire.read_depth(@tread) else fail Mistake.tread,
     odometer: if @odometer.is_blank() {
       none
     } else {
       tire.read_odometer(@odometer) else fail Mistake.odometer
     },
-    work: read_work(@work, @work_tread),
-    new_work: @new_work.filter_map(it => NewWork {
+    work: read_work(@work, @work_tread) else kept?.work,
+    new_work: new_work.filter_map(it => NewWork {
       work: try read_work(it.kind, it.tread),
       timing: it.timing else fail Mistake.timing,
     }),
-    needs_measuring: @needs_measuring,
+    needs_measuring: kept is not none and not @adds_work(),
     note: @note.trim(),
   }
+}
+
+// A "Measure first" tire's `work` starts blank, so any that's there is new.
+fn TireForm.adds_work(self) -> Bool {
+  @work is not none or @new_work.any(it => it.kind is not none and not it.is_on_record)
 }
 
 pub fn TireForm.is_tagged(self) -> Bool { serial.is_tag(serial.read_serial(@serial) else "") }

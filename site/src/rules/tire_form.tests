@@ -10,6 +10,15 @@ test "a record comes through its form unchanged" {
   expect TireForm.of(tire).read() == tire
 }
 
+test "any work comes through the form unchanged, and so does the mark" (
+  work: Work?,
+  new_work: List<NewWork>,
+  needs_measuring: Bool,
+) {
+  tire = Tire { ..stored("A1", 3.0), work, new_work, needs_measuring }
+  expect TireForm.of(tire).read() == tire
+}
+
 test "work needs the tread that it left" {
   form = TireForm { ..TireForm.of(fitted("T1 1L", "A1", 3.0)), work: :regrooved }
   expect form.read() fails Mistake.work_tread
@@ -24,30 +33,25 @@ fn unmeasured() -> Tire {
 }
 
 test "a tire that needs measuring keeps its tread, its work and its mark until there's news" {
-  var form = TireForm.for_correcting(unmeasured())
+  var form = TireForm.of(unmeasured())
   form.new_work.push(NewWorkForm {})
-  expect form.read_correction(unmeasured()) == unmeasured()
+  expect form.read() == unmeasured()
   form.new_work[0].timing = :before
-  expect form.read_correction(unmeasured())
-    == Tire { ..unmeasured(), new_work: [NewWork { ..regroove, timing: :before }] }
+  expect form.read() == Tire { ..unmeasured(), new_work: [NewWork { ..regroove, timing: :before }] }
 }
 
 test "a measurement takes the mark off, and is then the tire's depth whatever work came before" {
-  form = TireForm.for_correcting(unmeasured())
-  expect TireForm { ..form, tread: "3.0" }.read_correction(unmeasured()) == stored("A1", 3.0)
-  expect TireForm { ..form, tread: "3 mm" }.read_correction(unmeasured()) fails Mistake.tread
-  expect TireForm {
-    ..form,
-    tread: "2.0",
-    new_work: form.new_work + [regroove_row],
-  }.read_correction(unmeasured()) == Tire { ..stored("A1", 2.0), new_work: [regroove] }
+  form = TireForm.of(unmeasured())
+  expect TireForm { ..form, tread: "3.0" }.read() == stored("A1", 3.0)
+  expect TireForm { ..form, tread: "3 mm" }.read() fails Mistake.tread
+  expect TireForm { ..form, tread: "2.0", new_work: form.new_work + [regroove_row] }.read()
+    == Tire { ..stored("A1", 2.0), new_work: [regroove] }
 }
 
 test "new work takes the mark off, even if it's the same as the last" {
-  form = TireForm.for_correcting(unmeasured())
+  form = TireForm.of(unmeasured())
   worked_on = Tire { ..unmeasured(), needs_measuring: false }
-  expect TireForm { ..form, work: :retreaded, work_tread: "16.0" }.read_correction(unmeasured())
-    == worked_on
-  expect TireForm { ..form, new_work: form.new_work + [regroove_row] }.read_correction(unmeasured())
+  expect TireForm { ..form, work: :retreaded, work_tread: "16.0" }.read() == worked_on
+  expect TireForm { ..form, new_work: form.new_work + [regroove_row] }.read()
     == Tire { ..worked_on, new_work: [regroove, regroove] }
 }

@@ -31,7 +31,7 @@ pub fn record_work(tire: Tire) {
 
 // During an audit, work goes in a row of its own, so that it can't be typed over earlier work.
 fn form_for(tire: read Tire?) -> TireForm {
-  var form = tire.map(TireForm.for_correcting) else TireForm {}
+  var form = tire.map(TireForm.of) else TireForm {}
   if state.audit.asks_when_work_came(tire) { form.new_work.push(NewWorkForm {}) }
   form
 }
@@ -50,10 +50,7 @@ view Editor(replacing: Tire?, first: TireForm, on.close) {
   live is_renamed = replacing is some(tire) and serial.read_serial(@form.serial) != tire.serial
 
   fn save() {
-    state.save_tire(
-      if replacing is some(seen) { @form.read_correction(seen) } else { @form.read() },
-      replacing,
-    ) catch error {
+    state.save_tire(@form.read(), replacing) catch error {
       @problem = match error {
         Mistake(mistake) => mistake.message
         Refusal(refusal) => refusal.message()
@@ -100,7 +97,7 @@ view Editor(replacing: Tire?, first: TireForm, on.close) {
         <SizeField id="record-size" text={@form.size} on.input={@form.size = value}/>
         <PlaceField first={first.place} place={@form.place} on.change={move_to(value)}/>
         <label>
-          if first.needs_measuring { "Measured tread (mm)" } else { "Last measured tread (mm)" }
+          if first.unmeasured is none { "Last measured tread (mm)" } else { "Measured tread (mm)" }
           <input inputmode="decimal" value={edit @form.tread}/>
         </label>
         if @form.place is :fitted(_) {
