@@ -12,8 +12,8 @@ pub Draft is Json
 
 pub table Mistake | message: Str {
   serial          | "A serial has up to 24 letters and digits, with ? or * for what you can't read."
-  tread           | "Give the tread in mm, from 0 to 40, to one decimal place."
-  size            | "Give the size from the sidewall, such as 315/80R22.5."
+  tread           | tire.bad_tread_message
+  size            | tire.bad_size_message
 }
 
 data Drafts { readings: Map<Wheel, Draft> = Map(), odometers: Map<Name, Text> = Map() }

@@ -12,6 +12,8 @@ const optional_columns: List<Text> = [
   "odometer_km", "status", "work", "work_tread_mm", "note", "serial_read_as", "measure_first",
 ]
 
+const word_columns: List<Text> = ["vehicle", "serial", "note", "serial_read_as"]
+
 pub data Problem { message: Text }
 
 // Without the byte-order mark, Excel garbles accented letters.
@@ -34,26 +36,22 @@ pub fn write_tires(fleet: Fleet, tires: [Tire]) -> Text {
   write_rows(tires.map(tire => row_for(fleet, tire.place.last_wheel(), tire)))
 }
 
-fn write_rows(rows: [List<Text>]) -> Text { write_table(required_columns + optional_columns, rows) }
+fn write_rows(rows: [List<Text>]) -> Text {
+  write_table(required_columns + optional_columns, word_columns, rows)
+}
 
-// A short row is filled out with empty cells.
-pub fn write_table(header: [Text], rows: [List<Text>]) -> Text {
-  var writer = csv.Writer.for_people(',', header.map(name => format_of(name)))
+// A spreadsheet would turn a serial such as 0712E4 into a number, so the columns in `words` are
+// written to stay text. A short row is filled out with empty cells.
+pub fn write_table(header: [Text], words: [Text], rows: [List<Text>]) -> Text {
+  formats: List<csv.ColumnFormat> =
+    header.map(name => if words.has(name) { :words } else { :general })
+  var writer = csv.Writer.for_people(',', formats)
   writer.write_row(header)
   for row in rows {
     writer.write_row(row + List.filled(header.size - row.size, ""))
   }
 
   byte_order_mark + writer.take_text()
-}
-
-// A spreadsheet would turn a serial such as 0712E4 into a number.
-fn format_of(column: Str) -> csv.ColumnFormat {
-  if column is "vehicle" | "serial" | "note" | "serial_read_as" | "spare" | "spare_read_as" {
-    :words
-  } else {
-    :general
-  }
 }
 
 fn row_for(fleet: Fleet, wheel: Wheel?, tire: read Tire?) -> List<Text> {

@@ -78,6 +78,10 @@ pub Reading is Json
 
 pub type Objection = other_size | tread_grew | other_serial
 
+// The yard and the records both say these of a size or a tread that can't be read.
+pub const bad_size_message = "Give the size from the sidewall, such as 315/80R22.5."
+pub const bad_tread_message = "Give the tread in mm, from 0 to 40, to one decimal place."
+
 pub fn read_size(typed: Str) -> TireSize? {
   TireSize.of(typed.trim().upper_ascii().replace(" ", "").replace(",", "."))
 }

@@ -30,8 +30,8 @@ pub data Unmeasured { tread: Depth, work: Work? }
 pub table Mistake | message: Str {
   serial          | "A serial is 1 to 24 letters and digits."
   read_as         | "What was read of a serial has up to 24 letters and digits, with ? or * for the rest."
-  size            | "Give the size from the sidewall, such as 315/80R22.5."
-  tread           | "Give the tread in mm, from 0 to 40, to one decimal place."
+  size            | tire.bad_size_message
+  tread           | tire.bad_tread_message
   odometer        | "Give the odometer as a whole number of km, or leave it blank."
   work_tread      | "Give the tread that the work left, from 0 to 40 mm."
   timing          | "Say whether the work came before or after this audit's measurement."

@@ -9,6 +9,8 @@ const columns: List<Text> = [
   "minimum_mm", "km_left", "spare", "spare_read_as", "spare_mm", "quantity",
 ]
 
+const word_columns: List<Text> = ["vehicle", "serial", "serial_read_as", "spare", "spare_read_as"]
+
 pub fn write(list: WorkshopList) -> Text {
   limits = list.limits
   var rows = List<List<Text>>()
@@ -37,7 +39,7 @@ pub fn write(list: WorkshopList) -> Text {
     }))
   }
 
-  sheet.write_table(columns, rows)
+  sheet.write_table(columns, word_columns, rows)
 }
 
 fn row_for(part: Part, tire: Mounted, limits: Limits) -> List<Text> {

@@ -1,6 +1,7 @@
 import csv
 import ./audit { Audit }
-import ./helpers { driven, fitted, stored, tagged, tires_with_retread }
+import ./fleet { Fleet }
+import ./helpers { driven, fitted, stored, tagged, tires_with_retread, vehicle_with }
 import ./identify
 import ./tire { Depth, Tire }
 
@@ -34,4 +35,13 @@ test "a spreadsheet won't take a spare's serial for a number" {
   worn: List<Tire> = [fitted("R1 1L", "A1", 1.0), fitted("R1 1R", "A2", 1.0)]
   rows = lines(driven(worn + [stored("0712E4", 9.0), kept], []))
   expect rows[1].contains(",'0712E4,") and rows[2].contains(",TAG0001,'0713,")
+}
+
+test "it won't take a worn tire's serial, its reading or its vehicle for one either" {
+  var fleet = Fleet()
+  fleet.add_vehicle(vehicle_with("007", "T2"))
+  fleet.save_tire(fitted("007 1L", "0712E4", 1.0))
+  fleet.save_tire(tagged("007 1R", "TAG0001", "0713", 1.0))
+  rows = lines(Audit(fleet))
+  expect rows[1].contains(",'007,1L,'0712E4,") and rows[2].contains(",TAG0001,'0713,")
 }
