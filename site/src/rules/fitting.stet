@@ -38,7 +38,7 @@ pub fn is_fitted(fleet: Fleet, proposal: Proposal) -> Bool {
   fleet.tires.get(proposal.spare.serial)?.place == :fitted(proposal.worn.wheel)
 }
 
-// The caller has checked that the proposal is still in the report.
+// The caller, which has the report, first refuses a proposal that's no longer in it.
 pub fn mark_fitted(edit audit: Audit, proposal: Proposal) {
   spec before = old audit
   spec has_changed = succeeds and not is_fitted(before.fleet, proposal)

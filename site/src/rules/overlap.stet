@@ -26,6 +26,7 @@ pub fn shared_count(one: Pattern, other: Pattern) -> Size? {
   // For each place in `other`, this is how its rest overlaps the marks of `one` that are done.
   var tails = List<Overlap>()
   for index in reverse 0..one.size + 1 {
+    // There are no tails before the first pass.
     invariant index == one.size + 1 or are_overlaps(tails, one.bytes[index..], other.bytes)
 
     tails = overlaps(tails, one.bytes[index..], other.bytes)

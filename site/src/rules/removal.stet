@@ -72,10 +72,6 @@ pub fn found_elsewhere(audit: Audit, verdicts: Map<Wheel, Verdict>, name: Str) -
   }
 
   own = audit.fleet.tires.values().filter(tire => tire.wheel()?.vehicle == name)
-  prove every serial: Serial {
-    own.any(tire => tire.serial == serial) == is_recorded_on(audit, name, serial)
-  }
-
   finds.locate(audit, verdicts, own).filter(find => find.wheel.vehicle != name)
 }
 

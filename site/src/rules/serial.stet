@@ -30,6 +30,8 @@ fn tidy(typed: Str) -> Text {
 
   capitals = typed.trim().upper_ascii()
   proof trimming_keeps_the_marks(typed.bytes)
+
+  // Capitals are made a byte at a time, just as in `marks_in`.
   prove capitals.bytes == typed.trim().bytes.map(byte => byte.upper_ascii())
   proof removing_keeps_the_marks(capitals.bytes, " ")
   proof removing_keeps_the_marks(capitals.replace(" ", "").bytes, "-")  // Nor is a dash a mark.
